@@ -1,0 +1,236 @@
+// Reads the controller's JSON file, and refuses a day that contradicts itself.
+import json { Json }
+import ./clock { Curfew, Minute, Time, format }
+import ./day {
+  Actual, Aircraft, AircraftId, Airport, AirportId, Appointment, Day, Flight, FlightId, Headcount,
+  Turnaround, Weight, Weights,
+}
+
+pub data Invalid { message: Text }
+
+type Name = Text
+  where not it.is_blank() and not it.chars.any(c => c.is_unsafe_to_print()),
+    "can't be blank or have control characters"
+
+data DayEntry {
+  now: Time,
+  day_ends: Time,
+  grounded: List<GroundingEntry>,
+  airports: List<AirportEntry>,
+  aircraft: List<AircraftEntry>,
+  flights: List<FlightEntry>,
+  maintenance: List<AppointmentEntry> = [],
+  weights: Weights = Weights {},
+}
+
+data GroundingEntry { aircraft: Name, until: Time? }
+data AirportEntry { code: Name, curfews: List<CurfewEntry> = [] }
+data CurfewEntry { from: Time, to: Time }
+data AppointmentEntry { aircraft: Name, airport: Name, from: Time, to: Time }
+
+data AircraftEntry {
+  tail: Name,
+  kind: Name,
+  seats: Headcount?,
+  turnaround: Turnaround,
+  starts_at: Name,
+}
+
+data FlightEntry {
+  id: Name,
+  aircraft: Name,
+  from: Name,
+  to: Name,
+  departs: Time,
+  arrives: Time,
+  passengers: Headcount,
+  departed: Time?,
+  lands: Time?,
+  waiting: Bool = false,
+}
+
+DayEntry is Json
+AircraftEntry is Json { kind as "type" }
+
+// The position of each name in one of the file's lists.
+type Names { noun: Text, positions: Map<Text, Int> }
+
+fn Names.new(noun: Str, names: [Text]) -> Names {
+  var positions = Map<Text, Int>()
+  for position, name in names {
+    if positions.has(name) { fail Invalid { message: "{noun} {name} is listed twice" } }
+    positions[name] = position
+  }
+
+  Names { noun, positions }
+}
+
+fn Names.find(self, name: Str, subject: Str) -> Int {
+  @positions.get(name) else fail Invalid { message: "{subject}: {@noun} {name} isn't listed" }
+}
+
+fn refuse_if(is_wrong: Bool, subject: Str, problem: Str) {
+  if is_wrong { fail Invalid { message: "{subject}: {problem}" } }
+}
+
+const midnight_hint = "(a time after midnight is written as 00:30+1)"
+
+pub fn read_day(source: [u8]) -> Day {
+  file = json.decode_strict<DayEntry>(source) catch e { fail Invalid { message: "{e}" } }
+  now = file.now.minute
+  refuse_if(file.day_ends.minute < now, "day_ends", "it's before now {midnight_hint}")
+  refuse_if(file.grounded.is_empty(), "grounded", "no aircraft is named")
+
+  codes = Names("airport", file.airports.map(airport => airport.code))
+  tails = Names("aircraft", file.aircraft.map(aircraft => aircraft.tail))
+  _ = Names("flight", file.flights.map(flight => flight.id))
+
+  var today = Day {
+    now,
+    ends: file.day_ends.minute,
+    weights: file.weights,
+    airports: file.airports.map(entry => read_airport(entry)),
+    aircraft: file.aircraft.map(entry => read_aircraft(entry, codes)),
+    flights: file.flights.map(entry => read_flight(entry, now, codes, tails)),
+  }
+
+  for entry in file.grounded { add_grounding(edit today, entry, tails) }
+  for entry in file.maintenance.sorted_by(entry => entry.from.minute) {
+    add_appointment(edit today, entry, codes, tails)
+  }
+
+  for id in flying_order(today) { add_to_schedule(edit today, id) }
+  today
+}
+
+fn read_airport(entry: AirportEntry) -> Airport {
+  curfews = entry.curfews.map(curfew => Curfew {
+    from: curfew.from.minute.floor_mod(clock.minutes_per_day),
+    to: curfew.to.minute.floor_mod(clock.minutes_per_day),
+  })
+
+  refuse_if(
+    curfews.any(curfew => curfew.from == curfew.to),
+    "airport {entry.code}",
+    "a curfew starts and ends at the same time of day",
+  )
+
+  Airport { code: entry.code, curfews }
+}
+
+fn read_aircraft(entry: AircraftEntry, codes: Names) -> Aircraft {
+  Aircraft {
+    tail: entry.tail,
+    kind: entry.kind,
+    seats: entry.seats,
+    turnaround: entry.turnaround,
+    starts_at: AirportId(codes.find(entry.starts_at, "aircraft {entry.tail}")),
+  }
+}
+
+fn read_flight(entry: FlightEntry, now: Minute, codes: Names, tails: Names) -> Flight {
+  subject = "flight {entry.id}"
+  refuse_if(
+    entry.arrives.minute <= entry.departs.minute,
+    subject,
+    "it has to arrive after it departs {midnight_hint}",
+  )
+
+  Flight {
+    name: entry.id,
+    aircraft: AircraftId(tails.find(entry.aircraft, subject)),
+    from: AirportId(codes.find(entry.from, subject)),
+    to: AirportId(codes.find(entry.to, subject)),
+    departs: entry.departs.minute,
+    arrives: entry.arrives.minute,
+    passengers: entry.passengers,
+    actual: read_actual(entry, now, subject),
+  }
+}
+
+// An overdue flight has to say whether it has left. Either guess could be wrong, and would have a
+// plan fly a flight twice or not at all.
+fn read_actual(entry: FlightEntry, now: Minute, subject: Str) -> Actual? {
+  departed = entry.departed?.minute else {
+    refuse_if(entry.lands is not none, subject, `it has "lands" without "departed"`)
+    refuse_if(
+      entry.departs.minute < now and not entry.waiting,
+      subject,
+      "it was due out at {entry.departs}, so it needs a \"departed\" time or \"waiting\": true",
+    )
+    return none
+  }
+
+  lands = entry.lands?.minute else (departed + entry.arrives.minute - entry.departs.minute)
+  refuse_if(entry.waiting, subject, "it can't be both departed and waiting")
+  refuse_if(departed > now, subject, "it departed at {format(departed)}, which is after now")
+  refuse_if(lands <= departed, subject, "it has to land after it departed {midnight_hint}")
+  Actual { departed, lands }
+}
+
+fn add_grounding(edit today: Day, entry: GroundingEntry, tails: Names) {
+  subject = "grounding of {entry.aircraft}"
+  edit aircraft = today.aircraft[AircraftId(tails.find(entry.aircraft, "grounded"))]
+  refuse_if(aircraft.is_grounded(), subject, "it's listed twice")
+  if entry.until is some(until) {
+    refuse_if(until.minute <= today.now, subject, "it has to end after now {midnight_hint}")
+    aircraft.status = :grounded_until(until.minute)
+  } else {
+    aircraft.status = :grounded_all_day
+  }
+}
+
+fn add_appointment(edit today: Day, entry: AppointmentEntry, codes: Names, tails: Names) {
+  subject = "maintenance of {entry.aircraft}"
+  appointment = Appointment {
+    airport: AirportId(codes.find(entry.airport, subject)),
+    from: entry.from.minute,
+    to: entry.to.minute,
+  }
+
+  refuse_if(
+    appointment.to <= appointment.from,
+    subject,
+    "it has to end after it starts {midnight_hint}",
+  )
+
+  edit aircraft = today.aircraft[AircraftId(tails.find(entry.aircraft, "maintenance"))]
+  if appointment.to > today.now {
+    aircraft.appointments.push(appointment)
+  } else {
+    aircraft.past_appointments.push(appointment)
+  }
+}
+
+// Departed flights come first, as they happened, and then the others as they're scheduled.
+fn flying_order(today: Day) -> List<FlightId> {
+  List.filled_by(today.flights.size, position => FlightId(position)).sorted_by(id => {
+    flight = today.flights[id]
+    (not flight.has_departed(), flight.actual?.departed else flight.departs)
+  })
+}
+
+fn add_to_schedule(edit today: Day, id: FlightId) {
+  flight = today.flights[id]
+  subject = "flight {flight.name}"
+  aircraft = today.aircraft[flight.aircraft]
+  position = today.overnight(flight.aircraft)
+  refuse_if(
+    flight.from != position,
+    subject,
+    "it leaves from {flight.from.code}, but {aircraft.tail} is at {position.code} by then",
+  )
+
+  if flight.actual is some(actual) {
+    if aircraft.schedule.last() is some(previous) and previous.actual is some(before) {
+      refuse_if(actual.departed < before.lands, subject, "it left before {previous.name} landed")
+    }
+  } else {
+    refuse_if(flight.arrives > today.ends, subject, "it arrives after day_ends")
+    if aircraft.seats is some(seats) {
+      refuse_if(flight.passengers > seats, subject, "{aircraft.tail} has only {seats} seats")
+    }
+  }
+
+  today.aircraft[flight.aircraft].schedule.push(id)
+}

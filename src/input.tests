@@ -1,0 +1,79 @@
+const noon: Str = embed "../examples/noon.json"
+
+// Returns why the example is refused after one edit.
+fn refusal(before: Str, after: Str) -> Text {
+  expect noon.contains(before)
+  _ = read_day(noon.replace_first(before, after)) catch e { return e.message }
+  "accepted"
+}
+
+test "the example is read" {
+  today = read_day(noon)
+  expect today.now == 720 and today.ends == 1500
+  expect today.aircraft[0].status == :grounded_until(990)
+  expect today.flights[0].actual == Actual { departed: 605, lands: 690 }
+  expect today.flights[4].actual == Actual { departed: 675, lands: 750 }
+  expect today.remaining(AircraftId(0)).map(id => today.flights[id].name)
+    == ["XA11", "XA12", "XA13"]
+  expect today.aircraft[2].appointments
+    == [Appointment { airport: AirportId(0), from: 1260, to: 1680 }]
+}
+
+test "flights and appointments may be listed in any order" {
+  var file = json.decode<DayEntry>(noon)
+  file.flights.reverse()
+  file.maintenance.push(AppointmentEntry {
+    aircraft: "G-CHAR",
+    airport: "LHR",
+    from: Time { minute: 730 },
+    to: Time { minute: 760 },
+  })
+
+  today = read_day(json.encode(file))
+  expect today.remaining(AircraftId(0)).map(id => today.flights[id].name)
+    == ["XA11", "XA12", "XA13"]
+  expect today.aircraft[2].appointments.map(appointment => appointment.from) == [730, 1260]
+}
+
+test "an overdue flight has to say whether it has left" {
+  expect refusal(`"12:30", "arrives"`, `"11:59", "arrives"`)
+    == `flight XA11: it was due out at 11:59, so it needs a "departed" time or "waiting": true`
+  expect refusal(`"12:30", "arrives"`, `"11:59", "waiting": true, "arrives"`) == "accepted"
+  expect refusal(`"12:30", "arrives"`, `"12:00", "arrives"`) == "accepted"
+}
+
+test "a day that contradicts itself is refused" {
+  (before, after, expected) = each(
+    (`"01:00+1"`, `"01:00"`, "day_ends: it's before now"),
+    (`"01:00+1"`, `"21:34"`, "flight XA23: it arrives after day_ends"),
+    (`{"aircraft": "G-ALFA", "until": "16:30"}`, "", "grounded: no aircraft is named"),
+    (`"until": "16:30"`, `"until": "12:00"`, "grounding of G-ALFA: it has to end after now"),
+    (`"16:30"}`, `"16:30"}, {"aircraft": "G-ALFA"}`, "grounding of G-ALFA: it's listed twice"),
+    (`"G-ALFA"`, `"G-ZULU"`, "grounded: aircraft G-ZULU isn't listed"),
+    (`"code": "AMS"`, `"code": "DUB"`, "airport DUB is listed twice"),
+    (`"tail": "G-CHAR"`, `"tail": "G-BRAV"`, "aircraft G-BRAV is listed twice"),
+    ("XA12", "XA11", "flight XA11 is listed twice"),
+    (`"to": "AMS"`, `"to": "CDG"`, "flight XA11: airport CDG isn't listed"),
+    (`"06:00"`, `"23:30+1"`, "airport LHR: a curfew starts and ends at the same time"),
+    (`"04:00+1"`, `"04:00"`, "maintenance of G-CHAR: it has to end after it starts"),
+    (`"13:45"`, `"12:30"`, "flight XA11: it has to arrive after it departs"),
+    (`"from": "AMS"`, `"from": "DUB"`, "flight XA12: it leaves from DUB, but G-ALFA is at AMS"),
+    (`"10:05"`, `"12:01"`, "flight XA10: it departed at 12:01, which is after now"),
+    (`"10:05"`, `"10:05", "waiting": true`, "flight XA10: it can't be both"),
+    (`"lands": "12:30"`, `"lands": "11:15"`, "flight XA20: it has to land after it departed"),
+    ("162", `162, "lands": "13:00"`, `flight XA11: it has "lands" without "departed"`),
+    ("162", `162, "departed": "11:29"`, "flight XA11: it left before XA10 landed"),
+    ("162", "181", "flight XA11: G-ALFA has only 180 seats"),
+  )
+  expect refusal(before, after).starts_with(expected)
+}
+
+test "a malformed or misspelled field is refused with its path" {
+  (before, after, expected) = each(
+    (`"13:45"`, `"1:45"`, `"flights[1].arrives": must be a time such as 09:05`),
+    ("162", "-1", `"flights[1].passengers": must be 0 to 100000`),
+    ("XA11", `XA\u001b11`, `"flights[1].id": can't be blank or have control characters`),
+    ("curfews", "curfew", `"airports[0]": line 6: curfew isn't allowed here`),
+  )
+  expect refusal(before, after).starts_with(expected)
+}
