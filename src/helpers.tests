@@ -1,0 +1,44 @@
+// Lets a test describe a day and a plan in a few words.
+import ./clock { Minute }
+import ./day { Day, FlightId }
+import ./input
+import ./plan { Leg, Plan }
+
+pub const noon: Str = embed "../examples/noon.json"
+
+pub fn at(text: Str) -> Minute { clock.parse(text) else panic("a test's time is well formed") }
+
+// Returns the example day, with each piece of its JSON replaced.
+pub fn noon_with(edits: [(Str, Str)]) -> Day {
+  var source: Text = noon
+  for (before, after) in edits {
+    expect source.contains(before)
+    source = source.replace_first(before, after)
+  }
+
+  input.read_day(source)
+}
+
+pub fn flight_id(today: Day, name: Str) -> FlightId {
+  FlightId(today.flights.find_where(flight => flight.name == name) else panic("no such flight"))
+}
+
+// A route reads "XA10 XA11@16:30", where a flight with no time keeps the one that it has.
+pub fn plan_of(today: Day, routes: [Str], canceled: [Str]) -> Plan {
+  Plan {
+    routes: routes.map(route => route.words().map(word => leg_of(today, word))),
+    canceled: canceled.map(trip => trip.words().map(name => flight_id(today, name))),
+  }
+}
+
+fn leg_of(today: Day, word: Str) -> Leg {
+  (name, time) = word.cut('@')
+  id = flight_id(today, name)
+  flight = today.flights[id]
+  if time is none and flight.actual is some(actual) {
+    return Leg { flight: id, departs: actual.departed, lands: actual.lands }
+  }
+
+  departs = if time is some(text) { at(text) } else { flight.departs }
+  Leg { flight: id, departs, lands: departs + flight.arrives - flight.departs }
+}

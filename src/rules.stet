@@ -1,0 +1,140 @@
+// The rules of NOTES.md, which every plan is checked against before it's shown. They're written
+// for reading, and share no logic with the search, so that one slip can't get past both.
+import ./clock { Curfew, Minute, minutes_per_day }
+import ./day { Aircraft, Airport, AirportId, Appointment, Day, Flight, FlightId }
+import ./plan { Leg, Plan }
+
+pub type Rule =
+  | flown_once
+  | round_trips
+  | departed_unchanged
+  | continuity
+  | curfews
+  | maintenance
+  | fit_to_fly
+  | in_position
+
+pub fn Rule.holds(self, today: Day, plan: Plan) -> Bool {
+  if plan.routes.size != today.aircraft.size { return false }
+
+  match self {
+    :flown_once => is_each_flight_listed_once(today, plan)
+    :round_trips => plan.canceled.all(trip => is_round_trip(today, trip))
+    :departed_unchanged => are_departed_flights_unchanged(today, plan)
+    :continuity => every a, route in plan.routes { is_continuous(today, today.aircraft[a], route) }
+    :curfews => plan.routes.all(route => route.all(leg => respects_curfews(today, leg)))
+    :maintenance => every a, route in plan.routes {
+      today.aircraft[a].appointments.all(visit => attends(today, today.aircraft[a], route, visit))
+    }
+    :fit_to_fly => every a, route in plan.routes {
+      route.all(leg => is_fit_to_fly(today, today.aircraft[a], leg))
+    }
+    :in_position => is_fleet_in_position(today, plan)
+  }
+}
+
+pub fn broken_rules(today: Day, plan: Plan) -> List<Rule> {
+  Rule.all.filter(rule => not rule.holds(today, plan))
+}
+
+fn is_each_flight_listed_once(today: Day, plan: Plan) -> Bool {
+  flown = plan.routes.flat_map(route => route.map(leg => leg.flight))
+  canceled = plan.canceled.flat_map(trip => trip)
+  every f in 0..today.flights.size {
+    flown.count(id => Int(id) == f) + canceled.count(id => Int(id) == f) == 1
+  }
+}
+
+fn is_round_trip(today: Day, trip: [FlightId]) -> Bool {
+  trip.size > 0 and every i in 0..trip.size {
+    today.flights[trip[i]].to == today.flights[trip[(i + 1) % trip.size]].from
+  }
+}
+
+fn are_departed_flights_unchanged(today: Day, plan: Plan) -> Bool {
+  every f, flight in today.flights {
+    flight.actual is not some(actual) or plan.routes[Int(flight.aircraft)].any(leg => {
+      Int(leg.flight) == f and leg.departs == actual.departed and leg.lands == actual.lands
+    })
+  }
+}
+
+// Returns where an aircraft is once it has flown the first `count` legs of its route.
+fn position(today: Day, aircraft: Aircraft, route: [Leg], count: Int) -> AirportId {
+  if count == 0 { aircraft.starts_at } else { today.flights[route[count - 1].flight].to }
+}
+
+// A turnaround that was cut short this morning is history, and not the plan's doing.
+fn is_continuous(today: Day, aircraft: Aircraft, route: [Leg]) -> Bool {
+  every i, leg in route {
+    flight = today.flights[leg.flight]
+    turnaround = if flight.actual is none { aircraft.turnaround } else { 0 }
+    flight.from == position(today, aircraft, route, i)
+      and leg.departs < leg.lands
+      and (i == 0 or route[i - 1].lands + turnaround <= leg.departs)
+  }
+}
+
+fn is_in_force(curfew: Curfew, minute: Minute) -> Bool {
+  time = minute.floor_mod(minutes_per_day)
+  if curfew.from <= curfew.to {
+    curfew.from <= time < curfew.to
+  } else {
+    time >= curfew.from or time < curfew.to
+  }
+}
+
+pub fn is_open(airport: Airport, minute: Minute) -> Bool {
+  not airport.curfews.any(curfew => is_in_force(curfew, minute))
+}
+
+fn respects_curfews(today: Day, leg: Leg) -> Bool {
+  flight = today.flights[leg.flight]
+  flight.actual is not none
+    or (is_open(today.airports[flight.from], leg.departs)
+      and is_open(today.airports[flight.to], leg.lands))
+}
+
+// One stay on the ground has to cover all that's left of the appointment.
+fn attends(today: Day, aircraft: Aircraft, route: [Leg], visit: Appointment) -> Bool {
+  any i in 0..=route.size {
+    position(today, aircraft, route, i) == visit.airport
+      and (i == 0 or route[i - 1].lands <= max(visit.from, today.now))
+      and (i == route.size or route[i].departs >= visit.to)
+  }
+}
+
+fn is_fit_to_fly(today: Day, aircraft: Aircraft, leg: Leg) -> Bool {
+  flight = today.flights[leg.flight]
+  if flight.actual is not none { return true }
+
+  is_repaired = match aircraft.status {
+    :serviceable => true
+    :grounded_until(minute) => leg.departs >= minute
+    :grounded_all_day => false
+  }
+
+  is_repaired
+    and leg.departs >= flight.departs
+    and leg.departs >= today.now
+    and leg.lands - leg.departs == flight.arrives - flight.departs
+    and leg.lands <= today.ends
+    and aircraft.kind == today.aircraft[flight.aircraft].kind
+    and (aircraft.seats is not some(seats) or flight.passengers <= seats)
+}
+
+fn is_fleet_in_position(today: Day, plan: Plan) -> Bool {
+  due = today.aircraft.map(aircraft => {
+    last = aircraft.schedule.last()
+    (aircraft.kind[..], if last is some(id) { today.flights[id].to } else { aircraft.starts_at })
+  })
+
+  parked = List.filled_by(plan.routes.size, a => {
+    (
+      today.aircraft[a].kind[..],
+      position(today, today.aircraft[a], plan.routes[a], plan.routes[a].size),
+    )
+  })
+
+  due.all(stand => parked.count(other => other == stand) == due.count(other => other == stand))
+}
