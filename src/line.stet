@@ -1,0 +1,168 @@
+// Decides how one aircraft should fly a line: a chain of flights, each leaving from where the one
+// before it lands. Each flight is either flown as early as it can be, or canceled along with the
+// rest of a round trip, so the aircraft always ends where the line does.
+import ./clock { Minute }
+import ./day { AircraftId, AirportId, Day, FlightId }
+import ./plan { Cost, Leg }
+import ./timing { Start }
+
+// One way to get through a line.
+pub data Way { cost: Cost, legs: List<Leg>, canceled: List<List<FlightId>> }
+
+// A way to get through the first `done` flights of a line.
+data Progress {
+  done: Int,
+  ready: Minute,
+  attended: Int,  // How many of the aircraft's appointments are behind it.
+  cost: Cost,
+  previous: Int? = none,    // The position in the table of the progress that this one extends.
+  departs: Minute? = none,  // This is none if it extends that one by a cancellation.
+}
+
+// The search solves very many lines, so this keeps what they share and reuses its table.
+pub type Solver {
+  today: read Day,
+  starts: List<Start>,
+  table: List<Progress> = [],
+  bounds: List<Int> = [],  // The progress with `done` flights is at bounds[done]..bounds[done + 1].
+  candidates: List<Progress> = [],
+}
+
+pub fn Solver.new(today: Day) -> Solver {
+  Solver {
+    today,
+    starts: List.filled_by(today.aircraft.size, a => timing.start_of(today, AircraftId(a))),
+  }
+}
+
+// Returns the airport that the aircraft is at after the first `done` flights of the line.
+pub fn Solver.stop(self, aircraft: AircraftId, line: [FlightId], done: Int) -> AirportId {
+  if done == 0 { @starts[Int(aircraft)].airport } else { @today.flights[line[done - 1]].to }
+}
+
+// Returns the `count` cheapest ways, or as many as there are, with the cheapest first.
+pub fn Solver.ways(edit self, aircraft: AircraftId, line: [FlightId], count: Int) -> List<Way> {
+  @fill(aircraft, line, count)
+  var ways = List<Way>()
+  for at in @bounds[line.size]..@table.size {
+    if ways.size < count and @can_finish(aircraft, line, @table[at]) {
+      ways.push(@trace_back(line, @table[at]))
+    }
+  }
+
+  ways
+}
+
+fn Solver.fill(edit self, aircraft: AircraftId, line: [FlightId], count: Int) {
+  start = @starts[Int(aircraft)]
+  @table.clear()
+  @bounds.clear()
+  @bounds.push(0)
+  is_late = @today.aircraft[aircraft].appointments.first() is some(first)
+    and start.free > max(first.from, @today.now)
+  if not is_late {
+    @table.push(Progress { done: 0, ready: start.ready, attended: 0, cost: Cost {} })
+  }
+
+  @bounds.push(@table.size)
+
+  for done in 1..=line.size {
+    @candidates.clear()
+    for at in @bounds[done - 1]..@bounds[done] { @try_flying(aircraft, line[done - 1], at) }
+    @try_canceling(aircraft, line, done)
+    @keep_best(count)
+    @bounds.push(@table.size)
+  }
+}
+
+// The flight may go before the next appointment, or wait for any that are at this airport.
+fn Solver.try_flying(edit self, id: AircraftId, flight_id: FlightId, previous: Int) {
+  today = @today
+  aircraft = today.aircraft[id]
+  flight = today.flights[flight_id]
+  if aircraft.seats is some(seats) and flight.passengers > seats { return }
+
+  before = @table[previous]
+  var ready = before.ready
+  for attended in before.attended..=aircraft.appointments.size {
+    next = aircraft.appointments.get(attended)
+    deadline = if next is some(visit) { min(visit.from, today.ends) } else { today.ends }
+    if timing.earliest_departure(today, flight, ready, deadline) is some(departs) {
+      @candidates.push(Progress {
+        done: before.done + 1,
+        ready: departs + flight.duration() + aircraft.turnaround,
+        attended,
+        cost: before.cost.plus(Cost.of_flying(today, flight, id, departs)),
+        previous,
+        departs,
+      })
+    }
+
+    if next is not some(visit) or visit.airport != flight.from { break }
+    ready = max(ready, visit.to)
+  }
+}
+
+// Cancels back to the last time that the line was at this airport. A longer gap is several of
+// those.
+fn Solver.try_canceling(edit self, aircraft: AircraftId, line: [FlightId], done: Int) {
+  airport = @stop(aircraft, line, done)
+  var cost = Cost {}
+  for left in reverse 0..done {
+    flight = @today.flights[line[left]]
+    cost = cost.plus(Cost.of_canceling(@today, flight))
+    if flight.from != airport { continue }
+
+    for previous in @bounds[left]..@bounds[left + 1] {
+      before = @table[previous]
+      @candidates.push(Progress {
+        ..before,
+        done,
+        cost: before.cost.plus(cost),
+        previous,
+        departs: none,
+      })
+    }
+
+    return
+  }
+}
+
+// Moves the candidates to the table, cheapest first. One is left out if `count` others are as cheap
+// and are ready as soon, since whatever follows it can follow them.
+fn Solver.keep_best(edit self, count: Int) {
+  first = @table.size
+  @candidates.sort_with((a, b) => a.cost < b.cost)
+  for candidate in @candidates {
+    better = @table[first..].count(kept => {
+      kept.attended == candidate.attended and kept.ready <= candidate.ready
+    })
+
+    if better < count { @table.push(candidate) }
+  }
+}
+
+// The appointments that are left have to be where the line ends.
+fn Solver.can_finish(self, aircraft: AircraftId, line: [FlightId], progress: Progress) -> Bool {
+  airport = @stop(aircraft, line, line.size)
+  @today.aircraft[aircraft].appointments[progress.attended..].all(visit => visit.airport == airport)
+}
+
+fn Solver.trace_back(self, line: [FlightId], last: Progress) -> Way {
+  var way = Way { cost: last.cost, legs: [], canceled: [] }, progress = last
+  while progress.previous is some(previous) {
+    before = @table[previous]
+    if progress.departs is some(departs) {
+      flight = line[before.done]
+      way.legs.push(Leg { flight, departs, lands: departs + @today.flights[flight].duration() })
+    } else {
+      way.canceled.push(copy line[before.done..progress.done])
+    }
+
+    progress = before
+  }
+
+  way.legs.reverse()
+  way.canceled.reverse()
+  way
+}
