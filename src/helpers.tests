@@ -42,3 +42,17 @@ fn leg_of(today: Day, word: Str) -> Leg {
   departs = if time is some(text) { at(text) } else { flight.departs }
   Leg { flight: id, departs, lands: departs + flight.arrives - flight.departs }
 }
+
+// Lists a plan's changes, as in "XA11 G-CHAR@12:30, XA31 canceled".
+pub fn summary(today: Day, plan: Plan) -> Text {
+  plan.changes(today)
+    .sorted_by(change => Int(change.flight))
+    .map(change => {
+      name = today.flights[change.flight].name
+      match change.outcome {
+        :canceled => "{name} canceled"
+        :flown(id, leg) => "{name} {today.aircraft[id].tail}@{clock.format(leg.departs)}"
+      }
+    })
+    .join(", ")
+}
