@@ -5,6 +5,7 @@ import cli
 import io
 import system
 import ./input
+import ./recovery
 import ./report
 
 // Proposes aircraft swaps, delays and round-trip cancellations after a plane is grounded.
@@ -26,10 +27,17 @@ fn main() -> u8 {
 
   today = input.read_day(source) catch e { return report_error(2, e.message) }
 
+  plans = recovery.best_plans(today)
   text = report.situation(today)
+    + if plans.is_empty() {
+      report.no_plan(today, recovery.obstacles(today))
+    } else {
+      report.ranked(today, plans)
+    }
+
   io.with_stdout(add => add(text)) catch e {
     return report_error(3, "the output is incomplete: {e}")
   }
 
-  0
+  if plans.is_empty() { 1 } else { 0 }
 }

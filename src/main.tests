@@ -42,3 +42,20 @@ test "a reader that goes away ends the tool with 141" with scenarios {
     expect process.wait_for_exit(1m) == 141
   })
 }
+
+test "with no plan, it says what's in the way and exits with 1" with scenarios {
+  day = noon.replace(`, "until": "16:30"`, "")
+    .replace_first("A320", "B737")
+    .replace(`"airport": "LHR"`, `"airport": "AMS"`)
+  expected = """
+    G-ALFA is grounded at LHR for the rest of the day, with 3 flights and 481 passengers to go.
+
+    No plan was found that keeps every rule. On its own flights:
+      G-ALFA can't get from LHR to ZRH by 01:00+1, to be in position for tomorrow.
+      G-CHAR can't keep its maintenance at AMS from 21:00 to 04:00+1.
+
+    """
+  with_tool(() => {
+    expect run_command("", input: day) == CommandResult { exit_code: 1, stdout: expected }
+  })
+}

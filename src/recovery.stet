@@ -75,3 +75,24 @@ fn footprint(today: Day, candidate: Plan) -> Set<Effect> {
 
   effects
 }
+
+// Why an aircraft can't get through its own flights, whatever is delayed or canceled.
+pub data Obstacle { aircraft: AircraftId, reason: Reason }
+pub type Reason = misses_maintenance | out_of_position
+
+pub fn obstacles(today: Day) -> List<Obstacle> {
+  var relaxed = copy today
+  for edit aircraft in relaxed.aircraft { aircraft.appointments.clear() }
+
+  var solver = Solver(today), relaxed_solver = Solver(relaxed), found = List<Obstacle>()
+  for aircraft: AircraftId, _ in today.aircraft {
+    flights = today.remaining(aircraft)
+    if relaxed_solver.ways(aircraft, flights, 1).is_empty() {
+      found.push(Obstacle { aircraft, reason: :out_of_position })
+    } else if solver.ways(aircraft, flights, 1).is_empty() {
+      found.push(Obstacle { aircraft, reason: :misses_maintenance })
+    }
+  }
+
+  found
+}

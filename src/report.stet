@@ -1,6 +1,10 @@
 // Words the day and its plans for the controller.
+import unicode
 import ./clock { format }
-import ./day { AircraftId, Appointment, Day }
+import ./day { AircraftId, Appointment, Day, FlightId }
+import ./plan { Change, Leg, Plan }
+import ./recovery { Obstacle }
+import ./timing
 
 // Says what's grounded, and what's at stake.
 pub fn situation(today: Day) -> Text {
@@ -13,7 +17,7 @@ pub fn situation(today: Day) -> Text {
     }
 
     remaining = today.remaining(id)
-    place = if remaining.first() is some(next) { next.from } else { today.overnight(id) }
+    place = timing.start_of(today, id).airport
     passengers = remaining.sum(flight => flight.passengers)
     text.add("{aircraft.tail} is grounded at {place.code} {how_long}, with ")
     text.add(
@@ -34,4 +38,141 @@ pub fn situation(today: Day) -> Text {
 fn describe(today: Day, appointment: Appointment) -> Text {
   code = today.airports[appointment.airport].code
   "maintenance at {code} from {format(appointment.from)} to {format(appointment.to)}"
+}
+
+pub fn no_plan(today: Day, obstacles: [Obstacle]) -> Text {
+  var text = "\nNo plan was found that keeps every rule. On its own flights:\n"
+  for obstacle in obstacles {
+    aircraft = today.aircraft[obstacle.aircraft]
+    problem = match obstacle.reason {
+      :misses_maintenance => {
+        "keep its " + aircraft.appointments.map(visit => describe(today, visit)).join(" and its ")
+      }
+      :out_of_position => {
+        from = timing.start_of(today, obstacle.aircraft).airport
+        to = today.overnight(obstacle.aircraft)
+        "get from {from.code} to {to.code} by {format(today.ends)}, to be in position for tomorrow"
+      }
+    }
+
+    text.add("  {aircraft.tail} can't {problem}.\n")
+  }
+
+  text
+}
+
+pub fn ranked(today: Day, plans: [Plan]) -> Text {
+  var text = ""
+  for rank, shown in plans {
+    text.add("\nPlan {rank + 1} of {plans.size}, score {shown.cost(today).score.with_commas()}\n")
+    for row in details(today, shown) {
+      text.add(if row.is_empty() { "\n" } else { "  {row}\n" })
+    }
+  }
+
+  text
+}
+
+fn details(today: Day, shown: Plan) -> List<Text> {
+  changes = shown.changes(today).sorted_by(change => today.flights[change.flight].departs)
+  if changes.is_empty() {
+    return ["Nothing has to change, and no passenger is affected."]
+  }
+
+  var rows = impact(today, changes)
+  for a, route in shown.routes { rows.append(swaps(today, AircraftId(a), route)) }
+  for trip in shown.canceled { rows.push(cancellation(today, trip)) }
+  for a, route in shown.routes { rows.append(new_overnight(today, AircraftId(a), route)) }
+  rows.push("")
+  for row in flight_table(today, changes).lines() { rows.push(row) }
+  rows.push("No other flight changes.")
+  rows
+}
+
+fn impact(today: Day, changes: [Change]) -> List<Text> {
+  var canceled = List<FlightId>(), delayed = List<FlightId>(), minutes = 0, longest = 0
+  for change in changes {
+    flight = today.flights[change.flight]
+    match change.outcome {
+      :canceled => canceled.push(change.flight)
+      :flown(_, leg) => if leg.departs > flight.departs {
+        delayed.push(change.flight)
+        minutes += (leg.departs - flight.departs) * flight.passengers
+        longest = max(longest, leg.departs - flight.departs)
+      }
+    }
+  }
+
+  total = ", by up to {longest} min ({minutes.with_noun("passenger-minute")})"
+  [
+    "Canceled: {headcount(today, canceled)}",
+    "Delayed:  {headcount(today, delayed)}{if delayed.is_empty() { "" } else { total[..] }}",
+  ]
+}
+
+fn headcount(today: Day, flights: [FlightId]) -> Text {
+  if flights.is_empty() { return "nobody" }
+  passengers = flights.sum(id => today.flights[id].passengers)
+  "{passengers.with_noun("passenger")} on {flights.size.with_noun("flight")}"
+}
+
+// Has a row for each run of flights that this aircraft takes over from another.
+fn swaps(today: Day, aircraft: AircraftId, route: [Leg]) -> List<Text> {
+  var rows = List<Text>()
+  for run in route.chunks_by(leg => today.flights[leg.flight].aircraft) {
+    first = today.flights[run[0].flight]
+    if first.aircraft == aircraft { continue }
+    flights = names(today, run.map(leg => leg.flight))
+    rows.push(
+      "Swap at {first.from.code}: {aircraft.tail} takes {flights} from {first.aircraft.tail}"
+    )
+  }
+
+  rows
+}
+
+fn cancellation(today: Day, trip: [FlightId]) -> Text {
+  stops = trip.map(id => today.airports[today.flights[id].from].code)
+  "Cancel the round trip {stops.join("-")}-{stops[0]}: {names(today, trip)}"
+}
+
+fn new_overnight(today: Day, aircraft: AircraftId, route: [Leg]) -> List<Text> {
+  scheduled = today.overnight(aircraft)
+  planned = if route.last() is some(leg) { leg.flight.to } else { aircraft.starts_at }
+  if planned == scheduled { return [] }
+  ["Tonight: {aircraft.tail} stays at {planned.code} in place of {scheduled.code}"]
+}
+
+fn names(today: Day, flights: [FlightId]) -> Text {
+  flights.map(id => today.flights[id].name).join(", ")
+}
+
+fn flight_table(today: Day, changes: [Change]) -> Text {
+  var rows: List<List<Text>> = [
+    ["Flight", "Route", "Passengers", "Scheduled", "Departs", "Lands", "Delay", "Aircraft"],
+  ]
+  for change in changes {
+    flight = today.flights[change.flight]
+    var row: List<Text> = [
+      flight.name,
+      "{flight.from.code}-{flight.to.code}",
+      flight.passengers.with_commas(),
+      format(flight.departs),
+    ]
+    match change.outcome {
+      :canceled => row.push("canceled")
+      :flown(aircraft, leg) => {
+        delay = leg.departs - flight.departs
+        row.push(format(leg.departs))
+        row.push(format(leg.lands))
+        row.push(if delay > 0 { "{delay} min" } else { "-" })
+        row.push(aircraft.tail)
+        if aircraft != flight.aircraft { row.push("(was {flight.aircraft.tail})") }
+      }
+    }
+
+    rows.push(row)
+  }
+
+  unicode.format_table(rows, [:left, :left, :right, :left, :left, :left, :right])
 }

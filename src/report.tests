@@ -1,0 +1,34 @@
+import ./helpers { noon_with, plan_of }
+
+test "a plan shows its passenger impact, what to do, and each flight that changes" {
+  today = noon_with([])
+  shown =
+    plan_of(today, ["XA10 XA23", "XA20 XA21 XA22 XA13@19:45", "XA31@13:35 XA32"], ["XA11 XA12"])
+  expect ranked(today, [shown]) == """
+
+    Plan 1 of 1, score 117,290
+      Canceled: 310 passengers on 2 flights
+      Delayed:  212 passengers on 2 flights, by up to 135 min (23,290 passenger-minutes)
+      Swap at LHR: G-ALFA takes XA23 from G-BRAV
+      Swap at LHR: G-BRAV takes XA13 from G-ALFA
+      Cancel the round trip LHR-AMS-LHR: XA11, XA12
+      Tonight: G-ALFA stays at DUB in place of ZRH
+      Tonight: G-BRAV stays at ZRH in place of DUB
+
+      Flight  Route    Passengers  Scheduled  Departs   Lands    Delay  Aircraft
+      XA11    LHR-AMS         162  12:30      canceled
+      XA31    LHR-DUB          41  13:30      13:35     14:55    5 min  G-CHAR
+      XA12    AMS-LHR         148  14:30      canceled
+      XA13    LHR-ZRH         171  17:30      19:45     21:25  135 min  G-BRAV    (was G-ALFA)
+      XA23    LHR-DUB         140  20:15      20:15     21:35        -  G-ALFA    (was G-BRAV)
+      No other flight changes.
+
+    """
+}
+
+test "a plan with no changes says so" {
+  today = noon_with([("16:30", "12:30")])
+  shown = plan_of(today, ["XA10 XA11 XA12 XA13", "XA20 XA21 XA22 XA23", "XA31 XA32"], [])
+  expect ranked(today, [shown])
+    == "\nPlan 1 of 1, score 0\n  Nothing has to change, and no passenger is affected.\n"
+}
