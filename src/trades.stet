@@ -1,0 +1,90 @@
+// The ways to rearrange lines. Each keeps every line a chain, keeps every flight in one line, and
+// keeps the set of airports where the lines end, so no series of them moves the fleet out of
+// position.
+import ./day { AirportId, FlightId }
+
+// A line's flights, and the airport that it's at before each of them and after the last.
+pub data Chain { flights: List<FlightId>, stops: List<AirportId> }
+
+// Two aircraft trade back within this many flights of each, or else keep the rest of each other's
+// day. A longer loan takes two trades, and trying them all at once would be slow on long lines.
+const longest_loan = 6
+
+// Passes `visit` the two new lines for each place where two aircraft could trade the rest of their
+// days, and for each later place where they could trade back.
+pub fn each_trade(mine: Chain, theirs: Chain, visit: fn([FlightId], [FlightId])) {
+  my_end = mine.flights.size
+  their_end = theirs.flights.size
+  var my_line = List<FlightId>(), their_line = List<FlightId>()
+  for (my_start, their_start) in meetings(mine, 0, my_end, theirs, 0, their_end) {
+    var returns = meetings(
+      mine,
+      my_start,
+      min(my_start + longest_loan, my_end),
+      theirs,
+      their_start,
+      min(their_start + longest_loan, their_end),
+    )
+    returns.push_unique((my_end, their_end))
+
+    for (my_return, their_return) in returns {
+      if my_return == my_start and their_return == their_start { continue }
+      splice(
+        edit my_line,
+        mine.flights,
+        my_start,
+        my_return,
+        theirs.flights[their_start..their_return],
+      )
+      splice(
+        edit their_line,
+        theirs.flights,
+        their_start,
+        their_return,
+        mine.flights[my_start..my_return],
+      )
+      visit(my_line, their_line)
+    }
+  }
+}
+
+// Passes `visit` the new line for each way to put a round trip off until after the next ones, so
+// that those can leave on time.
+pub fn each_reordering(chain: Chain, visit: fn([FlightId])) {
+  flights = chain.flights
+  for start in 0..flights.size {
+    for middle in start + 1..min(start + longest_loan + 1, flights.size) {
+      if chain.stops[middle] != chain.stops[start] { continue }
+      for end in middle + 1..=flights.size {
+        if chain.stops[end] != chain.stops[start] { continue }
+        visit(flights[..start] + flights[middle..end] + flights[start..middle] + flights[end..])
+      }
+    }
+  }
+}
+
+// Returns the pairs of stops, within these inclusive ranges, at which both are at one airport.
+fn meetings(
+  mine: Chain,
+  my_first: Int,
+  my_last: Int,
+  theirs: Chain,
+  their_first: Int,
+  their_last: Int,
+) -> List<(Int, Int)> {
+  var found = List<(Int, Int)>()
+  for i in my_first..=my_last {
+    for j in their_first..=their_last {
+      if mine.stops[i] == theirs.stops[j] { found.push((i, j)) }
+    }
+  }
+
+  found
+}
+
+fn splice(edit out: List<FlightId>, line: [FlightId], from: Int, to: Int, insert: [FlightId]) {
+  out.clear()
+  out.extend(line[..from])
+  out.extend(insert)
+  out.extend(line[to..])
+}
