@@ -68,3 +68,7 @@ pub fn Day.remaining(self, aircraft: AircraftId) -> List<FlightId> {
 pub fn Day.overnight(self, aircraft: AircraftId) -> AirportId {
   if aircraft.schedule.last() is some(last) { last.to } else { aircraft.starts_at }
 }
+
+pub fn Day.aircraft_ids(self) -> List<AircraftId> {
+  List.filled_by(@aircraft.size, position => AircraftId(position))
+}

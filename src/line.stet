@@ -26,6 +26,7 @@ pub type Solver {
   table: List<Progress> = [],
   bounds: List<Int> = [],  // The progress with `done` flights is at bounds[done]..bounds[done + 1].
   candidates: List<Progress> = [],
+  pub readonly work: Int = 0,  // Counts the steps so far, so that a search can pace itself.
 }
 
 pub fn Solver.new(today: Day) -> Solver {
@@ -53,6 +54,13 @@ pub fn Solver.ways(edit self, aircraft: AircraftId, line: [FlightId], count: Int
   ways
 }
 
+// Returns the cost of the cheapest way, without writing it out.
+pub fn Solver.cheapest(edit self, aircraft: AircraftId, line: [FlightId]) -> Cost? {
+  @fill(aircraft, line, 1)
+  finished = @table[@bounds[line.size]..].first_where(last => @can_finish(aircraft, line, last))
+  finished?.cost
+}
+
 fn Solver.fill(edit self, aircraft: AircraftId, line: [FlightId], count: Int) {
   start = @starts[Int(aircraft)]
   @table.clear()
@@ -71,6 +79,7 @@ fn Solver.fill(edit self, aircraft: AircraftId, line: [FlightId], count: Int) {
     for at in @bounds[done - 1]..@bounds[done] { @try_flying(aircraft, line[done - 1], at) }
     @try_canceling(aircraft, line, done)
     @keep_best(count)
+    @work += 1 + @candidates.size
     @bounds.push(@table.size)
   }
 }

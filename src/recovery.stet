@@ -4,6 +4,7 @@ import ./line { Solver }
 import ./plan { Cost, Plan }
 import ./roster { Detour, Roster }
 import ./rules
+import ./search
 
 const max_plans = 3
 
@@ -16,7 +17,7 @@ data Proposal { cost: Cost, roster: Int, detour: Detour? }
 // Returns the best plans that were found, with the best first.
 pub fn best_plans(today: Day) -> List<Plan> {
   var solver = Solver(today)
-  rosters = [Roster.as_scheduled(today, edit solver)]
+  rosters = search.rosters(today, edit solver)
 
   var plans = List<Plan>(), footprints = List<Set<Effect>>()
   for proposal in ranked_proposals(edit solver, rosters) {
@@ -43,7 +44,7 @@ fn ranked_proposals(edit solver: Solver, rosters: [Roster]) -> List<Proposal> {
     proposals.push(Proposal { cost: each_roster.cost, roster: position, detour: none })
     for aircraft in each_roster.involved {
       current = each_roster.lines[Int(aircraft)]
-      for way in solver.ways(aircraft, current.flights, ways_per_line) {
+      for way in solver.ways(aircraft, current.chain.flights, ways_per_line) {
         if way == current.best { continue }
         cost = each_roster.cost.minus(current.cost).plus(way.cost)
         proposals.push(Proposal { cost, roster: position, detour: Detour { aircraft, way } })

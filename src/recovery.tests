@@ -30,3 +30,35 @@ test "a repair that's done in time needs just one plan, which changes nothing" {
 test "there's no plan if the fleet can't get into position" {
   expect plans_with([only_of_its_type, (`, "until": "16:30"`, "")]) == []
 }
+
+test "swaps are weighed against delays and cancellations" {
+  expect plans_with([]) == [
+    "11440: XA11 G-CHAR@12:30, XA12 G-CHAR@14:30, XA21 G-CHAR@16:20, XA22 G-CHAR@18:15, "
+      + "XA31 G-BRAV@13:30, XA32 G-BRAV@15:30",
+    "14075: XA11 G-CHAR@12:30, XA12 G-CHAR@14:30, XA31 G-CHAR@16:20, XA32 G-CHAR@18:15",
+    "24400: XA11 G-CHAR@12:30, XA12 G-CHAR@14:30, XA31 canceled, XA32 canceled",
+  ]
+}
+
+test "a spare takes over the day of a plane that won't fly again" {
+  spare = `{"tail": "G-SPAR", "type": "A320", "turnaround": 40, "starts_at": "LHR"}, `
+  edits = [(`, "until": "16:30"`, ""), (`"aircraft": [`, (`"aircraft": [` + spare)[..])]
+  expect plans_with(edits)[0] == "1500: XA11 G-SPAR@12:30, XA12 G-SPAR@14:30, XA13 G-SPAR@17:30"
+}
+
+test "the only plane that could stand in isn't sent away from its maintenance" {
+  expect plans_with([(`, "until": "16:30"`, "")]) == []
+}
+
+test "a swap that costs more than the delay that it saves isn't ranked first" {
+  weights = (`"now"`, `"weights": {"swapped_flight": 5000}, "now"`)
+  expect plans_with([("16:30", "13:00"), weights])[0]
+    == "8560: XA11 G-ALFA@13:00, XA12 G-ALFA@14:55"
+}
+
+test "two planes can be grounded at once" {
+  both = (`"16:30"}`, `"16:30"}, {"aircraft": "G-BRAV", "until": "19:00"}`)
+  expect plans_with([both])[0]
+    == "33840: XA11 G-CHAR@12:30, XA12 G-CHAR@14:30, "
+      + "XA21 G-CHAR@16:20, XA22 G-CHAR@18:15, XA31 canceled, XA32 canceled"
+}

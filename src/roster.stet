@@ -3,11 +3,48 @@
 import ./day { AircraftId, Day, FlightId }
 import ./line { Solver, Way }
 import ./plan { Cost, Leg, Plan }
+import ./trades { Chain }
 
 pub data Line {
-  flights: List<FlightId>,
+  aircraft: AircraftId,
+  chain: Chain,
   best: Way?,  // This is none if the aircraft is stuck.
   cost: Cost,
+  fingerprint: u64,
+}
+
+pub fn Line.new(
+  today: Day,
+  edit solver: Solver,
+  aircraft: AircraftId,
+  flights: [FlightId],
+) -> Line {
+  var ways = solver.ways(aircraft, flights, 1)
+  best = ways.pop()
+  stops = List.filled_by(flights.size + 1, done => solver.stop(aircraft, flights, done))
+
+  // Which line a canceled trip is in makes no difference to a plan, so it's left out of this.
+  flown = if best is some(way) { way.legs.map(leg => leg.flight) } else { copy flights }
+  var fingerprint = mix(u64(Int(aircraft)), u64(Int(best is none)))
+  for id in flown { fingerprint = mix(fingerprint, u64(Int(id))) }
+
+  cost = best?.cost else stuck_cost(today, flights)
+  Line { aircraft, chain: Chain { flights, stops }, best, cost, fingerprint }
+}
+
+fn mix(hash: u64, value: u64) -> u64 {
+  product = ((hash *% 1_000_003) +% value +% 1) *% 0x9e37_79b9_7f4a_7c15
+  product ^ (product >> 29)
+}
+
+// Returns the cost that `Line.new` would give this line.
+pub fn line_cost(
+  today: Day,
+  edit solver: Solver,
+  aircraft: AircraftId,
+  flights: [FlightId],
+) -> Cost {
+  solver.cheapest(aircraft, flights) else stuck_cost(today, flights)
 }
 
 // A stuck line is also charged for all of its flights, so that handing some on counts as progress.
@@ -20,32 +57,38 @@ fn stuck_cost(today: Day, flights: [FlightId]) -> Cost {
   cost
 }
 
-pub fn Line.new(
-  today: Day,
-  edit solver: Solver,
-  aircraft: AircraftId,
-  flights: [FlightId],
-) -> Line {
-  best = solver.ways(aircraft, flights, 1).pop()
-  Line { flights, best, cost: best?.cost else stuck_cost(today, flights) }
+// Returns true unless every flight in the line leaves on time.
+pub fn Line.is_troubled(self, today: Day) -> Bool {
+  way = @best else return true
+  not way.canceled.is_empty()
+    or way.legs.any(leg => leg.departs > today.flights[leg.flight].departs)
 }
 
 pub data Roster {
   lines: List<Frozen<Line>>,  // One for each of the day's aircraft.
-  cost: Cost,
-  involved: List<AircraftId>,  // The aircraft whose trouble is being worked on.
+  cost: Cost = Cost {},
+  fingerprint: u64 = 0,             // Rosters that make the same plan have the same one.
+  involved: List<AircraftId> = [],  // The aircraft whose trouble is being worked on.
 }
 
 pub fn Roster.as_scheduled(today: Day, edit solver: Solver) -> Roster {
-  var roster = Roster { lines: [], cost: Cost {}, involved: [] }
-  for id: AircraftId, aircraft in today.aircraft {
+  var roster = Roster { lines: [] }
+  for id: AircraftId, _ in today.aircraft {
     scheduled = Line(today, edit solver, id, today.remaining(id))
     roster.cost = roster.cost.plus(scheduled.cost)
+    roster.fingerprint = roster.fingerprint +% scheduled.fingerprint
     roster.lines.push(Frozen.of(scheduled))
-    if aircraft.is_grounded() { roster.involved.push(id) }
   }
 
   roster
+}
+
+pub fn Roster.assign(edit self, take new_line: Line) {
+  edit slot = @lines[Int(new_line.aircraft)]
+  @cost = @cost.minus(slot.cost).plus(new_line.cost)
+  @fingerprint = @fingerprint -% slot.fingerprint +% new_line.fingerprint
+  @involved.push_unique(new_line.aircraft)
+  slot = Frozen.of(new_line)
 }
 
 // A way other than the cheapest for one of a roster's aircraft.

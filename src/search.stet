@@ -1,0 +1,117 @@
+// Looks for good rosters by a beam search. Each round tries every trade between an aircraft that's
+// in trouble and another of its type, and carries the cheapest results into the next round. A trade
+// may pass the trouble on, or make things worse, for a later one to mend.
+import ./day { AircraftId, Day }
+import ./line { Solver }
+import ./plan { Cost }
+import ./roster { Line, Roster, line_cost }
+import ./trades
+
+// How hard to look. Effort is counted in the solver's steps and not in seconds, so that the same
+// day always gets the same plans.
+data Effort {
+  width: Int,           // The rosters that are carried from one round to the next.
+  work_per_round: Int,  // After this, a round tries no more of them.
+  patience: Int,        // The rounds in a row that may find nothing cheaper.
+}
+
+const thorough = Effort { width: 100, work_per_round: 5_000_000, patience: 3 }
+
+// Only this many of one pair's trades go on, to leave room in the beam for other partners.
+const trades_per_pair = 4
+
+// Returns the rosters that were found, with the one that leaves the grounding untreated first.
+pub fn rosters(today: Day, edit solver: Solver) -> List<Roster> {
+  var start = Roster.as_scheduled(today, edit solver)
+  start.involved = today.aircraft_ids().filter(id => {
+    today.aircraft[id].is_grounded() or start.lines[Int(id)].best is none
+  })
+
+  explore(today, edit solver, start, today.aircraft_ids(), thorough)
+}
+
+fn explore(
+  today: Day,
+  edit solver: Solver,
+  start: Roster,
+  partners: [AircraftId],
+  effort: Effort,
+) -> List<Roster> {
+  var found: List<Roster> = [start], frontier: List<Roster> = [start]
+  var seen = Set.of([start.fingerprint]), best = start.cost, idle_rounds = 0
+  while not frontier.is_empty() and idle_rounds < effort.patience {
+    var next = Beam { width: effort.width }
+    work_limit = solver.work + effort.work_per_round
+    for parent in frontier {
+      if solver.work > work_limit { break }
+      expand(today, edit solver, parent, partners, seen, edit next)
+    }
+
+    frontier = take next.rosters
+    for kept in frontier { seen.add(kept.fingerprint) }
+    found.extend(frontier)
+    if frontier.first() is some(leader) and leader.cost < best {
+      best = leader.cost
+      idle_rounds = 0
+    } else {
+      idle_rounds += 1
+    }
+  }
+
+  found
+}
+
+// Offers `next` the rosters that are one step from `parent`.
+fn expand(
+  today: Day,
+  edit solver: Solver,
+  parent: Roster,
+  partners: [AircraftId],
+  seen: Set<u64>,
+  edit next: Beam,
+) {
+  for troubled in parent.involved {
+    mine = parent.lines[Int(troubled)]
+    if not mine.is_troubled(today) { continue }
+
+    trades.each_reordering(mine.chain, flights => {
+      var child = parent
+      child.assign(Line(today, edit solver, troubled, flights))
+      if not seen.has(child.fingerprint) { next.offer(child) }
+    })
+
+    kind = today.aircraft[troubled].kind
+    for partner in partners {
+      if partner == troubled or today.aircraft[partner].kind != kind { continue }
+      theirs = parent.lines[Int(partner)]
+      rest = parent.cost.minus(mine.cost).minus(theirs.cost)
+      var pair = Beam { width: trades_per_pair }
+      trades.each_trade(mine.chain, theirs.chain, (my_flights, their_flights) => {
+        cost = rest
+          .plus(line_cost(today, edit solver, troubled, my_flights))
+          .plus(line_cost(today, edit solver, partner, their_flights))
+        if not (next.has_room_for(cost) and pair.has_room_for(cost)) { return }
+
+        var child = parent
+        child.assign(Line(today, edit solver, troubled, my_flights))
+        child.assign(Line(today, edit solver, partner, their_flights))
+        if not seen.has(child.fingerprint) { pair.offer(child) }
+      })
+
+      for child in take pair.rosters { next.offer(child) }
+    }
+  }
+}
+
+// The cheapest few different rosters that were offered, with the cheapest first.
+type Beam { width: Int, rosters: List<Roster> = [] }
+
+fn Beam.has_room_for(self, cost: Cost) -> Bool {
+  @rosters.size < @width or cost < @rosters[@width - 1].cost
+}
+
+fn Beam.offer(edit self, take offered: Roster) {
+  if @rosters.any(kept => kept.fingerprint == offered.fingerprint) { return }
+  @rosters.insert(@rosters.partition_point(kept => kept.cost <= offered.cost), offered)
+  @rosters.truncate(@width)
+}
