@@ -1,3 +1,5 @@
+import ./exhaustive
+import ./random_days { random_day }
 import ./helpers { noon_with, summary }
 
 // With this edit, no other aircraft can stand in for the grounded one.
@@ -61,4 +63,28 @@ test "two planes can be grounded at once" {
   expect plans_with([both])[0]
     == "33840: XA11 G-CHAR@12:30, XA12 G-CHAR@14:30, "
       + "XA21 G-CHAR@16:20, XA22 G-CHAR@18:15, XA31 canceled, XA32 canceled"
+}
+
+test "a plane that's only running late is helped too" {
+  edits = [only_of_its_type, ("16:30", "12:30"), (`"lands": "12:30"`, `"lands": "19:00"`)]
+  expect plans_with(edits)[0] == "22440: XA21 G-CHAR@17:25, XA22 G-CHAR@19:20"
+}
+
+fn best_score(today: Day) -> Int? {
+  best_plans(today).first().map(best => best.cost(today).score)
+}
+
+// The search isn't exhaustive, so this holds for nearly all small days and not for every one.
+test "on these small days, the first plan is the best that there is" {
+  seed = each(0..400)
+  today = random_day(seed, 3 + seed % 2, 4)
+  expect best_score(today) == exhaustive.best_score(today)
+}
+
+// `best_plans` also panics if a plan breaks a rule.
+test "no plan scores better than the rules allow" (seed: u32) {
+  today = random_day(Int(seed), 3, 4)
+  if best_score(today) is some(score) {
+    expect exhaustive.best_score(today) is some(lowest) and lowest <= score
+  }
 }

@@ -16,18 +16,31 @@ data Effort {
 }
 
 const thorough = Effort { width: 100, work_per_round: 5_000_000, patience: 3 }
+const quick = Effort { width: 4, work_per_round: 500_000, patience: 2 }
 
 // Only this many of one pair's trades go on, to leave room in the beam for other partners.
 const trades_per_pair = 4
 
-// Returns the rosters that were found, with the one that leaves the grounding untreated first.
+// Returns the rosters that were found for the grounding. Some of them may have a stuck aircraft.
 pub fn rosters(today: Day, edit solver: Solver) -> List<Roster> {
+  fleet = today.aircraft_ids()
+  serviceable = fleet.filter(id => not today.aircraft[id].is_grounded())
+
+  // Planes that were running late anyway are dealt with first, and in just one way, so that the
+  // controller's choices differ in how they handle the grounding.
   var start = Roster.as_scheduled(today, edit solver)
-  start.involved = today.aircraft_ids().filter(id => {
+  for id in serviceable {
+    if not start.lines[Int(id)].is_troubled(today) { continue }
+    start.involved = [id]
+    found = explore(today, edit solver, start, serviceable, quick)
+    start = copy found.min_by(option => option.cost) else panic("the start is among those found")
+  }
+
+  start.involved = fleet.filter(id => {
     today.aircraft[id].is_grounded() or start.lines[Int(id)].best is none
   })
 
-  explore(today, edit solver, start, today.aircraft_ids(), thorough)
+  explore(today, edit solver, start, fleet, thorough)
 }
 
 fn explore(
@@ -72,7 +85,9 @@ fn expand(
 ) {
   for troubled in parent.involved {
     mine = parent.lines[Int(troubled)]
-    if not mine.is_troubled(today) { continue }
+
+    // A grounded plane that will be repaired in time may still be of use to a late one.
+    if not (mine.is_troubled(today) or today.aircraft[troubled].is_grounded()) { continue }
 
     trades.each_reordering(mine.chain, flights => {
       var child = parent

@@ -1,0 +1,110 @@
+// Makes up small, crowded days, in which curfews, maintenance, seats and lateness all get in the
+// way.
+import random
+import ./clock { format }
+import ./day { Day }
+import ./input
+
+const codes = ["HUB", "AAA", "BBB", "CCC"]
+const now = 12 * 60
+
+pub fn random_day(seed: Int, fleet_size: Int, most_legs: Int) -> Day {
+  var rng = random.new(seed)
+  airports = codes.map(code => "\{\"code\": \"{code}\", \"curfews\": [{curfew(edit rng)}]}")
+  var fleet = List<Text>(), flights = List<Text>(), visits = List<Text>(), grounded = List<Text>()
+  for number in 0..fleet_size {
+    tail = "P{number}"
+    turnaround = 5 * rng.between(4, 9)
+    seats = if rng.chance(0.2) { 150 } else { 180 }
+    var place = if rng.chance(0.7) { 0 } else { rng.below(codes.size) }
+    fleet.push(object([
+      ("tail", quoted(tail)),
+      ("type", quoted(if rng.chance(0.9) { "A320" } else { "B737" })),
+      ("seats", "{seats}"),
+      ("turnaround", "{turnaround}"),
+      ("starts_at", quoted(codes[place])),
+    ]))
+
+    var minute = now - 60 + 5 * rng.below(40)
+    for leg in 0..rng.between(if number == 0 { 1 } else { 0 }, most_legs) {
+      next = if place != 0 and rng.chance(0.8) {
+        0
+      } else {
+        (place + rng.between(1, 3)) % codes.size
+      }
+
+      arrives = minute + 5 * rng.between(8, 18)
+      var fields: List<(Str, Text)> = [
+        ("id", quoted("F{number}-{leg}")),
+        ("aircraft", quoted(tail)),
+        ("from", quoted(codes[place])),
+        ("to", quoted(codes[next])),
+        ("departs", time(minute)),
+        ("arrives", time(arrives)),
+        ("passengers", "{if rng.chance(0.05) { 0 } else { rng.between(20, seats) }}"),
+      ]
+      if minute < now {
+        fields.push(
+          if rng.chance(0.7) {
+            ("departed", time(rng.between(minute, now)))
+          } else {
+            ("waiting", "true")
+          }
+        )
+      }
+
+      flights.push(object(fields))
+      place = next
+      minute = arrives + turnaround + 5 * rng.below(12)
+      if rng.chance(0.1) {
+        visits.push(visit(tail, place, arrives + 10, minute + 60))
+        minute += 60
+      }
+    }
+
+    if rng.chance(0.2) {
+      visits.push(visit(tail, place, max(minute, 22 * 60), 30 * 60))
+    }
+
+    if number == 0 or rng.chance(0.1) {
+      until = if rng.chance(0.25) { "null" } else { time(now + 5 * rng.between(6, 90)) }
+      grounded.push(object([("aircraft", quoted(tail)), ("until", until)]))
+    }
+  }
+
+  input.read_day(object([
+    ("now", time(now)),
+    ("day_ends", time(max(24 * 60, now + 140 + most_legs * 250))),
+    ("grounded", list(grounded)),
+    ("airports", list(airports)),
+    ("aircraft", list(fleet)),
+    ("flights", list(flights)),
+    ("maintenance", list(visits)),
+  ]))
+}
+
+fn curfew(edit rng: random.Rng) -> Text {
+  from = 30 * rng.between(30, 47)
+  match rng.below(4) {
+    0 => ""
+    1 => object([("from", time(from)), ("to", time(from + 45))])
+    else => object([("from", time(max(from, 21 * 60))), ("to", time(6 * 60))])
+  }
+}
+
+fn visit(tail: Str, place: Int, from: Int, to: Int) -> Text {
+  object([
+    ("aircraft", quoted(tail)),
+    ("airport", quoted(codes[place])),
+    ("from", time(from)),
+    ("to", time(to)),
+  ])
+}
+
+fn quoted(text: Str) -> Text { "\"{text}\"" }
+fn time(minute: Int) -> Text { quoted(format(minute)) }
+fn list(items: [Text]) -> Text { "[{items.join(", ")}]" }
+
+fn object(fields: [(Str, Text)]) -> Text {
+  "\{{fields.map(((name, value)) => "{quoted(name)}: {value}").join(", ")}}"
+}
