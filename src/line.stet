@@ -43,7 +43,7 @@ pub fn Solver.stop(self, aircraft: AircraftId, line: [FlightId], done: Int) -> A
 
 // Returns the `count` cheapest ways, or as many as there are, with the cheapest first.
 pub fn Solver.ways(edit self, aircraft: AircraftId, line: [FlightId], count: Int) -> List<Way> {
-  @fill(aircraft, line, count)
+  @fill(aircraft, line, count, plan.no_limit)
   var ways = List<Way>()
   for at in @bounds[line.size]..@table.size {
     if ways.size < count and @can_finish(aircraft, line, @table[at]) {
@@ -54,21 +54,22 @@ pub fn Solver.ways(edit self, aircraft: AircraftId, line: [FlightId], count: Int
   ways
 }
 
-// Returns the cost of the cheapest way, without writing it out.
-pub fn Solver.cheapest(edit self, aircraft: AircraftId, line: [FlightId]) -> Cost? {
-  @fill(aircraft, line, 1)
+// Returns the cost of the cheapest way, if that's below the limit. Most lines that the search tries
+// are hopeless, and a limit lets it give up on them early.
+pub fn Solver.cheapest(edit self, aircraft: AircraftId, line: [FlightId], limit: Cost) -> Cost? {
+  @fill(aircraft, line, 1, limit)
   finished = @table[@bounds[line.size]..].first_where(last => @can_finish(aircraft, line, last))
   finished?.cost
 }
 
-fn Solver.fill(edit self, aircraft: AircraftId, line: [FlightId], count: Int) {
+fn Solver.fill(edit self, aircraft: AircraftId, line: [FlightId], count: Int, limit: Cost) {
   start = @starts[Int(aircraft)]
   @table.clear()
   @bounds.clear()
   @bounds.push(0)
   is_late = @today.aircraft[aircraft].appointments.first() is some(first)
     and start.free > max(first.from, @today.now)
-  if not is_late {
+  if not is_late and Cost {} < limit {
     @table.push(Progress { done: 0, ready: start.ready, attended: 0, cost: Cost {} })
   }
 
@@ -78,6 +79,7 @@ fn Solver.fill(edit self, aircraft: AircraftId, line: [FlightId], count: Int) {
     @candidates.clear()
     for at in @bounds[done - 1]..@bounds[done] { @try_flying(aircraft, line[done - 1], at) }
     @try_canceling(aircraft, line, done)
+    @candidates.retain(candidate => candidate.cost < limit)
     @keep_best(count)
     @work += 1 + @candidates.size
     @bounds.push(@table.size)

@@ -55,6 +55,9 @@ pub data Cost {
 
 pub Cost is Ordered
 
+// This is above any real cost, and leaves room to subtract one.
+pub const no_limit = Cost { stuck: 1 << 60 }
+
 pub fn Cost.of_flying(today: Day, flight: Flight, aircraft: AircraftId, departs: Minute) -> Cost {
   delay = departs - flight.departs
   is_swapped = aircraft != flight.aircraft

@@ -37,14 +37,20 @@ fn mix(hash: u64, value: u64) -> u64 {
   product ^ (product >> 29)
 }
 
-// Returns the cost that `Line.new` would give this line.
+// Returns the cost that `Line.new` would give this line, if that's below the limit.
 pub fn line_cost(
   today: Day,
   edit solver: Solver,
   aircraft: AircraftId,
   flights: [FlightId],
-) -> Cost {
-  solver.cheapest(aircraft, flights) else stuck_cost(today, flights)
+  limit: Cost,
+) -> Cost? {
+  if solver.cheapest(aircraft, flights, limit) is some(cost) { return cost }
+  if limit.stuck <= 0 { return none }
+
+  // Every way would have been below this limit, so there's none.
+  cost = stuck_cost(today, flights)
+  if cost < limit { cost } else { none }
 }
 
 // A stuck line is also charged for all of its flights, so that handing some on counts as progress.

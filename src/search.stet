@@ -102,10 +102,11 @@ fn expand(
       rest = parent.cost.minus(mine.cost).minus(theirs.cost)
       var pair = Beam { width: trades_per_pair }
       trades.each_trade(mine.chain, theirs.chain, (my_flights, their_flights) => {
-        cost = rest
-          .plus(line_cost(today, edit solver, troubled, my_flights))
-          .plus(line_cost(today, edit solver, partner, their_flights))
-        if not (next.has_room_for(cost) and pair.has_room_for(cost)) { return }
+        room = (if next.limit() < pair.limit() { next.limit() } else { pair.limit() }).minus(rest)
+        their_cost = line_cost(today, edit solver, partner, their_flights, room) else return
+        if line_cost(today, edit solver, troubled, my_flights, room.minus(their_cost)) is none {
+          return
+        }
 
         var child = parent
         child.assign(Line(today, edit solver, troubled, my_flights))
@@ -121,8 +122,9 @@ fn expand(
 // The cheapest few different rosters that were offered, with the cheapest first.
 type Beam { width: Int, rosters: List<Roster> = [] }
 
-fn Beam.has_room_for(self, cost: Cost) -> Bool {
-  @rosters.size < @width or cost < @rosters[@width - 1].cost
+// A roster has to cost less than this to get in.
+fn Beam.limit(self) -> Cost {
+  if @rosters.size < @width { plan.no_limit } else { @rosters[@width - 1].cost }
 }
 
 fn Beam.offer(edit self, take offered: Roster) {
