@@ -12,42 +12,72 @@ const max_plans = 3
 const ways_per_line = 16
 
 // A plan that hasn't been written out yet.
-data Proposal { cost: Cost, roster: Int, detour: Detour? }
+data Proposal { cost: Cost, approach: u64, roster: Int, detour: Detour? }
 
 // Returns the best plans that were found, with the best first.
 pub fn best_plans(today: Day) -> List<Plan> {
   var solver = Solver(today)
   rosters = search.rosters(today, edit solver)
 
-  var plans = List<Plan>(), footprints = List<Set<Effect>>()
-  for proposal in ranked_proposals(edit solver, rosters) {
-    candidate = rosters[proposal.roster].plan(today, proposal.detour)
-
-    // A better plan with more changes piled on top isn't another choice.
-    effects = footprint(today, candidate)
-    if footprints.any(better => effects.has_all(better)) { continue }
-
-    broken = rules.broken_rules(today, candidate)
-    if not broken.is_empty() { panic("the search made a plan that breaks a rule") }
-    plans.push(candidate)
-    footprints.push(effects)
-    if plans.size == max_plans { break }
+  plans = choose(today, rosters, ranked_proposals(today, edit solver, rosters))
+  for chosen in plans {
+    if not rules.broken_rules(today, chosen).is_empty() {
+      panic("the search made a plan that breaks a rule")
+    }
   }
 
-  plans
+  plans.sorted_by(chosen => chosen.cost(today))
 }
 
-fn ranked_proposals(edit solver: Solver, rosters: [Roster]) -> List<Proposal> {
+// Takes the cheapest plans, but a near twin of one that's taken only fills a place that's left
+// over.
+fn choose(today: Day, rosters: [Roster], proposals: [Proposal]) -> List<Plan> {
+  var chosen = List<Proposal>(), twins = List<Proposal>(), footprints = List<Set<Effect>>()
+  for proposal in proposals {
+    if chosen.size == max_plans { break }
+
+    // A better plan with more changes piled on top isn't another choice.
+    effects = footprint(today, rosters[proposal.roster].plan(today, proposal.detour))
+    if footprints.any(better => effects.has_all(better)) { continue }
+    footprints.push(effects)
+
+    if chosen.any(better => is_near_twin(proposal, better)) {
+      twins.push(proposal)
+    } else {
+      chosen.push(proposal)
+    }
+  }
+
+  (chosen + twins).first_items(max_plans).map(pick => rosters[pick.roster].plan(today, pick.detour))
+}
+
+// On a large day there are many of these, and they'd leave the controller no real choice.
+fn is_near_twin(proposal: Proposal, better: Proposal) -> Bool {
+  proposal.approach == better.approach
+    and proposal.cost.score - better.cost.score <= better.cost.score / 10
+}
+
+fn ranked_proposals(today: Day, edit solver: Solver, rosters: [Roster]) -> List<Proposal> {
   var proposals = List<Proposal>()
-  for position, each_roster in rosters {
-    if each_roster.cost.stuck > 0 { continue }
-    proposals.push(Proposal { cost: each_roster.cost, roster: position, detour: none })
-    for aircraft in each_roster.involved {
-      current = each_roster.lines[Int(aircraft)]
+  for position, base in rosters {
+    if base.cost.stuck > 0 { continue }
+    proposals.push(Proposal {
+      cost: base.cost,
+      approach: base.approach,
+      roster: position,
+      detour: none,
+    })
+
+    for aircraft in base.involved {
+      current = base.lines[Int(aircraft)]
       for way in solver.ways(aircraft, current.chain.flights, ways_per_line) {
         if way == current.best { continue }
-        cost = each_roster.cost.minus(current.cost).plus(way.cost)
-        proposals.push(Proposal { cost, roster: position, detour: Detour { aircraft, way } })
+        proposals.push(Proposal {
+          cost: base.cost.minus(current.cost).plus(way.cost),
+          approach: base.approach -% current.approach +% roster.approach_of(today, aircraft, way),
+          roster: position,
+          detour: Detour { aircraft, way },
+        })
       }
     }
   }

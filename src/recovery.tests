@@ -88,3 +88,29 @@ test "no plan scores better than the rules allow" (seed: u32) {
     expect exhaustive.best_score(today) is some(lowest) and lowest <= score
   }
 }
+
+// Each of these spares could fly the grounded plane's day, for the same score.
+fn spares_at(airport: Str, kind: Str) -> Text {
+  entries = [1, 2, 3].map(n => {
+    `{"tail": "G-SP`
+      + "{n}\", \"type\": \"{kind}\", \"turnaround\": 40, \"starts_at\": \"{airport}\"}, "
+  })
+
+  `"aircraft": [` + entries.join("")
+}
+
+test "a near twin of a better plan gives way to a different plan" {
+  spares = spares_at("AMS", "B737")
+  expect plans_with([only_of_its_type, ("16:30", "13:00"), (`"aircraft": [`, spares)])
+      .first_items(2)
+    == [
+      "5860: XA11 G-ALFA@13:00, XA12 G-SP1@14:30, XA13 G-SP1@17:30",
+      "8560: XA11 G-ALFA@13:00, XA12 G-ALFA@14:55",
+    ]
+}
+
+test "spares for the very next flight are different choices" {
+  spares = spares_at("LHR", "B737")
+  expect plans_with([only_of_its_type, (`"aircraft": [`, spares)])
+    == [1, 2, 3].map(n => "1000: XA11 G-SP{n}@12:30, XA12 G-SP{n}@14:30")
+}

@@ -11,6 +11,7 @@ pub data Line {
   best: Way?,  // This is none if the aircraft is stuck.
   cost: Cost,
   fingerprint: u64,
+  approach: u64,
 }
 
 pub fn Line.new(
@@ -28,8 +29,27 @@ pub fn Line.new(
   var fingerprint = mix(u64(Int(aircraft)), u64(Int(best is none)))
   for id in flown { fingerprint = mix(fingerprint, u64(Int(id))) }
 
+  approach = if best is some(way) { approach_of(today, aircraft, way) } else { 0 }
   cost = best?.cost else stuck_cost(today, flights)
-  Line { aircraft, chain: Chain { flights, stops }, best, cost, fingerprint }
+  Line { aircraft, chain: Chain { flights, stops }, best, cost, fingerprint, approach }
+}
+
+// A plan's approach is what it cancels, and who flies each grounded plane's next flight. Returns
+// one aircraft's part of it, as a hash that can be added to the others'.
+pub fn approach_of(today: Day, aircraft: AircraftId, way: Way) -> u64 {
+  var approach: u64 = 0
+  for trip in way.canceled {
+    for id in trip { approach = approach +% mix(u64(Int(id)), 0) }
+  }
+
+  for leg in way.legs {
+    owner = today.flights[leg.flight].aircraft
+    if today.aircraft[owner].is_grounded() and today.remaining(owner).first() == leg.flight {
+      approach = approach +% mix(u64(Int(leg.flight)), u64(Int(aircraft) + 1))
+    }
+  }
+
+  approach
 }
 
 fn mix(hash: u64, value: u64) -> u64 {
@@ -73,7 +93,8 @@ pub fn Line.is_troubled(self, today: Day) -> Bool {
 pub data Roster {
   lines: List<Frozen<Line>>,  // One for each of the day's aircraft.
   cost: Cost = Cost {},
-  fingerprint: u64 = 0,             // Rosters that make the same plan have the same one.
+  fingerprint: u64 = 0,  // Rosters that make the same plan have the same one.
+  approach: u64 = 0,
   involved: List<AircraftId> = [],  // The aircraft whose trouble is being worked on.
 }
 
@@ -83,6 +104,7 @@ pub fn Roster.as_scheduled(today: Day, edit solver: Solver) -> Roster {
     scheduled = Line(today, edit solver, id, today.remaining(id))
     roster.cost = roster.cost.plus(scheduled.cost)
     roster.fingerprint = roster.fingerprint +% scheduled.fingerprint
+    roster.approach = roster.approach +% scheduled.approach
     roster.lines.push(Frozen.of(scheduled))
   }
 
@@ -93,6 +115,7 @@ pub fn Roster.assign(edit self, take new_line: Line) {
   edit slot = @lines[Int(new_line.aircraft)]
   @cost = @cost.minus(slot.cost).plus(new_line.cost)
   @fingerprint = @fingerprint -% slot.fingerprint +% new_line.fingerprint
+  @approach = @approach -% slot.approach +% new_line.approach
   @involved.push_unique(new_line.aircraft)
   slot = Frozen.of(new_line)
 }

@@ -1,9 +1,11 @@
 // Looks for good rosters by a beam search. Each round tries every trade between an aircraft that's
 // in trouble and another of its type, and carries the cheapest results into the next round. A trade
 // may pass the trouble on, or make things worse, for a later one to mend.
+import ./beam { Beam }
 import ./day { AircraftId, Day }
 import ./line { Solver }
 import ./plan { Cost }
+import ./relay
 import ./roster { Line, Roster, line_cost }
 import ./trades
 
@@ -15,11 +17,11 @@ data Effort {
   patience: Int,        // The rounds in a row that may find nothing cheaper.
 }
 
-const thorough = Effort { width: 100, work_per_round: 5_000_000, patience: 3 }
+const thorough = Effort { width: 100, work_per_round: 5_000_000, patience: 4 }
 const quick = Effort { width: 4, work_per_round: 500_000, patience: 2 }
 
 // Only this many of one pair's trades go on, to leave room in the beam for other partners.
-const trades_per_pair = 4
+const trades_per_pair = 3
 
 // Returns the rosters that were found for the grounding. Some of them may have a stuck aircraft.
 pub fn rosters(today: Day, edit solver: Solver) -> List<Roster> {
@@ -32,7 +34,7 @@ pub fn rosters(today: Day, edit solver: Solver) -> List<Roster> {
   for id in serviceable {
     if not start.lines[Int(id)].is_troubled(today) { continue }
     start.involved = [id]
-    found = explore(today, edit solver, start, serviceable, quick)
+    found = explore(today, edit solver, [start], serviceable, quick)
     start = copy found.min_by(option => option.cost) else panic("the start is among those found")
   }
 
@@ -40,18 +42,28 @@ pub fn rosters(today: Day, edit solver: Solver) -> List<Roster> {
     today.aircraft[id].is_grounded() or start.lines[Int(id)].best is none
   })
 
-  explore(today, edit solver, start, fleet, thorough)
+  var seeds = Beam { width: thorough.width }
+  for id in start.involved {
+    base = copy (seeds.rosters.first() else start)
+    relay.pass_on(today, edit solver, base, id, edit seeds)
+  }
+
+  explore(today, edit solver, [start] + seeds.rosters, fleet, thorough)
 }
 
 fn explore(
   today: Day,
   edit solver: Solver,
-  start: Roster,
+  starts: [Roster],
   partners: [AircraftId],
   effort: Effort,
 ) -> List<Roster> {
-  var found: List<Roster> = [start], frontier: List<Roster> = [start]
-  var seen = Set.of([start.fingerprint]), best = start.cost, idle_rounds = 0
+  var found = copy starts, frontier = copy starts
+  var seen = Set.of(starts.map(start => start.fingerprint)), best = plan.no_limit, idle_rounds = 0
+  for start in starts {
+    if start.cost < best { best = start.cost }
+  }
+
   while not frontier.is_empty() and idle_rounds < effort.patience {
     var next = Beam { width: effort.width }
     work_limit = solver.work + effort.work_per_round
@@ -117,18 +129,4 @@ fn expand(
       for child in take pair.rosters { next.offer(child) }
     }
   }
-}
-
-// The cheapest few different rosters that were offered, with the cheapest first.
-type Beam { width: Int, rosters: List<Roster> = [] }
-
-// A roster has to cost less than this to get in.
-fn Beam.limit(self) -> Cost {
-  if @rosters.size < @width { plan.no_limit } else { @rosters[@width - 1].cost }
-}
-
-fn Beam.offer(edit self, take offered: Roster) {
-  if @rosters.any(kept => kept.fingerprint == offered.fingerprint) { return }
-  @rosters.insert(@rosters.partition_point(kept => kept.cost <= offered.cost), offered)
-  @rosters.truncate(@width)
 }
