@@ -4,7 +4,6 @@
 import ./beam { Beam }
 import ./day { AircraftId, Day }
 import ./line { Solver }
-import ./plan { Cost }
 import ./relay
 import ./roster { Line, Roster, line_cost }
 import ./trades
@@ -34,7 +33,7 @@ pub fn rosters(today: Day, edit solver: Solver) -> List<Roster> {
   for id in serviceable {
     if not start.lines[Int(id)].is_troubled(today) { continue }
     start.involved = [id]
-    found = explore(today, edit solver, [start], serviceable, quick)
+    found = explore(today, edit solver, start, [], serviceable, quick)
     start = copy found.min_by(option => option.cost) else panic("the start is among those found")
   }
 
@@ -48,31 +47,33 @@ pub fn rosters(today: Day, edit solver: Solver) -> List<Roster> {
     relay.pass_on(today, edit solver, base, id, edit seeds)
   }
 
-  explore(today, edit solver, [start] + seeds.rosters, fleet, thorough)
+  explore(today, edit solver, start, seeds.rosters, fleet, thorough)
 }
 
+// The seeds join the rosters that the first round finds.
 fn explore(
   today: Day,
   edit solver: Solver,
-  starts: [Roster],
+  start: Roster,
+  seeds: [Roster],
   partners: [AircraftId],
   effort: Effort,
 ) -> List<Roster> {
-  var found = copy starts, frontier = copy starts
-  var seen = Set.of(starts.map(start => start.fingerprint)), best = plan.no_limit, idle_rounds = 0
-  for start in starts {
-    if start.cost < best { best = start.cost }
+  var found: List<Roster> = [start], frontier: List<Roster> = [start]
+  var seen = Set.of([start.fingerprint]), best = start.cost, idle_rounds = 0
+  var next = Beam {
+    width: effort.width,
+    rosters: seeds.filter(seed => not seen.has(seed.fingerprint)),
   }
 
   while not frontier.is_empty() and idle_rounds < effort.patience {
-    var next = Beam { width: effort.width }
     work_limit = solver.work + effort.work_per_round
     for parent in frontier {
       if solver.work > work_limit { break }
       expand(today, edit solver, parent, partners, seen, edit next)
     }
 
-    frontier = take next.rosters
+    frontier = replace(edit next.rosters, [])
     for kept in frontier { seen.add(kept.fingerprint) }
     found.extend(frontier)
     if frontier.first() is some(leader) and leader.cost < best {
