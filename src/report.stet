@@ -131,9 +131,12 @@ fn swaps(today: Day, aircraft: AircraftId, route: [Leg]) -> List<Text> {
   rows
 }
 
+// A round trip that's made of two aircraft's flights may be listed from its later one.
 fn cancellation(today: Day, trip: [FlightId]) -> Text {
-  stops = trip.map(id => today.airports[today.flights[id].from].code)
-  "Cancel the round trip {stops.join("-")}-{stops[0]}: {names(today, trip)}"
+  first = trip.find_min_by(id => today.flights[id].departs) else panic("a trip has a flight")
+  flights = trip[first..] + trip[..first]
+  stops = flights.map(id => today.airports[today.flights[id].from].code)
+  "Cancel the round trip {stops.join("-")}-{stops[0]}: {names(today, flights)}"
 }
 
 fn new_overnight(today: Day, aircraft: AircraftId, route: [Leg]) -> List<Text> {

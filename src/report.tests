@@ -32,3 +32,9 @@ test "a plan with no changes says so" {
   expect ranked(today, [shown])
     == "\nPlan 1 of 1, score 0\n  Nothing has to change, and no passenger is affected.\n"
 }
+
+test "a canceled trip is named from its earliest flight" {
+  today = noon_with([])
+  trip = ["XA12", "XA11"].map(name => helpers.flight_id(today, name))
+  expect cancellation(today, trip) == "Cancel the round trip LHR-AMS-LHR: XA11, XA12"
+}
