@@ -22,6 +22,11 @@ examples=$(dirname "$0")/../examples
 
 expect_exit 0 "$PROGRAM" "$examples/noon.json"
 expect_text out 'G-ALFA is grounded at LHR until 16:30'
+expect_text out 'Plan 3 of 3'
+
+sed 's/, "until": "16:30"//' "$examples/noon.json" > all-day.json
+expect_exit 1 "$PROGRAM" all-day.json
+expect_text out 'No plan was found'
 
 expect_exit 2 "$PROGRAM" missing
 expect_text err 'no such file or folder'

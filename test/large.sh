@@ -1,0 +1,71 @@
+#!/bin/sh
+# Runs the built program on a large airline's day: 200 aircraft of one type and about 1,400 flights
+# through one hub, with curfews, maintenance and a tenth of the fleet running late. The program
+# panics if one of its plans breaks a rule.
+set -eu
+
+# Writes the day. The argument ends the grounded aircraft's entry.
+make_day() {
+  awk -v planes="${PLANES:-200}" -v until="$1" '
+    function clock(minute) { return sprintf("\"%02d:%02d\"", minute / 60, minute % 60) }
+    function below(n) { seed = seed * 16807 % 2147483647; return seed % n }
+    function curfew(from) { return "\"curfews\": [{\"from\": \"" from "\", \"to\": \"05:00\"}]" }
+
+    function add_flight(plane, from, to, departs, arrives, lateness,    status) {
+      if (departs < 720) status = ", \"departed\": " clock(departs)
+      if (departs < 720 && arrives > 720) status = status ", \"lands\": " clock(arrives + lateness)
+      flights++
+      printf "%s{\"id\": \"F%d\", \"aircraft\": \"P%d\", \"from\": \"%s\", \"to\": \"%s\", ",
+        (flights > 1 ? "," : ""), flights, plane, from, to
+      printf "\"departs\": %s, \"arrives\": %s, \"passengers\": %d%s}\n",
+        clock(departs), clock(arrives), 60 + below(120), status
+    }
+
+    BEGIN {
+      seed = 2
+      spokes = int(planes * 0.3)
+      print "{\"now\": \"12:00\", \"day_ends\": \"03:00+1\","
+      print "\"grounded\": [{\"aircraft\": \"P0\"" until "}],"
+      print "\"airports\": [{\"code\": \"HUB\", " curfew("23:45") "}"
+      for (s = 0; s < spokes; s++) print ",{\"code\": \"S" s "\", " curfew("23:00") "}"
+
+      print "], \"aircraft\": ["
+      for (p = 0; p < planes; p++) {
+        printf "%s{\"tail\": \"P%d\", \"type\": \"A320\", ", (p ? "," : ""), p
+        print "\"turnaround\": 35, \"starts_at\": \"HUB\"}"
+      }
+
+      print "], \"flights\": ["
+      for (p = 0; p < planes; p++) {
+        minute = p ? 360 + below(120) : 730
+        lateness = below(10) ? 0 : 20 + below(60)
+        place = "HUB"
+        while (1) {
+          if (place == "HUB") { to = "S" below(spokes); duration = 55 + below(55) } else to = "HUB"
+          if (minute + duration > 1350) break
+          add_flight(p, place, to, minute, minute + duration, lateness)
+          place = to
+          minute += duration + 35 + below(35)
+        }
+        overnight[p] = place
+      }
+
+      print "], \"maintenance\": ["
+      for (p = 3; p < planes; p += 7) {
+        printf "%s{\"aircraft\": \"P%d\", \"airport\": \"%s\", ", (p > 3 ? "," : ""), p, overnight[p]
+        print "\"from\": \"23:30\", \"to\": \"04:00+1\"}"
+      }
+      print "]}"
+    }'
+}
+
+# With so many planes to trade with, the best plan shouldn't have to cancel anything.
+expect_three_plans() {
+  make_day "$1" > day.json
+  "$PROGRAM" day.json > out
+  [ "$(grep -c '^Plan [123] of 3' out)" = 3 ] || { echo "expected three plans"; cat out; exit 1; }
+  grep -A1 '^Plan 1' out | grep -q 'Canceled: nobody' || { echo "plan 1 cancels"; cat out; exit 1; }
+}
+
+expect_three_plans ', "until": "17:00"'
+expect_three_plans ''
