@@ -16,17 +16,21 @@ data Proposal { cost: Cost, approach: u64, roster: Int, detour: Detour? }
 
 // Returns the best plans that were found, with the best first.
 pub fn best_plans(today: Day) -> List<Plan> {
-  var solver = Solver(today)
-  rosters = search.rosters(today, edit solver)
-
-  plans = choose(today, rosters, ranked_proposals(today, edit solver, rosters))
-  for chosen in plans {
-    if not rules.broken_rules(today, chosen).is_empty() {
-      panic("the search made a plan that breaks a rule")
-    }
+  claim every chosen in result { rules.is_safe(today, chosen) }
+  claim result.size <= 3
+  claim every i in 1..result.size {
+    result[i - 1].cost(today).score <= result[i].cost(today).score
   }
 
-  plans.sorted_by(chosen => chosen.cost(today))
+  var solver = Solver(today)
+  rosters = search.rosters(today, edit solver)
+  plans = choose(today, rosters, ranked_proposals(today, edit solver, rosters))
+    .sorted_by(chosen => chosen.cost(today).score)
+  if not plans.all(chosen => rules.is_safe(today, chosen)) {
+    panic("the search made a plan that breaks a rule")
+  }
+
+  plans
 }
 
 // Takes the cheapest plans, but a near twin of one that's taken only fills a place that's left

@@ -4,6 +4,7 @@ import ./clock { format }
 import ./day { AircraftId, Appointment, Day, FlightId }
 import ./plan { Change, Leg, Plan }
 import ./recovery { Obstacle }
+import ./rules
 import ./timing
 
 // Says what's grounded, and what's at stake.
@@ -62,6 +63,8 @@ pub fn no_plan(today: Day, obstacles: [Obstacle]) -> Text {
 }
 
 pub fn ranked(today: Day, plans: [Plan]) -> Text {
+  proved require every shown in plans { rules.is_safe(today, shown) }
+
   var text = ""
   for rank, shown in plans {
     text.add("\nPlan {rank + 1} of {plans.size}, score {shown.cost(today).score.with_commas()}\n")

@@ -33,9 +33,7 @@ pub fn Rule.holds(self, today: Day, plan: Plan) -> Bool {
   }
 }
 
-pub fn broken_rules(today: Day, plan: Plan) -> List<Rule> {
-  Rule.all.filter(rule => not rule.holds(today, plan))
-}
+pub fn is_safe(today: Day, plan: Plan) -> Bool { Rule.all.all(rule => rule.holds(today, plan)) }
 
 fn is_each_flight_listed_once(today: Day, plan: Plan) -> Bool {
   flown = plan.routes.flat_map(route => route.map(leg => leg.flight))

@@ -8,7 +8,10 @@ const trip = "XA11 XA12"
 
 fn broken(routes: [Str], canceled: [Str], edits: [(Str, Str)] = []) -> List<Rule> {
   today = noon_with(edits)
-  broken_rules(today, plan_of(today, routes, canceled))
+  tried = plan_of(today, routes, canceled)
+  found = Rule.all.filter(rule => not rule.holds(today, tried))
+  expect is_safe(today, tried) == found.is_empty()
+  found
 }
 
 test "a cancellation, a swap and a delay can each be safe" {

@@ -33,8 +33,20 @@ pub fn start_of(today: Day, id: AircraftId) -> Start {
 // Returns the first minute, from `ready` and its scheduled time on, at which a flight can take off
 // and land outside the curfews. Returns none if it couldn't land by the deadline.
 pub fn earliest_departure(today: Day, flight: Flight, ready: Minute, deadline: Minute) -> Minute? {
+  claim if result is some(minute) { can_leave(today, flight, ready, deadline, minute) }
+  claim every minute: Int {
+    if can_leave(today, flight, ready, deadline, minute) {
+      result is some(first) and first <= minute
+    }
+  }
+
   var departs = max(ready, flight.departs)
   while departs + flight.duration() <= deadline {
+    invariant departs >= ready and departs >= flight.departs
+    invariant every minute: Int {
+      if minute < departs { not can_leave(today, flight, ready, deadline, minute) }
+    }
+
     wait = max(
       longest_wait(today.airports[flight.from].curfews, departs),
       longest_wait(today.airports[flight.to].curfews, departs + flight.duration()),
@@ -47,7 +59,31 @@ pub fn earliest_departure(today: Day, flight: Flight, ready: Minute, deadline: M
 }
 
 fn longest_wait(curfews: [Curfew], minute: Minute) -> Int {
+  claim result >= 0
+  claim (result == 0) == every curfew in curfews { not is_in_force(curfew, minute) }
+  claim every later in minute..minute + result {
+    any curfew in curfews { is_in_force(curfew, later) }
+  }
+
   var wait = 0
   for curfew in curfews { wait = max(wait, curfew.wait(minute)) }
   wait
+}
+
+spec fn can_leave(today: Day, flight: Flight, ready: Int, deadline: Int, minute: Int) -> Bool {
+  lands = minute + flight.arrives - flight.departs
+  minute >= ready
+    and minute >= flight.departs
+    and lands <= deadline
+    and every curfew in today.airports[flight.from].curfews { not is_in_force(curfew, minute) }
+    and every curfew in today.airports[flight.to].curfews { not is_in_force(curfew, lands) }
+}
+
+spec fn is_in_force(curfew: Curfew, minute: Int) -> Bool {
+  time = minute.floor_mod(1440)
+  if curfew.from <= curfew.to {
+    curfew.from <= time < curfew.to
+  } else {
+    not curfew.to <= time < curfew.from
+  }
 }
