@@ -4,6 +4,8 @@ import ./clock { Curfew, Minute, minutes_per_day }
 import ./day { Aircraft, Airport, AirportId, Appointment, Day, Flight, FlightId }
 import ./plan { Leg, Plan }
 
+part harms
+
 pub type Rule =
   | flown_once
   | round_trips
@@ -36,11 +38,15 @@ pub fn Rule.holds(self, today: Day, plan: Plan) -> Bool {
 pub fn is_safe(today: Day, plan: Plan) -> Bool { Rule.all.all(rule => rule.holds(today, plan)) }
 
 fn is_each_flight_listed_once(today: Day, plan: Plan) -> Bool {
-  flown = plan.routes.flat_map(route => route.map(leg => leg.flight))
-  canceled = plan.canceled.flat_map(trip => trip)
-  every f in 0..today.flights.size {
-    flown.count(id => Int(id) == f) + canceled.count(id => Int(id) == f) == 1
-  }
+  every f in 0..today.flights.size { times_flown(plan, f) + times_canceled(plan, f) == 1 }
+}
+
+fn times_flown(plan: Plan, flight: Int) -> Int {
+  plan.routes.sum(route => route.count(leg => Int(leg.flight) == flight))
+}
+
+fn times_canceled(plan: Plan, flight: Int) -> Int {
+  plan.canceled.sum(trip => trip.count(id => Int(id) == flight))
 }
 
 fn is_round_trip(today: Day, trip: [FlightId]) -> Bool {
