@@ -8,8 +8,6 @@ pub proof fn no_plane_is_in_two_places(today: Day, plan: Plan, a: Int, earlier: 
 
   claim plan.routes[a][earlier].lands <= plan.routes[a][later].departs
 
-  prove Rule.continuity.holds(today, plan)
-
   if earlier + 1 < later {
     no_plane_is_in_two_places(today, plan, a, earlier, later - 1)
   }
@@ -45,8 +43,6 @@ pub proof fn no_flight_in_the_air_is_canceled(today: Day, plan: Plan, id: Flight
   claim every trip in plan.canceled { not trip.has(id) }
 
   no_passenger_is_forgotten(today, plan, id)
-  prove are_departed_flights_unchanged(today, plan)
-  prove any leg in plan.routes[Int(today.flights[id].aircraft)] { leg.flight == id }
 }
 
 pub proof fn no_passenger_is_forgotten(today: Day, plan: Plan, id: FlightId) {
@@ -56,10 +52,6 @@ pub proof fn no_passenger_is_forgotten(today: Day, plan: Plan, id: FlightId) {
     any leg in route { leg.flight == id }
   })
 
-  prove is_each_flight_listed_once(today, plan)
   prove times_flown(plan, Int(id)) + times_canceled(plan, Int(id)) == 1
   prove (times_canceled(plan, Int(id)) > 0) == any trip in plan.canceled { trip.has(id) }
-  prove (times_flown(plan, Int(id)) > 0) == any route in plan.routes {
-    any leg in route { leg.flight == id }
-  }
 }

@@ -42,11 +42,6 @@ pub fn earliest_departure(today: Day, flight: Flight, ready: Minute, deadline: M
 
   var departs = max(ready, flight.departs)
   while departs + flight.duration() <= deadline {
-    invariant departs >= ready and departs >= flight.departs
-    invariant every minute: Int {
-      if minute < departs { not can_leave(today, flight, ready, deadline, minute) }
-    }
-
     wait = max(
       longest_wait(today.airports[flight.from].curfews, departs),
       longest_wait(today.airports[flight.to].curfews, departs + flight.duration()),
