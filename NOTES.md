@@ -3,7 +3,7 @@
 ## Open questions
 - **Should a plan ever leave the fleet out of position?** The spec says to keep it in position, so
   that's a hard rule, and there are no ferry flights or one-way cancellations. A plane that's out
-  for the day at an airport where none of its type is due overnight therefore has no plan.
+  for the day at an airport where 
 - **How much worse is a cancellation than a delay?** The spec gives no weights. By default a
   canceled passenger counts as 300 minutes of delay, and the controller can change that.
 - **May planes of different types trade?** Crews aren't in the input, so they may not.
@@ -17,3 +17,29 @@
 6. No flight leaves early, in the past, on a plane that's still grounded, or on a plane of the
    wrong type or with too few seats.
 7. Tonight, every airport has as many aircraft of each type as the schedule would have left there.
+
+## Other rules
+- A curfew includes its first minute and not its last: with 23:00 to 06:00, nothing lands at 23:00,
+  and a flight may leave at 06:00. A departed flight is exempt, since it can't change.
+- A delayed flight keeps its scheduled flying time. It may go after flights that were due later.
+- A canceled round trip is any chain of flights back to its first airport. It may have more than two
+  flights, and they may have belonged to different aircraft of one type.
+- Maintenance needs that very aircraft on the ground at that airport, from its start (or from now)
+  to its end. The turnaround and a repair can run at the same time. An appointment that's already
+  over is taken as done, and the output says so.
+- A plane that's out for the day counts as in position where it stands. One that's grounded while
+  in the air is grounded where it lands.
+- Other planes that are running late are recovered too, and their delays count in each plan's
+  impact. If any plane can't keep the rules, there's no plan, even if it isn't the grounded one.
+- A plan isn't shown if a better one delays, cancels and swaps only flights that it does, and
+  borrows only aircraft that it does. So if nothing has to change, there's one plan.
+- A near twin of a better plan is shown only if there aren't three others. That's one that cancels
+  the same flights, gives each grounded plane's next flight to the same aircraft, and scores within
+  a tenth of it.
+- The same file always gets the same plans.
+- A file that contradicts itself is refused: an unknown field or name, a repeated name, an aircraft
+  whose flights don't connect, or a flight still to leave that's due in after `day_ends` or has more
+  passengers than its aircraft has seats. A scheduled turnaround that's too short, or a flight
+  that's scheduled in a curfew, isn't refused, and the plans mend it.
+- Passengers and seats go up to 100,000, weights to 1,000,000, a turnaround to 24 hours, and a
+  time's day from -9 to +9.

@@ -114,3 +114,21 @@ test "spares for the very next flight are different choices" {
   expect plans_with([only_of_its_type, (`"aircraft": [`, spares)])
     == [1, 2, 3].map(n => "1000: XA11 G-SP{n}@12:30, XA12 G-SP{n}@14:30")
 }
+
+// `best_plans` panics if a plan breaks a rule.
+test "on busier days, the plans are safe, different, and scored as the search believed" {
+  today = random_day(each(0..40), 6, 6)
+  plans = best_plans(today)
+  for rank, better in plans {
+    for worse in plans[rank + 1..] {
+      expect not footprint(today, worse).has_all(footprint(today, better))
+    }
+  }
+
+  var solver = Solver(today)
+  rosters = search.rosters(today, edit solver)
+  for proposal in ranked_proposals(today, edit solver, rosters).first_items(50) {
+    candidate = rosters[proposal.roster].plan(today, proposal.detour)
+    expect rules.is_safe(today, candidate) and candidate.cost(today) == proposal.cost
+  }
+}
