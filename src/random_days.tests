@@ -63,7 +63,7 @@ pub fn random_day(seed: Int, fleet_size: Int, most_legs: Int) -> Day {
     }
 
     if rng.chance(0.2) {
-      visits.push(visit(tail, place, max(minute, 22 * 60), 30 * 60))
+      visits.push(visit(tail, place, max(minute, 22 * 60), max(minute + 60, 30 * 60)))
     }
 
     if number == 0 or rng.chance(0.1) {

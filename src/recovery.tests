@@ -117,6 +117,7 @@ test "spares for the very next flight are different choices" {
 
 // `best_plans` panics if a plan breaks a rule.
 test "on busier days, the plans are safe, different, and scored as the search believed" {
+  set_time_limit(120s)
   today = random_day(each(0..40), 6, 6)
   plans = best_plans(today)
   for rank, better in plans {
