@@ -3,7 +3,8 @@
 ## Open questions
 - **Should a plan ever leave the fleet out of position?** The spec says to keep it in position, so
   that's a hard rule, and there are no ferry flights or one-way cancellations. A plane that's out
-  for the day at an airport where 
+  for the day at an airport where none of its type is due overnight therefore has no plan. The
+  program says so, and the controller has to decide what to give up.
 - **How much worse is a cancellation than a delay?** The spec gives no weights. By default a
   canceled passenger counts as 300 minutes of delay, and the controller can change that.
 - **May planes of different types trade?** Crews aren't in the input, so they may not.
