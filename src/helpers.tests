@@ -23,7 +23,8 @@ pub fn flight_id(today: Day, name: Str) -> FlightId {
   FlightId(today.flights.find_where(flight => flight.name == name) else panic("no such flight"))
 }
 
-// A route reads "XA10 XA11@16:30", where a flight with no time keeps the one that it has.
+// A route reads "XA10 XA11@16:30 XA12@18:25>19:00". A flight with no time keeps the one that it
+// has, and one with no landing time keeps its flying time.
 pub fn plan_of(today: Day, routes: [Str], canceled: [Str]) -> Plan {
   Plan {
     routes: routes.map(route => route.words().map(word => leg_of(today, word))),
@@ -32,7 +33,8 @@ pub fn plan_of(today: Day, routes: [Str], canceled: [Str]) -> Plan {
 }
 
 fn leg_of(today: Day, word: Str) -> Leg {
-  (name, time) = word.cut('@')
+  (takeoff, landing) = word.cut('>')
+  (name, time) = takeoff.cut('@')
   id = flight_id(today, name)
   flight = today.flights[id]
   if time is none and flight.actual is some(actual) {
@@ -40,7 +42,8 @@ fn leg_of(today: Day, word: Str) -> Leg {
   }
 
   departs = if time is some(text) { at(text) } else { flight.departs }
-  Leg { flight: id, departs, lands: departs + flight.arrives - flight.departs }
+  lands = if landing is some(text) { at(text) } else { departs + flight.arrives - flight.departs }
+  Leg { flight: id, departs, lands }
 }
 
 // Lists a plan's changes, as in "XA11 G-CHAR@12:30, XA31 canceled".

@@ -5,6 +5,7 @@ const alfa = "XA10 XA13"
 const bravo = "XA20 XA21 XA22 XA23"
 const charlie = "XA31 XA32"
 const trip = "XA11 XA12"
+const waiting = ("162", `162, "waiting": true`)
 
 fn broken(routes: [Str], canceled: [Str], edits: [(Str, Str)] = []) -> List<Rule> {
   today = noon_with(edits)
@@ -19,6 +20,11 @@ test "a cancellation, a swap and a delay can each be safe" {
   expect broken([alfa, bravo, "XA11 XA12 XA31@16:20 XA32@18:15"], []) == []
 }
 
+test "a plan has a route for each aircraft, and for no other" {
+  expect broken([alfa, bravo], [trip, charlie]).size == Rule.all.size
+  expect broken([alfa, bravo, charlie, ""], [trip]).size == Rule.all.size
+}
+
 test "a flight can't be lost, flown twice, or both flown and canceled" {
   expect broken([alfa, bravo, charlie], []) == [:flown_once]
   expect broken([alfa, bravo, "XA31 XA32 XA31@17:30 XA32@19:30"], [trip]) == [:flown_once]
@@ -28,13 +34,43 @@ test "a flight can't be lost, flown twice, or both flown and canceled" {
 test "only round trips are canceled" {
   expect broken([alfa, bravo, charlie], ["XA11", "XA12"]) == [:round_trips]
   expect broken([alfa, bravo, charlie], [trip, ""]) == [:round_trips]
+
+  // Each of these ends where it began, but the first one's flights don't connect.
+  expect broken([alfa, bravo, ""], ["XA11 XA31 XA12 XA32"]) == [:round_trips]
+  expect broken([alfa, bravo, ""], ["XA11 XA12 XA31 XA32"]) == []
 }
 
 test "a departed flight keeps its times and its aircraft" {
   expect broken(["XA10@10:00 XA13", bravo, charlie], [trip]) == [:departed_unchanged]
+  expect broken(["XA10@10:05>11:30 XA13", bravo, charlie], [trip]) == []
+  expect broken([each("XA10@10:04>11:30 XA13", "XA10@10:06>11:30 XA13"), bravo, charlie], [trip])
+    == [:departed_unchanged]
+  expect broken([each("XA10@10:05>11:29 XA13", "XA10@10:05>11:31 XA13"), bravo, charlie], [trip])
+    == [:departed_unchanged]
   expect broken([alfa, "", charlie], [trip, bravo]) == [:departed_unchanged]
   expect broken(["XA20 XA13", "XA10 XA21 XA22 XA23", charlie], [trip])
     == [:departed_unchanged, :continuity]
+}
+
+test "two flights that departed together can't change places" {
+  together = (`"departed": "11:15", "lands": "12:30"`, `"departed": "10:05", "lands": "11:30"`)
+  expect broken(["XA20 XA13", "XA10 XA21 XA22 XA23", charlie], [trip], [together])
+    .has(:departed_unchanged)
+}
+
+test "a flight keeps its flying time" {
+  expect broken(["XA10 XA13@17:40>19:20", bravo, charlie], [trip]) == []
+  expect broken(["XA10 XA13@17:40>19:19", bravo, charlie], [trip]) == [:fit_to_fly]
+  expect broken(["XA10 XA13@17:40>19:21", bravo, charlie], [trip]) == [:fit_to_fly]
+  expect broken(["XA10 XA13@17:40>17:40", bravo, charlie], [trip]) == [:continuity, :fit_to_fly]
+}
+
+test "a short turnaround or a curfew isn't held against a flight that has departed" {
+  left_at_once = ("162", `162, "departed": "11:31"`)
+  early_curfew = (`"to": "06:00"`, `"to": "11:45"`)
+  repaired = ("16:30", "12:30")
+  routes = ["XA10 XA11 XA12 XA13", bravo, charlie]
+  expect broken(routes, [], [repaired, each(left_at_once, early_curfew)]) == []
 }
 
 test "an aircraft leaves from where it landed, after its own full turnaround" {
@@ -42,6 +78,11 @@ test "an aircraft leaves from where it landed, after its own full turnaround" {
   expect broken([alfa, bravo, "XA31@13:35 XA32"], [trip]) == []
   expect broken([alfa, bravo, "XA31@13:36 XA32"], [trip]) == [:continuity]
   expect broken([alfa, "XA20 XA11@13:09 XA12@15:30 XA23", charlie], ["XA21 XA22"]) == [:continuity]
+
+  // G-CHAR needs 35 minutes and the others 40, whoever's flight is next.
+  expect broken([alfa, bravo, "XA11@12:40 XA12"], [charlie]) == []
+  expect broken([alfa, "XA20 XA31@13:30 XA32 XA23", ""], [trip, "XA21 XA22"]) == []
+  expect broken([alfa, "XA20 XA31@13:31 XA32 XA23", ""], [trip, "XA21 XA22"]) == [:continuity]
 }
 
 test "a curfew covers landings and takeoffs" {
@@ -49,6 +90,18 @@ test "a curfew covers landings and takeoffs" {
   expect broken(["XA10 XA13@20:20", bravo, charlie], [trip]) == [:curfews]
   expect broken([alfa, "XA20 XA21 XA22 XA23@23:29", charlie], [trip]) == []
   expect broken([alfa, "XA20 XA21 XA22 XA23@23:30", charlie], [trip]) == [:curfews]
+}
+
+test "a curfew comes back every day, and an airport may have several" {
+  long_day = ("01:00+1", "12:00+2")
+  expect broken(["XA10 XA13@05:59+1", bravo, charlie], [trip], [long_day]) == [:curfews]
+  expect broken(["XA10 XA13@06:00+1", bravo, charlie], [trip], [long_day]) == []
+
+  evening = (`"to": "06:00"}`, `"to": "06:00"}, {"from": "18:00", "to": "18:30"}`)
+  (time, is_allowed) =
+    each(("17:59", true), ("18:00", false), ("18:29", false), ("18:30", true), ("18:00+1", false))
+  found = broken(["XA10 XA13@{time}", bravo, charlie], [trip], [long_day, evening])
+  expect found == if is_allowed { [] } else { [:curfews] }
 }
 
 test "maintenance needs the aircraft at its airport from start to end" {
@@ -62,6 +115,25 @@ test "maintenance needs the aircraft at its airport from start to end" {
     == [:maintenance]
 }
 
+test "every appointment counts, and one that has begun counts from now" {
+  second = `"04:00+1"}, {"aircraft": "G-CHAR", "airport": "DUB", "from": "05:00+1", "to": "06:00+1"`
+  expect broken([alfa, bravo, charlie], [trip], [(`"04:00+1"`, second)]) == [:maintenance]
+
+  // G-ALFA landed at 11:30, and G-BRAV lands at 12:30.
+  begun = (`"from": "21:00", "to": "04:00+1"`, `"from": "11:00", "to": "13:00"`)
+  owner = `"G-CHAR", "airport"`
+  expect broken([alfa, bravo, charlie], [trip], [begun, (owner, `"G-ALFA", "airport"`)]) == []
+  expect broken([alfa, bravo, charlie], [trip], [begun, (owner, `"G-BRAV", "airport"`)])
+    == [:maintenance]
+}
+
+test "a flight may leave at the last moment, and with every seat taken" {
+  expect broken([alfa, bravo, charlie], [trip], [("16:30", "17:30")]) == []
+  expect broken([alfa, bravo, charlie], [trip], [(`"12:00"`, `"13:30"`), waiting]) == []
+  expect broken([alfa, bravo, charlie], [trip], [("01:00+1", "21:35")]) == []
+  expect broken([alfa, bravo, "XA11 XA12"], [charlie], [("168", "162")]) == []
+}
+
 test "a flight needs a working aircraft of its type and size, at a possible time" {
   (before, after) = each(
     (`"until": "16:30"`, `"until": "17:31"`),
@@ -73,8 +145,7 @@ test "a flight needs a working aircraft of its type and size, at a possible time
   swapped = [alfa, bravo, "XA11 XA12 XA31@16:20 XA32@18:15"]
   expect broken(swapped, [], [("168", "161")]) == [:fit_to_fly]
   expect broken(swapped, [], [(`"A320", "seats": 168`, `"B737", "seats": 168`)]) == [:fit_to_fly]
-  expect broken(swapped, [], [(`"12:00"`, `"12:31"`), ("162", `162, "waiting": true`)])
-    == [:fit_to_fly]
+  expect broken(swapped, [], [(`"12:00"`, `"12:31"`), waiting]) == [:fit_to_fly]
   expect broken([alfa, "XA20 XA21 XA22 XA23@20:41", charlie], [trip], [("01:00+1", "22:00")])
     == [:fit_to_fly]
 }
@@ -84,4 +155,13 @@ test "aircraft of one type may trade their overnight stops, but not leave one em
   expect broken(["XA10", bravo, charlie], [trip, "XA13"]) == [:round_trips, :in_position]
   expect broken(["XA10 XA23", "XA20 XA21 XA22 XA13@19:45", charlie], [trip], [("A320", "B737")])
     == [:fit_to_fly, :in_position]
+}
+
+test "each airport needs its full number of aircraft, and not just one" {
+  // Two aircraft are due at Dublin, and the second plan leaves one of them at Heathrow.
+  spare = `{"tail": "G-SPAR", "type": "A320", "turnaround": 40, "starts_at": "DUB"}`
+  edits = [(`"starts_at": "LHR"}`, (`"starts_at": "LHR"}, ` + spare)[..])]
+  expect broken([alfa, bravo, charlie, ""], [trip], edits) == []
+  expect broken([alfa, "XA20 XA21 XA22", charlie, ""], [trip, "XA23"], edits)
+    == [:round_trips, :in_position]
 }
