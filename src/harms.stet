@@ -55,3 +55,188 @@ pub proof fn no_passenger_is_forgotten(today: Day, plan: Plan, id: FlightId) {
   prove times_flown(plan, Int(id)) + times_canceled(plan, Int(id)) == 1
   prove (times_canceled(plan, Int(id)) > 0) == any trip in plan.canceled { trip.has(id) }
 }
+
+pub proof fn no_plane_leaves_from_where_it_is_not(today: Day, plan: Plan, a: Int) {
+  require is_safe(today, plan), 0 <= a < plan.routes.size
+
+  spec route = plan.routes[a]
+  claim if route.size > 0 {
+    today.flights[route[0].flight].from == today.aircraft[a].starts_at
+  }
+
+  claim every i in 1..route.size {
+    today.flights[route[i].flight].from == today.flights[route[i - 1].flight].to
+  }
+}
+
+pub proof fn no_turnaround_is_cut_short(today: Day, plan: Plan, a: Int, earlier: Int, later: Int) {
+  require is_safe(today, plan), 0 <= a < plan.routes.size
+  require 0 <= earlier < later < plan.routes[a].size
+  require today.flights[plan.routes[a][later].flight].actual is none
+
+  claim plan.routes[a][later].departs - plan.routes[a][earlier].lands
+    >= today.aircraft[a].turnaround
+
+  if earlier + 1 < later {
+    no_plane_is_in_two_places(today, plan, a, earlier, later - 1)
+  }
+}
+
+// Says whether a minute falls in the closure that begins on one day, where today is day 0.
+spec fn is_during(curfew: Curfew, day: Int, minute: Int) -> Bool {
+  reopens_on = if curfew.to < curfew.from { day + 1 } else { day }
+  day * 1440 + curfew.from <= minute < reopens_on * 1440 + curfew.to
+}
+
+pub proof fn no_plane_uses_a_closed_airport(today: Day, plan: Plan, a: Int, leg: Leg, day: Int) {
+  require is_safe(today, plan), 0 <= a < plan.routes.size, plan.routes[a].has(leg)
+  require today.flights[leg.flight].actual is none
+
+  spec flight = today.flights[leg.flight]
+  claim every curfew in today.airports[flight.from].curfews {
+    not is_during(curfew, day, leg.departs)
+  }
+
+  claim every curfew in today.airports[flight.to].curfews { not is_during(curfew, day, leg.lands) }
+}
+
+pub proof fn no_flight_is_flown_twice(today: Day, plan: Plan, a: Int, i: Int, b: Int, j: Int) {
+  require is_safe(today, plan), 0 <= a < plan.routes.size, 0 <= b < plan.routes.size
+  require 0 <= i < plan.routes[a].size, 0 <= j < plan.routes[b].size
+  require plan.routes[a][i].flight == plan.routes[b][j].flight
+
+  claim a == b and i == j
+
+  spec f = Int(plan.routes[a][i].flight)
+  prove 0 <= f < today.flights.size
+  prove times_canceled(plan, f) >= 0
+  prove times_flown(plan, f) <= 1
+  listed_at_most_once(plan.routes, leg => Int(leg.flight) == f, a, i, b, j)
+}
+
+// If at most one item in all of these lists matches, then two matches are in the same place.
+proof fn listed_at_most_once<T: Exact>(
+  lists: [List<T>],
+  matches: fn(T) -> Bool,
+  a: Int,
+  i: Int,
+  b: Int,
+  j: Int,
+) {
+  require lists.sum(list => list.count(matches)) <= 1
+  require 0 <= a < lists.size, 0 <= i < lists[a].size, matches(lists[a][i])
+  require 0 <= b < lists.size, 0 <= j < lists[b].size, matches(lists[b][j])
+
+  claim a == b and i == j
+
+  sum_without(lists, a, list => list.count(matches))
+  prove lists[a].count(matches) >= 1
+  prove lists[b].count(matches) >= 1
+  prove lists.without(a).sum(list => list.count(matches)) >= 0
+  if a != b {
+    spec other = if b < a { b } else { b - 1 }
+    prove lists.without(a)[other] == lists[b]
+    prove lists.without(a).sum(list => list.count(matches)) >= 1
+  } else if i != j {
+    spec split = max(i, j)
+    count_join(lists[a][..split], lists[a][split..], matches)
+    prove matches(lists[a][..split][min(i, j)])
+    prove matches(lists[a][split..][0])
+    prove lists[a].count(matches) >= 2
+  }
+}
+
+pub proof fn no_departed_flight_is_changed(today: Day, plan: Plan, a: Int, i: Int) {
+  require is_safe(today, plan), 0 <= a < plan.routes.size, 0 <= i < plan.routes[a].size
+
+  spec leg = plan.routes[a][i]
+  spec flight = today.flights[leg.flight]
+  claim if flight.actual is some(actual) {
+    Int(flight.aircraft) == a and leg.departs == actual.departed and leg.lands == actual.lands
+  }
+
+  if flight.actual is some(actual) {
+    spec owner = Int(flight.aircraft)
+    prove are_departed_flights_unchanged(today, plan)
+    prove every j, kept in plan.routes[owner] {
+      if kept.flight == leg.flight { owner == a and j == i }
+    } by {
+      no_flight_is_flown_twice(today, plan, a, i, owner, j)
+    }
+  }
+}
+
+// Returns the airport where an aircraft is on the ground at some minute, or none if it's flying.
+spec fn whereabouts(today: Day, plan: Plan, a: Int, minute: Int) -> AirportId? {
+  latest =
+    plan.routes[a].last_where(leg => leg.departs <= minute) else return today.aircraft[a].starts_at
+
+  if minute < latest.lands { none } else { today.flights[latest.flight].to }
+}
+
+pub proof fn no_mechanic_waits_at_an_empty_hangar(
+  today: Day,
+  plan: Plan,
+  a: Int,
+  visit: Appointment,
+  minute: Int,
+) {
+  require is_safe(today, plan), 0 <= a < plan.routes.size
+  require today.aircraft[a].appointments.has(visit)
+  require today.now <= minute, visit.from <= minute < visit.to
+
+  claim whereabouts(today, plan, a, minute) == visit.airport
+}
+
+// Returns an aircraft's type, and where it ends up after these flights.
+spec fn stand_after(today: Day, aircraft: Aircraft, flights: [FlightId]) -> Stand {
+  (
+    aircraft.kind,
+    if flights.last() is some(id) { today.flights[id].to } else { aircraft.starts_at },
+  )
+}
+
+pub proof fn no_airport_is_short_of_planes_tomorrow(today: Day, plan: Plan, stand: Stand) {
+  require is_safe(today, plan)
+
+  spec needed = today.aircraft.map(aircraft => stand_after(today, aircraft, aircraft.schedule))
+  spec left = range_list(0, today.aircraft.size)
+    .map(a => stand_after(today, today.aircraft[a], plan.routes[a].map(leg => leg.flight)))
+  claim left.count(other => other == stand) >= needed.count(other => other == stand)
+
+  prove is_fleet_in_position(today, plan)
+  prove needed == due_stands(today)
+  prove left == parked_stands(today, plan)
+  prove identical(needed, due_stands(today))
+  prove identical(left, parked_stands(today, plan))
+  if needed.find(stand) is some(at) {
+    prove identical(due_stands(today)[at], stand)
+    prove aircraft_at(parked_stands(today, plan), stand) == aircraft_at(due_stands(today), stand)
+  } else {
+    prove needed.count(other => other == stand) == 0
+  }
+}
+
+pub proof fn no_passenger_is_left_at_the_gate(today: Day, plan: Plan, a: Int, leg: Leg) {
+  require is_safe(today, plan), 0 <= a < plan.routes.size, plan.routes[a].has(leg)
+  require today.flights[leg.flight].actual is none
+
+  spec flight = today.flights[leg.flight]
+  claim leg.departs >= flight.departs
+  claim if today.aircraft[a].seats is some(seats) { flight.passengers <= seats }
+}
+
+pub proof fn no_crew_is_given_a_flight_that_it_cannot_fly(
+  today: Day,
+  plan: Plan,
+  a: Int,
+  leg: Leg,
+) {
+  require is_safe(today, plan), 0 <= a < plan.routes.size, plan.routes[a].has(leg)
+  require today.flights[leg.flight].actual is none
+
+  spec flight = today.flights[leg.flight]
+  claim today.aircraft[a].kind == today.aircraft[flight.aircraft].kind
+  claim today.now <= leg.departs and leg.lands <= today.ends
+  claim leg.lands - flight.arrives == leg.departs - flight.departs
+}

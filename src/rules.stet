@@ -127,18 +127,29 @@ fn is_fit_to_fly(today: Day, aircraft: Aircraft, leg: Leg) -> Bool {
     and (aircraft.seats is not some(seats) or flight.passengers <= seats)
 }
 
+// An aircraft type, and an airport where one of that type spends the night.
+type Stand = (Str, AirportId)
+
 fn is_fleet_in_position(today: Day, plan: Plan) -> Bool {
-  due = today.aircraft.map(aircraft => {
+  due = due_stands(today)
+  parked = parked_stands(today, plan)
+  due.all(stand => aircraft_at(parked, stand) == aircraft_at(due, stand))
+}
+
+fn aircraft_at(stands: [Stand], stand: Stand) -> Int { stands.count(other => other == stand) }
+
+fn due_stands(today: Day) -> List<Stand> {
+  today.aircraft.map(aircraft => {
     last = aircraft.schedule.last()
     (aircraft.kind[..], if last is some(id) { today.flights[id].to } else { aircraft.starts_at })
   })
+}
 
-  parked = List.filled_by(plan.routes.size, a => {
+fn parked_stands(today: Day, plan: Plan) -> List<Stand> {
+  List.filled_by(plan.routes.size, a => {
     (
       today.aircraft[a].kind[..],
       position(today, today.aircraft[a], plan.routes[a], plan.routes[a].size),
     )
   })
-
-  due.all(stand => parked.count(other => other == stand) == due.count(other => other == stand))
 }
