@@ -56,6 +56,13 @@ pub proof fn no_passenger_is_forgotten(today: Day, plan: Plan, id: FlightId) {
   prove (times_canceled(plan, Int(id)) > 0) == any trip in plan.canceled { trip.has(id) }
 }
 
+pub proof fn no_one_way_trip_is_canceled(today: Day, plan: Plan, trip: List<FlightId>) {
+  require is_safe(today, plan), plan.canceled.has(trip)
+
+  claim trip.size > 0 and today.flights[trip[trip.size - 1]].to == today.flights[trip[0]].from
+  claim every i in 1..trip.size { today.flights[trip[i - 1]].to == today.flights[trip[i]].from }
+}
+
 pub proof fn no_plane_leaves_from_where_it_is_not(today: Day, plan: Plan, a: Int) {
   require is_safe(today, plan), 0 <= a < plan.routes.size
 

@@ -51,7 +51,10 @@ fn times_canceled(plan: Plan, flight: Int) -> Int {
 
 fn is_round_trip(today: Day, trip: [FlightId]) -> Bool {
   trip.size > 0 and every i in 0..trip.size {
-    today.flights[trip[i]].to == today.flights[trip[(i + 1) % trip.size]].from
+    flight = today.flights[trip[i]]
+    next = today.flights[trip[(i + 1) % trip.size]]
+    flight.to == next.from
+      and today.aircraft[flight.aircraft].kind == today.aircraft[next.aircraft].kind
   }
 }
 

@@ -40,6 +40,12 @@ test "only round trips are canceled" {
   expect broken([alfa, bravo, ""], ["XA11 XA12 XA31 XA32"]) == []
 }
 
+test "a canceled round trip is of one type of aircraft" {
+  other_type = (`"A320", "seats": 168`, `"B737", "seats": 168`)
+  expect broken([alfa, bravo, ""], [trip, charlie], [other_type]) == []
+  expect broken([alfa, bravo, ""], ["XA11 XA12 XA31 XA32"], [other_type]) == [:round_trips]
+}
+
 test "a departed flight keeps its times and its aircraft" {
   expect broken(["XA10@10:00 XA13", bravo, charlie], [trip]) == [:departed_unchanged]
   expect broken(["XA10@10:05>11:30 XA13", bravo, charlie], [trip]) == []
