@@ -56,6 +56,20 @@ pub proof fn no_passenger_is_forgotten(today: Day, plan: Plan, id: FlightId) {
   prove (times_canceled(plan, Int(id)) > 0) == any trip in plan.canceled { trip.has(id) }
 }
 
+// This is what the report's "No other flight changes" rests on.
+pub proof fn no_flight_changes_unannounced(today: Day, plan: Plan, id: FlightId) {
+  require is_safe(today, plan), Int(id) < today.flights.size
+  require today.flights[id].actual is none
+  require every change in plan.changes(today) { change.flight != id }
+
+  spec flight = today.flights[id]
+  claim any leg in plan.routes[Int(flight.aircraft)] {
+    leg.flight == id and leg.departs == flight.departs and leg.lands == flight.arrives
+  }
+
+  no_passenger_is_forgotten(today, plan, id)
+}
+
 pub proof fn no_one_way_trip_is_canceled(today: Day, plan: Plan, trip: List<FlightId>) {
   require is_safe(today, plan), plan.canceled.has(trip)
 

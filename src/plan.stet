@@ -1,6 +1,7 @@
 // A recovery plan: what every aircraft flies today, and what's canceled.
 import ./clock { Minute }
 import ./day { AircraftId, Day, Flight, FlightId }
+import ./measures { Measure, delay_of }
 
 pub data Leg { flight: FlightId, departs: Minute, lands: Minute }
 
@@ -14,9 +15,39 @@ pub data Change { flight: FlightId, outcome: Outcome }
 pub type Outcome = canceled | flown(aircraft: AircraftId, leg: Leg)
 
 pub fn Plan.changes(self, today: Day) -> List<Change> {
+  // Nothing is left out.
+  claim every a, route in @routes {
+    every leg in route {
+      if is_changed(today, a, leg) {
+        any change in result { is_flown_as(change, a, leg) }
+      }
+    }
+  }
+
+  claim every trip in @canceled {
+    every flight in trip { result.has(Change { flight, outcome: :canceled }) }
+  }
+
+  // Nothing is made up.
+  claim every change in result { is_planned(today, self, change) }
+
+  // Nothing is counted twice.
+  claim every measure: Measure {
+    measure.of_changes(today, result) == measure.of_plan(today, self)
+  }
+
   var changes = List<Change>()
   for a, route in @routes {
-    for leg in route {
+    invariant every measure: Measure {
+      measure.of_changes(today, changes) == measure.of_routes(today, @routes, a)
+    }
+
+    for i, leg in route {
+      invariant every measure: Measure {
+        measure.of_changes(today, changes)
+          == measure.of_routes(today, @routes, a) + measure.of_route(today, a, route[..i])
+      }
+
       flight = today.flights[leg.flight]
       is_as_scheduled = flight.aircraft == AircraftId(a) and leg.departs == flight.departs
       if flight.has_departed() or is_as_scheduled { continue }
@@ -24,16 +55,119 @@ pub fn Plan.changes(self, today: Day) -> List<Change> {
     }
   }
 
-  for trip in @canceled {
-    for flight in trip { changes.push(Change { flight, outcome: :canceled }) }
+  for t, trip in @canceled {
+    invariant every measure: Measure {
+      measure.of_changes(today, changes)
+        == measure.of_routes(today, @routes, @routes.size) + measure.of_trips(today, @canceled[..t])
+    }
+
+    for i, flight in trip {
+      invariant every measure: Measure {
+        measure.of_changes(today, changes)
+          == measure.of_routes(today, @routes, @routes.size)
+            + measure.of_trips(today, @canceled[..t])
+            + trip[..i].sum(id => measure.of_canceling(today, id))
+      }
+
+      changes.push(Change { flight, outcome: :canceled })
+    }
   }
 
   changes
 }
 
+pub spec fn is_changed(today: Day, a: Int, leg: Leg) -> Bool {
+  flight = today.flights.get(Int(leg.flight)) else return false
+  flight.actual is none and (Int(flight.aircraft) != a or leg.departs != flight.departs)
+}
+
+pub spec fn is_flown_as(change: Change, a: Int, leg: Leg) -> Bool {
+  change.flight == leg.flight
+    and change.outcome is :flown(aircraft, flown)
+    and Int(aircraft) == a
+    and flown == leg
+}
+
+pub spec fn is_planned(today: Day, plan: Plan, change: Change) -> Bool {
+  match change.outcome {
+    :canceled => any trip in plan.canceled { trip.has(change.flight) }
+    :flown(aircraft, leg) => change.flight == leg.flight
+      and is_changed(today, Int(aircraft), leg)
+      and plan.routes.get(Int(aircraft)) is some(route)
+      and route.has(leg)
+  }
+}
+
+// What a plan does to passengers. A flight that has departed is history, and isn't counted.
+pub data Impact {
+  canceled: Tally = Tally {},
+  delayed: Tally = Tally {},
+  passenger_minutes: Int = 0,
+  longest_delay: Int = 0,
+}
+
+pub data Tally { flights: Int = 0, passengers: Int = 0 }
+
+pub fn Plan.impact(self, today: Day) -> Impact {
+  claim result.canceled.flights == Measure.canceled_flights.of_plan(today, self)
+  claim result.canceled.passengers == Measure.canceled_passengers.of_plan(today, self)
+  claim result.delayed.flights == Measure.delayed_flights.of_plan(today, self)
+  claim result.delayed.passengers == Measure.delayed_passengers.of_plan(today, self)
+  claim result.passenger_minutes == Measure.passenger_minutes.of_plan(today, self)
+  claim every route in @routes {
+    every leg in route { delay_of(today, leg) <= result.longest_delay }
+  }
+
+  claim result.longest_delay == 0 or any route in @routes {
+    any leg in route { delay_of(today, leg) == result.longest_delay }
+  }
+
+  var impact = Impact {}
+  changes = @changes(today)
+  for at, change in changes {
+    invariant impact.canceled.flights == Measure.canceled_flights.of_changes(today, changes[..at])
+    invariant impact.canceled.passengers
+      == Measure.canceled_passengers.of_changes(today, changes[..at])
+    invariant impact.delayed.flights == Measure.delayed_flights.of_changes(today, changes[..at])
+    invariant impact.delayed.passengers
+      == Measure.delayed_passengers.of_changes(today, changes[..at])
+    invariant impact.passenger_minutes == Measure.passenger_minutes.of_changes(today, changes[..at])
+    invariant impact.longest_delay >= 0
+    invariant every done in changes[..at] {
+      if done.outcome is :flown(_, leg) { delay_of(today, leg) <= impact.longest_delay }
+    }
+
+    invariant impact.longest_delay == 0 or any done in changes[..at] {
+      done.outcome is :flown(_, leg) and delay_of(today, leg) == impact.longest_delay
+    }
+
+    flight = today.flights[change.flight]
+    match change.outcome {
+      :canceled => impact.canceled.add(flight)
+      :flown(_, leg) => if leg.departs > flight.departs {
+        impact.delayed.add(flight)
+        impact.passenger_minutes += (leg.departs - flight.departs) * flight.passengers
+        impact.longest_delay = max(impact.longest_delay, leg.departs - flight.departs)
+      }
+    }
+  }
+
+  impact
+}
+
+fn Tally.add(edit self, flight: Flight) {
+  @flights += 1
+  @passengers += flight.passengers
+}
+
 pub fn Plan.cost(self, today: Day) -> Cost {
+  claim result.score == Measure.score.of_plan(today, self)
+
   var total = Cost {}
-  for change in @changes(today) {
+  changes = @changes(today)
+  for at, change in changes {
+    invariant total.score == Measure.score.of_changes(today, changes[..at])
+
     flight = today.flights[change.flight]
     total = total.plus(match change.outcome {
       :canceled => Cost.of_canceling(today, flight)

@@ -2,7 +2,7 @@
 import unicode
 import ./clock { format }
 import ./day { AircraftId, Appointment, Day, FlightId }
-import ./plan { Change, Leg, Plan }
+import ./plan { Change, Impact, Leg, Plan, Tally }
 import ./recovery { Obstacle }
 import ./rules
 import ./timing
@@ -82,7 +82,7 @@ fn details(today: Day, shown: Plan) -> List<Text> {
     return ["Nothing has to change, and no passenger is affected."]
   }
 
-  var rows = impact(today, changes)
+  var rows = impact_rows(shown.impact(today))
   for a, route in shown.routes { rows.append(swaps(today, AircraftId(a), route)) }
   for trip in shown.canceled { rows.push(cancellation(today, trip)) }
   for a, route in shown.routes { rows.append(new_overnight(today, AircraftId(a), route)) }
@@ -92,31 +92,18 @@ fn details(today: Day, shown: Plan) -> List<Text> {
   rows
 }
 
-fn impact(today: Day, changes: [Change]) -> List<Text> {
-  var canceled = List<FlightId>(), delayed = List<FlightId>(), minutes = 0, longest = 0
-  for change in changes {
-    flight = today.flights[change.flight]
-    match change.outcome {
-      :canceled => canceled.push(change.flight)
-      :flown(_, leg) => if leg.departs > flight.departs {
-        delayed.push(change.flight)
-        minutes += (leg.departs - flight.departs) * flight.passengers
-        longest = max(longest, leg.departs - flight.departs)
-      }
-    }
-  }
-
-  total = ", by up to {longest} min ({minutes.with_noun("passenger-minute")})"
+fn impact_rows(impact: Impact) -> List<Text> {
+  minutes = impact.passenger_minutes.with_noun("passenger-minute")
+  total = ", by up to {impact.longest_delay} min ({minutes})"
   [
-    "Canceled: {headcount(today, canceled)}",
-    "Delayed:  {headcount(today, delayed)}{if delayed.is_empty() { "" } else { total[..] }}",
+    "Canceled: {headcount(impact.canceled)}",
+    "Delayed:  {headcount(impact.delayed)}{if impact.delayed.flights == 0 { "" } else { total[..] }}",
   ]
 }
 
-fn headcount(today: Day, flights: [FlightId]) -> Text {
-  if flights.is_empty() { return "nobody" }
-  passengers = flights.sum(id => today.flights[id].passengers)
-  "{passengers.with_noun("passenger")} on {flights.size.with_noun("flight")}"
+fn headcount(tally: Tally) -> Text {
+  if tally.flights == 0 { return "nobody" }
+  "{tally.passengers.with_noun("passenger")} on {tally.flights.with_noun("flight")}"
 }
 
 // Has a row for each run of flights that this aircraft takes over from another.

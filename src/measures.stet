@@ -1,0 +1,66 @@
+// The totals that the controller is shown, for claims to use. They're defined on a plan's routes
+// and canceled trips, and share no logic with the code that adds them up.
+import ./day { Day, FlightId }
+import ./plan { Change, Leg, Plan }
+
+pub type Measure =
+  | canceled_flights
+  | canceled_passengers
+  | delayed_flights
+  | delayed_passengers
+  | passenger_minutes
+  | score
+
+pub spec fn Measure.of_canceling(self, today: Day, id: FlightId) -> Int {
+  flight = today.flights.get(Int(id)) else return 0
+  match self {
+    :canceled_flights => 1
+    :canceled_passengers => flight.passengers
+    :score => flight.passengers * today.weights.canceled_passenger
+    :delayed_flights | :delayed_passengers | :passenger_minutes => 0
+  }
+}
+
+// A flight that has departed counts as on time, since its delay isn't the plan's doing.
+pub spec fn delay_of(today: Day, leg: Leg) -> Int {
+  flight = today.flights.get(Int(leg.flight)) else return 0
+  if flight.actual is none { leg.departs - flight.departs } else { 0 }
+}
+
+spec fn Measure.of_leg(self, today: Day, a: Int, leg: Leg) -> Int {
+  flight = today.flights.get(Int(leg.flight)) else return 0
+  if flight.actual is not none { return 0 }
+  delay = delay_of(today, leg)
+  match self {
+    :canceled_flights | :canceled_passengers => 0
+    :delayed_flights => if delay > 0 { 1 } else { 0 }
+    :delayed_passengers => if delay > 0 { flight.passengers } else { 0 }
+    :passenger_minutes => if delay > 0 { delay * flight.passengers } else { 0 }
+    :score => delay * flight.passengers
+      + if Int(flight.aircraft) == a { 0 } else { today.weights.swapped_flight }
+  }
+}
+
+pub spec fn Measure.of_changes(self, today: Day, changes: [Change]) -> Int {
+  changes.sum(change => match change.outcome {
+    :canceled => @of_canceling(today, change.flight)
+    :flown(aircraft, leg) => @of_leg(today, Int(aircraft), leg)
+  })
+}
+
+pub spec fn Measure.of_route(self, today: Day, a: Int, route: [Leg]) -> Int {
+  route.sum(leg => @of_leg(today, a, leg))
+}
+
+// Covers the routes of the first `count` aircraft.
+pub spec fn Measure.of_routes(self, today: Day, routes: [List<Leg>], count: Int) -> Int {
+  range_list(0, count).sum(a => @of_route(today, a, routes.get(a) else []))
+}
+
+pub spec fn Measure.of_trips(self, today: Day, trips: [List<FlightId>]) -> Int {
+  trips.sum(trip => trip.sum(id => @of_canceling(today, id)))
+}
+
+pub spec fn Measure.of_plan(self, today: Day, plan: Plan) -> Int {
+  @of_routes(today, plan.routes, plan.routes.size) + @of_trips(today, plan.canceled)
+}
