@@ -1,4 +1,6 @@
+import ./controller
 import ./helpers { noon_with, plan_of }
+import ./random_days { random_day }
 
 test "a plan shows its passenger impact, what to do, and each flight that changes" {
   today = noon_with([])
@@ -37,4 +39,40 @@ test "a canceled trip is named from its earliest flight" {
   today = noon_with([])
   trip = ["XA12", "XA11"].map(name => helpers.flight_id(today, name))
   expect cancellation(today, trip) == "Cancel the round trip LHR-AMS-LHR: XA11, XA12"
+}
+
+test "each canceled round trip has its own row" {
+  today = noon_with([])
+  shown = plan_of(today, ["XA10 XA13", "XA20 XA23", ""], ["XA11 XA12", "XA21 XA22", "XA31 XA32"])
+  expect details(today, shown).first_items(6) == [
+    "Canceled: 588 passengers on 6 flights",
+    "Delayed:  nobody",
+    "Cancel the round trip LHR-AMS-LHR: XA11, XA12",
+    "Cancel the round trip LHR-EDI-LHR: XA21, XA22",
+    "Cancel the round trip LHR-DUB-LHR: XA31, XA32",
+    "",
+  ]
+}
+
+// Returns the report, once the controller has followed each of its plans.
+fn followed_report(today: Day) -> Text {
+  plans = recovery.best_plans(today)
+  text = ranked(today, plans)
+  followed = controller.follow(today, text)
+  expect followed.map(plan => plan.routes) == plans.map(plan => plan.routes)
+  expect followed.all(plan => rules.is_safe(today, plan))
+  text
+}
+
+test "a controller who follows the text carries out the plan that was checked" (seed: u32) {
+  _ = followed_report(random_day(Int(seed), 3, 4))
+}
+
+test "that holds for plans with several rows of each kind" {
+  set_time_limit(120s)
+  var reports = ""
+  for seed in 0..60 { reports.add(followed_report(random_day(seed, 4, 5))) }
+  for kind in ["Swap at", "Cancel the round trip", "Tonight:"] {
+    expect reports.split_text("\nPlan ").any(section => section.count(kind) >= 2)
+  }
 }
