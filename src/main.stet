@@ -20,6 +20,15 @@ fn report_error(exit_code: u8, message: Str) -> u8 {
 }
 
 fn main() -> u8 {
+  // The plans are checked against the day as it was read, and their report is printed whole.
+  claim before report.ranked(day, _) {
+    last input.read_day returned given and identical(day, given)
+  }
+
+  claim if report.ranked called and result == 0 {
+    any report.ranked returned shown { io.printed() is some(out) and out.ends_with(shown) }
+  }
+
   options = cli.read<Options>("recover") catch e { return cli.report(e) }
   source = io.reader_or_stdin(options.file?.path()).read_all() catch e {
     return report_error(2, "{e}")

@@ -64,21 +64,44 @@ pub fn no_plan(today: Day, obstacles: [Obstacle]) -> Text {
 
 pub fn ranked(today: Day, plans: [Plan]) -> Text {
   proved require every shown in plans { rules.is_safe(today, shown) }
+  claim every shown in plans {
+    every row in details(today, shown) { result.contains(indented(row)) }
+  }
 
   var text = ""
   for rank, shown in plans {
+    invariant every done in plans[..rank] {
+      every row in details(today, done) { text.contains(indented(row)) }
+    }
+
     text.add("\nPlan {rank + 1} of {plans.size}, score {shown.cost(today).score.with_commas()}\n")
-    for row in details(today, shown) {
-      text.add(if row.is_empty() { "\n" } else { "  {row}\n" })
+    rows = details(today, shown)
+    for at, row in rows {
+      invariant every done in plans[..rank] {
+        every earlier in details(today, done) { text.contains(indented(earlier)) }
+      }
+
+      invariant every earlier in rows[..at] { text.contains(indented(earlier)) }
+
+      text.add(indented(row))
     }
   }
 
   text
 }
 
+fn indented(row: Str) -> Text {
+  if row.is_empty() { "\n" } else { "  {row}\n" }
+}
+
 fn details(today: Day, shown: Plan) -> List<Text> {
-  changes = shown.changes(today).sorted_by(change => today.flights[change.flight].departs)
-  if changes.is_empty() {
+  claim every trip in shown.canceled { trip.is_empty() or result.has(cancellation(today, trip)) }
+  claim if shown.changes(today).size > 0 {
+    impact_rows(shown.impact(today)).is_prefix_of(result)
+      and every row in flight_table(today, shown) { result.has(row) }
+  }
+
+  if shown.changes(today).is_empty() {
     return ["Nothing has to change, and no passenger is affected."]
   }
 
@@ -87,7 +110,7 @@ fn details(today: Day, shown: Plan) -> List<Text> {
   for trip in shown.canceled { rows.push(cancellation(today, trip)) }
   for a, route in shown.routes { rows.append(new_overnight(today, AircraftId(a), route)) }
   rows.push("")
-  for row in flight_table(today, changes).lines() { rows.push(row) }
+  rows.append(flight_table(today, shown))
   rows.push("No other flight changes.")
   rows
 }
@@ -140,32 +163,53 @@ fn names(today: Day, flights: [FlightId]) -> Text {
   flights.map(id => today.flights[id].name).join(", ")
 }
 
-fn flight_table(today: Day, changes: [Change]) -> Text {
+fn flight_table(today: Day, shown: Plan) -> List<Text> {
+  unicode.format_table(flight_rows(today, shown), [
+    :left,
+    :left,
+    :right,
+    :left,
+    :left,
+    :left,
+    :right,
+  ])
+    .lines()
+    .map(line => Text(line))
+}
+
+fn flight_rows(today: Day, shown: Plan) -> List<List<Text>> {
+  claim result.size == 1 + shown.changes(today).size
+  claim every change in shown.changes(today) { result.has(flight_row(today, change)) }
+
   var rows: List<List<Text>> = [
     ["Flight", "Route", "Passengers", "Scheduled", "Departs", "Lands", "Delay", "Aircraft"],
   ]
-  for change in changes {
-    flight = today.flights[change.flight]
-    var row: List<Text> = [
-      flight.name,
-      "{flight.from.code}-{flight.to.code}",
-      flight.passengers.with_commas(),
-      format(flight.departs),
-    ]
-    match change.outcome {
-      :canceled => row.push("canceled")
-      :flown(aircraft, leg) => {
-        delay = leg.departs - flight.departs
-        row.push(format(leg.departs))
-        row.push(format(leg.lands))
-        row.push(if delay > 0 { "{delay} min" } else { "-" })
-        row.push(aircraft.tail)
-        if aircraft != flight.aircraft { row.push("(was {flight.aircraft.tail})") }
-      }
-    }
-
-    rows.push(row)
+  for change in shown.changes(today).sorted_by(change => today.flights[change.flight].departs) {
+    rows.push(flight_row(today, change))
   }
 
-  unicode.format_table(rows, [:left, :left, :right, :left, :left, :left, :right])
+  rows
+}
+
+fn flight_row(today: Day, change: Change) -> List<Text> {
+  flight = today.flights[change.flight]
+  var row: List<Text> = [
+    flight.name,
+    "{flight.from.code}-{flight.to.code}",
+    flight.passengers.with_commas(),
+    format(flight.departs),
+  ]
+  match change.outcome {
+    :canceled => row.push("canceled")
+    :flown(aircraft, leg) => {
+      delay = leg.departs - flight.departs
+      row.push(format(leg.departs))
+      row.push(format(leg.lands))
+      row.push(if delay > 0 { "{delay} min" } else { "-" })
+      row.push(aircraft.tail)
+      if aircraft != flight.aircraft { row.push("(was {flight.aircraft.tail})") }
+    }
+  }
+
+  row
 }

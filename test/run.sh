@@ -31,5 +31,11 @@ expect_text out 'No plan was found'
 expect_exit 2 "$PROGRAM" missing
 expect_text err 'no such file or folder'
 
+# A plan that was only partly printed mustn't look like a success.
+if [ -w /dev/full ]; then
+  expect_exit 3 sh -c '"$0" "$1" > /dev/full' "$PROGRAM" "$examples/noon.json"
+  expect_text err 'the output is incomplete'
+fi
+
 expect_exit 0 "$PROGRAM" --help
 expect_text out usage
