@@ -6,6 +6,8 @@ import ./day {
   Turnaround, Weight, Weights,
 }
 
+part faithful
+
 pub data Invalid { message: Text }
 
 type Name = Text
@@ -56,6 +58,14 @@ AircraftEntry is Json { kind as "type" }
 type Names { noun: Text, positions: Map<Text, Int> }
 
 fn Names.new(noun: Str, names: [Text]) -> Names {
+  claim if succeeds {
+    every position, name in names { result.has_at(name, position) }
+  }
+
+  claim if succeeds {
+    every name, position in result.positions { names.get(position) == name }
+  }
+
   var positions = Map<Text, Int>()
   for position, name in names {
     if positions.has(name) { fail Invalid { message: "{noun} {name} is listed twice" } }
@@ -64,6 +74,8 @@ fn Names.new(noun: Str, names: [Text]) -> Names {
 
   Names { noun, positions }
 }
+
+spec fn Names.has_at(self, name: Text, position: Int) -> Bool { @positions.get(name) == position }
 
 fn Names.find(self, name: Str, subject: Str) -> Int {
   @positions.get(name) else fail Invalid { message: "{subject}: {@noun} {name} isn't listed" }
@@ -76,7 +88,17 @@ fn refuse_if(is_wrong: Bool, subject: Str, problem: Str) {
 const midnight_hint = "(a time after midnight is written as 00:30+1)"
 
 pub fn read_day(source: [u8]) -> Day {
+  claim if succeeds {
+    json.decode_strict<DayEntry>(source) returns given and is_faithful(given, result)
+  }
+
   file = json.decode_strict<DayEntry>(source) catch e { fail Invalid { message: "{e}" } }
+  day_of(file)
+}
+
+fn day_of(file: DayEntry) -> Day {
+  claim if succeeds { is_faithful(file, result) }
+
   now = file.now.minute
   refuse_if(file.day_ends.minute < now, "day_ends", "it's before now {midnight_hint}")
   refuse_if(file.grounded.is_empty(), "grounded", "no aircraft is named")
@@ -89,9 +111,9 @@ pub fn read_day(source: [u8]) -> Day {
     now,
     ends: file.day_ends.minute,
     weights: file.weights,
-    airports: file.airports.map(entry => read_airport(entry)),
-    aircraft: file.aircraft.map(entry => read_aircraft(entry, codes)),
-    flights: file.flights.map(entry => read_flight(entry, now, codes, tails)),
+    airports: read_airports(file),
+    aircraft: read_fleet(file, codes),
+    flights: read_flights(file, codes, tails),
   }
 
   for entry in file.grounded { add_grounding(edit today, entry, tails) }
@@ -103,7 +125,38 @@ pub fn read_day(source: [u8]) -> Day {
   today
 }
 
+fn read_airports(file: DayEntry) -> List<Airport> {
+  claim if succeeds { has_the_airports(file, result) }
+
+  var airports = List<Airport>()
+  for entry in file.airports { airports.push(read_airport(entry)) }
+  airports
+}
+
+fn read_fleet(file: DayEntry, codes: Names) -> List<Aircraft> {
+  proved require are_the_codes(file, codes)
+  claim if succeeds { has_the_aircraft(file, result) }
+
+  var fleet = List<Aircraft>()
+  for entry in file.aircraft { fleet.push(read_aircraft(entry, codes)) }
+  fleet
+}
+
+fn read_flights(file: DayEntry, codes: Names, tails: Names) -> List<Flight> {
+  proved require are_the_codes(file, codes), are_the_tails(file, tails)
+  claim if succeeds { has_the_flights(file, result) }
+
+  var flights = List<Flight>()
+  for entry in file.flights {
+    flights.push(read_flight(entry, file.now.minute, codes, tails))
+  }
+
+  flights
+}
+
 fn read_airport(entry: AirportEntry) -> Airport {
+  claim if succeeds { is_same_airport(entry, result) }
+
   curfews = entry.curfews.map(curfew => Curfew {
     from: curfew.from.minute.floor_mod(clock.minutes_per_day),
     to: curfew.to.minute.floor_mod(clock.minutes_per_day),

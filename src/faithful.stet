@@ -1,0 +1,83 @@
+// What it means for a Day to say just what the controller's file says. The search and the check
+// both trust the Day, so a slip in building it would get past both.
+part of input
+
+spec fn is_faithful(file: DayEntry, today: Day) -> Bool {
+  today.now == file.now.minute
+    and today.ends == file.day_ends.minute
+    and today.weights == file.weights
+    and has_the_airports(file, today.airports)
+    and has_the_aircraft(file, today.aircraft)
+    and has_the_flights(file, today.flights)
+}
+
+spec fn is_airport(file: DayEntry, id: AirportId, code: Name) -> Bool {
+  file.airports.get(Int(id)) is some(entry) and entry.code == code
+}
+
+spec fn is_aircraft(file: DayEntry, id: AircraftId, tail: Name) -> Bool {
+  file.aircraft.get(Int(id)) is some(entry) and entry.tail == tail
+}
+
+spec fn is_same_airport(entry: AirportEntry, airport: Airport) -> Bool {
+  airport.code == entry.code
+    and airport.curfews.size == entry.curfews.size
+    and every c, curfew in entry.curfews {
+      airport.curfews[c].from == curfew.from.minute.floor_mod(1440)
+        and airport.curfews[c].to == curfew.to.minute.floor_mod(1440)
+    }
+}
+
+spec fn is_same_aircraft(file: DayEntry, entry: AircraftEntry, aircraft: Aircraft) -> Bool {
+  aircraft.tail == entry.tail
+    and aircraft.kind == entry.kind
+    and aircraft.seats == entry.seats
+    and aircraft.turnaround == entry.turnaround
+    and is_airport(file, aircraft.starts_at, entry.starts_at)
+}
+
+spec fn is_same_flight(file: DayEntry, entry: FlightEntry, flight: Flight) -> Bool {
+  flight.name == entry.id
+    and is_aircraft(file, flight.aircraft, entry.aircraft)
+    and is_airport(file, flight.from, entry.from)
+    and is_airport(file, flight.to, entry.to)
+    and flight.departs == entry.departs.minute
+    and flight.arrives == entry.arrives.minute
+    and flight.passengers == entry.passengers
+    and is_what_happened(entry, flight.actual)
+}
+
+spec fn is_what_happened(entry: FlightEntry, actual: Actual?) -> Bool {
+  departed = entry.departed else return actual is none
+  on_time = departed.minute + entry.arrives.minute - entry.departs.minute
+  actual is some(times)
+    and times.departed == departed.minute
+    and times.lands == (entry.lands?.minute else on_time)
+}
+
+spec fn has_the_airports(file: DayEntry, airports: [Airport]) -> Bool {
+  airports.size == file.airports.size
+    and every i, entry in file.airports { is_same_airport(entry, airports[i]) }
+}
+
+spec fn has_the_aircraft(file: DayEntry, fleet: [Aircraft]) -> Bool {
+  fleet.size == file.aircraft.size
+    and every a, entry in file.aircraft { is_same_aircraft(file, entry, fleet[a]) }
+}
+
+spec fn has_the_flights(file: DayEntry, flights: [Flight]) -> Bool {
+  flights.size == file.flights.size
+    and every f, entry in file.flights { is_same_flight(file, entry, flights[f]) }
+}
+
+spec fn are_the_codes(file: DayEntry, codes: Names) -> Bool {
+  every code, position in codes.positions {
+    file.airports.get(position) is some(entry) and entry.code == code
+  }
+}
+
+spec fn are_the_tails(file: DayEntry, tails: Names) -> Bool {
+  (every tail, position in tails.positions {
+    file.aircraft.get(position) is some(entry) and entry.tail == tail
+  }) and every position, entry in file.aircraft { tails.has_at(entry.tail, position) }
+}
