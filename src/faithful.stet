@@ -9,6 +9,10 @@ spec fn is_faithful(file: DayEntry, today: Day) -> Bool {
     and has_the_airports(file, today.airports)
     and has_the_aircraft(file, today.aircraft)
     and has_the_flights(file, today.flights)
+    and every aircraft in today.aircraft {
+      has_its_status(aircraft.tail, aircraft.status, file.grounded)
+        and has_its_appointments(file, aircraft.tail, aircraft.appointments, file.maintenance)
+    }
 }
 
 spec fn is_airport(file: DayEntry, id: AirportId, code: Name) -> Bool {
@@ -70,6 +74,52 @@ spec fn has_the_flights(file: DayEntry, flights: [Flight]) -> Bool {
     and every f, entry in file.flights { is_same_flight(file, entry, flights[f]) }
 }
 
+// A plane is grounded only if one of these entries says so, and then for as long as that says.
+spec fn has_its_status(tail: Text, status: Status, groundings: [GroundingEntry]) -> Bool {
+  (status is :serviceable or any entry in groundings { entry.aircraft == tail })
+    and every entry in groundings {
+      if entry.aircraft == tail {
+        if entry.until is some(until) {
+          status == :grounded_until(until.minute)
+        } else {
+          status is :grounded_all_day
+        }
+      }
+    }
+}
+
+// A plane's appointments are those of its entries that aren't over yet, earliest first.
+spec fn has_its_appointments(
+  file: DayEntry,
+  tail: Text,
+  visits: [Appointment],
+  entries: [AppointmentEntry],
+) -> Bool {
+  (every entry in entries {
+    if is_to_come(file, entry, tail) {
+      any visit in visits { is_same_visit(file, entry, visit) }
+    }
+  })
+    and (every visit in visits {
+      any entry in entries {
+        is_to_come(file, entry, tail) and is_same_visit(file, entry, visit)
+      }
+    })
+    and every i in 1..visits.size { visits[i - 1].from <= visits[i].from }
+}
+
+spec fn is_to_come(file: DayEntry, entry: AppointmentEntry, tail: Text) -> Bool {
+  entry.aircraft == tail and entry.to.minute > file.now.minute
+}
+
+spec fn is_same_visit(file: DayEntry, entry: AppointmentEntry, visit: Appointment) -> Bool {
+  is_airport(file, visit.airport, entry.airport)
+    and visit.from == entry.from.minute
+    and visit.to == entry.to.minute
+}
+
+// The rest describe the steps by which a day is built.
+
 spec fn are_the_codes(file: DayEntry, codes: Names) -> Bool {
   every code, position in codes.positions {
     file.airports.get(position) is some(entry) and entry.code == code
@@ -80,4 +130,26 @@ spec fn are_the_tails(file: DayEntry, tails: Names) -> Bool {
   (every tail, position in tails.positions {
     file.aircraft.get(position) is some(entry) and entry.tail == tail
   }) and every position, entry in file.aircraft { tails.has_at(entry.tail, position) }
+}
+
+spec fn only_statuses_changed(before: [Aircraft], after: [Aircraft]) -> Bool {
+  after.size == before.size and every a, aircraft in after {
+    aircraft == Aircraft { ..before[a], status: aircraft.status }
+  }
+}
+
+spec fn only_appointments_changed(before: [Aircraft], after: [Aircraft]) -> Bool {
+  after.size == before.size and every a, aircraft in after {
+    aircraft == Aircraft {
+      ..before[a],
+      appointments: aircraft.appointments,
+      past_appointments: aircraft.past_appointments,
+    }
+  }
+}
+
+spec fn only_schedules_changed(before: [Aircraft], after: [Aircraft]) -> Bool {
+  after.size == before.size and every a, aircraft in after {
+    aircraft == Aircraft { ..before[a], schedule: aircraft.schedule }
+  }
 }

@@ -3,7 +3,7 @@ import json { Json }
 import ./clock { Curfew, Minute, Time, format }
 import ./day {
   Actual, Aircraft, AircraftId, Airport, AirportId, Appointment, Day, Flight, FlightId, Headcount,
-  Turnaround, Weight, Weights,
+  Status, Turnaround, Weight, Weights,
 }
 
 part faithful
@@ -116,12 +116,9 @@ fn day_of(file: DayEntry) -> Day {
     flights: read_flights(file, codes, tails),
   }
 
-  for entry in file.grounded { add_grounding(edit today, entry, tails) }
-  for entry in file.maintenance.sorted_by(entry => entry.from.minute) {
-    add_appointment(edit today, entry, codes, tails)
-  }
-
-  for id in flying_order(today) { add_to_schedule(edit today, id) }
+  add_groundings(edit today.aircraft, file, tails)
+  add_appointments(edit today.aircraft, file, codes, tails)
+  add_schedules(edit today)
   today
 }
 
@@ -136,6 +133,13 @@ fn read_airports(file: DayEntry) -> List<Airport> {
 fn read_fleet(file: DayEntry, codes: Names) -> List<Aircraft> {
   proved require are_the_codes(file, codes)
   claim if succeeds { has_the_aircraft(file, result) }
+  claim if succeeds {
+    every aircraft in result {
+      aircraft.status is :serviceable
+        and aircraft.appointments.is_empty()
+        and aircraft.schedule.is_empty()
+    }
+  }
 
   var fleet = List<Aircraft>()
   for entry in file.aircraft { fleet.push(read_aircraft(entry, codes)) }
@@ -221,19 +225,72 @@ fn read_actual(entry: FlightEntry, now: Minute, subject: Str) -> Actual? {
   Actual { departed, lands }
 }
 
-fn add_grounding(edit today: Day, entry: GroundingEntry, tails: Names) {
+fn add_groundings(edit fleet: List<Aircraft>, file: DayEntry, tails: Names) {
+  proved require are_the_tails(file, tails), has_the_aircraft(file, fleet)
+  proved require every aircraft in fleet { aircraft.status is :serviceable }
+  claim only_statuses_changed(old fleet, fleet)
+
+  claim if succeeds {
+    every aircraft in fleet {
+      has_its_status(aircraft.tail, aircraft.status, file.grounded)
+    }
+  }
+
+  for at, entry in file.grounded {
+    invariant only_statuses_changed(old fleet, fleet)
+
+    invariant every aircraft in fleet {
+      has_its_status(aircraft.tail, aircraft.status, file.grounded[..at])
+    }
+
+    add_grounding(edit fleet, entry, file.now.minute, tails)
+  }
+}
+
+fn add_grounding(edit fleet: List<Aircraft>, entry: GroundingEntry, now: Minute, tails: Names) {
   subject = "grounding of {entry.aircraft}"
-  edit aircraft = today.aircraft[AircraftId(tails.find(entry.aircraft, "grounded"))]
+  edit aircraft = fleet[tails.find(entry.aircraft, "grounded")]
   refuse_if(aircraft.is_grounded(), subject, "it's listed twice")
   if entry.until is some(until) {
-    refuse_if(until.minute <= today.now, subject, "it has to end after now {midnight_hint}")
+    refuse_if(until.minute <= now, subject, "it has to end after now {midnight_hint}")
     aircraft.status = :grounded_until(until.minute)
   } else {
     aircraft.status = :grounded_all_day
   }
 }
 
-fn add_appointment(edit today: Day, entry: AppointmentEntry, codes: Names, tails: Names) {
+fn add_appointments(edit fleet: List<Aircraft>, file: DayEntry, codes: Names, tails: Names) {
+  proved require are_the_codes(file, codes),
+    are_the_tails(file, tails),
+    has_the_aircraft(file, fleet)
+  proved require every aircraft in fleet { aircraft.appointments.is_empty() }
+  claim only_appointments_changed(old fleet, fleet)
+
+  claim if succeeds {
+    every aircraft in fleet {
+      has_its_appointments(file, aircraft.tail, aircraft.appointments, file.maintenance)
+    }
+  }
+
+  entries = file.maintenance.sorted_by(entry => entry.from.minute)
+  for at, entry in entries {
+    invariant only_appointments_changed(old fleet, fleet)
+
+    invariant every aircraft in fleet {
+      has_its_appointments(file, aircraft.tail, aircraft.appointments, entries[..at])
+    }
+
+    add_appointment(edit fleet, entry, file.now.minute, codes, tails)
+  }
+}
+
+fn add_appointment(
+  edit fleet: List<Aircraft>,
+  entry: AppointmentEntry,
+  now: Minute,
+  codes: Names,
+  tails: Names,
+) {
   subject = "maintenance of {entry.aircraft}"
   appointment = Appointment {
     airport: AirportId(codes.find(entry.airport, subject)),
@@ -247,11 +304,22 @@ fn add_appointment(edit today: Day, entry: AppointmentEntry, codes: Names, tails
     "it has to end after it starts {midnight_hint}",
   )
 
-  edit aircraft = today.aircraft[AircraftId(tails.find(entry.aircraft, "maintenance"))]
-  if appointment.to > today.now {
+  edit aircraft = fleet[tails.find(entry.aircraft, "maintenance")]
+  if appointment.to > now {
     aircraft.appointments.push(appointment)
   } else {
     aircraft.past_appointments.push(appointment)
+  }
+}
+
+fn add_schedules(edit today: Day) {
+  claim identical(today, Day { ..old today, aircraft: today.aircraft })
+  claim only_schedules_changed(old today.aircraft, today.aircraft)
+
+  for id in flying_order(today) {
+    invariant only_schedules_changed(old today.aircraft, today.aircraft)
+
+    add_to_schedule(edit today, id)
   }
 }
 
