@@ -13,6 +13,7 @@ spec fn is_faithful(file: DayEntry, today: Day) -> Bool {
       has_its_status(aircraft.tail, aircraft.status, file.grounded)
         and has_its_appointments(file, aircraft.tail, aircraft.appointments, file.maintenance)
     }
+    and every a, aircraft in today.aircraft { has_its_schedule(today.flights, a, aircraft) }
 }
 
 spec fn is_airport(file: DayEntry, id: AirportId, code: Name) -> Bool {
@@ -116,6 +117,52 @@ spec fn is_same_visit(file: DayEntry, entry: AppointmentEntry, visit: Appointmen
   is_airport(file, visit.airport, entry.airport)
     and visit.from == entry.from.minute
     and visit.to == entry.to.minute
+}
+
+// A plane's schedule has each of its flights once, in flying order, and they connect.
+spec fn has_its_schedule(flights: [Flight], a: Int, aircraft: Aircraft) -> Bool {
+  (every f, flight in flights {
+    if Int(flight.aircraft) == a {
+      any id in aircraft.schedule { Int(id) == f }
+    }
+  })
+    and are_flights_of(flights, a, aircraft.schedule)
+    and is_in_flying_order(flights, aircraft.schedule)
+    and is_connected(flights, aircraft.starts_at, aircraft.schedule)
+}
+
+spec fn are_flights_of(flights: [Flight], a: Int, ids: [FlightId]) -> Bool {
+  every id in ids {
+    flights.get(Int(id)) is some(flight) and Int(flight.aircraft) == a
+  }
+}
+
+spec fn is_in_flying_order(flights: [Flight], ids: [FlightId]) -> Bool {
+  every j, later in ids {
+    every i in 0..j { may_precede(flights, ids[i], later) }
+  }
+}
+
+spec fn may_precede(flights: [Flight], earlier: FlightId, later: FlightId) -> Bool {
+  first = flights.get(Int(earlier)) else return false
+  second = flights.get(Int(later)) else return false
+  earlier != later and match (first.actual, second.actual) {
+    (some(one), some(other)) => one.departed <= other.departed
+    (some(_), none) => true
+    (none, some(_)) => false
+    (none, none) => first.departs <= second.departs
+  }
+}
+
+spec fn is_connected(flights: [Flight], start: AirportId, ids: [FlightId]) -> Bool {
+  every i, id in ids {
+    flights.get(Int(id)) is some(flight)
+      and if i == 0 {
+        flight.from == start
+      } else {
+        flights.get(Int(ids[i - 1]))?.to == flight.from
+      }
+  }
 }
 
 // The rest describe the steps by which a day is built.

@@ -313,11 +313,39 @@ fn add_appointment(
 }
 
 fn add_schedules(edit today: Day) {
+  proved require every aircraft in today.aircraft { aircraft.schedule.is_empty() }
   claim identical(today, Day { ..old today, aircraft: today.aircraft })
   claim only_schedules_changed(old today.aircraft, today.aircraft)
+  claim if succeeds {
+    every a, aircraft in today.aircraft { has_its_schedule(today.flights, a, aircraft) }
+  }
 
-  for id in flying_order(today) {
+  order = flying_order(today)
+  for at, id in order {
     invariant only_schedules_changed(old today.aircraft, today.aircraft)
+    invariant every a, aircraft in today.aircraft {
+      every done in order[..at] {
+        if today.flights.get(Int(done)) is some(flight) and Int(flight.aircraft) == a {
+          aircraft.schedule.has(done)
+        }
+      }
+    }
+
+    invariant every aircraft in today.aircraft {
+      every listed in aircraft.schedule { order[..at].has(listed) }
+    }
+
+    invariant every a, aircraft in today.aircraft {
+      are_flights_of(today.flights, a, aircraft.schedule)
+    }
+
+    invariant every aircraft in today.aircraft {
+      is_in_flying_order(today.flights, aircraft.schedule)
+    }
+
+    invariant every aircraft in today.aircraft {
+      is_connected(today.flights, aircraft.starts_at, aircraft.schedule)
+    }
 
     add_to_schedule(edit today, id)
   }
@@ -325,6 +353,12 @@ fn add_schedules(edit today: Day) {
 
 // Departed flights come first, as they happened, and then the others as they're scheduled.
 fn flying_order(today: Day) -> List<FlightId> {
+  claim every f in 0..today.flights.size {
+    any id in result { Int(id) == f }
+  }
+
+  claim is_in_flying_order(today.flights, result)
+
   List.filled_by(today.flights.size, position => FlightId(position)).sorted_by(id => {
     flight = today.flights[id]
     (not flight.has_departed(), flight.actual?.departed else flight.departs)
