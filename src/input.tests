@@ -73,7 +73,59 @@ test "a malformed or misspelled field is refused with its path" {
     (`"13:45"`, `"1:45"`, `"flights[1].arrives": must be a time such as 09:05`),
     ("162", "-1", `"flights[1].passengers": must be 0 to 100000`),
     ("XA11", `XA\u001b11`, `"flights[1].id": can't be blank or have control characters`),
+    ("XA11", " ", `"flights[1].id": can't be blank`),
     ("curfews", "curfew", `"airports[0]": line 6: curfew isn't allowed here`),
   )
   expect refusal(before, after).starts_with(expected)
+}
+
+test "a day that's only just possible is accepted" {
+  (before, after) = each(
+    (`"01:00+1"`, `"21:35"`),
+    (`"until": "16:30"`, `"until": "12:01"`),
+    (`"departed": "11:15"`, `"departed": "12:00"`),
+    ("162", `162, "departed": "11:30"`),
+    ("162", "180"),
+    (`"04:00+1"`, `"21:01"`),
+    (`"turnaround": 40`, `"turnaround": 1440`),
+    (`"now"`, `"weights": {"canceled_passenger": 1000000, "swapped_flight": 0}, "now"`),
+  )
+  expect refusal(before, after) == "accepted"
+}
+
+test "one step past each of those limits is refused" {
+  (before, after, expected) = each(
+    (`"04:00+1"`, `"21:00"`, "maintenance of G-CHAR: it has to end after it starts"),
+    (`"turnaround": 40`, `"turnaround": 1441`, `"aircraft[0].turnaround": must be 0 to 1440`),
+    (`"now"`, `"weights": {"swapped_flight": 1000001}, "now"`, `"weights.swapped_flight": must be`),
+  )
+  expect refusal(before, after).starts_with(expected)
+}
+
+// The proof of `read_day` starts from the decoded file, so it wouldn't see an entry lost before
+// then.
+test "a field that's repeated or misspelled can't hide maintenance or a grounding" {
+  (before, after, expected) = each(
+    (`"flights"`, `"maintenance": [], "flights"`, `"maintenance": appears twice`),
+    (`"maintenance"`, `"maintainance"`, "maintainance isn't allowed here"),
+    (`"until"`, `"till"`, `"grounded[0]": line 4: the name at column 39 isn't allowed here`),
+    (`"departed"`, `"departd"`, "departd isn't allowed here"),
+  )
+  expect refusal(before, after).contains(expected)
+}
+
+test "an appointment is still to come until its last minute" {
+  (to, is_over) = each(("12:00", true), ("12:01", false))
+  source = noon.replace(`"21:00"`, `"11:00"`).replace("04:00+1", to)
+  charlie = read_day(source).aircraft[2]
+  expect charlie.appointments.size == Int(not is_over)
+  expect charlie.past_appointments.size == Int(is_over)
+}
+
+test "a flight that left ahead of its turn comes first in its aircraft's schedule" {
+  var file = json.decode<DayEntry>(noon)
+  file.flights.push(FlightEntry { ..file.flights[8], id: "XA33", to: "LHR", departed: file.now })
+  file.flights[10].departs = Time { minute: 14 * 60 }
+  today = day_of(file)
+  expect today.aircraft[2].schedule.map(id => today.flights[id].name) == ["XA33", "XA31", "XA32"]
 }
