@@ -133,3 +133,53 @@ test "on busier days, the plans are safe, different, and scored as the search be
     expect rules.is_safe(today, candidate) and candidate.cost(today) == proposal.cost
   }
 }
+
+test "near twins fill the places that no different plan can" {
+  // G-ALFA has to get to Amsterdam and stay there, so the only choice is which spare flies back.
+  hangar =
+    `"maintenance": [{"aircraft": "G-ALFA", "airport": "AMS", "from": "15:00", "to": "23:00"}, `
+  spares = spares_at("AMS", "B737")
+  edits = [
+    only_of_its_type,
+    ("16:30", "13:00"),
+    (`"aircraft": [`, spares),
+    (`"maintenance": [`, hangar),
+  ]
+  expect plans_with(edits)
+    == [1, 2, 3].map(n => "5860: XA11 G-ALFA@13:00, XA12 G-SP{n}@14:30, XA13 G-SP{n}@17:30")
+}
+
+test "a near twin scores within a tenth of the better plan" {
+  better = Proposal { cost: Cost { score: 1000 }, approach: 7, roster: 0, detour: none }
+  expect is_near_twin(Proposal { ..better, cost: Cost { score: 1100 } }, better)
+  expect not is_near_twin(Proposal { ..better, cost: Cost { score: 1101 } }, better)
+  expect not is_near_twin(Proposal { ..better, approach: 8 }, better)
+}
+
+test "a scheduled turnaround that's too short, or a flight in a curfew, is mended" {
+  repaired = ("16:30", "12:30")
+  expect plans_with([only_of_its_type, repaired, (`"turnaround": 40`, `"turnaround": 50`)])[0]
+    == "740: XA12 G-ALFA@14:35"
+  lunch = (`{"code": "AMS"}`, `{"code": "AMS", "curfews": [{"from": "14:00", "to": "14:40"}]}`)
+  expect plans_with([only_of_its_type, repaired, lunch])[0] == "1480: XA12 G-ALFA@14:40"
+}
+
+test "there's no plan if a plane other than the grounded one can't keep the rules" {
+  expect plans_with([
+    ("16:30", "12:30"),
+    (`"airport": "LHR"`, `"airport": "EDI"`),
+    (`"21:00"`, `"12:30"`),
+  ]) == []
+}
+
+test "the largest passenger counts, weights and delays don't overflow a score" {
+  edits = [
+    only_of_its_type,
+    (`"seats": 180`, `"seats": 100000`),
+    ("171", "100000"),
+    ("16:30", "12:00+9"),
+    ("01:00+1", "23:59+9"),
+    (`"now"`, `"weights": {"canceled_passenger": 1000000, "swapped_flight": 1000000}, "now"`),
+  ]
+  expect plans_with(edits).last() == "1573000000: XA11 canceled, XA12 canceled, XA13 G-ALFA@12:00+9"
+}

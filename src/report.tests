@@ -76,3 +76,28 @@ test "that holds for plans with several rows of each kind" {
     expect reports.split_text("\nPlan ").any(section => section.count(kind) >= 2)
   }
 }
+
+test "the opening names each grounded plane, and all maintenance that's taken as done" {
+  // G-BRAV is still in the air, and G-CHAR hasn't flown yet.
+  others = `"16:30"}, {"aircraft": "G-BRAV"}, {"aircraft": "G-CHAR", "until": "00:10+1"}`
+  visits = `"from": "03:00", "to": "04:00"}, `
+    + `{"aircraft": "G-CHAR", "airport": "DUB", "from": "22:00-1", "to": "01:00"`
+  today = noon_with([(`"16:30"}`, others), (`"from": "21:00", "to": "04:00+1"`, visits[..])])
+  expect situation(today) == """
+    G-ALFA is grounded at LHR until 16:30, with 3 flights and 481 passengers to go.
+    G-BRAV is grounded at LHR for the rest of the day, with 3 flights and 340 passengers to go.
+    G-CHAR is grounded at LHR until 00:10+1, with 2 flights and 78 passengers to go.
+    G-CHAR's maintenance at DUB from 22:00-1 to 01:00 is taken as done.
+    G-CHAR's maintenance at LHR from 03:00 to 04:00 is taken as done.
+
+    """
+}
+
+test "a plane that can't keep its maintenance has all of its appointments named" {
+  second = `"04:00+1"}, {"aircraft": "G-CHAR", "airport": "AMS", "from": "05:00+1", "to": "06:00+1"`
+  today = noon_with([(`"04:00+1"`, second)])
+  expect no_plan(today, recovery.obstacles(today)).ends_with(
+    "G-CHAR can't keep its maintenance at LHR from 21:00 to 04:00+1"
+      + " and its maintenance at AMS from 05:00+1 to 06:00+1.\n"
+  )
+}
