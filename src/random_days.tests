@@ -83,6 +83,75 @@ pub fn random_day(seed: Int, fleet_size: Int, most_legs: Int) -> Day {
   ]))
 }
 
+// Makes up a day that a controller could give, but seldom would. All times are on the half hour, so
+// that many tie. Flights may overlap, circle back to their airport or be listed out of order,
+// curfews may overlap, and maintenance may be anywhere, overlap or have begun.
+pub fn odd_day(seed: Int) -> Day {
+  var rng = random.new(seed)
+  airports = codes[..3].map(code => {
+    curfews = List.filled_by(rng.below(3), _ => {
+      from = 30 * rng.below(48)
+      object([("from", time(from)), ("to", time(from + 30 * rng.between(1, 8)))])
+    })
+
+    object([("code", quoted(code)), ("curfews", list(curfews))])
+  })
+
+  var fleet = List<Text>(), flights = List<Text>(), visits = List<Text>(), grounded = List<Text>()
+  for number in 0..3 {
+    tail = "P{number}"
+    var place = rng.below(2), minute = now - 30 * rng.below(5), landed: Int? = 0
+    fleet.push(object([
+      ("tail", quoted(tail)),
+      ("type", quoted("A320")),
+      ("turnaround", "{30 * rng.below(3)}"),
+      ("starts_at", quoted(codes[place])),
+    ]))
+
+    for leg in 0..rng.below(4) {
+      next = rng.below(3)
+      duration = 30 * rng.between(1, 3)
+      has_left = landed is some(at) and at <= minute <= now and rng.chance(0.7)
+      flights.push(object([
+        ("id", quoted("F{number}-{leg}")),
+        ("aircraft", quoted(tail)),
+        ("from", quoted(codes[place])),
+        ("to", quoted(codes[next])),
+        ("departs", time(minute)),
+        ("arrives", time(minute + duration)),
+        ("passengers", "{50 * rng.below(3)}"),
+        if has_left { ("departed", time(minute)) } else { ("waiting", "true") },
+      ]))
+
+      landed = if has_left { minute + duration } else { none }
+      place = next
+      minute += 30 * rng.between(1, 5)
+    }
+
+    while rng.chance(0.35) {
+      from = now + 30 * rng.between(-3, 16)
+      airport = if rng.chance(0.7) { place } else { rng.below(3) }
+      visits.push(visit(tail, airport, from, from + 30 * rng.between(1, 6)))
+    }
+
+    if number == 0 or rng.chance(0.2) {
+      until = if rng.chance(0.2) { "null" } else { time(now + 30 * rng.between(1, 8)) }
+      grounded.push(object([("aircraft", quoted(tail)), ("until", until)]))
+    }
+  }
+
+  rng.shuffle(edit flights)
+  input.read_day(object([
+    ("now", time(now)),
+    ("day_ends", time(30 * rng.between(40, 56))),
+    ("grounded", list(grounded)),
+    ("airports", list(airports)),
+    ("aircraft", list(fleet)),
+    ("flights", list(flights)),
+    ("maintenance", list(visits)),
+  ]))
+}
+
 fn curfew(edit rng: random.Rng) -> Text {
   from = 30 * rng.between(30, 47)
   match rng.below(4) {

@@ -1,5 +1,5 @@
 import ./exhaustive
-import ./random_days { random_day }
+import ./random_days { odd_day, random_day }
 import ./helpers { noon_with, summary }
 
 // With this edit, no other aircraft can stand in for the grounded one.
@@ -79,6 +79,20 @@ test "on these small days, the first plan is the best that there is" {
   seed = each(0..400)
   today = random_day(seed, 3 + seed % 2, 4)
   expect best_score(today) == exhaustive.best_score(today)
+}
+
+// On day 3777, the best plan has one aircraft fly two flights of the same route in the opposite
+// order. The search only reorders whole round trips, so it doesn't try that.
+test "on these odd days, the first plan is the best that there is on all but one" {
+  set_time_limit(120s)
+  var missed = List<(Int, Int?, Int?)>()
+  for seed in 0..4000 {
+    today = odd_day(seed)
+    (found, lowest) = (best_score(today), exhaustive.best_score(today))
+    if found != lowest { missed.push((seed, found, lowest)) }
+  }
+
+  expect missed == [(3777, 43_000, 40_000)]
 }
 
 // `best_plans` also panics if a plan breaks a rule.

@@ -1,6 +1,6 @@
 import ./controller
 import ./helpers { noon_with, plan_of }
-import ./random_days { random_day }
+import ./random_days { odd_day, random_day }
 
 test "a plan shows its passenger impact, what to do, and each flight that changes" {
   today = noon_with([])
@@ -67,6 +67,8 @@ fn followed_report(today: Day) -> Text {
 test "a controller who follows the text carries out the plan that was checked" (seed: u32) {
   _ = followed_report(random_day(Int(seed), 3, 4))
 }
+
+test "that holds on odd days too" (seed: u32) { _ = followed_report(odd_day(Int(seed))) }
 
 test "that holds for plans with several rows of each kind" {
   set_time_limit(120s)
