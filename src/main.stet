@@ -25,6 +25,10 @@ fn main() -> u8 {
     last input.read_day returned given and identical(day, given)
   }
 
+  claim before report.ranked(_, shown) {
+    last recovery.best_plans returned best and identical(shown, best)
+  }
+
   claim if report.ranked called and result == 0 {
     any report.ranked returned shown { io.printed() is some(out) and out.ends_with(shown) }
   }

@@ -163,18 +163,14 @@ fn names(today: Day, flights: [FlightId]) -> Text {
   flights.map(id => today.flights[id].name).join(", ")
 }
 
+const alignments: List<unicode.Align> = [:left, :left, :right, :left, :left, :left, :right]
+
 fn flight_table(today: Day, shown: Plan) -> List<Text> {
-  unicode.format_table(flight_rows(today, shown), [
-    :left,
-    :left,
-    :right,
-    :left,
-    :left,
-    :left,
-    :right,
-  ])
-    .lines()
-    .map(line => Text(line))
+  claim every line in unicode.format_table(flight_rows(today, shown), alignments).lines() {
+    any row in result { row == line }
+  }
+
+  unicode.format_table(flight_rows(today, shown), alignments).lines().map(line => Text(line))
 }
 
 fn flight_rows(today: Day, shown: Plan) -> List<List<Text>> {
