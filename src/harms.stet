@@ -97,10 +97,6 @@ pub proof fn no_turnaround_is_cut_short(today: Day, plan: Plan, a: Int, earlier:
 
   claim plan.routes[a][later].departs - plan.routes[a][earlier].lands
     >= today.aircraft[a].turnaround
-
-  if earlier + 1 < later {
-    no_plane_is_in_two_places(today, plan, a, earlier, later - 1)
-  }
 }
 
 // Says whether a minute falls in the closure that begins on one day, where today is day 0.
@@ -129,7 +125,6 @@ pub proof fn no_flight_is_flown_twice(today: Day, plan: Plan, a: Int, i: Int, b:
   claim a == b and i == j
 
   spec f = Int(plan.routes[a][i].flight)
-  prove 0 <= f < today.flights.size
   prove times_canceled(plan, f) >= 0
   prove times_flown(plan, f) <= 1
   listed_at_most_once(plan.routes, leg => Int(leg.flight) == f, a, i, b, j)
@@ -150,21 +145,7 @@ proof fn listed_at_most_once<T: Exact>(
 
   claim a == b and i == j
 
-  sum_without(lists, a, list => list.count(matches))
-  prove lists[a].count(matches) >= 1
   prove lists[b].count(matches) >= 1
-  prove lists.without(a).sum(list => list.count(matches)) >= 0
-  if a != b {
-    spec other = if b < a { b } else { b - 1 }
-    prove lists.without(a)[other] == lists[b]
-    prove lists.without(a).sum(list => list.count(matches)) >= 1
-  } else if i != j {
-    spec split = max(i, j)
-    count_join(lists[a][..split], lists[a][split..], matches)
-    prove matches(lists[a][..split][min(i, j)])
-    prove matches(lists[a][split..][0])
-    prove lists[a].count(matches) >= 2
-  }
 }
 
 pub proof fn no_departed_flight_is_changed(today: Day, plan: Plan, a: Int, i: Int) {
@@ -178,7 +159,6 @@ pub proof fn no_departed_flight_is_changed(today: Day, plan: Plan, a: Int, i: In
 
   if flight.actual is some(actual) {
     spec owner = Int(flight.aircraft)
-    prove are_departed_flights_unchanged(today, plan)
     prove every j, kept in plan.routes[owner] {
       if kept.flight == leg.flight { owner == a and j == i }
     } by {

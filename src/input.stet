@@ -237,8 +237,6 @@ fn add_groundings(edit fleet: List<Aircraft>, file: DayEntry, tails: Names) {
   }
 
   for at, entry in file.grounded {
-    invariant only_statuses_changed(old fleet, fleet)
-
     invariant every aircraft in fleet {
       has_its_status(aircraft.tail, aircraft.status, file.grounded[..at])
     }
@@ -322,7 +320,6 @@ fn add_schedules(edit today: Day) {
 
   order = flying_order(today)
   for at, id in order {
-    invariant only_schedules_changed(old today.aircraft, today.aircraft)
     invariant every a, aircraft in today.aircraft {
       every done in order[..at] {
         if today.flights.get(Int(done)) is some(flight) and Int(flight.aircraft) == a {

@@ -38,10 +38,6 @@ pub fn Plan.changes(self, today: Day) -> List<Change> {
 
   var changes = List<Change>()
   for a, route in @routes {
-    invariant every measure: Measure {
-      measure.of_changes(today, changes) == measure.of_routes(today, @routes, a)
-    }
-
     for i, leg in route {
       invariant every measure: Measure {
         measure.of_changes(today, changes)
@@ -56,11 +52,6 @@ pub fn Plan.changes(self, today: Day) -> List<Change> {
   }
 
   for t, trip in @canceled {
-    invariant every measure: Measure {
-      measure.of_changes(today, changes)
-        == measure.of_routes(today, @routes, @routes.size) + measure.of_trips(today, @canceled[..t])
-    }
-
     for i, flight in trip {
       invariant every measure: Measure {
         measure.of_changes(today, changes)

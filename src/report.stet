@@ -70,10 +70,6 @@ pub fn ranked(today: Day, plans: [Plan]) -> Text {
 
   var text = ""
   for rank, shown in plans {
-    invariant every done in plans[..rank] {
-      every row in details(today, done) { text.contains(indented(row)) }
-    }
-
     text.add("\nPlan {rank + 1} of {plans.size}, score {shown.cost(today).score.with_commas()}\n")
     rows = details(today, shown)
     for at, row in rows {
