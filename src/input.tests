@@ -68,6 +68,12 @@ test "a day that contradicts itself is refused" {
   expect refusal(before, after).starts_with(expected)
 }
 
+test "a closure of more than a day isn't read as a short daily curfew" {
+  closed = `{"code": "AMS", "curfews": [{"from": "12:00", "to": "12:30+1"}]}`
+  expect refusal(`{"code": "AMS"}`, closed)
+    == "airport AMS: a curfew repeats every day, so it has to be shorter than 24 hours"
+}
+
 test "a malformed or misspelled field is refused with its path" {
   (before, after, expected) = each(
     (`"13:45"`, `"1:45"`, `"flights[1].arrives": must be a time such as 09:05`),
