@@ -30,7 +30,13 @@ spec fn is_same_airport(entry: AirportEntry, airport: Airport) -> Bool {
     and every c, curfew in entry.curfews {
       airport.curfews[c].from == curfew.from.minute.floor_mod(1440)
         and airport.curfews[c].to == curfew.to.minute.floor_mod(1440)
+        and is_closed_throughout(curfew, airport.curfews[c])
     }
+}
+
+// No minute between the two times that the controller wrote is taken to be open.
+spec fn is_closed_throughout(entry: CurfewEntry, curfew: Curfew) -> Bool {
+  every minute in entry.from.minute..entry.to.minute { rules.is_in_force(curfew, minute) }
 }
 
 spec fn is_same_aircraft(file: DayEntry, entry: AircraftEntry, aircraft: Aircraft) -> Bool {

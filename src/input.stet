@@ -5,6 +5,7 @@ import ./day {
   Actual, Aircraft, AircraftId, Airport, AirportId, Appointment, Day, Flight, FlightId, Headcount,
   Status, Turnaround, Weight, Weights,
 }
+import ./rules
 
 part faithful
 

@@ -82,7 +82,7 @@ fn is_continuous(today: Day, aircraft: Aircraft, route: [Leg]) -> Bool {
   }
 }
 
-fn is_in_force(curfew: Curfew, minute: Minute) -> Bool {
+pub fn is_in_force(curfew: Curfew, minute: Minute) -> Bool {
   time = minute.floor_mod(minutes_per_day)
   if curfew.from <= curfew.to {
     curfew.from <= time < curfew.to
