@@ -22,6 +22,8 @@
 ## Other rules
 - A curfew includes its first minute and not its last: with 23:00 to 06:00, nothing lands at 23:00,
   and a flight may leave at 06:00. A departed flight is exempt, since it can't change.
+- A curfew applies on every day, even if its times have a +1 or a -1. One of 24 hours or more is
+  refused.
 - A delayed flight keeps its scheduled flying time. It may go after flights that were due later.
 - A canceled round trip is any chain of flights back to its first airport. It may have more than two
   flights, and they may have belonged to different aircraft of one type.

@@ -173,6 +173,12 @@ fn read_airport(entry: AirportEntry) -> Airport {
     "a curfew starts and ends at the same time of day",
   )
 
+  refuse_if(
+    entry.curfews.any(curfew => curfew.to.minute - curfew.from.minute >= clock.minutes_per_day),
+    "airport {entry.code}",
+    "a curfew repeats every day, so it has to be shorter than 24 hours",
+  )
+
   Airport { code: entry.code, curfews }
 }
 

@@ -93,6 +93,7 @@ test "a day that's only just possible is accepted" {
     ("162", `162, "departed": "11:30"`),
     ("162", "180"),
     (`"04:00+1"`, `"21:01"`),
+    (`"06:00"`, `"23:29+1"`),
     (`"turnaround": 40`, `"turnaround": 1440`),
     (`"now"`, `"weights": {"canceled_passenger": 1000000, "swapped_flight": 0}, "now"`),
   )
@@ -102,6 +103,7 @@ test "a day that's only just possible is accepted" {
 test "one step past each of those limits is refused" {
   (before, after, expected) = each(
     (`"04:00+1"`, `"21:00"`, "maintenance of G-CHAR: it has to end after it starts"),
+    (`"06:00"`, `"23:31+1"`, "airport LHR: a curfew repeats every day"),
     (`"turnaround": 40`, `"turnaround": 1441`, `"aircraft[0].turnaround": must be 0 to 1440`),
     (`"now"`, `"weights": {"swapped_flight": 1000001}, "now"`, `"weights.swapped_flight": must be`),
   )
