@@ -103,3 +103,21 @@ test "a plane that can't keep its maintenance has all of its appointments named"
       + " and its maintenance at AMS from 05:00+1 to 06:00+1.\n"
   )
 }
+
+test "a broken plane's own maintenance is named, though it's also out of position" {
+  // The spare could fly G-ALFA's day, so only the appointment in Zurich rules out a plan.
+  spare = `"aircraft": [{"tail": "G-SPAR", "type": "A320", "turnaround": 40, "starts_at": "LHR"}, `
+  today = noon_with([
+    (`, "until": "16:30"`, ""),
+    (`"aircraft": [`, spare),
+    (`"G-CHAR", "airport": "LHR"`, `"G-ALFA", "airport": "ZRH"`),
+  ])
+  expect recovery.best_plans(today).is_empty()
+  expect no_plan(today, recovery.obstacles(today)) == """
+
+    No plan was found that keeps every rule. On its own flights:
+      G-ALFA can't get from LHR to ZRH by 01:00+1, to be in position for tomorrow.
+      G-ALFA can't keep its maintenance at ZRH from 21:00 to 04:00+1.
+
+    """
+}
