@@ -52,6 +52,19 @@ pub fn best_score(today: Day) -> Int? {
   scores.min()
 }
 
+// Returns the airports where an aircraft could end the day with its maintenance kept, by flying any
+// of its own flights in any order.
+pub fn own_overnights(today: Day, number: Int) -> List<AirportId> {
+  var routes = List<Route>(), others = 0
+  for f, flight in today.flights {
+    if Int(flight.aircraft) != number { others |= 1 << f }
+  }
+
+  start = Route { stay: first_stay(today, number), flown: 0, kept: 0, score: 0 }
+  collect(today, number, start, edit routes)
+  routes.filter(route => (route.flown & others) == 0).map(route => route.stay.airport)
+}
+
 fn stand(aircraft: Aircraft, airport: AirportId) -> Text { "{aircraft.kind} at {Int(airport)}" }
 
 fn first_stay(today: Day, number: Int) -> Stay {

@@ -197,3 +197,21 @@ test "the largest passenger counts, weights and delays don't overflow a score" {
   ]
   expect plans_with(edits).last() == "1573000000: XA11 canceled, XA12 canceled, XA13 G-ALFA@12:00+9"
 }
+
+test "every rule that a plane can't keep on its own flights is given as a reason" (seed: u32) {
+  for today in [random_day(Int(seed), 3, 4), odd_day(Int(seed))] {
+    var unbooked = copy today
+    for edit aircraft in unbooked.aircraft { aircraft.appointments.clear() }
+
+    found = obstacles(today)
+    for aircraft in today.aircraft_ids() {
+      reasons = found.filter(given => given.aircraft == aircraft).map(given => given.reason)
+      due = today.overnight(aircraft)
+      with_maintenance = exhaustive.own_overnights(today, Int(aircraft))
+      without = exhaustive.own_overnights(unbooked, Int(aircraft))
+      if not without.has(due) { expect reasons.has(:out_of_position) }
+      if with_maintenance.is_empty() { expect reasons.has(:misses_maintenance) }
+      if not with_maintenance.has(due) { expect not reasons.is_empty() }
+    }
+  }
+}
