@@ -124,10 +124,24 @@ pub fn obstacles(today: Day) -> List<Obstacle> {
     flights = today.remaining(aircraft)
     if relaxed_solver.ways(aircraft, flights, 1).is_empty() {
       found.push(Obstacle { aircraft, reason: :out_of_position })
+
+      // A swap might mend that, but no other plane can keep this one's appointments.
+      if not can_stop_somewhere(edit solver, aircraft, flights) {
+        found.push(Obstacle { aircraft, reason: :misses_maintenance })
+      }
     } else if solver.ways(aircraft, flights, 1).is_empty() {
       found.push(Obstacle { aircraft, reason: :misses_maintenance })
     }
   }
 
   found
+}
+
+// Returns true if the aircraft could keep its maintenance by ending its day at some stop of a line.
+fn can_stop_somewhere(edit solver: Solver, aircraft: AircraftId, flights: [FlightId]) -> Bool {
+  for done in 0..=flights.size {
+    if not solver.ways(aircraft, flights[..done], 1).is_empty() { return true }
+  }
+
+  false
 }

@@ -121,3 +121,8 @@ test "a broken plane's own maintenance is named, though it's also out of positio
 
     """
 }
+
+test "maintenance where a broken plane stands isn't blamed" {
+  today = noon_with([(`, "until": "16:30"`, ""), (`"G-CHAR", "airport"`, `"G-ALFA", "airport"`)])
+  expect recovery.obstacles(today).map(obstacle => obstacle.reason) == [:out_of_position]
+}
