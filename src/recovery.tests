@@ -1,4 +1,5 @@
 import ./exhaustive
+import ./input
 import ./random_days { odd_day, random_day }
 import ./helpers { noon_with, summary }
 
@@ -68,6 +69,21 @@ test "two planes can be grounded at once" {
 test "a plane that's only running late is helped too" {
   edits = [only_of_its_type, ("16:30", "12:30"), (`"lands": "12:30"`, `"lands": "19:00"`)]
   expect plans_with(edits)[0] == "22440: XA21 G-CHAR@17:25, XA22 G-CHAR@19:20"
+}
+
+test "a full flight may go ahead of an emptier one on the same route" {
+  today = input.read_day(
+    `{"now": "12:00", "day_ends": "23:00", "grounded": [{"aircraft": "P", "until": "16:00"}],`
+      + `"airports": [{"code": "X"}, {"code": "Y"}],`
+      + `"aircraft": [{"tail": "P", "type": "A320", "turnaround": 30, "starts_at": "X"}],`
+      + `"flights": [{"id": "F1", "aircraft": "P", "from": "X", "to": "Y",`
+      + `"departs": "12:30", "arrives": "13:30", "passengers": 60},`
+      + `{"id": "F2", "aircraft": "P", "from": "Y", "to": "X",`
+      + `"departs": "14:00", "arrives": "15:00", "passengers": 150},`
+      + `{"id": "F3", "aircraft": "P", "from": "X", "to": "Y",`
+      + `"departs": "15:30", "arrives": "16:30", "passengers": 180}]}`
+  )
+  expect summary(today, best_plans(today)[0]) == "F1 P@19:00, F2 P@17:30, F3 P@16:00"
 }
 
 fn best_score(today: Day) -> Int? {
