@@ -152,6 +152,39 @@ pub fn odd_day(seed: Int) -> Day {
   ]))
 }
 
+// Makes up a day for one plane that keeps coming back to the same few airports. With nobody to
+// trade with, all that's left to choose is which flights it flies, and in what order.
+pub fn lone_day(seed: Int) -> Day {
+  var rng = random.new(seed), flights = List<Text>(), place = 0, minute = now
+  airport_count = rng.between(2, 3)
+  for leg in 0..rng.between(3, 6) {
+    next = (place + rng.between(1, airport_count - 1)) % airport_count
+    arrives = minute + 5 * rng.between(8, 14)
+    flights.push(object([
+      ("id", quoted("F{leg}")),
+      ("aircraft", quoted("P")),
+      ("from", quoted(codes[place])),
+      ("to", quoted(codes[next])),
+      ("departs", time(minute)),
+      ("arrives", time(arrives)),
+      ("passengers", "{rng.between(20, 180)}"),
+    ]))
+
+    place = next
+    minute = arrives + 30 + 5 * rng.below(6)
+  }
+
+  repaired = now + 5 * rng.between(6, 72)
+  input.read_day(object([
+    ("now", time(now)),
+    ("day_ends", time(28 * 60)),
+    ("grounded", list([object([("aircraft", quoted("P")), ("until", time(repaired))])])),
+    ("airports", list(codes.map(code => object([("code", quoted(code))])))),
+    ("aircraft", `[{"tail": "P", "type": "A320", "turnaround": 30, "starts_at": "HUB"}]`),
+    ("flights", list(flights)),
+  ]))
+}
+
 fn curfew(edit rng: random.Rng) -> Text {
   from = 30 * rng.between(30, 47)
   match rng.below(4) {

@@ -1,6 +1,6 @@
 import ./exhaustive
 import ./input
-import ./random_days { odd_day, random_day }
+import ./random_days { lone_day, odd_day, random_day }
 import ./helpers { noon_with, summary }
 
 // With this edit, no other aircraft can stand in for the grounded one.
@@ -95,6 +95,17 @@ test "on these small days, the first plan is the best that there is" {
   seed = each(0..400)
   today = random_day(seed, 3 + seed % 2, 4)
   expect best_score(today) == exhaustive.best_score(today)
+}
+
+test "on these days, a lone plane flies its flights in the best order that there is" {
+  set_time_limit(120s)
+  var missed = 0
+  for seed in 0..1000 {
+    today = lone_day(seed)
+    if best_score(today) != exhaustive.best_score(today) { missed += 1 }
+  }
+
+  expect missed == 0
 }
 
 // On day 3777, the best plan has one aircraft fly two flights of the same route in the opposite
