@@ -108,9 +108,7 @@ test "on these days, a lone plane flies its flights in the best order that there
   expect missed == 0
 }
 
-// On day 3777, the best plan has one aircraft fly two flights of the same route in the opposite
-// order. The search only reorders whole round trips, so it doesn't try that.
-test "on these odd days, the first plan is the best that there is on all but one" {
+test "on these odd days, the first plan is the best that there is" {
   set_time_limit(120s)
   var missed = List<(Int, Int?, Int?)>()
   for seed in 0..4000 {
@@ -119,7 +117,7 @@ test "on these odd days, the first plan is the best that there is on all but one
     if found != lowest { missed.push((seed, found, lowest)) }
   }
 
-  expect missed == [(3777, 43_000, 40_000)]
+  expect missed == []
 }
 
 // `best_plans` also panics if a plan breaks a rule.

@@ -48,9 +48,14 @@ pub fn each_trade(mine: Chain, theirs: Chain, visit: fn([FlightId], [FlightId]))
   }
 }
 
-// Passes `visit` the new line for each way to put a round trip off until after the next ones, so
-// that those can leave on time.
+// Passes `visit` the new line for each way that one aircraft could change the order of its flights.
 pub fn each_reordering(chain: Chain, visit: fn([FlightId])) {
+  each_postponement(chain, visit)
+  each_exchange(chain, visit)
+}
+
+// Puts a round trip off until after the next ones, so that those can leave on time.
+fn each_postponement(chain: Chain, visit: fn([FlightId])) {
   flights = chain.flights
   for start in 0..flights.size {
     for middle in start + 1..min(start + longest_loan + 1, flights.size) {
@@ -59,6 +64,19 @@ pub fn each_reordering(chain: Chain, visit: fn([FlightId])) {
         if chain.stops[end] != chain.stops[start] { continue }
         visit(flights[..start] + flights[middle..end] + flights[start..middle] + flights[end..])
       }
+    }
+  }
+}
+
+// Has two flights of the same route change places, so that the fuller one can go first.
+fn each_exchange(chain: Chain, visit: fn([FlightId])) {
+  stops = chain.stops
+  for early in 0..chain.flights.size {
+    for late in early + 1..chain.flights.size {
+      if stops[early] != stops[late] or stops[early + 1] != stops[late + 1] { continue }
+      var line = copy chain.flights
+      line.swap(early, late)
+      visit(line)
     }
   }
 }

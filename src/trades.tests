@@ -26,6 +26,12 @@ test "a round trip can be put off" {
   expect found == ["2 3 0 1 4"]
 }
 
+test "two flights of the same route can change places" {
+  var found = List<Text>()
+  each_reordering(chain(0, [0, 1, 0, 1]), line => found.push(numbers(line)))
+  expect found == ["2 1 0"]
+}
+
 test "no trade loses a flight, breaks a chain or moves the fleet" (first: Stops, second: Stops) {
   mine = chain(0, first)
   theirs = chain(first.size, second)
