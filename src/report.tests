@@ -126,3 +126,26 @@ test "maintenance where a broken plane stands isn't blamed" {
   today = noon_with([(`, "until": "16:30"`, ""), (`"G-CHAR", "airport"`, `"G-ALFA", "airport"`)])
   expect recovery.obstacles(today).map(obstacle => obstacle.reason) == [:out_of_position]
 }
+
+test "a plane that can keep its maintenance by putting off a round trip isn't blamed" {
+  // G-CHAR is to fly to Dublin and then to Edinburgh, and is booked in at them the other way round.
+  trip = `"flights": [{"id": "XA33", "aircraft": "G-CHAR", "from": "LHR", "to": "EDI",`
+    + `"departs": "17:30", "arrives": "18:30", "passengers": 50},`
+    + `{"id": "XA34", "aircraft": "G-CHAR", "from": "EDI", "to": "LHR",`
+    + `"departs": "19:10", "arrives": "20:10", "passengers": 50},`
+  visits = `"EDI", "from": "18:30", "to": "19:00"},`
+    + `{"aircraft": "G-CHAR", "airport": "DUB", "from": "22:15", "to": "22:45"`
+  today = noon_with([
+    (`, "until": "16:30"`, ""),
+    ("A320", "B737"),
+    ("23:30", "00:30"),  // Heathrow stays open for it to get back.
+    (`"flights": [`, trip[..]),
+    (`"LHR", "from": "21:00", "to": "04:00+1"`, visits[..]),
+  ])
+  expect no_plan(today, recovery.obstacles(today)) == """
+
+    No plan was found that keeps every rule. On its own flights:
+      G-ALFA can't get from LHR to ZRH by 01:00+1, to be in position for tomorrow.
+
+    """
+}
