@@ -185,6 +185,52 @@ pub fn lone_day(seed: Int) -> Day {
   ]))
 }
 
+// Makes up a day for one plane whose route crosses itself. Airports close for hours on end, and its
+// maintenance is booked with no regard to its schedule, so it may have to find another way round.
+pub fn tangled_day(seed: Int) -> Day {
+  var rng = random.new(seed), flights = List<Text>(), place = 0, minute = now
+  for leg in 0..rng.between(4, 7) {
+    next = (place + rng.between(1, codes.size - 1)) % codes.size
+    arrives = minute + 5 * rng.between(6, 12)
+    flights.push(object([
+      ("id", quoted("F{leg}")),
+      ("aircraft", quoted("P")),
+      ("from", quoted(codes[place])),
+      ("to", quoted(codes[next])),
+      ("departs", time(minute)),
+      ("arrives", time(arrives)),
+      ("passengers", "{rng.between(20, 180)}"),
+    ]))
+
+    place = next
+    minute = arrives + 30
+  }
+
+  airports = codes.map(code => {
+    closure = object([("from", time(now + 30 * rng.below(16))), ("to", time(6 * 60))])
+    object([
+      ("code", quoted(code)),
+      ("curfews", if rng.chance(0.2) { "[{closure}]" } else { "[]" }),
+    ])
+  })
+
+  visits = List.filled_by(rng.below(3), _ => {
+    from = now + 30 * rng.between(4, 24)
+    visit("P", rng.below(codes.size), from, from + 30)
+  })
+
+  repaired = now + 5 * rng.between(1, 24)
+  input.read_day(object([
+    ("now", time(now)),
+    ("day_ends", time(28 * 60)),
+    ("grounded", list([object([("aircraft", quoted("P")), ("until", time(repaired))])])),
+    ("airports", list(airports)),
+    ("aircraft", `[{"tail": "P", "type": "A320", "turnaround": 30, "starts_at": "HUB"}]`),
+    ("flights", list(flights)),
+    ("maintenance", list(visits)),
+  ]))
+}
+
 fn curfew(edit rng: random.Rng) -> Text {
   from = 30 * rng.between(30, 47)
   match rng.below(4) {

@@ -1,6 +1,6 @@
 import ./exhaustive
 import ./input
-import ./random_days { lone_day, odd_day, random_day }
+import ./random_days { lone_day, odd_day, random_day, tangled_day }
 import ./helpers { noon_with, summary }
 
 // With this edit, no other aircraft can stand in for the grounded one.
@@ -223,20 +223,31 @@ test "the largest passenger counts, weights and delays don't overflow a score" {
   expect plans_with(edits).last() == "1573000000: XA11 canceled, XA12 canceled, XA13 G-ALFA@12:00+9"
 }
 
-test "every rule that a plane can't keep on its own flights is given as a reason" (seed: u32) {
-  for today in [random_day(Int(seed), 3, 4), odd_day(Int(seed))] {
-    var unbooked = copy today
-    for edit aircraft in unbooked.aircraft { aircraft.appointments.clear() }
+fn expect_true_reasons(today: Day) {
+  var unbooked = copy today
+  for edit aircraft in unbooked.aircraft { aircraft.appointments.clear() }
 
-    found = obstacles(today)
-    for aircraft in today.aircraft_ids() {
-      reasons = found.filter(given => given.aircraft == aircraft).map(given => given.reason)
-      due = today.overnight(aircraft)
-      with_maintenance = exhaustive.own_overnights(today, Int(aircraft))
-      without = exhaustive.own_overnights(unbooked, Int(aircraft))
-      if not without.has(due) { expect reasons.has(:out_of_position) }
-      if with_maintenance.is_empty() { expect reasons.has(:misses_maintenance) }
-      if not with_maintenance.has(due) { expect not reasons.is_empty() }
+  found = obstacles(today)
+  for aircraft in today.aircraft_ids() {
+    reasons = found.filter(given => given.aircraft == aircraft).map(given => given.reason)
+    due = today.overnight(aircraft)
+    with_maintenance = exhaustive.own_overnights(today, Int(aircraft))
+    without = exhaustive.own_overnights(unbooked, Int(aircraft))
+    expect reasons.has(:out_of_position) == not without.has(due)
+    expect reasons.is_empty() == with_maintenance.has(due)
+    if not without.has(due) {
+      expect reasons.has(:misses_maintenance) == with_maintenance.is_empty()
     }
   }
+}
+
+test "the reasons are just the rules that a plane can't keep on its own flights" (seed: u32) {
+  expect_true_reasons(random_day(Int(seed), 3, 4))
+  expect_true_reasons(odd_day(Int(seed)))
+  expect_true_reasons(tangled_day(Int(seed)))
+}
+
+test "that holds on these days, where the order of its flights can decide it" {
+  set_time_limit(120s)
+  for seed in 0..3000 { expect_true_reasons(tangled_day(seed)) }
 }
