@@ -1,4 +1,5 @@
 // Picks the plans to show the controller.
+import ./alone
 import ./day { AircraftId, Day, FlightId }
 import ./line { Solver }
 import ./plan { Cost, Plan }
@@ -111,37 +112,28 @@ fn footprint(today: Day, candidate: Plan) -> Set<Effect> {
   effects
 }
 
-// Why an aircraft can't get through its own flights, whatever is delayed or canceled.
+// Why an aircraft can't get through its own flights, whatever is delayed, reordered or canceled.
 pub data Obstacle { aircraft: AircraftId, reason: Reason }
 pub type Reason = misses_maintenance | out_of_position
 
 pub fn obstacles(today: Day) -> List<Obstacle> {
-  var relaxed = copy today
-  for edit aircraft in relaxed.aircraft { aircraft.appointments.clear() }
+  var found = List<Obstacle>()
+  for id: AircraftId, aircraft in today.aircraft {
+    due = today.overnight(id)
+    maintained = alone.overnights(today, id, aircraft.appointments)
+    if maintained.has(due) { continue }
 
-  var solver = Solver(today), relaxed_solver = Solver(relaxed), found = List<Obstacle>()
-  for aircraft: AircraftId, _ in today.aircraft {
-    flights = today.remaining(aircraft)
-    if relaxed_solver.ways(aircraft, flights, 1).is_empty() {
-      found.push(Obstacle { aircraft, reason: :out_of_position })
+    can_get_there = alone.overnights(today, id, []).has(due)
+    if not can_get_there {
+      found.push(Obstacle { aircraft: id, reason: :out_of_position })
+    }
 
-      // A swap might mend that, but no other plane can keep this one's appointments.
-      if not can_stop_somewhere(edit solver, aircraft, flights) {
-        found.push(Obstacle { aircraft, reason: :misses_maintenance })
-      }
-    } else if solver.ways(aircraft, flights, 1).is_empty() {
-      found.push(Obstacle { aircraft, reason: :misses_maintenance })
+    // A swap might get the fleet into position, but no other plane can keep this one's
+    // appointments.
+    if can_get_there or maintained.is_empty() {
+      found.push(Obstacle { aircraft: id, reason: :misses_maintenance })
     }
   }
 
   found
-}
-
-// Returns true if the aircraft could keep its maintenance by ending its day at some stop of a line.
-fn can_stop_somewhere(edit solver: Solver, aircraft: AircraftId, flights: [FlightId]) -> Bool {
-  for done in 0..=flights.size {
-    if not solver.ways(aircraft, flights[..done], 1).is_empty() { return true }
-  }
-
-  false
 }

@@ -42,7 +42,12 @@ fn describe(today: Day, appointment: Appointment) -> Text {
 }
 
 pub fn no_plan(today: Day, obstacles: [Obstacle]) -> Text {
-  var text = "\nNo plan was found that keeps every rule. On its own flights:\n"
+  var text = "\nNo plan was found that keeps every rule. "
+  if obstacles.is_empty() {
+    return text + "But there is one, since each plane can keep them on its own flights.\n"
+  }
+
+  text.add("On its own flights:\n")
   for obstacle in obstacles {
     aircraft = today.aircraft[obstacle.aircraft]
     problem = match obstacle.reason {

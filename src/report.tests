@@ -149,3 +149,8 @@ test "a plane that can keep its maintenance by putting off a round trip isn't bl
 
     """
 }
+
+test "if the search misses a plan that needs no swap, the controller is told that there is one" {
+  expect no_plan(noon_with([]), [])
+    .ends_with("every rule. But there is one, since each plane can keep them on its own flights.\n")
+}
