@@ -86,6 +86,26 @@ test "a full flight may go ahead of an emptier one on the same route" {
   expect summary(today, best_plans(today)[0]) == "F1 P@19:00, F2 P@17:30, F3 P@16:00"
 }
 
+test "a plane may get around closed airports by flying a late flight before an early one" {
+  stops = ["A", "B", "C", "D", "A", "C", "E", "D"]
+  flights = List.filled_by(stops.size - 1, n => {
+    "\{\"id\": \"{stops[n]}{stops[n + 1]}\", \"aircraft\": \"P\", \"passengers\": 50, "
+      + "\"from\": \"{stops[n]}\", \"to\": \"{stops[n + 1]}\", "
+      + "\"departs\": \"{12 + n}:00\", \"arrives\": \"{12 + n}:30\"}"
+  })
+
+  today = input.read_day(
+    `{"now": "12:00", "day_ends": "23:00", "grounded": [{"aircraft": "P", "until": "19:00"}],`
+      + `"airports": [{"code": "A"}, {"code": "C"}, {"code": "D"},`
+      + `{"code": "B", "curfews": [{"from": "19:00", "to": "06:00"}]},`
+      + `{"code": "E", "curfews": [{"from": "19:00", "to": "06:00"}]}],`
+      + `"aircraft": [{"tail": "P", "type": "A320", "turnaround": 30, "starts_at": "A"}],`
+      + "\"flights\": [{flights.join(",")}]}"
+  )
+  expect best_plans(today).first().map(best => summary(today, best))
+    == "AB canceled, BC canceled, CD P@20:00, DA canceled, AC P@19:00, CE canceled, ED canceled"
+}
+
 fn best_score(today: Day) -> Int? {
   best_plans(today).first().map(best => best.cost(today).score)
 }
