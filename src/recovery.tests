@@ -128,6 +128,18 @@ test "on these days, a lone plane flies its flights in the best order that there
   expect missed == 0
 }
 
+test "that holds too on these days, when curfews and maintenance get in its way" {
+  set_time_limit(120s)
+  var missed = List<(Int, Int?, Int?)>()
+  for seed in 0..3000 {
+    today = tangled_day(seed)
+    (found, lowest) = (best_score(today), exhaustive.best_score(today))
+    if found != lowest { missed.push((seed, found, lowest)) }
+  }
+
+  expect missed == []
+}
+
 test "on these odd days, the first plan is the best that there is" {
   set_time_limit(120s)
   var missed = List<(Int, Int?, Int?)>()
