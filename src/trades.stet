@@ -68,15 +68,19 @@ fn each_postponement(chain: Chain, visit: fn([FlightId])) {
   }
 }
 
-// Has two flights of the same route change places, so that the fuller one can go first.
+// Has two ways from one airport to another change places, so that the fuller one can go first, or
+// so that the one through a closed airport can be canceled.
 fn each_exchange(chain: Chain, visit: fn([FlightId])) {
-  stops = chain.stops
-  for early in 0..chain.flights.size {
-    for late in early + 1..chain.flights.size {
-      if stops[early] != stops[late] or stops[early + 1] != stops[late + 1] { continue }
-      var line = copy chain.flights
-      line.swap(early, late)
-      visit(line)
+  Chain { flights, stops } = chain
+  for start in 0..flights.size {
+    for end in start + 1..=min(start + longest_loan, flights.size) {
+      if stops[start..end].has(stops[end]) { continue }
+      for late_start in end..flights.size {
+        if stops[late_start] != stops[start] { continue }
+        late_end = late_start + (stops[late_start..].find(stops[end]) else break)
+        (early, late) = (flights[start..end], flights[late_start..late_end])
+        visit(flights[..start] + late + flights[end..late_start] + early + flights[late_end..])
+      }
     }
   }
 }

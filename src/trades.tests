@@ -32,6 +32,12 @@ test "two flights of the same route can change places" {
   expect found == ["2 1 0"]
 }
 
+test "so can two ways between the same airports, with different stops" {
+  var found = List<Text>()
+  each_reordering(chain(0, [0, 1, 2, 0, 3, 2]), line => found.push(numbers(line)))
+  expect found == ["3 4 2 0 1"]
+}
+
 test "no trade loses a flight, breaks a chain or moves the fleet" (first: Stops, second: Stops) {
   mine = chain(0, first)
   theirs = chain(first.size, second)
