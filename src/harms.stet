@@ -77,6 +77,15 @@ pub proof fn no_one_way_trip_is_canceled(today: Day, plan: Plan, trip: List<Flig
   claim every i in 1..trip.size { today.flights[trip[i - 1]].to == today.flights[trip[i]].from }
 }
 
+pub proof fn no_canceled_trip_mixes_types(today: Day, plan: Plan, trip: List<FlightId>, i: Int) {
+  require is_safe(today, plan), plan.canceled.has(trip), 0 <= i < trip.size
+
+  claim today.aircraft[today.flights[trip[i]].aircraft].kind
+    == today.aircraft[today.flights[trip[0]].aircraft].kind
+
+  if i > 0 { no_canceled_trip_mixes_types(today, plan, trip, i - 1) }
+}
+
 pub proof fn no_plane_leaves_from_where_it_is_not(today: Day, plan: Plan, a: Int) {
   require is_safe(today, plan), 0 <= a < plan.routes.size
 

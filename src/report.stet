@@ -92,6 +92,8 @@ pub fn ranked(today: Day, plans: [Plan]) -> Text {
 }
 
 fn indented(row: Str) -> Text {
+  claim result.contains(row)
+
   if row.is_empty() { "\n" } else { "  {row}\n" }
 }
 
