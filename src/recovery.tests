@@ -106,6 +106,40 @@ test "a plane may get around closed airports by flying a late flight before an e
     == "AB canceled, BC canceled, CD P@20:00, DA canceled, AC P@19:00, CE canceled, ED canceled"
 }
 
+test "a flight to a closed airport may be canceled in a round trip of three planes' flights" {
+  flights = [
+    ("P0", "D", "C", "13:15", "13:50", 46),
+    ("P0", "C", "B", "14:30", "15:05", 97),
+    ("P0", "B", "D", "16:00", "16:45", 177),
+    ("P2", "A", "D", "12:05", "12:40", 88),
+    ("P2", "D", "A", "13:35", "14:30", 22),
+    ("P3", "B", "C", "12:15", "12:50", 100),
+    ("P4", "B", "C", "13:20", "14:05", 138),
+    ("P4", "C", "B", "14:50", "15:40", 161),
+    ("P4", "B", "A", "16:35", "17:05", 51),
+    ("P5", "D", "C", "12:20", "13:10", 84),
+    ("P5", "C", "D", "13:40", "14:35", 91),
+  ].map(((tail, from, to, departs, arrives, passengers)) => {
+    "\{\"id\": \"{tail}-{from}{to}\", \"aircraft\": \"{tail}\", \"passengers\": {passengers}, "
+      + "\"from\": \"{from}\", \"to\": \"{to}\", \"departs\": \"{departs}\", \"arrives\": \"{arrives}\"}"
+  })
+
+  today = input.read_day(
+    `{"now": "12:00", "day_ends": "00:00+1", "grounded": [{"aircraft": "P0"}],`
+      + `"airports": [{"code": "A", "curfews": [{"from": "15:00", "to": "06:00"}]},`
+      + `{"code": "B"}, {"code": "C"},`
+      + `{"code": "D", "curfews": [{"from": "15:30", "to": "06:00"}]}],`
+      + `"aircraft": [{"tail": "P0", "type": "A320", "turnaround": 40, "starts_at": "D"},`
+      + `{"tail": "P1", "type": "A320", "turnaround": 30, "starts_at": "B"},`
+      + `{"tail": "P2", "type": "A320", "turnaround": 30, "starts_at": "A"},`
+      + `{"tail": "P3", "type": "A320", "turnaround": 20, "starts_at": "B", "seats": 150},`
+      + `{"tail": "P4", "type": "A320", "turnaround": 40, "starts_at": "B"},`
+      + `{"tail": "P5", "type": "A320", "turnaround": 30, "starts_at": "D", "seats": 150}],`
+      + "\"flights\": [{flights.join(",")}]}"
+  )
+  expect best_score(today) == 212_200
+}
+
 fn best_score(today: Day) -> Int? {
   best_plans(today).first().map(best => best.cost(today).score)
 }
