@@ -1,3 +1,4 @@
+import random
 import ./exhaustive
 import ./input
 import ./random_days { lone_day, odd_day, random_day, tangled_day }
@@ -106,7 +107,8 @@ test "a plane may get around closed airports by flying a late flight before an e
     == "AB canceled, BC canceled, CD P@20:00, DA canceled, AC P@19:00, CE canceled, ED canceled"
 }
 
-test "a flight to a closed airport may be canceled in a round trip of three planes' flights" {
+// A closes before P4 can get there, and no other plane can take that flight in time.
+fn knotted_day() -> Day {
   flights = [
     ("P0", "D", "C", "13:15", "13:50", 46),
     ("P0", "C", "B", "14:30", "15:05", 97),
@@ -124,7 +126,7 @@ test "a flight to a closed airport may be canceled in a round trip of three plan
       + "\"from\": \"{from}\", \"to\": \"{to}\", \"departs\": \"{departs}\", \"arrives\": \"{arrives}\"}"
   })
 
-  today = input.read_day(
+  input.read_day(
     `{"now": "12:00", "day_ends": "00:00+1", "grounded": [{"aircraft": "P0"}],`
       + `"airports": [{"code": "A", "curfews": [{"from": "15:00", "to": "06:00"}]},`
       + `{"code": "B"}, {"code": "C"},`
@@ -137,7 +139,25 @@ test "a flight to a closed airport may be canceled in a round trip of three plan
       + `{"tail": "P5", "type": "A320", "turnaround": 30, "starts_at": "D", "seats": 150}],`
       + "\"flights\": [{flights.join(",")}]}"
   )
-  expect best_score(today) == 212_200
+}
+
+test "a flight to a closed airport may be canceled in a round trip of three planes' flights" {
+  expect best_score(knotted_day()) == 212_200
+}
+
+// With seats for everyone, these only change what a plan costs, and not whether there is one.
+test "loads and weights don't decide whether a plan is found" {
+  set_time_limit(120s)
+  var missed = 0
+  for seed in 0..40 {
+    var rng = random.new(seed), today = knotted_day()
+    today.weights.canceled_passenger = rng.below(1000)
+    today.weights.swapped_flight = rng.below(5000)
+    for edit flight in today.flights { flight.passengers = rng.below(150) }
+    if best_plans(today).is_empty() { missed += 1 }
+  }
+
+  expect missed == 0
 }
 
 fn best_score(today: Day) -> Int? {
