@@ -19,9 +19,15 @@ data Progress {
   departs: Minute? = none,  // This is none if it extends that one by a cancellation.
 }
 
+// What the search charges for a line that has no way through. By its flights, handing some on
+// counts as progress, which leads to the best scores. But some lines are only freed by taking on
+// more, to make up a round trip that can be canceled, and it takes a flat charge to find those.
+pub type StuckCharge = by_flights | flat
+
 // The search solves very many lines, so this keeps what they share and reuses its table.
 pub type Solver {
   today: read Day,
+  pub readonly stuck_charge: StuckCharge,
   starts: List<Start>,
   table: List<Progress> = [],
   bounds: List<Int> = [],  // The progress with `done` flights is at bounds[done]..bounds[done + 1].
@@ -29,9 +35,10 @@ pub type Solver {
   pub readonly work: Int = 0,  // Counts the steps so far, so that a search can pace itself.
 }
 
-pub fn Solver.new(today: Day) -> Solver {
+pub fn Solver.new(today: Day, stuck_charge: StuckCharge = :by_flights) -> Solver {
   Solver {
     today,
+    stuck_charge,
     starts: List.filled_by(today.aircraft.size, a => timing.start_of(today, AircraftId(a))),
   }
 }

@@ -1,7 +1,7 @@
 // Picks the plans to show the controller.
 import ./alone
 import ./day { AircraftId, Day, FlightId }
-import ./line { Solver }
+import ./line { Solver, StuckCharge }
 import ./plan { Cost, Plan }
 import ./roster { Detour, Roster }
 import ./rules
@@ -23,15 +23,21 @@ pub fn best_plans(today: Day) -> List<Plan> {
     result[i - 1].cost(today).score <= result[i].cost(today).score
   }
 
-  var solver = Solver(today)
-  rosters = search.rosters(today, edit solver)
-  plans = choose(today, rosters, ranked_proposals(today, edit solver, rosters))
-    .sorted_by(chosen => chosen.cost(today).score)
+  var found = find_plans(today, :by_flights)
+  if found.is_empty() { found = find_plans(today, :flat) }
+
+  plans = found.sorted_by(chosen => chosen.cost(today).score)
   if not plans.all(chosen => rules.is_safe(today, chosen)) {
     panic("the search made a plan that breaks a rule")
   }
 
   plans
+}
+
+fn find_plans(today: Day, stuck_charge: StuckCharge) -> List<Plan> {
+  var solver = Solver(today, stuck_charge)
+  rosters = search.rosters(today, edit solver)
+  choose(today, rosters, ranked_proposals(today, edit solver, rosters))
 }
 
 // Takes the cheapest plans, but a near twin of one that's taken only fills a place that's left

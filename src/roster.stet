@@ -1,7 +1,7 @@
 // A roster gives every aircraft a line of flights, so that each flight that hasn't departed is in
 // exactly one line.
 import ./day { AircraftId, Day, FlightId }
-import ./line { Solver, Way }
+import ./line { Solver, StuckCharge, Way }
 import ./plan { Cost, Leg, Plan }
 import ./trades { Chain }
 
@@ -30,7 +30,7 @@ pub fn Line.new(
   for id in flown { fingerprint = mix(fingerprint, u64(Int(id))) }
 
   approach = if best is some(way) { approach_of(today, aircraft, way) } else { 0 }
-  cost = best?.cost else stuck_cost(today, flights)
+  cost = best?.cost else stuck_cost(today, flights, solver.stuck_charge)
   Line { aircraft, chain: Chain { flights, stops }, best, cost, fingerprint, approach }
 }
 
@@ -69,13 +69,14 @@ pub fn line_cost(
   if limit.stuck <= 0 { return none }
 
   // Every way would have been below this limit, so there's none.
-  cost = stuck_cost(today, flights)
+  cost = stuck_cost(today, flights, solver.stuck_charge)
   if cost < limit { cost } else { none }
 }
 
-// A stuck line is also charged for all of its flights, so that handing some on counts as progress.
-fn stuck_cost(today: Day, flights: [FlightId]) -> Cost {
+fn stuck_cost(today: Day, flights: [FlightId], charge: StuckCharge) -> Cost {
   var cost = Cost { stuck: 1 }
+  if charge is :flat { return cost }
+
   for id in flights {
     cost = cost.plus(Cost.of_canceling(today, today.flights[id]))
   }
