@@ -8,6 +8,16 @@
 - **How much worse is a cancellation than a delay?** The spec gives no weights. By default a
   canceled passenger counts as 300 minutes of delay, and the controller can change that.
 - **May planes of different types trade?** Crews aren't in the input, so they may not.
+- **Should maintenance on a later day bind tonight's plan?** Tomorrow's flights aren't in the input,
+  so the plane has to spend the night at that airport, even if the appointment is three days away.
+  That can rule out every plan. The alternative is to ignore appointments after some cutoff.
+- **What if the flights that have departed show that a plane missed some of its maintenance?** No
+  plan can change that, so only what's left of an appointment is required. A plane that landed at
+  11:30 for work from 06:00 to 12:10 may fly at 12:10, with no warning. The alternative is to refuse
+  the file, or to hold the plane for the appointment's whole length.
+- **Is a plane that's still broken tonight in position for tomorrow?** It counts as one of its type
+  where it stands, whenever it will be repaired. Nor do seats count, so a smaller plane of the same
+  type may take a larger one's place overnight.
 
 ## Rules that must always hold
 1. Every flight is flown exactly once, or is explicitly canceled as part of a round trip.
@@ -30,8 +40,8 @@
 - Maintenance needs that very aircraft on the ground at that airport, from its start (or from now)
   to its end. The turnaround and a repair can run at the same time. An appointment that's already
   over is taken as done, and the output says so.
-- A plane that's out for the day counts as in position where it stands. One that's grounded while
-  in the air is grounded where it lands.
+- A plane that's grounded while in the air is grounded where it lands.
+- An aircraft with no `seats` can carry any flight of its type.
 - Other planes that are running late are recovered too, and their delays count in each plan's
   impact. If any plane can't keep the rules, there's no plan, even if it isn't the grounded one.
 - A plan isn't shown if a better one delays, cancels and swaps only flights that it does, and
