@@ -59,3 +59,63 @@ test "with no plan, it says what's in the way and exits with 1" with scenarios {
     expect run_command("", input: day) == CommandResult { exit_code: 1, stdout: expected }
   })
 }
+
+// N1 left HUB at 07:00, stood at AAA from 08:00 to 10:30, and has been back since 11:30. Each
+// booking is a plane, an airport and two times.
+fn morning_with(bookings: [(Str, Str, Str, Str)]) -> Text {
+  entries = bookings.map(((tail, airport, from, to)) => {
+    "\{\"aircraft\": \"{tail}\", \"airport\": \"{airport}\", \"from\": \"{from}\", \"to\": \"{to}\"}"
+  })
+
+  `{"now": "12:00", "day_ends": "23:00", "grounded": [{"aircraft": "N1", "until": "13:00"}],`
+    + `"airports": [{"code": "HUB"}, {"code": "AAA"}, {"code": "BBB"}],`
+    + `"aircraft": [{"tail": "N1", "type": "A320", "turnaround": 30, "starts_at": "HUB"}],`
+    + `"flights": [{"id": "F1", "aircraft": "N1", "from": "HUB", "to": "AAA",`
+    + `"departs": "07:00", "arrives": "08:00", "passengers": 90, "departed": "07:00"},`
+    + `{"id": "F2", "aircraft": "N1", "from": "AAA", "to": "HUB",`
+    + `"departs": "10:30", "arrives": "11:30", "passengers": 80, "departed": "10:30"},`
+    + `{"id": "F3", "aircraft": "N1", "from": "HUB", "to": "AAA",`
+    + `"departs": "12:30", "arrives": "13:30", "passengers": 100}],`
+    + "\"maintenance\": [{entries.join(", ")}]}"
+}
+
+test "a file that shows that maintenance was missed is refused" with scenarios {
+  (airport, from, to) = each(
+    ("HUB", "06:00", "12:10"),
+    ("HUB", "08:30", "10:00"),
+    ("AAA", "08:00", "10:31"),
+    ("AAA", "07:59", "10:30"),
+    ("HUB", "06:00", "07:01"),
+    ("BBB", "11:59", "14:00"),
+  )
+  problem = "it wasn't at {airport} for all of {from} to {to}, so correct or rebook it"
+  with_tool(() => {
+    expect run_command("", input: morning_with([("N1", airport, from, to)]))
+      == CommandResult { exit_code: 2, stderr: "recover: maintenance of N1: {problem}\n" }
+  })
+}
+
+test "work may start as a plane lands, end as it leaves, or precede its flights" with scenarios {
+  day = morning_with([
+    ("N1", "AAA", "08:00", "10:30"),
+    ("N1", "BBB", "01:00", "03:00"),
+    ("N1", "HUB", "11:30", "13:10"),
+  ])
+  expected = """
+    N1 is grounded at HUB until 13:00, with 1 flight and 100 passengers to go.
+    N1's maintenance at BBB from 01:00 to 03:00 is taken as done.
+    N1's maintenance at AAA from 08:00 to 10:30 is taken as done.
+
+    Plan 1 of 1, score 4,000
+      Canceled: nobody
+      Delayed:  100 passengers on 1 flight, by up to 40 min (4,000 passenger-minutes)
+
+      Flight  Route    Passengers  Scheduled  Departs  Lands   Delay  Aircraft
+      F3      HUB-AAA         100  12:30      13:10    14:10  40 min  N1
+      No other flight changes.
+
+    """
+  with_tool(() => {
+    expect run_command("", input: day) == CommandResult { exit_code: 0, stdout: expected }
+  })
+}
