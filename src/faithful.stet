@@ -11,7 +11,7 @@ spec fn is_faithful(file: DayEntry, today: Day) -> Bool {
     and has_the_flights(file, today.flights)
     and every aircraft in today.aircraft {
       has_its_status(aircraft.tail, aircraft.status, file.grounded)
-        and has_its_appointments(file, aircraft.tail, aircraft.appointments, file.maintenance)
+        and has_its_appointments(file, aircraft, file.maintenance)
     }
     and every a, aircraft in today.aircraft { has_its_schedule(today.flights, a, aircraft) }
 }
@@ -95,28 +95,43 @@ spec fn has_its_status(tail: Text, status: Status, groundings: [GroundingEntry])
     }
 }
 
-// A plane's appointments are those of its entries that aren't over yet, earliest first.
+// Which of a plane's lists an appointment belongs in.
+spec type Standing = past | binding
+
+spec fn standing_of(file: DayEntry, entry: AppointmentEntry) -> Standing {
+  if entry.to.minute <= file.now.minute { :past } else { :binding }
+}
+
 spec fn has_its_appointments(
   file: DayEntry,
+  aircraft: Aircraft,
+  entries: [AppointmentEntry],
+) -> Bool {
+  are_the_visits(file, aircraft.tail, :past, aircraft.past_appointments, entries)
+    and are_the_visits(file, aircraft.tail, :binding, aircraft.appointments, entries)
+}
+
+// The visits are just those of a plane's entries that have this standing, earliest first.
+spec fn are_the_visits(
+  file: DayEntry,
   tail: Text,
+  standing: Standing,
   visits: [Appointment],
   entries: [AppointmentEntry],
 ) -> Bool {
   (every entry in entries {
-    if is_to_come(file, entry, tail) {
+    if entry.aircraft == tail and standing_of(file, entry) == standing {
       any visit in visits { is_same_visit(file, entry, visit) }
     }
   })
     and (every visit in visits {
       any entry in entries {
-        is_to_come(file, entry, tail) and is_same_visit(file, entry, visit)
+        entry.aircraft == tail
+          and standing_of(file, entry) == standing
+          and is_same_visit(file, entry, visit)
       }
     })
     and every i in 1..visits.size { visits[i - 1].from <= visits[i].from }
-}
-
-spec fn is_to_come(file: DayEntry, entry: AppointmentEntry, tail: Text) -> Bool {
-  entry.aircraft == tail and entry.to.minute > file.now.minute
 }
 
 spec fn is_same_visit(file: DayEntry, entry: AppointmentEntry, visit: Appointment) -> Bool {
@@ -171,6 +186,34 @@ spec fn is_connected(flights: [Flight], start: AirportId, ids: [FlightId]) -> Bo
   }
 }
 
+// No plane has been seen away from its maintenance, whether that's over or under way.
+spec fn shows_no_missed_work(today: Day) -> Bool {
+  every aircraft in today.aircraft {
+    every visit in aircraft.past_appointments + aircraft.appointments {
+      not was_seen_away(today, aircraft, visit)
+    }
+  }
+}
+
+// Says whether, at some minute of an appointment that's before now, the plane had taken off and was
+// still in the air, or had landed at another airport.
+spec fn was_seen_away(today: Day, aircraft: Aircraft, visit: Appointment) -> Bool {
+  any minute in visit.from..min(visit.to, today.now) {
+    latest_flight(today.flights, aircraft.schedule, minute) is some(flight)
+      and flight.actual is some(actual)
+      and (minute < actual.lands or flight.to != visit.airport)
+  }
+}
+
+// Returns the last flight of a schedule that had taken off by some minute.
+spec fn latest_flight(flights: [Flight], schedule: [FlightId], minute: Int) -> Flight? {
+  id = try schedule.last_where(id => {
+    flights.get(Int(id))?.actual is some(actual) and actual.departed <= minute
+  })
+
+  flights.get(Int(id))
+}
+
 // The rest describe the steps by which a day is built.
 
 spec fn are_the_codes(file: DayEntry, codes: Names) -> Bool {
@@ -183,6 +226,10 @@ spec fn are_the_tails(file: DayEntry, tails: Names) -> Bool {
   (every tail, position in tails.positions {
     file.aircraft.get(position) is some(entry) and entry.tail == tail
   }) and every position, entry in file.aircraft { tails.has_at(entry.tail, position) }
+}
+
+spec fn has_no_appointments(aircraft: Aircraft) -> Bool {
+  aircraft.past_appointments.is_empty() and aircraft.appointments.is_empty()
 }
 
 spec fn only_statuses_changed(before: [Aircraft], after: [Aircraft]) -> Bool {

@@ -93,12 +93,15 @@ pub fn read_day(source: [u8]) -> Day {
     json.decode_strict<DayEntry>(source) returns given and is_faithful(given, result)
   }
 
+  claim if succeeds { shows_no_missed_work(result) }
+
   file = json.decode_strict<DayEntry>(source) catch e { fail Invalid { message: "{e}" } }
   day_of(file)
 }
 
 fn day_of(file: DayEntry) -> Day {
   claim if succeeds { is_faithful(file, result) }
+  claim if succeeds { shows_no_missed_work(result) }
 
   now = file.now.minute
   refuse_if(file.day_ends.minute < now, "day_ends", "it's before now {midnight_hint}")
@@ -137,7 +140,7 @@ fn read_fleet(file: DayEntry, codes: Names) -> List<Aircraft> {
   claim if succeeds {
     every aircraft in result {
       aircraft.status is :serviceable
-        and aircraft.appointments.is_empty()
+        and has_no_appointments(aircraft)
         and aircraft.schedule.is_empty()
     }
   }
@@ -268,22 +271,18 @@ fn add_appointments(edit fleet: List<Aircraft>, file: DayEntry, codes: Names, ta
   proved require are_the_codes(file, codes),
     are_the_tails(file, tails),
     has_the_aircraft(file, fleet)
-  proved require every aircraft in fleet { aircraft.appointments.is_empty() }
+  proved require every aircraft in fleet { has_no_appointments(aircraft) }
   claim only_appointments_changed(old fleet, fleet)
 
   claim if succeeds {
-    every aircraft in fleet {
-      has_its_appointments(file, aircraft.tail, aircraft.appointments, file.maintenance)
-    }
+    every aircraft in fleet { has_its_appointments(file, aircraft, file.maintenance) }
   }
 
   entries = file.maintenance.sorted_by(entry => entry.from.minute)
   for at, entry in entries {
     invariant only_appointments_changed(old fleet, fleet)
 
-    invariant every aircraft in fleet {
-      has_its_appointments(file, aircraft.tail, aircraft.appointments, entries[..at])
-    }
+    invariant every aircraft in fleet { has_its_appointments(file, aircraft, entries[..at]) }
 
     add_appointment(edit fleet, entry, file.now.minute, codes, tails)
   }
