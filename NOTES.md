@@ -11,10 +11,6 @@
 - **Should maintenance on a later day bind tonight's plan?** Tomorrow's flights aren't in the input,
   so the plane has to spend the night at that airport, even if the appointment is three days away.
   That can rule out every plan. The alternative is to ignore appointments after some cutoff.
-- **What if the flights that have departed show that a plane missed some of its maintenance?** No
-  plan can change that, so only what's left of an appointment is required. A plane that landed at
-  11:30 for work from 06:00 to 12:10 may fly at 12:10, with no warning. The alternative is to refuse
-  the file, or to hold the plane for the appointment's whole length.
 - **Is a plane that's still broken tonight in position for tomorrow?** It counts as one of its type
   where it stands, whenever it will be repaired. Nor do seats count, so a smaller plane of the same
   type may take a larger one's place overnight.
@@ -28,6 +24,8 @@
 6. No flight leaves early, in the past, on a plane that's still grounded, or on a plane of the
    wrong type or with too few seats.
 7. Tonight, every airport has as many aircraft of each type as the schedule would have left there.
+8. No plan is printed for a file whose departed flights show that a plane missed any of its
+   maintenance.
 
 ## Other rules
 - A curfew includes its first minute and not its last: with 23:00 to 06:00, nothing lands at 23:00,
@@ -39,7 +37,10 @@
   flights, and they may have belonged to different aircraft of one type.
 - Maintenance needs that very aircraft on the ground at that airport, from its start (or from now)
   to its end. The turnaround and a repair can run at the same time. An appointment that's already
-  over is taken as done, and the output says so.
+  over is taken as done, unless it was missed, and the output says so.
+- Only the minutes before now can have been missed. If a plane is away for an appointment that
+  starts just now, or takes off just now in the middle of one, the file isn't refused, but there's
+  no plan. If several appointments were missed, the refusal names one.
 - A plane that's grounded while in the air is grounded where it lands.
 - An aircraft with no `seats` can carry any flight of its type.
 - Other planes that are running late are recovered too, and their delays count in each plan's

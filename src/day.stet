@@ -51,7 +51,7 @@ pub data Flight {
   actual: Actual?,  // This is none until the flight has departed.
 }
 
-pub data Actual { departed: Minute, lands: Minute }
+pub data Actual { departed: Minute, lands: Minute } where departed < lands
 
 pub fn Flight.duration(self) -> Int { @arrives - @departs }
 

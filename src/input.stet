@@ -123,6 +123,7 @@ fn day_of(file: DayEntry) -> Day {
   add_groundings(edit today.aircraft, file, tails)
   add_appointments(edit today.aircraft, file, codes, tails)
   add_schedules(edit today)
+  refuse_missed_work(today)
   today
 }
 
@@ -391,4 +392,38 @@ fn add_to_schedule(edit today: Day, id: FlightId) {
   }
 
   today.aircraft[flight.aircraft].schedule.push(id)
+}
+
+fn refuse_missed_work(today: Day) {
+  claim succeeds == shows_no_missed_work(today)
+
+  for aircraft in today.aircraft {
+    for visit in aircraft.past_appointments + aircraft.appointments {
+      times = "{format(visit.from)} to {format(visit.to)}"
+      refuse_if(
+        was_missed(today, aircraft, visit),
+        "maintenance of {aircraft.tail}",
+        "it wasn't at {visit.airport.code} for all of {times}, so correct or rebook it",
+      )
+    }
+  }
+}
+
+// The last flight to take off before the work ended, or before now, has to have brought the plane
+// there in time. The file doesn't show where a plane was before its first takeoff.
+fn was_missed(today: Day, aircraft: Aircraft, visit: Appointment) -> Bool {
+  claim result == was_seen_away(today, aircraft, visit)
+
+  until = min(visit.to, today.now)
+  if until <= visit.from { return false }
+
+  latest = aircraft.schedule.last_where(id => id.actual is some(left) and left.departed < until)
+    else return false
+  actual = latest.actual else panic("that flight has departed")
+
+  // If the plane was away at all, it was away at this minute.
+  spec minute = max(visit.from, actual.departed)
+  prove latest_flight(today.flights, aircraft.schedule, minute) == today.flights[latest]
+
+  actual.lands > visit.from or latest.to != visit.airport
 }

@@ -137,3 +137,21 @@ test "a flight that left ahead of its turn comes first in its aircraft's schedul
   today = day_of(file)
   expect today.aircraft[2].schedule.map(id => today.flights[id].name) == ["XA33", "XA31", "XA32"]
 }
+
+test "any plane's missed maintenance is refused, by the times that it really flew" {
+  // G-ALFA left Edinburgh five minutes late, at 10:05. G-BRAV has been in the air since 11:15.
+  (tail, airport, from, to, is_missed) = each(
+    ("G-ALFA", "EDI", "09:00", "10:05", false),
+    ("G-ALFA", "ZRH", "22:00-1", "10:05", false),
+    ("G-ALFA", "LHR", "11:29", "11:45", true),
+    ("G-ALFA", "LHR", "11:30", "11:45", false),
+    ("G-BRAV", "DUB", "22:00-1", "11:16", true),
+    ("G-BRAV", "LHR", "11:59", "15:00", true),
+    ("G-BRAV", "LHR", "12:00", "15:00", false),
+    ("G-CHAR", "ZRH", "11:00", "13:00", false),
+  )
+  booking = "\"{tail}\", \"airport\": \"{airport}\", \"from\": \"{from}\", \"to\": \"{to}\""
+  problem = "it wasn't at {airport} for all of {from} to {to}, so correct or rebook it"
+  expect refusal(`"04:00+1"`, `"04:00+1"}, {"aircraft": ` + booking)
+    == if is_missed { "maintenance of {tail}: {problem}" } else { "accepted" }
+}

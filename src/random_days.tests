@@ -25,7 +25,7 @@ pub fn random_day(seed: Int, fleet_size: Int, most_legs: Int) -> Day {
       ("starts_at", quoted(codes[place])),
     ]))
 
-    var minute = now - 60 + 5 * rng.below(40)
+    var minute = now - 60 + 5 * rng.below(40), flown = List<Hop>()
     for leg in 0..rng.between(if number == 0 { 1 } else { 0 }, most_legs) {
       next = if place != 0 and rng.chance(0.8) {
         0
@@ -43,21 +43,19 @@ pub fn random_day(seed: Int, fleet_size: Int, most_legs: Int) -> Day {
         ("arrives", time(arrives)),
         ("passengers", "{if rng.chance(0.05) { 0 } else { rng.between(20, seats) }}"),
       ]
-      if minute < now {
-        fields.push(
-          if rng.chance(0.7) {
-            ("departed", time(rng.between(minute, now)))
-          } else {
-            ("waiting", "true")
-          }
-        )
+      if minute < now and rng.chance(0.7) {
+        departed = rng.between(minute, now)
+        fields.push(("departed", time(departed)))
+        flown.push(Hop { departed, lands: departed + arrives - minute, to: next })
+      } else if minute < now {
+        fields.push(("waiting", "true"))
       }
 
       flights.push(object(fields))
       place = next
       minute = arrives + turnaround + 5 * rng.below(12)
       if rng.chance(0.1) {
-        visits.push(visit(tail, place, arrives + 10, minute + 60))
+        visits.append(rebooked_if_missed(flown, tail, place, arrives + 10, minute + 60))
         minute += 60
       }
     }
@@ -101,6 +99,7 @@ pub fn odd_day(seed: Int) -> Day {
   for number in 0..3 {
     tail = "P{number}"
     var place = rng.below(2), minute = now - 30 * rng.below(5), landed: Int? = 0
+    var flown = List<Hop>()
     fleet.push(object([
       ("tail", quoted(tail)),
       ("type", quoted("A320")),
@@ -123,6 +122,10 @@ pub fn odd_day(seed: Int) -> Day {
         if has_left { ("departed", time(minute)) } else { ("waiting", "true") },
       ]))
 
+      if has_left {
+        flown.push(Hop { departed: minute, lands: minute + duration, to: next })
+      }
+
       landed = if has_left { minute + duration } else { none }
       place = next
       minute += 30 * rng.between(1, 5)
@@ -131,7 +134,7 @@ pub fn odd_day(seed: Int) -> Day {
     while rng.chance(0.35) {
       from = now + 30 * rng.between(-3, 16)
       airport = if rng.chance(0.7) { place } else { rng.below(3) }
-      visits.push(visit(tail, airport, from, from + 30 * rng.between(1, 6)))
+      visits.append(rebooked_if_missed(flown, tail, airport, from, from + 30 * rng.between(1, 6)))
     }
 
     if number == 0 or rng.chance(0.2) {
@@ -238,6 +241,20 @@ fn curfew(edit rng: random.Rng) -> Text {
     1 => object([("from", time(from)), ("to", time(from + 45))])
     else => object([("from", time(max(from, 21 * 60))), ("to", time(6 * 60))])
   }
+}
+
+// A flight that has departed.
+data Hop { departed: Int, lands: Int, to: Int }
+
+// A file with missed maintenance is refused, so this books just what's left of it, if anything.
+fn rebooked_if_missed(flown: [Hop], tail: Str, place: Int, from: Int, to: Int) -> List<Text> {
+  is_missed = any minute in from..min(to, now) {
+    flown.last_where(hop => hop.departed <= minute) is some(hop)
+      and (minute < hop.lands or hop.to != place)
+  }
+
+  start = if is_missed { now } else { from }
+  if start < to { [visit(tail, place, start, to)] } else { [] }
 }
 
 fn visit(tail: Str, place: Int, from: Int, to: Int) -> Text {

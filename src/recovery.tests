@@ -337,3 +337,10 @@ test "that holds on these days, where the order of its flights can decide it" {
   set_time_limit(120s)
   for seed in 0..3000 { expect_true_reasons(tangled_day(seed)) }
 }
+
+test "a plane that takes off this very minute, in the middle of its maintenance, has no plan" {
+  expect plans_with([
+    (`"passengers": 41`, `"passengers": 41, "departed": "12:00"`),
+    (`"from": "21:00", "to": "04:00+1"`, `"from": "11:00", "to": "12:01"`),
+  ]) == []
+}

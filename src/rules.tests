@@ -121,16 +121,16 @@ test "maintenance needs the aircraft at its airport from start to end" {
     == [:maintenance]
 }
 
-test "every appointment counts, and one that has begun counts from now" {
+test "every appointment counts, even one that has begun" {
   second = `"04:00+1"}, {"aircraft": "G-CHAR", "airport": "DUB", "from": "05:00+1", "to": "06:00+1"`
   expect broken([alfa, bravo, charlie], [trip], [(`"04:00+1"`, second)]) == [:maintenance]
 
   // G-ALFA landed at 11:30, and G-BRAV lands at 12:30.
-  begun = (`"from": "21:00", "to": "04:00+1"`, `"from": "11:00", "to": "13:00"`)
-  owner = `"G-CHAR", "airport"`
-  expect broken([alfa, bravo, charlie], [trip], [begun, (owner, `"G-ALFA", "airport"`)]) == []
-  expect broken([alfa, bravo, charlie], [trip], [begun, (owner, `"G-BRAV", "airport"`)])
-    == [:maintenance]
+  booking = `"G-CHAR", "airport": "LHR", "from": "21:00", "to": "04:00+1"`
+  begun = (booking, `"G-ALFA", "airport": "LHR", "from": "11:30", "to": "13:00"`)
+  expect broken([alfa, bravo, charlie], [trip], [begun]) == []
+  beginning = (booking, `"G-BRAV", "airport": "LHR", "from": "12:00", "to": "13:00"`)
+  expect broken([alfa, bravo, charlie], [trip], [beginning]) == [:maintenance]
 }
 
 test "a flight may leave at the last moment, and with every seat taken" {
