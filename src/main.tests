@@ -119,3 +119,91 @@ test "work may start as a plane lands, end as it leaves, or precede its flights"
     expect run_command("", input: day) == CommandResult { exit_code: 0, stdout: expected }
   })
 }
+
+test "maintenance that's days away is left for later, and changes no plan" with scenarios {
+  (from, to) = each(("22:00+3", "05:00+4"), ("11:00+1", "15:00+1"))
+  expected = """
+    N1 is grounded at HUB until 13:00, with 1 flight and 100 passengers to go.
+    N1's maintenance at HUB from {from} to {to} is left for a later day's plan.
+
+    Plan 1 of 1, score 3,000
+      Canceled: nobody
+      Delayed:  100 passengers on 1 flight, by up to 30 min (3,000 passenger-minutes)
+
+      Flight  Route    Passengers  Scheduled  Departs  Lands   Delay  Aircraft
+      F3      HUB-AAA         100  12:30      13:00    14:00  30 min  N1
+      No other flight changes.
+
+    """
+  with_tool(() => {
+    expect run_command("", input: morning_with([("N1", "HUB", from, to)]))
+      == CommandResult { exit_code: 0, stdout: expected }
+  })
+}
+
+test "maintenance that starts under 12 hours after the day ends still binds" with scenarios {
+  expected = """
+    N1 is grounded at HUB until 13:00, with 1 flight and 100 passengers to go.
+
+    No plan was found that keeps every rule. On its own flights:
+      N1 can't keep its maintenance at HUB from 10:59+1 to 15:00+1.
+
+    """
+  with_tool(() => {
+    expect run_command("", input: morning_with([("N1", "HUB", "10:59+1", "15:00+1")]))
+      == CommandResult { exit_code: 1, stdout: expected }
+  })
+}
+
+test "later maintenance is listed after all that's done, and doesn't stop a swap" with scenarios {
+  spare = `"HUB"}, {"tail": "N2", "type": "A320", "turnaround": 30, "starts_at": "HUB"}],"flights"`
+  day = morning_with([
+    ("N2", "HUB", "11:00+1", "15:00+1"),
+    ("N1", "BBB", "22:00+2", "04:00+3"),
+    ("N2", "HUB", "02:00", "05:00"),
+  ]).replace(`"HUB"}],"flights"`, spare)
+  expected = """
+    N1 is grounded at HUB until 13:00, with 1 flight and 100 passengers to go.
+    N2's maintenance at HUB from 02:00 to 05:00 is taken as done.
+    N1's maintenance at BBB from 22:00+2 to 04:00+3 is left for a later day's plan.
+    N2's maintenance at HUB from 11:00+1 to 15:00+1 is left for a later day's plan.
+
+    Plan 1 of 2, score 500
+      Canceled: nobody
+      Delayed:  nobody
+      Swap at HUB: N2 takes F3 from N1
+      Tonight: N1 stays at HUB in place of AAA
+      Tonight: N2 stays at AAA in place of HUB
+
+      Flight  Route    Passengers  Scheduled  Departs  Lands  Delay  Aircraft
+      F3      HUB-AAA         100  12:30      12:30    13:30      -  N2        (was N1)
+      No other flight changes.
+
+    Plan 2 of 2, score 3,000
+      Canceled: nobody
+      Delayed:  100 passengers on 1 flight, by up to 30 min (3,000 passenger-minutes)
+
+      Flight  Route    Passengers  Scheduled  Departs  Lands   Delay  Aircraft
+      F3      HUB-AAA         100  12:30      13:00    14:00  30 min  N1
+      No other flight changes.
+
+    """
+  with_tool(() => {
+    expect run_command("", input: day) == CommandResult { exit_code: 0, stdout: expected }
+  })
+}
+
+test "with no plan, later maintenance is still listed, and isn't blamed" with scenarios {
+  day = morning_with([("N1", "BBB", "22:00+2", "04:00+3")]).replace(`, "until": "13:00"`, "")
+  expected = """
+    N1 is grounded at HUB for the rest of the day, with 1 flight and 100 passengers to go.
+    N1's maintenance at BBB from 22:00+2 to 04:00+3 is left for a later day's plan.
+
+    No plan was found that keeps every rule. On its own flights:
+      N1 can't get from HUB to AAA by 23:00, to be in position for tomorrow.
+
+    """
+  with_tool(() => {
+    expect run_command("", input: day) == CommandResult { exit_code: 1, stdout: expected }
+  })
+}
