@@ -96,10 +96,11 @@ spec fn has_its_status(tail: Text, status: Status, groundings: [GroundingEntry])
 }
 
 // Which of a plane's lists an appointment belongs in.
-spec type Standing = past | binding
+spec type Standing = past | binding | later
 
 spec fn standing_of(file: DayEntry, entry: AppointmentEntry) -> Standing {
-  if entry.to.minute <= file.now.minute { :past } else { :binding }
+  if entry.to.minute <= file.now.minute { return :past }
+  if entry.from.minute - file.day_ends.minute < 720 { :binding } else { :later }
 }
 
 spec fn has_its_appointments(

@@ -1,3 +1,7 @@
+import random
+import ./recovery
+import ./report
+
 const noon: Str = embed "../examples/noon.json"
 
 // Returns why the example is refused after one edit.
@@ -154,4 +158,39 @@ test "any plane's missed maintenance is refused, by the times that it really fle
   problem = "it wasn't at {airport} for all of {from} to {to}, so correct or rebook it"
   expect refusal(`"04:00+1"`, `"04:00+1"}, {"aircraft": ` + booking)
     == if is_missed { "maintenance of {tail}: {problem}" } else { "accepted" }
+}
+
+test "later maintenance only adds its lines to the opening, plan or no plan" (seed: u32) {
+  var rng = random.new(Int(seed)), file = json.decode<DayEntry>(noon)
+  if rng.chance(0.5) { file.grounded[0].until = none }
+  if rng.chance(0.5) { file.maintenance[0].airport = "AMS" }
+  without = day_of(file)
+
+  // Many of these start at the same time, and at the first minute that doesn't bind.
+  bookings = List.filled_by(rng.between(1, 8), _ => {
+    from = file.day_ends.minute + 12 * 60 + [0, 0, 1, 3 * 1440][rng.below(4)]
+    AppointmentEntry {
+      aircraft: file.aircraft[rng.below(3)].tail,
+      airport: file.airports[rng.below(5)].code,
+      from: Time { minute: from },
+      to: Time { minute: from + rng.between(1, 600) },
+    }
+  })
+
+  file.maintenance = bookings + file.maintenance
+  today = day_of(file)
+  expect recovery.best_plans(today) == recovery.best_plans(without)
+  expect report.no_plan(today, recovery.obstacles(today))
+    == report.no_plan(without, recovery.obstacles(without))
+
+  var opening = report.situation(without)
+  for aircraft in file.aircraft {
+    for booking in bookings.sorted_by(booking => booking.from.minute) {
+      if booking.aircraft != aircraft.tail { continue }
+      opening.add("{aircraft.tail}'s maintenance at {booking.airport} ")
+      opening.add("from {booking.from} to {booking.to} is left for a later day's plan.\n")
+    }
+  }
+
+  expect report.situation(today) == opening
 }
