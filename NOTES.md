@@ -8,9 +8,6 @@
 - **How much worse is a cancellation than a delay?** The spec gives no weights. By default a
   canceled passenger counts as 300 minutes of delay, and the controller can change that.
 - **May planes of different types trade?** Crews aren't in the input, so they may not.
-- **Should maintenance on a later day bind tonight's plan?** Tomorrow's flights aren't in the input,
-  so the plane has to spend the night at that airport, even if the appointment is three days away.
-  That can rule out every plan. The alternative is to ignore appointments after some cutoff.
 - **Is a plane that's still broken tonight in position for tomorrow?** It counts as one of its type
   where it stands, whenever it will be repaired. Nor do seats count, so a smaller plane of the same
   type may take a larger one's place overnight.
@@ -20,12 +17,15 @@
 2. A flight that has departed never changes.
 3. Each aircraft leaves from where it last landed, after its full turnaround time.
 4. Nothing takes off or lands during a curfew.
-5. No aircraft misses its maintenance.
+5. Every plan keeps what's left of every appointment that starts less than 12 hours after
+   `day_ends`.
 6. No flight leaves early, in the past, on a plane that's still grounded, or on a plane of the
    wrong type or with too few seats.
 7. Tonight, every airport has as many aircraft of each type as the schedule would have left there.
 8. No plan is printed for a file whose departed flights show that a plane missed any of its
    maintenance.
+9. An appointment that starts 12 hours or more after `day_ends` changes no plan, and is always named
+   in the report.
 
 ## Other rules
 - A curfew includes its first minute and not its last: with 23:00 to 06:00, nothing lands at 23:00,
@@ -38,6 +38,10 @@
 - Maintenance needs that very aircraft on the ground at that airport, from its start (or from now)
   to its end. The turnaround and a repair can run at the same time. An appointment that's already
   over is taken as done, unless it was missed, and the output says so.
+- Tomorrow's flights aren't in the input, so a plane has to spend the night at the airport of an
+  appointment that starts in the 12 hours after `day_ends`.
+- The opening lists the maintenance that's taken as done, and then all that's left for a later day.
+  Each list is in the file's order of aircraft, then by start, then as listed.
 - Only the minutes before now can have been missed. If a plane is away for an appointment that
   starts just now, or takes off just now in the middle of one, the file isn't refused, but there's
   no plan. If several appointments were missed, the refusal names one.

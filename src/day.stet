@@ -32,8 +32,9 @@ pub data Aircraft {
   starts_at: AirportId,
   status: Status = :serviceable,
   schedule: List<FlightId> = [],         // In flying order, so those that have departed come first.
-  appointments: List<Appointment> = [],  // Those that aren't over yet, earliest first.
+  appointments: List<Appointment> = [],  // Those that bind today's plan, earliest first.
   past_appointments: List<Appointment> = [],
+  later_appointments: List<Appointment> = [],  // Those that are left for a later day's plan.
 }
 
 pub type Status = serviceable | grounded_until(Minute) | grounded_all_day

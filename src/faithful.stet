@@ -110,6 +110,7 @@ spec fn has_its_appointments(
 ) -> Bool {
   are_the_visits(file, aircraft.tail, :past, aircraft.past_appointments, entries)
     and are_the_visits(file, aircraft.tail, :binding, aircraft.appointments, entries)
+    and are_the_visits(file, aircraft.tail, :later, aircraft.later_appointments, entries)
 }
 
 // The visits are just those of a plane's entries that have this standing, earliest first.
@@ -230,7 +231,9 @@ spec fn are_the_tails(file: DayEntry, tails: Names) -> Bool {
 }
 
 spec fn has_no_appointments(aircraft: Aircraft) -> Bool {
-  aircraft.past_appointments.is_empty() and aircraft.appointments.is_empty()
+  aircraft.past_appointments.is_empty()
+    and aircraft.appointments.is_empty()
+    and aircraft.later_appointments.is_empty()
 }
 
 spec fn only_statuses_changed(before: [Aircraft], after: [Aircraft]) -> Bool {
@@ -245,6 +248,7 @@ spec fn only_appointments_changed(before: [Aircraft], after: [Aircraft]) -> Bool
       ..before[a],
       appointments: aircraft.appointments,
       past_appointments: aircraft.past_appointments,
+      later_appointments: aircraft.later_appointments,
     }
   }
 }

@@ -285,14 +285,17 @@ fn add_appointments(edit fleet: List<Aircraft>, file: DayEntry, codes: Names, ta
 
     invariant every aircraft in fleet { has_its_appointments(file, aircraft, entries[..at]) }
 
-    add_appointment(edit fleet, entry, file.now.minute, codes, tails)
+    add_appointment(edit fleet, entry, file, codes, tails)
   }
 }
+
+// An appointment that starts this many minutes after the day ends, or more, doesn't bind its plan.
+const maintenance_horizon = 12 * 60
 
 fn add_appointment(
   edit fleet: List<Aircraft>,
   entry: AppointmentEntry,
-  now: Minute,
+  file: DayEntry,
   codes: Names,
   tails: Names,
 ) {
@@ -310,10 +313,12 @@ fn add_appointment(
   )
 
   edit aircraft = fleet[tails.find(entry.aircraft, "maintenance")]
-  if appointment.to > now {
+  if appointment.to <= file.now.minute {
+    aircraft.past_appointments.push(appointment)
+  } else if appointment.from < file.day_ends.minute + maintenance_horizon {
     aircraft.appointments.push(appointment)
   } else {
-    aircraft.past_appointments.push(appointment)
+    aircraft.later_appointments.push(appointment)
   }
 }
 

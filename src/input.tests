@@ -194,3 +194,13 @@ test "later maintenance only adds its lines to the opening, plan or no plan" (se
 
   expect report.situation(today) == opening
 }
+
+test "later maintenance is still refused for an unknown name, or if it doesn't end" {
+  (booking, expected) = each(
+    (`"G-ZULU", "airport": "LHR", "from": "21:00+3"`, "maintenance: aircraft G-ZULU isn't listed"),
+    (`"G-CHAR", "airport": "CDG", "from": "21:00+3"`, "maintenance of G-CHAR: airport CDG isn't"),
+    (`"G-CHAR", "airport": "LHR", "from": "04:00+4"`, "maintenance of G-CHAR: it has to end after"),
+  )
+  second = `"04:00+1"}, {"to": "04:00+4", "aircraft": ` + booking
+  expect refusal(`"04:00+1"`, second).starts_with(expected)
+}

@@ -33,6 +33,12 @@ pub fn situation(today: Day) -> Text {
     }
   }
 
+  for aircraft in today.aircraft {
+    for appointment in aircraft.later_appointments {
+      text.add("{aircraft.tail}'s {describe(today, appointment)} is left for a later day's plan.\n")
+    }
+  }
+
   text
 }
 
