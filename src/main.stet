@@ -33,6 +33,15 @@ fn main() -> u8 {
     any report.ranked returned shown { io.printed() is some(out) and out.ends_with(shown) }
   }
 
+  // With a plan or without, that day's opening is printed too.
+  claim if result <= 1 {
+    after input.read_day returned given {
+      any report.situation(day) returned opening {
+        identical(day, given) and io.printed() is some(out) and out.starts_with(opening)
+      }
+    }
+  }
+
   options = cli.read<Options>("recover") catch e { return cli.report(e) }
   source = io.reader_or_stdin(options.file?.path()).read_all() catch e {
     return report_error(2, "{e}")

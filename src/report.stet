@@ -1,7 +1,7 @@
 // Words the day and its plans for the controller.
 import unicode
 import ./clock { format }
-import ./day { AircraftId, Appointment, Day, FlightId }
+import ./day { Aircraft, AircraftId, Appointment, Day, FlightId }
 import ./plan { Change, Impact, Leg, Plan, Tally }
 import ./recovery { Obstacle }
 import ./rules
@@ -9,6 +9,12 @@ import ./timing
 
 // Says what's grounded, and what's at stake.
 pub fn situation(today: Day) -> Text {
+  claim every aircraft in today.aircraft {
+    every appointment in aircraft.later_appointments {
+      result.contains(left_for_later(today, aircraft, appointment))
+    }
+  }
+
   var text = ""
   for id: AircraftId, aircraft in today.aircraft {
     how_long = match aircraft.status {
@@ -35,11 +41,15 @@ pub fn situation(today: Day) -> Text {
 
   for aircraft in today.aircraft {
     for appointment in aircraft.later_appointments {
-      text.add("{aircraft.tail}'s {describe(today, appointment)} is left for a later day's plan.\n")
+      text.add(left_for_later(today, aircraft, appointment))
     }
   }
 
   text
+}
+
+fn left_for_later(today: Day, aircraft: Aircraft, appointment: Appointment) -> Text {
+  "{aircraft.tail}'s {describe(today, appointment)} is left for a later day's plan.\n"
 }
 
 fn describe(today: Day, appointment: Appointment) -> Text {
