@@ -1,16 +1,7 @@
 # Notes
 
 ## Open questions
-- **Should a plan ever leave the fleet out of position?** The spec says to keep it in position, so
-  that's a hard rule, and there are no ferry flights or one-way cancellations. A plane that's out
-  for the day at an airport where none of its type is due overnight therefore has no plan. The
-  program says so, and the controller has to decide what to give up.
-- **How much worse is a cancellation than a delay?** The spec gives no weights. By default a
-  canceled passenger counts as 300 minutes of delay, and the controller can change that.
-- **May planes of different types trade?** Crews aren't in the input, so they may not.
-- **Is a plane that's still broken tonight in position for tomorrow?** It counts as one of its type
-  where it stands, whenever it will be repaired. Nor do seats count, so a smaller plane of the same
-  type may take a larger one's place overnight.
+None.
 
 ## Rules that must always hold
 1. Every flight is flown exactly once, or is explicitly canceled as part of a round trip.
@@ -28,6 +19,14 @@
    in the report.
 
 ## Other rules
+- Fleet position is a hard rule, and there are no ferry flights or one-way cancellations. So a plane
+  that's out for the day at an airport where none of its type is due overnight has no plan.
+- A plane that's still broken tonight counts as one of its type where it stands, whenever it will be
+  repaired. Seats aren't compared overnight, so a smaller plane may take a larger one's place.
+- Only planes of one type trade flights.
+- Unless the file gives weights, a canceled passenger counts as 300 passenger-minutes of delay, and
+  a swapped flight as 500.
+- The search may be inexact and have no time limit, so long as README.md says so.
 - A curfew includes its first minute and not its last: with 23:00 to 06:00, nothing lands at 23:00,
   and a flight may leave at 06:00. A departed flight is exempt, since it can't change.
 - A curfew applies on every day, even if its times have a +1 or a -1. One of 24 hours or more is
