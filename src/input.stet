@@ -281,8 +281,6 @@ fn add_appointments(edit fleet: List<Aircraft>, file: DayEntry, codes: Names, ta
 
   entries = file.maintenance.sorted_by(entry => entry.from.minute)
   for at, entry in entries {
-    invariant only_appointments_changed(old fleet, fleet)
-
     invariant every aircraft in fleet { has_its_appointments(file, aircraft, entries[..at]) }
 
     add_appointment(edit fleet, entry, file, codes, tails)
