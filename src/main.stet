@@ -50,7 +50,8 @@ fn main() -> u8 {
   today = input.read_day(source) catch e { return report_error(2, e.message) }
 
   plans = recovery.best_plans(today)
-  text = report.situation(today)
+  situation = report.situation(today)
+  text = situation
     + if plans.is_empty() {
       report.no_plan(today, recovery.obstacles(today))
     } else {
@@ -60,6 +61,9 @@ fn main() -> u8 {
   io.with_stdout(add => add(text)) catch e {
     return report_error(3, "the output is incomplete: {e}")
   }
+
+  // The proof that the opening is printed is slow without this.
+  prove io.printed() is some(out) and out.starts_with(situation)
 
   if plans.is_empty() { 1 } else { 0 }
 }

@@ -39,8 +39,20 @@ pub fn situation(today: Day) -> Text {
     }
   }
 
-  for aircraft in today.aircraft {
-    for appointment in aircraft.later_appointments {
+  for a, aircraft in today.aircraft {
+    for at, appointment in aircraft.later_appointments {
+      // Adding a line loses none of those before it. The proof is slow without these.
+      invariant every done in today.aircraft[..a] {
+        every earlier in done.later_appointments {
+          text.contains(left_for_later(today, done, earlier))
+        }
+      }
+
+      // The same goes for this aircraft's.
+      invariant every earlier in aircraft.later_appointments[..at] {
+        text.contains(left_for_later(today, aircraft, earlier))
+      }
+
       text.add(left_for_later(today, aircraft, appointment))
     }
   }
@@ -49,6 +61,8 @@ pub fn situation(today: Day) -> Text {
 }
 
 fn left_for_later(today: Day, aircraft: Aircraft, appointment: Appointment) -> Text {
+  claim result.starts_with(aircraft.tail) and result.contains(describe(today, appointment))
+
   "{aircraft.tail}'s {describe(today, appointment)} is left for a later day's plan.\n"
 }
 
