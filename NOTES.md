@@ -4,7 +4,7 @@
 None.
 
 ## Rules that must always hold
-1. Every flight is flown exactly once, or is explicitly canceled as part of a round trip.
+1. Every flight is flown exactly once, or is explicitly canceled.
 2. A flight that has departed never changes.
 3. Each aircraft leaves from where it last landed, after its full turnaround time.
 4. Nothing takes off or lands during a curfew.
@@ -12,15 +12,28 @@ None.
    `day_ends`.
 6. No flight leaves early, in the past, on a plane that's still grounded, or on a plane of the
    wrong type or with too few seats.
-7. Tonight, every airport has as many aircraft of each type as the schedule would have left there.
+7. Exit 0 means that tonight, every airport has as many aircraft of each type as the schedule would
+   have left there. Otherwise a plan names every shortage exactly, and lacks no more planes of a
+   type than it leaves grounded ones standing.
 8. No plan is printed for a file whose departed flights show that a plane missed any of its
    maintenance.
 9. An appointment that starts 12 hours or more after `day_ends` changes no plan, and is always named
    in the report.
+10. Every ferry is on a listed route, and is printed. It keeps rules 3 to 5, takes its route's
+    minutes and lands by `day_ends`. It doesn't leave in the past, before its route's `earliest`, or
+    on a plane that's still grounded.
+11. There's a plan whenever every plane that isn't grounded can keep the rules on its own flights,
+    and each grounded one keeps its maintenance by standing still.
 
 ## Other rules
-- Fleet position is a hard rule, and there are no ferry flights or one-way cancellations. So a plane
-  that's out for the day at an airport where none of its type is due overnight has no plan.
+- Fleet position gives way only if no plan is found that keeps it, whatever that plan would score.
+  Then a grounded plane that flies nothing more today, not even a ferry, may be left out of
+  tonight's count. Every other plane still fills a place of its own among those that the schedule
+  has for its type, and no other rule gives way. Only the plans that lack the fewest planes are
+  shown.
+- A ferry leaves as early as it can, given its place among its plane's flights and appointments.
+- A tie in score goes to the plan with fewer canceled flights, and then to the one with fewer
+  delays, swaps and ferries.
 - A plane that's still broken tonight counts as one of its type where it stands, whenever it will be
   repaired. Seats aren't compared overnight, so a smaller plane may take a larger one's place.
 - Only planes of one type trade flights.
@@ -33,7 +46,11 @@ None.
   refused.
 - A delayed flight keeps its scheduled flying time. It may go after flights that were due later.
 - A canceled round trip is any chain of flights back to its first airport. It may have more than two
-  flights, and they may have belonged to different aircraft of one type.
+  flights, and they may have belonged to different aircraft of one type. A canceled flight is listed
+  as one way only if no round trip can be made of those that are left.
+- A ferry between two flights that a plane takes from the same aircraft doesn't split their "Swap"
+  row.
+- Shortages at one airport go by type alphabetically, whatever its case.
 - Maintenance needs that very aircraft on the ground at that airport, from its start (or from now)
   to its end. The turnaround and a repair can run at the same time. An appointment that's already
   over is taken as done, unless it was missed, and the output says so.
@@ -48,8 +65,10 @@ None.
 - An aircraft with no `seats` can carry any flight of its type.
 - Other planes that are running late are recovered too, and their delays count in each plan's
   impact. If any plane can't keep the rules, there's no plan, even if it isn't the grounded one.
-- A plan isn't shown if a better one delays, cancels and swaps only flights that it does, and
-  borrows only aircraft that it does. So if nothing has to change, there's one plan.
+- A plan isn't shown if a better one delays, cancels and swaps only flights that it does,
+  borrows only aircraft that it does, and has only ferries that it has. Ferries are the same if they
+  have the same plane and route, whenever and however often they're flown. So if nothing has to
+  change, there's one plan.
 - A near twin of a better plan is shown only if there aren't three others. That's one that cancels
   the same flights, gives each grounded plane's next flight to the same aircraft, and scores within
   a tenth of it.
