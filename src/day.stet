@@ -4,6 +4,7 @@ import ./clock { Curfew, Minute }
 pub type AirportId = index of Day.airports
 pub type AircraftId = index of Day.aircraft
 pub type FlightId = index of Day.flights
+pub type FerryId = index of Day.ferries
 
 // These ranges are far beyond any real value, and keep a score from overflowing.
 pub type Headcount = Int where 0 <= it <= 100_000
@@ -17,10 +18,15 @@ pub data Day {
   airports: List<Airport>,
   aircraft: List<Aircraft>,
   flights: List<Flight>,
+  ferries: List<Ferry>,
 }
 
 // What a change adds to a plan's score, where one passenger who's a minute late adds 1.
-pub data Weights { canceled_passenger: Weight = 300, swapped_flight: Weight = 500 }
+pub data Weights {
+  canceled_passenger: Weight = 300,
+  swapped_flight: Weight = 500,
+  ferry_minute: Weight = 100,
+}
 
 pub data Airport { code: Text, curfews: List<Curfew> }
 
@@ -53,6 +59,11 @@ pub data Flight {
 }
 
 pub data Actual { departed: Minute, lands: Minute } where departed < lands
+
+pub type FerryMinutes = Int where 1 <= it <= clock.minutes_per_day
+
+// A route that any aircraft may fly empty, in this direction, as often as it helps.
+pub data Ferry { from: AirportId, to: AirportId, minutes: FerryMinutes, earliest: Minute? }
 
 pub fn Flight.duration(self) -> Int { @arrives - @departs }
 

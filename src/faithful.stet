@@ -9,6 +9,7 @@ spec fn is_faithful(file: DayEntry, today: Day) -> Bool {
     and has_the_airports(file, today.airports)
     and has_the_aircraft(file, today.aircraft)
     and has_the_flights(file, today.flights)
+    and has_the_ferries(file, today.ferries)
     and every aircraft in today.aircraft {
       has_its_status(aircraft.tail, aircraft.status, file.grounded)
         and has_its_appointments(file, aircraft, file.maintenance)
@@ -79,6 +80,18 @@ spec fn has_the_aircraft(file: DayEntry, fleet: [Aircraft]) -> Bool {
 spec fn has_the_flights(file: DayEntry, flights: [Flight]) -> Bool {
   flights.size == file.flights.size
     and every f, entry in file.flights { is_same_flight(file, entry, flights[f]) }
+}
+
+spec fn has_the_ferries(file: DayEntry, ferries: [Ferry]) -> Bool {
+  ferries.size == file.ferries.size
+    and every f, entry in file.ferries { is_same_ferry(file, entry, ferries[f]) }
+}
+
+spec fn is_same_ferry(file: DayEntry, entry: FerryEntry, ferry: Ferry) -> Bool {
+  is_airport(file, ferry.from, entry.from)
+    and is_airport(file, ferry.to, entry.to)
+    and ferry.minutes == entry.minutes
+    and ferry.earliest == entry.earliest?.minute
 }
 
 // A plane is grounded only if one of these entries says so, and then for as long as that says.

@@ -19,6 +19,18 @@ pub fn noon_with(edits: [(Str, Str)]) -> Day {
   input.read_day(source)
 }
 
+// Returns a `ferries` field, and the start of the one that follows, to put in place of `"now"`. A
+// route reads "LHR-AMS 70", or "LHR-AMS 70 12:30" if it has an earliest takeoff.
+pub fn ferries_before_now(routes: [Str]) -> Text {
+  entries = routes.map(route => {
+    words = route.split_in(ascii_set("- ")).list()
+    earliest = if words.get(3) is some(time) { ", \"earliest\": \"{time}\"" } else { "" }
+    "\{\"from\": \"{words[0]}\", \"to\": \"{words[1]}\", \"minutes\": {words[2]}{earliest}}"
+  })
+
+  "\"ferries\": [{entries.join(", ")}], \"now\""
+}
+
 pub fn flight_id(today: Day, name: Str) -> FlightId {
   FlightId(today.flights.find_where(flight => flight.name == name) else panic("no such flight"))
 }

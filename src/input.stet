@@ -2,8 +2,8 @@
 import json { Json }
 import ./clock { Curfew, Minute, Time, format }
 import ./day {
-  Actual, Aircraft, AircraftId, Airport, AirportId, Appointment, Day, Flight, FlightId, Headcount,
-  Status, Turnaround, Weight, Weights,
+  Actual, Aircraft, AircraftId, Airport, AirportId, Appointment, Day, Ferry, FerryMinutes, Flight,
+  FlightId, Headcount, Status, Turnaround, Weight, Weights,
 }
 import ./rules
 
@@ -23,6 +23,7 @@ data DayEntry {
   aircraft: List<AircraftEntry>,
   flights: List<FlightEntry>,
   maintenance: List<AppointmentEntry> = [],
+  ferries: List<FerryEntry> = [],
   weights: Weights = Weights {},
 }
 
@@ -30,6 +31,7 @@ data GroundingEntry { aircraft: Name, until: Time? }
 data AirportEntry { code: Name, curfews: List<CurfewEntry> = [] }
 data CurfewEntry { from: Time, to: Time }
 data AppointmentEntry { aircraft: Name, airport: Name, from: Time, to: Time }
+data FerryEntry { from: Name, to: Name, minutes: Int, earliest: Time? }
 
 data AircraftEntry {
   tail: Name,
@@ -118,6 +120,7 @@ fn day_of(file: DayEntry) -> Day {
     airports: read_airports(file),
     aircraft: read_fleet(file, codes),
     flights: read_flights(file, codes, tails),
+    ferries: read_ferries(file, codes),
   }
 
   add_groundings(edit today.aircraft, file, tails)
@@ -161,6 +164,31 @@ fn read_flights(file: DayEntry, codes: Names, tails: Names) -> List<Flight> {
   }
 
   flights
+}
+
+fn read_ferries(file: DayEntry, codes: Names) -> List<Ferry> {
+  proved require are_the_codes(file, codes)
+  claim if succeeds { has_the_ferries(file, result) }
+
+  var ferries = List<Ferry>(), routes = Set<(AirportId, AirportId)>()
+  for entry in file.ferries {
+    subject = "ferry {entry.from}-{entry.to}"
+    ferry = read_ferry(entry, codes, subject)
+    refuse_if(routes.has((ferry.from, ferry.to)), subject, "it's listed twice")
+    routes.add((ferry.from, ferry.to))
+    ferries.push(ferry)
+  }
+
+  ferries
+}
+
+fn read_ferry(entry: FerryEntry, codes: Names, subject: Str) -> Ferry {
+  from = AirportId(codes.find(entry.from, subject))
+  to = AirportId(codes.find(entry.to, subject))
+  refuse_if(from == to, subject, "it has to go to another airport")
+  minutes = FerryMinutes.of(entry.minutes)
+    else fail Invalid { message: "{subject}: it has to take 1 to 1,440 minutes" }
+  Ferry { from, to, minutes, earliest: entry.earliest?.minute }
 }
 
 fn read_airport(entry: AirportEntry) -> Airport {

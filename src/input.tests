@@ -1,4 +1,5 @@
 import random
+import ./helpers { ferries_before_now }
 import ./recovery
 import ./report
 
@@ -203,4 +204,32 @@ test "later maintenance is still refused for an unknown name, or if it doesn't e
   )
   second = `"04:00+1"}, {"to": "04:00+4", "aircraft": ` + booking
   expect refusal(`"04:00+1"`, second).starts_with(expected)
+}
+
+test "a ferry route goes one way, and may have an earliest takeoff" {
+  today = read_day(noon.replace(`"now"`, ferries_before_now(["LHR-AMS 1", "AMS-LHR 1440 12:30"])))
+  (lhr, ams) = (AirportId(0), AirportId(2))
+  expect today.ferries == [
+    Ferry { from: lhr, to: ams, minutes: 1, earliest: none },
+    Ferry { from: ams, to: lhr, minutes: 1440, earliest: 750 },
+  ]
+}
+
+test "a ferry route that can't be used is refused by name" {
+  (route, expected) = each(
+    ("CDG-AMS 60", "ferry CDG-AMS: airport CDG isn't listed"),
+    ("AMS-CDG 60", "ferry AMS-CDG: airport CDG isn't listed"),
+    ("AMS-AMS 60", "ferry AMS-AMS: it has to go to another airport"),
+    ("LHR-AMS 60 15:00", "ferry LHR-AMS: it's listed twice"),
+    ("AMS-LHR 0", "ferry AMS-LHR: it has to take 1 to 1,440 minutes"),
+    ("AMS-LHR 1441", "ferry AMS-LHR: it has to take 1 to 1,440 minutes"),
+  )
+  expect refusal(`"now"`, ferries_before_now(["LHR-AMS 55", route])) == expected
+}
+
+test "a ferry minute weighs 100 by default, and has the other weights' limits" {
+  expect read_day(noon).weights.ferry_minute == 100
+  (weight, is_accepted) = each((-1, false), (0, true), (1_000_000, true), (1_000_001, false))
+  expect refusal(`"now"`, "\"weights\": \{\"ferry_minute\": {weight}}, \"now\"")
+    == if is_accepted { "accepted" } else { `"weights.ferry_minute": must be 0 to 1000000` }
 }
