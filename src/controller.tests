@@ -2,7 +2,7 @@
 // flight changes" at its word, and expects each line to agree with the table of flights.
 import ./clock { format }
 import ./day { Day, FlightId }
-import ./helpers { at, flight_id }
+import ./helpers { at, ferry_id, flight_id }
 import ./plan { Leg, Plan }
 
 // Returns the plans that the report tells the controller to carry out.
@@ -21,17 +21,23 @@ pub fn follow(today: Day, report: Str) -> List<Plan> {
 
 fn follow_rows(today: Day, rows: [Str]) -> Plan {
   if rows == ["Nothing has to change, and no passenger is affected."] {
-    return Plan { routes: routes_from(today, []), canceled: [] }
+    return Plan { routes: routes_from(today, [], []), canceled: [] }
   }
 
-  heading = rows.find_where(row => row.starts_with("Flight ")) else panic("there's no table")
-  expect rows.last() == "No other flight changes."
-  orders = rows[heading + 1..rows.size - 1].map(row => read_order(today, row.words().list()))
+  heading = rows.find_where(row => row.starts_with("Flight ")) else (rows.size - 1)
+  orders = rows[heading..rows.size - 1]
+    .filter(row => not row.starts_with("Flight "))
+    .map(row => read_order(today, row.words().list()))
+  expect rows.last()
+    == if orders.is_empty() { "No flight changes." } else { "No other flight changes." }
   expect Set.of(orders.map(order => order.flight)).size == orders.size
 
   actions = rows[2..heading]
+  expect actions.map(row => place_of(row)).is_sorted()
+  ferries = actions.filter_map(row => read_ferry(today, row))
+  expect ferries.map(((aircraft, leg)) => (leg.departs, aircraft)).is_sorted()
   followed = Plan {
-    routes: routes_from(today, orders),
+    routes: routes_from(today, orders, ferries),
     canceled: actions.filter_map(row => read_trip(today, row)),
   }
 
@@ -39,11 +45,25 @@ fn follow_rows(today: Day, rows: [Str]) -> Plan {
   expect followed.canceled.flat_map(trip => trip).sorted()
     == orders.filter(order => order.flown is none).map(order => order.flight).sorted()
   expect actions.flat_map(row => read_swaps(today, row)).sorted() == swaps(today, followed).sorted()
-  expect actions
-      .filter(row => not (row.starts_with("Swap ") or row.starts_with("Cancel ")))
-      .map(row => Text(row))
+  expect actions.filter(row => row.starts_with("Tonight: ")).map(row => Text(row))
     == overnight_moves(today, followed)
   followed
+}
+
+// Returns where a kind of row belongs among the others.
+fn place_of(row: Str) -> Int {
+  ["Ferry ", "Swap ", "Cancel the round trip ", "Tonight: "].find_where(
+    start => row.starts_with(start)
+  ) else panic("there's no such row")
+}
+
+// Reads a row such as "Ferry LHR-AMS: G-CHAR leaves empty at 12:30 and lands at 13:25".
+fn read_ferry(today: Day, row: Str) -> (Int, Leg)? {
+  ["Ferry", route, tail, "leaves", "empty", "at", departs, "and", "lands", "at", lands] =
+    row.words().list() else return none
+  ferry = ferry_id(today, try route.strip_suffix(":")) else panic("no such route")
+  aircraft = today.aircraft.find_where(aircraft => aircraft.tail == tail) else panic("no such tail")
+  (aircraft, Leg { service: :ferry(ferry), departs: at(departs), lands: at(lands) })
 }
 
 // One row of the table. A flight that's flown has the position of its aircraft, and its times.
@@ -57,7 +77,7 @@ fn read_order(today: Day, cells: [Str]) -> Order {
     == "{flight.from.code}-{flight.to.code} {flight.passengers.with_commas()} {format(flight.departs)}"
   if cells[4..] == ["canceled"] { return Order { flight: id, flown: none } }
 
-  leg = Leg { flight: id, departs: at(cells[4]), lands: at(cells[5]) }
+  leg = Leg { service: :flight(id), departs: at(cells[4]), lands: at(cells[5]) }
   tail = cells[if cells[6] == "-" { 7 } else { 8 }]
   delay = if leg.departs == flight.departs { "-" } else { "{leg.departs - flight.departs} min" }
   swap = if tail == flight.aircraft.tail { "" } else { " (was {flight.aircraft.tail})" }
@@ -67,14 +87,15 @@ fn read_order(today: Day, cells: [Str]) -> Order {
   Order { flight: id, flown: (aircraft, leg) }
 }
 
-fn routes_from(today: Day, orders: [Order]) -> List<List<Leg>> {
+fn routes_from(today: Day, orders: [Order], ferries: [(Int, Leg)]) -> List<List<Leg>> {
   var routes = List.filled(today.aircraft.size, List<Leg>())
+  for (aircraft, leg) in ferries { routes[aircraft].push(leg) }
   for id: FlightId, flight in today.flights {
     if orders.first_where(order => order.flight == id) is some(order) {
       if order.flown is some((aircraft, leg)) { routes[aircraft].push(leg) }
     } else {
       routes[Int(flight.aircraft)].push(Leg {
-        flight: id,
+        service: :flight(id),
         departs: flight.actual?.departed else flight.departs,
         lands: flight.actual?.lands else flight.arrives,
       })
@@ -106,7 +127,7 @@ fn swaps(today: Day, followed: Plan) -> List<Text> {
   var lines = List<Text>()
   for a, route in followed.routes {
     for leg in route {
-      flight = today.flights[leg.flight]
+      flight = today.flights[leg.flight() else continue]
       if Int(flight.aircraft) == a { continue }
       lines.push("{flight.name} goes from {flight.aircraft.tail} to {today.aircraft[a].tail}")
     }
@@ -117,10 +138,10 @@ fn swaps(today: Day, followed: Plan) -> List<Text> {
 
 fn overnight_moves(today: Day, followed: Plan) -> List<Text> {
   var rows = List<Text>()
-  for a, scheduled in routes_from(today, []) {
+  for a, scheduled in routes_from(today, [], []) {
     aircraft = today.aircraft[a]
-    due = if scheduled.last() is some(leg) { leg.flight.to } else { aircraft.starts_at }
-    parked = if followed.routes[a].last() is some(leg) { leg.flight.to } else { aircraft.starts_at }
+    due = if scheduled.last() is some(leg) { leg.to(today) } else { aircraft.starts_at }
+    parked = if followed.routes[a].last() is some(leg) { leg.to(today) } else { aircraft.starts_at }
     if parked != due {
       rows.push("Tonight: {aircraft.tail} stays at {parked.code} in place of {due.code}")
     }
@@ -153,9 +174,12 @@ fn headcount(today: Day, orders: [Order]) -> Text {
 }
 
 fn score(today: Day, followed: Plan) -> Int {
-  legs = followed.routes.flat_map(route => route).filter(leg => leg.flight.actual is none)
+  legs = followed.routes.flat_map(route => route)
   stranded = followed.canceled.flat_map(trip => trip).sum(id => id.passengers)
-  legs.sum(leg => (leg.departs - leg.flight.departs) * leg.flight.passengers)
+  legs.sum(leg => match leg.service {
+    :flight(id) => if id.actual is none { (leg.departs - id.departs) * id.passengers } else { 0 }
+    :ferry(id) => id.minutes * today.weights.ferry_minute
+  })
     + stranded * today.weights.canceled_passenger
     + swaps(today, followed).size * today.weights.swapped_flight
 }

@@ -30,7 +30,7 @@ pub proof fn no_plane_is_flying_during_its_maintenance(
 
 pub proof fn no_broken_plane_takes_off(today: Day, plan: Plan, a: Int, leg: Leg) {
   require is_safe(today, plan), 0 <= a < plan.routes.size, plan.routes[a].has(leg)
-  require today.flights[leg.flight].actual is none
+  require not has_departed(today, leg)
 
   claim today.aircraft[a].status is not :grounded_all_day
   claim if today.aircraft[a].status is :grounded_until(repaired) { leg.departs >= repaired }
@@ -49,7 +49,7 @@ pub proof fn no_passenger_is_forgotten(today: Day, plan: Plan, id: FlightId) {
   require is_safe(today, plan), Int(id) < today.flights.size
 
   claim (any trip in plan.canceled { trip.has(id) }) != (any route in plan.routes {
-    any leg in route { leg.flight == id }
+    any leg in route { leg.service == :flight(id) }
   })
 
   prove times_flown(plan, Int(id)) + times_canceled(plan, Int(id)) == 1
@@ -64,7 +64,7 @@ pub proof fn no_flight_changes_unannounced(today: Day, plan: Plan, id: FlightId)
 
   spec flight = today.flights[id]
   claim any leg in plan.routes[Int(flight.aircraft)] {
-    leg.flight == id and leg.departs == flight.departs and leg.lands == flight.arrives
+    leg.service == :flight(id) and leg.departs == flight.departs and leg.lands == flight.arrives
   }
 
   no_passenger_is_forgotten(today, plan, id)
@@ -90,19 +90,14 @@ pub proof fn no_plane_leaves_from_where_it_is_not(today: Day, plan: Plan, a: Int
   require is_safe(today, plan), 0 <= a < plan.routes.size
 
   spec route = plan.routes[a]
-  claim if route.size > 0 {
-    today.flights[route[0].flight].from == today.aircraft[a].starts_at
-  }
-
-  claim every i in 1..route.size {
-    today.flights[route[i].flight].from == today.flights[route[i - 1].flight].to
-  }
+  claim if route.size > 0 { route[0].from(today) == today.aircraft[a].starts_at }
+  claim every i in 1..route.size { route[i].from(today) == route[i - 1].to(today) }
 }
 
 pub proof fn no_turnaround_is_cut_short(today: Day, plan: Plan, a: Int, earlier: Int, later: Int) {
   require is_safe(today, plan), 0 <= a < plan.routes.size
   require 0 <= earlier < later < plan.routes[a].size
-  require today.flights[plan.routes[a][later].flight].actual is none
+  require not has_departed(today, plan.routes[a][later])
 
   claim plan.routes[a][later].departs - plan.routes[a][earlier].lands
     >= today.aircraft[a].turnaround
@@ -116,27 +111,36 @@ spec fn is_during(curfew: Curfew, day: Int, minute: Int) -> Bool {
 
 pub proof fn no_plane_uses_a_closed_airport(today: Day, plan: Plan, a: Int, leg: Leg, day: Int) {
   require is_safe(today, plan), 0 <= a < plan.routes.size, plan.routes[a].has(leg)
-  require today.flights[leg.flight].actual is none
+  require not has_departed(today, leg)
 
-  spec flight = today.flights[leg.flight]
-  claim every curfew in today.airports[flight.from].curfews {
+  claim every curfew in today.airports[leg.from(today)].curfews {
     not is_during(curfew, day, leg.departs)
   }
 
-  claim every curfew in today.airports[flight.to].curfews { not is_during(curfew, day, leg.lands) }
+  claim every curfew in today.airports[leg.to(today)].curfews {
+    not is_during(curfew, day, leg.lands)
+  }
 }
 
-pub proof fn no_flight_is_flown_twice(today: Day, plan: Plan, a: Int, i: Int, b: Int, j: Int) {
+pub proof fn no_flight_is_flown_twice(
+  today: Day,
+  plan: Plan,
+  id: FlightId,
+  a: Int,
+  i: Int,
+  b: Int,
+  j: Int,
+) {
   require is_safe(today, plan), 0 <= a < plan.routes.size, 0 <= b < plan.routes.size
   require 0 <= i < plan.routes[a].size, 0 <= j < plan.routes[b].size
-  require plan.routes[a][i].flight == plan.routes[b][j].flight
+  require plan.routes[a][i].service == :flight(id), plan.routes[b][j].service == :flight(id)
 
   claim a == b and i == j
 
-  spec f = Int(plan.routes[a][i].flight)
+  spec f = Int(id)
   prove times_canceled(plan, f) >= 0
   prove times_flown(plan, f) <= 1
-  listed_at_most_once(plan.routes, leg => Int(leg.flight) == f, a, i, b, j)
+  listed_at_most_once(plan.routes, leg => is_flight(leg, f), a, i, b, j)
 }
 
 // If at most one item in all of these lists matches, then two matches are in the same place.
@@ -157,11 +161,12 @@ proof fn listed_at_most_once<T: Exact>(
   prove lists[b].count(matches) >= 1
 }
 
-pub proof fn no_departed_flight_is_changed(today: Day, plan: Plan, a: Int, i: Int) {
+pub proof fn no_departed_flight_is_changed(today: Day, plan: Plan, id: FlightId, a: Int, i: Int) {
   require is_safe(today, plan), 0 <= a < plan.routes.size, 0 <= i < plan.routes[a].size
+  require plan.routes[a][i].service == :flight(id)
 
   spec leg = plan.routes[a][i]
-  spec flight = today.flights[leg.flight]
+  spec flight = today.flights[id]
   claim if flight.actual is some(actual) {
     Int(flight.aircraft) == a and leg.departs == actual.departed and leg.lands == actual.lands
   }
@@ -169,9 +174,9 @@ pub proof fn no_departed_flight_is_changed(today: Day, plan: Plan, a: Int, i: In
   if flight.actual is some(actual) {
     spec owner = Int(flight.aircraft)
     prove every j, kept in plan.routes[owner] {
-      if kept.flight == leg.flight { owner == a and j == i }
+      if kept.service == leg.service { owner == a and j == i }
     } by {
-      no_flight_is_flown_twice(today, plan, a, i, owner, j)
+      no_flight_is_flown_twice(today, plan, id, a, i, owner, j)
     }
   }
 }
@@ -181,7 +186,7 @@ spec fn whereabouts(today: Day, plan: Plan, a: Int, minute: Int) -> AirportId? {
   latest =
     plan.routes[a].last_where(leg => leg.departs <= minute) else return today.aircraft[a].starts_at
 
-  if minute < latest.lands { none } else { today.flights[latest.flight].to }
+  if minute < latest.lands { none } else { latest.to(today) }
 }
 
 pub proof fn no_mechanic_waits_at_an_empty_hangar(
@@ -206,12 +211,17 @@ spec fn stand_after(today: Day, aircraft: Aircraft, flights: [FlightId]) -> Stan
   )
 }
 
+// The same, for a route that may have ferries.
+spec fn stand_after_route(today: Day, aircraft: Aircraft, route: [Leg]) -> Stand {
+  (aircraft.kind, if route.last() is some(leg) { leg.to(today) } else { aircraft.starts_at })
+}
+
 pub proof fn no_airport_is_short_of_planes_tomorrow(today: Day, plan: Plan, stand: Stand) {
   require is_safe(today, plan)
 
   spec needed = today.aircraft.map(aircraft => stand_after(today, aircraft, aircraft.schedule))
   spec left = range_list(0, today.aircraft.size)
-    .map(a => stand_after(today, today.aircraft[a], plan.routes[a].map(leg => leg.flight)))
+    .map(a => stand_after_route(today, today.aircraft[a], plan.routes[a]))
   claim left.count(other => other == stand) >= needed.count(other => other == stand)
 
   prove is_fleet_in_position(today, plan)
@@ -227,11 +237,17 @@ pub proof fn no_airport_is_short_of_planes_tomorrow(today: Day, plan: Plan, stan
   }
 }
 
-pub proof fn no_passenger_is_left_at_the_gate(today: Day, plan: Plan, a: Int, leg: Leg) {
+pub proof fn no_passenger_is_left_at_the_gate(
+  today: Day,
+  plan: Plan,
+  a: Int,
+  leg: Leg,
+  id: FlightId,
+) {
   require is_safe(today, plan), 0 <= a < plan.routes.size, plan.routes[a].has(leg)
-  require today.flights[leg.flight].actual is none
+  require leg.service == :flight(id), today.flights[id].actual is none
 
-  spec flight = today.flights[leg.flight]
+  spec flight = today.flights[id]
   claim leg.departs >= flight.departs
   claim if today.aircraft[a].seats is some(seats) { flight.passengers <= seats }
 }
@@ -241,12 +257,27 @@ pub proof fn no_crew_is_given_a_flight_that_it_cannot_fly(
   plan: Plan,
   a: Int,
   leg: Leg,
+  id: FlightId,
 ) {
   require is_safe(today, plan), 0 <= a < plan.routes.size, plan.routes[a].has(leg)
-  require today.flights[leg.flight].actual is none
+  require leg.service == :flight(id), today.flights[id].actual is none
 
-  spec flight = today.flights[leg.flight]
+  spec flight = today.flights[id]
   claim today.aircraft[a].kind == today.aircraft[flight.aircraft].kind
   claim today.now <= leg.departs and leg.lands <= today.ends
   claim leg.lands - flight.arrives == leg.departs - flight.departs
+}
+
+pub proof fn no_crew_is_given_a_ferry_that_it_cannot_fly(today: Day, plan: Plan, a: Int, leg: Leg) {
+  require is_safe(today, plan), 0 <= a < plan.routes.size, plan.routes[a].has(leg)
+  require leg.service is :ferry(_)
+
+  claim any ferry in today.ferries {
+    ferry.from == leg.from(today)
+      and ferry.to == leg.to(today)
+      and leg.lands == leg.departs + ferry.minutes
+      and leg.departs >= (ferry.earliest else today.now)
+  }
+
+  claim today.now <= leg.departs and leg.lands <= today.ends
 }

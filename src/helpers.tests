@@ -1,6 +1,6 @@
 // Lets a test describe a day and a plan in a few words.
 import ./clock { Minute }
-import ./day { Day, FlightId }
+import ./day { Day, FerryId, FlightId }
 import ./input
 import ./plan { Leg, Plan }
 
@@ -35,8 +35,24 @@ pub fn flight_id(today: Day, name: Str) -> FlightId {
   FlightId(today.flights.find_where(flight => flight.name == name) else panic("no such flight"))
 }
 
+pub fn ferry_id(today: Day, route: Str) -> FerryId? {
+  FerryId(try today.ferries.find_where(ferry => "{ferry.from.code}-{ferry.to.code}" == route))
+}
+
+// Returns a flight's name, or a ferry's route, with its takeoff.
+pub fn leg_name(today: Day, leg: Leg) -> Text {
+  (from, to) = (leg.from(today), leg.to(today))
+  name = if leg.flight() is some(id) {
+    copy today.flights[id].name
+  } else {
+    "{from.code}-{to.code}"
+  }
+
+  "{name}@{clock.format(leg.departs)}"
+}
+
 // A route reads "XA10 XA11@16:30 XA12@18:25>19:00". A flight with no time keeps the one that it
-// has, and one with no landing time keeps its flying time.
+// has, and one with no landing time keeps its flying time. A ferry reads "LHR-AMS@12:00".
 pub fn plan_of(today: Day, routes: [Str], canceled: [Str]) -> Plan {
   Plan {
     routes: routes.map(route => route.words().map(word => leg_of(today, word))),
@@ -47,15 +63,21 @@ pub fn plan_of(today: Day, routes: [Str], canceled: [Str]) -> Plan {
 fn leg_of(today: Day, word: Str) -> Leg {
   (takeoff, landing) = word.cut('>')
   (name, time) = takeoff.cut('@')
+  if ferry_id(today, name) is some(ferry) {
+    takes_off = at(time else panic("a ferry has a time"))
+    arrives = if landing is some(text) { at(text) } else { takes_off + ferry.minutes }
+    return Leg { service: :ferry(ferry), departs: takes_off, lands: arrives }
+  }
+
   id = flight_id(today, name)
   flight = today.flights[id]
   if time is none and flight.actual is some(actual) {
-    return Leg { flight: id, departs: actual.departed, lands: actual.lands }
+    return Leg { service: :flight(id), departs: actual.departed, lands: actual.lands }
   }
 
   departs = if time is some(text) { at(text) } else { flight.departs }
   lands = if landing is some(text) { at(text) } else { departs + flight.arrives - flight.departs }
-  Leg { flight: id, departs, lands }
+  Leg { service: :flight(id), departs, lands }
 }
 
 // Lists a plan's changes, as in "XA11 G-CHAR@12:30, XA31 canceled".

@@ -172,7 +172,11 @@ fn Solver.trace_back(self, line: [FlightId], last: Progress) -> Way {
     before = @table[previous]
     if progress.departs is some(departs) {
       flight = line[before.done]
-      way.legs.push(Leg { flight, departs, lands: departs + @today.flights[flight].duration() })
+      way.legs.push(Leg {
+        service: :flight(flight),
+        departs,
+        lands: departs + @today.flights[flight].duration(),
+      })
     } else {
       way.canceled.push(copy line[before.done..progress.done])
     }

@@ -1,4 +1,4 @@
-import ./helpers { flight_id, noon_with }
+import ./helpers { flight_id, leg_name, noon_with }
 
 const alfa = AircraftId(0)
 const charlie = AircraftId(2)
@@ -8,7 +8,7 @@ const night_check = `"from": "21:00", "to": "04:00+1"`
 fn ways_of(today: Day, aircraft: AircraftId, names: Str, count: Int = 9) -> List<Text> {
   var solver = Solver(today)
   solver.ways(aircraft, names.words().map(name => flight_id(today, name)), count).map(way => {
-    legs = way.legs.map(leg => "{today.flights[leg.flight].name}@{clock.format(leg.departs)}")
+    legs = way.legs.map(leg => leg_name(today, leg))
     trips = way.canceled.map(trip => "({trip.map(id => today.flights[id].name).join(" ")})")
     "{way.cost.score}: {(legs + trips).join(" ")}"
   })

@@ -23,12 +23,14 @@ pub spec fn Measure.of_canceling(self, today: Day, id: FlightId) -> Int {
 
 // A flight that has departed counts as on time, since its delay isn't the plan's doing.
 pub spec fn delay_of(today: Day, leg: Leg) -> Int {
-  flight = today.flights.get(Int(leg.flight)) else return 0
+  :flight(id) = leg.service else return 0
+  flight = today.flights.get(Int(id)) else return 0
   if flight.actual is none { leg.departs - flight.departs } else { 0 }
 }
 
 spec fn Measure.of_leg(self, today: Day, a: Int, leg: Leg) -> Int {
-  flight = today.flights.get(Int(leg.flight)) else return 0
+  :flight(id) = leg.service else return 0
+  flight = today.flights.get(Int(id)) else return 0
   if flight.actual is not none { return 0 }
   delay = delay_of(today, leg)
   match self {
@@ -63,4 +65,13 @@ pub spec fn Measure.of_trips(self, today: Day, trips: [List<FlightId>]) -> Int {
 
 pub spec fn Measure.of_plan(self, today: Day, plan: Plan) -> Int {
   @of_routes(today, plan.routes, plan.routes.size) + @of_trips(today, plan.canceled)
+}
+
+// The measures above are of flights, and this is what ferries add to the score.
+pub spec fn ferry_score(today: Day, routes: [List<Leg>]) -> Int {
+  routes.sum(route => route.sum(leg => empty_score(today, leg)))
+}
+
+pub spec fn empty_score(today: Day, leg: Leg) -> Int {
+  if leg.service is :ferry(_) { (leg.lands - leg.departs) * today.weights.ferry_minute } else { 0 }
 }

@@ -1,9 +1,29 @@
 // A recovery plan: what every aircraft flies today, and what's canceled.
 import ./clock { Minute }
-import ./day { AircraftId, Day, Flight, FlightId }
-import ./measures { Measure, delay_of }
+import ./day { AircraftId, AirportId, Day, FerryId, Flight, FlightId }
+import ./measures { Measure, delay_of, ferry_score }
 
-pub data Leg { flight: FlightId, departs: Minute, lands: Minute }
+pub data Leg { service: Service, departs: Minute, lands: Minute }
+pub type Service = flight(FlightId) | ferry(FerryId)
+
+// Returns none for a ferry.
+pub fn Leg.flight(self) -> FlightId? {
+  if @service is :flight(id) { id } else { none }
+}
+
+pub fn Leg.from(self, today: Day) -> AirportId {
+  match @service {
+    :flight(id) => today.flights[id].from
+    :ferry(id) => today.ferries[id].from
+  }
+}
+
+pub fn Leg.to(self, today: Day) -> AirportId {
+  match @service {
+    :flight(id) => today.flights[id].to
+    :ferry(id) => today.ferries[id].to
+  }
+}
 
 pub data Plan {
   routes: List<List<Leg>>,  // One for each of the day's aircraft, including its departed flights.
@@ -44,10 +64,11 @@ pub fn Plan.changes(self, today: Day) -> List<Change> {
           == measure.of_routes(today, @routes, a) + measure.of_route(today, a, route[..i])
       }
 
-      flight = today.flights[leg.flight]
+      :flight(id) = leg.service else continue
+      flight = today.flights[id]
       is_as_scheduled = flight.aircraft == AircraftId(a) and leg.departs == flight.departs
       if flight.has_departed() or is_as_scheduled { continue }
-      changes.push(Change { flight: leg.flight, outcome: :flown(AircraftId(a), leg) })
+      changes.push(Change { flight: id, outcome: :flown(AircraftId(a), leg) })
     }
   }
 
@@ -68,12 +89,13 @@ pub fn Plan.changes(self, today: Day) -> List<Change> {
 }
 
 pub spec fn is_changed(today: Day, a: Int, leg: Leg) -> Bool {
-  flight = today.flights.get(Int(leg.flight)) else return false
+  :flight(id) = leg.service else return false
+  flight = today.flights.get(Int(id)) else return false
   flight.actual is none and (Int(flight.aircraft) != a or leg.departs != flight.departs)
 }
 
 pub spec fn is_flown_as(change: Change, a: Int, leg: Leg) -> Bool {
-  change.flight == leg.flight
+  leg.service == :flight(change.flight)
     and change.outcome is :flown(aircraft, flown)
     and Int(aircraft) == a
     and flown == leg
@@ -82,11 +104,40 @@ pub spec fn is_flown_as(change: Change, a: Int, leg: Leg) -> Bool {
 pub spec fn is_planned(today: Day, plan: Plan, change: Change) -> Bool {
   match change.outcome {
     :canceled => any trip in plan.canceled { trip.has(change.flight) }
-    :flown(aircraft, leg) => change.flight == leg.flight
+    :flown(aircraft, leg) => leg.service == :flight(change.flight)
       and is_changed(today, Int(aircraft), leg)
       and plan.routes.get(Int(aircraft)) is some(route)
       and route.has(leg)
   }
+}
+
+// A ferry that one of the plan's aircraft flies.
+pub data EmptyLeg { aircraft: AircraftId, leg: Leg }
+
+// These are in the order of the day's aircraft, and then as they're flown.
+pub fn Plan.ferries(self) -> List<EmptyLeg> {
+  claim every a, route in @routes {
+    every leg in route {
+      if leg.service is :ferry(_) {
+        any empty in result { Int(empty.aircraft) == a and empty.leg == leg }
+      }
+    }
+  }
+
+  claim every empty in result {
+    empty.leg.service is :ferry(_)
+      and @routes.get(Int(empty.aircraft)) is some(route)
+      and route.has(empty.leg)
+  }
+
+  var ferries = List<EmptyLeg>()
+  for a, route in @routes {
+    for leg in route {
+      if leg.service is :ferry(_) { ferries.push(EmptyLeg { aircraft: AircraftId(a), leg }) }
+    }
+  }
+
+  ferries
 }
 
 // What a plan does to passengers. A flight that has departed is history, and isn't counted.
@@ -152,7 +203,7 @@ fn Tally.add(edit self, flight: Flight) {
 }
 
 pub fn Plan.cost(self, today: Day) -> Cost {
-  claim result.score == Measure.score.of_plan(today, self)
+  claim result.score == Measure.score.of_plan(today, self) + ferry_score(today, @routes)
 
   var total = Cost {}
   changes = @changes(today)
@@ -164,6 +215,14 @@ pub fn Plan.cost(self, today: Day) -> Cost {
       :canceled => Cost.of_canceling(today, flight)
       :flown(aircraft, leg) => Cost.of_flying(today, flight, aircraft, leg.departs)
     })
+  }
+
+  for route in @routes {
+    for leg in route {
+      if leg.service is :ferry(_) {
+        total = total.plus(Cost.of_ferrying(today, leg.lands - leg.departs))
+      }
+    }
   }
 
   total
@@ -194,6 +253,10 @@ pub fn Cost.of_flying(today: Day, flight: Flight, aircraft: AircraftId, departs:
 
 pub fn Cost.of_canceling(today: Day, flight: Flight) -> Cost {
   Cost { score: flight.passengers * today.weights.canceled_passenger, canceled: 1 }
+}
+
+pub fn Cost.of_ferrying(today: Day, minutes: Int) -> Cost {
+  Cost { score: minutes * today.weights.ferry_minute, changes: 1 }
 }
 
 pub fn Cost.plus(self, other: Cost) -> Cost {

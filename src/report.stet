@@ -2,7 +2,7 @@
 import unicode
 import ./clock { format }
 import ./day { Aircraft, AircraftId, Appointment, Day, FlightId }
-import ./plan { Change, Impact, Leg, Plan, Tally }
+import ./plan { Change, EmptyLeg, Impact, Leg, Plan, Tally }
 import ./recovery { Obstacle }
 import ./rules
 import ./timing
@@ -134,17 +134,27 @@ fn details(today: Day, shown: Plan) -> List<Text> {
       and every row in flight_table(today, shown) { result.has(row) }
   }
 
-  if shown.changes(today).is_empty() {
+  claim every empty in shown.ferries() { result.has(ferry_row(today, empty)) }
+
+  changes_flights = not shown.changes(today).is_empty()
+  ferries = shown.ferries().sorted_by(empty => empty.leg.departs)
+  if not changes_flights and ferries.is_empty() {
     return ["Nothing has to change, and no passenger is affected."]
   }
 
   var rows = impact_rows(shown.impact(today))
+  for empty in ferries { rows.push(ferry_row(today, empty)) }
   for a, route in shown.routes { rows.append(swaps(today, AircraftId(a), route)) }
   for trip in shown.canceled { rows.push(cancellation(today, trip)) }
   for a, route in shown.routes { rows.append(new_overnight(today, AircraftId(a), route)) }
-  rows.push("")
-  rows.append(flight_table(today, shown))
-  rows.push("No other flight changes.")
+  if changes_flights {
+    rows.push("")
+    rows.append(flight_table(today, shown))
+    rows.push("No other flight changes.")
+  } else {
+    rows.push("No flight changes.")
+  }
+
   rows
 }
 
@@ -162,13 +172,20 @@ fn headcount(tally: Tally) -> Text {
   "{tally.passengers.with_noun("passenger")} on {tally.flights.with_noun("flight")}"
 }
 
+fn ferry_row(today: Day, empty: EmptyLeg) -> Text {
+  EmptyLeg { aircraft, leg } = empty
+  (from, to) = (leg.from(today), leg.to(today))
+  times = "at {format(leg.departs)} and lands at {format(leg.lands)}"
+  "Ferry {from.code}-{to.code}: {aircraft.tail} leaves empty {times}"
+}
+
 // Has a row for each run of flights that this aircraft takes over from another.
 fn swaps(today: Day, aircraft: AircraftId, route: [Leg]) -> List<Text> {
   var rows = List<Text>()
-  for run in route.chunks_by(leg => today.flights[leg.flight].aircraft) {
-    first = today.flights[run[0].flight]
+  for run in route.filter_map(leg => leg.flight()).chunks_by(id => today.flights[id].aircraft) {
+    first = today.flights[run[0]]
     if first.aircraft == aircraft { continue }
-    flights = names(today, run.map(leg => leg.flight))
+    flights = names(today, run)
     rows.push(
       "Swap at {first.from.code}: {aircraft.tail} takes {flights} from {first.aircraft.tail}"
     )
@@ -187,7 +204,7 @@ fn cancellation(today: Day, trip: [FlightId]) -> Text {
 
 fn new_overnight(today: Day, aircraft: AircraftId, route: [Leg]) -> List<Text> {
   scheduled = today.overnight(aircraft)
-  planned = if route.last() is some(leg) { leg.flight.to } else { aircraft.starts_at }
+  planned = if route.last() is some(leg) { leg.to(today) } else { aircraft.starts_at }
   if planned == scheduled { return [] }
   ["Tonight: {aircraft.tail} stays at {planned.code} in place of {scheduled.code}"]
 }

@@ -1,5 +1,5 @@
 import ./controller
-import ./helpers { noon_with, plan_of }
+import ./helpers { ferries_before_now, noon_with, plan_of }
 import ./random_days { odd_day, random_day }
 
 test "a plan shows its passenger impact, what to do, and each flight that changes" {
@@ -33,6 +33,36 @@ test "a plan with no changes says so" {
   shown = plan_of(today, ["XA10 XA11 XA12 XA13", "XA20 XA21 XA22 XA23", "XA31 XA32"], [])
   expect ranked(today, [shown])
     == "\nPlan 1 of 1, score 0\n  Nothing has to change, and no passenger is affected.\n"
+}
+
+test "ferries go by takeoff and then by aircraft, and aren't in the table" {
+  routes = ferries_before_now(["LHR-AMS 70", "AMS-LHR 60", "LHR-ZRH 90"])
+  today = noon_with([("16:30", "12:30"), (`"now"`, routes[..])])
+  shown = plan_of(
+    today,
+    ["XA10 XA11 XA12 XA13", "XA20 XA21 XA22 XA23", "XA31 XA32 LHR-AMS@17:25 AMS-LHR@19:10"],
+    [],
+  )
+  expect ranked(today, [shown]) == """
+
+    Plan 1 of 1, score 13,000
+      Canceled: nobody
+      Delayed:  nobody
+      Ferry LHR-AMS: G-CHAR leaves empty at 17:25 and lands at 18:35
+      Ferry AMS-LHR: G-CHAR leaves empty at 19:10 and lands at 20:10
+      No flight changes.
+
+    """
+
+  together = plan_of(today, ["XA10 LHR-ZRH@13:10", "XA20 LHR-AMS@13:10", "LHR-AMS@12:00"], [])
+  expect details(today, together)[2..] == [
+    "Ferry LHR-AMS: G-CHAR leaves empty at 12:00 and lands at 13:10",
+    "Ferry LHR-ZRH: G-ALFA leaves empty at 13:10 and lands at 14:40",
+    "Ferry LHR-AMS: G-BRAV leaves empty at 13:10 and lands at 14:20",
+    "Tonight: G-BRAV stays at AMS in place of DUB",
+    "Tonight: G-CHAR stays at AMS in place of LHR",
+    "No flight changes.",
+  ]
 }
 
 test "a canceled trip is named from its earliest flight" {

@@ -25,7 +25,7 @@ pub fn Line.new(
   stops = List.filled_by(flights.size + 1, done => solver.stop(aircraft, flights, done))
 
   // Which line a canceled trip is in makes no difference to a plan, so it's left out of this.
-  flown = if best is some(way) { way.legs.map(leg => leg.flight) } else { copy flights }
+  flown = if best is some(way) { way.legs.filter_map(leg => leg.flight()) } else { copy flights }
   var fingerprint = mix(u64(Int(aircraft)), u64(Int(best is none)))
   for id in flown { fingerprint = mix(fingerprint, u64(Int(id))) }
 
@@ -43,9 +43,10 @@ pub fn approach_of(today: Day, aircraft: AircraftId, way: Way) -> u64 {
   }
 
   for leg in way.legs {
-    owner = today.flights[leg.flight].aircraft
-    if today.aircraft[owner].is_grounded() and today.remaining(owner).first() == leg.flight {
-      approach = approach +% mix(u64(Int(leg.flight)), u64(Int(aircraft) + 1))
+    :flight(id) = leg.service else continue
+    owner = today.flights[id].aircraft
+    if today.aircraft[owner].is_grounded() and today.remaining(owner).first() == id {
+      approach = approach +% mix(u64(Int(id)), u64(Int(aircraft) + 1))
     }
   }
 
@@ -84,11 +85,13 @@ fn stuck_cost(today: Day, flights: [FlightId], charge: StuckCharge) -> Cost {
   cost
 }
 
-// Returns true unless every flight in the line leaves on time.
+// Returns true unless every flight in the line leaves on time, with no ferry.
 pub fn Line.is_troubled(self, today: Day) -> Bool {
   way = @best else return true
   not way.canceled.is_empty()
-    or way.legs.any(leg => leg.departs > today.flights[leg.flight].departs)
+    or way.legs.any(
+      leg => leg.service is not :flight(id) or leg.departs > today.flights[id].departs
+    )
 }
 
 pub data Roster {
@@ -137,7 +140,7 @@ pub fn Roster.plan(self, today: Day, detour: Detour?) -> Plan {
 
     departed = aircraft.schedule.filter_map(flight => {
       today.flights[flight].actual.map(actual => Leg {
-        flight,
+        service: :flight(flight),
         departs: actual.departed,
         lands: actual.lands,
       })

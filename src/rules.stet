@@ -1,7 +1,7 @@
 // The rules of NOTES.md, which every plan is checked against before it's shown. They're written
 // for reading, and share no logic with the search, so that one slip can't get past both.
 import ./clock { Curfew, Minute, minutes_per_day }
-import ./day { Aircraft, Airport, AirportId, Appointment, Day, Flight, FlightId }
+import ./day { Aircraft, Airport, AirportId, Appointment, Day, Ferry, Flight, FlightId }
 import ./plan { Leg, Plan }
 
 part harms
@@ -42,7 +42,13 @@ fn is_each_flight_listed_once(today: Day, plan: Plan) -> Bool {
 }
 
 fn times_flown(plan: Plan, flight: Int) -> Int {
-  plan.routes.sum(route => route.count(leg => Int(leg.flight) == flight))
+  plan.routes.sum(route => route.count(leg => is_flight(leg, flight)))
+}
+
+fn is_flight(leg: Leg, flight: Int) -> Bool { leg.service is :flight(id) and Int(id) == flight }
+
+fn has_departed(today: Day, leg: Leg) -> Bool {
+  leg.service is :flight(id) and today.flights[id].actual is not none
 }
 
 fn times_canceled(plan: Plan, flight: Int) -> Int {
@@ -61,22 +67,21 @@ fn is_round_trip(today: Day, trip: [FlightId]) -> Bool {
 fn are_departed_flights_unchanged(today: Day, plan: Plan) -> Bool {
   every f, flight in today.flights {
     flight.actual is not some(actual) or plan.routes[Int(flight.aircraft)].any(leg => {
-      Int(leg.flight) == f and leg.departs == actual.departed and leg.lands == actual.lands
+      is_flight(leg, f) and leg.departs == actual.departed and leg.lands == actual.lands
     })
   }
 }
 
 // Returns where an aircraft is once it has flown the first `count` legs of its route.
 fn position(today: Day, aircraft: Aircraft, route: [Leg], count: Int) -> AirportId {
-  if count == 0 { aircraft.starts_at } else { today.flights[route[count - 1].flight].to }
+  if count == 0 { aircraft.starts_at } else { route[count - 1].to(today) }
 }
 
 // A turnaround that was cut short this morning is history, and not the plan's doing.
 fn is_continuous(today: Day, aircraft: Aircraft, route: [Leg]) -> Bool {
   every i, leg in route {
-    flight = today.flights[leg.flight]
-    turnaround = if flight.actual is none { aircraft.turnaround } else { 0 }
-    flight.from == position(today, aircraft, route, i)
+    turnaround = if has_departed(today, leg) { 0 } else { aircraft.turnaround }
+    leg.from(today) == position(today, aircraft, route, i)
       and leg.departs < leg.lands
       and (i == 0 or route[i - 1].lands + turnaround <= leg.departs)
   }
@@ -96,10 +101,9 @@ pub fn is_open(airport: Airport, minute: Minute) -> Bool {
 }
 
 fn respects_curfews(today: Day, leg: Leg) -> Bool {
-  flight = today.flights[leg.flight]
-  flight.actual is not none
-    or (is_open(today.airports[flight.from], leg.departs)
-      and is_open(today.airports[flight.to], leg.lands))
+  has_departed(today, leg)
+    or (is_open(today.airports[leg.from(today)], leg.departs)
+      and is_open(today.airports[leg.to(today)], leg.lands))
 }
 
 // One stay on the ground has to cover all that's left of the appointment.
@@ -112,8 +116,7 @@ fn attends(today: Day, aircraft: Aircraft, route: [Leg], visit: Appointment) -> 
 }
 
 fn is_fit_to_fly(today: Day, aircraft: Aircraft, leg: Leg) -> Bool {
-  flight = today.flights[leg.flight]
-  if flight.actual is not none { return true }
+  if has_departed(today, leg) { return true }
 
   is_repaired = match aircraft.status {
     :serviceable => true
@@ -121,11 +124,20 @@ fn is_fit_to_fly(today: Day, aircraft: Aircraft, leg: Leg) -> Bool {
     :grounded_all_day => false
   }
 
-  is_repaired
-    and leg.departs >= flight.departs
-    and leg.departs >= today.now
+  is_repaired and leg.departs >= today.now and leg.lands <= today.ends and match leg.service {
+    :flight(id) => suits_flight(today, aircraft, leg, today.flights[id])
+    :ferry(id) => today.ferries.get(Int(id)) is some(ferry) and suits_ferry(leg, ferry)
+  }
+}
+
+fn suits_ferry(leg: Leg, ferry: Ferry) -> Bool {
+  leg.lands - leg.departs == ferry.minutes
+    and (ferry.earliest is not some(earliest) or leg.departs >= earliest)
+}
+
+fn suits_flight(today: Day, aircraft: Aircraft, leg: Leg, flight: Flight) -> Bool {
+  leg.departs >= flight.departs
     and leg.lands - leg.departs == flight.arrives - flight.departs
-    and leg.lands <= today.ends
     and aircraft.kind == today.aircraft[flight.aircraft].kind
     and (aircraft.seats is not some(seats) or flight.passengers <= seats)
 }

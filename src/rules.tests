@@ -1,5 +1,5 @@
 // The check is only worth having if it refuses bad plans, so each rule is broken here on its own.
-import ./helpers { noon_with, plan_of }
+import ./helpers { ferries_before_now, noon_with, plan_of }
 
 const alfa = "XA10 XA13"
 const bravo = "XA20 XA21 XA22 XA23"
@@ -170,4 +170,46 @@ test "each airport needs its full number of aircraft, and not just one" {
   expect broken([alfa, bravo, charlie, ""], [trip], edits) == []
   expect broken([alfa, "XA20 XA21 XA22", charlie, ""], [trip, "XA23"], edits)
     == [:round_trips, :in_position]
+}
+
+// Returns the rules that are broken if G-CHAR flies this route, in place of its round trip.
+fn broken_by_ferries(route: Str, edits: [(Str, Str)] = []) -> List<Rule> {
+  routes = ferries_before_now(["LHR-ZRH 90", "ZRH-LHR 95 14:00"])
+  broken([alfa, bravo, route], [trip, charlie], [(`"now"`, routes[..])] + edits)
+}
+
+test "a ferry leaves from where its plane is, with full turnarounds before and after" {
+  expect broken_by_ferries("LHR-ZRH@12:00 ZRH-LHR@14:05") == []
+  expect broken_by_ferries("LHR-ZRH@12:00 ZRH-LHR@14:04") == [:continuity]
+  expect broken_by_ferries("ZRH-LHR@14:05") == [:continuity]
+
+  routes = ferries_before_now(["LHR-DUB 60", "DUB-LHR 60"])
+  (route, canceled, is_allowed) = each(
+    ("LHR-DUB@13:55 XA32", "XA31", true),
+    ("LHR-DUB@13:56 XA32", "XA31", false),
+    ("XA31 DUB-LHR@15:25", "XA32", true),
+    ("XA31 DUB-LHR@15:24", "XA32", false),
+  )
+  expect broken([alfa, bravo, route], [trip, canceled], [(`"now"`, routes[..])]).has(:continuity)
+    != is_allowed
+}
+
+test "a ferry takes its route's minutes, on a working plane, at a possible time" {
+  (route, edits) = each(
+    ("LHR-ZRH@11:59 ZRH-LHR@14:05", List<(Str, Str)>()),
+    ("LHR-ZRH@12:00>13:29 ZRH-LHR@14:05", []),
+    ("LHR-ZRH@12:00 ZRH-LHR@14:05>15:41", []),
+    ("LHR-ZRH@12:00 ZRH-LHR@14:05", [(`"14:00"`, `"14:06"`)]),
+    ("LHR-ZRH@12:00 ZRH-LHR@14:05", [(`"16:30"}`, `"16:30"}, {"aircraft": "G-CHAR"}`)]),
+    ("LHR-ZRH@12:00 ZRH-LHR@20:01", [("01:00+1", "21:35"), (`"21:00"`, `"22:00"`)]),
+  )
+  expect broken_by_ferries(route, edits) == [:fit_to_fly]
+}
+
+test "a ferry keeps curfews and maintenance, and moves its plane for the night" {
+  early = (`"from": "21:00", "to": "04:00+1"`, `"from": "01:00", "to": "04:00"`)
+  expect broken_by_ferries("LHR-ZRH@12:00 ZRH-LHR@21:54", [early]) == []
+  expect broken_by_ferries("LHR-ZRH@12:00 ZRH-LHR@21:55", [early]) == [:curfews]
+  expect broken_by_ferries("LHR-ZRH@12:00 ZRH-LHR@19:26") == [:maintenance]
+  expect broken_by_ferries("LHR-ZRH@12:00", [early]) == [:in_position]
 }
