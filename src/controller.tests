@@ -36,9 +36,12 @@ fn follow_rows(today: Day, rows: [Str]) -> Plan {
   expect actions.map(row => place_of(row)).is_sorted()
   ferries = actions.filter_map(row => read_ferry(today, row))
   expect ferries.map(((aircraft, leg)) => (leg.departs, aircraft)).is_sorted()
+  one_way = actions.filter_map(row => read_one_way(today, row))
+  expect one_way.map(id => (id.departs, Int(id))).is_sorted()
   followed = Plan {
     routes: routes_from(today, orders, ferries),
-    canceled: actions.filter_map(row => read_trip(today, row)),
+    canceled: actions.filter_map(row => read_trip(today, row))
+      + one_way.map(id => List.filled(1, id)),
   }
 
   expect rows[..2].map(row => Text(row)) == impact(today, orders)
@@ -52,7 +55,7 @@ fn follow_rows(today: Day, rows: [Str]) -> Plan {
 
 // Returns where a kind of row belongs among the others.
 fn place_of(row: Str) -> Int {
-  ["Ferry ", "Swap ", "Cancel the round trip ", "Tonight: "].find_where(
+  ["Ferry ", "Swap ", "Cancel the round trip ", "Cancel one way ", "Tonight: "].find_where(
     start => row.starts_with(start)
   ) else panic("there's no such row")
 }
@@ -111,7 +114,16 @@ fn read_trip(today: Day, row: Str) -> List<FlightId>? {
   trip = (try names).split(',').map(name => flight_id(today, name.trim()))
   expect stops
     == "{trip[0].from.code}-{trip.map(id => today.airports[today.flights[id].to].code).join("-")}"
+  expect trip[trip.size - 1].to == trip[0].from
   trip
+}
+
+// Reads a row such as "Cancel one way LHR-ZRH: XA13".
+fn read_one_way(today: Day, row: Str) -> FlightId? {
+  (route, name) = (try row.strip_prefix("Cancel one way ")).cut(':')
+  id = flight_id(today, (try name).trim())
+  expect route == "{id.from.code}-{id.to.code}" and id.from != id.to
+  id
 }
 
 // Turns "Swap at LHR: G-CHAR takes XA11, XA12 from G-ALFA" into a line for each of its flights.

@@ -70,8 +70,8 @@ pub proof fn no_flight_changes_unannounced(today: Day, plan: Plan, id: FlightId)
   no_passenger_is_forgotten(today, plan, id)
 }
 
-pub proof fn no_one_way_trip_is_canceled(today: Day, plan: Plan, trip: List<FlightId>) {
-  require is_safe(today, plan), plan.canceled.has(trip)
+pub proof fn no_round_trip_is_broken(today: Day, plan: Plan, trip: List<FlightId>) {
+  require is_safe(today, plan), plan.canceled.has(trip), not is_one_way(today, trip)
 
   claim trip.size > 0 and today.flights[trip[trip.size - 1]].to == today.flights[trip[0]].from
   claim every i in 1..trip.size { today.flights[trip[i - 1]].to == today.flights[trip[i]].from }

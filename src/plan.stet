@@ -27,7 +27,7 @@ pub fn Leg.to(self, today: Day) -> AirportId {
 
 pub data Plan {
   routes: List<List<Leg>>,  // One for each of the day's aircraft, including its departed flights.
-  canceled: List<List<FlightId>>,  // Round trips.
+  canceled: List<List<FlightId>>,  // Round trips, and single flights that go one way.
 }
 
 // What a plan does differently from the schedule, for one flight that hasn't departed.
@@ -109,6 +109,10 @@ pub spec fn is_planned(today: Day, plan: Plan, change: Change) -> Bool {
       and plan.routes.get(Int(aircraft)) is some(route)
       and route.has(leg)
   }
+}
+
+pub fn is_one_way(today: Day, trip: [FlightId]) -> Bool {
+  trip is [only] and today.flights[only].from != today.flights[only].to
 }
 
 // A ferry that one of the plan's aircraft flies.

@@ -2,7 +2,7 @@
 import unicode
 import ./clock { format }
 import ./day { Aircraft, AircraftId, Appointment, Day, FlightId }
-import ./plan { Change, EmptyLeg, Impact, Leg, Plan, Tally }
+import ./plan { Change, EmptyLeg, Impact, Leg, Plan, Tally, is_one_way }
 import ./recovery { Obstacle }
 import ./rules
 import ./timing
@@ -145,7 +145,15 @@ fn details(today: Day, shown: Plan) -> List<Text> {
   var rows = impact_rows(shown.impact(today))
   for empty in ferries { rows.push(ferry_row(today, empty)) }
   for a, route in shown.routes { rows.append(swaps(today, AircraftId(a), route)) }
-  for trip in shown.canceled { rows.push(cancellation(today, trip)) }
+  for trip in shown.canceled {
+    if not is_one_way(today, trip) { rows.push(cancellation(today, trip)) }
+  }
+
+  one_way = shown.canceled.filter(trip => is_one_way(today, trip))
+  for trip in one_way.sorted_by(trip => (today.flights[trip[0]].departs, Int(trip[0]))) {
+    rows.push(cancellation(today, trip))
+  }
+
   for a, route in shown.routes { rows.append(new_overnight(today, AircraftId(a), route)) }
   if changes_flights {
     rows.push("")
@@ -194,8 +202,13 @@ fn swaps(today: Day, aircraft: AircraftId, route: [Leg]) -> List<Text> {
   rows
 }
 
-// A round trip that's made of two aircraft's flights may be listed from its later one.
 fn cancellation(today: Day, trip: [FlightId]) -> Text {
+  if is_one_way(today, trip) {
+    flight = today.flights[trip[0]]
+    return "Cancel one way {flight.from.code}-{flight.to.code}: {flight.name}"
+  }
+
+  // A round trip that's made of two aircraft's flights may be listed from its later one.
   first = trip.find_min_by(id => today.flights[id].departs) else panic("a trip has a flight")
   flights = trip[first..] + trip[..first]
   stops = flights.map(id => today.airports[today.flights[id].from].code)

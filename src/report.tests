@@ -84,6 +84,17 @@ test "each canceled round trip has its own row" {
   ]
 }
 
+test "one-way cancellations follow the round trips, by departure and then as listed" {
+  today = noon_with([])
+  shown = plan_of(today, ["XA10", "XA20", ""], ["XA13", "XA32", "XA11 XA12", "XA21"])
+  expect details(today, shown)[2..6] == [
+    "Cancel the round trip LHR-AMS-LHR: XA11, XA12",
+    "Cancel one way LHR-EDI: XA21",
+    "Cancel one way DUB-LHR: XA32",
+    "Cancel one way LHR-ZRH: XA13",
+  ]
+}
+
 // Returns the report, once the controller has followed each of its plans.
 fn followed_report(today: Day) -> Text {
   plans = recovery.best_plans(today)

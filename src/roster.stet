@@ -1,5 +1,6 @@
 // A roster gives every aircraft a line of flights, so that each flight that hasn't departed is in
 // exactly one line.
+import ./canceled
 import ./day { AircraftId, Day, FlightId }
 import ./line { Solver, StuckCharge, Way }
 import ./plan { Cost, Leg, Plan }
@@ -130,7 +131,7 @@ pub data Detour { aircraft: AircraftId, way: Way }
 pub fn Roster.plan(self, today: Day, detour: Detour?) -> Plan {
   require @cost.stuck == 0
 
-  var result = Plan { routes: [], canceled: [] }
+  var routes = List<List<Leg>>(), dropped = List<FlightId>()
   for id: AircraftId, aircraft in today.aircraft {
     way = if detour is some(other) and other.aircraft == id {
       other.way
@@ -146,9 +147,9 @@ pub fn Roster.plan(self, today: Day, detour: Detour?) -> Plan {
       })
     })
 
-    result.routes.push(departed + way.legs)
-    result.canceled.extend(way.canceled)
+    routes.push(departed + way.legs)
+    for trip in way.canceled { dropped.extend(trip) }
   }
 
-  result
+  Plan { routes, canceled: canceled.trips(today, dropped) }
 }

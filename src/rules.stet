@@ -2,7 +2,7 @@
 // for reading, and share no logic with the search, so that one slip can't get past both.
 import ./clock { Curfew, Minute, minutes_per_day }
 import ./day { Aircraft, Airport, AirportId, Appointment, Day, Ferry, Flight, FlightId }
-import ./plan { Leg, Plan }
+import ./plan { Leg, Plan, is_one_way }
 
 part harms
 
@@ -21,7 +21,8 @@ pub fn Rule.holds(self, today: Day, plan: Plan) -> Bool {
 
   match self {
     :flown_once => is_each_flight_listed_once(today, plan)
-    :round_trips => plan.canceled.all(trip => is_round_trip(today, trip))
+    :round_trips => plan.canceled.all(trip => trip.size == 1 or is_round_trip(today, trip))
+      and not hides_a_round_trip(today, plan)
     :departed_unchanged => are_departed_flights_unchanged(today, plan)
     :continuity => every a, route in plan.routes { is_continuous(today, today.aircraft[a], route) }
     :curfews => plan.routes.all(route => route.all(leg => respects_curfews(today, leg)))
@@ -56,12 +57,24 @@ fn times_canceled(plan: Plan, flight: Int) -> Int {
 }
 
 fn is_round_trip(today: Day, trip: [FlightId]) -> Bool {
-  trip.size > 0 and every i in 0..trip.size {
-    flight = today.flights[trip[i]]
-    next = today.flights[trip[(i + 1) % trip.size]]
-    flight.to == next.from
-      and today.aircraft[flight.aircraft].kind == today.aircraft[next.aircraft].kind
+  trip.size > 0 and every i in 0..trip.size { leads_to(today, trip[i], trip[(i + 1) % trip.size]) }
+}
+
+fn leads_to(today: Day, first: FlightId, second: FlightId) -> Bool {
+  (flight, next) = (today.flights[first], today.flights[second])
+  flight.to == next.from
+    and today.aircraft[flight.aircraft].kind == today.aircraft[next.aircraft].kind
+}
+
+// A one-way flight that leads to none of the others is in no round trip. If there are flights left
+// once all of those are set aside, they have one among them.
+fn hides_a_round_trip(today: Day, plan: Plan) -> Bool {
+  var left = plan.canceled.filter(trip => not is_round_trip(today, trip)).flat_map(trip => trip)
+  while left.find_where(id => not left.any(next => leads_to(today, id, next))) is some(at) {
+    _ = left.remove(at)
   }
+
+  not left.is_empty()
 }
 
 fn are_departed_flights_unchanged(today: Day, plan: Plan) -> Bool {

@@ -31,13 +31,23 @@ test "a flight can't be lost, flown twice, or both flown and canceled" {
   expect broken([alfa, bravo, charlie], [trip, charlie]) == [:flown_once]
 }
 
-test "only round trips are canceled" {
+test "canceled flights are listed as round trips wherever they make one" {
   expect broken([alfa, bravo, charlie], ["XA11", "XA12"]) == [:round_trips]
   expect broken([alfa, bravo, charlie], [trip, ""]) == [:round_trips]
 
   // Each of these ends where it began, but the first one's flights don't connect.
   expect broken([alfa, bravo, ""], ["XA11 XA31 XA12 XA32"]) == [:round_trips]
   expect broken([alfa, bravo, ""], ["XA11 XA12 XA31 XA32"]) == []
+}
+
+test "a flight may be canceled one way, unless it makes a round trip with another plane's" {
+  routes = ferries_before_now(["LHR-DUB 60", "DUB-LHR 60"])
+  edits = [(`"now"`, routes[..])]
+  ferried = "XA20 XA21 XA22 LHR-DUB@20:00"
+  expect broken([alfa, ferried, "LHR-DUB@12:00 XA32"], [trip, "XA23", "XA31"], edits) == []
+  expect broken([alfa, ferried, "XA31 DUB-LHR@16:00"], [trip, "XA23", "XA32"], edits)
+    == [:round_trips]
+  expect broken([alfa, ferried, "XA31 DUB-LHR@16:00"], [trip, "XA32 XA23"], edits) == []
 }
 
 test "a canceled round trip is of one type of aircraft" {
@@ -158,7 +168,7 @@ test "a flight needs a working aircraft of its type and size, at a possible time
 
 test "aircraft of one type may trade their overnight stops, but not leave one empty" {
   expect broken(["XA10 XA23", "XA20 XA21 XA22 XA13@19:45", charlie], [trip]) == []
-  expect broken(["XA10", bravo, charlie], [trip, "XA13"]) == [:round_trips, :in_position]
+  expect broken(["XA10", bravo, charlie], [trip, "XA13"]) == [:in_position]
   expect broken(["XA10 XA23", "XA20 XA21 XA22 XA13@19:45", charlie], [trip], [("A320", "B737")])
     == [:fit_to_fly, :in_position]
 }
@@ -168,8 +178,7 @@ test "each airport needs its full number of aircraft, and not just one" {
   spare = `{"tail": "G-SPAR", "type": "A320", "turnaround": 40, "starts_at": "DUB"}`
   edits = [(`"starts_at": "LHR"}`, (`"starts_at": "LHR"}, ` + spare)[..])]
   expect broken([alfa, bravo, charlie, ""], [trip], edits) == []
-  expect broken([alfa, "XA20 XA21 XA22", charlie, ""], [trip, "XA23"], edits)
-    == [:round_trips, :in_position]
+  expect broken([alfa, "XA20 XA21 XA22", charlie, ""], [trip, "XA23"], edits) == [:in_position]
 }
 
 // Returns the rules that are broken if G-CHAR flies this route, in place of its round trip.
@@ -190,8 +199,8 @@ test "a ferry leaves from where its plane is, with full turnarounds before and a
     ("XA31 DUB-LHR@15:25", "XA32", true),
     ("XA31 DUB-LHR@15:24", "XA32", false),
   )
-  expect broken([alfa, bravo, route], [trip, canceled], [(`"now"`, routes[..])]).has(:continuity)
-    != is_allowed
+  expect broken([alfa, bravo, route], [trip, canceled], [(`"now"`, routes[..])])
+    == if is_allowed { [] } else { [:continuity] }
 }
 
 test "a ferry takes its route's minutes, on a working plane, at a possible time" {
