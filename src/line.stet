@@ -4,7 +4,7 @@
 import ./clock { Minute }
 import ./day { AircraftId, AirportId, Day, FlightId }
 import ./plan { Cost, Leg }
-import ./timing { Start }
+import ./timing { Start, Stay }
 
 // One way to get through a line.
 pub data Way { cost: Cost, legs: List<Leg>, canceled: List<List<FlightId>> }
@@ -12,8 +12,7 @@ pub data Way { cost: Cost, legs: List<Leg>, canceled: List<List<FlightId>> }
 // A way to get through the first `done` flights of a line.
 data Progress {
   done: Int,
-  ready: Minute,
-  attended: Int,  // How many of the aircraft's appointments are behind it.
+  stay: Stay,
   cost: Cost,
   previous: Int? = none,    // The position in the table of the progress that this one extends.
   departs: Minute? = none,  // This is none if it extends that one by a cancellation.
@@ -77,7 +76,8 @@ fn Solver.fill(edit self, aircraft: AircraftId, line: [FlightId], count: Int, li
   is_late = @today.aircraft[aircraft].appointments.first() is some(first)
     and start.free > max(first.from, @today.now)
   if not is_late and Cost {} < limit {
-    @table.push(Progress { done: 0, ready: start.ready, attended: 0, cost: Cost {} })
+    stay = Stay { airport: start.airport, ready: start.ready, attended: 0 }
+    @table.push(Progress { done: 0, stay, cost: Cost {} })
   }
 
   @bounds.push(@table.size)
@@ -93,7 +93,6 @@ fn Solver.fill(edit self, aircraft: AircraftId, line: [FlightId], count: Int, li
   }
 }
 
-// The flight may go before the next appointment, or wait for any that are at this airport.
 fn Solver.try_flying(edit self, id: AircraftId, flight_id: FlightId, previous: Int) {
   today = @today
   aircraft = today.aircraft[id]
@@ -101,24 +100,17 @@ fn Solver.try_flying(edit self, id: AircraftId, flight_id: FlightId, previous: I
   if aircraft.seats is some(seats) and flight.passengers > seats { return }
 
   before = @table[previous]
-  var ready = before.ready
-  for attended in before.attended..=aircraft.appointments.size {
-    next = aircraft.appointments.get(attended)
-    deadline = if next is some(visit) { min(visit.from, today.ends) } else { today.ends }
-    if timing.earliest_departure(today, flight, ready, deadline) is some(departs) {
-      @candidates.push(Progress {
-        done: before.done + 1,
-        ready: departs + flight.duration() + aircraft.turnaround,
-        attended,
-        cost: before.cost.plus(Cost.of_flying(today, flight, id, departs)),
-        previous,
-        departs,
-      })
-    }
-
-    if next is not some(visit) or visit.airport != flight.from { break }
-    ready = max(ready, visit.to)
-  }
+  timing.each_window(today, aircraft, before.stay, (ready, deadline, attended) => {
+    departs = timing.earliest_departure(today, flight, ready, deadline) else return
+    lands = departs + flight.duration()
+    @candidates.push(Progress {
+      done: before.done + 1,
+      stay: Stay { airport: flight.to, ready: lands + aircraft.turnaround, attended },
+      cost: before.cost.plus(Cost.of_flying(today, flight, id, departs)),
+      previous,
+      departs,
+    })
+  })
 }
 
 // Cancels back to the last time that the line was at this airport. A longer gap is several of
@@ -153,7 +145,7 @@ fn Solver.keep_best(edit self, count: Int) {
   @candidates.sort_with((a, b) => a.cost < b.cost)
   for candidate in @candidates {
     better = @table[first..].count(kept => {
-      kept.attended == candidate.attended and kept.ready <= candidate.ready
+      kept.stay.attended == candidate.stay.attended and kept.stay.ready <= candidate.stay.ready
     })
 
     if better < count { @table.push(candidate) }
@@ -163,7 +155,9 @@ fn Solver.keep_best(edit self, count: Int) {
 // The appointments that are left have to be where the line ends.
 fn Solver.can_finish(self, aircraft: AircraftId, line: [FlightId], progress: Progress) -> Bool {
   airport = @stop(aircraft, line, line.size)
-  @today.aircraft[aircraft].appointments[progress.attended..].all(visit => visit.airport == airport)
+  @today.aircraft[aircraft].appointments[progress.stay.attended..].all(
+    visit => visit.airport == airport
+  )
 }
 
 fn Solver.trace_back(self, line: [FlightId], last: Progress) -> Way {
