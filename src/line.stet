@@ -1,8 +1,8 @@
-// Decides how one aircraft should fly a line: a chain of flights, each leaving from where the one
-// before it lands. Each flight is either flown as early as it can be, or canceled along with the
-// rest of a round trip, so the aircraft always ends where the line does.
+// Decides how one aircraft should fly a line: some flights in order, and the airport where it's to
+// end the day. Each flight is either flown as early as it can be, or canceled.
 import ./clock { Minute }
 import ./day { AircraftId, AirportId, Day, FlightId }
+import ./ferrying { Ferrying }
 import ./plan { Cost, Leg }
 import ./timing { Start, Stay }
 
@@ -15,7 +15,8 @@ data Progress {
   stay: Stay,
   cost: Cost,
   previous: Int? = none,    // The position in the table of the progress that this one extends.
-  departs: Minute? = none,  // This is none if it extends that one by a cancellation.
+  trip: Int? = none,        // The position in `Ferrying.trips` of any ferries that follow that one.
+  departs: Minute? = none,  // This is none unless a flight is then flown.
 }
 
 // What the search charges for a line that has no way through. By its flights, handing some on
@@ -23,22 +24,34 @@ data Progress {
 // more, to make up a round trip that can be canceled, and it takes a flat charge to find those.
 pub type StuckCharge = by_flights | flat
 
+// What a search may do besides delays and swaps. `round_trips` only cancels those, and is much the
+// quicker. `all` also sends ferries and cancels flights one way, so its lines needn't connect.
+pub type Remedies = round_trips | all
+
 // The search solves very many lines, so this keeps what they share and reuses its table.
 pub type Solver {
   today: read Day,
   pub readonly stuck_charge: StuckCharge,
+  pub readonly remedies: Remedies,
   starts: List<Start>,
+  ferrying: Ferrying,
   table: List<Progress> = [],
   bounds: List<Int> = [],  // The progress with `done` flights is at bounds[done]..bounds[done + 1].
   candidates: List<Progress> = [],
   pub readonly work: Int = 0,  // Counts the steps so far, so that a search can pace itself.
 }
 
-pub fn Solver.new(today: Day, stuck_charge: StuckCharge = :by_flights) -> Solver {
+pub fn Solver.new(
+  today: Day,
+  stuck_charge: StuckCharge = :by_flights,
+  remedies: Remedies = :round_trips,
+) -> Solver {
   Solver {
     today,
     stuck_charge,
+    remedies,
     starts: List.filled_by(today.aircraft.size, a => timing.start_of(today, AircraftId(a))),
+    ferrying: Ferrying(today),
   }
 }
 
@@ -48,11 +61,16 @@ pub fn Solver.stop(self, aircraft: AircraftId, line: [FlightId], done: Int) -> A
 }
 
 // Returns the `count` cheapest ways, or as many as there are, with the cheapest first.
-pub fn Solver.ways(edit self, aircraft: AircraftId, line: [FlightId], count: Int) -> List<Way> {
-  @fill(aircraft, line, count, plan.no_limit)
+pub fn Solver.ways(
+  edit self,
+  aircraft: AircraftId,
+  line: [FlightId],
+  end: AirportId,
+  count: Int,
+) -> List<Way> {
   var ways = List<Way>()
-  for at in @bounds[line.size]..@table.size {
-    if ways.size < count and @can_finish(aircraft, line, @table[at]) {
+  for at in @fill(aircraft, line, end, count, plan.no_limit)..@table.size {
+    if ways.size < count and @can_finish(aircraft, @table[at]) {
       ways.push(@trace_back(line, @table[at]))
     }
   }
@@ -62,13 +80,26 @@ pub fn Solver.ways(edit self, aircraft: AircraftId, line: [FlightId], count: Int
 
 // Returns the cost of the cheapest way, if that's below the limit. Most lines that the search tries
 // are hopeless, and a limit lets it give up on them early.
-pub fn Solver.cheapest(edit self, aircraft: AircraftId, line: [FlightId], limit: Cost) -> Cost? {
-  @fill(aircraft, line, 1, limit)
-  finished = @table[@bounds[line.size]..].first_where(last => @can_finish(aircraft, line, last))
-  finished?.cost
+pub fn Solver.cheapest(
+  edit self,
+  aircraft: AircraftId,
+  line: [FlightId],
+  end: AirportId,
+  limit: Cost,
+) -> Cost? {
+  first = @fill(aircraft, line, end, 1, limit)
+  @table[first..].first_where(last => @can_finish(aircraft, last))?.cost
 }
 
-fn Solver.fill(edit self, aircraft: AircraftId, line: [FlightId], count: Int, limit: Cost) {
+// Returns the position in the table from which all of the progress is through the whole line.
+fn Solver.fill(
+  edit self,
+  aircraft: AircraftId,
+  line: [FlightId],
+  end: AirportId,
+  count: Int,
+  limit: Cost,
+) -> Int {
   start = @starts[Int(aircraft)]
   @table.clear()
   @bounds.clear()
@@ -83,31 +114,72 @@ fn Solver.fill(edit self, aircraft: AircraftId, line: [FlightId], count: Int, li
   @bounds.push(@table.size)
 
   for done in 1..=line.size {
-    @candidates.clear()
-    for at in @bounds[done - 1]..@bounds[done] { @try_flying(aircraft, line[done - 1], at) }
-    @try_canceling(aircraft, line, done)
-    @candidates.retain(candidate => candidate.cost < limit)
-    @keep_best(count)
-    @work += 1 + @candidates.size
-    @bounds.push(@table.size)
+    for at in @bounds[done - 1]..@bounds[done] {
+      if @remedies is :all {
+        @try_any_remedy(aircraft, line[done - 1], at)
+      } else {
+        @try_flying(aircraft, line[done - 1], @table[at].continued(at))
+      }
+    }
+
+    if @remedies is :round_trips { @try_canceling(aircraft, line, done) }
+    @keep_best(count, limit)
   }
+
+  if @remedies is :all {
+    for at in @bounds[line.size]..@table.size { @try_ending(aircraft, end, at) }
+    @keep_best(count, limit)
+  }
+
+  @bounds[@bounds.size - 2]
 }
 
-fn Solver.try_flying(edit self, id: AircraftId, flight_id: FlightId, previous: Int) {
+// Starts a step that extends this progress, which is at that position in the table.
+fn Progress.continued(self, position: Int) -> Progress {
+  Progress { done: @done, stay: @stay, cost: @cost, previous: position }
+}
+
+fn Solver.ferried(self, step: Progress, trip: Int) -> Progress {
+  ferries = @ferrying.trips[trip]
+  Progress { ..step, stay: ferries.end, cost: step.cost.plus(ferries.cost), trip }
+}
+
+// The flight is flown, after ferries or without, or else it's canceled by itself.
+fn Solver.try_any_remedy(edit self, aircraft: AircraftId, id: FlightId, previous: Int) {
+  today = @today
+  flight = today.flights[id]
+  step = @table[previous].continued(previous)
+  if step.stay.airport == flight.from { @try_flying(aircraft, id, step) }
+
+  (first, last) = @ferrying.find(aircraft, step.stay, flight.from)
+  for trip in first..last { @try_flying(aircraft, id, @ferried(step, trip)) }
+
+  cost = step.cost.plus(Cost.of_canceling(today, flight))
+  @candidates.push(Progress { ..step, done: step.done + 1, cost })
+}
+
+fn Solver.try_ending(edit self, aircraft: AircraftId, end: AirportId, previous: Int) {
+  step = @table[previous].continued(previous)
+  if step.stay.airport == end { @candidates.push(step) }
+
+  (first, last) = @ferrying.find(aircraft, step.stay, end)
+  for trip in first..last { @candidates.push(@ferried(step, trip)) }
+}
+
+fn Solver.try_flying(edit self, id: AircraftId, flight_id: FlightId, step: Progress) {
   today = @today
   aircraft = today.aircraft[id]
   flight = today.flights[flight_id]
   if aircraft.seats is some(seats) and flight.passengers > seats { return }
 
-  before = @table[previous]
-  timing.each_window(today, aircraft, before.stay, (ready, deadline, attended) => {
+  timing.each_window(today, aircraft, step.stay, (ready, deadline, attended) => {
     departs = timing.earliest_departure(today, flight, ready, deadline) else return
     lands = departs + flight.duration()
     @candidates.push(Progress {
-      done: before.done + 1,
+      ..step,
+      done: step.done + 1,
       stay: Stay { airport: flight.to, ready: lands + aircraft.turnaround, attended },
-      cost: before.cost.plus(Cost.of_flying(today, flight, id, departs)),
-      previous,
+      cost: step.cost.plus(Cost.of_flying(today, flight, id, departs)),
       departs,
     })
   })
@@ -124,14 +196,8 @@ fn Solver.try_canceling(edit self, aircraft: AircraftId, line: [FlightId], done:
     if flight.from != airport { continue }
 
     for previous in @bounds[left]..@bounds[left + 1] {
-      before = @table[previous]
-      @candidates.push(Progress {
-        ..before,
-        done,
-        cost: before.cost.plus(cost),
-        previous,
-        departs: none,
-      })
+      step = @table[previous].continued(previous)
+      @candidates.push(Progress { ..step, done, cost: step.cost.plus(cost) })
     }
 
     return
@@ -140,24 +206,30 @@ fn Solver.try_canceling(edit self, aircraft: AircraftId, line: [FlightId], done:
 
 // Moves the candidates to the table, cheapest first. One is left out if `count` others are as cheap
 // and are ready as soon, since whatever follows it can follow them.
-fn Solver.keep_best(edit self, count: Int) {
+fn Solver.keep_best(edit self, count: Int, limit: Cost) {
   first = @table.size
+  @candidates.retain(candidate => candidate.cost < limit)
   @candidates.sort_with((a, b) => a.cost < b.cost)
   for candidate in @candidates {
+    stay = candidate.stay
     better = @table[first..].count(kept => {
-      kept.stay.attended == candidate.stay.attended and kept.stay.ready <= candidate.stay.ready
+      kept.stay.airport == stay.airport
+        and kept.stay.attended == stay.attended
+        and kept.stay.ready <= stay.ready
     })
 
     if better < count { @table.push(candidate) }
   }
+
+  @work += 1 + @candidates.size
+  @candidates.clear()
+  @bounds.push(@table.size)
 }
 
-// The appointments that are left have to be where the line ends.
-fn Solver.can_finish(self, aircraft: AircraftId, line: [FlightId], progress: Progress) -> Bool {
-  airport = @stop(aircraft, line, line.size)
-  @today.aircraft[aircraft].appointments[progress.stay.attended..].all(
-    visit => visit.airport == airport
-  )
+// The appointments that are left have to be where the aircraft spends the night.
+fn Solver.can_finish(self, aircraft: AircraftId, progress: Progress) -> Bool {
+  Stay { airport, attended, .. } = progress.stay
+  @today.aircraft[aircraft].appointments[attended..].all(visit => visit.airport == airport)
 }
 
 fn Solver.trace_back(self, line: [FlightId], last: Progress) -> Way {
@@ -166,15 +238,13 @@ fn Solver.trace_back(self, line: [FlightId], last: Progress) -> Way {
     before = @table[previous]
     if progress.departs is some(departs) {
       flight = line[before.done]
-      way.legs.push(Leg {
-        service: :flight(flight),
-        departs,
-        lands: departs + @today.flights[flight].duration(),
-      })
-    } else {
+      lands = departs + @today.flights[flight].duration()
+      way.legs.push(Leg { service: :flight(flight), departs, lands })
+    } else if before.done < progress.done {
       way.canceled.push(copy line[before.done..progress.done])
     }
 
+    if progress.trip is some(trip) { way.legs.append(@ferrying.trips[trip].legs.reversed()) }
     progress = before
   }
 

@@ -1,13 +1,19 @@
-import ./helpers { flight_id, leg_name, noon_with }
+import ./helpers { ferries_before_now, flight_id, leg_name, noon_with }
 
 const alfa = AircraftId(0)
 const charlie = AircraftId(2)
 const night_check = `"from": "21:00", "to": "04:00+1"`
 
-// Lists each way with its score and its flights, and then the canceled trips in brackets.
 fn ways_of(today: Day, aircraft: AircraftId, names: Str, count: Int = 9) -> List<Text> {
   var solver = Solver(today)
-  solver.ways(aircraft, names.words().map(name => flight_id(today, name)), count).map(way => {
+  line = names.words().map(name => flight_id(today, name))
+  end = solver.stop(aircraft, line, line.size)
+  listed(today, solver.ways(aircraft, line, end, count))
+}
+
+// Lists each way with its score and its legs, and then the canceled trips in brackets.
+fn listed(today: Day, ways: [Way]) -> List<Text> {
+  ways.map(way => {
     legs = way.legs.map(leg => leg_name(today, leg))
     trips = way.canceled.map(trip => "({trip.map(id => today.flights[id].name).join(" ")})")
     "{way.cost.score}: {(legs + trips).join(" ")}"
@@ -23,7 +29,7 @@ test "a delay is weighed against a cancellation" {
     == ["93000: XA13@17:30 (XA11 XA12)", "102249: XA11@16:29 XA12@18:24 XA13@20:19"]
 }
 
-test "a one-way flight can't be canceled" {
+test "with round trips as the only remedy, a one-way flight can't be canceled" {
   today = noon_with([(`, "until": "16:30"`, "")])
   expect ways_of(today, alfa, "XA11 XA12") == ["93000: (XA11 XA12)"]
   expect ways_of(today, alfa, "XA11 XA12 XA13") == []
@@ -63,4 +69,42 @@ test "a plane that's still in the air when its maintenance starts has no way" {
 test "an empty flight isn't canceled for nothing" {
   today = noon_with([(`: 41`, `: 0`), (`: 37`, `: 0`)])
   expect ways_of(today, charlie, "XA31 XA32", 1) == ["0: XA31@13:30 XA32@15:30"]
+}
+
+// Lists the ways with every remedy, for a line that ends at the airport with this code.
+fn all_ways(today: Day, aircraft: AircraftId, names: Str, end: Str) -> List<Text> {
+  var solver = Solver(today, remedies: :all)
+  line = names.words().map(name => flight_id(today, name))
+  airport = today.airports.find_where(airport => airport.code == end) else panic("no such airport")
+  listed(today, solver.ways(aircraft, line, AirportId(airport), 9))
+}
+
+fn with_ferries(routes: [Str], edits: [(Str, Str)] = []) -> Day {
+  field = ferries_before_now(routes)
+  noon_with([(`"now"`, field[..])] + edits)
+}
+
+test "a ferry fetches a flight from another airport, and leaves as early as it can" {
+  expect all_ways(with_ferries(["LHR-AMS 70"]), charlie, "XA12", "LHR")
+    == ["7500: LHR-AMS@12:00 XA12@14:30", "44400: (XA12)"]
+  expect all_ways(with_ferries(["LHR-AMS 70 13:00"]), charlie, "XA12", "LHR")[0]
+    == "9720: LHR-AMS@13:00 XA12@14:45"
+  expect all_ways(noon_with([]), charlie, "XA12", "LHR") == ["44400: (XA12)"]
+}
+
+test "a ferry gets a plane into position, in place of a flight that's canceled one way" {
+  expect all_ways(with_ferries(["LHR-ZRH 90"]), alfa, "XA13", "ZRH")
+    == ["0: XA13@17:30", "60300: LHR-ZRH@16:30 (XA13)"]
+}
+
+test "ferries take a plane to its maintenance between two flights" {
+  visit = (`"LHR", "from": "21:00", "to": "04:00+1"`, `"EDI", "from": "16:30", "to": "17:00"`)
+  expect all_ways(with_ferries(["DUB-EDI 50", "EDI-DUB 50"], [visit]), charlie, "XA31 XA32", "LHR")
+    == ["16475: XA31@13:30 DUB-EDI@15:25 EDI-DUB@17:00 XA32@18:25"]
+}
+
+test "a ferry that scores nothing still isn't sent for nothing" {
+  free = (`"day_ends"`, `"weights": {"ferry_minute": 0}, "day_ends"`)
+  expect all_ways(with_ferries(["LHR-DUB 5", "DUB-LHR 5"], [free]), charlie, "XA31 XA32", "LHR")[0]
+    == "0: XA31@13:30 XA32@15:30"
 }

@@ -81,7 +81,7 @@ fn ranked_proposals(today: Day, edit solver: Solver, rosters: [Roster]) -> List<
 
     for aircraft in base.involved {
       current = base.lines[Int(aircraft)]
-      for way in solver.ways(aircraft, current.chain.flights, ways_per_line) {
+      for way in solver.ways(aircraft, current.chain.flights, current.chain.end, ways_per_line) {
         if way == current.best { continue }
         proposals.push(Proposal {
           cost: base.cost.minus(current.cost).plus(way.cost),

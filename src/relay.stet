@@ -65,10 +65,11 @@ pub fn pass_on(
         flights = theirs.chain.flights[..done] + mine.flights[..]
         rest = link.spent.minus(theirs.cost)
         limit = (cheapest.get(gap) else best).minus(rest)
-        spent = rest.plus(line_cost(today, edit solver, partner, flights, limit) else continue)
+        spent =
+          rest.plus(line_cost(today, edit solver, partner, flights, mine.end, limit) else continue)
         var longer = link.roster
-        longer.assign(Line(today, edit solver, partner, flights))
-        longer.assign(Line(today, edit solver, grounded, handed_back))
+        longer.assign(Line(today, edit solver, partner, flights, mine.end))
+        longer.assign(Line(today, edit solver, grounded, handed_back, theirs.chain.end))
         cheapest[gap] = spent
         queue.push(Link { spent, gap, roster: longer }, is_cheaper)
       }

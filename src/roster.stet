@@ -1,7 +1,7 @@
 // A roster gives every aircraft a line of flights, so that each flight that hasn't departed is in
 // exactly one line.
 import ./canceled
-import ./day { AircraftId, Day, FlightId }
+import ./day { AircraftId, AirportId, Day, FlightId }
 import ./line { Solver, StuckCharge, Way }
 import ./plan { Cost, Leg, Plan }
 import ./trades { Chain }
@@ -20,19 +20,20 @@ pub fn Line.new(
   edit solver: Solver,
   aircraft: AircraftId,
   flights: [FlightId],
+  end: AirportId,
 ) -> Line {
-  var ways = solver.ways(aircraft, flights, 1)
+  var ways = solver.ways(aircraft, flights, end, 1)
   best = ways.pop()
   stops = List.filled_by(flights.size + 1, done => solver.stop(aircraft, flights, done))
 
   // Which line a canceled trip is in makes no difference to a plan, so it's left out of this.
   flown = if best is some(way) { way.legs.filter_map(leg => leg.flight()) } else { copy flights }
-  var fingerprint = mix(u64(Int(aircraft)), u64(Int(best is none)))
+  var fingerprint = mix(mix(u64(Int(aircraft)), u64(Int(best is none))), u64(Int(end)))
   for id in flown { fingerprint = mix(fingerprint, u64(Int(id))) }
 
   approach = if best is some(way) { approach_of(today, aircraft, way) } else { 0 }
   cost = best?.cost else stuck_cost(today, flights, solver.stuck_charge)
-  Line { aircraft, chain: Chain { flights, stops }, best, cost, fingerprint, approach }
+  Line { aircraft, chain: Chain { flights, stops, end }, best, cost, fingerprint, approach }
 }
 
 // A plan's approach is what it cancels, and who flies each grounded plane's next flight. Returns
@@ -65,9 +66,10 @@ pub fn line_cost(
   edit solver: Solver,
   aircraft: AircraftId,
   flights: [FlightId],
+  end: AirportId,
   limit: Cost,
 ) -> Cost? {
-  if solver.cheapest(aircraft, flights, limit) is some(cost) { return cost }
+  if solver.cheapest(aircraft, flights, end, limit) is some(cost) { return cost }
   if limit.stuck <= 0 { return none }
 
   // Every way would have been below this limit, so there's none.
@@ -106,7 +108,7 @@ pub data Roster {
 pub fn Roster.as_scheduled(today: Day, edit solver: Solver) -> Roster {
   var roster = Roster { lines: [] }
   for id: AircraftId, _ in today.aircraft {
-    scheduled = Line(today, edit solver, id, today.remaining(id))
+    scheduled = Line(today, edit solver, id, today.remaining(id), today.overnight(id))
     roster.cost = roster.cost.plus(scheduled.cost)
     roster.fingerprint = roster.fingerprint +% scheduled.fingerprint
     roster.approach = roster.approach +% scheduled.approach

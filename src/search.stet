@@ -104,7 +104,7 @@ fn expand(
 
     trades.each_reordering(mine.chain, flights => {
       var child = parent
-      child.assign(Line(today, edit solver, troubled, flights))
+      child.assign(Line(today, edit solver, troubled, flights, mine.chain.end))
       if not seen.has(child.fingerprint) { next.offer(child) }
     })
 
@@ -114,18 +114,24 @@ fn expand(
       theirs = parent.lines[Int(partner)]
       rest = parent.cost.minus(mine.cost).minus(theirs.cost)
       var pair = Beam { width: trades_per_pair }
-      trades.each_trade(mine.chain, theirs.chain, (my_flights, their_flights) => {
-        room = (if next.limit() < pair.limit() { next.limit() } else { pair.limit() }).minus(rest)
-        their_cost = line_cost(today, edit solver, partner, their_flights, room) else return
-        if line_cost(today, edit solver, troubled, my_flights, room.minus(their_cost)) is none {
-          return
-        }
+      trades.each_trade(
+        mine.chain,
+        theirs.chain,
+        (my_flights, my_end, their_flights, their_end) => {
+          room = (if next.limit() < pair.limit() { next.limit() } else { pair.limit() }).minus(rest)
+          their_cost =
+            line_cost(today, edit solver, partner, their_flights, their_end, room) else return
+          if line_cost(today, edit solver, troubled, my_flights, my_end, room.minus(their_cost))
+              is none {
+            return
+          }
 
-        var child = parent
-        child.assign(Line(today, edit solver, troubled, my_flights))
-        child.assign(Line(today, edit solver, partner, their_flights))
-        if not seen.has(child.fingerprint) { pair.offer(child) }
-      })
+          var child = parent
+          child.assign(Line(today, edit solver, troubled, my_flights, my_end))
+          child.assign(Line(today, edit solver, partner, their_flights, their_end))
+          if not seen.has(child.fingerprint) { pair.offer(child) }
+        },
+      )
 
       for child in take pair.rosters { next.offer(child) }
     }

@@ -3,16 +3,23 @@
 // position.
 import ./day { AirportId, FlightId }
 
-// A line's flights, and the airport that it's at before each of them and after the last.
-pub data Chain { flights: List<FlightId>, stops: List<AirportId> }
+pub data Chain {
+  flights: List<FlightId>,
+  stops: List<AirportId>,  // Where the aircraft starts, and where each flight lands.
+  end: AirportId,          // The aircraft's place tonight.
+}
 
 // Two aircraft trade back within this many flights of each, or else keep the rest of each other's
 // day. A longer loan takes two trades, and trying them all at once would be slow on long lines.
 const longest_loan = 6
 
 // Passes `visit` the two new lines for each place where two aircraft could trade the rest of their
-// days, and for each later place where they could trade back.
-pub fn each_trade(mine: Chain, theirs: Chain, visit: fn([FlightId], [FlightId])) {
+// days, and for each later place where they could trade back. Each line is its flights and its end.
+pub fn each_trade(
+  mine: Chain,
+  theirs: Chain,
+  visit: fn([FlightId], AirportId, [FlightId], AirportId),
+) {
   my_end = mine.flights.size
   their_end = theirs.flights.size
   var my_line = List<FlightId>(), their_line = List<FlightId>()
@@ -43,7 +50,11 @@ pub fn each_trade(mine: Chain, theirs: Chain, visit: fn([FlightId], [FlightId]))
         their_return,
         mine.flights[my_start..my_return],
       )
-      visit(my_line, their_line)
+      if my_return == my_end and their_return == their_end {
+        visit(my_line, theirs.end, their_line, mine.end)
+      } else {
+        visit(my_line, mine.end, their_line, theirs.end)
+      }
     }
   }
 }
@@ -71,7 +82,7 @@ fn each_postponement(chain: Chain, visit: fn([FlightId])) {
 // Has two ways from one airport to another change places, so that the fuller one can go first, or
 // so that the one through a closed airport can be canceled.
 fn each_exchange(chain: Chain, visit: fn([FlightId])) {
-  Chain { flights, stops } = chain
+  Chain { flights, stops, end: _ } = chain
   for start in 0..flights.size {
     for end in start + 1..=min(start + longest_loan, flights.size) {
       if stops[start..end].has(stops[end]) { continue }

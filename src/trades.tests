@@ -6,6 +6,7 @@ fn chain(first: Int, stops: [Int]) -> Chain {
   Chain {
     flights: List.filled_by(stops.size - 1, i => FlightId(first + i)),
     stops: stops.map(stop => AirportId(stop)),
+    end: AirportId(stops[stops.size - 1]),
   }
 }
 
@@ -13,7 +14,7 @@ fn numbers(line: [FlightId]) -> Text { line.map(id => "{Int(id)}").join(" ") }
 
 test "two aircraft trade where they meet, and may trade back where they meet again" {
   var found = List<Text>()
-  each_trade(chain(0, [0, 1, 0, 2]), chain(10, [0, 3]), (mine, theirs) => {
+  each_trade(chain(0, [0, 1, 0, 2]), chain(10, [0, 3]), (mine, _, theirs, _) => {
     found.push("{numbers(mine)} | {numbers(theirs)}")
   })
 
@@ -42,9 +43,10 @@ test "no trade loses a flight, breaks a chain or moves the fleet" (first: Stops,
   mine = chain(0, first)
   theirs = chain(first.size, second)
   stops = first + second  // Flight f goes from stops[f] to stops[f + 1].
-  each_trade(mine, theirs, (my_line, their_line) => {
+  each_trade(mine, theirs, (my_line, my_end, their_line, their_end) => {
     expect (my_line + their_line).sorted() == mine.flights + theirs.flights
     ends = [follow(stops, first[0], my_line), follow(stops, second[0], their_line)]
+    expect ends.map(end => Int(end)) == [Int(my_end), Int(their_end)]
     expect ends.sorted() == [first[first.size - 1], second[second.size - 1]].sorted()
   })
 
