@@ -1,6 +1,6 @@
 // A slow model that finds the best score by trying every route for every aircraft. It's written
 // from the rules, knows nothing of lines or trades, and calls none of the program's logic.
-import ./day { Aircraft, AirportId, Day, Flight }
+import ./day { Aircraft, AirportId, Day, Ferry }
 
 // A stay on the ground, whose end isn't known yet.
 data Stay { airport: AirportId, since: Int, ready: Int }
@@ -14,13 +14,8 @@ pub fn best_score(today: Day) -> Int? {
   var totals = Map<(Int, List<Text>), Int>(), due = List<Text>()
   totals[(0, [])] = 0
   for number, aircraft in today.aircraft {
-    var routes = List<Route>(), extended = Map<(Int, List<Text>), Int>()
-    collect(
-      today,
-      number,
-      Route { stay: first_stay(today, number), flown: 0, kept: 0, score: 0 },
-      edit routes,
-    )
+    routes = routes_of(today, number, today.ferries)
+    var extended = Map<(Int, List<Text>), Int>()
     for (flown, stops), score in totals {
       for route in routes {
         if (flown & route.flown) != 0 { continue }
@@ -37,7 +32,7 @@ pub fn best_score(today: Day) -> Int? {
     due.push(stand(aircraft, last?.to else aircraft.starts_at))
   }
 
-  // With the fleet in position, the flights that nobody flew can only be round trips.
+  // The flights that nobody flew are canceled.
   var scores = List<Int>()
   for (flown, stops), score in totals {
     if stops != due.sorted() { continue }
@@ -55,14 +50,14 @@ pub fn best_score(today: Day) -> Int? {
 // Returns the airports where an aircraft could end the day with its maintenance kept, by flying any
 // of its own flights in any order.
 pub fn own_overnights(today: Day, number: Int) -> List<AirportId> {
-  var routes = List<Route>(), others = 0
+  var others = 0
   for f, flight in today.flights {
     if Int(flight.aircraft) != number { others |= 1 << f }
   }
 
-  start = Route { stay: first_stay(today, number), flown: 0, kept: 0, score: 0 }
-  collect(today, number, start, edit routes)
-  routes.filter(route => (route.flown & others) == 0).map(route => route.stay.airport)
+  routes_of(today, number, [])
+    .filter(route => (route.flown & others) == 0)
+    .map(route => route.stay.airport)
 }
 
 fn stand(aircraft: Aircraft, airport: AirportId) -> Text { "{aircraft.kind} at {Int(airport)}" }
@@ -85,35 +80,78 @@ fn first_stay(today: Day, number: Int) -> Stay {
   stay
 }
 
-// Adds this route, if the aircraft could stop for the night here, and every route that extends it.
-fn collect(today: Day, number: Int, route: Route, edit routes: List<Route>) {
+// Returns an aircraft's cheapest route for each set of flights, and airport for the night.
+fn routes_of(today: Day, number: Int, ferries: [Ferry]) -> List<Route> {
   aircraft = today.aircraft[number]
   all_kept = (1 << aircraft.appointments.size) - 1
-  if (route.kept | covered(today, aircraft, route.stay, 99_999)) == all_kept { routes.push(route) }
-
-  for f, flight in today.flights {
-    if flight.actual is not none or (route.flown & (1 << f)) != 0 { continue }
-    if flight.from != route.stay.airport or flight.passengers > (aircraft.seats else 99_999) {
+  var waiting = Deque<Route>(), seen = Map<(Int, AirportId, Int), List<Route>>()
+  var cheapest = Map<(Int, AirportId), Route>()
+  waiting.push_back(Route { stay: first_stay(today, number), flown: 0, kept: 0, score: 0 })
+  while waiting.pop_front() is some(route) {
+    // Ferries make endless routes, so one is dropped if another did the same as soon and for less.
+    edit alike = seen.get_or_insert((route.flown, route.stay.airport, route.kept), [])
+    if alike.any(other => other.stay.since <= route.stay.since and other.score <= route.score) {
       continue
     }
 
+    alike.push(route)
+    if (route.kept | covered(today, aircraft, route.stay, 99_999)) == all_kept {
+      edit best = cheapest.get_or_insert((route.flown, route.stay.airport), route)
+      if route.score < best.score { best = route }
+    }
+
+    for longer in extensions(today, number, route, ferries) { waiting.push_back(longer) }
+  }
+
+  cheapest.values()
+}
+
+// A flight or a ferry.
+data Hop { from: AirportId, to: AirportId, earliest: Int, minutes: Int }
+
+// Returns the routes that have one more flight or ferry.
+fn extensions(today: Day, number: Int, route: Route, ferries: [Ferry]) -> List<Route> {
+  aircraft = today.aircraft[number]
+  var longer = List<Route>()
+  for f, flight in today.flights {
+    if flight.actual is not none or (route.flown & (1 << f)) != 0 { continue }
+    if flight.passengers > (aircraft.seats else 99_999) { continue }
     if today.aircraft[Int(flight.aircraft)].kind != aircraft.kind { continue }
 
-    // Waiting any longer than it has to can only help an aircraft by seeing out an appointment.
-    waits = [route.stay.ready] + aircraft.appointments.map(visit => max(visit.to, route.stay.ready))
-    for departs in Set.of(waits.filter_map(wait => first_minute(today, aircraft, flight, wait))) {
-      lands = departs + flight.arrives - flight.departs
-      swap_score = if Int(flight.aircraft) == number { 0 } else { today.weights.swapped_flight }
-      longer = Route {
-        stay: Stay { airport: flight.to, since: lands, ready: lands + aircraft.turnaround },
-        flown: route.flown | (1 << f),
-        kept: route.kept | covered(today, aircraft, route.stay, departs),
-        score: route.score + (departs - flight.departs) * flight.passengers + swap_score,
-      }
-
-      collect(today, number, longer, edit routes)
+    minutes = flight.arrives - flight.departs
+    hop = Hop { from: flight.from, to: flight.to, earliest: flight.departs, minutes }
+    swap_score = if Int(flight.aircraft) == number { 0 } else { today.weights.swapped_flight }
+    for next in after(today, aircraft, route, hop) {
+      score = next.score + (next.stay.since - flight.arrives) * flight.passengers + swap_score
+      longer.push(Route { ..next, flown: next.flown | (1 << f), score })
     }
   }
+
+  for ferry in ferries {
+    earliest = ferry.earliest else today.now
+    hop = Hop { from: ferry.from, to: ferry.to, earliest, minutes: ferry.minutes }
+    for next in after(today, aircraft, route, hop) {
+      longer.push(Route { ..next, score: next.score + ferry.minutes * today.weights.ferry_minute })
+    }
+  }
+
+  longer
+}
+
+fn after(today: Day, aircraft: Aircraft, route: Route, hop: Hop) -> List<Route> {
+  if hop.from != route.stay.airport { return [] }
+
+  // Waiting any longer than it has to can only help an aircraft by seeing out an appointment.
+  waits = [route.stay.ready] + aircraft.appointments.map(visit => max(visit.to, route.stay.ready))
+  waits.filter_map(wait => {
+    departs = try first_minute(today, aircraft, hop, wait)
+    lands = departs + hop.minutes
+    Route {
+      ..route,
+      stay: Stay { airport: hop.to, since: lands, ready: lands + aircraft.turnaround },
+      kept: route.kept | covered(today, aircraft, route.stay, departs),
+    }
+  })
 }
 
 fn covered(today: Day, aircraft: Aircraft, stay: Stay, leaves: Int) -> Int {
@@ -126,12 +164,11 @@ fn covered(today: Day, aircraft: Aircraft, stay: Stay, leaves: Int) -> Int {
   bits
 }
 
-fn first_minute(today: Day, aircraft: Aircraft, flight: Flight, from: Int) -> Int? {
+fn first_minute(today: Day, aircraft: Aircraft, hop: Hop, from: Int) -> Int? {
   if aircraft.status is :grounded_all_day { return none }
-  duration = flight.arrives - flight.departs
-  for minute in max(from, flight.departs)..=today.ends - duration {
+  for minute in max(from, hop.earliest)..=today.ends - hop.minutes {
     if aircraft.status is :grounded_until(repaired) and minute < repaired { continue }
-    if is_closed(today, flight.from, minute) or is_closed(today, flight.to, minute + duration) {
+    if is_closed(today, hop.from, minute) or is_closed(today, hop.to, minute + hop.minutes) {
       continue
     }
 

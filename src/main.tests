@@ -1,5 +1,6 @@
 // These tests run the real main on a simulated machine.
 import server/scenarios { CommandResult, run_command, start_command }
+import ./helpers { ferries_before_now }
 
 const noon: Str = embed "../examples/noon.json"
 
@@ -205,5 +206,117 @@ test "with no plan, later maintenance is still listed, and isn't blamed" with sc
     """
   with_tool(() => {
     expect run_command("", input: day) == CommandResult { exit_code: 1, stdout: expected }
+  })
+}
+
+const second_plane = `, {"tail": "N2", "type": "A320", "turnaround": 30, "starts_at": "HUB"}`
+
+const flight_home = `, {"id": "F2", "aircraft": "N1", "from": "AAA", "to": "HUB",`
+  + `"departs": "13:00", "arrives": "14:00", "passengers": 100}`
+
+const both_ways = ["HUB-AAA 55", "AAA-HUB 50"]
+
+// N1 is out for the day at AAA, with F2 still to fly to HUB, where N2 has nothing to do. Each edit
+// replaces a piece of the JSON.
+fn stranded_with(ferries: [Str], edits: [(Str, Str)] = []) -> Text {
+  var day = `{"now": "12:00", "day_ends": "23:00", "grounded": [{"aircraft": "N1"}],`
+    + `"airports": [{"code": "HUB"}, {"code": "AAA"}, {"code": "BBB"}, {"code": "CCC"}],`
+    + `"aircraft": [{"tail": "N1", "type": "A320", "turnaround": 30, "starts_at": "HUB"}`
+    + second_plane
+    + `], "flights": [{"id": "F1", "aircraft": "N1", "from": "HUB", "to": "AAA",`
+    + `"departs": "10:00", "arrives": "11:00", "passengers": 90, "departed": "10:00"}`
+    + flight_home
+    + `], "maintenance": []}`
+  for (before, after) in edits {
+    expect day.contains(before)
+    day = day.replace_first(before, after)
+  }
+
+  if ferries.is_empty() { day } else { day.replace(`"now"`, ferries_before_now(ferries)) }
+}
+
+test "a rescue by ferry is weighed against a one-way cancellation and a delay" with scenarios {
+  day = stranded_with(both_ways, [(`"N1"}`, `"N1", "until": "20:00"}`)])
+  expected = """
+    N1 is grounded at AAA until 20:00, with 1 flight and 100 passengers to go.
+
+    Plan 1 of 3, score 13,500
+      Canceled: nobody
+      Delayed:  100 passengers on 1 flight, by up to 25 min (2,500 passenger-minutes)
+      Ferry HUB-AAA: N2 leaves empty at 12:00 and lands at 12:55
+      Ferry AAA-HUB: N1 leaves empty at 20:00 and lands at 20:50
+      Swap at AAA: N2 takes F2 from N1
+
+      Flight  Route    Passengers  Scheduled  Departs  Lands   Delay  Aircraft
+      F2      AAA-HUB         100  13:00      13:25    14:25  25 min  N2        (was N1)
+      No other flight changes.
+
+    Plan 2 of 3, score 35,000
+      Canceled: 100 passengers on 1 flight
+      Delayed:  nobody
+      Ferry AAA-HUB: N1 leaves empty at 20:00 and lands at 20:50
+      Cancel one way AAA-HUB: F2
+
+      Flight  Route    Passengers  Scheduled  Departs   Lands  Delay  Aircraft
+      F2      AAA-HUB         100  13:00      canceled
+      No other flight changes.
+
+    Plan 3 of 3, score 42,000
+      Canceled: nobody
+      Delayed:  100 passengers on 1 flight, by up to 420 min (42,000 passenger-minutes)
+
+      Flight  Route    Passengers  Scheduled  Departs  Lands    Delay  Aircraft
+      F2      AAA-HUB         100  13:00      20:00    21:00  420 min  N1
+      No other flight changes.
+
+    """
+  with_tool(() => {
+    expect run_command("", input: day) == CommandResult { exit_code: 0, stdout: expected }
+  })
+}
+
+test "a plan may have only ferries, to maintenance and back" with scenarios {
+  day = stranded_with(both_ways, [
+    (`"N1"}`, `"N1", "until": "15:00"}`),
+    (second_plane, ""),
+    (flight_home, ""),
+    ("[]", `[{"aircraft": "N1", "airport": "HUB", "from": "17:00", "to": "19:00"}]`),
+  ])
+  expected = """
+    N1 is grounded at AAA until 15:00, with 0 flights and 0 passengers to go.
+
+    Plan 1 of 1, score 10,500
+      Canceled: nobody
+      Delayed:  nobody
+      Ferry AAA-HUB: N1 leaves empty at 15:00 and lands at 15:50
+      Ferry HUB-AAA: N1 leaves empty at 19:00 and lands at 19:55
+      No flight changes.
+
+    """
+  with_tool(() => {
+    expect run_command("", input: day) == CommandResult { exit_code: 0, stdout: expected }
+  })
+}
+
+test "a stranded plane's own maintenance never gives way" with scenarios {
+  visit = `[{"aircraft": "N1", "airport": "HUB", "from": "22:00", "to": "05:00+1"}]`
+  day = stranded_with(both_ways, [("[]", visit)])
+  expected = """
+    N1 is grounded at AAA for the rest of the day, with 1 flight and 100 passengers to go.
+
+    No plan was found that keeps every rule. On its own flights:
+      N1 can't get from AAA to HUB by 23:00, to be in position for tomorrow.
+      N1 can't keep its maintenance at HUB from 22:00 to 05:00+1.
+
+    """
+  with_tool(() => {
+    expect run_command("", input: day) == CommandResult { exit_code: 1, stdout: expected }
+  })
+}
+
+test "a ferry route that's listed twice is refused" with scenarios {
+  with_tool(() => {
+    expect run_command("", input: stranded_with(["HUB-AAA 55", "HUB-AAA 60"]))
+      == CommandResult { exit_code: 2, stderr: "recover: ferry HUB-AAA: it's listed twice\n" }
   })
 }

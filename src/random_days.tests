@@ -2,7 +2,7 @@
 // way.
 import random
 import ./clock { format }
-import ./day { Day }
+import ./day { AirportId, Day, Ferry }
 import ./input
 
 const codes = ["HUB", "AAA", "BBB", "CCC"]
@@ -232,6 +232,27 @@ pub fn tangled_day(seed: Int) -> Day {
     ("flights", list(flights)),
     ("maintenance", list(visits)),
   ]))
+}
+
+// Lists ferries on some of a day's routes, or on all of them. They may score nothing, or more than
+// a canceled flight.
+pub fn with_ferries(take today: Day, seed: Int) -> Day {
+  var rng = random.new(seed + 1_000_000)
+  share = [0.2, 0.5, 1.0][rng.below(3)]
+  today.weights.ferry_minute = [0, 20, 100, 100, 100, 900][rng.below(6)]
+  for from in 0..today.airports.size {
+    for to in 0..today.airports.size {
+      if from == to or not rng.chance(share) { continue }
+      today.ferries.push(Ferry {
+        from: AirportId(from),
+        to: AirportId(to),
+        minutes: 15 * rng.between(2, 6),
+        earliest: if rng.chance(0.2) { now + 30 * rng.between(-2, 12) } else { none },
+      })
+    }
+  }
+
+  today
 }
 
 fn curfew(edit rng: random.Rng) -> Text {

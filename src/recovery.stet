@@ -1,7 +1,7 @@
 // Picks the plans to show the controller.
 import ./alone
-import ./day { AircraftId, Day, FlightId }
-import ./line { Solver, StuckCharge }
+import ./day { AircraftId, Day, FerryId, FlightId }
+import ./line { Remedies, Solver, StuckCharge }
 import ./plan { Cost, Plan }
 import ./roster { Detour, Roster }
 import ./rules
@@ -23,8 +23,9 @@ pub fn best_plans(today: Day) -> List<Plan> {
     result[i - 1].cost(today).score <= result[i].cost(today).score
   }
 
-  var found = find_plans(today, :by_flights)
-  if found.is_empty() { found = find_plans(today, :flat) }
+  remedies: Remedies = if today.ferries.is_empty() { :round_trips } else { :all }
+  var found = find_plans(today, :by_flights, remedies)
+  if found.is_empty() { found = find_plans(today, :flat, remedies) }
 
   plans = found.sorted_by(chosen => chosen.cost(today).score)
   if not plans.all(chosen => rules.is_safe(today, chosen)) {
@@ -34,8 +35,8 @@ pub fn best_plans(today: Day) -> List<Plan> {
   plans
 }
 
-fn find_plans(today: Day, stuck_charge: StuckCharge) -> List<Plan> {
-  var solver = Solver(today, stuck_charge)
+fn find_plans(today: Day, stuck_charge: StuckCharge, remedies: Remedies) -> List<Plan> {
+  var solver = Solver(today, stuck_charge, remedies)
   rosters = search.rosters(today, edit solver)
   choose(today, rosters, ranked_proposals(today, edit solver, rosters))
 }
@@ -97,7 +98,12 @@ fn ranked_proposals(today: Day, edit solver: Solver, rosters: [Roster]) -> List<
   proposals
 }
 
-type Effect = cancels(FlightId) | delays(FlightId) | swaps(FlightId) | borrows(AircraftId)
+type Effect =
+  | cancels(FlightId)
+  | delays(FlightId)
+  | swaps(FlightId)
+  | borrows(AircraftId)
+  | ferries(AircraftId, FerryId)
 
 fn footprint(today: Day, candidate: Plan) -> Set<Effect> {
   var effects = Set<Effect>()
@@ -113,6 +119,10 @@ fn footprint(today: Day, candidate: Plan) -> Set<Effect> {
         }
       }
     }
+  }
+
+  for empty in candidate.ferries() {
+    if empty.leg.service is :ferry(route) { effects.add(:ferries(empty.aircraft, route)) }
   }
 
   effects

@@ -1,7 +1,7 @@
 import random
 import ./exhaustive
 import ./input
-import ./random_days { lone_day, odd_day, random_day, tangled_day }
+import ./random_days { lone_day, odd_day, random_day, tangled_day, with_ferries }
 import ./helpers { noon_with, summary }
 
 // With this edit, no other aircraft can stand in for the grounded one.
@@ -204,6 +204,32 @@ test "on these odd days, the first plan is the best that there is" {
   }
 
   expect missed == []
+}
+
+fn misses(seeds: Int, day_of: fn(Int) -> Day) -> List<(Int, Int?, Int?)> {
+  var missed = List<(Int, Int?, Int?)>()
+  for seed in 0..seeds {
+    today = day_of(seed)
+    (found, lowest) = (best_score(today), exhaustive.best_score(today))
+    if found != lowest { missed.push((seed, found, lowest)) }
+  }
+
+  missed
+}
+
+test "with ferries, on these small days, the first plan is the best that there is" {
+  set_time_limit(120s)
+  expect misses(100, seed => with_ferries(random_day(seed, 3, 3), seed)) == []
+}
+
+test "with ferries, that holds on these odd days" {
+  set_time_limit(120s)
+  expect misses(300, seed => with_ferries(odd_day(seed), seed)) == []
+}
+
+test "with ferries, that holds for these lone planes" {
+  set_time_limit(120s)
+  expect misses(200, seed => with_ferries(tangled_day(seed), seed)) == []
 }
 
 // `best_plans` also panics if a plan breaks a rule.

@@ -45,6 +45,10 @@ pub fn pass_on(
     if link.gap is :absorbed_by(_) { continue }
 
     mine = link.roster.lines[Int(grounded)].chain
+    airport = today.flights[mine.flights[0]].from
+
+    // The first partner may come by ferry, or leave the flights that it can't reach to be canceled.
+    is_from_anywhere = solver.remedies is :all and link.gap == first.gap
     for theirs in link.roster.lines {
       partner = theirs.aircraft
       if partner == grounded or today.aircraft[partner].kind != today.aircraft[grounded].kind {
@@ -52,7 +56,7 @@ pub fn pass_on(
       }
 
       for done, stop in theirs.chain.stops {
-        if stop != mine.stops[0] { continue }
+        if stop != airport and not is_from_anywhere { continue }
         handed_back = theirs.chain.flights[done..]
         gap: Gap = if handed_back.first() is some(next) {
           :starts_with(next)

@@ -1,6 +1,6 @@
 import ./controller
 import ./helpers { ferries_before_now, noon_with, plan_of }
-import ./random_days { odd_day, random_day }
+import ./random_days { odd_day, random_day, with_ferries }
 
 test "a plan shows its passenger impact, what to do, and each flight that changes" {
   today = noon_with([])
@@ -110,6 +110,12 @@ test "a controller who follows the text carries out the plan that was checked" (
 }
 
 test "that holds on odd days too" (seed: u32) { _ = followed_report(odd_day(Int(seed))) }
+
+test "that holds with ferries" (seed: u32) {
+  set_time_limit(120s)
+  _ = followed_report(with_ferries(random_day(Int(seed), 2, 3), Int(seed)))
+  _ = followed_report(with_ferries(odd_day(Int(seed)), Int(seed)))
+}
 
 test "that holds for plans with several rows of each kind" {
   set_time_limit(120s)

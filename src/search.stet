@@ -6,7 +6,7 @@ import ./day { AircraftId, Day }
 import ./line { Solver }
 import ./relay
 import ./roster { Line, Roster, line_cost }
-import ./trades
+import ./trades { Cuts }
 
 // How hard to look. Effort is counted in the solver's steps and not in seconds, so that the same
 // day always gets the same plans.
@@ -70,7 +70,11 @@ fn explore(
     work_limit = solver.work + effort.work_per_round
     for parent in frontier {
       if solver.work > work_limit { break }
-      expand(today, edit solver, parent, partners, seen, edit next)
+
+      // There are many times more cuts that leave gaps, so only the first rosters get those.
+      has_time = work_limit - solver.work > effort.work_per_round / 2
+      cuts: Cuts = if solver.remedies is :all and has_time { :anywhere } else { :at_one_airport }
+      expand(today, edit solver, parent, partners, cuts, seen, edit next)
     }
 
     frontier = replace(edit next.rosters, [])
@@ -93,6 +97,7 @@ fn expand(
   edit solver: Solver,
   parent: Roster,
   partners: [AircraftId],
+  cuts: Cuts,
   seen: Set<u64>,
   edit next: Beam,
 ) {
@@ -102,7 +107,7 @@ fn expand(
     // A grounded plane that will be repaired in time may still be of use to a late one.
     if not (mine.is_troubled(today) or today.aircraft[troubled].is_grounded()) { continue }
 
-    trades.each_reordering(mine.chain, flights => {
+    trades.each_reordering(mine.chain, cuts, flights => {
       var child = parent
       child.assign(Line(today, edit solver, troubled, flights, mine.chain.end))
       if not seen.has(child.fingerprint) { next.offer(child) }
@@ -117,14 +122,13 @@ fn expand(
       trades.each_trade(
         mine.chain,
         theirs.chain,
+        cuts,
         (my_flights, my_end, their_flights, their_end) => {
           room = (if next.limit() < pair.limit() { next.limit() } else { pair.limit() }).minus(rest)
           their_cost =
             line_cost(today, edit solver, partner, their_flights, their_end, room) else return
-          if line_cost(today, edit solver, troubled, my_flights, my_end, room.minus(their_cost))
-              is none {
-            return
-          }
+          my_room = room.minus(their_cost)
+          if line_cost(today, edit solver, troubled, my_flights, my_end, my_room) is none { return }
 
           var child = parent
           child.assign(Line(today, edit solver, troubled, my_flights, my_end))

@@ -40,7 +40,12 @@ pub data Stay {
 // The aircraft may go before its next appointment, or wait for any that are at this airport. For
 // each choice, this passes `visit` when it's ready, when it has to have landed, and how many
 // appointments it has then attended.
-pub fn each_window(today: Day, aircraft: Aircraft, stay: Stay, visit: fn(Minute, Minute, Int)) {
+pub inline fn each_window(
+  today: Day,
+  aircraft: Aircraft,
+  stay: Stay,
+  visit: fn(Minute, Minute, Int),
+) {
   var ready = stay.ready
   for attended in stay.attended..=aircraft.appointments.size {
     next = aircraft.appointments.get(attended)
@@ -82,7 +87,7 @@ pub fn earliest_ferry(today: Day, ferry: Ferry, ready: Minute, deadline: Minute)
   )
 }
 
-fn first_slot(
+inline fn first_slot(
   today: Day,
   from: AirportId,
   to: AirportId,

@@ -1,6 +1,5 @@
-// The ways to rearrange lines. Each keeps every line a chain, keeps every flight in one line, and
-// keeps the set of airports where the lines end, so no series of them moves the fleet out of
-// position.
+// The ways to rearrange lines. Each keeps every flight in one line, and keeps the set of airports
+// where the lines end, so no series of them moves the fleet out of position.
 import ./day { AirportId, FlightId }
 
 pub data Chain {
@@ -8,6 +7,12 @@ pub data Chain {
   stops: List<AirportId>,  // Where the aircraft starts, and where each flight lands.
   end: AirportId,          // The aircraft's place tonight.
 }
+
+// Where lines may be cut. Cuts at one airport keep a line's flights connected. Any others leave
+// gaps, for ferries or one-way cancellations to bridge.
+pub type Cuts = at_one_airport | anywhere
+
+fn Cuts.allow(self, one: AirportId, other: AirportId) -> Bool { self is :anywhere or one == other }
 
 // Two aircraft trade back within this many flights of each, or else keep the rest of each other's
 // day. A longer loan takes two trades, and trying them all at once would be slow on long lines.
@@ -18,12 +23,13 @@ const longest_loan = 6
 pub fn each_trade(
   mine: Chain,
   theirs: Chain,
+  cuts: Cuts,
   visit: fn([FlightId], AirportId, [FlightId], AirportId),
 ) {
   my_end = mine.flights.size
   their_end = theirs.flights.size
   var my_line = List<FlightId>(), their_line = List<FlightId>()
-  for (my_start, their_start) in meetings(mine, 0, my_end, theirs, 0, their_end) {
+  for (my_start, their_start) in meetings(mine, 0, my_end, theirs, 0, their_end, cuts) {
     var returns = meetings(
       mine,
       my_start,
@@ -31,11 +37,14 @@ pub fn each_trade(
       theirs,
       their_start,
       min(their_start + longest_loan, their_end),
+      cuts,
     )
     returns.push_unique((my_end, their_end))
 
     for (my_return, their_return) in returns {
-      if my_return == my_start and their_return == their_start { continue }
+      trades_flights = my_return != my_start or their_return != their_start
+      trades_ends = my_return == my_end and their_return == their_end and mine.end != theirs.end
+      if not (trades_flights or trades_ends) { continue }
       splice(
         edit my_line,
         mine.flights,
@@ -50,9 +59,8 @@ pub fn each_trade(
         their_return,
         mine.flights[my_start..my_return],
       )
-      if my_return == my_end and their_return == their_end {
-        visit(my_line, theirs.end, their_line, mine.end)
-      } else {
+      if trades_ends { visit(my_line, theirs.end, their_line, mine.end) }
+      if trades_flights and (cuts is :anywhere or not trades_ends) {
         visit(my_line, mine.end, their_line, theirs.end)
       }
     }
@@ -60,19 +68,19 @@ pub fn each_trade(
 }
 
 // Passes `visit` the new line for each way that one aircraft could change the order of its flights.
-pub fn each_reordering(chain: Chain, visit: fn([FlightId])) {
-  each_postponement(chain, visit)
+pub fn each_reordering(chain: Chain, cuts: Cuts, visit: fn([FlightId])) {
+  each_postponement(chain, cuts, visit)
   each_exchange(chain, visit)
 }
 
 // Puts a round trip off until after the next ones, so that those can leave on time.
-fn each_postponement(chain: Chain, visit: fn([FlightId])) {
+fn each_postponement(chain: Chain, cuts: Cuts, visit: fn([FlightId])) {
   flights = chain.flights
   for start in 0..flights.size {
     for middle in start + 1..min(start + longest_loan + 1, flights.size) {
-      if chain.stops[middle] != chain.stops[start] { continue }
+      if not cuts.allow(chain.stops[middle], chain.stops[start]) { continue }
       for end in middle + 1..=flights.size {
-        if chain.stops[end] != chain.stops[start] { continue }
+        if not cuts.allow(chain.stops[end], chain.stops[start]) { continue }
         visit(flights[..start] + flights[middle..end] + flights[start..middle] + flights[end..])
       }
     }
@@ -96,7 +104,7 @@ fn each_exchange(chain: Chain, visit: fn([FlightId])) {
   }
 }
 
-// Returns the pairs of stops, within these inclusive ranges, at which both are at one airport.
+// Returns the pairs of stops, within these inclusive ranges, at which both lines may be cut.
 fn meetings(
   mine: Chain,
   my_first: Int,
@@ -104,11 +112,12 @@ fn meetings(
   theirs: Chain,
   their_first: Int,
   their_last: Int,
+  cuts: Cuts,
 ) -> List<(Int, Int)> {
   var found = List<(Int, Int)>()
   for i in my_first..=my_last {
     for j in their_first..=their_last {
-      if mine.stops[i] == theirs.stops[j] { found.push((i, j)) }
+      if cuts.allow(mine.stops[i], theirs.stops[j]) { found.push((i, j)) }
     }
   }
 
