@@ -1,7 +1,7 @@
 // Acts on a printed plan as a controller would. It sees only the day and the text, takes "No other
 // flight changes" at its word, and expects each line to agree with the table of flights.
 import ./clock { format }
-import ./day { Day, FlightId }
+import ./day { AirportId, Day, FlightId }
 import ./helpers { at, ferry_id, flight_id }
 import ./plan { Leg, Plan }
 
@@ -50,14 +50,21 @@ fn follow_rows(today: Day, rows: [Str]) -> Plan {
   expect actions.flat_map(row => read_swaps(today, row)).sorted() == swaps(today, followed).sorted()
   expect actions.filter(row => row.starts_with("Tonight: ")).map(row => Text(row))
     == overnight_moves(today, followed)
+  expect actions.filter(row => row.starts_with("Short tonight: ")).map(row => Text(row))
+    == shortages(today, followed)
   followed
 }
 
 // Returns where a kind of row belongs among the others.
 fn place_of(row: Str) -> Int {
-  ["Ferry ", "Swap ", "Cancel the round trip ", "Cancel one way ", "Tonight: "].find_where(
-    start => row.starts_with(start)
-  ) else panic("there's no such row")
+  [
+    "Ferry ",
+    "Swap ",
+    "Cancel the round trip ",
+    "Cancel one way ",
+    "Tonight: ",
+    "Short tonight: ",
+  ].find_where(start => row.starts_with(start)) else panic("there's no such row")
 }
 
 // Reads a row such as "Ferry LHR-AMS: G-CHAR leaves empty at 12:30 and lands at 13:25".
@@ -160,6 +167,32 @@ fn overnight_moves(today: Day, followed: Plan) -> List<Text> {
   }
 
   rows
+}
+
+// Goes round the airports tonight, and counts the planes of each type.
+fn shortages(today: Day, followed: Plan) -> List<Text> {
+  scheduled = routes_from(today, [], [])
+  var rows = List<Text>()
+  for id: AirportId, airport in today.airports {
+    for kind in Set.of(today.aircraft.map(aircraft => aircraft.kind)).keys().sorted() {
+      lacking = planes_at(today, scheduled, id, kind) - planes_at(today, followed.routes, id, kind)
+      if lacking > 0 {
+        rows.push("Short tonight: {airport.code} lacks {lacking} {kind}")
+      }
+    }
+  }
+
+  rows
+}
+
+fn planes_at(today: Day, routes: [List<Leg>], airport: AirportId, kind: Str) -> Int {
+  var planes = 0
+  for a, aircraft in today.aircraft {
+    parked = if routes[a].last() is some(leg) { leg.to(today) } else { aircraft.starts_at }
+    if parked == airport and aircraft.kind == kind { planes += 1 }
+  }
+
+  planes
 }
 
 fn impact(today: Day, orders: [Order]) -> List<Text> {

@@ -216,25 +216,18 @@ spec fn stand_after_route(today: Day, aircraft: Aircraft, route: [Leg]) -> Stand
   (aircraft.kind, if route.last() is some(leg) { leg.to(today) } else { aircraft.starts_at })
 }
 
-pub proof fn no_airport_is_short_of_planes_tomorrow(today: Day, plan: Plan, stand: Stand) {
-  require is_safe(today, plan)
-
-  spec needed = today.aircraft.map(aircraft => stand_after(today, aircraft, aircraft.schedule))
-  spec left = range_list(0, today.aircraft.size)
+// Returns how many fewer planes a plan leaves at a stand than the schedule would have.
+pub spec fn missing_at(today: Day, plan: Plan, stand: Stand) -> Int {
+  needed = today.aircraft.map(aircraft => stand_after(today, aircraft, aircraft.schedule))
+  left = range_list(0, today.aircraft.size)
     .map(a => stand_after_route(today, today.aircraft[a], plan.routes[a]))
-  claim left.count(other => other == stand) >= needed.count(other => other == stand)
+  needed.count(other => other == stand) - left.count(other => other == stand)
+}
 
-  prove is_fleet_in_position(today, plan)
-  prove needed == due_stands(today)
-  prove left == parked_stands(today, plan)
-  prove identical(needed, due_stands(today))
-  prove identical(left, parked_stands(today, plan))
-  if needed.find(stand) is some(at) {
-    prove identical(due_stands(today)[at], stand)
-    prove aircraft_at(parked_stands(today, plan), stand) == aircraft_at(due_stands(today), stand)
-  } else {
-    prove needed.count(other => other == stand) == 0
-  }
+pub proof fn no_airport_is_short_of_planes_tomorrow(today: Day, plan: Plan, stand: Stand) {
+  require is_safe(today, plan), shortages(today, plan).is_empty()
+
+  claim missing_at(today, plan, stand) <= 0
 }
 
 pub proof fn no_passenger_is_left_at_the_gate(

@@ -4,7 +4,7 @@ import ./clock { format }
 import ./day { Aircraft, AircraftId, Appointment, Day, FlightId }
 import ./plan { Change, EmptyLeg, Impact, Leg, Plan, Tally, is_one_way }
 import ./recovery { Obstacle }
-import ./rules
+import ./rules { Shortage }
 import ./timing
 
 // Says what's grounded, and what's at stake.
@@ -155,6 +155,7 @@ fn details(today: Day, shown: Plan) -> List<Text> {
   }
 
   for a, route in shown.routes { rows.append(new_overnight(today, AircraftId(a), route)) }
+  for shortage in in_order(rules.shortages(today, shown)) { rows.push(short_row(today, shortage)) }
   if changes_flights {
     rows.push("")
     rows.append(flight_table(today, shown))
@@ -220,6 +221,15 @@ fn new_overnight(today: Day, aircraft: AircraftId, route: [Leg]) -> List<Text> {
   planned = if route.last() is some(leg) { leg.to(today) } else { aircraft.starts_at }
   if planned == scheduled { return [] }
   ["Tonight: {aircraft.tail} stays at {planned.code} in place of {scheduled.code}"]
+}
+
+fn in_order(shortages: [Shortage]) -> List<Shortage> {
+  shortages.sorted_by(short => (Int(short.airport), unicode.lower(short.kind), short.kind))
+}
+
+fn short_row(today: Day, shortage: Shortage) -> Text {
+  Shortage { airport, kind, planes } = shortage
+  "Short tonight: {airport.code} lacks {planes.with_commas()} {kind}"
 }
 
 fn names(today: Day, flights: [FlightId]) -> Text {

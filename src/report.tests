@@ -1,4 +1,5 @@
 import ./controller
+import ./day { AirportId }
 import ./helpers { ferries_before_now, noon_with, plan_of }
 import ./random_days { odd_day, random_day, with_ferries }
 
@@ -61,6 +62,8 @@ test "ferries go by takeoff and then by aircraft, and aren't in the table" {
     "Ferry LHR-AMS: G-BRAV leaves empty at 13:10 and lands at 14:20",
     "Tonight: G-BRAV stays at AMS in place of DUB",
     "Tonight: G-CHAR stays at AMS in place of LHR",
+    "Short tonight: LHR lacks 1 A320",
+    "Short tonight: DUB lacks 1 A320",
     "No flight changes.",
   ]
 }
@@ -92,6 +95,31 @@ test "one-way cancellations follow the round trips, by departure and then as lis
     "Cancel one way LHR-EDI: XA21",
     "Cancel one way DUB-LHR: XA32",
     "Cancel one way LHR-ZRH: XA13",
+  ]
+}
+
+test "shortages go by airport and then by type, which takes no plural" {
+  spares = [("DHC6", "AMS"), ("Dash8", "AMS"), ("DHC6", "AMS"), ("E190", "ZRH")]
+  var today = noon_with([("16:30", "12:30"), (`"now"`, ferries_before_now(["AMS-EDI 70"])[..])])
+  var shown = plan_of(today, ["XA10 XA11 XA12 XA13", "XA20 XA21 XA22 XA23", "XA31 XA32"], [])
+  for (kind, code) in spares {
+    airport = today.airports.find_where(airport => airport.code == code) else panic("it's listed")
+    today.aircraft.push(Aircraft {
+      tail: "G-SPAR",
+      kind,
+      seats: none,
+      turnaround: 30,
+      starts_at: AirportId(airport),
+    })
+
+    shown.routes.append(plan_of(today, ["AMS-EDI@12:00"], []).routes)
+  }
+
+  expect details(today, shown).last_items(4) == [
+    "Short tonight: ZRH lacks 1 E190",
+    "Short tonight: AMS lacks 1 Dash8",
+    "Short tonight: AMS lacks 2 DHC6",
+    "No flight changes.",
   ]
 }
 

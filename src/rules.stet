@@ -14,7 +14,7 @@ pub type Rule =
   | curfews
   | maintenance
   | fit_to_fly
-  | in_position
+  | own_places
 
 pub fn Rule.holds(self, today: Day, plan: Plan) -> Bool {
   if plan.routes.size != today.aircraft.size { return false }
@@ -32,7 +32,7 @@ pub fn Rule.holds(self, today: Day, plan: Plan) -> Bool {
     :fit_to_fly => every a, route in plan.routes {
       route.all(leg => is_fit_to_fly(today, today.aircraft[a], leg))
     }
-    :in_position => is_fleet_in_position(today, plan)
+    :own_places => has_a_place_for_each(today, plan)
   }
 }
 
@@ -158,10 +158,46 @@ fn suits_flight(today: Day, aircraft: Aircraft, leg: Leg, flight: Flight) -> Boo
 // An aircraft type, and an airport where one of that type spends the night.
 type Stand = (Str, AirportId)
 
-fn is_fleet_in_position(today: Day, plan: Plan) -> Bool {
+// A grounded plane that flies nothing more today may be left out of tonight's count.
+fn is_left_standing(today: Day, plan: Plan, a: Int) -> Bool {
+  today.aircraft[a].is_grounded() and plan.routes[a].all(leg => has_departed(today, leg))
+}
+
+fn has_a_place_for_each(today: Day, plan: Plan) -> Bool {
+  due = due_stands(today)
+  counted = counted_stands(today, plan)
+  counted.all(stand => aircraft_at(counted, stand) <= aircraft_at(due, stand))
+}
+
+fn counted_stands(today: Day, plan: Plan) -> List<Stand> {
+  var counted = List<Stand>()
+  for a, stand in parked_stands(today, plan) {
+    if not is_left_standing(today, plan, a) { counted.push(stand) }
+  }
+
+  counted
+}
+
+// An airport that has fewer planes of a type tonight than the schedule would have left there.
+pub data Shortage { airport: AirportId, kind: Text, planes: Int }
+
+// Every plane counts here, where it really stands.
+pub fn shortages(today: Day, plan: Plan) -> List<Shortage> {
   due = due_stands(today)
   parked = parked_stands(today, plan)
-  due.all(stand => aircraft_at(parked, stand) == aircraft_at(due, stand))
+  var found = List<Shortage>()
+  for stand in due {
+    planes = aircraft_at(due, stand) - aircraft_at(parked, stand)
+    if planes > 0 {
+      found.push_unique(Shortage { airport: stand.1, kind: stand.0, planes })
+    }
+  }
+
+  found
+}
+
+pub fn planes_lacking(today: Day, plan: Plan) -> Int {
+  shortages(today, plan).sum(shortage => shortage.planes)
 }
 
 fn aircraft_at(stands: [Stand], stand: Stand) -> Int { stands.count(other => other == stand) }

@@ -168,9 +168,13 @@ test "a flight needs a working aircraft of its type and size, at a possible time
 
 test "aircraft of one type may trade their overnight stops, but not leave one empty" {
   expect broken(["XA10 XA23", "XA20 XA21 XA22 XA13@19:45", charlie], [trip]) == []
-  expect broken(["XA10", bravo, charlie], [trip, "XA13"]) == [:in_position]
+  expect broken(
+    ["XA10", bravo, charlie],
+    [trip, "XA13"],
+    [(`"G-ALFA", "until"`, `"G-CHAR", "until"`), ("16:30", "12:30")],
+  ) == [:own_places]
   expect broken(["XA10 XA23", "XA20 XA21 XA22 XA13@19:45", charlie], [trip], [("A320", "B737")])
-    == [:fit_to_fly, :in_position]
+    == [:fit_to_fly, :own_places]
 }
 
 test "each airport needs its full number of aircraft, and not just one" {
@@ -178,7 +182,7 @@ test "each airport needs its full number of aircraft, and not just one" {
   spare = `{"tail": "G-SPAR", "type": "A320", "turnaround": 40, "starts_at": "DUB"}`
   edits = [(`"starts_at": "LHR"}`, (`"starts_at": "LHR"}, ` + spare)[..])]
   expect broken([alfa, bravo, charlie, ""], [trip], edits) == []
-  expect broken([alfa, "XA20 XA21 XA22", charlie, ""], [trip, "XA23"], edits) == [:in_position]
+  expect broken([alfa, "XA20 XA21 XA22", charlie, ""], [trip, "XA23"], edits) == [:own_places]
 }
 
 // Returns the rules that are broken if G-CHAR flies this route, in place of its round trip.
@@ -220,5 +224,27 @@ test "a ferry keeps curfews and maintenance, and moves its plane for the night" 
   expect broken_by_ferries("LHR-ZRH@12:00 ZRH-LHR@21:54", [early]) == []
   expect broken_by_ferries("LHR-ZRH@12:00 ZRH-LHR@21:55", [early]) == [:curfews]
   expect broken_by_ferries("LHR-ZRH@12:00 ZRH-LHR@19:26") == [:maintenance]
-  expect broken_by_ferries("LHR-ZRH@12:00", [early]) == [:in_position]
+  expect broken_by_ferries("LHR-ZRH@12:00", [early]) == [:own_places]
+}
+
+test "only a grounded plane that flies nothing more may be left out of tonight's count" {
+  expect broken(["XA10", bravo, charlie], [trip, "XA13"]) == []
+  expect broken(["XA10 XA11@16:30 XA12@18:25", bravo, charlie], ["XA13"]) == [:own_places]
+
+  routes = ferries_before_now(["LHR-AMS 70"])
+  expect broken(["XA10 LHR-AMS@16:30", bravo, charlie], [trip, "XA13"], [(`"now"`, routes[..])])
+    == [:own_places]
+}
+
+test "any airport may be the one that's short, but two planes can't fill one place" {
+  expect broken(["XA10", "XA20 XA21 XA22 XA13@19:45", charlie], [trip, "XA23"]) == []
+  expect broken(["XA10", "XA20 XA21 XA22", charlie], [trip, "XA13", "XA23"]) == [:own_places]
+}
+
+test "shortages count every plane where it stands" {
+  today = noon_with([])
+  lacking = each(("XA20 XA21 XA22 XA23", "XA13", 1), ("XA20 XA21 XA22 XA13@19:45", "XA23", 3))
+  expect shortages(today, plan_of(today, ["XA10", lacking.0, charlie], [trip, lacking.1]))
+    == [Shortage { airport: AirportId(lacking.2), kind: "A320", planes: 1 }]
+  expect shortages(today, plan_of(today, [alfa, bravo, charlie], [trip])) == []
 }
