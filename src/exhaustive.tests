@@ -8,18 +8,26 @@ data Stay { airport: AirportId, since: Int, ready: Int }
 // `flown` has a bit for each flight, and `kept` has one for each appointment that's been attended.
 data Route { stay: Stay, flown: Int, kept: Int, score: Int }
 
-// Returns the lowest score of any plan that keeps the rules, or none if there's no such plan.
-pub fn best_score(today: Day) -> Int? {
-  // The best score for each set of flown flights and of overnight stops, over the aircraft so far.
-  var totals = Map<(Int, List<Text>), Int>(), due = List<Text>()
-  totals[(0, [])] = 0
+// What the aircraft so far have flown, and where they spend the night.
+data Fleet { flown: Int, counted: List<Text>, left_out: List<Text> }
+
+// Returns the fewest planes that any plan lacks tonight, and the lowest score with which it can be
+// done, or none if no plan keeps the rules.
+pub fn best_outcome(today: Day) -> (Int, Int)? {
+  var totals = Map<Fleet, Int>(), due = List<Text>()
+  totals[Fleet { flown: 0, counted: [], left_out: [] }] = 0
   for number, aircraft in today.aircraft {
     routes = routes_of(today, number, today.ferries)
-    var extended = Map<(Int, List<Text>), Int>()
-    for (flown, stops), score in totals {
+    start = first_stay(today, number)
+    var extended = Map<Fleet, Int>()
+    for fleet, score in totals {
       for route in routes {
-        if (flown & route.flown) != 0 { continue }
-        key = (flown | route.flown, (stops + [stand(aircraft, route.stay.airport)]).sorted())
+        if (fleet.flown & route.flown) != 0 { continue }
+        var key = Fleet { ..fleet, flown: fleet.flown | route.flown }
+        is_left_out = aircraft.status is not :serviceable and route.stay == start
+        edit stands = if is_left_out { key.left_out } else { key.counted }
+        stands.push(stand(aircraft, route.stay.airport))
+        stands.sort()
         edit best = extended.get_or_insert(key, score + route.score)
         best = min(best, score + route.score)
       }
@@ -32,19 +40,30 @@ pub fn best_score(today: Day) -> Int? {
     due.push(stand(aircraft, last?.to else aircraft.starts_at))
   }
 
-  // The flights that nobody flew are canceled.
-  var scores = List<Int>()
-  for (flown, stops), score in totals {
-    if stops != due.sorted() { continue }
-    var stranded = 0
+  var outcomes = List<(Int, Int)>()
+  for fleet, score in totals {
+    vacant = without(due, fleet.counted)
+    if vacant.size != fleet.left_out.size { continue }  // A plane has no place of its own.
+    var canceled = 0
     for f, flight in today.flights {
-      if flight.actual is none and (flown & (1 << f)) == 0 { stranded += flight.passengers }
+      if flight.actual is none and (fleet.flown & (1 << f)) == 0 { canceled += flight.passengers }
     }
 
-    scores.push(score + stranded * today.weights.canceled_passenger)
+    lacking = without(vacant, fleet.left_out).size
+    outcomes.push((lacking, score + canceled * today.weights.canceled_passenger))
   }
 
-  scores.min()
+  outcomes.min()
+}
+
+// Returns the places that are left once each of these planes has taken one, if it can.
+fn without(places: [Text], planes: [Text]) -> List<Text> {
+  var left = copy places
+  for plane in planes {
+    if left.find(plane) is some(at) { _ = left.remove(at) }
+  }
+
+  left
 }
 
 // Returns the airports where an aircraft could end the day with its maintenance kept, by flying any

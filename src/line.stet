@@ -6,6 +6,14 @@ import ./ferrying { Ferrying }
 import ./plan { Cost, Leg }
 import ./timing { Start, Stay }
 
+// A line that an aircraft is asked to fly.
+pub data Duty {
+  aircraft: AircraftId,
+  flights: [FlightId],
+  end: AirportId,
+  must_fly: FlightId? = none,  // This flight isn't canceled one way, even if that would be cheaper.
+}
+
 // One way to get through a line.
 pub data Way { cost: Cost, legs: List<Leg>, canceled: List<List<FlightId>> }
 
@@ -25,7 +33,8 @@ data Progress {
 pub type StuckCharge = by_flights | flat
 
 // What a search may do besides delays and swaps. `round_trips` only cancels those, and is much the
-// quicker. `all` also sends ferries and cancels flights one way, so its lines needn't connect.
+// quicker. `all` also sends ferries and cancels flights one way, so its lines needn't connect. And
+// it may leave a grounded plane standing, as a last resort.
 pub type Remedies = round_trips | all
 
 // The search solves very many lines, so this keeps what they share and reuses its table.
@@ -61,17 +70,11 @@ pub fn Solver.stop(self, aircraft: AircraftId, line: [FlightId], done: Int) -> A
 }
 
 // Returns the `count` cheapest ways, or as many as there are, with the cheapest first.
-pub fn Solver.ways(
-  edit self,
-  aircraft: AircraftId,
-  line: [FlightId],
-  end: AirportId,
-  count: Int,
-) -> List<Way> {
+pub fn Solver.ways(edit self, duty: Duty, count: Int) -> List<Way> {
   var ways = List<Way>()
-  for at in @fill(aircraft, line, end, count, plan.no_limit)..@table.size {
-    if ways.size < count and @can_finish(aircraft, @table[at]) {
-      ways.push(@trace_back(line, @table[at]))
+  for at in @fill(duty, count, plan.no_limit)..@table.size {
+    if ways.size < count and @can_finish(duty.aircraft, @table[at]) {
+      ways.push(@trace_back(duty.flights, @table[at]))
     }
   }
 
@@ -80,26 +83,14 @@ pub fn Solver.ways(
 
 // Returns the cost of the cheapest way, if that's below the limit. Most lines that the search tries
 // are hopeless, and a limit lets it give up on them early.
-pub fn Solver.cheapest(
-  edit self,
-  aircraft: AircraftId,
-  line: [FlightId],
-  end: AirportId,
-  limit: Cost,
-) -> Cost? {
-  first = @fill(aircraft, line, end, 1, limit)
-  @table[first..].first_where(last => @can_finish(aircraft, last))?.cost
+pub fn Solver.cheapest(edit self, duty: Duty, limit: Cost) -> Cost? {
+  first = @fill(duty, 1, limit)
+  @table[first..].first_where(last => @can_finish(duty.aircraft, last))?.cost
 }
 
 // Returns the position in the table from which all of the progress is through the whole line.
-fn Solver.fill(
-  edit self,
-  aircraft: AircraftId,
-  line: [FlightId],
-  end: AirportId,
-  count: Int,
-  limit: Cost,
-) -> Int {
+fn Solver.fill(edit self, duty: Duty, count: Int, limit: Cost) -> Int {
+  (aircraft, line) = (duty.aircraft, duty.flights)
   start = @starts[Int(aircraft)]
   @table.clear()
   @bounds.clear()
@@ -116,7 +107,7 @@ fn Solver.fill(
   for done in 1..=line.size {
     for at in @bounds[done - 1]..@bounds[done] {
       if @remedies is :all {
-        @try_any_remedy(aircraft, line[done - 1], at)
+        @try_any_remedy(duty, line[done - 1], at)
       } else {
         @try_flying(aircraft, line[done - 1], @table[at].continued(at))
       }
@@ -127,7 +118,7 @@ fn Solver.fill(
   }
 
   if @remedies is :all {
-    for at in @bounds[line.size]..@table.size { @try_ending(aircraft, end, at) }
+    for at in @bounds[line.size]..@table.size { @try_ending(aircraft, duty.end, at) }
     @keep_best(count, limit)
   }
 
@@ -145,7 +136,8 @@ fn Solver.ferried(self, step: Progress, trip: Int) -> Progress {
 }
 
 // The flight is flown, after ferries or without, or else it's canceled by itself.
-fn Solver.try_any_remedy(edit self, aircraft: AircraftId, id: FlightId, previous: Int) {
+fn Solver.try_any_remedy(edit self, duty: Duty, id: FlightId, previous: Int) {
+  aircraft = duty.aircraft
   today = @today
   flight = today.flights[id]
   step = @table[previous].continued(previous)
@@ -154,13 +146,21 @@ fn Solver.try_any_remedy(edit self, aircraft: AircraftId, id: FlightId, previous
   (first, last) = @ferrying.find(aircraft, step.stay, flight.from)
   for trip in first..last { @try_flying(aircraft, id, @ferried(step, trip)) }
 
+  if duty.must_fly == id { return }
   cost = step.cost.plus(Cost.of_canceling(today, flight))
   @candidates.push(Progress { ..step, done: step.done + 1, cost })
 }
 
 fn Solver.try_ending(edit self, aircraft: AircraftId, end: AirportId, previous: Int) {
   step = @table[previous].continued(previous)
-  if step.stay.airport == end { @candidates.push(step) }
+
+  // Any flight or ferry would have made the aircraft ready later than at its start.
+  is_standing = step.stay.ready == @starts[Int(aircraft)].ready
+  if step.stay.airport == end {
+    @candidates.push(step)
+  } else if is_standing and @today.aircraft[aircraft].is_grounded() {
+    @candidates.push(Progress { ..step, cost: step.cost.plus(Cost { stranded: 1 }) })
+  }
 
   (first, last) = @ferrying.find(aircraft, step.stay, end)
   for trip in first..last { @candidates.push(@ferried(step, trip)) }

@@ -8,7 +8,7 @@ fn ways_of(today: Day, aircraft: AircraftId, names: Str, count: Int = 9) -> List
   var solver = Solver(today)
   line = names.words().map(name => flight_id(today, name))
   end = solver.stop(aircraft, line, line.size)
-  listed(today, solver.ways(aircraft, line, end, count))
+  listed(today, solver.ways(Duty { aircraft, flights: line, end }, count))
 }
 
 // Lists each way with its score and its legs, and then the canceled trips in brackets.
@@ -76,7 +76,7 @@ fn all_ways(today: Day, aircraft: AircraftId, names: Str, end: Str) -> List<Text
   var solver = Solver(today, remedies: :all)
   line = names.words().map(name => flight_id(today, name))
   airport = today.airports.find_where(airport => airport.code == end) else panic("no such airport")
-  listed(today, solver.ways(aircraft, line, AirportId(airport), 9))
+  listed(today, solver.ways(Duty { aircraft, flights: line, end: AirportId(airport) }, 9))
 }
 
 fn with_ferries(routes: [Str], edits: [(Str, Str)] = []) -> Day {
@@ -92,9 +92,9 @@ test "a ferry fetches a flight from another airport, and leaves as early as it c
   expect all_ways(noon_with([]), charlie, "XA12", "LHR") == ["44400: (XA12)"]
 }
 
-test "a ferry gets a plane into position, in place of a flight that's canceled one way" {
+test "a ferry gets a plane into position, and only after that is it left standing" {
   expect all_ways(with_ferries(["LHR-ZRH 90"]), alfa, "XA13", "ZRH")
-    == ["0: XA13@17:30", "60300: LHR-ZRH@16:30 (XA13)"]
+    == ["0: XA13@17:30", "60300: LHR-ZRH@16:30 (XA13)", "51300: (XA13)"]
 }
 
 test "ferries take a plane to its maintenance between two flights" {

@@ -7,8 +7,9 @@ import system
 import ./input
 import ./recovery
 import ./report
+import ./rules
 
-// Proposes aircraft swaps, delays and round-trip cancellations after a plane is grounded.
+// Proposes aircraft swaps, delays, ferries and cancellations after a plane is grounded.
 data Options {
   file: cli.File?,  // the day, in JSON (standard input if it's left out)
 }
@@ -29,12 +30,19 @@ fn main() -> u8 {
     last recovery.best_plans returned best and identical(shown, best)
   }
 
-  claim if report.ranked called and result == 0 {
+  claim if report.ranked called and (result == 0 or result == 4) {
     any report.ranked returned shown { io.printed() is some(out) and out.ends_with(shown) }
   }
 
+  // Exit 0 means that every plan has the whole fleet in position.
+  claim if result == 0 {
+    after report.ranked(day, shown) returned _ {
+      every plan in shown { rules.shortages(day, plan).is_empty() }
+    }
+  }
+
   // With a plan or without, that day's opening is printed too.
-  claim if result <= 1 {
+  claim if result <= 1 or result == 4 {
     after input.read_day returned given {
       any report.situation(day) returned opening {
         identical(day, given) and io.printed() is some(out) and out.starts_with(opening)
@@ -51,9 +59,12 @@ fn main() -> u8 {
 
   plans = recovery.best_plans(today)
   situation = report.situation(today)
+  is_short = plans.any(plan => not rules.shortages(today, plan).is_empty())
   text = situation
     + if plans.is_empty() {
       report.no_plan(today, recovery.obstacles(today))
+    } else if is_short {
+      report.last_resort(today, recovery.obstacles(today)) + report.ranked(today, plans)
     } else {
       report.ranked(today, plans)
     }
@@ -65,5 +76,5 @@ fn main() -> u8 {
   // The proof that the opening is printed is slow without this.
   prove io.printed() is some(out) and out.starts_with(situation)
 
-  if plans.is_empty() { 1 } else { 0 }
+  if plans.is_empty() { 1 } else if is_short { 4 } else { 0 }
 }

@@ -235,7 +235,8 @@ pub fn Plan.cost(self, today: Day) -> Cost {
 // How bad some changes are. The fields compare in order, so the counts settle a tie in score, and
 // even a flight with no passengers isn't canceled or delayed for nothing.
 pub data Cost {
-  stuck: Int = 0,  // Aircraft that have no legal way through their flights. A plan has none.
+  stuck: Int = 0,     // Aircraft that have no legal way through their flights. A plan has none.
+  stranded: Int = 0,  // Grounded aircraft that are left standing, away from their lines' ends.
   score: Int = 0,
   canceled: Int = 0,
   changes: Int = 0,
@@ -266,6 +267,7 @@ pub fn Cost.of_ferrying(today: Day, minutes: Int) -> Cost {
 pub fn Cost.plus(self, other: Cost) -> Cost {
   Cost {
     stuck: @stuck + other.stuck,
+    stranded: @stranded + other.stranded,
     score: @score + other.score,
     canceled: @canceled + other.canceled,
     changes: @changes + other.changes,
@@ -275,6 +277,7 @@ pub fn Cost.plus(self, other: Cost) -> Cost {
 pub fn Cost.minus(self, other: Cost) -> Cost {
   Cost {
     stuck: @stuck - other.stuck,
+    stranded: @stranded - other.stranded,
     score: @score - other.score,
     canceled: @canceled - other.canceled,
     changes: @changes - other.changes,

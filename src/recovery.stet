@@ -1,11 +1,12 @@
 // Picks the plans to show the controller.
 import ./alone
-import ./day { AircraftId, Day, FerryId, FlightId }
-import ./line { Remedies, Solver, StuckCharge }
+import ./day { AircraftId, AirportId, Day, FerryId, FlightId }
+import ./line { Duty, Remedies, Solver, StuckCharge }
 import ./plan { Cost, Plan }
 import ./roster { Detour, Roster }
 import ./rules
 import ./search
+import ./timing
 
 const max_plans = 3
 
@@ -19,15 +20,25 @@ data Proposal { cost: Cost, approach: u64, roster: Int, detour: Detour? }
 pub fn best_plans(today: Day) -> List<Plan> {
   claim every chosen in result { rules.is_safe(today, chosen) }
   claim result.size <= 3
+  claim every chosen in result {
+    rules.planes_lacking(today, chosen) == rules.planes_lacking(today, result[0])
+  }
+
   claim every i in 1..result.size {
     result[i - 1].cost(today).score <= result[i].cost(today).score
   }
 
-  remedies: Remedies = if today.ferries.is_empty() { :round_trips } else { :all }
-  var found = find_plans(today, :by_flights, remedies)
-  if found.is_empty() { found = find_plans(today, :flat, remedies) }
+  var found = List<Plan>()
+  if today.ferries.is_empty() and not must_be_short(today) {
+    found = find_plans(today, :round_trips)
+  }
 
-  plans = found.sorted_by(chosen => chosen.cost(today).score)
+  if found.is_empty() { found = find_plans(today, :all) }
+
+  fewest = found.map(chosen => rules.planes_lacking(today, chosen)).min() else return []
+  plans = found
+    .filter(chosen => rules.planes_lacking(today, chosen) == fewest)
+    .sorted_by(chosen => chosen.cost(today).score)
   if not plans.all(chosen => rules.is_safe(today, chosen)) {
     panic("the search made a plan that breaks a rule")
   }
@@ -35,7 +46,25 @@ pub fn best_plans(today: Day) -> List<Plan> {
   plans
 }
 
-fn find_plans(today: Day, stuck_charge: StuckCharge, remedies: Remedies) -> List<Plan> {
+// Says whether some airport has more planes of a type that won't fly again than it has places for.
+fn must_be_short(today: Day) -> Bool {
+  var places = Map<(Text, AirportId), Int>()
+  for id: AircraftId, aircraft in today.aircraft {
+    places.get_or_insert((aircraft.kind, today.overnight(id)), 0) += 1
+    if aircraft.status is :grounded_all_day {
+      places.get_or_insert((aircraft.kind, timing.start_of(today, id).airport), 0) -= 1
+    }
+  }
+
+  places.any((_, spare) => spare < 0)
+}
+
+fn find_plans(today: Day, remedies: Remedies) -> List<Plan> {
+  found = search_once(today, :by_flights, remedies)
+  if found.is_empty() { search_once(today, :flat, remedies) } else { found }
+}
+
+fn search_once(today: Day, stuck_charge: StuckCharge, remedies: Remedies) -> List<Plan> {
   var solver = Solver(today, stuck_charge, remedies)
   rosters = search.rosters(today, edit solver)
   choose(today, rosters, ranked_proposals(today, edit solver, rosters))
@@ -46,7 +75,7 @@ fn find_plans(today: Day, stuck_charge: StuckCharge, remedies: Remedies) -> List
 fn choose(today: Day, rosters: [Roster], proposals: [Proposal]) -> List<Plan> {
   var chosen = List<Proposal>(), twins = List<Proposal>(), footprints = List<Set<Effect>>()
   for proposal in proposals {
-    if chosen.size == max_plans { break }
+    if chosen.size == max_plans or proposal.cost.stranded > proposals[0].cost.stranded { break }
 
     // A better plan with more changes piled on top isn't another choice.
     effects = footprint(today, rosters[proposal.roster].plan(today, proposal.detour))
@@ -82,7 +111,8 @@ fn ranked_proposals(today: Day, edit solver: Solver, rosters: [Roster]) -> List<
 
     for aircraft in base.involved {
       current = base.lines[Int(aircraft)]
-      for way in solver.ways(aircraft, current.chain.flights, current.chain.end, ways_per_line) {
+      duty = Duty { aircraft, flights: current.chain.flights, end: current.chain.end }
+      for way in solver.ways(duty, ways_per_line) {
         if way == current.best { continue }
         proposals.push(Proposal {
           cost: base.cost.minus(current.cost).plus(way.cost),

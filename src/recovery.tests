@@ -9,7 +9,11 @@ const only_of_its_type = ("A320", "B737")
 
 fn plans_with(edits: [(Str, Str)]) -> List<Text> {
   today = noon_with(edits)
-  best_plans(today).map(found => "{found.cost(today).score}: {summary(today, found)}")
+  best_plans(today).map(found => {
+    lacks =
+      rules.shortages(today, found).map(short => ", {today.airports[short.airport].code} is short")
+    "{found.cost(today).score}: {summary(today, found)}{lacks.join("")}"
+  })
 }
 
 test "a short repair ranks the delay first, and a long one the cancellation" {
@@ -31,8 +35,9 @@ test "a repair that's done in time needs just one plan, which changes nothing" {
   expect plans_with([("16:30", "12:30")]) == ["0: "]
 }
 
-test "there's no plan if the fleet can't get into position" {
-  expect plans_with([only_of_its_type, (`, "until": "16:30"`, "")]) == []
+test "if the fleet can't get into position, the grounded plane is left standing" {
+  expect plans_with([only_of_its_type, (`, "until": "16:30"`, "")])
+    == ["144300: XA11 canceled, XA12 canceled, XA13 canceled, ZRH is short"]
 }
 
 test "swaps are weighed against delays and cancellations" {
@@ -51,7 +56,9 @@ test "a spare takes over the day of a plane that won't fly again" {
 }
 
 test "the only plane that could stand in isn't sent away from its maintenance" {
-  expect plans_with([(`, "until": "16:30"`, "")]) == []
+  found = plans_with([(`, "until": "16:30"`, "")])
+  expect found.size == 3 and found.all(plan => plan.ends_with(" is short"))
+  expect not found.any(plan => plan.contains("XA13 G-CHAR") or plan.contains("XA23 G-CHAR"))
 }
 
 test "a swap that costs more than the delay that it saves isn't ranked first" {
@@ -142,7 +149,7 @@ fn knotted_day() -> Day {
 }
 
 test "a flight to a closed airport may be canceled in a round trip of three planes' flights" {
-  expect best_score(knotted_day()) == 212_200
+  expect best_outcome(knotted_day()) == (0, 212_200)
 }
 
 // With seats for everyone, these only change what a plan costs, and not whether there is one.
@@ -154,21 +161,24 @@ test "loads and weights don't decide whether a plan is found" {
     today.weights.canceled_passenger = rng.below(1000)
     today.weights.swapped_flight = rng.below(5000)
     for edit flight in today.flights { flight.passengers = rng.below(150) }
-    if best_plans(today).is_empty() { missed += 1 }
+    if best_outcome(today) is not some((0, _)) { missed += 1 }
   }
 
   expect missed == 0
 }
 
-fn best_score(today: Day) -> Int? {
-  best_plans(today).first().map(best => best.cost(today).score)
+// The planes that a plan lacks tonight, and its score.
+type Outcome = (Int, Int)
+
+fn best_outcome(today: Day) -> Outcome? {
+  best_plans(today).first().map(best => (rules.planes_lacking(today, best), best.cost(today).score))
 }
 
 // The search isn't exhaustive, so this holds for nearly all small days and not for every one.
 test "on these small days, the first plan is the best that there is" {
   seed = each(0..400)
   today = random_day(seed, 3 + seed % 2, 4)
-  expect best_score(today) == exhaustive.best_score(today)
+  expect best_outcome(today) == exhaustive.best_outcome(today)
 }
 
 test "on these days, a lone plane flies its flights in the best order that there is" {
@@ -176,7 +186,7 @@ test "on these days, a lone plane flies its flights in the best order that there
   var missed = 0
   for seed in 0..1000 {
     today = lone_day(seed)
-    if best_score(today) != exhaustive.best_score(today) { missed += 1 }
+    if best_outcome(today) != exhaustive.best_outcome(today) { missed += 1 }
   }
 
   expect missed == 0
@@ -184,10 +194,10 @@ test "on these days, a lone plane flies its flights in the best order that there
 
 test "that holds too on these days, when curfews and maintenance get in its way" {
   set_time_limit(120s)
-  var missed = List<(Int, Int?, Int?)>()
+  var missed = List<(Int, Outcome?, Outcome?)>()
   for seed in 0..3000 {
     today = tangled_day(seed)
-    (found, lowest) = (best_score(today), exhaustive.best_score(today))
+    (found, lowest) = (best_outcome(today), exhaustive.best_outcome(today))
     if found != lowest { missed.push((seed, found, lowest)) }
   }
 
@@ -196,21 +206,22 @@ test "that holds too on these days, when curfews and maintenance get in its way"
 
 test "on these odd days, the first plan is the best that there is" {
   set_time_limit(120s)
-  var missed = List<(Int, Int?, Int?)>()
-  for seed in 0..4000 {
+  var missed = List<(Int, Outcome?, Outcome?)>()
+  first = 500 * each(0..8)
+  for seed in first..first + 500 {
     today = odd_day(seed)
-    (found, lowest) = (best_score(today), exhaustive.best_score(today))
+    (found, lowest) = (best_outcome(today), exhaustive.best_outcome(today))
     if found != lowest { missed.push((seed, found, lowest)) }
   }
 
   expect missed == []
 }
 
-fn misses(seeds: Int, day_of: fn(Int) -> Day) -> List<(Int, Int?, Int?)> {
-  var missed = List<(Int, Int?, Int?)>()
+fn misses(seeds: Int, day_of: fn(Int) -> Day) -> List<(Int, Outcome?, Outcome?)> {
+  var missed = List<(Int, Outcome?, Outcome?)>()
   for seed in 0..seeds {
     today = day_of(seed)
-    (found, lowest) = (best_score(today), exhaustive.best_score(today))
+    (found, lowest) = (best_outcome(today), exhaustive.best_outcome(today))
     if found != lowest { missed.push((seed, found, lowest)) }
   }
 
@@ -235,8 +246,8 @@ test "with ferries, that holds for these lone planes" {
 // `best_plans` also panics if a plan breaks a rule.
 test "no plan scores better than the rules allow" (seed: u32) {
   today = random_day(Int(seed), 3, 4)
-  if best_score(today) is some(score) {
-    expect exhaustive.best_score(today) is some(lowest) and lowest <= score
+  if best_outcome(today) is some(score) {
+    expect exhaustive.best_outcome(today) is some(lowest) and lowest <= score
   }
 }
 

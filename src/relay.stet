@@ -5,7 +5,7 @@
 // path.
 import ./beam { Beam }
 import ./day { AircraftId, Day, FlightId }
-import ./line { Solver }
+import ./line { Duty, Solver }
 import ./plan { Cost }
 import ./roster { Line, Roster, line_cost }
 
@@ -69,11 +69,12 @@ pub fn pass_on(
         flights = theirs.chain.flights[..done] + mine.flights[..]
         rest = link.spent.minus(theirs.cost)
         limit = (cheapest.get(gap) else best).minus(rest)
-        spent =
-          rest.plus(line_cost(today, edit solver, partner, flights, mine.end, limit) else continue)
+        taken = Duty { aircraft: partner, flights, end: mine.end }
+        spent = rest.plus(line_cost(today, edit solver, taken, limit) else continue)
+        left = Duty { aircraft: grounded, flights: handed_back, end: theirs.chain.end }
         var longer = link.roster
-        longer.assign(Line(today, edit solver, partner, flights, mine.end))
-        longer.assign(Line(today, edit solver, grounded, handed_back, theirs.chain.end))
+        longer.assign(Line(today, edit solver, taken))
+        longer.assign(Line(today, edit solver, left))
         cheapest[gap] = spent
         queue.push(Link { spent, gap, roster: longer }, is_cheaper)
       }

@@ -97,6 +97,11 @@ pub fn no_plan(today: Day, obstacles: [Obstacle]) -> Text {
   text
 }
 
+// This goes before plans that lack planes tonight.
+pub fn last_resort(today: Day, obstacles: [Obstacle]) -> Text {
+  no_plan(today, obstacles) + "\nThese plans leave the fleet out of position.\n"
+}
+
 pub fn ranked(today: Day, plans: [Plan]) -> Text {
   proved require every shown in plans { rules.is_safe(today, shown) }
   claim every shown in plans {

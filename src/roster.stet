@@ -1,8 +1,8 @@
 // A roster gives every aircraft a line of flights, so that each flight that hasn't departed is in
 // exactly one line.
 import ./canceled
-import ./day { AircraftId, AirportId, Day, FlightId }
-import ./line { Solver, StuckCharge, Way }
+import ./day { AircraftId, Day, FlightId }
+import ./line { Duty, Solver, StuckCharge, Way }
 import ./plan { Cost, Leg, Plan }
 import ./trades { Chain }
 
@@ -15,14 +15,9 @@ pub data Line {
   approach: u64,
 }
 
-pub fn Line.new(
-  today: Day,
-  edit solver: Solver,
-  aircraft: AircraftId,
-  flights: [FlightId],
-  end: AirportId,
-) -> Line {
-  var ways = solver.ways(aircraft, flights, end, 1)
+pub fn Line.new(today: Day, edit solver: Solver, duty: Duty) -> Line {
+  Duty { aircraft, flights, end, must_fly: _ } = duty
+  var ways = solver.ways(duty, 1)
   best = ways.pop()
   stops = List.filled_by(flights.size + 1, done => solver.stop(aircraft, flights, done))
 
@@ -61,19 +56,12 @@ fn mix(hash: u64, value: u64) -> u64 {
 }
 
 // Returns the cost that `Line.new` would give this line, if that's below the limit.
-pub fn line_cost(
-  today: Day,
-  edit solver: Solver,
-  aircraft: AircraftId,
-  flights: [FlightId],
-  end: AirportId,
-  limit: Cost,
-) -> Cost? {
-  if solver.cheapest(aircraft, flights, end, limit) is some(cost) { return cost }
+pub fn line_cost(today: Day, edit solver: Solver, duty: Duty, limit: Cost) -> Cost? {
+  if solver.cheapest(duty, limit) is some(cost) { return cost }
   if limit.stuck <= 0 { return none }
 
   // Every way would have been below this limit, so there's none.
-  cost = stuck_cost(today, flights, solver.stuck_charge)
+  cost = stuck_cost(today, duty.flights, solver.stuck_charge)
   if cost < limit { cost } else { none }
 }
 
@@ -88,10 +76,11 @@ fn stuck_cost(today: Day, flights: [FlightId], charge: StuckCharge) -> Cost {
   cost
 }
 
-// Returns true unless every flight in the line leaves on time, with no ferry.
+// Returns true unless every flight in the line leaves on time, and that gets it to its end.
 pub fn Line.is_troubled(self, today: Day) -> Bool {
   way = @best else return true
-  not way.canceled.is_empty()
+  way.cost.stranded > 0
+    or not way.canceled.is_empty()
     or way.legs.any(
       leg => leg.service is not :flight(id) or leg.departs > today.flights[id].departs
     )
@@ -108,7 +97,8 @@ pub data Roster {
 pub fn Roster.as_scheduled(today: Day, edit solver: Solver) -> Roster {
   var roster = Roster { lines: [] }
   for id: AircraftId, _ in today.aircraft {
-    scheduled = Line(today, edit solver, id, today.remaining(id), today.overnight(id))
+    flights = today.remaining(id)
+    scheduled = Line(today, edit solver, Duty { aircraft: id, flights, end: today.overnight(id) })
     roster.cost = roster.cost.plus(scheduled.cost)
     roster.fingerprint = roster.fingerprint +% scheduled.fingerprint
     roster.approach = roster.approach +% scheduled.approach

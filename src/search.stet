@@ -3,7 +3,7 @@
 // may pass the trouble on, or make things worse, for a later one to mend.
 import ./beam { Beam }
 import ./day { AircraftId, Day }
-import ./line { Solver }
+import ./line { Duty, Solver }
 import ./relay
 import ./roster { Line, Roster, line_cost }
 import ./trades { Cuts }
@@ -109,35 +109,62 @@ fn expand(
 
     trades.each_reordering(mine.chain, cuts, flights => {
       var child = parent
-      child.assign(Line(today, edit solver, troubled, flights, mine.chain.end))
+      child.assign(Line(today, edit solver, Duty {
+        aircraft: troubled,
+        flights,
+        end: mine.chain.end,
+      }))
+
       if not seen.has(child.fingerprint) { next.offer(child) }
     })
 
     kind = today.aircraft[troubled].kind
     for partner in partners {
       if partner == troubled or today.aircraft[partner].kind != kind { continue }
-      theirs = parent.lines[Int(partner)]
-      rest = parent.cost.minus(mine.cost).minus(theirs.cost)
-      var pair = Beam { width: trades_per_pair }
-      trades.each_trade(
-        mine.chain,
-        theirs.chain,
-        cuts,
-        (my_flights, my_end, their_flights, their_end) => {
-          room = (if next.limit() < pair.limit() { next.limit() } else { pair.limit() }).minus(rest)
-          their_cost =
-            line_cost(today, edit solver, partner, their_flights, their_end, room) else return
-          my_room = room.minus(their_cost)
-          if line_cost(today, edit solver, troubled, my_flights, my_end, my_room) is none { return }
-
-          var child = parent
-          child.assign(Line(today, edit solver, troubled, my_flights, my_end))
-          child.assign(Line(today, edit solver, partner, their_flights, their_end))
-          if not seen.has(child.fingerprint) { pair.offer(child) }
-        },
-      )
-
-      for child in take pair.rosters { next.offer(child) }
+      trade(today, edit solver, parent, mine, parent.lines[Int(partner)], cuts, seen, edit next)
     }
   }
+}
+
+// Offers `next` the best few trades between two of the parent's lines.
+fn trade(
+  today: Day,
+  edit solver: Solver,
+  parent: Roster,
+  mine: Line,
+  theirs: Line,
+  cuts: Cuts,
+  seen: Set<u64>,
+  edit next: Beam,
+) {
+  rest = parent.cost.minus(mine.cost).minus(theirs.cost)
+  has_all_remedies = solver.remedies is :all
+
+  // Until a stuck or stranded plane has been counted, the room leaves no limit on the other's
+  // score.
+  is_mine_first = has_all_remedies and mine.cost.stuck + mine.cost.stranded > 0
+  var pair = Beam { width: trades_per_pair }
+  trades.each_trade(mine.chain, theirs.chain, cuts, (my_line, my_end, their_line, their_end) => {
+    // To hand a flight over, only to have it canceled there, would be no new choice.
+    must_fly = if has_all_remedies {
+      their_line.first_where(id => mine.chain.flights.has(id))
+    } else {
+      none
+    }
+
+    my_duty = Duty { aircraft: mine.aircraft, flights: my_line, end: my_end }
+    their_duty = Duty { aircraft: theirs.aircraft, flights: their_line, end: their_end, must_fly }
+
+    (first, second) = if is_mine_first { (my_duty, their_duty) } else { (their_duty, my_duty) }
+    room = (if next.limit() < pair.limit() { next.limit() } else { pair.limit() }).minus(rest)
+    first_cost = line_cost(today, edit solver, first, room) else return
+    if line_cost(today, edit solver, second, room.minus(first_cost)) is none { return }
+
+    var child = parent
+    child.assign(Line(today, edit solver, my_duty))
+    child.assign(Line(today, edit solver, their_duty))
+    if not seen.has(child.fingerprint) { pair.offer(child) }
+  })
+
+  for child in take pair.rosters { next.offer(child) }
 }

@@ -25,7 +25,12 @@ expect_text out 'G-ALFA is grounded at LHR until 16:30'
 expect_text out 'Plan 3 of 3'
 
 sed 's/, "until": "16:30"//' "$examples/noon.json" > all-day.json
-expect_exit 1 "$PROGRAM" all-day.json
+expect_exit 4 "$PROGRAM" all-day.json
+expect_text out 'No plan was found'
+expect_text out 'Short tonight:'
+
+sed 's/"G-CHAR", "airport": "LHR"/"G-ALFA", "airport": "ZRH"/' all-day.json > no-plan.json
+expect_exit 1 "$PROGRAM" no-plan.json
 expect_text out 'No plan was found'
 
 expect_exit 2 "$PROGRAM" missing
