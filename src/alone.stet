@@ -15,13 +15,26 @@ data Stay {
 // Returns the airports where the aircraft could end the day, with these appointments kept. If it
 // ends where it's due, then the flights that it left out are round trips, and can be canceled.
 pub fn overnights(today: Day, id: AircraftId, appointments: [Appointment]) -> Set<AirportId> {
+  Set.of(last_stays(today, id, appointments).map(end => end.airport))
+}
+
+// Returns flights of its own, in flying order, that keep the aircraft's appointments and leave it
+// where it's due.
+pub fn route_home(today: Day, id: AircraftId) -> List<FlightId>? {
+  last_stays(today, id, today.aircraft[id].appointments)
+    .first_where(end => end.airport == today.overnight(id))?.flown
+}
+
+// Returns at least one way to each airport where the aircraft could end the day.
+fn last_stays(today: Day, id: AircraftId, appointments: [Appointment]) -> List<Stay> {
   // There are far too many routes to tell them all apart by which flights they've used up. So a
   // flight may be flown twice, and is only watched once the answer turns out to depend on that.
   var watched = Set<FlightId>()
   loop {
     ends = stays(today, id, appointments, watched).filter(end => end.attended == appointments.size)
-    reached = Set.of(ends.filter(end => end.repeats().is_empty()).map(end => end.airport))
-    doubtful = ends.first_where(end => not reached.has(end.airport)) else return reached
+    sound = ends.filter(end => end.repeats().is_empty())
+    reached = Set.of(sound.map(end => end.airport))
+    doubtful = ends.first_where(end => not reached.has(end.airport)) else return sound
     watched.extend(doubtful.repeats())
   }
 }

@@ -79,6 +79,11 @@ pub fn own_overnights(today: Day, number: Int) -> List<AirportId> {
     .map(route => route.stay.airport)
 }
 
+// Says whether an aircraft keeps its maintenance if it flies nothing more.
+pub fn can_stand_still(today: Day, number: Int) -> Bool {
+  routes_of(today, number, []).any(route => route.flown == 0)
+}
+
 fn stand(aircraft: Aircraft, airport: AirportId) -> Text { "{aircraft.kind} at {Int(airport)}" }
 
 fn first_stay(today: Day, number: Int) -> Stay {

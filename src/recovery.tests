@@ -1,4 +1,5 @@
 import random
+import ./clock { format }
 import ./exhaustive
 import ./input
 import ./random_days { lone_day, odd_day, random_day, tangled_day, with_ferries }
@@ -380,4 +381,63 @@ test "a plane that takes off this very minute, in the middle of its maintenance,
     (`"passengers": 41`, `"passengers": 41, "departed": "12:00"`),
     (`"from": "21:00", "to": "04:00+1"`, `"from": "11:00", "to": "12:01"`),
   ]) == []
+}
+
+// Says whether the promise of a plan applies, by the exhaustive model.
+fn is_owed_a_plan(today: Day) -> Bool {
+  every a, aircraft in today.aircraft {
+    if aircraft.is_grounded() {
+      exhaustive.can_stand_still(today, a)
+    } else {
+      exhaustive.own_overnights(today, a).has(today.overnight(AircraftId(a)))
+    }
+  }
+}
+
+fn expect_a_start(today: Day) {
+  var solver = Solver(today, remedies: :all)
+  start = search.rosters(today, edit solver)[0]
+  if is_owed_a_plan(today) {
+    expect start.cost.stuck == 0 and not best_plans(today).is_empty()
+  }
+
+  if obstacles(today).is_empty() { expect start.cost.stuck + start.cost.stranded == 0 }
+}
+
+test "there's a plan if each plane can fly its own flights or is left standing" (seed: u32) {
+  set_time_limit(120s)
+  expect_a_start(odd_day(Int(seed)))
+  expect_a_start(tangled_day(Int(seed)))
+}
+
+// The plane has appointments at E, D, C and B in turn, and is to fly to them from HUB the other way
+// round. Seven flights lie between each of those trips and the next, so no one move reorders them.
+test "a plane that has to fly its whole day in another order doesn't cost the others their plan" {
+  var stops: List<Str> = ["HUB"]
+  for code in ["B", "C", "D", "E"] {
+    stops.extend([code, "HUB", "X", "Y", "X", "Y", "X", "Y", "HUB"])
+  }
+
+  flights = List.filled_by(stops.size - 1, n => {
+    "\{\"id\": \"F{n}\", \"aircraft\": \"P\", \"passengers\": 50, "
+      + "\"from\": \"{stops[n]}\", \"to\": \"{stops[n + 1]}\", "
+      + "\"departs\": \"{format(720 + 2 * n)}\", \"arrives\": \"{format(721 + 2 * n)}\"}"
+  })
+
+  visits = List.filled_by(4, n => {
+    "\{\"aircraft\": \"P\", \"airport\": \"{["E", "D", "C", "B"][n]}\", "
+      + "\"from\": \"{15 + n}:00\", \"to\": \"{15 + n}:30\"}"
+  })
+
+  airports = ["HUB", "B", "C", "D", "E", "X", "Y"].map(code => "\{\"code\": \"{code}\"}")
+  today = input.read_day(
+    `{"now": "12:00", "day_ends": "23:00", "grounded": [{"aircraft": "G"}],`
+      + `"aircraft": [{"tail": "P", "type": "A320", "turnaround": 1, "starts_at": "HUB"},`
+      + `{"tail": "G", "type": "B737", "turnaround": 1, "starts_at": "X"}],`
+      + "\"airports\": [{airports.join(",")}], \"maintenance\": [{visits.join(",")}],"
+      + `"flights": [{"id": "G1", "aircraft": "G", "from": "X", "to": "Y",`
+      + `"departs": "13:00", "arrives": "14:00", "passengers": 9},`
+      + "{flights.join(",")}]}"
+  )
+  expect best_outcome(today) is some((1, _))
 }

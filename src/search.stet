@@ -1,6 +1,7 @@
 // Looks for good rosters by a beam search. Each round tries every trade between an aircraft that's
 // in trouble and another of its type, and carries the cheapest results into the next round. A trade
 // may pass the trouble on, or make things worse, for a later one to mend.
+import ./alone
 import ./beam { Beam }
 import ./day { AircraftId, Day }
 import ./line { Duty, Solver }
@@ -27,9 +28,13 @@ pub fn rosters(today: Day, edit solver: Solver) -> List<Roster> {
   fleet = today.aircraft_ids()
   serviceable = fleet.filter(id => not today.aircraft[id].is_grounded())
 
+  var start = Roster.as_scheduled(today, edit solver)
+  if solver.remedies is :all {
+    for id in fleet { reroute(today, edit solver, edit start, id) }
+  }
+
   // Planes that were running late anyway are dealt with first, and in just one way, so that the
   // controller's choices differ in how they handle the grounding.
-  var start = Roster.as_scheduled(today, edit solver)
   for id in serviceable {
     if not start.lines[Int(id)].is_troubled(today) { continue }
     start.involved = [id]
@@ -48,6 +53,16 @@ pub fn rosters(today: Day, edit solver: Solver) -> List<Roster> {
   }
 
   explore(today, edit solver, start, seeds.rosters, fleet, thorough)
+}
+
+// If an aircraft can only get through its own flights in another order, this puts them in that one.
+// So there's a plan from the start if each plane can either do that or be left standing.
+fn reroute(today: Day, edit solver: Solver, edit roster: Roster, id: AircraftId) {
+  cost = roster.lines[Int(id)].cost
+  if cost.stuck + cost.stranded == 0 { return }
+  route = alone.route_home(today, id) else return
+  flights = route + today.remaining(id).filter(flight => not route.has(flight))
+  roster.assign(Line(today, edit solver, Duty { aircraft: id, flights, end: today.overnight(id) }))
 }
 
 // The seeds join the rosters that the first round finds.
