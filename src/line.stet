@@ -115,6 +115,9 @@ fn Solver.fill(edit self, duty: Duty, count: Int, limit: Cost) -> Int {
 
     if @remedies is :round_trips { @try_canceling(aircraft, line, done) }
     @keep_best(count, limit)
+
+    // Without round trips to cancel, nothing can get past a flight that has no progress.
+    if @remedies is :all and @bounds[done] == @table.size { return @table.size }
   }
 
   if @remedies is :all {

@@ -86,6 +86,12 @@ pub fn Line.is_troubled(self, today: Day) -> Bool {
     )
 }
 
+// A line that only has small delays is left to swaps, since any ferry would cost more than they do.
+pub fn Line.is_worth_a_gap(self, today: Day) -> Bool {
+  @cost.stuck + @cost.stranded + @cost.canceled > 0
+    or today.ferries.any(ferry => Cost.of_ferrying(today, ferry.minutes) <= @cost)
+}
+
 pub data Roster {
   lines: List<Frozen<Line>>,  // One for each of the day's aircraft.
   cost: Cost = Cost {},

@@ -5,6 +5,7 @@ import ./alone
 import ./beam { Beam }
 import ./day { AircraftId, Day }
 import ./line { Duty, Solver }
+import ./plan { Cost }
 import ./relay
 import ./roster { Line, Roster, line_cost }
 import ./trades { Cuts }
@@ -18,7 +19,12 @@ data Effort {
 }
 
 const thorough = Effort { width: 100, work_per_round: 5_000_000, patience: 4 }
+const with_gaps = Effort { ..thorough, work_per_round: 2_500_000 }  // Its steps take longer.
 const quick = Effort { width: 4, work_per_round: 500_000, patience: 2 }
+
+// With all remedies, a search hurries once it has done this much since it last freed a plane that
+// was stuck or stranded.
+const work_on_score = 20_000_000
 
 // Only this many of one pair's trades go on, to leave room in the beam for other partners.
 const trades_per_pair = 3
@@ -52,7 +58,8 @@ pub fn rosters(today: Day, edit solver: Solver) -> List<Roster> {
     relay.pass_on(today, edit solver, base, id, edit seeds)
   }
 
-  explore(today, edit solver, start, seeds.rosters, fleet, thorough)
+  effort = if solver.remedies is :all { with_gaps } else { thorough }
+  explore(today, edit solver, start, seeds.rosters, fleet, effort)
 }
 
 // If an aircraft can only get through its own flights in another order, this puts them in that one.
@@ -76,26 +83,32 @@ fn explore(
 ) -> List<Roster> {
   var found: List<Roster> = [start], frontier: List<Roster> = [start]
   var seen = Set.of([start.fingerprint]), best = start.cost, idle_rounds = 0
+  var floors: Floors = Map(), last_rescue = solver.work
   var next = Beam {
     width: effort.width,
     rosters: seeds.filter(seed => not seen.has(seed.fingerprint)),
   }
 
   while not frontier.is_empty() and idle_rounds < effort.patience {
-    work_limit = solver.work + effort.work_per_round
+    // Small gains in score can go on for many rounds, so those get quicker, and leave no gaps.
+    is_hurried = solver.remedies is :all and solver.work - last_rescue > work_on_score
+    pace = if is_hurried { quick } else { effort }
+    next.width = pace.width
+    work_limit = solver.work + pace.work_per_round
+    gaps_until = solver.work + if is_hurried { 0 } else { pace.work_per_round / 2 }
     for parent in frontier {
       if solver.work > work_limit { break }
-
-      // There are many times more cuts that leave gaps, so only the first rosters get those.
-      has_time = work_limit - solver.work > effort.work_per_round / 2
-      cuts: Cuts = if solver.remedies is :all and has_time { :anywhere } else { :at_one_airport }
-      expand(today, edit solver, parent, partners, cuts, seen, edit next)
+      expand(today, edit solver, parent, partners, gaps_until, seen, edit floors, edit next)
     }
 
     frontier = replace(edit next.rosters, [])
     for kept in frontier { seen.add(kept.fingerprint) }
     found.extend(frontier)
     if frontier.first() is some(leader) and leader.cost < best {
+      if (leader.cost.stuck, leader.cost.stranded) != (best.stuck, best.stranded) {
+        last_rescue = solver.work
+      }
+
       best = leader.cost
       idle_rounds = 0
     } else {
@@ -106,14 +119,20 @@ fn explore(
   found
 }
 
+// Most rosters share most of their lines. For a pair of lines that has been tried, no trade leaves
+// the two costing less than this. Only the search with all remedies keeps these, since the time
+// that they save would change which plans the other one finds.
+type Floors = Map<(u64, u64, Cuts), Cost>
+
 // Offers `next` the rosters that are one step from `parent`.
 fn expand(
   today: Day,
   edit solver: Solver,
   parent: Roster,
   partners: [AircraftId],
-  cuts: Cuts,
+  gaps_until: Int,
   seen: Set<u64>,
+  edit floors: Floors,
   edit next: Beam,
 ) {
   for troubled in parent.involved {
@@ -122,6 +141,9 @@ fn expand(
     // A grounded plane that will be repaired in time may still be of use to a late one.
     if not (mine.is_troubled(today) or today.aircraft[troubled].is_grounded()) { continue }
 
+    // There are many times more cuts that leave gaps, so they get only the first half of a round.
+    has_gaps = solver.remedies is :all and solver.work < gaps_until and mine.is_worth_a_gap(today)
+    cuts: Cuts = if has_gaps { :anywhere } else { :at_one_airport }
     trades.each_reordering(mine.chain, cuts, flights => {
       var child = parent
       child.assign(Line(today, edit solver, Duty {
@@ -136,12 +158,19 @@ fn expand(
     kind = today.aircraft[troubled].kind
     for partner in partners {
       if partner == troubled or today.aircraft[partner].kind != kind { continue }
-      trade(today, edit solver, parent, mine, parent.lines[Int(partner)], cuts, seen, edit next)
+      theirs = parent.lines[Int(partner)]
+      pair = (mine.fingerprint +% mine.approach, theirs.fingerprint +% theirs.approach, cuts)
+      room = next.limit().minus(parent.cost).plus(mine.cost).plus(theirs.cost)
+      if floors.get(pair) is some(floor) and room <= floor { continue }
+
+      cheapest = trade(today, edit solver, parent, mine, theirs, cuts, seen, edit next)
+      if solver.remedies is :all { floors[pair] = cheapest else room }
     }
   }
 }
 
-// Offers `next` the best few trades between two of the parent's lines.
+// Offers `next` the best few trades between two of the parent's lines. Returns the least that the
+// two cost after any trade that's cheap enough for `next`.
 fn trade(
   today: Day,
   edit solver: Solver,
@@ -151,14 +180,14 @@ fn trade(
   cuts: Cuts,
   seen: Set<u64>,
   edit next: Beam,
-) {
+) -> Cost? {
   rest = parent.cost.minus(mine.cost).minus(theirs.cost)
   has_all_remedies = solver.remedies is :all
 
   // Until a stuck or stranded plane has been counted, the room leaves no limit on the other's
   // score.
   is_mine_first = has_all_remedies and mine.cost.stuck + mine.cost.stranded > 0
-  var pair = Beam { width: trades_per_pair }
+  var pair = Beam { width: trades_per_pair }, cheapest: Cost? = none
   trades.each_trade(mine.chain, theirs.chain, cuts, (my_line, my_end, their_line, their_end) => {
     // To hand a flight over, only to have it canceled there, would be no new choice.
     must_fly = if has_all_remedies {
@@ -173,7 +202,9 @@ fn trade(
     (first, second) = if is_mine_first { (my_duty, their_duty) } else { (their_duty, my_duty) }
     room = (if next.limit() < pair.limit() { next.limit() } else { pair.limit() }).minus(rest)
     first_cost = line_cost(today, edit solver, first, room) else return
-    if line_cost(today, edit solver, second, room.minus(first_cost)) is none { return }
+    cost =
+      first_cost.plus(line_cost(today, edit solver, second, room.minus(first_cost)) else return)
+    if cheapest is not some(least) or cost < least { cheapest = cost }
 
     var child = parent
     child.assign(Line(today, edit solver, my_duty))
@@ -182,4 +213,5 @@ fn trade(
   })
 
   for child in take pair.rosters { next.offer(child) }
+  cheapest
 }

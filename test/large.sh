@@ -1,21 +1,26 @@
 #!/bin/sh
 # Runs the built program on a large airline's day: 200 aircraft of one type and about 1,400 flights
 # through one hub, with curfews, maintenance and a tenth of the fleet running late. The program
-# panics if one of its plans breaks a rule.
+# panics if one of its plans breaks a rule. Then it runs a day of 60 aircraft, with ferries.
 set -eu
 
-# Writes the day. The argument ends the grounded aircraft's entry.
+# Writes the day. The argument ends the grounded aircraft's entry. With FERRIES=1, there are ferries
+# both ways on every route, and one more airport, where the aircraft X is out for the day.
 make_day() {
-  awk -v planes="${PLANES:-200}" -v until="$1" '
+  awk -v planes="${PLANES:-200}" -v ferries="${FERRIES:-0}" -v until="$1" '
     function clock(minute) { return sprintf("\"%02d:%02d\"", minute / 60, minute % 60) }
     function below(n) { seed = seed * 16807 % 2147483647; return seed % n }
     function curfew(from) { return "\"curfews\": [{\"from\": \"" from "\", \"to\": \"05:00\"}]" }
+
+    function ferry(from, to) {
+      return "{\"from\": \"" from "\", \"to\": \"" to "\", \"minutes\": 70}"
+    }
 
     function add_flight(plane, from, to, departs, arrives, lateness,    status) {
       if (departs < 720) status = ", \"departed\": " clock(departs)
       if (departs < 720 && arrives > 720) status = status ", \"lands\": " clock(arrives + lateness)
       flights++
-      printf "%s{\"id\": \"F%d\", \"aircraft\": \"P%d\", \"from\": \"%s\", \"to\": \"%s\", ",
+      printf "%s{\"id\": \"F%d\", \"aircraft\": \"%s\", \"from\": \"%s\", \"to\": \"%s\", ",
         (flights > 1 ? "," : ""), flights, plane, from, to
       printf "\"departs\": %s, \"arrives\": %s, \"passengers\": %d%s}\n",
         clock(departs), clock(arrives), 60 + below(120), status
@@ -25,15 +30,23 @@ make_day() {
       seed = 2
       spokes = int(planes * 0.3)
       print "{\"now\": \"12:00\", \"day_ends\": \"03:00+1\","
-      print "\"grounded\": [{\"aircraft\": \"P0\"" until "}],"
+      print "\"grounded\": [{\"aircraft\": \"P0\"" until "}"
+      print (ferries ? ",{\"aircraft\": \"X\"}" : "") "],"
       print "\"airports\": [{\"code\": \"HUB\", " curfew("23:45") "}"
       for (s = 0; s < spokes; s++) print ",{\"code\": \"S" s "\", " curfew("23:00") "}"
+
+      if (ferries) {
+        print ",{\"code\": \"FAR\"}], \"ferries\": [" ferry("HUB", "FAR") "," ferry("FAR", "HUB")
+        for (s = 0; s < spokes; s++) print "," ferry("HUB", "S" s) "," ferry("S" s, "HUB")
+      }
 
       print "], \"aircraft\": ["
       for (p = 0; p < planes; p++) {
         printf "%s{\"tail\": \"P%d\", \"type\": \"A320\", ", (p ? "," : ""), p
         print "\"turnaround\": 35, \"starts_at\": \"HUB\"}"
       }
+
+      if (ferries) print ",{\"tail\": \"X\", \"type\": \"A320\", \"turnaround\": 35, \"starts_at\": \"FAR\"}"
 
       print "], \"flights\": ["
       for (p = 0; p < planes; p++) {
@@ -43,12 +56,14 @@ make_day() {
         while (1) {
           if (place == "HUB") { to = "S" below(spokes); duration = 55 + below(55) } else to = "HUB"
           if (minute + duration > 1350) break
-          add_flight(p, place, to, minute, minute + duration, lateness)
+          add_flight("P" p, place, to, minute, minute + duration, lateness)
           place = to
           minute += duration + 35 + below(35)
         }
         overnight[p] = place
       }
+
+      if (ferries) add_flight("X", "FAR", "HUB", 900, 990, 0)
 
       print "], \"maintenance\": ["
       for (p = 3; p < planes; p += 7) {
@@ -69,3 +84,13 @@ expect_three_plans() {
 
 expect_three_plans ', "until": "17:00"'
 expect_three_plans ''
+
+# The limit is on processor time, so that a busy machine doesn't fail this.
+PLANES=60 FERRIES=1
+make_day ', "until": "17:00"' > day.json
+code=0
+(ulimit -t 10; exec "$PROGRAM" day.json) > out || code=$?
+[ "$code" = 4 ] || { echo "expected exit code 4 within 10 s, but got $code"; cat out; exit 1; }
+for expected in '^Plan 3 of 3' '^  Ferry HUB-FAR: ' '^  Short tonight: .* lacks 1 A320$'; do
+  grep -q "$expected" out || { echo "expected $expected"; cat out; exit 1; }
+done
