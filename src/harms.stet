@@ -71,14 +71,14 @@ pub proof fn no_flight_changes_unannounced(today: Day, plan: Plan, id: FlightId)
 }
 
 pub proof fn no_round_trip_is_broken(today: Day, plan: Plan, trip: List<FlightId>) {
-  require is_safe(today, plan), plan.canceled.has(trip), not is_one_way(today, trip)
+  require is_safe(today, plan), plan.canceled.has(trip), trip.size > 1
 
-  claim trip.size > 0 and today.flights[trip[trip.size - 1]].to == today.flights[trip[0]].from
+  claim today.flights[trip[trip.size - 1]].to == today.flights[trip[0]].from
   claim every i in 1..trip.size { today.flights[trip[i - 1]].to == today.flights[trip[i]].from }
 }
 
 pub proof fn no_canceled_trip_mixes_types(today: Day, plan: Plan, trip: List<FlightId>, i: Int) {
-  require is_safe(today, plan), plan.canceled.has(trip), 0 <= i < trip.size
+  require is_safe(today, plan), plan.canceled.has(trip), trip.size > 1, 0 <= i < trip.size
 
   claim today.aircraft[today.flights[trip[i]].aircraft].kind
     == today.aircraft[today.flights[trip[0]].aircraft].kind
@@ -201,6 +201,16 @@ pub proof fn no_mechanic_waits_at_an_empty_hangar(
   require today.now <= minute, visit.from <= minute < visit.to
 
   claim whereabouts(today, plan, a, minute) == visit.airport
+
+  prove attends(today, today.aircraft[a], plan.routes[a], visit)
+  prove every later, leg in plan.routes[a] {
+    leg.departs < leg.lands
+      and every earlier in 0..later { plan.routes[a][earlier].lands <= leg.departs }
+  } by {
+    prove every earlier in 0..later { plan.routes[a][earlier].lands <= leg.departs } by {
+      no_plane_is_in_two_places(today, plan, a, earlier, later)
+    }
+  }
 }
 
 // Returns an aircraft's type, and where it ends up after these flights.
@@ -228,6 +238,119 @@ pub proof fn no_airport_is_short_of_planes_tomorrow(today: Day, plan: Plan, stan
   require is_safe(today, plan), shortages(today, plan).is_empty()
 
   claim missing_at(today, plan, stand) <= 0
+
+  no_shortage_goes_unnamed(today, plan, stand)
+}
+
+pub proof fn no_shortage_goes_unnamed(today: Day, plan: Plan, stand: Stand) {
+  require is_safe(today, plan)
+
+  claim if missing_at(today, plan, stand) > 0 {
+    any shortage in shortages(today, plan) { shortage.stand() == stand }
+  }
+
+  counted_as_they_stand(today, plan, stand)
+}
+
+pub proof fn no_shortage_is_misstated(today: Day, plan: Plan, i: Int) {
+  require is_safe(today, plan), 0 <= i < shortages(today, plan).size
+
+  spec named = shortages(today, plan)
+  claim named[i].planes == missing_at(today, plan, named[i].stand()) and named[i].planes > 0
+  claim every j in 0..i { named[j].stand() != named[i].stand() }
+
+  counted_as_they_stand(today, plan, named[i].stand())
+}
+
+proof fn counted_as_they_stand(today: Day, plan: Plan, stand: Stand) {
+  require is_safe(today, plan)
+
+  claim missing_at(today, plan, stand)
+    == aircraft_at(due_stands(today), stand) - aircraft_at(parked_stands(today, plan), stand)
+
+  spec needed = today.aircraft.map(aircraft => stand_after(today, aircraft, aircraft.schedule))
+  spec left = range_list(0, today.aircraft.size)
+    .map(a => stand_after_route(today, today.aircraft[a], plan.routes[a]))
+  prove needed == due_stands(today)
+  prove left == parked_stands(today, plan)
+  prove identical(needed, due_stands(today))
+  prove identical(left, parked_stands(today, plan))
+}
+
+// The plane is grounded, and has no ferry, and no flight that's still to leave.
+spec fn stays_grounded(today: Day, plan: Plan, a: Int) -> Bool {
+  today.aircraft[a].status is not :serviceable and every leg in plan.routes[a] {
+    leg.service is :flight(id) and today.flights.get(Int(id))?.actual is not none
+  }
+}
+
+// Only a broken plane is ever missing, so a working one isn't parked where it's of no use.
+pub proof fn no_more_are_lacking_than_are_left_standing(today: Day, plan: Plan, kind: Str) {
+  require is_safe(today, plan)
+
+  spec named = shortages(today, plan)
+  spec fleet = range_list(0, today.aircraft.size)
+  claim named.sum(shortage => if shortage.kind == kind { shortage.planes } else { 0 })
+    <= fleet.count(a => today.aircraft[a].kind == kind and stays_grounded(today, plan, a))
+
+  spec due = due_stands(today)
+  spec counted = counted_stands(today, plan)
+  prove has_a_place_for_each(today, plan)
+  prove every a in fleet {
+    is_left_standing(today, plan, a) == stays_grounded(today, plan, a)
+  }
+
+  prove every shortage in named {
+    shortage.planes <= at_stand(due, shortage.stand()) - at_stand(counted, shortage.stand())
+  }
+
+  prove every stand in counted { at_stand(counted, stand) <= at_stand(due, stand) }
+  vacancies_cover(named, due, counted, kind)
+  prove of_kind(due, kind) == fleet.count(a => today.aircraft[a].kind == kind)
+  prove of_kind(counted, kind)
+    == fleet.count(a => today.aircraft[a].kind == kind and not stays_grounded(today, plan, a))
+}
+
+spec fn at_stand(stands: [Stand], stand: Stand) -> Int { stands.count(other => other == stand) }
+spec fn of_kind(stands: [Stand], kind: Str) -> Int { stands.count(stand => stand.0 == kind) }
+
+spec fn apart_from(stands: [Stand], stand: Stand) -> [Stand] {
+  stands.filter(other => other != stand)
+}
+
+// If each counted plane has a place, the places that are vacant at some stands are no more than
+// those that are vacant in all. The proof sets one stand aside at a time.
+proof fn vacancies_cover(named: [Shortage], due: [Stand], counted: [Stand], kind: Str) {
+  require every stand in counted { at_stand(counted, stand) <= at_stand(due, stand) }
+  require every shortage in named {
+    shortage.planes <= at_stand(due, shortage.stand()) - at_stand(counted, shortage.stand())
+  }
+
+  require every i, shortage in named {
+    every j in 0..i { named[j].stand() != shortage.stand() }
+  }
+
+  claim named.sum(shortage => if shortage.kind == kind { shortage.planes } else { 0 })
+    <= of_kind(due, kind) - of_kind(counted, kind)
+  decreases named.size + counted.size
+
+  if named.size + counted.size > 0 {
+    spec stand = if named.size > 0 { named[named.size - 1].stand() } else { counted[0] }
+    set_aside(due, stand, kind)
+    set_aside(counted, stand, kind)
+    spec others = named[..max(named.size - 1, 0)]
+    vacancies_cover(others, apart_from(due, stand), apart_from(counted, stand), kind)
+  }
+}
+
+proof fn set_aside(stands: [Stand], stand: Stand, kind: Str) {
+  spec rest = apart_from(stands, stand)
+  claim rest.size == stands.size - at_stand(stands, stand)
+  claim of_kind(rest, kind)
+    == of_kind(stands, kind) - if stand.0 == kind { at_stand(stands, stand) } else { 0 }
+  claim every other: Stand {
+    at_stand(rest, other) == if other == stand { 0 } else { at_stand(stands, other) }
+  }
 }
 
 pub proof fn no_passenger_is_left_at_the_gate(

@@ -111,10 +111,6 @@ pub spec fn is_planned(today: Day, plan: Plan, change: Change) -> Bool {
   }
 }
 
-pub fn is_one_way(today: Day, trip: [FlightId]) -> Bool {
-  trip is [only] and today.flights[only].from != today.flights[only].to
-}
-
 // A ferry that one of the plan's aircraft flies.
 pub data EmptyLeg { aircraft: AircraftId, leg: Leg }
 

@@ -60,11 +60,15 @@ fn must_be_short(today: Day) -> Bool {
 }
 
 fn find_plans(today: Day, remedies: Remedies) -> List<Plan> {
+  claim result.size <= 3
+
   found = search_once(today, :by_flights, remedies)
   if found.is_empty() { search_once(today, :flat, remedies) } else { found }
 }
 
 fn search_once(today: Day, stuck_charge: StuckCharge, remedies: Remedies) -> List<Plan> {
+  claim result.size <= 3
+
   var solver = Solver(today, stuck_charge, remedies)
   rosters = search.rosters(today, edit solver)
   choose(today, rosters, ranked_proposals(today, edit solver, rosters))

@@ -2,7 +2,7 @@
 import unicode
 import ./clock { format }
 import ./day { Aircraft, AircraftId, Appointment, Day, FlightId }
-import ./plan { Change, EmptyLeg, Impact, Leg, Plan, Tally, is_one_way }
+import ./plan { Change, EmptyLeg, Impact, Leg, Plan, Tally }
 import ./recovery { Obstacle }
 import ./rules { Shortage }
 import ./timing
@@ -135,32 +135,26 @@ fn indented(row: Str) -> Text {
 fn details(today: Day, shown: Plan) -> List<Text> {
   claim every trip in shown.canceled { trip.is_empty() or result.has(cancellation(today, trip)) }
   claim if shown.changes(today).size > 0 {
-    impact_rows(shown.impact(today)).is_prefix_of(result)
-      and every row in flight_table(today, shown) { result.has(row) }
+    every row in flight_table(today, shown) { result.has(row) }
   }
 
   claim every empty in shown.ferries() { result.has(ferry_row(today, empty)) }
+  claim if shown.changes(today).size + shown.ferries().size > 0 {
+    impact_rows(shown.impact(today)).is_prefix_of(result)
+      and every shortage in rules.shortages(today, shown) { result.has(short_row(today, shortage)) }
+  }
 
   changes_flights = not shown.changes(today).is_empty()
-  ferries = shown.ferries().sorted_by(empty => empty.leg.departs)
-  if not changes_flights and ferries.is_empty() {
+  if not changes_flights and shown.ferries().is_empty() {
     return ["Nothing has to change, and no passenger is affected."]
   }
 
   var rows = impact_rows(shown.impact(today))
-  for empty in ferries { rows.push(ferry_row(today, empty)) }
+  rows.append(ferry_rows(today, shown))
   for a, route in shown.routes { rows.append(swaps(today, AircraftId(a), route)) }
-  for trip in shown.canceled {
-    if not is_one_way(today, trip) { rows.push(cancellation(today, trip)) }
-  }
-
-  one_way = shown.canceled.filter(trip => is_one_way(today, trip))
-  for trip in one_way.sorted_by(trip => (today.flights[trip[0]].departs, Int(trip[0]))) {
-    rows.push(cancellation(today, trip))
-  }
-
+  rows.append(cancellations(today, shown))
   for a, route in shown.routes { rows.append(new_overnight(today, AircraftId(a), route)) }
-  for shortage in in_order(rules.shortages(today, shown)) { rows.push(short_row(today, shortage)) }
+  rows.append(short_rows(today, shown))
   if changes_flights {
     rows.push("")
     rows.append(flight_table(today, shown))
@@ -186,6 +180,12 @@ fn headcount(tally: Tally) -> Text {
   "{tally.passengers.with_noun("passenger")} on {tally.flights.with_noun("flight")}"
 }
 
+fn ferry_rows(today: Day, shown: Plan) -> List<Text> {
+  claim every empty in shown.ferries() { result.has(ferry_row(today, empty)) }
+
+  shown.ferries().sorted_by(empty => empty.leg.departs).map(empty => ferry_row(today, empty))
+}
+
 fn ferry_row(today: Day, empty: EmptyLeg) -> Text {
   EmptyLeg { aircraft, leg } = empty
   (from, to) = (leg.from(today), leg.to(today))
@@ -208,6 +208,23 @@ fn swaps(today: Day, aircraft: AircraftId, route: [Leg]) -> List<Text> {
   rows
 }
 
+fn cancellations(today: Day, shown: Plan) -> List<Text> {
+  claim every trip in shown.canceled { result.has(cancellation(today, trip)) }
+
+  // The round trips all tie, and so keep their order.
+  shown.canceled
+    .sorted_by(trip => if is_one_way(today, trip) {
+      (1, today.flights[trip[0]].departs, Int(trip[0]))
+    } else {
+      (0, 0, 0)
+    })
+    .map(trip => cancellation(today, trip))
+}
+
+fn is_one_way(today: Day, trip: [FlightId]) -> Bool {
+  trip is [only] and today.flights[only].from != today.flights[only].to
+}
+
 fn cancellation(today: Day, trip: [FlightId]) -> Text {
   if is_one_way(today, trip) {
     flight = today.flights[trip[0]]
@@ -228,8 +245,12 @@ fn new_overnight(today: Day, aircraft: AircraftId, route: [Leg]) -> List<Text> {
   ["Tonight: {aircraft.tail} stays at {planned.code} in place of {scheduled.code}"]
 }
 
-fn in_order(shortages: [Shortage]) -> List<Shortage> {
-  shortages.sorted_by(short => (Int(short.airport), unicode.lower(short.kind), short.kind))
+fn short_rows(today: Day, shown: Plan) -> List<Text> {
+  claim every shortage in rules.shortages(today, shown) { result.has(short_row(today, shortage)) }
+
+  rules.shortages(today, shown)
+    .sorted_by(short => (Int(short.airport), unicode.lower(short.kind), short.kind))
+    .map(shortage => short_row(today, shortage))
 }
 
 fn short_row(today: Day, shortage: Shortage) -> Text {

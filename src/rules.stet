@@ -2,7 +2,7 @@
 // for reading, and share no logic with the search, so that one slip can't get past both.
 import ./clock { Curfew, Minute, minutes_per_day }
 import ./day { Aircraft, Airport, AirportId, Appointment, Day, Ferry, Flight, FlightId }
-import ./plan { Leg, Plan, is_one_way }
+import ./plan { Leg, Plan }
 
 part harms
 
@@ -170,21 +170,40 @@ fn has_a_place_for_each(today: Day, plan: Plan) -> Bool {
 }
 
 fn counted_stands(today: Day, plan: Plan) -> List<Stand> {
-  var counted = List<Stand>()
-  for a, stand in parked_stands(today, plan) {
-    if not is_left_standing(today, plan, a) { counted.push(stand) }
-  }
-
-  counted
+  parked = parked_stands(today, plan)
+  List
+    .filled_by(parked.size, a => a)
+    .filter(a => not is_left_standing(today, plan, a))
+    .map(a => parked[a])
 }
 
 // An airport that has fewer planes of a type tonight than the schedule would have left there.
 pub data Shortage { airport: AirportId, kind: Text, planes: Int }
 
+spec fn Shortage.stand(self) -> Stand { (@kind, @airport) }
+
 // Every plane counts here, where it really stands.
 pub fn shortages(today: Day, plan: Plan) -> List<Shortage> {
-  due = due_stands(today)
-  parked = parked_stands(today, plan)
+  shortfalls(due_stands(today), parked_stands(today, plan))
+}
+
+fn shortfalls(due: [Stand], parked: [Stand]) -> List<Shortage> {
+  claim every stand in due {
+    if aircraft_at(due, stand) > aircraft_at(parked, stand) {
+      any shortage in result { shortage.stand() == stand }
+    }
+  }
+
+  claim every shortage in result {
+    shortage.planes > 0
+      and shortage.planes
+        == aircraft_at(due, shortage.stand()) - aircraft_at(parked, shortage.stand())
+  }
+
+  claim every i, shortage in result {
+    every j in 0..i { result[j].stand() != shortage.stand() }
+  }
+
   var found = List<Shortage>()
   for stand in due {
     planes = aircraft_at(due, stand) - aircraft_at(parked, stand)
