@@ -49,7 +49,7 @@ pub data Curfew { from: MinuteOfDay, to: MinuteOfDay }
 
 // Returns the minutes until this curfew lifts, which is 0 if it isn't in force.
 pub fn Curfew.wait(self, minute: Minute) -> Int {
-  length = (@to - @from).floor_mod(minutes_per_day)
+  length = if @from <= @to { @to - @from } else { @to - @from + minutes_per_day }
   elapsed = (minute - @from).floor_mod(minutes_per_day)
   if elapsed < length { length - elapsed } else { 0 }
 }

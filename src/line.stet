@@ -47,7 +47,8 @@ pub type Solver {
   table: List<Progress> = [],
   bounds: List<Int> = [],  // The progress with `done` flights is at bounds[done]..bounds[done + 1].
   candidates: List<Progress> = [],
-  pub readonly work: Int = 0,  // Counts the steps so far, so that a search can pace itself.
+  limit: Cost = plan.no_limit,  // Progress that costs this much is dropped.
+  pub readonly work: Int = 0,   // Counts the steps so far, so that a search can pace itself.
 }
 
 pub fn Solver.new(
@@ -92,6 +93,7 @@ pub fn Solver.cheapest(edit self, duty: Duty, limit: Cost) -> Cost? {
 fn Solver.fill(edit self, duty: Duty, count: Int, limit: Cost) -> Int {
   (aircraft, line) = (duty.aircraft, duty.flights)
   start = @starts[Int(aircraft)]
+  @limit = limit
   @table.clear()
   @bounds.clear()
   @bounds.push(0)
@@ -114,7 +116,7 @@ fn Solver.fill(edit self, duty: Duty, count: Int, limit: Cost) -> Int {
     }
 
     if @remedies is :round_trips { @try_canceling(aircraft, line, done) }
-    @keep_best(count, limit)
+    @keep_best(count)
 
     // Without round trips to cancel, nothing can get past a flight that has no progress.
     if @remedies is :all and @bounds[done] == @table.size { return @table.size }
@@ -122,7 +124,7 @@ fn Solver.fill(edit self, duty: Duty, count: Int, limit: Cost) -> Int {
 
   if @remedies is :all {
     for at in @bounds[line.size]..@table.size { @try_ending(aircraft, duty.end, at) }
-    @keep_best(count, limit)
+    @keep_best(count)
   }
 
   @bounds[@bounds.size - 2]
@@ -151,7 +153,7 @@ fn Solver.try_any_remedy(edit self, duty: Duty, id: FlightId, previous: Int) {
 
   if duty.must_fly == id { return }
   cost = step.cost.plus(Cost.of_canceling(today, flight))
-  @candidates.push(Progress { ..step, done: step.done + 1, cost })
+  @consider(Progress { ..step, done: step.done + 1, cost })
 }
 
 fn Solver.try_ending(edit self, aircraft: AircraftId, end: AirportId, previous: Int) {
@@ -160,16 +162,16 @@ fn Solver.try_ending(edit self, aircraft: AircraftId, end: AirportId, previous: 
   // Any flight or ferry would have made the aircraft ready later than at its start.
   is_standing = step.stay.ready == @starts[Int(aircraft)].ready
   if step.stay.airport == end {
-    @candidates.push(step)
+    @consider(step)
   } else if is_standing and @today.aircraft[aircraft].is_grounded() {
-    @candidates.push(Progress { ..step, cost: step.cost.plus(Cost { stranded: 1 }) })
+    @consider(Progress { ..step, cost: step.cost.plus(Cost { stranded: 1 }) })
   }
 
   (first, last) = @ferrying.find(aircraft, step.stay, end)
-  for trip in first..last { @candidates.push(@ferried(step, trip)) }
+  for trip in first..last { @consider(@ferried(step, trip)) }
 }
 
-fn Solver.try_flying(edit self, id: AircraftId, flight_id: FlightId, step: Progress) {
+inline fn Solver.try_flying(edit self, id: AircraftId, flight_id: FlightId, step: Progress) {
   today = @today
   aircraft = today.aircraft[id]
   flight = today.flights[flight_id]
@@ -178,7 +180,7 @@ fn Solver.try_flying(edit self, id: AircraftId, flight_id: FlightId, step: Progr
   timing.each_window(today, aircraft, step.stay, (ready, deadline, attended) => {
     departs = timing.earliest_departure(today, flight, ready, deadline) else return
     lands = departs + flight.duration()
-    @candidates.push(Progress {
+    @consider(Progress {
       ..step,
       done: step.done + 1,
       stay: Stay { airport: flight.to, ready: lands + aircraft.turnaround, attended },
@@ -192,27 +194,26 @@ fn Solver.try_flying(edit self, id: AircraftId, flight_id: FlightId, step: Progr
 // those.
 fn Solver.try_canceling(edit self, aircraft: AircraftId, line: [FlightId], done: Int) {
   airport = @stop(aircraft, line, done)
-  var cost = Cost {}
-  for left in reverse 0..done {
-    flight = @today.flights[line[left]]
-    cost = cost.plus(Cost.of_canceling(@today, flight))
-    if flight.from != airport { continue }
-
-    for previous in @bounds[left]..@bounds[left + 1] {
-      step = @table[previous].continued(previous)
-      @candidates.push(Progress { ..step, done, cost: step.cost.plus(cost) })
+  left = line[..done].find_last_where(id => @today.flights[id].from == airport) else return
+  for previous in @bounds[left]..@bounds[left + 1] {
+    var step = Progress { ..@table[previous].continued(previous), done }
+    for id in line[left..done] {
+      step.cost = step.cost.plus(Cost.of_canceling(@today, @today.flights[id]))
     }
 
-    return
+    @consider(step)
   }
+}
+
+inline fn Solver.consider(edit self, candidate: Progress) {
+  if candidate.cost < @limit { @candidates.push(candidate) }
 }
 
 // Moves the candidates to the table, cheapest first. One is left out if `count` others are as cheap
 // and are ready as soon, since whatever follows it can follow them.
-fn Solver.keep_best(edit self, count: Int, limit: Cost) {
+inline fn Solver.keep_best(edit self, count: Int) {
   first = @table.size
-  @candidates.retain(candidate => candidate.cost < limit)
-  @candidates.sort_with((a, b) => a.cost < b.cost)
+  if @candidates.size > 1 { @candidates.sort_with((a, b) => a.cost < b.cost) }
   for candidate in @candidates {
     stay = candidate.stay
     better = @table[first..].count(kept => {
