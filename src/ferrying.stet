@@ -1,5 +1,5 @@
 // Finds the ways for an aircraft to get to an airport by flying empty.
-import ./day { AircraftId, AirportId, Day, FerryId }
+import ./day { AircraftId, AirportId, Day, Ferry, FerryId }
 import ./plan { Cost, Leg }
 import ./timing { Stay }
 
@@ -53,6 +53,9 @@ fn Ferrying.search(self, id: AircraftId, from: Stay, to: AirportId) -> List<Trip
 
     for route in @routes_from[Int(here.airport)] {
       ferry = today.ferries[route]
+      is_wanted = ferry.to == to or aircraft.appointments.any(visit => visit.airport == ferry.to)
+      if not is_wanted and @is_dead_end(ferry) { continue }
+
       timing.each_window(today, aircraft, here, (ready, deadline, attended) => {
         departs = timing.earliest_ferry(today, ferry, ready, deadline) else return
         lands = departs + ferry.minutes
@@ -71,6 +74,11 @@ fn Ferrying.search(self, id: AircraftId, from: Stay, to: AirportId) -> List<Trip
   }
 
   found
+}
+
+// Says whether the only way on from this ferry is straight back, as it is for most of a hub's.
+fn Ferrying.is_dead_end(self, ferry: Ferry) -> Bool {
+  @routes_from[Int(ferry.to)].all(onward => @today.ferries[onward].to == ferry.from)
 }
 
 fn is_cheaper(a: Trip, b: Trip) -> Bool { (a.cost, a.end.ready) < (b.cost, b.end.ready) }
