@@ -28,13 +28,7 @@ pub fn best_plans(today: Day) -> List<Plan> {
     result[i - 1].cost(today).score <= result[i].cost(today).score
   }
 
-  var found = List<Plan>()
-  if today.ferries.is_empty() and not must_be_short(today) {
-    found = find_plans(today, :round_trips)
-  }
-
-  if found.is_empty() { found = find_plans(today, :all) }
-
+  found = look_for_plans(today)
   fewest = found.map(chosen => rules.planes_lacking(today, chosen)).min() else return []
   plans = found
     .filter(chosen => rules.planes_lacking(today, chosen) == fewest)
@@ -44,6 +38,27 @@ pub fn best_plans(today: Day) -> List<Plan> {
   }
 
   plans
+}
+
+// Each kind of search gets the fleet into position on a few days when the other one doesn't.
+fn look_for_plans(today: Day) -> List<Plan> {
+  claim result.size <= 3
+
+  order: [Remedies; 2] = if today.ferries.is_empty() {
+    [:round_trips, :all]
+  } else {
+    [:all, :round_trips]
+  }
+
+  var found = List<Plan>()
+  for remedies in order {
+    if remedies is :round_trips and must_be_short(today) { continue }
+    plans = find_plans(today, remedies)
+    if not plans.is_empty() { found = plans }
+    if found.any(plan => rules.planes_lacking(today, plan) == 0) { break }
+  }
+
+  found
 }
 
 // Says whether some airport has more planes of a type that won't fly again than it has places for.

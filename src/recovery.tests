@@ -1,9 +1,10 @@
 import random
 import ./clock { format }
+import ./day { Ferry }
 import ./exhaustive
 import ./input
 import ./random_days { lone_day, odd_day, random_day, tangled_day, with_ferries }
-import ./helpers { noon_with, summary }
+import ./helpers { ferries_before_now, noon_with, plan_of, summary }
 
 // With this edit, no other aircraft can stand in for the grounded one.
 const only_of_its_type = ("A320", "B737")
@@ -153,16 +154,20 @@ test "a flight to a closed airport may be canceled in a round trip of three plan
   expect best_outcome(knotted_day()) == (0, 212_200)
 }
 
+fn reloaded_knotted_day(seed: Int) -> Day {
+  var rng = random.new(seed), today = knotted_day()
+  today.weights.canceled_passenger = rng.below(1000)
+  today.weights.swapped_flight = rng.below(5000)
+  for edit flight in today.flights { flight.passengers = rng.below(150) }
+  today
+}
+
 // With seats for everyone, these only change what a plan costs, and not whether there is one.
 test "loads and weights don't decide whether a plan is found" {
   set_time_limit(120s)
   var missed = 0
   for seed in 0..40 {
-    var rng = random.new(seed), today = knotted_day()
-    today.weights.canceled_passenger = rng.below(1000)
-    today.weights.swapped_flight = rng.below(5000)
-    for edit flight in today.flights { flight.passengers = rng.below(150) }
-    if best_outcome(today) is not some((0, _)) { missed += 1 }
+    if best_outcome(reloaded_knotted_day(seed)) is not some((0, _)) { missed += 1 }
   }
 
   expect missed == 0
@@ -440,4 +445,76 @@ test "a plane that has to fly its whole day in another order doesn't cost the ot
       + "{flights.join(",")}]}"
   )
   expect best_outcome(today) is some((1, _))
+}
+
+test "a better plan hides another only if that one has its ferries, by plane and route" {
+  routes = ferries_before_now(["LHR-AMS 70", "LHR-DUB 70"])
+  today = noon_with([(`"now"`, routes[..])])
+  better = footprint(today, plan_of(today, ["", "", "LHR-AMS@12:00"], []))
+  (bravo, charlie, is_hidden) = each(
+    ("", "LHR-AMS@15:00", true),
+    ("LHR-DUB@14:00", "LHR-AMS@12:00", true),
+    ("", "LHR-DUB@12:00", false),
+    ("LHR-AMS@14:00", "", false),
+    ("", "", false),
+  )
+  worse = footprint(today, plan_of(today, ["", bravo, charlie], ["XA11 XA12"]))
+  expect worse.has_all(better) == is_hidden
+}
+
+// All times on these days are on the quarter hour.
+test "no ferry could have left earlier, in the same place in its plane's day" {
+  set_time_limit(120s)
+  var ferries = 0
+  for seed in 0..250 {
+    today = with_ferries(odd_day(seed), seed)
+    for shown in best_plans(today) {
+      for a, route in shown.routes {
+        for i, leg in route {
+          if leg.service is not :ferry(_) { continue }
+          ferries += 1
+          for departs in today.now..leg.departs by 15 {
+            var sooner = copy shown
+            sooner.routes[a][i].departs = departs
+            sooner.routes[a][i].lands = departs + leg.lands - leg.departs
+            expect not rules.is_safe(today, sooner)
+          }
+        }
+      }
+    }
+  }
+
+  expect ferries > 100
+}
+
+test "with every remedy too, plans are safe and scored as the search believed" (seed: u32) {
+  set_time_limit(120s)
+  today = with_ferries(odd_day(Int(seed)), Int(seed))
+  var solver = Solver(today, remedies: :all)
+  rosters = search.rosters(today, edit solver)
+  for proposal in ranked_proposals(today, edit solver, rosters).first_items(50) {
+    candidate = rosters[proposal.roster].plan(today, proposal.detour)
+    expect rules.is_safe(today, candidate)
+    expect candidate.cost(today) == Cost { ..proposal.cost, stranded: 0 }
+    expect rules.planes_lacking(today, candidate) <= proposal.cost.stranded
+  }
+}
+
+test "listing a ferry that's of no use doesn't lose the plan that has the fleet in position" {
+  set_time_limit(120s)
+  var missed = List<Int>()
+  first = 10 * each(0..4)
+  for seed in first..first + 10 {
+    var today = reloaded_knotted_day(seed)
+    today.ferries.push(Ferry {
+      from: AirportId(1),
+      to: AirportId(2),
+      minutes: 1440,
+      earliest: none,
+    })
+
+    if best_outcome(today) is not some((0, _)) { missed.push(seed) }
+  }
+
+  expect missed == []
 }

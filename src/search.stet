@@ -19,12 +19,17 @@ data Effort {
 }
 
 const thorough = Effort { width: 100, work_per_round: 5_000_000, patience: 4 }
-const with_gaps = Effort { ..thorough, work_per_round: 2_500_000 }  // Its steps take longer.
+const thrifty = Effort { ..thorough, work_per_round: 2_500_000 }
 const quick = Effort { width: 4, work_per_round: 500_000, patience: 2 }
 
-// With all remedies, a search hurries once it has done this much since it last freed a plane that
-// was stuck or stranded.
+// A thrifty search hurries once it has done this much since it last freed a plane that was stuck or
+// stranded.
 const work_on_score = 20_000_000
+
+// Steps take longer with all remedies, and a day with ferries may need both kinds of search.
+fn is_thrifty(today: Day, solver: Solver) -> Bool {
+  solver.remedies is :all or not today.ferries.is_empty()
+}
 
 // Only this many of one pair's trades go on, to leave room in the beam for other partners.
 const trades_per_pair = 3
@@ -58,7 +63,7 @@ pub fn rosters(today: Day, edit solver: Solver) -> List<Roster> {
     relay.pass_on(today, edit solver, base, id, edit seeds)
   }
 
-  effort = if solver.remedies is :all { with_gaps } else { thorough }
+  effort = if is_thrifty(today, solver) { thrifty } else { thorough }
   explore(today, edit solver, start, seeds.rosters, fleet, effort)
 }
 
@@ -91,7 +96,7 @@ fn explore(
 
   while not frontier.is_empty() and idle_rounds < effort.patience {
     // Small gains in score can go on for many rounds, so those get quicker, and leave no gaps.
-    is_hurried = solver.remedies is :all and solver.work - last_rescue > work_on_score
+    is_hurried = is_thrifty(today, solver) and solver.work - last_rescue > work_on_score
     pace = if is_hurried { quick } else { effort }
     next.width = pace.width
     work_limit = solver.work + pace.work_per_round
@@ -120,8 +125,8 @@ fn explore(
 }
 
 // Most rosters share most of their lines. For a pair of lines that has been tried, no trade leaves
-// the two costing less than this. Only the search with all remedies keeps these, since the time
-// that they save would change which plans the other one finds.
+// the two costing less than this. Only a thrifty search keeps these, since the work that they save
+// would change the plans that a file with no ferries gets.
 type Floors = Map<(u64, u64, Cuts), Cost>
 
 // Offers `next` the rosters that are one step from `parent`.
@@ -164,7 +169,7 @@ fn expand(
       if floors.get(pair) is some(floor) and room <= floor { continue }
 
       cheapest = trade(today, edit solver, parent, mine, theirs, cuts, seen, edit next)
-      if solver.remedies is :all { floors[pair] = cheapest else room }
+      if is_thrifty(today, solver) { floors[pair] = cheapest else room }
     }
   }
 }
