@@ -32,6 +32,8 @@ None.
   has for its type, and no other rule gives way. Only the plans that lack the fewest planes are
   shown.
 - A ferry leaves as early as it can, given its place among its plane's flights and appointments.
+- A plane isn't sent by way of another airport if a way that's no dearer gets it there as soon, even
+  to fill a place among the three plans.
 - A tie in score goes to the plan with fewer canceled flights, and then to the one with fewer
   delays, swaps and ferries.
 - A plane that's still broken tonight counts as one of its type where it stands, whenever it will be
