@@ -206,10 +206,6 @@ pub proof fn no_mechanic_waits_at_an_empty_hangar(
   prove every later, leg in plan.routes[a] {
     leg.departs < leg.lands
       and every earlier in 0..later { plan.routes[a][earlier].lands <= leg.departs }
-  } by {
-    prove every earlier in 0..later { plan.routes[a][earlier].lands <= leg.departs } by {
-      no_plane_is_in_two_places(today, plan, a, earlier, later)
-    }
   }
 }
 
@@ -273,8 +269,6 @@ proof fn counted_as_they_stand(today: Day, plan: Plan, stand: Stand) {
     .map(a => stand_after_route(today, today.aircraft[a], plan.routes[a]))
   prove needed == due_stands(today)
   prove left == parked_stands(today, plan)
-  prove identical(needed, due_stands(today))
-  prove identical(left, parked_stands(today, plan))
 }
 
 // The plane is grounded, and has no ferry, and no flight that's still to leave.
@@ -300,11 +294,6 @@ pub proof fn no_more_are_lacking_than_are_left_standing(today: Day, plan: Plan, 
     is_left_standing(today, plan, a) == stays_grounded(today, plan, a)
   }
 
-  prove every shortage in named {
-    shortage.planes <= at_stand(due, shortage.stand()) - at_stand(counted, shortage.stand())
-  }
-
-  prove every stand in counted { at_stand(counted, stand) <= at_stand(due, stand) }
   vacancies_cover(named, due, counted, kind)
   prove of_kind(due, kind) == fleet.count(a => today.aircraft[a].kind == kind)
   prove of_kind(counted, kind)
