@@ -2,6 +2,19 @@
 // any plan that passes the check, so a gap in the rules would show up here.
 part of rules
 
+// The claims below read a leg through the same helpers as the check, so this says what those give.
+pub proof fn no_leg_is_misread(today: Day, leg: Leg) {
+  claim if leg.service is :flight(id) and today.flights.get(Int(id)) is some(flight) {
+    leg.from(today) == flight.from
+      and leg.to(today) == flight.to
+      and has_departed(today, leg) == (flight.actual is not none)
+  }
+
+  claim if leg.service is :ferry(id) and today.ferries.get(Int(id)) is some(ferry) {
+    leg.from(today) == ferry.from and leg.to(today) == ferry.to and not has_departed(today, leg)
+  }
+}
+
 pub proof fn no_plane_is_in_two_places(today: Day, plan: Plan, a: Int, earlier: Int, later: Int) {
   require is_safe(today, plan), 0 <= a < plan.routes.size
   require 0 <= earlier < later < plan.routes[a].size
