@@ -28,7 +28,7 @@ pub fn best_plans(today: Day) -> List<Plan> {
     result[i - 1].cost(today).score <= result[i].cost(today).score
   }
 
-  found = look_for_plans(today)
+  found = find_plans(today)
   fewest = found.map(chosen => rules.planes_lacking(today, chosen)).min() else return []
   plans = found
     .filter(chosen => rules.planes_lacking(today, chosen) == fewest)
@@ -40,25 +40,16 @@ pub fn best_plans(today: Day) -> List<Plan> {
   plans
 }
 
-// Each kind of search gets the fleet into position on a few days when the other one doesn't.
-fn look_for_plans(today: Day) -> List<Plan> {
+// Each kind of search finds good plans that the other one misses, so a day with ferries gets both.
+fn find_plans(today: Day) -> List<Plan> {
   claim result.size <= 3
 
-  order: [Remedies; 2] = if today.ferries.is_empty() {
-    [:round_trips, :all]
-  } else {
-    [:all, :round_trips]
-  }
+  var rosters = if must_be_short(today) { [] } else { find_rosters(today, :round_trips) }
+  is_done = today.ferries.is_empty() and not rosters.is_empty()
+  if not is_done { rosters.append(find_rosters(today, :all)) }
 
-  var found = List<Plan>()
-  for remedies in order {
-    if remedies is :round_trips and must_be_short(today) { continue }
-    plans = find_plans(today, remedies)
-    if not plans.is_empty() { found = plans }
-    if found.any(plan => rules.planes_lacking(today, plan) == 0) { break }
-  }
-
-  found
+  var solver = Solver(today, remedies: if is_done { :round_trips } else { :all })
+  choose(today, rosters, ranked_proposals(today, edit solver, rosters))
 }
 
 // Says whether some airport has more planes of a type that won't fly again than it has places for.
@@ -74,19 +65,15 @@ fn must_be_short(today: Day) -> Bool {
   places.any((_, spare) => spare < 0)
 }
 
-fn find_plans(today: Day, remedies: Remedies) -> List<Plan> {
-  claim result.size <= 3
+// Returns only rosters in which no aircraft is stuck.
+fn find_rosters(today: Day, remedies: Remedies) -> List<Roster> {
+  for stuck_charge in [StuckCharge.by_flights, StuckCharge.flat] {
+    var solver = Solver(today, stuck_charge, remedies)
+    found = search.rosters(today, edit solver).filter(option => option.cost.stuck == 0)
+    if not found.is_empty() { return found }
+  }
 
-  found = search_once(today, :by_flights, remedies)
-  if found.is_empty() { search_once(today, :flat, remedies) } else { found }
-}
-
-fn search_once(today: Day, stuck_charge: StuckCharge, remedies: Remedies) -> List<Plan> {
-  claim result.size <= 3
-
-  var solver = Solver(today, stuck_charge, remedies)
-  rosters = search.rosters(today, edit solver)
-  choose(today, rosters, ranked_proposals(today, edit solver, rosters))
+  []
 }
 
 // Takes the cheapest plans, but a near twin of one that's taken only fills a place that's left

@@ -26,7 +26,7 @@ const quick = Effort { width: 4, work_per_round: 500_000, patience: 2 }
 // stranded.
 const work_on_score = 20_000_000
 
-// Steps take longer with all remedies, and a day with ferries may need both kinds of search.
+// Steps take longer with all remedies, and a day with ferries gets both kinds of search.
 fn is_thrifty(today: Day, solver: Solver) -> Bool {
   solver.remedies is :all or not today.ferries.is_empty()
 }
