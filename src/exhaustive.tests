@@ -1,6 +1,7 @@
 // A slow model that finds the best score by trying every route for every aircraft. It's written
 // from the rules, knows nothing of lines or trades, and calls none of the program's logic.
 import ./day { Aircraft, AirportId, Day, Ferry }
+import ./plan { Leg, Plan, Service }
 
 // A stay on the ground, whose end isn't known yet.
 data Stay { airport: AirportId, since: Int, ready: Int }
@@ -84,6 +85,55 @@ pub fn can_stand_still(today: Day, number: Int) -> Bool {
   routes_of(today, number, []).any(route => route.flown == 0)
 }
 
+// Says whether a flight that the plan cancels could take the place of a ferry between the same
+// airports, for the same score or less, with that plane's day timed in any way.
+pub fn is_wasteful(today: Day, shown: Plan) -> Bool {
+  for number, route in shown.routes {
+    legs = route.filter(leg => leg.service is not :flight(id) or today.flights[id].actual is none)
+    for i, leg in legs {
+      :ferry(ferry) = leg.service else continue
+      for id in shown.canceled.flat_map(trip => trip) {
+        flight = today.flights[id]
+        if (flight.from, flight.to) != (ferry.from, ferry.to) { continue }
+        var services = legs.map(other => other.service)
+        services[i] = :flight(id)
+        score = legs.sum(other => score_of(today, number, other))
+          + flight.passengers * today.weights.canceled_passenger
+        if timings(today, number, services).any(timed => timed.score <= score) { return true }
+      }
+    }
+  }
+
+  false
+}
+
+fn score_of(today: Day, number: Int, leg: Leg) -> Int {
+  :flight(id) = leg.service else return (leg.lands - leg.departs) * today.weights.ferry_minute
+  flight = today.flights[id]
+  (leg.departs - flight.departs) * flight.passengers
+    + if Int(flight.aircraft) == number { 0 } else { today.weights.swapped_flight }
+}
+
+// Returns the routes on which an aircraft flies just these, in this order, and keeps every rule.
+fn timings(today: Day, number: Int, services: [Service]) -> List<Route> {
+  aircraft = today.aircraft[number]
+  var routes: List<Route> = [Route { stay: first_stay(today, number), flown: 0, kept: 0, score: 0 }]
+  for service in services {
+    routes = routes.flat_map(route => match service {
+      :flight(id) => after_flight(today, number, route, Int(id))
+      :ferry(id) => after_ferry(today, aircraft, route, today.ferries[id])
+    })
+
+    routes = Set.of(routes).keys()
+  }
+
+  routes.filter(route => keeps_maintenance(today, aircraft, route))
+}
+
+fn keeps_maintenance(today: Day, aircraft: Aircraft, route: Route) -> Bool {
+  (route.kept | covered(today, aircraft, route.stay, 99_999)) == (1 << aircraft.appointments.size) - 1
+}
+
 fn stand(aircraft: Aircraft, airport: AirportId) -> Text { "{aircraft.kind} at {Int(airport)}" }
 
 fn first_stay(today: Day, number: Int) -> Stay {
@@ -107,7 +157,6 @@ fn first_stay(today: Day, number: Int) -> Stay {
 // Returns an aircraft's cheapest route for each set of flights, and airport for the night.
 fn routes_of(today: Day, number: Int, ferries: [Ferry]) -> List<Route> {
   aircraft = today.aircraft[number]
-  all_kept = (1 << aircraft.appointments.size) - 1
   var waiting = Deque<Route>(), seen = Map<(Int, AirportId, Int), List<Route>>()
   var cheapest = Map<(Int, AirportId), Route>()
   waiting.push_back(Route { stay: first_stay(today, number), flown: 0, kept: 0, score: 0 })
@@ -119,7 +168,7 @@ fn routes_of(today: Day, number: Int, ferries: [Ferry]) -> List<Route> {
     }
 
     alike.push(route)
-    if (route.kept | covered(today, aircraft, route.stay, 99_999)) == all_kept {
+    if keeps_maintenance(today, aircraft, route) {
       edit best = cheapest.get_or_insert((route.flown, route.stay.airport), route)
       if route.score < best.score { best = route }
     }
@@ -135,31 +184,33 @@ data Hop { from: AirportId, to: AirportId, earliest: Int, minutes: Int }
 
 // Returns the routes that have one more flight or ferry.
 fn extensions(today: Day, number: Int, route: Route, ferries: [Ferry]) -> List<Route> {
-  aircraft = today.aircraft[number]
   var longer = List<Route>()
-  for f, flight in today.flights {
-    if flight.actual is not none or (route.flown & (1 << f)) != 0 { continue }
-    if flight.passengers > (aircraft.seats else 99_999) { continue }
-    if today.aircraft[Int(flight.aircraft)].kind != aircraft.kind { continue }
-
-    minutes = flight.arrives - flight.departs
-    hop = Hop { from: flight.from, to: flight.to, earliest: flight.departs, minutes }
-    swap_score = if Int(flight.aircraft) == number { 0 } else { today.weights.swapped_flight }
-    for next in after(today, aircraft, route, hop) {
-      score = next.score + (next.stay.since - flight.arrives) * flight.passengers + swap_score
-      longer.push(Route { ..next, flown: next.flown | (1 << f), score })
-    }
-  }
-
-  for ferry in ferries {
-    earliest = ferry.earliest else today.now
-    hop = Hop { from: ferry.from, to: ferry.to, earliest, minutes: ferry.minutes }
-    for next in after(today, aircraft, route, hop) {
-      longer.push(Route { ..next, score: next.score + ferry.minutes * today.weights.ferry_minute })
-    }
-  }
-
+  for f in 0..today.flights.size { longer.append(after_flight(today, number, route, f)) }
+  for ferry in ferries { longer.append(after_ferry(today, today.aircraft[number], route, ferry)) }
   longer
+}
+
+fn after_flight(today: Day, number: Int, route: Route, f: Int) -> List<Route> {
+  (aircraft, flight) = (today.aircraft[number], today.flights[f])
+  if flight.actual is not none or (route.flown & (1 << f)) != 0 { return [] }
+  if flight.passengers > (aircraft.seats else 99_999) { return [] }
+  if today.aircraft[Int(flight.aircraft)].kind != aircraft.kind { return [] }
+
+  minutes = flight.arrives - flight.departs
+  hop = Hop { from: flight.from, to: flight.to, earliest: flight.departs, minutes }
+  swap_score = if Int(flight.aircraft) == number { 0 } else { today.weights.swapped_flight }
+  after(today, aircraft, route, hop).map(next => {
+    score = next.score + (next.stay.since - flight.arrives) * flight.passengers + swap_score
+    Route { ..next, flown: next.flown | (1 << f), score }
+  })
+}
+
+fn after_ferry(today: Day, aircraft: Aircraft, route: Route, ferry: Ferry) -> List<Route> {
+  earliest = ferry.earliest else today.now
+  hop = Hop { from: ferry.from, to: ferry.to, earliest, minutes: ferry.minutes }
+  after(today, aircraft, route, hop).map(next => {
+    Route { ..next, score: next.score + ferry.minutes * today.weights.ferry_minute }
+  })
 }
 
 fn after(today: Day, aircraft: Aircraft, route: Route, hop: Hop) -> List<Route> {

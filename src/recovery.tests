@@ -518,3 +518,25 @@ test "listing a ferry that's of no use doesn't lose the plan that has the fleet 
 
   expect missed == []
 }
+
+// Draws one of each kind of small day, with ferries.
+fn ferry_days(seed: Int) -> List<Day> {
+  [random_day(seed, 3, 3), odd_day(seed), tangled_day(seed), lone_day(seed)].map(
+    today => with_ferries(today, seed)
+  )
+}
+
+test "no plan that's shown is wasteful, by the exhaustive model" {
+  set_time_limit(120s)
+  var wasteful = List<Int>()
+  first = 25 * each(0..4)
+  for seed in first..first + 25 {
+    for today in ferry_days(seed) {
+      if best_plans(today).any(shown => exhaustive.is_wasteful(today, shown)) {
+        wasteful.push(seed)
+      }
+    }
+  }
+
+  expect wasteful == []
+}
