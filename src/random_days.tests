@@ -255,6 +255,13 @@ pub fn with_ferries(take today: Day, seed: Int) -> Day {
   today
 }
 
+// Draws one of each kind of small day, with ferries.
+pub fn ferry_days(seed: Int) -> List<Day> {
+  [random_day(seed, 3, 3), odd_day(seed), tangled_day(seed), lone_day(seed)].map(
+    today => with_ferries(today, seed)
+  )
+}
+
 fn curfew(edit rng: random.Rng) -> Text {
   from = 30 * rng.between(30, 47)
   match rng.below(4) {

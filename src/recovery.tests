@@ -3,7 +3,7 @@ import ./clock { format }
 import ./day { Ferry }
 import ./exhaustive
 import ./input
-import ./random_days { lone_day, odd_day, random_day, tangled_day, with_ferries }
+import ./random_days { ferry_days, lone_day, odd_day, random_day, tangled_day, with_ferries }
 import ./helpers { ferries_before_now, noon_with, plan_of, summary }
 
 // With this edit, no other aircraft can stand in for the grounded one.
@@ -517,13 +517,6 @@ test "listing a ferry that's of no use doesn't lose the plan that has the fleet 
   }
 
   expect missed == []
-}
-
-// Draws one of each kind of small day, with ferries.
-fn ferry_days(seed: Int) -> List<Day> {
-  [random_day(seed, 3, 3), odd_day(seed), tangled_day(seed), lone_day(seed)].map(
-    today => with_ferries(today, seed)
-  )
 }
 
 test "no plan that's shown is wasteful, by the exhaustive model" {

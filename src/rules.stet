@@ -48,7 +48,7 @@ fn times_flown(plan: Plan, flight: Int) -> Int {
 
 fn is_flight(leg: Leg, flight: Int) -> Bool { leg.service is :flight(id) and Int(id) == flight }
 
-fn has_departed(today: Day, leg: Leg) -> Bool {
+pub fn has_departed(today: Day, leg: Leg) -> Bool {
   leg.service is :flight(id) and today.flights[id].actual is not none
 }
 
@@ -86,7 +86,7 @@ fn are_departed_flights_unchanged(today: Day, plan: Plan) -> Bool {
 }
 
 // Returns where an aircraft is once it has flown the first `count` legs of its route.
-fn position(today: Day, aircraft: Aircraft, route: [Leg], count: Int) -> AirportId {
+pub fn position(today: Day, aircraft: Aircraft, route: [Leg], count: Int) -> AirportId {
   if count == 0 { aircraft.starts_at } else { route[count - 1].to(today) }
 }
 
@@ -120,7 +120,7 @@ fn respects_curfews(today: Day, leg: Leg) -> Bool {
 }
 
 // One stay on the ground has to cover all that's left of the appointment.
-fn attends(today: Day, aircraft: Aircraft, route: [Leg], visit: Appointment) -> Bool {
+pub fn attends(today: Day, aircraft: Aircraft, route: [Leg], visit: Appointment) -> Bool {
   any i in 0..=route.size {
     position(today, aircraft, route, i) == visit.airport
       and (i == 0 or route[i - 1].lands <= max(visit.from, today.now))
@@ -128,7 +128,7 @@ fn attends(today: Day, aircraft: Aircraft, route: [Leg], visit: Appointment) -> 
   }
 }
 
-fn is_fit_to_fly(today: Day, aircraft: Aircraft, leg: Leg) -> Bool {
+pub fn is_fit_to_fly(today: Day, aircraft: Aircraft, leg: Leg) -> Bool {
   if has_departed(today, leg) { return true }
 
   is_repaired = match aircraft.status {
