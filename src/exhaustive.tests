@@ -131,7 +131,8 @@ fn timings(today: Day, number: Int, services: [Service]) -> List<Route> {
 }
 
 fn keeps_maintenance(today: Day, aircraft: Aircraft, route: Route) -> Bool {
-  (route.kept | covered(today, aircraft, route.stay, 99_999)) == (1 << aircraft.appointments.size) - 1
+  (route.kept | covered(today, aircraft, route.stay, 99_999))
+    == (1 << aircraft.appointments.size) - 1
 }
 
 fn stand(aircraft: Aircraft, airport: AirportId) -> Text { "{aircraft.kind} at {Int(airport)}" }
@@ -186,7 +187,10 @@ data Hop { from: AirportId, to: AirportId, earliest: Int, minutes: Int }
 fn extensions(today: Day, number: Int, route: Route, ferries: [Ferry]) -> List<Route> {
   var longer = List<Route>()
   for f in 0..today.flights.size { longer.append(after_flight(today, number, route, f)) }
-  for ferry in ferries { longer.append(after_ferry(today, today.aircraft[number], route, ferry)) }
+  for ferry in ferries {
+    longer.append(after_ferry(today, today.aircraft[number], route, ferry))
+  }
+
   longer
 }
 

@@ -7,6 +7,7 @@ import ./roster { Detour, Roster }
 import ./rules
 import ./search
 import ./timing
+import ./waste
 
 const max_plans = 3
 
@@ -16,9 +17,14 @@ const ways_per_line = 16
 // A plan that hasn't been written out yet.
 data Proposal { cost: Cost, approach: u64, roster: Int, detour: Detour? }
 
+fn Proposal.plan(self, today: Day, rosters: [Roster]) -> Plan {
+  rosters[@roster].plan(today, @detour)
+}
+
 // Returns the best plans that were found, with the best first.
 pub fn best_plans(today: Day) -> List<Plan> {
   claim every chosen in result { rules.is_safe(today, chosen) }
+  claim every chosen in result { waste.find(today, chosen) is none }
   claim result.size <= 3
   claim every chosen in result {
     rules.planes_lacking(today, chosen) == rules.planes_lacking(today, result[0])
@@ -42,6 +48,7 @@ pub fn best_plans(today: Day) -> List<Plan> {
 
 // Each kind of search finds good plans that the other one misses, so a day with ferries gets both.
 fn find_plans(today: Day) -> List<Plan> {
+  claim every chosen in result { waste.find(today, chosen) is none }
   claim result.size <= 3
 
   var rosters = if must_be_short(today) { [] } else { find_rosters(today, :round_trips) }
@@ -76,15 +83,28 @@ fn find_rosters(today: Day, remedies: Remedies) -> List<Roster> {
   []
 }
 
-// Takes the cheapest plans, but a near twin of one that's taken only fills a place that's left
-// over.
 fn choose(today: Day, rosters: [Roster], proposals: [Proposal]) -> List<Plan> {
+  var plans = List<Plan>()
+  for pick in shortlist(today, rosters, proposals) {
+    if plans.size == max_plans { break }
+    candidate = pick.plan(today, rosters)
+    if waste.find(today, candidate) is none { plans.push(candidate) }
+  }
+
+  plans
+}
+
+// Takes the cheapest plans, but a near twin of one that's taken only fills a place that's left
+// over. A wasteful plan fills no place, and is taken like any other so that it hides the same ones.
+fn shortlist(today: Day, rosters: [Roster], proposals: [Proposal]) -> List<Proposal> {
   var chosen = List<Proposal>(), twins = List<Proposal>(), footprints = List<Set<Effect>>()
+  var filled = 0
   for proposal in proposals {
-    if chosen.size == max_plans or proposal.cost.stranded > proposals[0].cost.stranded { break }
+    if filled == max_plans or proposal.cost.stranded > proposals[0].cost.stranded { break }
 
     // A better plan with more changes piled on top isn't another choice.
-    effects = footprint(today, rosters[proposal.roster].plan(today, proposal.detour))
+    candidate = proposal.plan(today, rosters)
+    effects = footprint(today, candidate)
     if footprints.any(better => effects.has_all(better)) { continue }
     footprints.push(effects)
 
@@ -92,10 +112,11 @@ fn choose(today: Day, rosters: [Roster], proposals: [Proposal]) -> List<Plan> {
       twins.push(proposal)
     } else {
       chosen.push(proposal)
+      if waste.find(today, candidate) is none { filled += 1 }
     }
   }
 
-  (chosen + twins).first_items(max_plans).map(pick => rosters[pick.roster].plan(today, pick.detour))
+  chosen + twins
 }
 
 // On a large day there are many of these, and they'd leave the controller no real choice.
