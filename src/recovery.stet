@@ -56,7 +56,7 @@ fn find_plans(today: Day) -> List<Plan> {
   if not is_done { rosters.append(find_rosters(today, :all)) }
 
   var solver = Solver(today, remedies: if is_done { :round_trips } else { :all })
-  choose(today, rosters, ranked_proposals(today, edit solver, rosters))
+  choose(today, edit solver, rosters)
 }
 
 // Says whether some airport has more planes of a type that won't fly again than it has places for.
@@ -83,9 +83,30 @@ fn find_rosters(today: Day, remedies: Remedies) -> List<Roster> {
   []
 }
 
-fn choose(today: Day, rosters: [Roster], proposals: [Proposal]) -> List<Plan> {
+// Returns the plans to show, none of which is wasteful.
+fn choose(today: Day, edit solver: Solver, take rosters: List<Roster>) -> List<Plan> {
+  var proposals = ranked_proposals(today, edit solver, rosters)
+  var picks = shortlist(today, rosters, proposals)
+  best = copy picks.first_items(max_plans).min_by(pick => {
+    (rules.planes_lacking(today, pick.plan(today, rosters)), pick.cost.score)
+  }) else return []
+
+  // If the best plan is wasteful, the search missed a better one, and the next might be far worse.
+  if waste.find(today, best.plan(today, rosters)) is not none {
+    mended = rosters[best.roster].without_waste(today, edit solver, best.detour)
+    proposals.insert(0, Proposal {
+      cost: mended.cost,
+      approach: mended.approach,
+      roster: rosters.size,
+      detour: none,
+    })
+
+    rosters.push(mended)
+    picks = shortlist(today, rosters, proposals)
+  }
+
   var plans = List<Plan>()
-  for pick in shortlist(today, rosters, proposals) {
+  for pick in picks {
     if plans.size == max_plans { break }
     candidate = pick.plan(today, rosters)
     if waste.find(today, candidate) is none { plans.push(candidate) }

@@ -4,7 +4,7 @@ import ./day { Ferry }
 import ./exhaustive
 import ./input
 import ./random_days { ferry_days, lone_day, odd_day, random_day, tangled_day, with_ferries }
-import ./helpers { ferries_before_now, noon_with, plan_of, summary }
+import ./helpers { ferries_before_now, flight_id, noon_with, plan_of, summary }
 
 // With this edit, no other aircraft can stand in for the grounded one.
 const only_of_its_type = ("A320", "B737")
@@ -177,7 +177,7 @@ test "loads and weights don't decide whether a plan is found" {
 type Outcome = (Int, Int)
 
 fn best_outcome(today: Day) -> Outcome? {
-  best_plans(today).first().map(best => (rules.planes_lacking(today, best), best.cost(today).score))
+  best_plans(today).first().map(best => outcome_of(today, best))
 }
 
 // The search isn't exhaustive, so this holds for nearly all small days and not for every one.
@@ -532,4 +532,71 @@ test "no plan that's shown is wasteful, by the exhaustive model" {
   }
 
   expect wasteful == []
+}
+
+fn outcome_of(today: Day, shown: Plan) -> Outcome {
+  (rules.planes_lacking(today, shown), shown.cost(today).score)
+}
+
+// A search seldom ends on a wasteful plan, so each roster stands here for all that one found.
+test "whatever the search found, the first plan is no worse for leaving wasteful ones out" {
+  set_time_limit(120s)
+  var mended = 0
+  first = 25 * each(0..4)
+  for seed in first..first + 25 {
+    for today in ferry_days(seed) {
+      var solver = Solver(today, remedies: :all)
+      for base in search.rosters(today, edit solver).filter(base => base.cost.stuck == 0) {
+        found = base.plan(today, none)
+        if not exhaustive.is_wasteful(today, found) { continue }
+        mended += 1
+        plans = choose(today, edit solver, [base])
+        expect plans.first() is some(best) and outcome_of(today, best) <= outcome_of(today, found)
+        for shown in plans {
+          expect rules.is_safe(today, shown) and not exhaustive.is_wasteful(today, shown)
+        }
+      }
+    }
+  }
+
+  expect mended > 500
+}
+
+// G1 and G2 are both left standing. But G2 stands where G1 is due, so one plane is lacking, unless
+// P1 takes that place too. The cheaper plan does that, and the other has P2 fly F3's route empty.
+test "a wasteful plan is mended if it lacks the fewest planes, though it isn't the cheapest" {
+  fleet = [("G1", "AAA"), ("G2", "HUB"), ("P1", "CCC"), ("P2", "HUB")].map(((tail, airport)) => {
+    "\{\"tail\": \"{tail}\", \"type\": \"A320\", \"turnaround\": 30, \"starts_at\": \"{airport}\"}"
+  })
+
+  flights = [
+    ("F1", "G1", "AAA", "HUB"),
+    ("F2", "G2", "HUB", "BBB"),
+    ("F3", "P2", "HUB", "BBB"),
+  ].map(((id, tail, from, to)) => {
+    "\{\"id\": \"{id}\", \"aircraft\": \"{tail}\", \"from\": \"{from}\", \"to\": \"{to}\", "
+      + `"departs": "13:00", "arrives": "14:00", "passengers": 100}`
+  })
+
+  today = input.read_day(
+    "\{{ferries_before_now(["CCC-HUB 60", "HUB-BBB 60"])}: \"12:00\", "
+      + `"day_ends": "23:00", "grounded": [{"aircraft": "G1"}, {"aircraft": "G2"}],`
+      + `"airports": [{"code": "HUB"}, {"code": "AAA"}, {"code": "BBB"}, {"code": "CCC"}],`
+      + "\"aircraft\": [{fleet.join(",")}], \"flights\": [{flights.join(",")}]}"
+  )
+  var solver = Solver(today, remedies: :all)
+  rosters = [[(0, "F1", 3), (2, "", 0)], [(1, "F2 F3", 2), (3, "", 2)]].map(duties => {
+    var changed = Roster.as_scheduled(today, edit solver)
+    for (a, names, end) in duties {
+      line = names.words().map(name => flight_id(today, name))
+      duty = Duty { aircraft: AircraftId(a), flights: line, end: AirportId(end) }
+      changed.assign(roster.Line(today, edit solver, duty))
+    }
+
+    changed
+  })
+
+  expect rosters.map(base => outcome_of(today, base.plan(today, none)))
+    == [(2, 66_000), (1, 96_000)]
+  expect outcome_of(today, choose(today, edit solver, rosters)[0]) == (1, 60_500)
 }

@@ -5,6 +5,7 @@ import ./day { AircraftId, Day, FlightId }
 import ./line { Duty, Solver, StuckCharge, Way }
 import ./plan { Cost, Leg, Plan }
 import ./trades { Chain }
+import ./waste
 
 pub data Line {
   aircraft: AircraftId,
@@ -150,4 +151,57 @@ pub fn Roster.plan(self, today: Day, detour: Detour?) -> Plan {
   }
 
   Plan { routes, canceled: canceled.trips(today, dropped) }
+}
+
+// Returns a roster whose plan isn't wasteful, and costs no more than this one's with the detour.
+pub fn Roster.without_waste(self, today: Day, edit solver: Solver, detour: Detour?) -> Roster {
+  require solver.remedies is :all
+
+  // The line may have been solved with fewer remedies than its detour had.
+  var mended = self
+  if detour is some(other) {
+    mended.give(today, edit solver, other.aircraft, @lines[Int(other.aircraft)].chain.flights)
+  }
+
+  loop {
+    wasteful = mended.plan(today, none)
+    found = waste.find(today, wasteful) else return mended
+    before = mended.cost
+    earlier = wasteful.routes[Int(found.aircraft)][..found.ferry].filter_map(leg => leg.flight())
+    mended.move_flight(today, edit solver, found.flight, found.aircraft, earlier)
+    if mended.cost >= before { panic("the solver missed a way to fly a line") }
+  }
+}
+
+// Moves a flight to an aircraft's line, just after any of the `earlier` ones that are in it.
+fn Roster.move_flight(
+  edit self,
+  today: Day,
+  edit solver: Solver,
+  flight: FlightId,
+  to: AircraftId,
+  earlier: [FlightId],
+) {
+  from = copy @lines.first_where(line => line.chain.flights.has(flight))
+    else panic("each flight is in a line")
+  @give(today, edit solver, from.aircraft, from.chain.flights.filter(id => id != flight))
+
+  var flights = copy @lines[Int(to)].chain.flights
+  flights.insert(
+    if flights.find_last_where(id => earlier.has(id)) is some(at) { at + 1 } else { 0 },
+    flight,
+  )
+  @give(today, edit solver, to, flights)
+}
+
+// Gives an aircraft these flights, and leaves it the same place tonight.
+fn Roster.give(
+  edit self,
+  today: Day,
+  edit solver: Solver,
+  aircraft: AircraftId,
+  flights: [FlightId],
+) {
+  end = @lines[Int(aircraft)].chain.end
+  @assign(Line(today, edit solver, Duty { aircraft, flights, end }))
 }
