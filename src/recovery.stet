@@ -21,6 +21,14 @@ fn Proposal.plan(self, today: Day, rosters: [Roster]) -> Plan {
   rosters[@roster].plan(today, @detour)
 }
 
+fn Proposal.planes_lacking(self, today: Day, rosters: [Roster]) -> Int {
+  rules.planes_lacking(today, @plan(today, rosters))
+}
+
+fn Proposal.is_wasteful(self, today: Day, rosters: [Roster]) -> Bool {
+  waste.find(today, @plan(today, rosters)) is not none
+}
+
 // Returns the best plans that were found, with the best first.
 pub fn best_plans(today: Day) -> List<Plan> {
   claim every chosen in result { rules.is_safe(today, chosen) }
@@ -85,47 +93,51 @@ fn find_rosters(today: Day, remedies: Remedies) -> List<Roster> {
 
 // Returns the plans to show, none of which is wasteful.
 fn choose(today: Day, edit solver: Solver, take rosters: List<Roster>) -> List<Plan> {
-  var proposals = ranked_proposals(today, edit solver, rosters)
-  var picks = shortlist(today, rosters, proposals)
-  best = copy picks.first_items(max_plans).min_by(pick => {
-    (rules.planes_lacking(today, pick.plan(today, rosters)), pick.cost.score)
-  }) else return []
+  var proposals = ranked_proposals(today, edit solver, rosters), checked = 0
+  loop {
+    var picks = shortlist(today, rosters, proposals, _ => true)
+    best = copy picks.min_by(pick => (pick.planes_lacking(today, rosters), pick.cost.score))
+      else return []
+    if not best.is_wasteful(today, rosters) {
+      if picks.any(pick => pick.is_wasteful(today, rosters)) {
+        picks = shortlist(today, rosters, proposals, pick => not pick.is_wasteful(today, rosters))
+      }
 
-  // If the best plan is wasteful, the search missed a better one, and the next might be far worse.
-  if waste.find(today, best.plan(today, rosters)) is not none {
-    mended = rosters[best.roster].without_waste(today, edit solver, best.detour)
-    proposals.insert(0, Proposal {
-      cost: mended.cost,
-      approach: mended.approach,
-      roster: rosters.size,
-      detour: none,
-    })
+      return picks.map(pick => pick.plan(today, rosters))
+    }
 
-    rosters.push(mended)
-    picks = shortlist(today, rosters, proposals)
+    // The search missed a better plan. That has to rank as high as this one, which may lack fewer
+    // planes than it strands.
+    var better = rosters[best.roster].without_waste(today, edit solver, best.detour)
+    better.cost.stranded = best.planes_lacking(today, rosters)
+
+    // All of the rosters may share the waste, and leave no next plan to move up.
+    others = rosters[checked..]
+      .filter(base => waste.find(today, base.plan(today, none)) is not none)
+      .map(base => base.without_waste(today, edit solver, none))
+    checked = rosters.size
+    rosters.push(better)
+    rosters.append(others)
+    proposals.append(ranked_proposals(today, edit solver, rosters, from: checked))
+    proposals.sort_with((a, b) => a.cost < b.cost)
   }
-
-  var plans = List<Plan>()
-  for pick in picks {
-    if plans.size == max_plans { break }
-    candidate = pick.plan(today, rosters)
-    if waste.find(today, candidate) is none { plans.push(candidate) }
-  }
-
-  plans
 }
 
 // Takes the cheapest plans, but a near twin of one that's taken only fills a place that's left
-// over. A wasteful plan fills no place, and is taken like any other so that it hides the same ones.
-fn shortlist(today: Day, rosters: [Roster], proposals: [Proposal]) -> List<Proposal> {
+// over. A plan that may not be shown fills no place, but has its usual effect on worse ones.
+fn shortlist(
+  today: Day,
+  rosters: [Roster],
+  proposals: [Proposal],
+  may_show: fn(Proposal) -> Bool,
+) -> List<Proposal> {
   var chosen = List<Proposal>(), twins = List<Proposal>(), footprints = List<Set<Effect>>()
   var filled = 0
   for proposal in proposals {
     if filled == max_plans or proposal.cost.stranded > proposals[0].cost.stranded { break }
 
     // A better plan with more changes piled on top isn't another choice.
-    candidate = proposal.plan(today, rosters)
-    effects = footprint(today, candidate)
+    effects = footprint(today, proposal.plan(today, rosters))
     if footprints.any(better => effects.has_all(better)) { continue }
     footprints.push(effects)
 
@@ -133,11 +145,11 @@ fn shortlist(today: Day, rosters: [Roster], proposals: [Proposal]) -> List<Propo
       twins.push(proposal)
     } else {
       chosen.push(proposal)
-      if waste.find(today, candidate) is none { filled += 1 }
+      if may_show(proposal) { filled += 1 }
     }
   }
 
-  chosen + twins
+  copy (chosen + twins).filter(may_show).first_items(max_plans)
 }
 
 // On a large day there are many of these, and they'd leave the controller no real choice.
@@ -146,10 +158,16 @@ fn is_near_twin(proposal: Proposal, better: Proposal) -> Bool {
     and proposal.cost.score - better.cost.score <= better.cost.score / 10
 }
 
-fn ranked_proposals(today: Day, edit solver: Solver, rosters: [Roster]) -> List<Proposal> {
+// Leaves out the rosters before position `from`.
+fn ranked_proposals(
+  today: Day,
+  edit solver: Solver,
+  rosters: [Roster],
+  from: Int = 0,
+) -> List<Proposal> {
   var proposals = List<Proposal>()
   for position, base in rosters {
-    if base.cost.stuck > 0 { continue }
+    if position < from or base.cost.stuck > 0 { continue }
     proposals.push(Proposal {
       cost: base.cost,
       approach: base.approach,

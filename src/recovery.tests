@@ -562,6 +562,17 @@ test "whatever the search found, the first plan is no worse for leaving wasteful
   expect mended > 500
 }
 
+// Each duty is a tail, the names of its flights, and its airport for the night.
+fn reassign(today: Day, edit solver: Solver, edit base: Roster, duties: [(Str, Str, Str)]) {
+  for (tail, names, code) in duties {
+    aircraft = today.aircraft.find_where(plane => plane.tail == tail) else panic("no such plane")
+    end = today.airports.find_where(airport => airport.code == code) else panic("no such airport")
+    flights = names.words().map(name => flight_id(today, name))
+    duty = Duty { aircraft: AircraftId(aircraft), flights, end: AirportId(end) }
+    base.assign(roster.Line(today, edit solver, duty))
+  }
+}
+
 // G1 and G2 are both left standing. But G2 stands where G1 is due, so one plane is lacking, unless
 // P1 takes that place too. The cheaper plan does that, and the other has P2 fly F3's route empty.
 test "a wasteful plan is mended if it lacks the fewest planes, though it isn't the cheapest" {
@@ -585,18 +596,30 @@ test "a wasteful plan is mended if it lacks the fewest planes, though it isn't t
       + "\"aircraft\": [{fleet.join(",")}], \"flights\": [{flights.join(",")}]}"
   )
   var solver = Solver(today, remedies: :all)
-  rosters = [[(0, "F1", 3), (2, "", 0)], [(1, "F2 F3", 2), (3, "", 2)]].map(duties => {
-    var changed = Roster.as_scheduled(today, edit solver)
-    for (a, names, end) in duties {
-      line = names.words().map(name => flight_id(today, name))
-      duty = Duty { aircraft: AircraftId(a), flights: line, end: AirportId(end) }
-      changed.assign(roster.Line(today, edit solver, duty))
-    }
-
-    changed
-  })
-
+  var rosters = List.filled(2, Roster.as_scheduled(today, edit solver))
+  reassign(today, edit solver, edit rosters[0], [("G1", "F1", "CCC"), ("P1", "", "HUB")])
+  reassign(today, edit solver, edit rosters[1], [("G2", "F2 F3", "BBB"), ("P2", "", "BBB")])
   expect rosters.map(base => outcome_of(today, base.plan(today, none)))
     == [(2, 66_000), (1, 96_000)]
   expect outcome_of(today, choose(today, edit solver, rosters)[0]) == (1, 60_500)
+}
+
+// Beside the example's day, P1's flight is canceled in every roster, and P2 flies its route empty.
+test "waste that all of the rosters share costs the controller none of the three plans" {
+  fleet = `"aircraft": [{"tail": "P1", "type": "E190", "turnaround": 30, "starts_at": "AMS"}, `
+    + `{"tail": "P2", "type": "E190", "turnaround": 30, "starts_at": "AMS"}, `
+  flights = `"flights": [{"id": "F1", "aircraft": "P1", "from": "AMS", "to": "EDI",`
+    + `"departs": "13:00", "arrives": "14:00", "passengers": 90}, `
+  routes = ferries_before_now(["AMS-EDI 60"])
+  today =
+    noon_with([(`"aircraft": [`, fleet[..]), (`"flights": [`, flights[..]), (`"now"`, routes[..])])
+  var solver = Solver(today, remedies: :all)
+  var rosters = find_rosters(today, :all)
+  for edit base in rosters {
+    reassign(today, edit solver, edit base, [("P1", "F1", "AMS"), ("P2", "", "EDI")])
+    expect exhaustive.is_wasteful(today, base.plan(today, none))
+  }
+
+  expect choose(today, edit solver, rosters).map(shown => shown.cost(today).score)
+    == [11_940, 14_575, 24_900]
 }
