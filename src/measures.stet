@@ -28,7 +28,7 @@ pub spec fn delay_of(today: Day, leg: Leg) -> Int {
   if flight.actual is none { leg.departs - flight.departs } else { 0 }
 }
 
-spec fn Measure.of_leg(self, today: Day, a: Int, leg: Leg) -> Int {
+pub spec fn Measure.of_leg(self, today: Day, a: Int, leg: Leg) -> Int {
   :flight(id) = leg.service else return 0
   flight = today.flights.get(Int(id)) else return 0
   if flight.actual is not none { return 0 }

@@ -93,6 +93,9 @@ fn find_rosters(today: Day, remedies: Remedies) -> List<Roster> {
 
 // Returns the plans to show, none of which is wasteful.
 fn choose(today: Day, edit solver: Solver, take rosters: List<Roster>) -> List<Plan> {
+  claim every chosen in result { waste.find(today, chosen) is none }
+  claim result.size <= 3
+
   var proposals = ranked_proposals(today, edit solver, rosters), checked = 0
   loop {
     var picks = shortlist(today, rosters, proposals, _ => true)
@@ -131,6 +134,8 @@ fn shortlist(
   proposals: [Proposal],
   may_show: fn(Proposal) -> Bool,
 ) -> List<Proposal> {
+  claim result.size <= 3 and every pick in result { may_show(pick) }
+
   var chosen = List<Proposal>(), twins = List<Proposal>(), footprints = List<Set<Effect>>()
   var filled = 0
   for proposal in proposals {

@@ -130,7 +130,7 @@ fn longest_wait(curfews: [Curfew], minute: Minute) -> Int {
   wait
 }
 
-spec fn can_leave(today: Day, flight: Flight, ready: Int, deadline: Int, minute: Int) -> Bool {
+pub spec fn can_leave(today: Day, flight: Flight, ready: Int, deadline: Int, minute: Int) -> Bool {
   lands = minute + flight.arrives - flight.departs
   minute >= ready
     and minute >= flight.departs
@@ -138,7 +138,7 @@ spec fn can_leave(today: Day, flight: Flight, ready: Int, deadline: Int, minute:
     and are_open(today, flight.from, minute, flight.to, lands)
 }
 
-spec fn can_ferry(today: Day, ferry: Ferry, ready: Int, deadline: Int, minute: Int) -> Bool {
+pub spec fn can_ferry(today: Day, ferry: Ferry, ready: Int, deadline: Int, minute: Int) -> Bool {
   minute >= ready
     and (ferry.earliest is not some(earliest) or minute >= earliest)
     and minute + ferry.minutes <= deadline
