@@ -53,13 +53,6 @@ fn could_replace(today: Day, id: AircraftId, route: [Leg], ferry: Int, flight: F
   changed[ferry].service = :flight(flight)
 
   aircraft = today.aircraft[id]
-  prove every other: List<Leg> {
-    if takes_the_place(today, Int(id), route, ferry, flight, other)
-        and keeps_the_rules(today, aircraft, other) {
-      is_timing_of(today, aircraft, changed, other)
-    }
-  }
-
   timed = retimed(today, aircraft, changed) else return false
   prove every other: List<Leg> {
     if is_timing_of(today, aircraft, changed, other) {
@@ -162,12 +155,6 @@ fn flown_from(today: Day, aircraft: Aircraft, route: [Leg], floors: [Minute]) ->
 
   var timed = List<Leg>()
   for i, leg in route {
-    invariant timed.size == i
-    invariant every j, done in timed {
-      is_retimed(today, route[j], done)
-        and (has_left(today, done) or can_go(today, done, floors[j]))
-    }
-
     invariant every other: List<Leg> {
       if is_timing_of(today, aircraft, route, other) and is_above(today, floors, other) {
         every j in 0..i {

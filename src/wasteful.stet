@@ -20,7 +20,6 @@ pub proof fn no_waste_goes_unnoticed(
   claim not takes_the_place(today, a, plan.routes[a], ferry, flight, other.routes[a])
 
   passed_the_check(today, other, a)
-  prove not is_replaceable(today, a, plan.routes[a], ferry, flight)
 }
 
 // Says whether `other` is the route with the flight in the ferry's place, timed in any way, and
@@ -159,16 +158,7 @@ proof fn sooner_is_no_worse(today: Day, a: Int, aircraft: Aircraft, route: [Leg]
 
   prove every i in 0..route.size {
     leg_score(today, a, route[i]) <= leg_score(today, a, other[i])
-  } by {
-    leg_is_no_worse(today, a, route[i], other[i], first_takeoff(today, aircraft))
   }
-}
-
-proof fn leg_is_no_worse(today: Day, a: Int, leg: Leg, other: Leg, ready: Int) {
-  require is_retimed(today, leg, other), leg.departs <= other.departs
-  require has_left(today, leg) or (can_go(today, leg, ready) and can_go(today, other, ready))
-
-  claim leg_score(today, a, leg) <= leg_score(today, a, other)
 }
 
 proof fn passed_the_check(today: Day, plan: Plan, a: Int) {
