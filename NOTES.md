@@ -1,7 +1,8 @@
 # Notes
 
 ## Open questions
-None.
+- Should a wasteful plan still push its near twins back? It does, since it's to hide the worse plans
+  that it hid before. Such a twin is shown only if there aren't three others.
 
 ## Rules that must always hold
 1. Every flight is flown exactly once, or is explicitly canceled.
@@ -24,6 +25,9 @@ None.
     on a plane that's still grounded.
 11. There's a plan whenever every plane that isn't grounded can keep the rules on its own flights,
     and each grounded one keeps its maintenance by standing still.
+12. No wasteful plan is ever printed. README.md says what that is.
+13. Leaving wasteful plans out never loses a file its plan. Its first plan lacks no more planes for
+    it and, if it lacks as many, scores no more.
 
 ## Other rules
 - Fleet position gives way only if no plan is found that keeps it, whatever that plan would score.
@@ -74,6 +78,7 @@ None.
 - A near twin of a better plan is shown only if there aren't three others. That's one that cancels
   the same flights, gives each grounded plane's next flight to the same aircraft, and scores within
   a tenth of it.
+- A wasteful plan counts as a better one in those two rules, though it isn't shown.
 - The same file always gets the same plans.
 - A file that contradicts itself is refused: an unknown field or name, a repeated name, an aircraft
   whose flights don't connect, or a flight still to leave that's due in after `day_ends` or has more
