@@ -1,8 +1,11 @@
 # Notes
 
 ## Open questions
-- Should a wasteful plan still push its near twins back? It does, since it's to hide the worse plans
-  that it hid before. Such a twin is shown only if there aren't three others.
+- May an A321 take an A320's place for the night, if they're of one family? It may not, since
+  families only share flights, and rule 7 counts by type. So an A321 doesn't take an A320's last
+  flight out unless each type still ends up where it's due, even as a last resort.
+- Is a family of one type still refused for an unknown type, a repeat or a plane with no `seats`? It
+  is, since that type is listed. If the file is accepted, such a family changes nothing.
 
 ## Rules that must always hold
 1. Every flight is flown exactly once, or is explicitly canceled.
@@ -11,8 +14,8 @@
 4. Nothing takes off or lands during a curfew.
 5. Every plan keeps what's left of every appointment that starts less than 12 hours after
    `day_ends`.
-6. No flight leaves early, in the past, on a plane that's still grounded, or on a plane of the
-   wrong type or with too few seats.
+6. No flight leaves early, in the past, on a plane that's still grounded, or on a plane with too few
+   seats. It's only ever flown by a plane of its own type or of that type's family.
 7. Exit 0 means that tonight, every airport has as many aircraft of each type as the schedule would
    have left there. Otherwise a plan names every shortage exactly, and lacks no more planes of a
    type than it leaves grounded ones standing.
@@ -28,6 +31,9 @@
 12. No wasteful plan is ever printed. README.md says what that is.
 13. Leaving wasteful plans out never loses a file its plan. Its first plan lacks no more planes for
     it and, if it lacks as many, scores no more.
+14. If a file with `families` is accepted, its first plan is no worse, in that same sense, than the
+    one that it would get without them.
+15. A file with no `families` gets the answer that it got before there were any, as quickly.
 
 ## Other rules
 - Fleet position gives way only if no plan is found that keeps it, whatever that plan would score.
@@ -42,7 +48,7 @@
   delays, swaps and ferries.
 - A plane that's still broken tonight counts as one of its type where it stands, whenever it will be
   repaired. Seats aren't compared overnight, so a smaller plane may take a larger one's place.
-- Only planes of one type trade flights.
+- A file with families may take about twice as long as it would without them.
 - Unless the file gives weights, a canceled passenger counts as 300 passenger-minutes of delay, and
   a swapped flight as 500.
 - The search may be inexact and have no time limit, so long as README.md says so.
@@ -52,8 +58,8 @@
   refused.
 - A delayed flight keeps its scheduled flying time. It may go after flights that were due later.
 - A canceled round trip is any chain of flights back to its first airport. It may have more than two
-  flights, and they may have belonged to different aircraft of one type. A canceled flight is listed
-  as one way only if no round trip can be made of those that are left.
+  flights, and they may have belonged to different aircraft of one type or family. A canceled flight
+  is listed as one way only if no round trip can be made of those that are left.
 - A ferry between two flights that a plane takes from the same aircraft doesn't split their "Swap"
   row.
 - Shortages at one airport go by type alphabetically, whatever its case.
@@ -78,7 +84,9 @@
 - A near twin of a better plan is shown only if there aren't three others. That's one that cancels
   the same flights, gives each grounded plane's next flight to the same aircraft, and scores within
   a tenth of it.
-- A wasteful plan counts as a better one in those two rules, though it isn't shown.
+- A wasteful plan counts as a better one in those two rules, though it isn't shown. So it still
+  pushes its near twins back, which the owner has settled.
+- A plan is wasteful too if the ferry's plane could take the canceled flight as one of its family.
 - The same file always gets the same plans.
 - A file that contradicts itself is refused: an unknown field or name, a repeated name, an aircraft
   whose flights don't connect, or a flight still to leave that's due in after `day_ends` or has more
