@@ -33,6 +33,8 @@ pub data Airport { code: Text, curfews: List<Curfew> }
 pub data Aircraft {
   tail: Text,
   kind: Text,
+  // The first type in its family, or its own if it's in none. Families share flights.
+  family: Text,
   seats: Headcount?,
   turnaround: Turnaround,
   starts_at: AirportId,

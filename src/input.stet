@@ -24,6 +24,7 @@ data DayEntry {
   flights: List<FlightEntry>,
   maintenance: List<AppointmentEntry> = [],
   ferries: List<FerryEntry> = [],
+  families: List<List<Name>> = [],
   weights: Weights = Weights {},
 }
 
@@ -112,6 +113,7 @@ fn day_of(file: DayEntry) -> Day {
   codes = Names("airport", file.airports.map(airport => airport.code))
   tails = Names("aircraft", file.aircraft.map(aircraft => aircraft.tail))
   _ = Names("flight", file.flights.map(flight => flight.id))
+  refuse_unsound_families(file)
 
   var today = Day {
     now,
@@ -150,7 +152,7 @@ fn read_fleet(file: DayEntry, codes: Names) -> List<Aircraft> {
   }
 
   var fleet = List<Aircraft>()
-  for entry in file.aircraft { fleet.push(read_aircraft(entry, codes)) }
+  for entry in file.aircraft { fleet.push(read_aircraft(entry, file.families, codes)) }
   fleet
 }
 
@@ -214,10 +216,32 @@ fn read_airport(entry: AirportEntry) -> Airport {
   Airport { code: entry.code, curfews }
 }
 
-fn read_aircraft(entry: AircraftEntry, codes: Names) -> Aircraft {
+fn refuse_unsound_families(file: DayEntry) {
+  var listed = Set<Text>()
+  for family in file.families {
+    for kind in family {
+      refuse_if(listed.has(kind), "families", "type {kind} is listed twice")
+      listed.add(kind)
+      is_known = file.aircraft.any(entry => entry.kind == kind)
+      refuse_if(not is_known, "families", "no aircraft is of type {kind}")
+    }
+  }
+
+  for entry in file.aircraft {
+    refuse_if(
+      listed.has(entry.kind) and entry.seats is none,
+      "aircraft {entry.tail}",
+      "it needs \"seats\", since {entry.kind} is in a family",
+    )
+  }
+}
+
+fn read_aircraft(entry: AircraftEntry, families: [List<Name>], codes: Names) -> Aircraft {
+  family = families.first_where(kinds => kinds.has(entry.kind))
   Aircraft {
     tail: entry.tail,
     kind: entry.kind,
+    family: if family is some(kinds) { kinds[0] } else { entry.kind },
     seats: entry.seats,
     turnaround: entry.turnaround,
     starts_at: AirportId(codes.find(entry.starts_at, "aircraft {entry.tail}")),

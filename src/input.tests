@@ -233,3 +233,41 @@ test "a ferry minute weighs 100 by default, and has the other weights' limits" {
   expect refusal(`"now"`, "\"weights\": \{\"ferry_minute\": {weight}}, \"now\"")
     == if is_accepted { "accepted" } else { `"weights.ferry_minute": must be 0 to 1000000` }
 }
+
+// Returns the example with these families. Its planes are an A320, an A321 and an A319, and there's
+// also an E190 with no seats given.
+fn mixed_fleet(families: Str) -> Text {
+  small = `, {"tail": "G-EMBR", "type": "E190", "turnaround": 30, "starts_at": "LHR"}`
+  noon
+    .replace(`"G-BRAV", "type": "A320"`, `"G-BRAV", "type": "A321"`)
+    .replace(`"G-CHAR", "type": "A320"`, `"G-CHAR", "type": "A319"`)
+    .replace(`"starts_at": "LHR"}`, `"starts_at": "LHR"}` + small)
+    .replace(`"now"`, "\"families\": {families}, \"now\"")
+}
+
+test "each plane is in its type's family, or else in one of its own" {
+  (families, expected) = each(
+    (`[["A319", "A320", "A321"]]`, "A319 A319 A319 E190"),
+    (`[[], ["A319"], ["A321", "A320"]]`, "A321 A321 A319 E190"),
+    (`[]`, "A320 A321 A319 E190"),
+  )
+  expect read_day(mixed_fleet(families)).aircraft.map(plane => plane.family).join(" ") == expected
+}
+
+test "a family with fewer than two types changes nothing" {
+  expect read_day(mixed_fleet(`[["A321"], [], ["A320"]]`)) == read_day(mixed_fleet("[]"))
+}
+
+test "a family that can't be used is refused by its type or tail, however small it is" {
+  no_seats = `aircraft G-EMBR: it needs "seats", since E190 is in a family`
+  (families, expected) = each(
+    (`[["A320", "A318"]]`, "families: no aircraft is of type A318"),
+    (`[["a320"]]`, "families: no aircraft is of type a320"),
+    (`[["A320", "A321", "A320"]]`, "families: type A320 is listed twice"),
+    (`[["A320", "A321"], ["A319", "A321"]]`, "families: type A321 is listed twice"),
+    (`[["A320"], ["A320"]]`, "families: type A320 is listed twice"),
+    (`[["A320", "E190"]]`, no_seats),
+    (`[["E190"]]`, no_seats),
+  )
+  expect refusal(noon, mixed_fleet(families)) == expected
+}

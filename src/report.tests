@@ -107,6 +107,7 @@ test "shortages go by airport and then by type, which takes no plural" {
     today.aircraft.push(Aircraft {
       tail: "G-SPAR",
       kind,
+      family: kind,
       seats: none,
       turnaround: 30,
       starts_at: AirportId(airport),
