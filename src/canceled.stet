@@ -17,9 +17,10 @@ pub fn trips(today: Day, flights: [FlightId]) -> List<List<FlightId>> {
 // a round trip that's in one piece in a line stays that way.
 fn round_trip(today: Day, flights: [FlightId]) -> List<FlightId>? {
   first = today.flights[flights[0]]
-  kind = today.aircraft[first.aircraft].kind
+  family = today.aircraft[first.aircraft].family
   var chain: List<FlightId> = [flights[0]]
-  var untried = flights[1..].filter(id => today.aircraft[today.flights[id].aircraft].kind == kind)
+  var untried =
+    flights[1..].filter(id => today.aircraft[today.flights[id].aircraft].family == family)
   while chain.last() is some(last) {
     airport = today.flights[last].to
     if airport == first.from { return chain }

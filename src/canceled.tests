@@ -1,4 +1,4 @@
-import ./helpers { flight_id, noon_with }
+import ./helpers { a319, flight_id, one_family, noon_with }
 
 fn trips_of(names: Str, edits: [(Str, Str)] = []) -> List<Text> {
   today = noon_with(edits)
@@ -19,4 +19,8 @@ test "a round trip is found among one-way flights, and past a dead end" {
 test "flights of different types don't make a round trip" {
   expect trips_of("XA32 XA23", [(`"A320", "seats": 168`, `"B737", "seats": 168`)])
     == ["XA32", "XA23"]
+}
+
+test "flights of one family do" {
+  expect trips_of("XA32 XA23", [a319, one_family]) == ["XA32 XA23"]
 }

@@ -135,8 +135,23 @@ fn read_one_way(today: Day, row: Str) -> FlightId? {
 
 // Turns "Swap at LHR: G-CHAR takes XA11, XA12 from G-ALFA" into a line for each of its flights.
 fn read_swaps(today: Day, row: Str) -> List<Text> {
-  words = row.words().map(word => word.trim_chars(ascii_set(",:")))
+  (kinds, words) = (
+    row.words().filter(word => word.starts_with("(")),
+    row.words()
+      .filter(word => not word.starts_with("("))
+      .map(word => word.trim_chars(ascii_set(",:"))),
+  )
   if words[0] != "Swap" { return [] }
+  planes = [words[3], words[words.size - 1]].map(tail => {
+    copy today.aircraft.first_where(aircraft => aircraft.tail == tail) else panic("no such tail")
+  })
+
+  if planes[0].kind == planes[1].kind {
+    expect kinds.is_empty()
+  } else {
+    expect planes.all(plane => row.contains(" {plane.tail} ({plane.kind})"))
+  }
+
   names = words[5..words.size - 2]
   expect words[2] == flight_id(today, names[0]).from.code
   names.map(name => "{name} goes from {words[words.size - 1]} to {words[3]}")

@@ -198,7 +198,8 @@ fn after_flight(today: Day, number: Int, route: Route, f: Int) -> List<Route> {
   (aircraft, flight) = (today.aircraft[number], today.flights[f])
   if flight.actual is not none or (route.flown & (1 << f)) != 0 { return [] }
   if flight.passengers > (aircraft.seats else 99_999) { return [] }
-  if today.aircraft[Int(flight.aircraft)].kind != aircraft.kind { return [] }
+  owner = today.aircraft[Int(flight.aircraft)]
+  if owner.kind != aircraft.kind and owner.family != aircraft.family { return [] }
 
   minutes = flight.arrives - flight.departs
   hop = Hop { from: flight.from, to: flight.to, earliest: flight.departs, minutes }

@@ -90,13 +90,13 @@ pub proof fn no_round_trip_is_broken(today: Day, plan: Plan, trip: List<FlightId
   claim every i in 1..trip.size { today.flights[trip[i - 1]].to == today.flights[trip[i]].from }
 }
 
-pub proof fn no_canceled_trip_mixes_types(today: Day, plan: Plan, trip: List<FlightId>, i: Int) {
+pub proof fn no_canceled_trip_mixes_families(today: Day, plan: Plan, trip: List<FlightId>, i: Int) {
   require is_safe(today, plan), plan.canceled.has(trip), trip.size > 1, 0 <= i < trip.size
 
-  claim today.aircraft[today.flights[trip[i]].aircraft].kind
-    == today.aircraft[today.flights[trip[0]].aircraft].kind
+  claim today.aircraft[today.flights[trip[i]].aircraft].family
+    == today.aircraft[today.flights[trip[0]].aircraft].family
 
-  if i > 0 { no_canceled_trip_mixes_types(today, plan, trip, i - 1) }
+  if i > 0 { no_canceled_trip_mixes_families(today, plan, trip, i - 1) }
 }
 
 pub proof fn no_plane_leaves_from_where_it_is_not(today: Day, plan: Plan, a: Int) {
@@ -381,7 +381,7 @@ pub proof fn no_crew_is_given_a_flight_that_it_cannot_fly(
   require leg.service == :flight(id), today.flights[id].actual is none
 
   spec flight = today.flights[id]
-  claim today.aircraft[a].kind == today.aircraft[flight.aircraft].kind
+  claim today.aircraft[a].family == today.aircraft[flight.aircraft].family
   claim today.now <= leg.departs and leg.lands <= today.ends
   claim leg.lands - flight.arrives == leg.departs - flight.departs
 }

@@ -19,6 +19,10 @@ pub fn noon_with(edits: [(Str, Str)]) -> Day {
   input.read_day(source)
 }
 
+// These edits make G-CHAR an A319, and put that in the others' family.
+pub const a319 = (`"A320", "seats": 168`, `"A319", "seats": 168`)
+pub const one_family = (`"day_ends"`, `"families": [["A319", "A320"]], "day_ends"`)
+
 // Returns a `ferries` field, and the start of the one that follows, to put in place of `"now"`. A
 // route reads "LHR-AMS 70", or "LHR-AMS 70 12:30" if it has an earliest takeoff.
 pub fn ferries_before_now(routes: [Str]) -> Text {

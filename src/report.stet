@@ -200,12 +200,18 @@ fn swaps(today: Day, aircraft: AircraftId, route: [Leg]) -> List<Text> {
     first = today.flights[run[0]]
     if first.aircraft == aircraft { continue }
     flights = names(today, run)
+    (taker, giver) = (today.aircraft[aircraft], today.aircraft[first.aircraft])
     rows.push(
-      "Swap at {first.from.code}: {aircraft.tail} takes {flights} from {first.aircraft.tail}"
+      "Swap at {first.from.code}: {label(taker, giver)} takes {flights} from {label(giver, taker)}"
     )
   }
 
   rows
+}
+
+// The gate has to reseat people if the other plane in a swap is of another type.
+fn label(aircraft: Aircraft, other: Aircraft) -> Text {
+  if aircraft.kind == other.kind { aircraft.tail } else { "{aircraft.tail} ({aircraft.kind})" }
 }
 
 fn cancellations(today: Day, shown: Plan) -> List<Text> {

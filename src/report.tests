@@ -1,6 +1,6 @@
 import ./controller
 import ./day { AirportId }
-import ./helpers { ferries_before_now, noon_with, plan_of }
+import ./helpers { a319, ferries_before_now, one_family, noon_with, plan_of }
 import ./random_days { odd_day, random_day, with_ferries }
 
 test "a plan shows its passenger impact, what to do, and each flight that changes" {
@@ -27,6 +27,16 @@ test "a plan shows its passenger impact, what to do, and each flight that change
       No other flight changes.
 
     """
+}
+
+test "a swap's row gives both types if they differ, and only then" {
+  today = noon_with([a319, one_family])
+  shown = plan_of(today, ["XA10 XA23", "XA20 XA21 XA22 XA13@19:45", "XA11 XA12"], ["XA31 XA32"])
+  expect details(today, shown)[2..5] == [
+    "Swap at LHR: G-ALFA takes XA23 from G-BRAV",
+    "Swap at LHR: G-BRAV takes XA13 from G-ALFA",
+    "Swap at LHR: G-CHAR (A319) takes XA11, XA12 from G-ALFA (A320)",
+  ]
 }
 
 test "a plan with no changes says so" {

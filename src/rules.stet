@@ -63,7 +63,7 @@ fn is_round_trip(today: Day, trip: [FlightId]) -> Bool {
 fn leads_to(today: Day, first: FlightId, second: FlightId) -> Bool {
   (flight, next) = (today.flights[first], today.flights[second])
   flight.to == next.from
-    and today.aircraft[flight.aircraft].kind == today.aircraft[next.aircraft].kind
+    and today.aircraft[flight.aircraft].family == today.aircraft[next.aircraft].family
 }
 
 // A one-way flight that leads to none of the others is in no round trip. If there are flights left
@@ -151,7 +151,7 @@ fn suits_ferry(leg: Leg, ferry: Ferry) -> Bool {
 fn suits_flight(today: Day, aircraft: Aircraft, leg: Leg, flight: Flight) -> Bool {
   leg.departs >= flight.departs
     and leg.lands - leg.departs == flight.arrives - flight.departs
-    and aircraft.kind == today.aircraft[flight.aircraft].kind
+    and aircraft.family == today.aircraft[flight.aircraft].family
     and (aircraft.seats is not some(seats) or flight.passengers <= seats)
 }
 

@@ -1,5 +1,5 @@
 // The check is only worth having if it refuses bad plans, so each rule is broken here on its own.
-import ./helpers { ferries_before_now, noon_with, plan_of }
+import ./helpers { a319, ferries_before_now, one_family, noon_with, plan_of }
 
 const alfa = "XA10 XA13"
 const bravo = "XA20 XA21 XA22 XA23"
@@ -247,4 +247,28 @@ test "shortages count every plane where it stands" {
   expect shortages(today, plan_of(today, ["XA10", lacking.0, charlie], [trip, lacking.1]))
     == [Shortage { airport: AirportId(lacking.2), kind: "A320", planes: 1 }]
   expect shortages(today, plan_of(today, [alfa, bravo, charlie], [trip])) == []
+}
+
+test "a plane may take its family's flights if it has the seats, and no other family's" {
+  swapped = [alfa, bravo, "XA11 XA12 XA31@16:20 XA32@18:15"]
+  expect broken(swapped, [], [a319, one_family]) == []
+  expect broken(swapped, [], [a319, one_family, ("168", "161")]) == [:fit_to_fly]
+
+  apart = [(`"G-BRAV", "type": "A320"`, `"G-BRAV", "type": "A321"`), (`"A320"]]`, `"A321"]]`)]
+  expect broken(swapped, [], [a319, one_family] + apart[..]) == [:fit_to_fly]
+}
+
+test "a family's canceled flights are listed as a round trip wherever they make one" {
+  expect broken([alfa, bravo, ""], ["XA11 XA12 XA31 XA32"], [a319, one_family]) == []
+
+  routes = ferries_before_now(["LHR-DUB 60", "DUB-LHR 60"])
+  edits = [(`"now"`, routes[..]), a319]
+  ferried = [alfa, "XA20 XA21 XA22 LHR-DUB@20:00", "XA31 DUB-LHR@16:00"]
+  expect broken(ferried, [trip, "XA23", "XA32"], edits) == []
+  expect broken(ferried, [trip, "XA23", "XA32"], edits + [one_family]) == [:round_trips]
+}
+
+test "a plane can't take the overnight place of another type, even in its family" {
+  edits = [(`"G-ALFA", "type": "A320"`, `"G-ALFA", "type": "A319"`), one_family]
+  expect broken(["XA10 XA23", "XA20 XA21 XA22 XA13@19:45", charlie], [trip], edits) == [:own_places]
 }

@@ -1,5 +1,5 @@
 import ./exhaustive
-import ./helpers { ferries_before_now, noon_with, plan_of }
+import ./helpers { a319, ferries_before_now, one_family, noon_with, plan_of }
 import ./line { Duty, Solver }
 import ./random_days { ferry_days }
 import ./roster { Detour }
@@ -25,6 +25,18 @@ fn booked(airport: Str, from: Str, to: Str) -> Text {
 
 test "a flight could take the place of a ferry that leaves before it's due" {
   expect wasted_with([]) == "XA31"
+}
+
+test "a plane of another type could take the flight only if they're of one family" {
+  routes = ferries_before_now(["LHR-AMS 70", "AMS-LHR 70"])
+  edits = [(`"now"`, routes[..]), a319]
+  is_family = each(false, true)
+  today = noon_with(if is_family { edits + [one_family] } else { copy edits })
+  flown = ["XA10 XA13", "XA20 XA21 XA22 XA23", "LHR-AMS@12:00 AMS-LHR@13:45"]
+  tried = plan_of(today, flown, ["XA11 XA12", "XA31 XA32"])
+  expect rules.is_safe(today, tried)
+  expect (find(today, tried) is not none) == is_family
+  expect exhaustive.is_wasteful(today, tried) == is_family
 }
 
 test "it can't if the plane would then be late for its maintenance" {

@@ -110,7 +110,8 @@ spec fn suits(today: Day, aircraft: Aircraft, service: Service) -> Bool {
   :flight(id) = service else return true
   flight = today.flights.get(Int(id)) else return false
   owner = today.aircraft.get(Int(flight.aircraft)) else return false
-  owner.kind == aircraft.kind and (aircraft.seats is not some(seats) or flight.passengers <= seats)
+  owner.family == aircraft.family
+    and (aircraft.seats is not some(seats) or flight.passengers <= seats)
 }
 
 // Says whether the stay after that many legs begins in time for an appointment, at its airport.
