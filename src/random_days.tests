@@ -255,6 +255,19 @@ pub fn with_ferries(take today: Day, seed: Int) -> Day {
   today
 }
 
+// Makes each of a day's planes one of three types, of which two or all three are a family.
+pub fn with_families(take today: Day, seed: Int) -> Day {
+  var rng = random.new(seed + 2_000_000)
+  has_outsider = rng.chance(0.3)
+  for edit aircraft in today.aircraft {
+    kind = ["A320", "A320", "A321", "A321", "A319"][rng.below(5)]
+    aircraft.kind = kind
+    aircraft.family = if has_outsider and kind == "A319" { kind } else { "A320" }
+  }
+
+  today
+}
+
 // Draws one of each kind of small day, with ferries.
 pub fn ferry_days(seed: Int) -> List<Day> {
   [random_day(seed, 3, 3), odd_day(seed), tangled_day(seed), lone_day(seed)].map(

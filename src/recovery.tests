@@ -3,7 +3,9 @@ import ./clock { format }
 import ./day { Ferry }
 import ./exhaustive
 import ./input
-import ./random_days { ferry_days, lone_day, odd_day, random_day, tangled_day, with_ferries }
+import ./random_days {
+  ferry_days, lone_day, odd_day, random_day, tangled_day, with_families, with_ferries,
+}
 import ./helpers { ferries_before_now, flight_id, noon_with, plan_of, summary }
 
 // With this edit, no other aircraft can stand in for the grounded one.
@@ -247,6 +249,15 @@ test "with ferries, that holds on these odd days" {
 test "with ferries, that holds for these lone planes" {
   set_time_limit(120s)
   expect misses(200, seed => with_ferries(tangled_day(seed), seed)) == []
+}
+
+test "with families, on these small and odd days, the first plan is the best that there is" {
+  set_time_limit(120s)
+  match each(0..3) {
+    0 => expect misses(100, seed => with_families(random_day(seed, 3, 4), seed)) == []
+    1 => expect misses(400, seed => with_families(odd_day(seed), seed)) == []
+    else => expect misses(150, seed => with_families(with_ferries(odd_day(seed), seed), seed)) == []
+  }
 }
 
 // `best_plans` also panics if a plan breaks a rule.
@@ -622,4 +633,38 @@ test "waste that all of the rosters share costs the controller none of the three
 
   expect choose(today, edit solver, rosters).map(shown => shown.cost(today).score)
     == [11_940, 14_575, 24_900]
+}
+
+// The A320 is held up at HUB, and an A321 there could fly its flight on time. That leaves each in
+// the other's place, unless the two at OUT trade their flights too.
+test "a trade of overnight places between two types is made only if another makes up for it" {
+  has_second_pair = each(false, true)
+  planes = [
+    ("N1", "A320", "HUB", "AAA", "13:00"),
+    ("N2", "A321", "HUB", "BBB", "15:00"),
+    ("N3", "A320", "OUT", "BBB", "13:00"),
+    ("N4", "A321", "OUT", "AAA", "13:00"),
+  ][..if has_second_pair { 4 } else { 2 }]
+  fleet = planes.map(((tail, kind, from, _, _)) => {
+    "\{\"tail\": \"{tail}\", \"type\": \"{kind}\", \"seats\": 180, "
+      + "\"turnaround\": 30, \"starts_at\": \"{from}\"}"
+  })
+
+  flights = planes.map(((tail, _, from, to, departs)) => {
+    "\{\"id\": \"F{tail[1..]}\", \"aircraft\": \"{tail}\", \"from\": \"{from}\", \"to\": \"{to}\", "
+      + "\"departs\": \"{departs}\", \"arrives\": \"16:00\", \"passengers\": 100}"
+  })
+
+  today = input.read_day(
+    `{"now": "12:00", "day_ends": "23:00", "grounded": [{"aircraft": "N1", "until": "15:00"}],`
+      + `"airports": [{"code": "HUB"}, {"code": "OUT"}, {"code": "AAA"}, {"code": "BBB"}],`
+      + `"families": [["A320", "A321"]],`
+      + "\"aircraft\": [{fleet.join(",")}], \"flights\": [{flights.join(",")}]}"
+  )
+  expect summary(today, best_plans(today)[0])
+    == if has_second_pair {
+      "F1 N2@13:00, F2 N1@15:00, F3 N4@13:00, F4 N3@13:00"
+    } else {
+      "F1 N1@15:00"
+    }
 }

@@ -51,9 +51,13 @@ pub fn pass_on(
     is_from_anywhere = solver.remedies is :all and link.gap == first.gap
     for theirs in link.roster.lines {
       partner = theirs.aircraft
-      if partner == grounded or today.aircraft[partner].kind != today.aircraft[grounded].kind {
+      if partner == grounded or today.aircraft[partner].family != today.aircraft[grounded].family {
         continue
       }
+
+      // The two would trade their places for the night, and those go by type.
+      is_one_type = today.aircraft[partner].kind == today.aircraft[grounded].kind
+      if not is_one_type and theirs.chain.end != mine.end { continue }
 
       for done, stop in theirs.chain.stops {
         if stop != airport and not is_from_anywhere { continue }

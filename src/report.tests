@@ -1,7 +1,7 @@
 import ./controller
 import ./day { AirportId }
 import ./helpers { a319, ferries_before_now, one_family, noon_with, plan_of }
-import ./random_days { odd_day, random_day, with_ferries }
+import ./random_days { odd_day, random_day, with_families, with_ferries }
 
 test "a plan shows its passenger impact, what to do, and each flight that changes" {
   today = noon_with([])
@@ -154,6 +154,12 @@ test "that holds with ferries" (seed: u32) {
   set_time_limit(120s)
   _ = followed_report(with_ferries(random_day(Int(seed), 2, 3), Int(seed)))
   _ = followed_report(with_ferries(odd_day(Int(seed)), Int(seed)))
+}
+
+test "that holds with families" (seed: u32) {
+  set_time_limit(120s)
+  today = with_families(odd_day(Int(seed)), Int(seed))
+  _ = followed_report(if seed % 2 == 0 { today } else { with_ferries(today, Int(seed)) })
 }
 
 test "that holds for plans with several rows of each kind" {

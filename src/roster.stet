@@ -1,7 +1,7 @@
 // A roster gives every aircraft a line of flights, so that each flight that hasn't departed is in
 // exactly one line.
 import ./canceled
-import ./day { AircraftId, Day, FlightId }
+import ./day { AircraftId, AirportId, Day, FlightId }
 import ./line { Duty, Solver, StuckCharge, Way }
 import ./plan { Cost, Leg, Plan }
 import ./trades { Chain }
@@ -99,6 +99,33 @@ pub data Roster {
   fingerprint: u64 = 0,  // Rosters that make the same plan have the same one.
   approach: u64 = 0,
   involved: List<AircraftId> = [],  // The aircraft whose trouble is being worked on.
+
+  // Tonight's places go by type. This hash is 0 if each type has its own. If not, the roster counts
+  // as stuck until other trades make up for it.
+  mismatch: u64 = 0,
+}
+
+// Returns what it adds to a roster's mismatch if two of its lines trade their ends. That's nothing
+// if their aircraft are of one type.
+pub fn mismatch_of(today: Day, one: Line, other: Line) -> u64 {
+  (place(today, one, other.chain.end) +% place(today, other, one.chain.end))
+    -% (place(today, one, one.chain.end) +% place(today, other, other.chain.end))
+}
+
+fn place(today: Day, line: Line, airport: AirportId) -> u64 {
+  var hash = mix(u64(Int(airport)), 0)
+  for byte in today.aircraft[line.aircraft].kind.bytes { hash = mix(hash, byte) }
+  hash
+}
+
+// Returns what `set_mismatch` would add to the cost.
+pub fn Roster.charge_for(self, mismatch: u64) -> Cost {
+  Cost { stuck: Int(mismatch != 0) - Int(@mismatch != 0) }
+}
+
+pub fn Roster.set_mismatch(edit self, mismatch: u64) {
+  @cost = @cost.plus(@charge_for(mismatch))
+  @mismatch = mismatch
 }
 
 pub fn Roster.as_scheduled(today: Day, edit solver: Solver) -> Roster {

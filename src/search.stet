@@ -1,6 +1,6 @@
 // Looks for good rosters by a beam search. Each round tries every trade between an aircraft that's
-// in trouble and another of its type, and carries the cheapest results into the next round. A trade
-// may pass the trouble on, or make things worse, for a later one to mend.
+// in trouble and another of its family, and carries the cheapest results into the next round. A
+// trade may pass the trouble on, or make things worse, for a later one to mend.
 import ./alone
 import ./beam { Beam }
 import ./day { AircraftId, Day }
@@ -50,6 +50,7 @@ pub fn rosters(today: Day, edit solver: Solver) -> List<Roster> {
     if not start.lines[Int(id)].is_troubled(today) { continue }
     start.involved = [id]
     found = explore(today, edit solver, start, [], serviceable, quick)
+      .filter(option => option.mismatch == 0)
     start = copy found.min_by(option => option.cost) else panic("the start is among those found")
   }
 
@@ -160,9 +161,9 @@ fn expand(
       if not seen.has(child.fingerprint) { next.offer(child) }
     })
 
-    kind = today.aircraft[troubled].kind
+    family = today.aircraft[troubled].family
     for partner in partners {
-      if partner == troubled or today.aircraft[partner].kind != kind { continue }
+      if partner == troubled or today.aircraft[partner].family != family { continue }
       theirs = parent.lines[Int(partner)]
       pair = (mine.fingerprint +% mine.approach, theirs.fingerprint +% theirs.approach, cuts)
       room = next.limit().minus(parent.cost).plus(mine.cost).plus(theirs.cost)
@@ -170,6 +171,16 @@ fn expand(
 
       cheapest = trade(today, edit solver, parent, mine, theirs, cuts, seen, edit next)
       if is_thrifty(today, solver) { floors[pair] = cheapest else room }
+    }
+  }
+
+  // Any two aircraft may make up for a mismatch, even if neither is in trouble.
+  if parent.mismatch == 0 { return }
+  for at, one in partners {
+    for other in partners[..at] {
+      (mine, theirs) = (parent.lines[Int(one)], parent.lines[Int(other)])
+      if parent.mismatch +% roster.mismatch_of(today, mine, theirs) != 0 { continue }
+      _ = trade(today, edit solver, parent, mine, theirs, :at_one_airport, seen, edit next)
     }
   }
 }
@@ -186,7 +197,8 @@ fn trade(
   seen: Set<u64>,
   edit next: Beam,
 ) -> Cost? {
-  rest = parent.cost.minus(mine.cost).minus(theirs.cost)
+  others = parent.cost.minus(mine.cost).minus(theirs.cost)
+  traded = parent.mismatch +% roster.mismatch_of(today, mine, theirs)
   has_all_remedies = solver.remedies is :all
 
   // Until a stuck or stranded plane has been counted, the room leaves no limit on the other's
@@ -204,6 +216,9 @@ fn trade(
     my_duty = Duty { aircraft: mine.aircraft, flights: my_line, end: my_end }
     their_duty = Duty { aircraft: theirs.aircraft, flights: their_line, end: their_end, must_fly }
 
+    mismatch = if my_end == mine.chain.end { parent.mismatch } else { traded }
+    rest = others.plus(parent.charge_for(mismatch))
+
     (first, second) = if is_mine_first { (my_duty, their_duty) } else { (their_duty, my_duty) }
     room = (if next.limit() < pair.limit() { next.limit() } else { pair.limit() }).minus(rest)
     first_cost = line_cost(today, edit solver, first, room) else return
@@ -214,6 +229,7 @@ fn trade(
     var child = parent
     child.assign(Line(today, edit solver, my_duty))
     child.assign(Line(today, edit solver, their_duty))
+    child.set_mismatch(mismatch)
     if not seen.has(child.fingerprint) { pair.offer(child) }
   })
 
