@@ -83,6 +83,18 @@ pub fn Day.overnight(self, aircraft: AircraftId) -> AirportId {
   if aircraft.schedule.last() is some(last) { last.to } else { aircraft.starts_at }
 }
 
+// Says whether any two types share their flights.
+pub fn Day.has_families(self) -> Bool {
+  @aircraft.any(aircraft => aircraft.family != aircraft.kind)
+}
+
+pub fn Day.without_families(self) -> Day {
+  Day {
+    ..self,
+    aircraft: @aircraft.map(aircraft => Aircraft { ..aircraft, family: aircraft.kind }),
+  }
+}
+
 pub fn Day.aircraft_ids(self) -> List<AircraftId> {
   List.filled_by(@aircraft.size, position => AircraftId(position))
 }

@@ -65,6 +65,9 @@ pub fn Solver.new(
   }
 }
 
+// A deadline is an amount of work.
+pub fn Solver.is_past(self, deadline: Int?) -> Bool { deadline is some(work) and @work > work }
+
 // Returns the airport that the aircraft is at after the first `done` flights of the line.
 pub fn Solver.stop(self, aircraft: AircraftId, line: [FlightId], done: Int) -> AirportId {
   if done == 0 { @starts[Int(aircraft)].airport } else { @today.flights[line[done - 1]].to }

@@ -25,6 +25,11 @@ fn Proposal.planes_lacking(self, today: Day, rosters: [Roster]) -> Int {
   rules.planes_lacking(today, @plan(today, rosters))
 }
 
+// The plan with the lowest of these is shown first.
+fn Proposal.rank(self, today: Day, rosters: [Roster]) -> (Int, Int) {
+  (@planes_lacking(today, rosters), @cost.score)
+}
+
 fn Proposal.is_wasteful(self, today: Day, rosters: [Roster]) -> Bool {
   waste.find(today, @plan(today, rosters)) is not none
 }
@@ -59,12 +64,17 @@ fn find_plans(today: Day) -> List<Plan> {
   claim every chosen in result { waste.find(today, chosen) is none }
   claim result.size <= 3
 
-  var rosters = if must_be_short(today) { [] } else { find_rosters(today, :round_trips) }
-  is_done = today.ferries.is_empty() and not rosters.is_empty()
-  if not is_done { rosters.append(find_rosters(today, :all)) }
+  var found = Found {}
+  if not must_be_short(today) { found.search(today, :round_trips) }
+  is_done = today.ferries.is_empty() and not found.by_type.is_empty()
+  if not is_done { found.search(today, :all) }
 
   var solver = Solver(today, remedies: if is_done { :round_trips } else { :all })
-  choose(today, edit solver, rosters)
+  if today.has_families() {
+    choose_with_families(today, edit solver, found)
+  } else {
+    choose(today, edit solver, found.by_type)
+  }
 }
 
 // Says whether some airport has more planes of a type that won't fly again than it has places for.
@@ -80,15 +90,26 @@ fn must_be_short(today: Day) -> Bool {
   places.any((_, spare) => spare < 0)
 }
 
-// Returns only rosters in which no aircraft is stuck.
-fn find_rosters(today: Day, remedies: Remedies) -> List<Roster> {
+// Rosters in which no aircraft is stuck.
+data Found {
+  by_type: List<Roster> = [],  // Just those that the day would get without its families.
+  by_family: List<Roster> = [],
+}
+
+fn Found.search(edit self, today: Day, remedies: Remedies) {
+  plain = today.without_families()
   for stuck_charge in [StuckCharge.by_flights, StuckCharge.flat] {
     var solver = Solver(today, stuck_charge, remedies)
-    found = search.rosters(today, edit solver).filter(option => option.cost.stuck == 0)
-    if not found.is_empty() { return found }
-  }
+    tried = search.rosters(plain, edit solver)
+    if today.has_families() {
+      @by_family.append(
+        search.across_types(today, edit solver, tried).filter(option => option.cost.stuck == 0)
+      )
+    }
 
-  []
+    @by_type.append(tried.filter(option => option.cost.stuck == 0))
+    if tried.any(option => option.cost.stuck == 0) { return }
+  }
 }
 
 // Returns the plans to show, none of which is wasteful.
@@ -96,17 +117,53 @@ fn choose(today: Day, edit solver: Solver, take rosters: List<Roster>) -> List<P
   claim every chosen in result { waste.find(today, chosen) is none }
   claim result.size <= 3
 
+  pick_from(today, edit solver, edit rosters).map(pick => pick.plan(today, rosters))
+}
+
+// The same, and the best of them is no worse than the day's would be without its families.
+fn choose_with_families(today: Day, edit solver: Solver, take found: Found) -> List<Plan> {
+  claim every chosen in result { waste.find(today, chosen) is none }
+  claim result.size <= 3
+
+  Found { by_type, by_family } = take found
+  var rosters = by_type
+  usual = pick_from(today.without_families(), edit solver, edit rosters)
+  rosters.append(by_family)
+  var picks = pick_from(today, edit solver, edit rosters)
+
+  // A plan that lacks fewer planes than it strands can be passed over among more rosters.
+  if usual.min_by(pick => pick.rank(today, rosters)) is some(first)
+      and picks.all(pick => pick.rank(today, rosters) > first.rank(today, rosters)) {
+    kept = rosters[first.roster].without_waste(today, edit solver, first.detour)
+    picks.insert(0, Proposal {
+      cost: kept.cost,
+      approach: kept.approach,
+      roster: rosters.size,
+      detour: none,
+    })
+
+    rosters.push(kept)
+    picks = shortlist(today, rosters, picks, pick => not pick.is_wasteful(today, rosters))
+  }
+
+  picks.map(pick => pick.plan(today, rosters))
+}
+
+// Adds to the rosters any that had to be mended.
+fn pick_from(today: Day, edit solver: Solver, edit rosters: List<Roster>) -> List<Proposal> {
+  claim every pick in result { not pick.is_wasteful(today, rosters) }
+  claim result.size <= 3
+
   var proposals = ranked_proposals(today, edit solver, rosters), checked = 0
   loop {
     var picks = shortlist(today, rosters, proposals, _ => true)
-    best = copy picks.min_by(pick => (pick.planes_lacking(today, rosters), pick.cost.score))
-      else return []
+    best = copy picks.min_by(pick => pick.rank(today, rosters)) else return []
     if not best.is_wasteful(today, rosters) {
       if picks.any(pick => pick.is_wasteful(today, rosters)) {
         picks = shortlist(today, rosters, proposals, pick => not pick.is_wasteful(today, rosters))
       }
 
-      return picks.map(pick => pick.plan(today, rosters))
+      return picks
     }
 
     // The search missed a better plan. That has to rank as high as this one, which may lack fewer

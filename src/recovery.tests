@@ -6,7 +6,7 @@ import ./input
 import ./random_days {
   ferry_days, lone_day, odd_day, random_day, tangled_day, with_families, with_ferries,
 }
-import ./helpers { ferries_before_now, flight_id, noon_with, plan_of, summary }
+import ./helpers { a319, ferries_before_now, flight_id, noon_with, one_family, plan_of, summary }
 
 // With this edit, no other aircraft can stand in for the grounded one.
 const only_of_its_type = ("A320", "B737")
@@ -585,8 +585,8 @@ fn reassign(today: Day, edit solver: Solver, edit base: Roster, duties: [(Str, S
 }
 
 // G1 and G2 are both left standing. But G2 stands where G1 is due, so one plane is lacking, unless
-// P1 takes that place too. The cheaper plan does that, and the other has P2 fly F3's route empty.
-test "a wasteful plan is mended if it lacks the fewest planes, though it isn't the cheapest" {
+// P1 takes that place too.
+fn two_left_standing() -> Day {
   fleet = [("G1", "AAA"), ("G2", "HUB"), ("P1", "CCC"), ("P2", "HUB")].map(((tail, airport)) => {
     "\{\"tail\": \"{tail}\", \"type\": \"A320\", \"turnaround\": 30, \"starts_at\": \"{airport}\"}"
   })
@@ -600,12 +600,17 @@ test "a wasteful plan is mended if it lacks the fewest planes, though it isn't t
       + `"departs": "13:00", "arrives": "14:00", "passengers": 100}`
   })
 
-  today = input.read_day(
+  input.read_day(
     "\{{ferries_before_now(["CCC-HUB 60", "HUB-BBB 60"])}: \"12:00\", "
       + `"day_ends": "23:00", "grounded": [{"aircraft": "G1"}, {"aircraft": "G2"}],`
       + `"airports": [{"code": "HUB"}, {"code": "AAA"}, {"code": "BBB"}, {"code": "CCC"}],`
       + "\"aircraft\": [{fleet.join(",")}], \"flights\": [{flights.join(",")}]}"
   )
+}
+
+// The cheaper plan has P1 take G1's place, and the other has P2 fly F3's route empty.
+test "a wasteful plan is mended if it lacks the fewest planes, though it isn't the cheapest" {
+  today = two_left_standing()
   var solver = Solver(today, remedies: :all)
   var rosters = List.filled(2, Roster.as_scheduled(today, edit solver))
   reassign(today, edit solver, edit rosters[0], [("G1", "F1", "CCC"), ("P1", "", "HUB")])
@@ -625,7 +630,9 @@ test "waste that all of the rosters share costs the controller none of the three
   today =
     noon_with([(`"aircraft": [`, fleet[..]), (`"flights": [`, flights[..]), (`"now"`, routes[..])])
   var solver = Solver(today, remedies: :all)
-  var rosters = find_rosters(today, :all)
+  var found = Found {}
+  found.search(today, :all)
+  var rosters = found.by_type
   for edit base in rosters {
     reassign(today, edit solver, edit base, [("P1", "F1", "AMS"), ("P2", "", "EDI")])
     expect exhaustive.is_wasteful(today, base.plan(today, none))
@@ -667,4 +674,58 @@ test "a trade of overnight places between two types is made only if another make
     } else {
       "F1 N1@15:00"
     }
+}
+
+// In the other roster G2 has traded places with G1, so it strands fewer planes, and lacks as many.
+test "the plan that a day gets without its families isn't lost to one that only strands fewer" {
+  today = two_left_standing()
+  var solver = Solver(today, remedies: :all)
+  usual = Roster.as_scheduled(today, edit solver)
+  var other = usual
+  reassign(today, edit solver, edit other, [
+    ("G1", "F1", "BBB"),
+    ("G2", "F2 F3", "HUB"),
+    ("P2", "", "BBB"),
+  ])
+  expect other.cost < usual.cost
+  expect [usual, other].map(base => outcome_of(today, base.plan(today, none)))
+    == [(1, 60_000), (1, 96_000)]
+  plans = choose_with_families(today, edit solver, Found { by_type: [usual], by_family: [other] })
+  expect plans.map(shown => outcome_of(today, shown)) == [(1, 60_000), (1, 60_500)]
+}
+
+fn expect_no_worse(today: Day, plans: [Plan], usual: [Plan]) {
+  if usual.first() is some(first) {
+    expect plans.any(shown => outcome_of(today, shown) <= outcome_of(today, first))
+  }
+
+  for shown in plans {
+    expect rules.is_safe(today, shown) and not exhaustive.is_wasteful(today, shown)
+  }
+}
+
+test "families never make the first plan worse, or lose a day its plan" (seed: u32) {
+  set_time_limit(120s)
+  var today = with_families(odd_day(Int(seed)), Int(seed))
+  if seed % 2 == 0 { today = with_ferries(today, Int(seed)) }
+  expect_no_worse(today, best_plans(today).first_items(1), best_plans(today.without_families()))
+}
+
+// G-CHAR has to be ferried to its maintenance in Amsterdam, and G-ALFA's trip there is canceled.
+test "that holds if the families make that first plan wasteful, and their search finds nothing" {
+  routes = ferries_before_now(["LHR-AMS 70", "AMS-LHR 70"])
+  today = noon_with([
+    (`"now"`, routes[..]),
+    (`"G-BRAV", "type": "A320"`, `"G-BRAV", "type": "B737"`),
+    (`"LHR", "from": "21:00", "to": "04:00+1"`, `"AMS", "from": "13:45", "to": "14:00"`),
+    a319,
+    one_family,
+  ])
+  usual = best_plans(today.without_families())
+  expect exhaustive.is_wasteful(today, usual[0])
+
+  var found = Found {}, solver = Solver(today, remedies: :all)
+  found.search(today, :all)
+  found.by_family.clear()
+  expect_no_worse(today, choose_with_families(today, edit solver, found), usual)
 }

@@ -26,6 +26,7 @@ pub fn pass_on(
   start: Roster,
   grounded: AircraftId,
   edit found: Beam,
+  deadline: Int? = none,
 ) {
   first_line = start.lines[Int(grounded)]
   first_flight = first_line.chain.flights.first() else return
@@ -42,7 +43,9 @@ pub fn pass_on(
     settled.add(link.gap)
     if link.gap != first.gap { found.offer(link.roster) }
     if link.roster.cost < best { best = link.roster.cost }
-    if link.gap is :absorbed_by(_) { continue }
+    if link.gap is :absorbed_by(_) or (link.gap != first.gap and solver.is_past(deadline)) {
+      continue
+    }
 
     mine = link.roster.lines[Int(grounded)].chain
     airport = today.flights[mine.flights[0]].from

@@ -13,9 +13,10 @@ import ./trades { Cuts }
 // How hard to look. Effort is counted in the solver's steps and not in seconds, so that the same
 // day always gets the same plans.
 data Effort {
-  width: Int,           // The rosters that are carried from one round to the next.
-  work_per_round: Int,  // After this, a round tries no more of them.
-  patience: Int,        // The rounds in a row that may find nothing cheaper.
+  width: Int,             // The rosters that are carried from one round to the next.
+  work_per_round: Int,    // After this, a round tries no more of them.
+  patience: Int,          // The rounds in a row that may find nothing cheaper.
+  deadline: Int? = none,  // The search winds down as the solver's work nears this.
 }
 
 const thorough = Effort { width: 100, work_per_round: 5_000_000, patience: 4 }
@@ -35,22 +36,53 @@ fn is_thrifty(today: Day, solver: Solver) -> Bool {
 const trades_per_pair = 3
 
 // Returns the rosters that were found for the grounding. Some of them may have a stuck aircraft.
+// The first is the one that the others were made from.
 pub fn rosters(today: Day, edit solver: Solver) -> List<Roster> {
+  var start = Roster.as_scheduled(today, edit solver)
+  if solver.remedies is :all {
+    for id in today.aircraft_ids() { reroute(today, edit solver, edit start, id) }
+  }
+
+  improve(today, edit solver, start, [], none)
+}
+
+// This is enough for a small day to be searched in full, and takes about a tenth of a second.
+const least_work_across_types = 2_000_000
+
+// Goes on from the rosters that this solver found without the day's families. It does two thirds as
+// much work again, since there are also more plans to rank, and so the run takes twice as long.
+pub fn across_types(today: Day, edit solver: Solver, by_type: [Roster]) -> List<Roster> {
+  deadline = solver.work + max(solver.work * 2 / 3, least_work_across_types)
+  improve(today, edit solver, by_type[0], by_type, deadline)
+}
+
+// Returns the deadline for the first of so many equal parts of the work that's left.
+fn share(solver: Solver, deadline: Int?, parts: Int) -> Int? {
+  solver.work + ((try deadline) - solver.work) / parts
+}
+
+fn improve(
+  today: Day,
+  edit solver: Solver,
+  take start: Roster,
+  known: [Roster],
+  deadline: Int?,
+) -> List<Roster> {
   fleet = today.aircraft_ids()
   serviceable = fleet.filter(id => not today.aircraft[id].is_grounded())
 
-  var start = Roster.as_scheduled(today, edit solver)
-  if solver.remedies is :all {
-    for id in fleet { reroute(today, edit solver, edit start, id) }
-  }
-
   // Planes that were running late anyway are dealt with first, and in just one way, so that the
   // controller's choices differ in how they handle the grounding.
-  for id in serviceable {
-    if not start.lines[Int(id)].is_troubled(today) { continue }
+  halfway = share(solver, deadline, 2)
+  for at, id in serviceable {
+    if not start.lines[Int(id)].is_troubled(today) or solver.is_past(halfway) { continue }
     start.involved = [id]
-    found = explore(today, edit solver, start, [], serviceable, quick)
-      .filter(option => option.mismatch == 0)
+    late = serviceable[at..].count(other => start.lines[Int(other)].is_troubled(today))
+    found = explore(today, edit solver, start, [], serviceable, Effort {
+      ..quick,
+      deadline: share(solver, halfway, late),
+    }).filter(option => option.mismatch == 0)
+
     start = copy found.min_by(option => option.cost) else panic("the start is among those found")
   }
 
@@ -59,13 +91,18 @@ pub fn rosters(today: Day, edit solver: Solver) -> List<Roster> {
   })
 
   var seeds = Beam { width: thorough.width }
-  for id in start.involved {
+  for at, id in start.involved {
     base = copy (seeds.rosters.first() else start)
-    relay.pass_on(today, edit solver, base, id, edit seeds)
+    until = share(solver, deadline, 2 * (start.involved.size - at))
+    relay.pass_on(today, edit solver, base, id, edit seeds, until)
+  }
+
+  for seed in known {
+    if seed.cost < seeds.limit() { seeds.offer(seed) }
   }
 
   effort = if is_thrifty(today, solver) { thrifty } else { thorough }
-  explore(today, edit solver, start, seeds.rosters, fleet, effort)
+  explore(today, edit solver, start, seeds.rosters, fleet, Effort { ..effort, deadline })
 }
 
 // If an aircraft can only get through its own flights in another order, this puts them in that one.
@@ -100,8 +137,13 @@ fn explore(
     is_hurried = is_thrifty(today, solver) and solver.work - last_rescue > work_on_score
     pace = if is_hurried { quick } else { effort }
     next.width = pace.width
-    work_limit = solver.work + pace.work_per_round
-    gaps_until = solver.work + if is_hurried { 0 } else { pace.work_per_round / 2 }
+    var work = pace.work_per_round
+    if effort.deadline is some(deadline) {
+      work = min(work, max(deadline - solver.work, 0) / effort.patience)
+    }
+
+    work_limit = solver.work + work
+    gaps_until = solver.work + if is_hurried { 0 } else { work / 2 }
     for parent in frontier {
       if solver.work > work_limit { break }
       expand(today, edit solver, parent, partners, gaps_until, seen, edit floors, edit next)
@@ -120,6 +162,8 @@ fn explore(
     } else {
       idle_rounds += 1
     }
+
+    if solver.is_past(effort.deadline) { break }
   }
 
   found

@@ -1,13 +1,15 @@
 #!/bin/sh
 # Runs the built program on a large airline's day: 200 aircraft of one type and about 1,400 flights
 # through one hub, with curfews, maintenance and a tenth of the fleet running late. The program
-# panics if one of its plans breaks a rule. Then it runs a day of 60 aircraft, with ferries.
+# panics if one of its plans breaks a rule. Then it runs that day with a family of three types, and a
+# day of 60 aircraft, with ferries.
 set -eu
 
 # Writes the day. The argument ends the grounded aircraft's entry. With FERRIES=1, there are ferries
-# both ways on every route, and one more airport, where the aircraft X is out for the day.
+# both ways on every route, and one more airport, where the aircraft X is out for the day. With
+# TYPES=3, the aircraft are of three types.
 make_day() {
-  awk -v planes="${PLANES:-200}" -v ferries="${FERRIES:-0}" -v until="$1" '
+  awk -v planes="${PLANES:-200}" -v ferries="${FERRIES:-0}" -v types="${TYPES:-1}" -v until="$1" '
     function clock(minute) { return sprintf("\"%02d:%02d\"", minute / 60, minute % 60) }
     function below(n) { seed = seed * 16807 % 2147483647; return seed % n }
     function curfew(from) { return "\"curfews\": [{\"from\": \"" from "\", \"to\": \"05:00\"}]" }
@@ -42,7 +44,8 @@ make_day() {
 
       print "], \"aircraft\": ["
       for (p = 0; p < planes; p++) {
-        printf "%s{\"tail\": \"P%d\", \"type\": \"A320\", ", (p ? "," : ""), p
+        printf "%s{\"tail\": \"P%d\", \"type\": \"A%d\", ", (p ? "," : ""), p, 320 + p % types
+        if (types > 1) printf "\"seats\": 180, "
         print "\"turnaround\": 35, \"starts_at\": \"HUB\"}"
       }
 
@@ -84,6 +87,20 @@ expect_three_plans() {
 
 expect_three_plans ', "until": "17:00"'
 expect_three_plans ''
+
+# Runs a day, and prints its first plan's score and the processor time in hundredths of a second.
+score_and_time() {
+  ("$PROGRAM" "$1" > out; times > spent)
+  sed -n 's/^Plan 1 of 3, score //p' out | tr -d ,
+  awk -F '[ms ]+' 'NR == 2 { printf "%d\n", ($1 * 60 + $2 + $3 * 60 + $4) * 100 }' spent
+}
+
+# A family may take about twice as long. The rest of the limit is for a noisy machine.
+(TYPES=3; make_day ', "until": "17:00"') > day.json
+sed '1s/{/{"families": [["A320", "A321", "A322"]], /' day.json > family.json
+set -- $(score_and_time day.json) $(score_and_time family.json)
+[ "$3" -lt "$1" ] || { echo "expected the family to score less than $1, but got $3"; exit 1; }
+[ "$4" -le $(($2 * 3 + 50)) ] || { echo "the family took $4 hundredths of a second, and not $2"; exit 1; }
 
 # The limit is on processor time, so that a busy machine doesn't fail this.
 PLANES=60 FERRIES=1
