@@ -8,6 +8,7 @@ spec fn is_faithful(file: DayEntry, today: Day) -> Bool {
     and today.weights == file.weights
     and has_the_airports(file, today.airports)
     and has_the_aircraft(file, today.aircraft)
+    and has_the_families(file, today.aircraft)
     and has_the_flights(file, today.flights)
     and has_the_ferries(file, today.ferries)
     and every aircraft in today.aircraft {
@@ -43,6 +44,7 @@ spec fn is_closed_throughout(entry: CurfewEntry, curfew: Curfew) -> Bool {
 spec fn is_same_aircraft(file: DayEntry, entry: AircraftEntry, aircraft: Aircraft) -> Bool {
   aircraft.tail == entry.tail
     and aircraft.kind == entry.kind
+    and is_family_of(file.families, entry.kind, aircraft.family)
     and aircraft.seats == entry.seats
     and aircraft.turnaround == entry.turnaround
     and is_airport(file, aircraft.starts_at, entry.starts_at)
@@ -75,6 +77,38 @@ spec fn has_the_airports(file: DayEntry, airports: [Airport]) -> Bool {
 spec fn has_the_aircraft(file: DayEntry, fleet: [Aircraft]) -> Bool {
   fleet.size == file.aircraft.size
     and every a, entry in file.aircraft { is_same_aircraft(file, entry, fleet[a]) }
+}
+
+// Two planes share their flights just if they're of one type, or one family lists both types.
+spec fn has_the_families(file: DayEntry, fleet: [Aircraft]) -> Bool {
+  are_sound_families(file) and every one in fleet {
+    every other in fleet {
+      (one.family == other.family)
+        == (one.kind == other.kind
+          or any kinds in file.families { kinds.has(one.kind) and kinds.has(other.kind) })
+    }
+  }
+}
+
+spec fn are_sound_families(file: DayEntry) -> Bool {
+  every f, kinds in file.families {
+    every k, kind in kinds {
+      not is_listed_before(file.families, f, k, kind) and is_sound_type(file, kind)
+    }
+  }
+}
+
+// The file has planes of this type, and they all have their seats.
+spec fn is_sound_type(file: DayEntry, kind: Text) -> Bool {
+  (any entry in file.aircraft { entry.kind == kind })
+    and every entry in file.aircraft { entry.kind != kind or entry.seats is not none }
+}
+
+// Says whether a type comes before position k of family f.
+spec fn is_listed_before(families: [List<Name>], f: Int, k: Int, kind: Text) -> Bool {
+  any g, kinds in families {
+    any j, other in kinds { other == kind and (g < f or (g == f and j < k)) }
+  }
 }
 
 spec fn has_the_flights(file: DayEntry, flights: [Flight]) -> Bool {
@@ -230,6 +264,11 @@ spec fn latest_flight(flights: [Flight], schedule: [FlightId], minute: Int) -> F
 }
 
 // The rest describe the steps by which a day is built.
+
+spec fn is_family_of(families: [List<Name>], kind: Text, family: Text) -> Bool {
+  (any kinds in families { kinds.has(kind) and kinds.first() == family })
+    or (family == kind and every kinds in families { not kinds.has(kind) })
+}
 
 spec fn are_the_codes(file: DayEntry, codes: Names) -> Bool {
   every code, position in codes.positions {

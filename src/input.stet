@@ -217,21 +217,27 @@ fn read_airport(entry: AirportEntry) -> Airport {
 }
 
 fn refuse_unsound_families(file: DayEntry) {
-  var listed = Set<Text>()
-  for family in file.families {
-    for kind in family {
-      refuse_if(listed.has(kind), "families", "type {kind} is listed twice")
-      listed.add(kind)
-      is_known = file.aircraft.any(entry => entry.kind == kind)
-      refuse_if(not is_known, "families", "no aircraft is of type {kind}")
+  claim succeeds == are_sound_families(file)
+
+  for f, family in file.families {
+    for k, kind in family {
+      is_repeat = family[..k].has(kind) or file.families[..f].any(kinds => kinds.has(kind))
+      refuse_if(is_repeat, "families", "type {kind} is listed twice")
+      refuse_unsound_type(file, kind)
     }
   }
+}
 
+fn refuse_unsound_type(file: DayEntry, kind: Name) {
+  claim succeeds == is_sound_type(file, kind)
+
+  is_known = file.aircraft.any(entry => entry.kind == kind)
+  refuse_if(not is_known, "families", "no aircraft is of type {kind}")
   for entry in file.aircraft {
     refuse_if(
-      listed.has(entry.kind) and entry.seats is none,
+      entry.kind == kind and entry.seats is none,
       "aircraft {entry.tail}",
-      "it needs \"seats\", since {entry.kind} is in a family",
+      "it needs \"seats\", since {kind} is in a family",
     )
   }
 }
