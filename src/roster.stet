@@ -105,9 +105,9 @@ pub data Roster {
   mismatch: u64 = 0,
 }
 
-// Returns what it adds to a roster's mismatch if two of its lines trade their ends. That's nothing
-// if their aircraft are of one type.
+// Returns what it adds to a roster's mismatch if two of its lines trade their ends.
 pub fn mismatch_of(today: Day, one: Line, other: Line) -> u64 {
+  if today.aircraft[one.aircraft].kind == today.aircraft[other.aircraft].kind { return 0 }
   (place(today, one, other.chain.end) +% place(today, other, one.chain.end))
     -% (place(today, one, one.chain.end) +% place(today, other, other.chain.end))
 }
