@@ -61,6 +61,8 @@ fn share(solver: Solver, deadline: Int?, parts: Int) -> Int? {
   solver.work + ((try deadline) - solver.work) / parts
 }
 
+// The best of the `known` rosters are carried on too. Late planes get up to half of the work before
+// the deadline, and relays up to about half of the rest.
 fn improve(
   today: Day,
   edit solver: Solver,

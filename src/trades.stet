@@ -1,5 +1,5 @@
 // The ways to rearrange lines. Each keeps every flight in one line, and keeps the set of airports
-// where the lines end, so no series of them moves the fleet out of position.
+// where the lines end, so no series of them within a type moves the fleet out of position.
 import ./day { AirportId, FlightId }
 
 pub data Chain {
