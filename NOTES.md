@@ -6,6 +6,8 @@
   flight out unless each type still ends up where it's due, even as a last resort.
 - Is a family of one type still refused for an unknown type, a repeat or a plane with no `seats`? It
   is, since that type is listed. If the file is accepted, such a family changes nothing.
+- Does "about twice as long" hold for a file that takes next to no time without its families? It
+  doesn't, since the family's other planes have to be tried at least once. README.md has the times.
 
 ## Rules that must always hold
 1. Every flight is flown exactly once, or is explicitly canceled.
