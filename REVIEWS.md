@@ -1,5 +1,103 @@
 # Reviews
 
+## 2027-01-07, a second review, at 9babf23
+Three more bugs were found: two are slowness, and one is the order of tied plans. The first
+review's bug is still open. These commands make the large days below, from test/large.sh's hub day:
+
+    stet build
+    sed -n '/^make_day()/,/^}$/p' test/large.sh > tmp/day.sh
+    day() { (. tmp/day.sh; PLANES=$1 TYPES=$2 make_day ', "until": "17:00"'); }
+    day 60 1 | sed 's/23:45/18:00/' > tmp/storm.json
+    more=$(seq -f ',{"aircraft": "P%g", "until": "17:00"}' 1 19 | tr -d '\n')
+    day 200 1 | sed "2s/\$/$more/" > tmp/twenty.json
+    day 42 3 | sed 's/23:45/17:00/; 1s/{/{"families": [["A320", "A321", "A322"]], /' > tmp/missed.json
+
+### Bug 1: a day of 60 aircraft takes 15 minutes or more if the hub closes for the evening
+**Input.** `tmp/main tmp/storm.json`. It has 60 aircraft and 409 flights, with no ferries or
+families. P0 is grounded until 17:00, and the hub's curfew starts at 18:00, as it might for a storm.
+
+**The right answer** is a report within seconds, since flights are leaving while the controller
+waits. With the curfew at 23:45 this day takes 3.5 seconds, and at 21:00 it takes 7. README.md's
+worst for such a day is "several times as long".
+
+**What it did.** It printed nothing for 889 seconds, and then three last-resort plans (exit 4, first
+score 5,274,758). The first review's bug took 300 aircraft to pass a minute.
+
+| Aircraft | Hub closes | Time |
+|-|-|-|
+| 55 | 19:00 | 49 s, exit 4 |
+| 60 | 18:00 | 889 s, exit 4 |
+| 60 | 19:00 | stopped after 25 minutes |
+| 70 | 20:00 | 156 s, exit 4 |
+| 100 or 200 | 18:00 | stopped after 280 s |
+
+### Bug 2: twenty grounded planes take over a minute, and a gigabyte
+**Input.** `tmp/main tmp/twenty.json`. Of 200 aircraft, 20 are grounded until 17:00, as they might
+be for an inspection order.
+
+**The right answer** comes in "several times" the 3.5 seconds that this day takes with one plane
+grounded, as README.md says.
+
+**What it did.** It printed three plans (exit 0) after 81 seconds, and used 1.0 GB, against 15 MB
+with one plane grounded. With the 20 grounded until 20:00, it took 142 seconds and 1.2 GB. With 20
+of 100 grounded until then, it took 76 seconds.
+
+### Bug 3: a plan that cancels flights is ranked above one that cancels none, for the same score
+**Input.**
+
+    {"now": "12:00", "day_ends": "23:00", "grounded": [{"aircraft": "N1"}],
+     "weights": {"swapped_flight": 3000},
+     "airports": [{"code": "HUB"}, {"code": "AAA"}, {"code": "BBB"}],
+     "aircraft": [{"tail": "N1", "type": "A320", "turnaround": 30, "starts_at": "HUB"},
+                  {"tail": "N2", "type": "A320", "turnaround": 30, "starts_at": "HUB"},
+                  {"tail": "N3", "type": "A320", "turnaround": 30, "starts_at": "AAA"},
+                  {"tail": "N4", "type": "A320", "turnaround": 30, "starts_at": "AAA"}],
+     "maintenance": [{"aircraft": "N2", "airport": "AAA", "from": "14:00", "to": "23:00"}],
+     "flights": [
+      {"id": "F1", "aircraft": "N1", "from": "HUB", "to": "AAA", "departs": "13:00", "arrives": "14:00", "passengers": 90},
+      {"id": "F2", "aircraft": "N1", "from": "AAA", "to": "BBB", "departs": "15:00", "arrives": "16:00", "passengers": 10},
+      {"id": "F3", "aircraft": "N1", "from": "BBB", "to": "AAA", "departs": "17:00", "arrives": "18:00", "passengers": 10}]}
+
+**The right answer** has three plans that score 9,000, with the one that cancels F2 and F3 last.
+NOTES.md says that "a tie in score goes to the plan with fewer canceled flights". Its rule for near
+twins says only whether one is shown, and not where.
+
+**What it did.** Plan 2 cancels 20 passengers, and plan 3, in which N4 flies them on time, cancels
+nobody. This is minor: one of 7,000 random days had a tie out of order, and it wasn't for first
+place.
+
+### For the owner to decide
+README.md or NOTES.md allows each of these, or doesn't rule it out, but they could hurt a user.
+
+1. **Is it acceptable to get no plan on a storm day that has one?** tmp/missed.json (42 aircraft, one
+   family, the hub closed from 17:00) exits with 1. A separate solver found a plan with the whole
+   fleet in position. Given as a schedule, it gets "Nothing has to change", and leaves the same
+   types at the same airports. Of 78 such days of 9 to 52 aircraft that had a plan in position, two
+   got exit 1 and two got exit 4. One of those had no family, and got exit 0 once
+   `canceled_passenger` was changed from 300 to 200.
+2. **Should a closed outstation leave the whole airline with no plan?** In examples/noon.json, close
+   DUB and ZRH from 14:00. Two planes can't reach their places for the night, and only the grounded
+   one may be left out, so there's no plan for anybody (exit 1), not even a last resort.
+3. **Should a takeoff that's a day early be believed?** At 00:20+1, a flight that was due out at
+   23:50 has `"departed": "00:10"`, with the +1 forgotten. Its plane, which is in the air until
+   01:30+1, is given a flight at 00:30+1, with exit 0 and no warning.
+4. **Should types that differ only by case or a space be pointed out?** Write G-CHAR's type as
+   `a320` or `A320 ` in examples/noon.json. It silently trades with nobody, and the first plan goes
+   from 11,440 to 28,420.
+
+### What was tried
+- 7,000 random days of 2 to 6 planes, for the order of ties, repeated plans and plans that a better
+  one should hide. Nothing panicked. On 2,334 of them, shifting every time left the scores alone,
+  and adding later maintenance left the plans alone. On the 1,705 of those with no families, the
+  report was the same as 49f0256's, from before families, and the same with a family of one.
+- 1,193 days of 6 to 25 planes, made by crossing the tails of a day that worked. Each got a plan in
+  position, and all but four scored as well as the known one.
+- 700 days of 6 to 20 planes, against a separate solver. They agreed on which had a plan in position.
+- Point-to-point and multi-base networks, files that span 3 or 7 days, spares, weights of 0, and
+  closed airports. Families at most about doubled the time. A week's flights for 20 aircraft, with
+  one out throughout, took two minutes.
+- Odd arguments, closed input and output, nulls, and JSON nested a million deep.
+
 ## 2027-01-07, at aa19a0b
 One bug was found, and it's slowness. No plan that was printed broke a rule.
 
