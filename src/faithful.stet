@@ -235,6 +235,13 @@ spec fn is_connected(flights: [Flight], start: AirportId, ids: [FlightId]) -> Bo
   }
 }
 
+// No flight left 12 hours or more before it was due out.
+spec fn has_believable_takeoffs(flights: [Flight]) -> Bool {
+  every flight in flights {
+    flight.actual is not some(actual) or flight.departs - actual.departed < 720
+  }
+}
+
 // No plane has been seen away from its maintenance, whether that's over or under way.
 spec fn shows_no_missed_work(today: Day) -> Bool {
   every aircraft in today.aircraft {

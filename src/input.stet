@@ -97,6 +97,7 @@ pub fn read_day(source: [u8]) -> Day {
   }
 
   claim if succeeds { shows_no_missed_work(result) }
+  claim if succeeds { has_believable_takeoffs(result.flights) }
 
   file = json.decode_strict<DayEntry>(source) catch e { fail Invalid { message: "{e}" } }
   day_of(file)
@@ -105,6 +106,7 @@ pub fn read_day(source: [u8]) -> Day {
 fn day_of(file: DayEntry) -> Day {
   claim if succeeds { is_faithful(file, result) }
   claim if succeeds { shows_no_missed_work(result) }
+  claim if succeeds { has_believable_takeoffs(result.flights) }
 
   now = file.now.minute
   refuse_if(file.day_ends.minute < now, "day_ends", "it's before now {midnight_hint}")
@@ -158,7 +160,9 @@ fn read_fleet(file: DayEntry, codes: Names) -> List<Aircraft> {
 
 fn read_flights(file: DayEntry, codes: Names, tails: Names) -> List<Flight> {
   proved require are_the_codes(file, codes), are_the_tails(file, tails)
-  claim if succeeds { has_the_flights(file, result) }
+  claim if succeeds {
+    has_the_flights(file, result) and has_believable_takeoffs(result)
+  }
 
   var flights = List<Flight>()
   for entry in file.flights {
