@@ -36,6 +36,7 @@
 14. If a file with `families` is accepted, its first plan is no worse, in that same sense, than the
     one that it would get without them.
 15. A file with no `families` gets the answer that it got before there were any, as quickly.
+16. No plan is printed for a file in which a flight left 12 hours or more early.
 
 ## Other rules
 - Fleet position gives way only if no plan is found that keeps it, whatever that plan would score.

@@ -278,6 +278,9 @@ fn read_flight(entry: FlightEntry, now: Minute, codes: Names, tails: Names) -> F
   }
 }
 
+// A takeoff that's this many minutes early, or more, was most likely given the wrong day.
+const too_early = 12 * 60
+
 // An overdue flight has to say whether it has left. Either guess could be wrong, and would have a
 // plan fly a flight twice or not at all.
 fn read_actual(entry: FlightEntry, now: Minute, subject: Str) -> Actual? {
@@ -290,6 +293,12 @@ fn read_actual(entry: FlightEntry, now: Minute, subject: Str) -> Actual? {
     )
     return none
   }
+
+  refuse_if(
+    entry.departs.minute - departed >= too_early,
+    subject,
+    "it departed at {format(departed)}, 12 hours or more before it was due out {midnight_hint}",
+  )
 
   lands = entry.lands?.minute else (departed + entry.arrives.minute - entry.departs.minute)
   refuse_if(entry.waiting, subject, "it can't be both departed and waiting")
