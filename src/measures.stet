@@ -10,6 +10,7 @@ pub type Measure =
   | delayed_passengers
   | passenger_minutes
   | score
+  | delays_and_swaps
 
 pub spec fn Measure.of_canceling(self, today: Day, id: FlightId) -> Int {
   flight = today.flights.get(Int(id)) else return 0
@@ -17,7 +18,7 @@ pub spec fn Measure.of_canceling(self, today: Day, id: FlightId) -> Int {
     :canceled_flights => 1
     :canceled_passengers => flight.passengers
     :score => flight.passengers * today.weights.canceled_passenger
-    :delayed_flights | :delayed_passengers | :passenger_minutes => 0
+    :delayed_flights | :delayed_passengers | :passenger_minutes | :delays_and_swaps => 0
   }
 }
 
@@ -40,6 +41,7 @@ pub spec fn Measure.of_leg(self, today: Day, a: Int, leg: Leg) -> Int {
     :passenger_minutes => if delay > 0 { delay * flight.passengers } else { 0 }
     :score => delay * flight.passengers
       + if Int(flight.aircraft) == a { 0 } else { today.weights.swapped_flight }
+    :delays_and_swaps => Int(delay > 0) + Int(Int(flight.aircraft) != a)
   }
 }
 
@@ -68,10 +70,23 @@ pub spec fn Measure.of_plan(self, today: Day, plan: Plan) -> Int {
 }
 
 // The measures above are of flights, and this is what ferries add to the score.
-pub spec fn ferry_score(today: Day, routes: [List<Leg>]) -> Int {
+spec fn ferry_score(today: Day, routes: [List<Leg>]) -> Int {
   routes.sum(route => route.sum(leg => empty_score(today, leg)))
 }
 
 pub spec fn empty_score(today: Day, leg: Leg) -> Int {
   if leg.service is :ferry(_) { (leg.lands - leg.departs) * today.weights.ferry_minute } else { 0 }
+}
+
+spec fn ferry_count(routes: [List<Leg>]) -> Int {
+  routes.sum(route => route.count(leg => leg.service is :ferry(_)))
+}
+
+// What plans are ranked by: score, then canceled flights, and then delays, swaps and ferries.
+pub spec fn ranking(today: Day, plan: Plan) -> (Int, Int, Int) {
+  (
+    Measure.score.of_plan(today, plan) + ferry_score(today, plan.routes),
+    Measure.canceled_flights.of_plan(today, plan),
+    Measure.delays_and_swaps.of_plan(today, plan) + ferry_count(plan.routes),
+  )
 }

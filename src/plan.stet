@@ -1,7 +1,7 @@
 // A recovery plan: what every aircraft flies today, and what's canceled.
 import ./clock { Minute }
 import ./day { AircraftId, AirportId, Day, FerryId, Flight, FlightId }
-import ./measures { Measure, delay_of, ferry_score }
+import ./measures { Measure, delay_of, ranking }
 
 pub data Leg { service: Service, departs: Minute, lands: Minute }
 pub type Service = flight(FlightId) | ferry(FerryId)
@@ -203,12 +203,15 @@ fn Tally.add(edit self, flight: Flight) {
 }
 
 pub fn Plan.cost(self, today: Day) -> Cost {
-  claim result.score == Measure.score.of_plan(today, self) + ferry_score(today, @routes)
+  claim (result.score, result.canceled, result.changes) == ranking(today, self)
+  claim result.stuck == 0 and result.stranded == 0
 
   var total = Cost {}
   changes = @changes(today)
   for at, change in changes {
     invariant total.score == Measure.score.of_changes(today, changes[..at])
+    invariant total.canceled == Measure.canceled_flights.of_changes(today, changes[..at])
+    invariant total.changes == Measure.delays_and_swaps.of_changes(today, changes[..at])
 
     flight = today.flights[change.flight]
     total = total.plus(match change.outcome {

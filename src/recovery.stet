@@ -2,6 +2,7 @@
 import ./alone
 import ./day { AircraftId, AirportId, Day, FerryId, FlightId }
 import ./line { Duty, Remedies, Solver, StuckCharge }
+import ./measures { ranking }
 import ./plan { Cost, Plan }
 import ./roster { Detour, Roster }
 import ./rules
@@ -43,9 +44,7 @@ pub fn best_plans(today: Day) -> List<Plan> {
     rules.planes_lacking(today, chosen) == rules.planes_lacking(today, result[0])
   }
 
-  claim every i in 1..result.size {
-    result[i - 1].cost(today).score <= result[i].cost(today).score
-  }
+  claim every i in 1..result.size { ranking(today, result[i - 1]) <= ranking(today, result[i]) }
 
   found = find_plans(today)
   fewest = found.map(chosen => rules.planes_lacking(today, chosen)).min() else return []
