@@ -37,6 +37,8 @@
     one that it would get without them.
 15. A file with no `families` gets the answer that it got before there were any, as quickly.
 16. No plan is printed for a file in which a flight left 12 hours or more early.
+17. Plans are printed in order of score, then of canceled flights, and then of delays, swaps and
+    ferries.
 
 ## Other rules
 - Fleet position gives way only if no plan is found that keeps it, whatever that plan would score.
@@ -47,8 +49,8 @@
 - A ferry leaves as early as it can, given its place among its plane's flights and appointments.
 - A plane isn't sent by way of another airport if a way that's no dearer gets it there as soon, even
   to fill a place among the three plans.
-- A tie in score goes to the plan with fewer canceled flights, and then to the one with fewer
-  delays, swaps and ferries.
+- A flight that's both delayed and swapped counts twice in a tie. Of plans that tie in every way, a
+  near twin comes after the others.
 - A plane that's still broken tonight counts as one of its type where it stands, whenever it will be
   repaired. Seats aren't compared overnight, so a smaller plane may take a larger one's place.
 - A file with families may take about twice as long as it would without them.
@@ -86,7 +88,7 @@
   change, there's one plan.
 - A near twin of a better plan is shown only if there aren't three others. That's one that cancels
   the same flights, gives each grounded plane's next flight to the same aircraft, and scores within
-  a tenth of it.
+  a tenth of it. If it's shown, it's ranked like any other plan.
 - A wasteful plan counts as a better one in those two rules, though it isn't shown. So it still
   pushes its near twins back, which the owner has settled.
 - A plan is wasteful too if the ferry's plane could take the canceled flight as one of its family.

@@ -26,7 +26,7 @@ fn Proposal.planes_lacking(self, today: Day, rosters: [Roster]) -> Int {
   rules.planes_lacking(today, @plan(today, rosters))
 }
 
-// The plan with the lowest of these is shown first.
+// The plan that's shown first has the lowest of these.
 fn Proposal.rank(self, today: Day, rosters: [Roster]) -> (Int, Int) {
   (@planes_lacking(today, rosters), @cost.score)
 }
@@ -50,7 +50,7 @@ pub fn best_plans(today: Day) -> List<Plan> {
   fewest = found.map(chosen => rules.planes_lacking(today, chosen)).min() else return []
   plans = found
     .filter(chosen => rules.planes_lacking(today, chosen) == fewest)
-    .sorted_by(chosen => chosen.cost(today).score)
+    .sorted_by(chosen => chosen.cost(today))
   if not plans.all(chosen => rules.is_safe(today, chosen)) {
     panic("the search made a plan that breaks a rule")
   }
