@@ -1,7 +1,7 @@
 // Picks the plans to show the controller.
 import ./alone
 import ./day { AircraftId, AirportId, Day, FerryId, FlightId }
-import ./line { Duty, Remedies, Solver, StuckCharge }
+import ./line { Duty, Remedies, Solver, StuckCharge, Way }
 import ./measures { ranking }
 import ./plan { Cost, Plan }
 import ./roster { Detour, Roster }
@@ -226,6 +226,8 @@ fn ranked_proposals(
   rosters: [Roster],
   from: Int = 0,
 ) -> List<Proposal> {
+  // Most rosters share most of their lines, so each line's ways are worked out and kept just once.
+  var known = Map<(AircraftId, List<FlightId>, AirportId), List<Frozen<Way>>>()
   var proposals = List<Proposal>()
   for position, base in rosters {
     if position < from or base.cost.stuck > 0 { continue }
@@ -239,8 +241,12 @@ fn ranked_proposals(
     for aircraft in base.involved {
       current = base.lines[Int(aircraft)]
       duty = Duty { aircraft, flights: current.chain.flights, end: current.chain.end }
-      for way in solver.ways(duty, ways_per_line) {
-        if way == current.best { continue }
+      ways = known.get_or_insert_by(
+        (aircraft, copy duty.flights, duty.end),
+        () => solver.ways(duty, ways_per_line).map(way => Frozen.of(way)),
+      )
+      for way in ways {
+        if way.value == current.best { continue }
         proposals.push(Proposal {
           cost: base.cost.minus(current.cost).plus(way.cost),
           approach: base.approach -% current.approach +% roster.approach_of(today, aircraft, way),

@@ -152,7 +152,7 @@ pub fn Roster.assign(edit self, take new_line: Line) {
 }
 
 // A way other than the cheapest for one of a roster's aircraft.
-pub data Detour { aircraft: AircraftId, way: Way }
+pub data Detour { aircraft: AircraftId, way: Frozen<Way> }
 
 pub fn Roster.plan(self, today: Day, detour: Detour?) -> Plan {
   require @cost.stuck == 0
@@ -160,7 +160,7 @@ pub fn Roster.plan(self, today: Day, detour: Detour?) -> Plan {
   var routes = List<List<Leg>>(), dropped = List<FlightId>()
   for id: AircraftId, aircraft in today.aircraft {
     way = if detour is some(other) and other.aircraft == id {
-      other.way
+      other.way.value
     } else {
       @lines[Int(id)].best else panic("no aircraft is stuck")
     }

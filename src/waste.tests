@@ -60,7 +60,7 @@ fn plans_found(today: Day) -> List<Plan> {
     for aircraft in base.involved {
       chain = base.lines[Int(aircraft)].chain
       for way in solver.ways(Duty { aircraft, flights: chain.flights, end: chain.end }, 4) {
-        plans.push(base.plan(today, Detour { aircraft, way }))
+        plans.push(base.plan(today, Detour { aircraft, way: Frozen.of(way) }))
       }
     }
   }
