@@ -263,6 +263,9 @@ pub fn Cost.of_ferrying(today: Day, minutes: Int) -> Cost {
   Cost { score: minutes * today.weights.ferry_minute, changes: 1 }
 }
 
+// The part of a cost that no saving in score makes up for.
+pub fn Cost.unplaced(self) -> (Int, Int) { (@stuck, @stranded) }
+
 pub fn Cost.plus(self, other: Cost) -> Cost {
   Cost {
     stuck: @stuck + other.stuck,

@@ -155,10 +155,7 @@ fn explore(
     for kept in frontier { seen.add(kept.fingerprint) }
     found.extend(frontier)
     if frontier.first() is some(leader) and leader.cost < best {
-      if (leader.cost.stuck, leader.cost.stranded) != (best.stuck, best.stranded) {
-        last_rescue = solver.work
-      }
-
+      if leader.cost.unplaced() != best.unplaced() { last_rescue = solver.work }
       best = leader.cost
       idle_rounds = 0
     } else {

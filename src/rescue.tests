@@ -1,0 +1,76 @@
+import ./input
+import ./rules
+import ./helpers { summary }
+import ./random_days { odd_day, random_day, with_families }
+
+// HUB closes at 14:00, and all of the planes start there. G is grounded, and no use to the others.
+// A flight is its plane, its two airports and its hour.
+fn storm_day(flights: [(Str, Str, Str, Int)], maintenance: Str = "") -> Day {
+  fleet = [("P1", "A320"), ("P2", "A320"), ("P3", "A320"), ("G", "E190")].map(((tail, kind)) => {
+    "\{\"tail\": \"{tail}\", \"type\": \"{kind}\", \"turnaround\": 30, \"starts_at\": \"HUB\"}"
+  })
+
+  entries = flights.map(((tail, from, to, hour)) => {
+    "\{\"id\": \"{tail}-{to}\", \"aircraft\": \"{tail}\", \"from\": \"{from}\", \"to\": \"{to}\", "
+      + "\"departs\": \"{hour}:00\", \"arrives\": \"{hour}:30\", \"passengers\": 100}"
+  })
+
+  input.read_day(
+    `{"now": "12:00", "day_ends": "23:00", "grounded": [{"aircraft": "G"}],`
+      + `"airports": [{"code": "HUB", "curfews": [{"from": "14:00", "to": "06:00"}]},`
+      + `{"code": "AAA"}, {"code": "BBB"}],`
+      + "\"maintenance\": [{maintenance}],"
+      + "\"aircraft\": [{fleet.join(",")}], \"flights\": [{entries.join(",")}]}"
+  )
+}
+
+fn rescued(today: Day, deadline: Int = 1_000_000) -> Roster {
+  var solver = Solver(today, remedies: :all)
+  var roster = Roster.as_scheduled(today, edit solver)
+  free_all(today, edit solver, edit roster, deadline)
+  roster
+}
+
+// P1 needs P2's flight to AAA, and P2 then needs P3's to BBB.
+fn chained_day() -> Day {
+  storm_day([
+    ("P1", "HUB", "AAA", 15),
+    ("P2", "HUB", "AAA", 12),
+    ("P2", "AAA", "BBB", 13),
+    ("P3", "HUB", "BBB", 12),
+    ("P3", "BBB", "HUB", 13),
+  ])
+}
+
+test "a stuck plane is freed by a trade that leaves its partner to be freed by another" {
+  today = chained_day()
+  roster = rescued(today)
+  expect roster.cost.unplaced() == (0, 0)
+  freed = roster.plan(today, none)
+  expect rules.is_safe(today, freed) and rules.planes_lacking(today, freed) == 0
+}
+
+test "past the deadline, a plane is still freed if one trade will do it" {
+  expect rescued(chained_day(), deadline: 0).cost.stuck == 1
+  today = storm_day([("P1", "HUB", "AAA", 15), ("P2", "HUB", "AAA", 12), ("P2", "AAA", "HUB", 13)])
+  expect rescued(today, deadline: 0).cost.stuck == 0
+}
+
+test "a plane that's booked for the night is the one that's flown there" {
+  today = storm_day(
+    [("P1", "HUB", "AAA", 15), ("P2", "HUB", "AAA", 12), ("P2", "AAA", "HUB", 13)],
+    `{"aircraft": "P1", "airport": "AAA", "from": "22:00", "to": "04:00+1"}`,
+  )
+  expect summary(today, rescued(today).plan(today, none))
+    == "P1-AAA canceled, P2-AAA P1@12:00, P2-HUB canceled"
+}
+
+test "no more planes are left stuck or stranded, and any plan is safe" (seed: u32) {
+  set_time_limit(120s)
+  for today in [random_day(Int(seed), 6, 4), with_families(odd_day(Int(seed)), Int(seed))] {
+    var solver = Solver(today, remedies: :all)
+    roster = rescued(today)
+    expect roster.cost.unplaced() <= Roster.as_scheduled(today, edit solver).cost.unplaced()
+    if roster.cost.stuck == 0 { expect rules.is_safe(today, roster.plan(today, none)) }
+  }
+}
