@@ -35,10 +35,12 @@
     it and, if it lacks as many, scores no more.
 14. If a file with `families` is accepted, its first plan is no worse, in that same sense, than the
     one that it would get without them.
-15. A file with no `families` gets the answer that it got before there were any, as quickly.
+15. A file with no `families` pays nothing for them, in its plans or in time.
 16. No plan is printed for a file in which a flight left 12 hours or more early.
 17. Plans are printed in order of score, then of canceled flights, and then of delays, swaps and
     ferries.
+18. A file gets the same plans however fast the machine is. Rules 11, 13 and 14 hold even if its
+    search is cut short.
 
 ## Other rules
 - Fleet position gives way only if no plan is found that keeps it, whatever that plan would score.
@@ -56,7 +58,11 @@
 - A file with families may take about twice as long as it would without them.
 - Unless the file gives weights, a canceled passenger counts as 300 passenger-minutes of delay, and
   a swapped flight as 500.
-- The search may be inexact and have no time limit, so long as README.md says so.
+- The search may be inexact, so long as README.md says so. Its limit is on work, and never on time.
+- On a machine where an ordinary day of 200 aircraft takes 3 seconds, these get their answers within
+  30 seconds and 300 MB: 60 aircraft with the hub closing at any hour, any one of 500 out for the
+  day, one of 300 booked where it can't get to, and 20 of 200 out until any hour. The limit on work
+  changes no plan for a day that takes under 5 seconds there.
 - A curfew includes its first minute and not its last: with 23:00 to 06:00, nothing lands at 23:00,
   and a flight may leave at 06:00. A departed flight is exempt, since it can't change.
 - A curfew applies on every day, even if its times have a +1 or a -1. One of 24 hours or more is
@@ -92,7 +98,6 @@
 - A wasteful plan counts as a better one in those two rules, though it isn't shown. So it still
   pushes its near twins back, which the owner has settled.
 - A plan is wasteful too if the ferry's plane could take the canceled flight as one of its family.
-- The same file always gets the same plans.
 - A file that contradicts itself is refused: an unknown field or name, a repeated name, an aircraft
   whose flights don't connect, or a flight still to leave that's due in after `day_ends` or has more
   passengers than its aircraft has seats. A scheduled turnaround that's too short, or a flight

@@ -1,6 +1,6 @@
 #!/bin/sh
 # Draws bad days of each kind, and mixes of them, and expects each to get its answer in time. It
-# takes about five minutes. Run `stet build` first. The days are left in tmp/drawn_days.
+# takes a few minutes. Run `stet build` first. The days are left in tmp/drawn_days.
 set -eu
 project=$(cd "$(dirname "$0")/.." && pwd)
 PROGRAM=${PROGRAM:-$project/tmp/main}

@@ -42,6 +42,7 @@ pub type Solver {
   today: read Day,
   pub readonly stuck_charge: StuckCharge,
   pub readonly remedies: Remedies,
+  pub readonly allowance: Int?,  // The work after which a search has to make haste.
   starts: List<Start>,
   ferrying: Ferrying,
   table: List<Progress> = [],
@@ -55,11 +56,13 @@ pub fn Solver.new(
   today: Day,
   stuck_charge: StuckCharge = :by_flights,
   remedies: Remedies = :round_trips,
+  allowance: Int? = none,
 ) -> Solver {
   Solver {
     today,
     stuck_charge,
     remedies,
+    allowance,
     starts: List.filled_by(today.aircraft.size, a => timing.start_of(today, AircraftId(a))),
     ferrying: Ferrying(today),
   }
@@ -67,6 +70,8 @@ pub fn Solver.new(
 
 // A deadline is an amount of work.
 pub fn Solver.is_past(self, deadline: Int?) -> Bool { deadline is some(work) and @work > work }
+
+pub fn Solver.is_spent(self) -> Bool { @is_past(@allowance) }
 
 // Returns the airport that the aircraft is at after the first `done` flights of the line.
 pub fn Solver.stop(self, aircraft: AircraftId, line: [FlightId], done: Int) -> AirportId {

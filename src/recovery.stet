@@ -46,7 +46,7 @@ pub fn best_plans(today: Day) -> List<Plan> {
 
   claim every i in 1..result.size { ranking(today, result[i - 1]) <= ranking(today, result[i]) }
 
-  found = find_plans(today)
+  found = find_plans(today, search.allowance(today))
   fewest = found.map(chosen => rules.planes_lacking(today, chosen)).min() else return []
   plans = found
     .filter(chosen => rules.planes_lacking(today, chosen) == fewest)
@@ -59,14 +59,16 @@ pub fn best_plans(today: Day) -> List<Plan> {
 }
 
 // Each kind of search finds good plans that the other one misses, so a day with ferries gets both.
-fn find_plans(today: Day) -> List<Plan> {
+// If they're cut short for want of work, one that's in haste takes their place.
+fn find_plans(today: Day, allowance: Int) -> List<Plan> {
   claim every chosen in result { waste.find(today, chosen) is none }
   claim result.size <= 3
 
-  var found = Found {}
+  var found = Found { allowance }
   if not must_be_short(today) { found.search(today, :round_trips) }
-  is_done = today.ferries.is_empty() and not found.by_type.is_empty()
+  is_done = today.ferries.is_empty() and not found.by_type.is_empty() and not found.is_cut_short
   if not is_done { found.search(today, :all) }
+  if found.is_cut_short { found.search_in_haste(today) }
 
   var solver = Solver(today, remedies: if is_done { :round_trips } else { :all })
   if today.has_families() {
@@ -93,22 +95,38 @@ fn must_be_short(today: Day) -> Bool {
 data Found {
   by_type: List<Roster> = [],  // Just those that the day would get without its families.
   by_family: List<Roster> = [],
+
+  // The work that's left. The search across types uses none, so that it can't change `by_type`.
+  allowance: Int,
+  is_cut_short: Bool = false,
 }
 
 fn Found.search(edit self, today: Day, remedies: Remedies) {
   plain = today.without_families()
   for stuck_charge in [StuckCharge.by_flights, StuckCharge.flat] {
-    var solver = Solver(today, stuck_charge, remedies)
+    var solver = Solver(today, stuck_charge, remedies, @allowance)
     tried = search.rosters(plain, edit solver)
-    if today.has_families() {
-      @by_family.append(
-        search.across_types(today, edit solver, tried).filter(option => option.cost.stuck == 0)
-      )
-    }
-
+    @allowance -= solver.work
+    @is_cut_short =
+      solver.is_spent() and not tried.any(option => search.is_promising(solver, option.cost))
+    if not @is_cut_short { @add_across_types(today, edit solver, tried) }
     @by_type.append(tried.filter(option => option.cost.stuck == 0))
-    if tried.any(option => option.cost.stuck == 0) { return }
+    if @is_cut_short or tried.any(option => option.cost.stuck == 0) { return }
   }
+}
+
+fn Found.search_in_haste(edit self, today: Day) {
+  var solver = Solver(today, remedies: :all, allowance: 0)
+  tried = search.in_haste(today.without_families(), edit solver)
+  @add_across_types(today, edit solver, tried)
+  @by_type.append(tried.filter(option => option.cost.stuck == 0))
+}
+
+fn Found.add_across_types(edit self, today: Day, edit solver: Solver, by_type: [Roster]) {
+  if not today.has_families() { return }
+  @by_family.append(
+    search.across_types(today, edit solver, by_type).filter(option => option.cost.stuck == 0)
+  )
 }
 
 // Returns the plans to show, none of which is wasteful.
@@ -124,7 +142,7 @@ fn choose_with_families(today: Day, edit solver: Solver, take found: Found) -> L
   claim every chosen in result { waste.find(today, chosen) is none }
   claim result.size <= 3
 
-  Found { by_type, by_family } = take found
+  Found { by_type, by_family, .. } = take found
   var rosters = by_type
   usual = pick_from(today.without_families(), edit solver, edit rosters)
   rosters.append(by_family)

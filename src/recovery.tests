@@ -630,7 +630,7 @@ test "waste that all of the rosters share costs the controller none of the three
   today =
     noon_with([(`"aircraft": [`, fleet[..]), (`"flights": [`, flights[..]), (`"now"`, routes[..])])
   var solver = Solver(today, remedies: :all)
-  var found = Found {}
+  var found = Found { allowance: search.allowance(today) }
   found.search(today, :all)
   var rosters = found.by_type
   for edit base in rosters {
@@ -690,7 +690,8 @@ test "the plan that a day gets without its families isn't lost to one that only 
   expect other.cost < usual.cost
   expect [usual, other].map(base => outcome_of(today, base.plan(today, none)))
     == [(1, 60_000), (1, 96_000)]
-  plans = choose_with_families(today, edit solver, Found { by_type: [usual], by_family: [other] })
+  found = Found { by_type: [usual], by_family: [other], allowance: 0 }
+  plans = choose_with_families(today, edit solver, found)
   expect plans.map(shown => outcome_of(today, shown)) == [(1, 60_000), (1, 60_500)]
 }
 
@@ -724,8 +725,51 @@ test "that holds if the families make that first plan wasteful, and their search
   usual = best_plans(today.without_families())
   expect exhaustive.is_wasteful(today, usual[0])
 
-  var found = Found {}, solver = Solver(today, remedies: :all)
+  var found = Found { allowance: search.allowance(today) }, solver = Solver(today, remedies: :all)
   found.search(today, :all)
   found.by_family.clear()
   expect_no_worse(today, choose_with_families(today, edit solver, found), usual)
+}
+
+// A small day stands for a large one here, with its allowance running out at any point.
+fn small_day_and_allowance(seed: Int) -> (Day, Int) {
+  var rng = random.new(seed)
+  var today = [odd_day(seed), tangled_day(seed), random_day(seed, 3, 3)][rng.below(3)]
+  if rng.chance(0.3) { today = with_ferries(today, seed) }
+  (today, rng.below(4.pow(rng.between(1, 8))))
+}
+
+fn best_outcome_within(today: Day, allowance: Int) -> Outcome? {
+  plans = find_plans(today, allowance)
+  for shown in plans { expect rules.is_safe(today, shown) }
+  plans.map(shown => outcome_of(today, shown)).min()
+}
+
+test "a plan that's promised is found wherever the search is cut short" (seed: u32) {
+  set_time_limit(120s)
+  (today, allowance) = small_day_and_allowance(Int(seed))
+  found = best_outcome_within(today, allowance)
+  if is_owed_a_plan(today) { expect found is not none }
+  if obstacles(today).is_empty() { expect found is some((0, _)) }
+}
+
+test "families never make the first plan worse, wherever the search is cut short" (seed: u32) {
+  set_time_limit(120s)
+  (plain, allowance) = small_day_and_allowance(Int(seed))
+  today = with_families(plain, Int(seed))
+  if best_outcome_within(today.without_families(), allowance) is some(usual) {
+    expect best_outcome_within(today, allowance) is some(found) and found <= usual
+  }
+}
+
+test "on these small days, a search that's cut short still lacks the fewest planes" {
+  set_time_limit(120s)
+  var missed = List<Int>()
+  for seed in 0..500 {
+    (today, allowance) = small_day_and_allowance(seed)
+    found = best_outcome_within(today, allowance)
+    if found?.0 != exhaustive.best_outcome(today)?.0 { missed.push(seed) }
+  }
+
+  expect missed == []
 }

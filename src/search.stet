@@ -7,6 +7,7 @@ import ./day { AircraftId, Day }
 import ./line { Duty, Solver }
 import ./plan { Cost }
 import ./relay
+import ./rescue
 import ./roster { Line, Roster, line_cost }
 import ./trades { Cuts }
 
@@ -17,6 +18,7 @@ data Effort {
   work_per_round: Int,    // After this, a round tries no more of them.
   patience: Int,          // The rounds in a row that may find nothing cheaper.
   deadline: Int? = none,  // The search winds down as the solver's work nears this.
+  has_gaps: Bool = true,  // Whether lines may be cut anywhere, if the solver has all remedies.
 }
 
 const thorough = Effort { width: 100, work_per_round: 5_000_000, patience: 4 }
@@ -27,23 +29,45 @@ const quick = Effort { width: 4, work_per_round: 500_000, patience: 2 }
 // stranded.
 const work_on_score = 20_000_000
 
+// The work that all of a day's searches may do between them before they make haste. It's more than
+// can be done in 5 seconds, and from 500 aircraft up it grows as an ordinary day's work does.
+pub fn allowance(today: Day) -> Int { max(200_000_000, 800 * today.aircraft.size.pow(2)) }
+
+// How much more work a search that's in haste may put into the score.
+fn work_in_haste(today: Day) -> Int { allowance(today) / 2 }
+
 // Steps take longer with all remedies, and a day with ferries gets both kinds of search.
 fn is_thrifty(today: Day, solver: Solver) -> Bool {
-  solver.remedies is :all or not today.ferries.is_empty()
+  solver.remedies is :all or not today.ferries.is_empty() or solver.is_spent()
 }
 
 // Only this many of one pair's trades go on, to leave room in the beam for other partners.
 const trades_per_pair = 3
 
 // Returns the rosters that were found for the grounding. Some of them may have a stuck aircraft.
-// The first is the one that the others were made from.
+// The first is the one that the others were made from. There are none if the solver's allowance
+// was spent before the search got to the grounding.
 pub fn rosters(today: Day, edit solver: Solver) -> List<Roster> {
+  improve(today, edit solver, first_roster(today, edit solver), [], none)
+}
+
+// The same, for a day on which that search was cut short. This one frees what planes it can before
+// it looks at the score, and always returns a roster.
+pub fn in_haste(today: Day, edit solver: Solver) -> List<Roster> {
+  require solver.remedies is :all
+
+  var start = first_roster(today, edit solver)
+  rescue.free_all(today, edit solver, edit start, solver.work + work_in_haste(today) / 3)
+  improve(today, edit solver, start, [], solver.work + work_in_haste(today))
+}
+
+fn first_roster(today: Day, edit solver: Solver) -> Roster {
   var start = Roster.as_scheduled(today, edit solver)
   if solver.remedies is :all {
     for id in today.aircraft_ids() { reroute(today, edit solver, edit start, id) }
   }
 
-  improve(today, edit solver, start, [], none)
+  start
 }
 
 // This is enough for a small day to be searched in full, and takes about a tenth of a second.
@@ -77,12 +101,14 @@ fn improve(
   // controller's choices differ in how they handle the grounding.
   halfway = share(solver, deadline, 2)
   for at, id in serviceable {
+    if deadline is none and solver.is_spent() { return [] }
     if not start.lines[Int(id)].is_troubled(today) or solver.is_past(halfway) { continue }
     start.involved = [id]
     late = serviceable[at..].count(other => start.lines[Int(other)].is_troubled(today))
     found = explore(today, edit solver, start, [], serviceable, Effort {
       ..quick,
       deadline: share(solver, halfway, late),
+      has_gaps: not solver.is_spent(),
     }).filter(option => option.mismatch == 0)
 
     start = copy found.min_by(option => option.cost) else panic("the start is among those found")
@@ -94,6 +120,7 @@ fn improve(
 
   var seeds = Beam { width: thorough.width }
   for at, id in start.involved {
+    if deadline is none and solver.is_spent() { return [] }
     base = copy (seeds.rosters.first() else start)
     until = share(solver, deadline, 2 * (start.involved.size - at))
     relay.pass_on(today, edit solver, base, id, edit seeds, until)
@@ -145,10 +172,14 @@ fn explore(
     }
 
     work_limit = solver.work + work
-    gaps_until = solver.work + if is_hurried { 0 } else { work / 2 }
+    until = Until {
+      gaps: solver.work + if is_hurried or not effort.has_gaps { 0 } else { work / 2 },
+      cutoff: if effort.deadline is none { cutoff(today, solver, best) } else { none },
+    }
+
     for parent in frontier {
       if solver.work > work_limit { break }
-      expand(today, edit solver, parent, partners, gaps_until, seen, edit floors, edit next)
+      expand(today, edit solver, parent, partners, until, seen, edit floors, edit next)
     }
 
     frontier = replace(edit next.rosters, [])
@@ -162,10 +193,24 @@ fn explore(
       idle_rounds += 1
     }
 
-    if solver.is_past(effort.deadline) { break }
+    if solver.is_past(effort.deadline) or solver.is_past(until.cutoff) { break }
   }
 
   found
+}
+
+// The amounts of work at which a round stops trying gaps, and at which it stops altogether.
+data Until { gaps: Int, cutoff: Int? }
+
+// Returns when a search with no deadline has to stop. It may go on past its allowance only if it
+// has a plan that's worth improving.
+fn cutoff(today: Day, solver: Solver, best: Cost) -> Int? {
+  (try solver.allowance) + if is_promising(solver, best) { work_in_haste(today) } else { 0 }
+}
+
+// A flat charge makes it pay to pile flights on a stuck plane, and those take long to hand back.
+pub fn is_promising(solver: Solver, cost: Cost) -> Bool {
+  cost.stuck == 0 and solver.stuck_charge is :by_flights
 }
 
 // Most rosters share most of their lines. For a pair of lines that has been tried, no trade leaves
@@ -179,7 +224,7 @@ fn expand(
   edit solver: Solver,
   parent: Roster,
   partners: [AircraftId],
-  gaps_until: Int,
+  until: Until,
   seen: Set<u64>,
   edit floors: Floors,
   edit next: Beam,
@@ -191,7 +236,7 @@ fn expand(
     if not (mine.is_troubled(today) or today.aircraft[troubled].is_grounded()) { continue }
 
     // There are many times more cuts that leave gaps, so they get only the first half of a round.
-    has_gaps = solver.remedies is :all and solver.work < gaps_until and mine.is_worth_a_gap(today)
+    has_gaps = solver.remedies is :all and solver.work < until.gaps and mine.is_worth_a_gap(today)
     cuts: Cuts = if has_gaps { :anywhere } else { :at_one_airport }
     trades.each_reordering(mine.chain, cuts, flights => {
       var child = parent
@@ -206,6 +251,7 @@ fn expand(
 
     family = today.aircraft[troubled].family
     for partner in partners {
+      if solver.is_past(until.cutoff) { return }
       if partner == troubled or today.aircraft[partner].family != family { continue }
       theirs = parent.lines[Int(partner)]
       pair = (mine.fingerprint +% mine.approach, theirs.fingerprint +% theirs.approach, cuts)

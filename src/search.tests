@@ -1,3 +1,5 @@
+import ./day { AirportId, Appointment }
+import ./line { Remedies, StuckCharge }
 import ./random_days { random_day, with_families }
 
 test "the search across types stops soon after its share of the work" {
@@ -15,4 +17,19 @@ test "the search across types stops soon after its share of the work" {
   var unhurried = Solver(today)
   _ = rosters(today, edit unhurried)
   expect unhurried.work > allowed
+}
+
+test "a search that has no plan stops soon after its allowance is spent" {
+  set_time_limit(120s)
+  (seed, allowance) = (each(0..3), each(0, 20_000, 200_000))
+  (stuck_charge, remedies) = (each(StuckCharge.all), each(Remedies.round_trips, Remedies.all))
+
+  // The grounded plane is booked at two airports at once.
+  var today = random_day(seed, 14, 6)
+  today.aircraft[0].appointments =
+    [0, 1].map(at => Appointment { airport: AirportId(at), from: 20 * 60, to: 21 * 60 })
+
+  var solver = Solver(today, stuck_charge, remedies, allowance)
+  _ = rosters(today, edit solver)
+  expect allowance < solver.work <= allowance + 50_000
 }
