@@ -1,13 +1,9 @@
 # Notes
 
 ## Open questions
-- May an A321 take an A320's place for the night, if they're of one family? It may not, since
-  families only share flights, and rule 7 counts by type. So an A321 doesn't take an A320's last
-  flight out unless each type still ends up where it's due, even as a last resort.
-- Is a family of one type still refused for an unknown type, a repeat or a plane with no `seats`? It
-  is, since that type is listed. If the file is accepted, such a family changes nothing.
-- Does "about twice as long" hold for a file that takes next to no time without its families? It
-  doesn't, since the family's other planes have to be tried at least once. README.md has the times.
+- May a slow day that isn't a hub day lose more than 5% of its score to the limit on work? It may,
+  since the limit is the same for every kind of day. A shuttle day that takes 150 seconds with no
+  limit gets its answer in 11, and scores 13% more.
 
 ## Rules that must always hold
 1. Every flight is flown exactly once, or is explicitly canceled.
@@ -55,7 +51,13 @@
   near twin comes after the others.
 - A plane that's still broken tonight counts as one of its type where it stands, whenever it will be
   repaired. Seats aren't compared overnight, so a smaller plane may take a larger one's place.
-- A file with families may take about twice as long as it would without them.
+- An A321 never takes an A320's place for the night, even in one family and as a last resort. So it
+  doesn't take an A320's last flight out unless each type still ends up where it's due. The owner
+  has settled this, and the next two rules.
+- A family of one type is still refused for an unknown type, a repeat or a plane with no `seats`. If
+  the file is accepted, such a family changes nothing.
+- A file with families may take about twice as long as it would without them, or longer if it would
+  take next to no time, since the family's other planes have to be tried at least once.
 - Unless the file gives weights, a canceled passenger counts as 300 passenger-minutes of delay, and
   a swapped flight as 500.
 - The search may be inexact, so long as README.md says so. Its limit is on work, and never on time.
