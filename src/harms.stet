@@ -308,6 +308,8 @@ pub proof fn no_more_are_lacking_than_are_left_standing(today: Day, plan: Plan, 
   }
 
   vacancies_cover(named, due, counted, kind)
+
+  // Every plane of the type has a place, and all but those that are left standing are counted.
   prove of_kind(due, kind) == fleet.count(a => today.aircraft[a].kind == kind)
   prove of_kind(counted, kind)
     == fleet.count(a => today.aircraft[a].kind == kind and not stays_grounded(today, plan, a))

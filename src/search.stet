@@ -36,7 +36,8 @@ pub fn allowance(today: Day) -> Int { max(200_000_000, 800 * today.aircraft.size
 // How much more work a search that's in haste may put into the score.
 fn work_in_haste(today: Day) -> Int { allowance(today) / 2 }
 
-// Steps take longer with all remedies, and a day with ferries gets both kinds of search.
+// Steps take longer with all remedies, and a day with ferries gets both kinds of search. Any other
+// search turns thrifty once its allowance is spent.
 fn is_thrifty(today: Day, solver: Solver) -> Bool {
   solver.remedies is :all or not today.ferries.is_empty() or solver.is_spent()
 }
@@ -215,7 +216,7 @@ pub fn is_promising(solver: Solver, cost: Cost) -> Bool {
 
 // Most rosters share most of their lines. For a pair of lines that has been tried, no trade leaves
 // the two costing less than this. Only a thrifty search keeps these, since the work that they save
-// would change the plans that a file with no ferries gets.
+// would change the plans that a quick day with no ferries gets.
 type Floors = Map<(u64, u64, Cuts), Cost>
 
 // Offers `next` the rosters that are one step from `parent`.
