@@ -1,27 +1,27 @@
 import ./clock { format }
-import ./input
+import ./sketch
 
 // The plane shuttles between X and Y every half hour from 06:00. It's booked in at Y, X, Y and so
 // on, every two hours from 12:00.
 fn shuttle_day(flight_count: Int, visit_count: Int) -> Day {
-  codes = ["X", "Y"]
   flights = List.filled_by(flight_count, n => {
-    "\{\"id\": \"F{n}\", \"aircraft\": \"P\", \"passengers\": 9, "
-      + "\"from\": \"{codes[n % 2]}\", \"to\": \"{codes[1 - n % 2]}\", "
-      + "\"departs\": \"{format(360 + 30 * n)}\", \"arrives\": \"{format(375 + 30 * n)}\"}"
+    route = ["X-Y", "Y-X"][n % 2]
+    "flight F{n} P {route} {format(360 + 30 * n)} {format(375 + 30 * n)} 9"
   })
 
   visits = List.filled_by(visit_count, n => {
-    "\{\"aircraft\": \"P\", \"airport\": \"{codes[1 - n % 2]}\", "
-      + "\"from\": \"{format(720 + 120 * n)}\", \"to\": \"{format(750 + 120 * n)}\"}"
+    "maintenance P {["Y", "X"][n % 2]} {format(720 + 120 * n)} {format(750 + 120 * n)}"
   })
 
-  input.read_day(
-    `{"now": "06:00", "day_ends": "06:00+1", "grounded": [{"aircraft": "P", "until": "07:00"}],`
-      + `"airports": [{"code": "X"}, {"code": "Y"}],`
-      + `"aircraft": [{"tail": "P", "type": "A", "turnaround": 10, "starts_at": "X"}],`
-      + "\"flights\": [{flights.join(",")}], \"maintenance\": [{visits.join(",")}]}"
-  )
+  sketch.to_day("""
+    now 06:00
+    day_ends 06:00+1
+    airports X Y
+    plane P A X turnaround=10
+    grounded P until=07:00
+    {flights.join("\n")}
+    {visits.join("\n")}
+    """)
 }
 
 fn overnight_codes(today: Day) -> List<Text> {

@@ -1,27 +1,20 @@
-import ./input
 import ./rules
+import ./sketch
 import ./helpers { summary }
 import ./random_days { odd_day, random_day, with_families }
 
 // HUB closes at 14:00, and all of the planes start there. G is grounded, and no use to the others.
-// A flight is its plane, its two airports and its hour.
-fn storm_day(flights: [(Str, Str, Str, Int)], maintenance: Str = "") -> Day {
-  fleet = [("P1", "A320"), ("P2", "A320"), ("P3", "A320"), ("G", "E190")].map(((tail, kind)) => {
-    "\{\"tail\": \"{tail}\", \"type\": \"{kind}\", \"turnaround\": 30, \"starts_at\": \"HUB\"}"
-  })
-
-  entries = flights.map(((tail, from, to, hour)) => {
-    "\{\"id\": \"{tail}-{to}\", \"aircraft\": \"{tail}\", \"from\": \"{from}\", \"to\": \"{to}\", "
-      + "\"departs\": \"{hour}:00\", \"arrives\": \"{hour}:30\", \"passengers\": 100}"
-  })
-
-  input.read_day(
-    `{"now": "12:00", "day_ends": "23:00", "grounded": [{"aircraft": "G"}],`
-      + `"airports": [{"code": "HUB", "curfews": [{"from": "14:00", "to": "06:00"}]},`
-      + `{"code": "AAA"}, {"code": "BBB"}],`
-      + "\"maintenance\": [{maintenance}],"
-      + "\"aircraft\": [{fleet.join(",")}], \"flights\": [{entries.join(",")}]}"
-  )
+fn storm_day(rest: Str) -> Day {
+  sketch.to_day("""
+    airports HUB AAA BBB
+    curfew HUB 14:00 06:00
+    plane P1 A320 HUB
+    plane P2 A320 HUB
+    plane P3 A320 HUB
+    plane G E190 HUB
+    grounded G
+    {rest}
+    """)
 }
 
 fn rescued(today: Day, deadline: Int = 1_000_000) -> Roster {
@@ -33,14 +26,21 @@ fn rescued(today: Day, deadline: Int = 1_000_000) -> Roster {
 
 // P1 needs P2's flight to AAA, and P2 then needs P3's to BBB.
 fn chained_day() -> Day {
-  storm_day([
-    ("P1", "HUB", "AAA", 15),
-    ("P2", "HUB", "AAA", 12),
-    ("P2", "AAA", "BBB", 13),
-    ("P3", "HUB", "BBB", 12),
-    ("P3", "BBB", "HUB", 13),
-  ])
+  storm_day("""
+    flight P1-AAA P1 HUB-AAA 15:00 15:30 100
+    flight P2-AAA P2 HUB-AAA 12:00 12:30 100
+    flight P2-BBB P2 AAA-BBB 13:00 13:30 100
+    flight P3-BBB P3 HUB-BBB 12:00 12:30 100
+    flight P3-HUB P3 BBB-HUB 13:00 13:30 100
+    """)
 }
+
+// P1 needs P2's flight to AAA, and P2 can do without it.
+const one_trade = """
+  flight P1-AAA P1 HUB-AAA 15:00 15:30 100
+  flight P2-AAA P2 HUB-AAA 12:00 12:30 100
+  flight P2-HUB P2 AAA-HUB 13:00 13:30 100
+  """
 
 test "a stuck plane is freed by a trade that leaves its partner to be freed by another" {
   today = chained_day()
@@ -52,15 +52,11 @@ test "a stuck plane is freed by a trade that leaves its partner to be freed by a
 
 test "past the deadline, a plane is still freed if one trade will do it" {
   expect rescued(chained_day(), deadline: 0).cost.stuck == 1
-  today = storm_day([("P1", "HUB", "AAA", 15), ("P2", "HUB", "AAA", 12), ("P2", "AAA", "HUB", 13)])
-  expect rescued(today, deadline: 0).cost.stuck == 0
+  expect rescued(storm_day(one_trade), deadline: 0).cost.stuck == 0
 }
 
 test "a plane that's booked for the night is the one that's flown there" {
-  today = storm_day(
-    [("P1", "HUB", "AAA", 15), ("P2", "HUB", "AAA", 12), ("P2", "AAA", "HUB", 13)],
-    `{"aircraft": "P1", "airport": "AAA", "from": "22:00", "to": "04:00+1"}`,
-  )
+  today = storm_day("{one_trade}\nmaintenance P1 AAA 22:00 04:00+1")
   expect summary(today, rescued(today).plan(today, none))
     == "P1-AAA canceled, P2-AAA P1@12:00, P2-HUB canceled"
 }
