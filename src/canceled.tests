@@ -1,6 +1,6 @@
-import ./helpers { a319, flight_id, one_family, noon_with }
+import ./helpers { Edit, a319, flight_id, one_family, noon_with }
 
-fn trips_of(names: Str, edits: [(Str, Str)] = []) -> List<Text> {
+fn trips_of(names: Str, edits: [Edit] = []) -> List<Text> {
   today = noon_with(edits)
   trips(today, names.words().map(name => flight_id(today, name)))
     .map(trip => trip.map(id => today.flights[id].name).join(" "))

@@ -1,11 +1,10 @@
-import ./helpers { at, ferries_before_now, leg_name, noon_with }
+import ./helpers { Edit, at, ferry_routes, leg_name, noon_with }
 
 const night_check = `"LHR", "from": "21:00", "to": "04:00+1"`
 
 // Lists the trips that G-CHAR could make from Heathrow, if it's ready at that time.
-fn trips_to(code: Str, ready: Str, routes: [Str], edits: [(Str, Str)] = []) -> List<Text> {
-  listed = ferries_before_now(routes)
-  today = noon_with([(`"now"`, listed[..])] + edits)
+fn trips_to(code: Str, ready: Str, routes: [Str], edits: [Edit] = []) -> List<Text> {
+  today = noon_with([ferry_routes(routes)] + edits)
   to = today.airports.find_where(airport => airport.code == code) else panic("no such airport")
   from = Stay { airport: AirportId(0), ready: at(ready), attended: 0 }
   var ferrying = Ferrying(today)
@@ -22,7 +21,7 @@ test "a ferry flies only a listed route, in its direction" {
 }
 
 test "a ferry waits for its earliest takeoff and for curfews, and lands before maintenance" {
-  expect trips_to("AMS", "12:00", ["LHR-AMS 70 12:30"]) == ["7000: LHR-AMS@12:30"]
+  expect trips_to("AMS", "12:00", ["LHR-AMS 70 earliest=12:30"]) == ["7000: LHR-AMS@12:30"]
   lunch = (`{"code": "AMS"}`, `{"code": "AMS", "curfews": [{"from": "13:00", "to": "14:00"}]}`)
   expect trips_to("AMS", "12:00", ["LHR-AMS 70"], [lunch]) == ["7000: LHR-AMS@12:50"]
   expect trips_to("AMS", "19:50", ["LHR-AMS 70"]) == ["7000: LHR-AMS@19:50"]

@@ -3,37 +3,43 @@ import ./clock { Minute }
 import ./day { Day, FerryId, FlightId }
 import ./input
 import ./plan { Leg, Plan }
+import ./sketch
 
 pub const noon: Str = embed "../examples/noon.json"
 
 pub fn at(text: Str) -> Minute { clock.parse(text) else panic("a test's time is well formed") }
 
-// Returns the example day, with each piece of its JSON replaced.
-pub fn noon_with(edits: [(Str, Str)]) -> Day {
+// A piece of the example's JSON, and what takes its place.
+pub type Edit = (Text, Text)
+
+// Returns the example's file after these edits. Each replaces the first piece that matches.
+pub fn noon_file(edits: [Edit]) -> Text {
   var source: Text = noon
   for (before, after) in edits {
     expect source.contains(before)
     source = source.replace_first(before, after)
   }
 
-  input.read_day(source)
+  source
 }
+
+pub fn noon_with(edits: [Edit]) -> Day { input.read_day(noon_file(edits)) }
+
+// This edit puts some lines of a sketch, all of one kind, at the start of their list.
+pub fn adding(lines: [Text]) -> Edit {
+  entries = lines.map(line => sketch.entry(line.words().list()))
+  expect entries.all(entry => entry.list == entries[0].list)
+  opening = "\"{entries[0].list}\": ["
+  added = opening + entries.map(entry => entry.text).join(", ")
+  if noon.contains(opening) { (opening, "{added}, ") } else { (`"now"`, "{added}], \"now\"") }
+}
+
+// A route reads "LHR-AMS 70", or "LHR-AMS 70 earliest=12:30".
+pub fn ferry_routes(routes: [Str]) -> Edit { adding(routes.map(route => "ferry {route}")) }
 
 // These edits make G-CHAR an A319, and put that in the others' family.
-pub const a319 = (`"A320", "seats": 168`, `"A319", "seats": 168`)
-pub const one_family = (`"day_ends"`, `"families": [["A319", "A320"]], "day_ends"`)
-
-// Returns a `ferries` field, and the start of the one that follows, to put in place of `"now"`. A
-// route reads "LHR-AMS 70", or "LHR-AMS 70 12:30" if it has an earliest takeoff.
-pub fn ferries_before_now(routes: [Str]) -> Text {
-  entries = routes.map(route => {
-    words = route.split_in(ascii_set("- ")).list()
-    earliest = if words.get(3) is some(time) { ", \"earliest\": \"{time}\"" } else { "" }
-    "\{\"from\": \"{words[0]}\", \"to\": \"{words[1]}\", \"minutes\": {words[2]}{earliest}}"
-  })
-
-  "\"ferries\": [{entries.join(", ")}], \"now\""
-}
+pub const a319: Edit = (`"A320", "seats": 168`, `"A319", "seats": 168`)
+pub const one_family: Edit = (`"day_ends"`, `"families": [["A319", "A320"]], "day_ends"`)
 
 pub fn flight_id(today: Day, name: Str) -> FlightId {
   FlightId(today.flights.find_where(flight => flight.name == name) else panic("no such flight"))

@@ -1,16 +1,15 @@
 import random
-import ./helpers { ferries_before_now }
+import ./helpers { ferry_routes, noon, noon_file, noon_with }
 import ./recovery
 import ./report
 
-const noon: Str = embed "../examples/noon.json"
-
-// Returns why the example is refused after one edit.
-fn refusal(before: Str, after: Str) -> Text {
-  expect noon.contains(before)
-  _ = read_day(noon.replace_first(before, after)) catch e { return e.message }
+fn refusal_of(source: Str) -> Text {
+  _ = read_day(source) catch e { return e.message }
   "accepted"
 }
+
+// Returns why the example is refused after one edit.
+fn refusal(before: Str, after: Str) -> Text { refusal_of(noon_file([(before, after)])) }
 
 test "the example is read" {
   today = read_day(noon)
@@ -207,7 +206,7 @@ test "later maintenance is still refused for an unknown name, or if it doesn't e
 }
 
 test "a ferry route goes one way, and may have an earliest takeoff" {
-  today = read_day(noon.replace(`"now"`, ferries_before_now(["LHR-AMS 1", "AMS-LHR 1440 12:30"])))
+  today = noon_with([ferry_routes(["LHR-AMS 1", "AMS-LHR 1440 earliest=12:30"])])
   (lhr, ams) = (AirportId(0), AirportId(2))
   expect today.ferries == [
     Ferry { from: lhr, to: ams, minutes: 1, earliest: none },
@@ -220,11 +219,11 @@ test "a ferry route that can't be used is refused by name" {
     ("CDG-AMS 60", "ferry CDG-AMS: airport CDG isn't listed"),
     ("AMS-CDG 60", "ferry AMS-CDG: airport CDG isn't listed"),
     ("AMS-AMS 60", "ferry AMS-AMS: it has to go to another airport"),
-    ("LHR-AMS 60 15:00", "ferry LHR-AMS: it's listed twice"),
+    ("LHR-AMS 60 earliest=15:00", "ferry LHR-AMS: it's listed twice"),
     ("AMS-LHR 0", "ferry AMS-LHR: it has to take 1 to 1,440 minutes"),
     ("AMS-LHR 1441", "ferry AMS-LHR: it has to take 1 to 1,440 minutes"),
   )
-  expect refusal(`"now"`, ferries_before_now(["LHR-AMS 55", route])) == expected
+  expect refusal_of(noon_file([ferry_routes(["LHR-AMS 55", route])])) == expected
 }
 
 test "a ferry minute weighs 100 by default, and has the other weights' limits" {
@@ -269,5 +268,5 @@ test "a family that can't be used is refused by its type or tail, however small 
     (`[["A320", "E190"]]`, no_seats),
     (`[["E190"]]`, no_seats),
   )
-  expect refusal(noon, mixed_fleet(families)) == expected
+  expect refusal_of(mixed_fleet(families)) == expected
 }

@@ -1,4 +1,4 @@
-import ./helpers { ferries_before_now, flight_id, leg_name, noon_with }
+import ./helpers { Edit, ferry_routes, flight_id, leg_name, noon_with }
 
 const alfa = AircraftId(0)
 const charlie = AircraftId(2)
@@ -79,32 +79,39 @@ fn all_ways(today: Day, aircraft: AircraftId, names: Str, end: Str) -> List<Text
   listed(today, solver.ways(Duty { aircraft, flights: line, end: AirportId(airport) }, 9))
 }
 
-fn with_ferries(routes: [Str], edits: [(Str, Str)] = []) -> Day {
-  field = ferries_before_now(routes)
-  noon_with([(`"now"`, field[..])] + edits)
+fn noon_with_ferries(routes: [Str], edits: [Edit] = []) -> Day {
+  noon_with([ferry_routes(routes)] + edits)
 }
 
 test "a ferry fetches a flight from another airport, and leaves as early as it can" {
-  expect all_ways(with_ferries(["LHR-AMS 70"]), charlie, "XA12", "LHR")
+  expect all_ways(noon_with_ferries(["LHR-AMS 70"]), charlie, "XA12", "LHR")
     == ["7500: LHR-AMS@12:00 XA12@14:30", "44400: (XA12)"]
-  expect all_ways(with_ferries(["LHR-AMS 70 13:00"]), charlie, "XA12", "LHR")[0]
+  expect all_ways(noon_with_ferries(["LHR-AMS 70 earliest=13:00"]), charlie, "XA12", "LHR")[0]
     == "9720: LHR-AMS@13:00 XA12@14:45"
   expect all_ways(noon_with([]), charlie, "XA12", "LHR") == ["44400: (XA12)"]
 }
 
 test "a ferry gets a plane into position, and only after that is it left standing" {
-  expect all_ways(with_ferries(["LHR-ZRH 90"]), alfa, "XA13", "ZRH")
+  expect all_ways(noon_with_ferries(["LHR-ZRH 90"]), alfa, "XA13", "ZRH")
     == ["0: XA13@17:30", "60300: LHR-ZRH@16:30 (XA13)", "51300: (XA13)"]
 }
 
 test "ferries take a plane to its maintenance between two flights" {
   visit = (`"LHR", "from": "21:00", "to": "04:00+1"`, `"EDI", "from": "16:30", "to": "17:00"`)
-  expect all_ways(with_ferries(["DUB-EDI 50", "EDI-DUB 50"], [visit]), charlie, "XA31 XA32", "LHR")
-    == ["16475: XA31@13:30 DUB-EDI@15:25 EDI-DUB@17:00 XA32@18:25"]
+  expect all_ways(
+    noon_with_ferries(["DUB-EDI 50", "EDI-DUB 50"], [visit]),
+    charlie,
+    "XA31 XA32",
+    "LHR",
+  ) == ["16475: XA31@13:30 DUB-EDI@15:25 EDI-DUB@17:00 XA32@18:25"]
 }
 
 test "a ferry that scores nothing still isn't sent for nothing" {
   free = (`"day_ends"`, `"weights": {"ferry_minute": 0}, "day_ends"`)
-  expect all_ways(with_ferries(["LHR-DUB 5", "DUB-LHR 5"], [free]), charlie, "XA31 XA32", "LHR")[0]
-    == "0: XA31@13:30 XA32@15:30"
+  expect all_ways(
+    noon_with_ferries(["LHR-DUB 5", "DUB-LHR 5"], [free]),
+    charlie,
+    "XA31 XA32",
+    "LHR",
+  )[0] == "0: XA31@13:30 XA32@15:30"
 }

@@ -1,8 +1,6 @@
 // These tests run the real main on a simulated machine.
 import server/scenarios { CommandResult, run_command, start_command }
-import ./helpers { ferries_before_now }
-
-const noon: Str = embed "../examples/noon.json"
+import ./helpers { ferry_routes, noon }
 
 fn with_tool(scene: fn()) {
   scenarios.run(main, autostart: false, files: [("noon.json", noon)], scene)
@@ -264,7 +262,7 @@ fn edited(original: Str, ferries: [Str], edits: [(Str, Str)]) -> Text {
     day = day.replace_first(before, after)
   }
 
-  if ferries.is_empty() { day } else { day.replace(`"now"`, ferries_before_now(ferries)) }
+  if ferries.is_empty() { day } else { day.replace(`"now"`, ferry_routes(ferries).1) }
 }
 
 test "a rescue by ferry is weighed against a one-way cancellation and a delay" with scenarios {
@@ -355,7 +353,7 @@ test "a ferry route that's listed twice is refused" with scenarios {
 
 test "a stranded plane's passengers may be fetched by ferry, with an airport left short"
     with scenarios {
-  day = stranded_with(["HUB-AAA 55 12:30"])
+  day = stranded_with(["HUB-AAA 55 earliest=12:30"])
   expected = """
     N1 is grounded at AAA for the rest of the day, with 1 flight and 100 passengers to go.
 
@@ -1013,7 +1011,7 @@ test "a canceled round trip may mix the flights of one family" with scenarios {
 
 test "a plane of the family may be ferried in to stand in" with scenarios {
   outbound = "{family_flight("F1 N1 HUB AAA 13:00 14:00 150")}, "
-  routes = ferries_before_now(["HUB-AAA 55", "AAA-HUB 55"])
+  routes = ferry_routes(["HUB-AAA 55", "AAA-HUB 55"]).1
   day = family_day([
     ("17:00", "20:00"),
     (`"starts_at": "HUB"`, `"starts_at": "AAA"`),

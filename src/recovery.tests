@@ -2,16 +2,18 @@ import random
 import ./clock { format }
 import ./day { Ferry }
 import ./exhaustive
-import ./input
+import ./sketch
 import ./random_days {
   ferry_days, lone_day, odd_day, random_day, tangled_day, with_families, with_ferries,
 }
-import ./helpers { a319, ferries_before_now, flight_id, noon_with, one_family, plan_of, summary }
+import ./helpers {
+  Edit, a319, adding, ferry_routes, flight_id, noon_with, one_family, plan_of, summary,
+}
 
 // With this edit, no other aircraft can stand in for the grounded one.
-const only_of_its_type = ("A320", "B737")
+const only_of_its_type: Edit = ("A320", "B737")
 
-fn plans_with(edits: [(Str, Str)]) -> List<Text> {
+fn plans_with(edits: [Edit]) -> List<Text> {
   today = noon_with(edits)
   best_plans(today).map(found => {
     lacks =
@@ -54,8 +56,7 @@ test "swaps are weighed against delays and cancellations" {
 }
 
 test "a spare takes over the day of a plane that won't fly again" {
-  spare = `{"tail": "G-SPAR", "type": "A320", "turnaround": 40, "starts_at": "LHR"}, `
-  edits = [(`, "until": "16:30"`, ""), (`"aircraft": [`, (`"aircraft": [` + spare)[..])]
+  edits = [(`, "until": "16:30"`, ""), adding(["plane G-SPAR A320 LHR turnaround=40"])]
   expect plans_with(edits)[0] == "1500: XA11 G-SPAR@12:30, XA12 G-SPAR@14:30, XA13 G-SPAR@17:30"
 }
 
@@ -84,72 +85,62 @@ test "a plane that's only running late is helped too" {
 }
 
 test "a full flight may go ahead of an emptier one on the same route" {
-  today = input.read_day(
-    `{"now": "12:00", "day_ends": "23:00", "grounded": [{"aircraft": "P", "until": "16:00"}],`
-      + `"airports": [{"code": "X"}, {"code": "Y"}],`
-      + `"aircraft": [{"tail": "P", "type": "A320", "turnaround": 30, "starts_at": "X"}],`
-      + `"flights": [{"id": "F1", "aircraft": "P", "from": "X", "to": "Y",`
-      + `"departs": "12:30", "arrives": "13:30", "passengers": 60},`
-      + `{"id": "F2", "aircraft": "P", "from": "Y", "to": "X",`
-      + `"departs": "14:00", "arrives": "15:00", "passengers": 150},`
-      + `{"id": "F3", "aircraft": "P", "from": "X", "to": "Y",`
-      + `"departs": "15:30", "arrives": "16:30", "passengers": 180}]}`
-  )
+  today = sketch.to_day("""
+    airports X Y
+    plane P A320 X
+    grounded P until=16:00
+    flight F1 P X-Y 12:30 13:30 60
+    flight F2 P Y-X 14:00 15:00 150
+    flight F3 P X-Y 15:30 16:30 180
+    """)
   expect summary(today, best_plans(today)[0]) == "F1 P@19:00, F2 P@17:30, F3 P@16:00"
 }
 
 test "a plane may get around closed airports by flying a late flight before an early one" {
-  stops = ["A", "B", "C", "D", "A", "C", "E", "D"]
-  flights = List.filled_by(stops.size - 1, n => {
-    "\{\"id\": \"{stops[n]}{stops[n + 1]}\", \"aircraft\": \"P\", \"passengers\": 50, "
-      + "\"from\": \"{stops[n]}\", \"to\": \"{stops[n + 1]}\", "
-      + "\"departs\": \"{12 + n}:00\", \"arrives\": \"{12 + n}:30\"}"
-  })
-
-  today = input.read_day(
-    `{"now": "12:00", "day_ends": "23:00", "grounded": [{"aircraft": "P", "until": "19:00"}],`
-      + `"airports": [{"code": "A"}, {"code": "C"}, {"code": "D"},`
-      + `{"code": "B", "curfews": [{"from": "19:00", "to": "06:00"}]},`
-      + `{"code": "E", "curfews": [{"from": "19:00", "to": "06:00"}]}],`
-      + `"aircraft": [{"tail": "P", "type": "A320", "turnaround": 30, "starts_at": "A"}],`
-      + "\"flights\": [{flights.join(",")}]}"
-  )
+  today = sketch.to_day("""
+    airports A C D B E
+    curfew B 19:00 06:00
+    curfew E 19:00 06:00
+    plane P A320 A
+    grounded P until=19:00
+    flight AB P A-B 12:00 12:30 50
+    flight BC P B-C 13:00 13:30 50
+    flight CD P C-D 14:00 14:30 50
+    flight DA P D-A 15:00 15:30 50
+    flight AC P A-C 16:00 16:30 50
+    flight CE P C-E 17:00 17:30 50
+    flight ED P E-D 18:00 18:30 50
+    """)
   expect best_plans(today).first().map(best => summary(today, best))
     == "AB canceled, BC canceled, CD P@20:00, DA canceled, AC P@19:00, CE canceled, ED canceled"
 }
 
 // A closes before P4 can get there, and no other plane can take that flight in time.
 fn knotted_day() -> Day {
-  flights = [
-    ("P0", "D", "C", "13:15", "13:50", 46),
-    ("P0", "C", "B", "14:30", "15:05", 97),
-    ("P0", "B", "D", "16:00", "16:45", 177),
-    ("P2", "A", "D", "12:05", "12:40", 88),
-    ("P2", "D", "A", "13:35", "14:30", 22),
-    ("P3", "B", "C", "12:15", "12:50", 100),
-    ("P4", "B", "C", "13:20", "14:05", 138),
-    ("P4", "C", "B", "14:50", "15:40", 161),
-    ("P4", "B", "A", "16:35", "17:05", 51),
-    ("P5", "D", "C", "12:20", "13:10", 84),
-    ("P5", "C", "D", "13:40", "14:35", 91),
-  ].map(((tail, from, to, departs, arrives, passengers)) => {
-    "\{\"id\": \"{tail}-{from}{to}\", \"aircraft\": \"{tail}\", \"passengers\": {passengers}, "
-      + "\"from\": \"{from}\", \"to\": \"{to}\", \"departs\": \"{departs}\", \"arrives\": \"{arrives}\"}"
-  })
-
-  input.read_day(
-    `{"now": "12:00", "day_ends": "00:00+1", "grounded": [{"aircraft": "P0"}],`
-      + `"airports": [{"code": "A", "curfews": [{"from": "15:00", "to": "06:00"}]},`
-      + `{"code": "B"}, {"code": "C"},`
-      + `{"code": "D", "curfews": [{"from": "15:30", "to": "06:00"}]}],`
-      + `"aircraft": [{"tail": "P0", "type": "A320", "turnaround": 40, "starts_at": "D"},`
-      + `{"tail": "P1", "type": "A320", "turnaround": 30, "starts_at": "B"},`
-      + `{"tail": "P2", "type": "A320", "turnaround": 30, "starts_at": "A"},`
-      + `{"tail": "P3", "type": "A320", "turnaround": 20, "starts_at": "B", "seats": 150},`
-      + `{"tail": "P4", "type": "A320", "turnaround": 40, "starts_at": "B"},`
-      + `{"tail": "P5", "type": "A320", "turnaround": 30, "starts_at": "D", "seats": 150}],`
-      + "\"flights\": [{flights.join(",")}]}"
-  )
+  sketch.to_day("""
+    day_ends 00:00+1
+    airports A B C D
+    curfew A 15:00 06:00
+    curfew D 15:30 06:00
+    plane P0 A320 D turnaround=40
+    plane P1 A320 B
+    plane P2 A320 A
+    plane P3 A320 B turnaround=20 seats=150
+    plane P4 A320 B turnaround=40
+    plane P5 A320 D seats=150
+    grounded P0
+    flight P0-DC P0 D-C 13:15 13:50 46
+    flight P0-CB P0 C-B 14:30 15:05 97
+    flight P0-BD P0 B-D 16:00 16:45 177
+    flight P2-AD P2 A-D 12:05 12:40 88
+    flight P2-DA P2 D-A 13:35 14:30 22
+    flight P3-BC P3 B-C 12:15 12:50 100
+    flight P4-BC P4 B-C 13:20 14:05 138
+    flight P4-CB P4 C-B 14:50 15:40 161
+    flight P4-BA P4 B-A 16:35 17:05 51
+    flight P5-DC P5 D-C 12:20 13:10 84
+    flight P5-CD P5 C-D 13:40 14:35 91
+    """)
 }
 
 test "a flight to a closed airport may be canceled in a round trip of three planes' flights" {
@@ -269,28 +260,19 @@ test "no plan scores better than the rules allow" (seed: u32) {
 }
 
 // Each of these spares could fly the grounded plane's day, for the same score.
-fn spares_at(airport: Str, kind: Str) -> Text {
-  entries = [1, 2, 3].map(n => {
-    `{"tail": "G-SP`
-      + "{n}\", \"type\": \"{kind}\", \"turnaround\": 40, \"starts_at\": \"{airport}\"}, "
-  })
-
-  `"aircraft": [` + entries.join("")
+fn spares_at(airport: Str) -> Edit {
+  adding([1, 2, 3].map(n => "plane G-SP{n} B737 {airport} turnaround=40"))
 }
 
 test "a near twin of a better plan gives way to a different plan" {
-  spares = spares_at("AMS", "B737")
-  expect plans_with([only_of_its_type, ("16:30", "13:00"), (`"aircraft": [`, spares)])
-      .first_items(2)
-    == [
-      "5860: XA11 G-ALFA@13:00, XA12 G-SP1@14:30, XA13 G-SP1@17:30",
-      "8560: XA11 G-ALFA@13:00, XA12 G-ALFA@14:55",
-    ]
+  expect plans_with([only_of_its_type, ("16:30", "13:00"), spares_at("AMS")]).first_items(2) == [
+    "5860: XA11 G-ALFA@13:00, XA12 G-SP1@14:30, XA13 G-SP1@17:30",
+    "8560: XA11 G-ALFA@13:00, XA12 G-ALFA@14:55",
+  ]
 }
 
 test "spares for the very next flight are different choices" {
-  spares = spares_at("LHR", "B737")
-  expect plans_with([only_of_its_type, (`"aircraft": [`, spares)])
+  expect plans_with([only_of_its_type, spares_at("LHR")])
     == [1, 2, 3].map(n => "1000: XA11 G-SP{n}@12:30, XA12 G-SP{n}@14:30")
 }
 
@@ -315,15 +297,8 @@ test "on busier days, the plans are safe, different, and scored as the search be
 
 test "near twins fill the places that no different plan can" {
   // G-ALFA has to get to Amsterdam and stay there, so the only choice is which spare flies back.
-  hangar =
-    `"maintenance": [{"aircraft": "G-ALFA", "airport": "AMS", "from": "15:00", "to": "23:00"}, `
-  spares = spares_at("AMS", "B737")
-  edits = [
-    only_of_its_type,
-    ("16:30", "13:00"),
-    (`"aircraft": [`, spares),
-    (`"maintenance": [`, hangar),
-  ]
+  hangar = adding(["maintenance G-ALFA AMS 15:00 23:00"])
+  edits = [only_of_its_type, ("16:30", "13:00"), spares_at("AMS"), hangar]
   expect plans_with(edits)
     == [1, 2, 3].map(n => "5860: XA11 G-ALFA@13:00, XA12 G-SP{n}@14:30, XA13 G-SP{n}@17:30")
 }
@@ -435,32 +410,27 @@ test "a plane that has to fly its whole day in another order doesn't cost the ot
   }
 
   flights = List.filled_by(stops.size - 1, n => {
-    "\{\"id\": \"F{n}\", \"aircraft\": \"P\", \"passengers\": 50, "
-      + "\"from\": \"{stops[n]}\", \"to\": \"{stops[n + 1]}\", "
-      + "\"departs\": \"{format(720 + 2 * n)}\", \"arrives\": \"{format(721 + 2 * n)}\"}"
+    "flight F{n} P {stops[n]}-{stops[n + 1]} {format(720 + 2 * n)} {format(721 + 2 * n)} 50"
   })
 
-  visits = List.filled_by(4, n => {
-    "\{\"aircraft\": \"P\", \"airport\": \"{["E", "D", "C", "B"][n]}\", "
-      + "\"from\": \"{15 + n}:00\", \"to\": \"{15 + n}:30\"}"
-  })
-
-  airports = ["HUB", "B", "C", "D", "E", "X", "Y"].map(code => "\{\"code\": \"{code}\"}")
-  today = input.read_day(
-    `{"now": "12:00", "day_ends": "23:00", "grounded": [{"aircraft": "G"}],`
-      + `"aircraft": [{"tail": "P", "type": "A320", "turnaround": 1, "starts_at": "HUB"},`
-      + `{"tail": "G", "type": "B737", "turnaround": 1, "starts_at": "X"}],`
-      + "\"airports\": [{airports.join(",")}], \"maintenance\": [{visits.join(",")}],"
-      + `"flights": [{"id": "G1", "aircraft": "G", "from": "X", "to": "Y",`
-      + `"departs": "13:00", "arrives": "14:00", "passengers": 9},`
-      + "{flights.join(",")}]}"
-  )
+  today = sketch.to_day("""
+    airports HUB B C D E X Y
+    plane P A320 HUB turnaround=1
+    plane G B737 X turnaround=1
+    grounded G
+    maintenance P E 15:00 15:30
+    maintenance P D 16:00 16:30
+    maintenance P C 17:00 17:30
+    maintenance P B 18:00 18:30
+    flight G1 G X-Y 13:00 14:00 9
+    {flights.join("\n")}
+    """)
   expect best_outcome(today) is some((1, _))
 }
 
 test "a better plan hides another only if that one has its ferries, by plane and route" {
-  routes = ferries_before_now(["LHR-AMS 70", "LHR-DUB 70"])
-  today = noon_with([(`"now"`, routes[..])])
+  routes = ferry_routes(["LHR-AMS 70", "LHR-DUB 70"])
+  today = noon_with([routes])
   better = footprint(today, plan_of(today, ["", "", "LHR-AMS@12:00"], []))
   (bravo, charlie, is_hidden) = each(
     ("", "LHR-AMS@15:00", true),
@@ -587,25 +557,20 @@ fn reassign(today: Day, edit solver: Solver, edit base: Roster, duties: [(Str, S
 // G1 and G2 are both left standing. But G2 stands where G1 is due, so one plane is lacking, unless
 // P1 takes that place too.
 fn two_left_standing() -> Day {
-  fleet = [("G1", "AAA"), ("G2", "HUB"), ("P1", "CCC"), ("P2", "HUB")].map(((tail, airport)) => {
-    "\{\"tail\": \"{tail}\", \"type\": \"A320\", \"turnaround\": 30, \"starts_at\": \"{airport}\"}"
-  })
-
-  flights = [
-    ("F1", "G1", "AAA", "HUB"),
-    ("F2", "G2", "HUB", "BBB"),
-    ("F3", "P2", "HUB", "BBB"),
-  ].map(((id, tail, from, to)) => {
-    "\{\"id\": \"{id}\", \"aircraft\": \"{tail}\", \"from\": \"{from}\", \"to\": \"{to}\", "
-      + `"departs": "13:00", "arrives": "14:00", "passengers": 100}`
-  })
-
-  input.read_day(
-    "\{{ferries_before_now(["CCC-HUB 60", "HUB-BBB 60"])}: \"12:00\", "
-      + `"day_ends": "23:00", "grounded": [{"aircraft": "G1"}, {"aircraft": "G2"}],`
-      + `"airports": [{"code": "HUB"}, {"code": "AAA"}, {"code": "BBB"}, {"code": "CCC"}],`
-      + "\"aircraft\": [{fleet.join(",")}], \"flights\": [{flights.join(",")}]}"
-  )
+  sketch.to_day("""
+    airports HUB AAA BBB CCC
+    plane G1 A320 AAA
+    plane G2 A320 HUB
+    plane P1 A320 CCC
+    plane P2 A320 HUB
+    grounded G1
+    grounded G2
+    flight F1 G1 AAA-HUB 13:00 14:00 100
+    flight F2 G2 HUB-BBB 13:00 14:00 100
+    flight F3 P2 HUB-BBB 13:00 14:00 100
+    ferry CCC-HUB 60
+    ferry HUB-BBB 60
+    """)
 }
 
 // The cheaper plan has P1 take G1's place, and the other has P2 fly F3's route empty.
@@ -622,13 +587,11 @@ test "a wasteful plan is mended if it lacks the fewest planes, though it isn't t
 
 // Beside the example's day, P1's flight is canceled in every roster, and P2 flies its route empty.
 test "waste that all of the rosters share costs the controller none of the three plans" {
-  fleet = `"aircraft": [{"tail": "P1", "type": "E190", "turnaround": 30, "starts_at": "AMS"}, `
-    + `{"tail": "P2", "type": "E190", "turnaround": 30, "starts_at": "AMS"}, `
-  flights = `"flights": [{"id": "F1", "aircraft": "P1", "from": "AMS", "to": "EDI",`
-    + `"departs": "13:00", "arrives": "14:00", "passengers": 90}, `
-  routes = ferries_before_now(["AMS-EDI 60"])
-  today =
-    noon_with([(`"aircraft": [`, fleet[..]), (`"flights": [`, flights[..]), (`"now"`, routes[..])])
+  today = noon_with([
+    adding(["plane P1 E190 AMS", "plane P2 E190 AMS"]),
+    adding(["flight F1 P1 AMS-EDI 13:00 14:00 90"]),
+    ferry_routes(["AMS-EDI 60"]),
+  ])
   var solver = Solver(today, remedies: :all)
   var found = Found { allowance: search.allowance(today) }
   found.search(today, :all)
@@ -645,35 +608,25 @@ test "waste that all of the rosters share costs the controller none of the three
 // The A320 is held up at HUB, and an A321 there could fly its flight on time. That leaves each in
 // the other's place, unless the two at OUT trade their flights too.
 test "a trade of overnight places between two types is made only if another makes up for it" {
-  has_second_pair = each(false, true)
-  planes = [
-    ("N1", "A320", "HUB", "AAA", "13:00"),
-    ("N2", "A321", "HUB", "BBB", "15:00"),
-    ("N3", "A320", "OUT", "BBB", "13:00"),
-    ("N4", "A321", "OUT", "AAA", "13:00"),
-  ][..if has_second_pair { 4 } else { 2 }]
-  fleet = planes.map(((tail, kind, from, _, _)) => {
-    "\{\"tail\": \"{tail}\", \"type\": \"{kind}\", \"seats\": 180, "
-      + "\"turnaround\": 30, \"starts_at\": \"{from}\"}"
-  })
-
-  flights = planes.map(((tail, _, from, to, departs)) => {
-    "\{\"id\": \"F{tail[1..]}\", \"aircraft\": \"{tail}\", \"from\": \"{from}\", \"to\": \"{to}\", "
-      + "\"departs\": \"{departs}\", \"arrives\": \"16:00\", \"passengers\": 100}"
-  })
-
-  today = input.read_day(
-    `{"now": "12:00", "day_ends": "23:00", "grounded": [{"aircraft": "N1", "until": "15:00"}],`
-      + `"airports": [{"code": "HUB"}, {"code": "OUT"}, {"code": "AAA"}, {"code": "BBB"}],`
-      + `"families": [["A320", "A321"]],`
-      + "\"aircraft\": [{fleet.join(",")}], \"flights\": [{flights.join(",")}]}"
-  )
-  expect summary(today, best_plans(today)[0])
-    == if has_second_pair {
-      "F1 N2@13:00, F2 N1@15:00, F3 N4@13:00, F4 N3@13:00"
-    } else {
-      "F1 N1@15:00"
-    }
+  at_hub = """
+    airports HUB OUT AAA BBB
+    family A320 A321
+    plane N1 A320 HUB seats=180
+    plane N2 A321 HUB seats=180
+    grounded N1 until=15:00
+    flight F1 N1 HUB-AAA 13:00 16:00 100
+    flight F2 N2 HUB-BBB 15:00 16:00 100
+    """
+  at_out = """
+    plane N3 A320 OUT seats=180
+    plane N4 A321 OUT seats=180
+    flight F3 N3 OUT-BBB 13:00 16:00 100
+    flight F4 N4 OUT-AAA 13:00 16:00 100
+    """
+  (one_pair, two_pairs) = (sketch.to_day(at_hub), sketch.to_day("{at_hub}\n{at_out}"))
+  expect summary(one_pair, best_plans(one_pair)[0]) == "F1 N1@15:00"
+  expect summary(two_pairs, best_plans(two_pairs)[0])
+    == "F1 N2@13:00, F2 N1@15:00, F3 N4@13:00, F4 N3@13:00"
 }
 
 // In the other roster G2 has traded places with G1, so it strands fewer planes, and lacks as many.
@@ -714,9 +667,9 @@ test "families never make the first plan worse, or lose a day its plan" (seed: u
 
 // G-CHAR has to be ferried to its maintenance in Amsterdam, and G-ALFA's trip there is canceled.
 test "that holds if the families make that first plan wasteful, and their search finds nothing" {
-  routes = ferries_before_now(["LHR-AMS 70", "AMS-LHR 70"])
+  routes = ferry_routes(["LHR-AMS 70", "AMS-LHR 70"])
   today = noon_with([
-    (`"now"`, routes[..]),
+    routes,
     (`"G-BRAV", "type": "A320"`, `"G-BRAV", "type": "B737"`),
     (`"LHR", "from": "21:00", "to": "04:00+1"`, `"AMS", "from": "13:45", "to": "14:00"`),
     a319,

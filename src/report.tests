@@ -1,6 +1,6 @@
 import ./controller
 import ./day { AirportId }
-import ./helpers { a319, ferries_before_now, one_family, noon_with, plan_of }
+import ./helpers { a319, adding, ferry_routes, one_family, noon_with, plan_of }
 import ./random_days { odd_day, random_day, with_families, with_ferries }
 
 test "a plan shows its passenger impact, what to do, and each flight that changes" {
@@ -47,8 +47,8 @@ test "a plan with no changes says so" {
 }
 
 test "ferries go by takeoff and then by aircraft, and aren't in the table" {
-  routes = ferries_before_now(["LHR-AMS 70", "AMS-LHR 60", "LHR-ZRH 90"])
-  today = noon_with([("16:30", "12:30"), (`"now"`, routes[..])])
+  routes = ferry_routes(["LHR-AMS 70", "AMS-LHR 60", "LHR-ZRH 90"])
+  today = noon_with([("16:30", "12:30"), routes])
   shown = plan_of(
     today,
     ["XA10 XA11 XA12 XA13", "XA20 XA21 XA22 XA23", "XA31 XA32 LHR-AMS@17:25 AMS-LHR@19:10"],
@@ -110,7 +110,7 @@ test "one-way cancellations follow the round trips, by departure and then as lis
 
 test "shortages go by airport and then by type, which takes no plural" {
   spares = [("DHC6", "AMS"), ("Dash8", "AMS"), ("DHC6", "AMS"), ("E190", "ZRH")]
-  var today = noon_with([("16:30", "12:30"), (`"now"`, ferries_before_now(["AMS-EDI 70"])[..])])
+  var today = noon_with([("16:30", "12:30"), ferry_routes(["AMS-EDI 70"])])
   var shown = plan_of(today, ["XA10 XA11 XA12 XA13", "XA20 XA21 XA22 XA23", "XA31 XA32"], [])
   for (kind, code) in spares {
     airport = today.airports.find_where(airport => airport.code == code) else panic("it's listed")
@@ -198,10 +198,9 @@ test "a plane that can't keep its maintenance has all of its appointments named"
 
 test "a broken plane's own maintenance is named, though it's also out of position" {
   // The spare could fly G-ALFA's day, so only the appointment in Zurich rules out a plan.
-  spare = `"aircraft": [{"tail": "G-SPAR", "type": "A320", "turnaround": 40, "starts_at": "LHR"}, `
   today = noon_with([
     (`, "until": "16:30"`, ""),
-    (`"aircraft": [`, spare),
+    adding(["plane G-SPAR A320 LHR turnaround=40"]),
     (`"G-CHAR", "airport": "LHR"`, `"G-ALFA", "airport": "ZRH"`),
   ])
   expect recovery.best_plans(today).is_empty()
@@ -221,18 +220,16 @@ test "maintenance where a broken plane stands isn't blamed" {
 
 test "a plane that can keep its maintenance by putting off a round trip isn't blamed" {
   // G-CHAR is to fly to Dublin and then to Edinburgh, and is booked in at them the other way round.
-  trip = `"flights": [{"id": "XA33", "aircraft": "G-CHAR", "from": "LHR", "to": "EDI",`
-    + `"departs": "17:30", "arrives": "18:30", "passengers": 50},`
-    + `{"id": "XA34", "aircraft": "G-CHAR", "from": "EDI", "to": "LHR",`
-    + `"departs": "19:10", "arrives": "20:10", "passengers": 50},`
-  visits = `"EDI", "from": "18:30", "to": "19:00"},`
-    + `{"aircraft": "G-CHAR", "airport": "DUB", "from": "22:15", "to": "22:45"`
   today = noon_with([
     (`, "until": "16:30"`, ""),
     ("A320", "B737"),
     ("23:30", "00:30"),  // Heathrow stays open for it to get back.
-    (`"flights": [`, trip[..]),
-    (`"LHR", "from": "21:00", "to": "04:00+1"`, visits[..]),
+    adding([
+      "flight XA33 G-CHAR LHR-EDI 17:30 18:30 50",
+      "flight XA34 G-CHAR EDI-LHR 19:10 20:10 50",
+    ]),
+    (`"LHR", "from": "21:00", "to": "04:00+1"`, `"DUB", "from": "22:15", "to": "22:45"`),
+    adding(["maintenance G-CHAR EDI 18:30 19:00"]),
   ])
   expect no_plan(today, recovery.obstacles(today)) == """
 

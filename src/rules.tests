@@ -1,13 +1,13 @@
 // The check is only worth having if it refuses bad plans, so each rule is broken here on its own.
-import ./helpers { a319, ferries_before_now, one_family, noon_with, plan_of }
+import ./helpers { Edit, a319, adding, ferry_routes, one_family, noon_with, plan_of }
 
 const alfa = "XA10 XA13"
 const bravo = "XA20 XA21 XA22 XA23"
 const charlie = "XA31 XA32"
 const trip = "XA11 XA12"
-const waiting = ("162", `162, "waiting": true`)
+const waiting: Edit = ("162", `162, "waiting": true`)
 
-fn broken(routes: [Str], canceled: [Str], edits: [(Str, Str)] = []) -> List<Rule> {
+fn broken(routes: [Str], canceled: [Str], edits: [Edit] = []) -> List<Rule> {
   today = noon_with(edits)
   tried = plan_of(today, routes, canceled)
   found = Rule.all.filter(rule => not rule.holds(today, tried))
@@ -41,8 +41,7 @@ test "canceled flights are listed as round trips wherever they make one" {
 }
 
 test "a flight may be canceled one way, unless it makes a round trip with another plane's" {
-  routes = ferries_before_now(["LHR-DUB 60", "DUB-LHR 60"])
-  edits = [(`"now"`, routes[..])]
+  edits = [ferry_routes(["LHR-DUB 60", "DUB-LHR 60"])]
   ferried = "XA20 XA21 XA22 LHR-DUB@20:00"
   expect broken([alfa, ferried, "LHR-DUB@12:00 XA32"], [trip, "XA23", "XA31"], edits) == []
   expect broken([alfa, ferried, "XA31 DUB-LHR@16:00"], [trip, "XA23", "XA32"], edits)
@@ -179,16 +178,15 @@ test "aircraft of one type may trade their overnight stops, but not leave one em
 
 test "each airport needs its full number of aircraft, and not just one" {
   // Two aircraft are due at Dublin, and the second plan leaves one of them at Heathrow.
-  spare = `{"tail": "G-SPAR", "type": "A320", "turnaround": 40, "starts_at": "DUB"}`
-  edits = [(`"starts_at": "LHR"}`, (`"starts_at": "LHR"}, ` + spare)[..])]
-  expect broken([alfa, bravo, charlie, ""], [trip], edits) == []
-  expect broken([alfa, "XA20 XA21 XA22", charlie, ""], [trip, "XA23"], edits) == [:own_places]
+  edits = [adding(["plane G-SPAR A320 DUB turnaround=40"])]
+  expect broken(["", alfa, bravo, charlie], [trip], edits) == []
+  expect broken(["", alfa, "XA20 XA21 XA22", charlie], [trip, "XA23"], edits) == [:own_places]
 }
 
 // Returns the rules that are broken if G-CHAR flies this route, in place of its round trip.
-fn broken_by_ferries(route: Str, edits: [(Str, Str)] = []) -> List<Rule> {
-  routes = ferries_before_now(["LHR-ZRH 90", "ZRH-LHR 95 14:00"])
-  broken([alfa, bravo, route], [trip, charlie], [(`"now"`, routes[..])] + edits)
+fn broken_by_ferries(route: Str, edits: [Edit] = []) -> List<Rule> {
+  routes = ferry_routes(["LHR-ZRH 90", "ZRH-LHR 95 earliest=14:00"])
+  broken([alfa, bravo, route], [trip, charlie], [routes] + edits)
 }
 
 test "a ferry leaves from where its plane is, with full turnarounds before and after" {
@@ -196,20 +194,20 @@ test "a ferry leaves from where its plane is, with full turnarounds before and a
   expect broken_by_ferries("LHR-ZRH@12:00 ZRH-LHR@14:04") == [:continuity]
   expect broken_by_ferries("ZRH-LHR@14:05") == [:continuity]
 
-  routes = ferries_before_now(["LHR-DUB 60", "DUB-LHR 60"])
+  routes = ferry_routes(["LHR-DUB 60", "DUB-LHR 60"])
   (route, canceled, is_allowed) = each(
     ("LHR-DUB@13:55 XA32", "XA31", true),
     ("LHR-DUB@13:56 XA32", "XA31", false),
     ("XA31 DUB-LHR@15:25", "XA32", true),
     ("XA31 DUB-LHR@15:24", "XA32", false),
   )
-  expect broken([alfa, bravo, route], [trip, canceled], [(`"now"`, routes[..])])
+  expect broken([alfa, bravo, route], [trip, canceled], [routes])
     == if is_allowed { [] } else { [:continuity] }
 }
 
 test "a ferry takes its route's minutes, on a working plane, at a possible time" {
   (route, edits) = each(
-    ("LHR-ZRH@11:59 ZRH-LHR@14:05", List<(Str, Str)>()),
+    ("LHR-ZRH@11:59 ZRH-LHR@14:05", List<Edit>()),
     ("LHR-ZRH@12:00>13:29 ZRH-LHR@14:05", []),
     ("LHR-ZRH@12:00 ZRH-LHR@14:05>15:41", []),
     ("LHR-ZRH@12:00 ZRH-LHR@14:05", [(`"14:00"`, `"14:06"`)]),
@@ -231,9 +229,8 @@ test "only a grounded plane that flies nothing more may be left out of tonight's
   expect broken(["XA10", bravo, charlie], [trip, "XA13"]) == []
   expect broken(["XA10 XA11@16:30 XA12@18:25", bravo, charlie], ["XA13"]) == [:own_places]
 
-  routes = ferries_before_now(["LHR-AMS 70"])
-  expect broken(["XA10 LHR-AMS@16:30", bravo, charlie], [trip, "XA13"], [(`"now"`, routes[..])])
-    == [:own_places]
+  routes = ferry_routes(["LHR-AMS 70"])
+  expect broken(["XA10 LHR-AMS@16:30", bravo, charlie], [trip, "XA13"], [routes]) == [:own_places]
 }
 
 test "any airport may be the one that's short, but two planes can't fill one place" {
@@ -254,15 +251,17 @@ test "a plane may take its family's flights if it has the seats, and no other fa
   expect broken(swapped, [], [a319, one_family]) == []
   expect broken(swapped, [], [a319, one_family, ("168", "161")]) == [:fit_to_fly]
 
-  apart = [(`"G-BRAV", "type": "A320"`, `"G-BRAV", "type": "A321"`), (`"A320"]]`, `"A321"]]`)]
-  expect broken(swapped, [], [a319, one_family] + apart[..]) == [:fit_to_fly]
+  apart: List<Edit> = [
+    (`"G-BRAV", "type": "A320"`, `"G-BRAV", "type": "A321"`),
+    (`"A320"]]`, `"A321"]]`),
+  ]
+  expect broken(swapped, [], [a319, one_family] + apart) == [:fit_to_fly]
 }
 
 test "a family's canceled flights are listed as a round trip wherever they make one" {
   expect broken([alfa, bravo, ""], ["XA11 XA12 XA31 XA32"], [a319, one_family]) == []
 
-  routes = ferries_before_now(["LHR-DUB 60", "DUB-LHR 60"])
-  edits = [(`"now"`, routes[..]), a319]
+  edits = [ferry_routes(["LHR-DUB 60", "DUB-LHR 60"]), a319]
   ferried = [alfa, "XA20 XA21 XA22 LHR-DUB@20:00", "XA31 DUB-LHR@16:00"]
   expect broken(ferried, [trip, "XA23", "XA32"], edits) == []
   expect broken(ferried, [trip, "XA23", "XA32"], edits + [one_family]) == [:round_trips]

@@ -1,5 +1,5 @@
 import ./exhaustive
-import ./helpers { a319, ferries_before_now, one_family, noon_with, plan_of }
+import ./helpers { Edit, a319, adding, ferry_routes, one_family, noon_with, plan_of }
 import ./line { Duty, Solver }
 import ./random_days { ferry_days }
 import ./roster { Detour }
@@ -8,9 +8,9 @@ import ./search
 
 // XA31 is canceled, and G-CHAR flies to Dublin empty to bring XA32 back. Returns the flight that
 // could have gone instead.
-fn wasted_with(edits: [(Str, Str)], charlie: Str = "LHR-DUB@12:00 XA32") -> Text? {
-  routes = ferries_before_now(["LHR-DUB 60"])
-  today = noon_with([(`"now"`, routes[..])] + edits)
+fn wasted_with(edits: [Edit], charlie: Str = "LHR-DUB@12:00 XA32") -> Text? {
+  routes = ferry_routes(["LHR-DUB 60"])
+  today = noon_with([routes] + edits)
   tried = plan_of(today, ["XA10 XA13", "XA20 XA21 XA22 XA23", charlie], ["XA11 XA12", "XA31"])
   expect rules.is_safe(today, tried)
   found = find(today, tried)
@@ -18,18 +18,12 @@ fn wasted_with(edits: [(Str, Str)], charlie: Str = "LHR-DUB@12:00 XA32") -> Text
   found.map(waste => copy today.flights[waste.flight].name)
 }
 
-fn booked(airport: Str, from: Str, to: Str) -> Text {
-  `"maintenance": [{"aircraft": "G-CHAR", `
-    + "\"airport\": \"{airport}\", \"from\": \"{from}\", \"to\": \"{to}\"}, "
-}
-
 test "a flight could take the place of a ferry that leaves before it's due" {
   expect wasted_with([]) == "XA31"
 }
 
 test "a plane of another type could take the flight only if they're of one family" {
-  routes = ferries_before_now(["LHR-AMS 70", "AMS-LHR 70"])
-  edits = [(`"now"`, routes[..]), a319]
+  edits = [ferry_routes(["LHR-AMS 70", "AMS-LHR 70"]), a319]
   is_family = each(false, true)
   today = noon_with(if is_family { edits + [one_family] } else { copy edits })
   flown = ["XA10 XA13", "XA20 XA21 XA22 XA23", "LHR-AMS@12:00 AMS-LHR@13:45"]
@@ -40,16 +34,19 @@ test "a plane of another type could take the flight only if they're of one famil
 }
 
 test "it can't if the plane would then be late for its maintenance" {
-  expect wasted_with([(`"maintenance": [`, booked("DUB", "14:50", "15:30"))]) == "XA31"
-  expect wasted_with([(`"maintenance": [`, booked("DUB", "14:49", "15:30"))]) is none
+  expect wasted_with([adding(["maintenance G-CHAR DUB 14:50 15:30"])]) == "XA31"
+  expect wasted_with([adding(["maintenance G-CHAR DUB 14:49 15:30"])]) is none
 }
 
 test "what the plane's later flights would lose by the wait counts too" {
   // Canceling and ferrying score 18,300. XA31's wait scores 14,555, and XA32 leaves 20 minutes
   // later.
-  late = [(`"16:30"}`, `"16:30"}, {"aircraft": "G-CHAR", "until": "19:25"}`), ("21:00", "23:00")]
+  late: List<Edit> = [
+    (`"16:30"}`, `"16:30"}, {"aircraft": "G-CHAR", "until": "19:25"}`),
+    ("21:00", "23:00"),
+  ]
   (passengers, wasted) = each(("187}", some("XA31")), ("188}", none))
-  edits = late[..] + [(`"seats": 168`, `"seats": 200`), ("37}", passengers)]
+  edits = late + [(`"seats": 168`, `"seats": 200`), ("37}", passengers)]
   expect wasted_with(edits, "LHR-DUB@19:25 XA32@21:00") == wasted
 }
 
