@@ -1,9 +1,18 @@
-// These tests run the real main on a simulated machine.
+// These tests run the real main on a simulated machine. They're about its arguments, streams and
+// exit codes, and those in command/ are about what it says of each kind of day.
 import server/scenarios { CommandResult, run_command, start_command }
 import ./helpers { ferry_routes, noon }
+import ./sketch
 
 fn with_tool(scene: fn()) {
   scenarios.run(main, autostart: false, files: [("noon.json", noon)], scene)
+}
+
+// Runs the command with the sketch's file as its input.
+pub fn recover(day: Str) -> CommandResult {
+  var result: CommandResult? = none
+  with_tool(() => { result = run_command("", input: sketch.to_json(day)) })
+  result else panic("the command has run")
 }
 
 test "the day comes from a file or from standard input" with scenarios {
@@ -56,181 +65,6 @@ test "with no plan, it says what's in the way and exits with 1" with scenarios {
     """
   with_tool(() => {
     expect run_command("", input: day) == CommandResult { exit_code: 1, stdout: expected }
-  })
-}
-
-// N1 left HUB at 07:00, stood at AAA from 08:00 to 10:30, and has been back since 11:30. Each
-// booking is a plane, an airport and two times.
-fn morning_with(bookings: [(Str, Str, Str, Str)]) -> Text {
-  entries = bookings.map(((tail, airport, from, to)) => {
-    "\{\"aircraft\": \"{tail}\", \"airport\": \"{airport}\", \"from\": \"{from}\", \"to\": \"{to}\"}"
-  })
-
-  `{"now": "12:00", "day_ends": "23:00", "grounded": [{"aircraft": "N1", "until": "13:00"}],`
-    + `"airports": [{"code": "HUB"}, {"code": "AAA"}, {"code": "BBB"}],`
-    + `"aircraft": [{"tail": "N1", "type": "A320", "turnaround": 30, "starts_at": "HUB"}],`
-    + `"flights": [{"id": "F1", "aircraft": "N1", "from": "HUB", "to": "AAA",`
-    + `"departs": "07:00", "arrives": "08:00", "passengers": 90, "departed": "07:00"},`
-    + `{"id": "F2", "aircraft": "N1", "from": "AAA", "to": "HUB",`
-    + `"departs": "10:30", "arrives": "11:30", "passengers": 80, "departed": "10:30"},`
-    + `{"id": "F3", "aircraft": "N1", "from": "HUB", "to": "AAA",`
-    + `"departs": "12:30", "arrives": "13:30", "passengers": 100}],`
-    + "\"maintenance\": [{entries.join(", ")}]}"
-}
-
-test "a file that shows that maintenance was missed is refused" with scenarios {
-  (airport, from, to) = each(
-    ("HUB", "06:00", "12:10"),
-    ("HUB", "08:30", "10:00"),
-    ("AAA", "08:00", "10:31"),
-    ("AAA", "07:59", "10:30"),
-    ("HUB", "06:00", "07:01"),
-    ("BBB", "11:59", "14:00"),
-  )
-  problem = "it wasn't at {airport} for all of {from} to {to}, so correct or rebook it"
-  with_tool(() => {
-    expect run_command("", input: morning_with([("N1", airport, from, to)]))
-      == CommandResult { exit_code: 2, stderr: "recover: maintenance of N1: {problem}\n" }
-  })
-}
-
-test "work may start as a plane lands, end as it leaves, or precede its flights" with scenarios {
-  day = morning_with([
-    ("N1", "AAA", "08:00", "10:30"),
-    ("N1", "BBB", "01:00", "03:00"),
-    ("N1", "HUB", "11:30", "13:10"),
-  ])
-  expected = """
-    N1 is grounded at HUB until 13:00, with 1 flight and 100 passengers to go.
-    N1's maintenance at BBB from 01:00 to 03:00 is taken as done.
-    N1's maintenance at AAA from 08:00 to 10:30 is taken as done.
-
-    Plan 1 of 1, score 4,000
-      Canceled: nobody
-      Delayed:  100 passengers on 1 flight, by up to 40 min (4,000 passenger-minutes)
-
-      Flight  Route    Passengers  Scheduled  Departs  Lands   Delay  Aircraft
-      F3      HUB-AAA         100  12:30      13:10    14:10  40 min  N1
-      No other flight changes.
-
-    """
-  with_tool(() => {
-    expect run_command("", input: day) == CommandResult { exit_code: 0, stdout: expected }
-  })
-}
-
-test "maintenance that's days away is left for later, and changes no plan" with scenarios {
-  (from, to) = each(("22:00+3", "05:00+4"), ("11:00+1", "15:00+1"))
-  expected = """
-    N1 is grounded at HUB until 13:00, with 1 flight and 100 passengers to go.
-    N1's maintenance at HUB from {from} to {to} is left for a later day's plan.
-
-    Plan 1 of 1, score 3,000
-      Canceled: nobody
-      Delayed:  100 passengers on 1 flight, by up to 30 min (3,000 passenger-minutes)
-
-      Flight  Route    Passengers  Scheduled  Departs  Lands   Delay  Aircraft
-      F3      HUB-AAA         100  12:30      13:00    14:00  30 min  N1
-      No other flight changes.
-
-    """
-  with_tool(() => {
-    expect run_command("", input: morning_with([("N1", "HUB", from, to)]))
-      == CommandResult { exit_code: 0, stdout: expected }
-  })
-}
-
-test "maintenance that starts under 12 hours after the day ends still binds" with scenarios {
-  expected = """
-    N1 is grounded at HUB until 13:00, with 1 flight and 100 passengers to go.
-
-    No plan was found that keeps every rule. On its own flights:
-      N1 can't keep its maintenance at HUB from 10:59+1 to 15:00+1.
-
-    These plans leave the fleet out of position.
-
-    Plan 1 of 1, score 30,000
-      Canceled: 100 passengers on 1 flight
-      Delayed:  nobody
-      Cancel one way HUB-AAA: F3
-      Tonight: N1 stays at HUB in place of AAA
-      Short tonight: AAA lacks 1 A320
-
-      Flight  Route    Passengers  Scheduled  Departs   Lands  Delay  Aircraft
-      F3      HUB-AAA         100  12:30      canceled
-      No other flight changes.
-
-    """
-  with_tool(() => {
-    expect run_command("", input: morning_with([("N1", "HUB", "10:59+1", "15:00+1")]))
-      == CommandResult { exit_code: 4, stdout: expected }
-  })
-}
-
-test "later maintenance is listed after all that's done, and doesn't stop a swap" with scenarios {
-  spare = `"HUB"}, {"tail": "N2", "type": "A320", "turnaround": 30, "starts_at": "HUB"}],"flights"`
-  day = morning_with([
-    ("N2", "HUB", "11:00+1", "15:00+1"),
-    ("N1", "BBB", "22:00+2", "04:00+3"),
-    ("N2", "HUB", "02:00", "05:00"),
-  ]).replace(`"HUB"}],"flights"`, spare)
-  expected = """
-    N1 is grounded at HUB until 13:00, with 1 flight and 100 passengers to go.
-    N2's maintenance at HUB from 02:00 to 05:00 is taken as done.
-    N1's maintenance at BBB from 22:00+2 to 04:00+3 is left for a later day's plan.
-    N2's maintenance at HUB from 11:00+1 to 15:00+1 is left for a later day's plan.
-
-    Plan 1 of 2, score 500
-      Canceled: nobody
-      Delayed:  nobody
-      Swap at HUB: N2 takes F3 from N1
-      Tonight: N1 stays at HUB in place of AAA
-      Tonight: N2 stays at AAA in place of HUB
-
-      Flight  Route    Passengers  Scheduled  Departs  Lands  Delay  Aircraft
-      F3      HUB-AAA         100  12:30      12:30    13:30      -  N2        (was N1)
-      No other flight changes.
-
-    Plan 2 of 2, score 3,000
-      Canceled: nobody
-      Delayed:  100 passengers on 1 flight, by up to 30 min (3,000 passenger-minutes)
-
-      Flight  Route    Passengers  Scheduled  Departs  Lands   Delay  Aircraft
-      F3      HUB-AAA         100  12:30      13:00    14:00  30 min  N1
-      No other flight changes.
-
-    """
-  with_tool(() => {
-    expect run_command("", input: day) == CommandResult { exit_code: 0, stdout: expected }
-  })
-}
-
-test "with no plan in position, later maintenance is still listed, and isn't blamed"
-    with scenarios {
-  day = morning_with([("N1", "BBB", "22:00+2", "04:00+3")]).replace(`, "until": "13:00"`, "")
-  expected = """
-    N1 is grounded at HUB for the rest of the day, with 1 flight and 100 passengers to go.
-    N1's maintenance at BBB from 22:00+2 to 04:00+3 is left for a later day's plan.
-
-    No plan was found that keeps every rule. On its own flights:
-      N1 can't get from HUB to AAA by 23:00, to be in position for tomorrow.
-
-    These plans leave the fleet out of position.
-
-    Plan 1 of 1, score 30,000
-      Canceled: 100 passengers on 1 flight
-      Delayed:  nobody
-      Cancel one way HUB-AAA: F3
-      Tonight: N1 stays at HUB in place of AAA
-      Short tonight: AAA lacks 1 A320
-
-      Flight  Route    Passengers  Scheduled  Departs   Lands  Delay  Aircraft
-      F3      HUB-AAA         100  12:30      canceled
-      No other flight changes.
-
-    """
-  with_tool(() => {
-    expect run_command("", input: day) == CommandResult { exit_code: 4, stdout: expected }
   })
 }
 
