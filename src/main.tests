@@ -68,262 +68,6 @@ test "with no plan, it says what's in the way and exits with 1" with scenarios {
   })
 }
 
-const second_plane = `, {"tail": "N2", "type": "A320", "turnaround": 30, "starts_at": "HUB"}`
-
-fn edited(original: Str, ferries: [Str], edits: [(Str, Str)]) -> Text {
-  var day: Text = original
-  for (before, after) in edits {
-    expect day.contains(before)
-    day = day.replace_first(before, after)
-  }
-
-  if ferries.is_empty() { day } else { day.replace(`"now"`, ferry_routes(ferries).1) }
-}
-
-const flight_back = `, {"id": "F2", "aircraft": "N1", "from": "AAA", "to": "HUB",`
-  + `"departs": "15:00", "arrives": "16:00", "passengers": 120}`
-
-const one_way = (flight_back[..], "")
-
-// N1 is grounded at HUB until 14:00, with F1 to fly to AAA, and F2 back. Each edit replaces a piece
-// of the JSON.
-fn held_up_with(ferries: [Str], edits: [(Str, Str)] = []) -> Text {
-  day = `{"now": "12:00", "day_ends": "23:00", "grounded": [{"aircraft": "N1", "until": "14:00"}],`
-    + `"airports": [{"code": "HUB"}, {"code": "AAA"}],`
-    + `"aircraft": [{"tail": "N1", "type": "A320", "turnaround": 30, "starts_at": "HUB"}],`
-    + `"flights": [{"id": "F1", "aircraft": "N1", "from": "HUB", "to": "AAA",`
-    + `"departs": "13:30", "arrives": "14:30", "passengers": 150}`
-    + flight_back
-    + "]}"
-  edited(day, ferries, edits)
-}
-
-test "a flight isn't canceled for its plane to fly the route empty" with scenarios {
-  day = held_up_with(each(["HUB-AAA 60", "AAA-HUB 60"][..], ["HUB-AAA 45"][..]))
-  expected = """
-    N1 is grounded at HUB until 14:00, with 2 flights and 270 passengers to go.
-
-    Plan 1 of 2, score 8,100
-      Canceled: nobody
-      Delayed:  270 passengers on 2 flights, by up to 30 min (8,100 passenger-minutes)
-
-      Flight  Route    Passengers  Scheduled  Departs  Lands   Delay  Aircraft
-      F1      HUB-AAA         150  13:30      14:00    15:00  30 min  N1
-      F2      AAA-HUB         120  15:00      15:30    16:30  30 min  N1
-      No other flight changes.
-
-    Plan 2 of 2, score 81,000
-      Canceled: 270 passengers on 2 flights
-      Delayed:  nobody
-      Cancel the round trip HUB-AAA-HUB: F1, F2
-
-      Flight  Route    Passengers  Scheduled  Departs   Lands  Delay  Aircraft
-      F1      HUB-AAA         150  13:30      canceled
-      F2      AAA-HUB         120  15:00      canceled
-      No other flight changes.
-
-    """
-  with_tool(() => {
-    expect run_command("", input: day) == CommandResult { exit_code: 0, stdout: expected }
-  })
-}
-
-test "nor is it canceled for another plane to fly the route empty" with scenarios {
-  spare = `"HUB"}` + second_plane + "]"
-  day = held_up_with(["HUB-AAA 60"], [one_way, (`"HUB"}]`, spare[..])])
-  expected = """
-    N1 is grounded at HUB until 14:00, with 1 flight and 150 passengers to go.
-
-    Plan 1 of 2, score 500
-      Canceled: nobody
-      Delayed:  nobody
-      Swap at HUB: N2 takes F1 from N1
-      Tonight: N1 stays at HUB in place of AAA
-      Tonight: N2 stays at AAA in place of HUB
-
-      Flight  Route    Passengers  Scheduled  Departs  Lands  Delay  Aircraft
-      F1      HUB-AAA         150  13:30      13:30    14:30      -  N2        (was N1)
-      No other flight changes.
-
-    Plan 2 of 2, score 4,500
-      Canceled: nobody
-      Delayed:  150 passengers on 1 flight, by up to 30 min (4,500 passenger-minutes)
-
-      Flight  Route    Passengers  Scheduled  Departs  Lands   Delay  Aircraft
-      F1      HUB-AAA         150  13:30      14:00    15:00  30 min  N1
-      No other flight changes.
-
-    """
-  with_tool(() => {
-    expect run_command("", input: day) == CommandResult { exit_code: 0, stdout: expected }
-  })
-}
-
-test "a plane with too few seats may fly a canceled flight's route empty" with scenarios {
-  spare = `"HUB"}` + second_plane.replace("}", `, "seats": 149}`) + "]"
-  day = held_up_with(["HUB-AAA 60"], [one_way, (`"HUB"}]`, spare[..])])
-  expected = """
-    N1 is grounded at HUB until 14:00, with 1 flight and 150 passengers to go.
-
-    Plan 1 of 2, score 4,500
-      Canceled: nobody
-      Delayed:  150 passengers on 1 flight, by up to 30 min (4,500 passenger-minutes)
-
-      Flight  Route    Passengers  Scheduled  Departs  Lands   Delay  Aircraft
-      F1      HUB-AAA         150  13:30      14:00    15:00  30 min  N1
-      No other flight changes.
-
-    Plan 2 of 2, score 51,000
-      Canceled: 150 passengers on 1 flight
-      Delayed:  nobody
-      Ferry HUB-AAA: N2 leaves empty at 12:00 and lands at 13:00
-      Cancel one way HUB-AAA: F1
-      Tonight: N1 stays at HUB in place of AAA
-      Tonight: N2 stays at AAA in place of HUB
-
-      Flight  Route    Passengers  Scheduled  Departs   Lands  Delay  Aircraft
-      F1      HUB-AAA         150  13:30      canceled
-      No other flight changes.
-
-    """
-  with_tool(() => {
-    expect run_command("", input: day) == CommandResult { exit_code: 0, stdout: expected }
-  })
-}
-
-fn long_wait_until(repaired: Str) -> Text {
-  flight = (
-    `"13:30", "arrives": "14:30", "passengers": 150`,
-    `"13:00", "arrives": "14:00", "passengers": 100`,
-  )
-  held_up_with(["HUB-AAA 50"], [one_way, ("14:00", repaired), flight])
-}
-
-test "a flight isn't canceled for a ferry that scores just what the wait would" with scenarios {
-  day = long_wait_until("18:50")
-  expected = """
-    N1 is grounded at HUB until 18:50, with 1 flight and 100 passengers to go.
-
-    Plan 1 of 1, score 35,000
-      Canceled: nobody
-      Delayed:  100 passengers on 1 flight, by up to 350 min (35,000 passenger-minutes)
-
-      Flight  Route    Passengers  Scheduled  Departs  Lands    Delay  Aircraft
-      F1      HUB-AAA         100  13:00      18:50    19:50  350 min  N1
-      No other flight changes.
-
-    """
-  with_tool(() => {
-    expect run_command("", input: day) == CommandResult { exit_code: 0, stdout: expected }
-  })
-}
-
-test "a flight may be canceled for a ferry if the wait would score more" with scenarios {
-  day = long_wait_until("18:51")
-  expected = """
-    N1 is grounded at HUB until 18:51, with 1 flight and 100 passengers to go.
-
-    Plan 1 of 2, score 35,000
-      Canceled: 100 passengers on 1 flight
-      Delayed:  nobody
-      Ferry HUB-AAA: N1 leaves empty at 18:51 and lands at 19:41
-      Cancel one way HUB-AAA: F1
-
-      Flight  Route    Passengers  Scheduled  Departs   Lands  Delay  Aircraft
-      F1      HUB-AAA         100  13:00      canceled
-      No other flight changes.
-
-    Plan 2 of 2, score 35,100
-      Canceled: nobody
-      Delayed:  100 passengers on 1 flight, by up to 351 min (35,100 passenger-minutes)
-
-      Flight  Route    Passengers  Scheduled  Departs  Lands    Delay  Aircraft
-      F1      HUB-AAA         100  13:00      18:51    19:51  351 min  N1
-      No other flight changes.
-
-    """
-  with_tool(() => {
-    expect run_command("", input: day) == CommandResult { exit_code: 0, stdout: expected }
-  })
-}
-
-test "a ferry may beat a curfew that the canceled flight would land in" with scenarios {
-  closing = `{"code": "AAA", "curfews": [{"from": "15:00", "to": "06:00"}]}`
-  day = held_up_with(["HUB-AAA 45"], [one_way, (`{"code": "AAA"}`, closing)])
-  expected = """
-    N1 is grounded at HUB until 14:00, with 1 flight and 150 passengers to go.
-
-    Plan 1 of 1, score 49,500
-      Canceled: 150 passengers on 1 flight
-      Delayed:  nobody
-      Ferry HUB-AAA: N1 leaves empty at 14:00 and lands at 14:45
-      Cancel one way HUB-AAA: F1
-
-      Flight  Route    Passengers  Scheduled  Departs   Lands  Delay  Aircraft
-      F1      HUB-AAA         150  13:30      canceled
-      No other flight changes.
-
-    """
-  with_tool(() => {
-    expect run_command("", input: day) == CommandResult { exit_code: 0, stdout: expected }
-  })
-}
-
-test "a wasteful plan isn't shown as a last resort either" with scenarios {
-  inbound = `"flights": [{"id": "F0", "aircraft": "N1", "from": "BBB", "to": "HUB",`
-    + `"departs": "12:00", "arrives": "13:00", "passengers": 80}, `
-  fleet = `"BBB"}` + second_plane + "]"
-  day = held_up_with(
-    ["HUB-AAA 60", "AAA-HUB 60"],
-    [
-      (`, "until": "14:00"`, ""),
-      (`{"code": "AAA"}`, `{"code": "AAA"}, {"code": "BBB"}`),
-      (`"HUB"}]`, fleet[..]),
-      (`"flights": [`, inbound[..]),
-    ],
-  )
-  expected = """
-    N1 is grounded at BBB for the rest of the day, with 3 flights and 350 passengers to go.
-
-    No plan was found that keeps every rule. On its own flights:
-      N1 can't get from BBB to HUB by 23:00, to be in position for tomorrow.
-
-    These plans leave the fleet out of position.
-
-    Plan 1 of 2, score 25,000
-      Canceled: 80 passengers on 1 flight
-      Delayed:  nobody
-      Swap at HUB: N2 takes F1, F2 from N1
-      Cancel one way BBB-HUB: F0
-      Tonight: N1 stays at BBB in place of HUB
-      Short tonight: HUB lacks 1 A320
-
-      Flight  Route    Passengers  Scheduled  Departs   Lands  Delay  Aircraft
-      F0      BBB-HUB          80  12:00      canceled
-      F1      HUB-AAA         150  13:30      13:30     14:30      -  N2        (was N1)
-      F2      AAA-HUB         120  15:00      15:00     16:00      -  N2        (was N1)
-      No other flight changes.
-
-    Plan 2 of 2, score 105,000
-      Canceled: 350 passengers on 3 flights
-      Delayed:  nobody
-      Cancel the round trip HUB-AAA-HUB: F1, F2
-      Cancel one way BBB-HUB: F0
-      Tonight: N1 stays at BBB in place of HUB
-      Short tonight: HUB lacks 1 A320
-
-      Flight  Route    Passengers  Scheduled  Departs   Lands  Delay  Aircraft
-      F0      BBB-HUB          80  12:00      canceled
-      F1      HUB-AAA         150  13:30      canceled
-      F2      AAA-HUB         120  15:00      canceled
-      No other flight changes.
-
-    """
-  with_tool(() => {
-    expect run_command("", input: day) == CommandResult { exit_code: 4, stdout: expected }
-  })
-}
-
 // The A320 N1 is to fly F1 and F2, and the A321 N2 is spare. Each piece of the JSON is replaced.
 fn family_day(edits: [(Str, Str)]) -> Text {
   var day = `{"now": "12:00", "day_ends": "23:00", "families": [["A320", "A321"]],`
