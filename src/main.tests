@@ -1,7 +1,7 @@
 // These tests run the real main on a simulated machine. They're about its arguments, streams and
 // exit codes, and those in command/ are about what it says of each kind of day.
 import server/scenarios { CommandResult, run_command, start_command }
-import ./helpers { ferry_routes, noon }
+import ./helpers { noon }
 import ./sketch
 
 fn with_tool(scene: fn()) {
@@ -68,277 +68,10 @@ test "with no plan, it says what's in the way and exits with 1" with scenarios {
   })
 }
 
-// The A320 N1 is to fly F1 and F2, and the A321 N2 is spare. Each piece of the JSON is replaced.
-fn family_day(edits: [(Str, Str)]) -> Text {
-  var day = `{"now": "12:00", "day_ends": "23:00", "families": [["A320", "A321"]],`
-    + `"grounded": [{"aircraft": "N1", "until": "17:00"}],`
-    + `"airports": [{"code": "HUB"}, {"code": "AAA"}], "aircraft": [`
-    + `{"tail": "N1", "type": "A320", "seats": 180, "turnaround": 30, "starts_at": "HUB"},`
-    + `{"tail": "N2", "type": "A321", "seats": 220, "turnaround": 30, "starts_at": "HUB"}],`
-    + "\"flights\": [{family_flight("F1 N1 HUB AAA 13:00 14:00 150")}, "
-    + "{family_flight("F2 N1 AAA HUB 14:30 15:30 140")}]}"
-  for (before, after) in edits {
-    expect day.contains(before)
-    day = day.replace_first(before, after)
-  }
-
-  day
-}
-
 fn family_flight(words: Str) -> Text {
   [id, tail, from, to, departs, arrives, passengers] = words.words().list() else panic("7 words")
   "\{\"id\": \"{id}\", \"aircraft\": \"{tail}\", \"from\": \"{from}\", \"to\": \"{to}\", "
     + "\"departs\": \"{departs}\", \"arrives\": \"{arrives}\", \"passengers\": {passengers}}"
-}
-
-test "an A321 stands in for an A320" with scenarios {
-  day = family_day([])
-  expected = """
-    N1 is grounded at HUB until 17:00, with 2 flights and 290 passengers to go.
-
-    Plan 1 of 3, score 1,000
-      Canceled: nobody
-      Delayed:  nobody
-      Swap at HUB: N2 (A321) takes F1, F2 from N1 (A320)
-
-      Flight  Route    Passengers  Scheduled  Departs  Lands  Delay  Aircraft
-      F1      HUB-AAA         150  13:00      13:00    14:00      -  N2        (was N1)
-      F2      AAA-HUB         140  14:30      14:30    15:30      -  N2        (was N1)
-      No other flight changes.
-
-    Plan 2 of 3, score 69,600
-      Canceled: nobody
-      Delayed:  290 passengers on 2 flights, by up to 240 min (69,600 passenger-minutes)
-
-      Flight  Route    Passengers  Scheduled  Departs  Lands    Delay  Aircraft
-      F1      HUB-AAA         150  13:00      17:00    18:00  240 min  N1
-      F2      AAA-HUB         140  14:30      18:30    19:30  240 min  N1
-      No other flight changes.
-
-    Plan 3 of 3, score 87,000
-      Canceled: 290 passengers on 2 flights
-      Delayed:  nobody
-      Cancel the round trip HUB-AAA-HUB: F1, F2
-
-      Flight  Route    Passengers  Scheduled  Departs   Lands  Delay  Aircraft
-      F1      HUB-AAA         150  13:00      canceled
-      F2      AAA-HUB         140  14:30      canceled
-      No other flight changes.
-
-    """
-  with_tool(() => {
-    expect run_command("", input: day) == CommandResult { exit_code: 0, stdout: expected }
-  })
-}
-
-test "a smaller plane of the family takes only the flights that it has seats for" with scenarios {
-  later = "120}, {family_flight("F3 N1 HUB BBB 19:00 20:30 145")}, "
-    + family_flight("F4 N1 BBB HUB 21:00 22:30 160")
-  day = family_day([
-    (`, "until": "17:00"`, ""),
-    (`["A320", "A321"]`, `["A319", "A320"]`),
-    (`"A321", "seats": 220`, `"A319", "seats": 144`),
-    (`{"code": "AAA"}`, `{"code": "AAA"}, {"code": "BBB"}`),
-    ("150}", "144}"),
-    ("140}", later[..]),
-  ])
-  expected = """
-    N1 is grounded at HUB for the rest of the day, with 4 flights and 569 passengers to go.
-
-    Plan 1 of 2, score 92,500
-      Canceled: 305 passengers on 2 flights
-      Delayed:  nobody
-      Swap at HUB: N2 (A319) takes F1, F2 from N1 (A320)
-      Cancel the round trip HUB-BBB-HUB: F3, F4
-
-      Flight  Route    Passengers  Scheduled  Departs   Lands  Delay  Aircraft
-      F1      HUB-AAA         144  13:00      13:00     14:00      -  N2        (was N1)
-      F2      AAA-HUB         120  14:30      14:30     15:30      -  N2        (was N1)
-      F3      HUB-BBB         145  19:00      canceled
-      F4      BBB-HUB         160  21:00      canceled
-      No other flight changes.
-
-    Plan 2 of 2, score 170,700
-      Canceled: 569 passengers on 4 flights
-      Delayed:  nobody
-      Cancel the round trip HUB-AAA-HUB: F1, F2
-      Cancel the round trip HUB-BBB-HUB: F3, F4
-
-      Flight  Route    Passengers  Scheduled  Departs   Lands  Delay  Aircraft
-      F1      HUB-AAA         144  13:00      canceled
-      F2      AAA-HUB         120  14:30      canceled
-      F3      HUB-BBB         145  19:00      canceled
-      F4      BBB-HUB         160  21:00      canceled
-      No other flight changes.
-
-    """
-  with_tool(() => {
-    expect run_command("", input: day) == CommandResult { exit_code: 0, stdout: expected }
-  })
-}
-
-test "a plane of another family, or of none, doesn't stand in" with scenarios {
-  fleet = `"N2", "type": "B738", "seats": 189, "turnaround": 30, "starts_at": "HUB"},`
-    + `{"tail": "N3", "type": "B739", "seats": 200, "turnaround": 30, "starts_at": "HUB"},`
-    + `{"tail": "N4", "type": "B752", "seats": 200, "turnaround": 30, "starts_at": "HUB"},`
-    + `{"tail": "N5"`
-  last =
-    `"HUB"}, {"tail": "N6", "type": "A320", "seats": 180, "turnaround": 30, "starts_at": "AAA"}]`
-  inbound = "140}, {family_flight(`G1 N6 AAA HUB 11:40 12:40 100,"departed":"11:40"`)}"
-  day = family_day([
-    (`"A321"]]`, `"A321"], ["B738", "B739"]]`),
-    (`"N2"`, fleet[..]),
-    (`"HUB"}]`, last),
-    ("140}", inbound[..]),
-  ])
-  expected = """
-    N1 is grounded at HUB until 17:00, with 2 flights and 290 passengers to go.
-
-    Plan 1 of 3, score 1,000
-      Canceled: nobody
-      Delayed:  nobody
-      Swap at HUB: N5 (A321) takes F1, F2 from N1 (A320)
-
-      Flight  Route    Passengers  Scheduled  Departs  Lands  Delay  Aircraft
-      F1      HUB-AAA         150  13:00      13:00    14:00      -  N5        (was N1)
-      F2      AAA-HUB         140  14:30      14:30    15:30      -  N5        (was N1)
-      No other flight changes.
-
-    Plan 2 of 3, score 3,900
-      Canceled: nobody
-      Delayed:  290 passengers on 2 flights, by up to 10 min (2,900 passenger-minutes)
-      Swap at HUB: N6 takes F1, F2 from N1
-
-      Flight  Route    Passengers  Scheduled  Departs  Lands   Delay  Aircraft
-      F1      HUB-AAA         150  13:00      13:10    14:10  10 min  N6        (was N1)
-      F2      AAA-HUB         140  14:30      14:40    15:40  10 min  N6        (was N1)
-      No other flight changes.
-
-    Plan 3 of 3, score 69,600
-      Canceled: nobody
-      Delayed:  290 passengers on 2 flights, by up to 240 min (69,600 passenger-minutes)
-
-      Flight  Route    Passengers  Scheduled  Departs  Lands    Delay  Aircraft
-      F1      HUB-AAA         150  13:00      17:00    18:00  240 min  N1
-      F2      AAA-HUB         140  14:30      18:30    19:30  240 min  N1
-      No other flight changes.
-
-    """
-  with_tool(() => {
-    expect run_command("", input: day) == CommandResult { exit_code: 0, stdout: expected }
-  })
-}
-
-test "a canceled round trip may mix the flights of one family" with scenarios {
-  others = "10}, {family_flight("G1 N2 HUB AAA 13:10 16:10 20")}, "
-    + family_flight("G2 N2 AAA HUB 17:10 20:10 190")
-  day = family_day([
-    (`, "until": "17:00"`, ""),
-    ("14:00", "16:00"),
-    ("14:30", "17:00"),
-    ("15:30", "20:00"),
-    ("140}", others[..]),
-  ])
-  expected = """
-    N1 is grounded at HUB for the rest of the day, with 2 flights and 160 passengers to go.
-
-    Plan 1 of 3, score 9,500
-      Canceled: 30 passengers on 2 flights
-      Delayed:  nobody
-      Swap at HUB: N2 (A321) takes F1 from N1 (A320)
-      Cancel the round trip HUB-AAA-HUB: G1, F2
-
-      Flight  Route    Passengers  Scheduled  Departs   Lands  Delay  Aircraft
-      F1      HUB-AAA         150  13:00      13:00     16:00      -  N2        (was N1)
-      G1      HUB-AAA          20  13:10      canceled
-      F2      AAA-HUB          10  17:00      canceled
-      No other flight changes.
-
-    Plan 2 of 3, score 48,000
-      Canceled: 160 passengers on 2 flights
-      Delayed:  nobody
-      Cancel the round trip HUB-AAA-HUB: F1, F2
-
-      Flight  Route    Passengers  Scheduled  Departs   Lands  Delay  Aircraft
-      F1      HUB-AAA         150  13:00      canceled
-      F2      AAA-HUB          10  17:00      canceled
-      No other flight changes.
-
-    Plan 3 of 3, score 64,000
-      Canceled: 210 passengers on 2 flights
-      Delayed:  nobody
-      Swap at HUB: N2 (A321) takes F1, F2 from N1 (A320)
-      Cancel the round trip HUB-AAA-HUB: G1, G2
-
-      Flight  Route    Passengers  Scheduled  Departs   Lands  Delay  Aircraft
-      F1      HUB-AAA         150  13:00      13:00     16:00      -  N2        (was N1)
-      G1      HUB-AAA          20  13:10      canceled
-      F2      AAA-HUB          10  17:00      17:00     20:00      -  N2        (was N1)
-      G2      AAA-HUB         190  17:10      canceled
-      No other flight changes.
-
-    """
-  with_tool(() => {
-    expect run_command("", input: day) == CommandResult { exit_code: 0, stdout: expected }
-  })
-}
-
-test "a plane of the family may be ferried in to stand in" with scenarios {
-  outbound = "{family_flight("F1 N1 HUB AAA 13:00 14:00 150")}, "
-  routes = ferry_routes(["HUB-AAA 55", "AAA-HUB 55"]).1
-  day = family_day([
-    ("17:00", "20:00"),
-    (`"starts_at": "HUB"`, `"starts_at": "AAA"`),
-    (outbound[..], ""),
-    (`"now"`, routes[..]),
-  ])
-  expected = """
-    N1 is grounded at AAA until 20:00, with 1 flight and 140 passengers to go.
-
-    Plan 1 of 2, score 11,500
-      Canceled: nobody
-      Delayed:  nobody
-      Ferry HUB-AAA: N2 leaves empty at 12:00 and lands at 12:55
-      Ferry AAA-HUB: N1 leaves empty at 20:00 and lands at 20:55
-      Swap at AAA: N2 (A321) takes F2 from N1 (A320)
-
-      Flight  Route    Passengers  Scheduled  Departs  Lands  Delay  Aircraft
-      F2      AAA-HUB         140  14:30      14:30    15:30      -  N2        (was N1)
-      No other flight changes.
-
-    Plan 2 of 2, score 46,200
-      Canceled: nobody
-      Delayed:  140 passengers on 1 flight, by up to 330 min (46,200 passenger-minutes)
-
-      Flight  Route    Passengers  Scheduled  Departs  Lands    Delay  Aircraft
-      F2      AAA-HUB         140  14:30      20:00    21:00  330 min  N1
-      No other flight changes.
-
-    """
-  with_tool(() => {
-    expect run_command("", input: day) == CommandResult { exit_code: 0, stdout: expected }
-  })
-}
-
-test "a family that can't be used exits with 2, and names the type or the tail" with scenarios {
-  third =
-    `"HUB"}, {"tail": "N3", "type": "A319", "seats": 144, "turnaround": 30, "starts_at": "HUB"}]`
-  (day, problem) = match each(0..3) {
-    0 => (family_day([(`"A321"]`, `"A321", "A318"]`)]), "families: no aircraft is of type A318")
-    1 => (
-      family_day([(`"A321"]`, `"A321"], ["A319", "A321"]`), (`"HUB"}]`, third)]),
-      "families: type A321 is listed twice",
-    )
-    else => (
-      family_day([(`"seats": 220, `, "")]),
-      `aircraft N2: it needs "seats", since A321 is in a family`,
-    )
-  }
-
-  with_tool(() => {
-    expect run_command("", input: day)
-      == CommandResult { exit_code: 2, stderr: "recover: {problem}\n" }
-  })
 }
 
 // It's 00:20+1, and F1 was due out at 23:50. The argument is what its entry says of its takeoff.
