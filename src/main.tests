@@ -1,6 +1,6 @@
 // These tests run the real main on a simulated machine. They're about its arguments, streams and
 // exit codes, and those in command/ are about what it says of each kind of day.
-import server/scenarios { CommandResult, run_command, start_command }
+import server/scenarios { CommandResult, run_command, start_command, write_file }
 import ./helpers { noon }
 import ./sketch
 
@@ -23,6 +23,28 @@ test "the day comes from a file or from standard input" with scenarios {
       "G-ALFA is grounded at LHR until 16:30, with 3 flights and 481 passengers to go.\n"
     )
     expect run_command("", input: noon) == result
+  })
+}
+
+test "a day on which nothing has to change has one plan, and exits with 0" with scenarios {
+  day = """
+    airports HUB AAA
+    plane N1 A320 HUB
+    plane N2 A320 HUB
+    grounded N1 until=13:00
+    flight F1 N1 HUB-AAA 13:00 14:00 150
+    flight F2 N1 AAA-HUB 14:30 15:30 140
+    """
+  expected = """
+    N1 is grounded at HUB until 13:00, with 2 flights and 290 passengers to go.
+
+    Plan 1 of 1, score 0
+      Nothing has to change, and no passenger is affected.
+
+    """
+  with_tool(() => {
+    write_file("day.json", sketch.to_json(day))
+    expect run_command("day.json") == CommandResult { exit_code: 0, stdout: expected }
   })
 }
 

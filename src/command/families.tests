@@ -253,3 +253,86 @@ test "a family that can't be used exits with 2, and names the type or the tail" 
   expect recover("{a320_held_up}\n{lines.join("\n")}")
     == CommandResult { exit_code: 2, stderr: "recover: {problem}\n" }
 }
+
+test "types that differ only by case don't trade" with scenarios {
+  day = """
+    airports HUB AAA
+    plane N1 A320 HUB
+    plane N2 a320 HUB
+    grounded N1 until=14:00
+    flight F1 N1 HUB-AAA 13:00 14:00 150
+    flight F2 N1 AAA-HUB 14:30 15:30 140
+    """
+  expected = """
+    N1 is grounded at HUB until 14:00, with 2 flights and 290 passengers to go.
+
+    Plan 1 of 2, score 17,400
+      Canceled: nobody
+      Delayed:  290 passengers on 2 flights, by up to 60 min (17,400 passenger-minutes)
+
+      Flight  Route    Passengers  Scheduled  Departs  Lands   Delay  Aircraft
+      F1      HUB-AAA         150  13:00      14:00    15:00  60 min  N1
+      F2      AAA-HUB         140  14:30      15:30    16:30  60 min  N1
+      No other flight changes.
+
+    Plan 2 of 2, score 87,000
+      Canceled: 290 passengers on 2 flights
+      Delayed:  nobody
+      Cancel the round trip HUB-AAA-HUB: F1, F2
+
+      Flight  Route    Passengers  Scheduled  Departs   Lands  Delay  Aircraft
+      F1      HUB-AAA         150  13:00      canceled
+      F2      AAA-HUB         140  14:30      canceled
+      No other flight changes.
+
+    """
+  expect recover(day) == CommandResult { exit_code: 0, stdout: expected }
+}
+
+test "two pairs of planes may trade their places for the night across types" with scenarios {
+  day = """
+    airports HUB OUT AAA BBB
+    family A320 A321
+    plane N1 A320 HUB seats=180
+    plane N2 A321 HUB seats=220
+    plane N3 A320 OUT seats=180
+    plane N4 A321 OUT seats=220
+    grounded N1 until=15:00
+    flight F1 N1 HUB-AAA 13:00 14:00 150
+    flight F2 N2 HUB-BBB 15:00 16:00 120
+    flight F3 N3 OUT-BBB 13:10 14:10 100
+    flight F4 N4 OUT-AAA 13:20 14:20 110
+    """
+  expected = """
+    N1 is grounded at HUB until 15:00, with 1 flight and 150 passengers to go.
+
+    Plan 1 of 2, score 2,000
+      Canceled: nobody
+      Delayed:  nobody
+      Swap at HUB: N1 (A320) takes F2 from N2 (A321)
+      Swap at HUB: N2 (A321) takes F1 from N1 (A320)
+      Swap at OUT: N3 (A320) takes F4 from N4 (A321)
+      Swap at OUT: N4 (A321) takes F3 from N3 (A320)
+      Tonight: N1 stays at BBB in place of AAA
+      Tonight: N2 stays at AAA in place of BBB
+      Tonight: N3 stays at AAA in place of BBB
+      Tonight: N4 stays at BBB in place of AAA
+
+      Flight  Route    Passengers  Scheduled  Departs  Lands  Delay  Aircraft
+      F1      HUB-AAA         150  13:00      13:00    14:00      -  N2        (was N1)
+      F3      OUT-BBB         100  13:10      13:10    14:10      -  N4        (was N3)
+      F4      OUT-AAA         110  13:20      13:20    14:20      -  N3        (was N4)
+      F2      HUB-BBB         120  15:00      15:00    16:00      -  N1        (was N2)
+      No other flight changes.
+
+    Plan 2 of 2, score 18,000
+      Canceled: nobody
+      Delayed:  150 passengers on 1 flight, by up to 120 min (18,000 passenger-minutes)
+
+      Flight  Route    Passengers  Scheduled  Departs  Lands    Delay  Aircraft
+      F1      HUB-AAA         150  13:00      15:00    16:00  120 min  N1
+      No other flight changes.
+
+    """
+  expect recover(day) == CommandResult { exit_code: 0, stdout: expected }
+}
