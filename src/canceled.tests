@@ -16,11 +16,11 @@ test "a round trip is found among one-way flights, and past a dead end" {
   expect trips_of("XA32 XA13 XA23") == ["XA32 XA23", "XA13"]
 }
 
-test "flights of different types don't make a round trip" {
+test "flights of different families don't make a round trip" {
   expect trips_of("XA32 XA23", [(`"A320", "seats": 168`, `"B737", "seats": 168`)])
     == ["XA32", "XA23"]
 }
 
-test "flights of one family do" {
+test "flights of two types make a round trip if those are of one family" {
   expect trips_of("XA32 XA23", [a319, one_family]) == ["XA32 XA23"]
 }

@@ -7,7 +7,7 @@ test "times are read with their day" {
   expect parse("23:00-1") == -60
 }
 
-test "anything else is refused" {
+test "a time that isn't well formed is refused" {
   expect parse(each("", "9:05", "24:00", "12:60", "12.00", "+1:00", "12:00+", "12:00Z", "12:00+10"))
     is none
 }

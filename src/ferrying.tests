@@ -28,7 +28,7 @@ test "a ferry waits for its earliest takeoff and for curfews, and lands before m
   expect trips_to("AMS", "19:51", ["LHR-AMS 70"]) == []
 }
 
-test "a dearer way is kept only if it's sooner" {
+test "a dearer way to ferry is kept only if it's sooner" {
   expect trips_to("AMS", "12:00", ["LHR-AMS 70", "LHR-EDI 30", "EDI-AMS 30"])
     == ["6000: LHR-EDI@12:00 EDI-AMS@13:05", "7000: LHR-AMS@12:00"]
   expect trips_to("AMS", "12:00", ["LHR-AMS 70", "LHR-EDI 40", "EDI-AMS 40"])

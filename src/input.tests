@@ -104,7 +104,7 @@ test "a day that's only just possible is accepted" {
   expect refusal(before, after) == "accepted"
 }
 
-test "one step past each of those limits is refused" {
+test "a value that's one step past its limit is refused" {
   (before, after, expected) = each(
     (`"04:00+1"`, `"21:00"`, "maintenance of G-CHAR: it has to end after it starts"),
     (`"06:00"`, `"23:31+1"`, "airport LHR: a curfew repeats every day"),

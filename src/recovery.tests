@@ -191,7 +191,7 @@ test "on these days, a lone plane flies its flights in the best order that there
   expect missed == 0
 }
 
-test "that holds too on these days, when curfews and maintenance get in its way" {
+test "on these days, a lone plane gets the best plan that its curfews and maintenance allow" {
   set_time_limit(120s)
   var missed = List<(Int, Outcome?, Outcome?)>()
   for seed in 0..3000 {
@@ -232,12 +232,12 @@ test "with ferries, on these small days, the first plan is the best that there i
   expect misses(100, seed => with_ferries(random_day(seed, 3, 3), seed)) == []
 }
 
-test "with ferries, that holds on these odd days" {
+test "with ferries, on these odd days, the first plan is the best that there is" {
   set_time_limit(120s)
   expect misses(300, seed => with_ferries(odd_day(seed), seed)) == []
 }
 
-test "with ferries, that holds for these lone planes" {
+test "with ferries, on these days, a lone plane gets the best plan that there is" {
   set_time_limit(120s)
   expect misses(200, seed => with_ferries(tangled_day(seed), seed)) == []
 }
@@ -362,7 +362,7 @@ test "the reasons are just the rules that a plane can't keep on its own flights"
   expect_true_reasons(tangled_day(Int(seed)))
 }
 
-test "that holds on these days, where the order of its flights can decide it" {
+test "the reasons are true on these days, where the order of a plane's flights can decide them" {
   set_time_limit(120s)
   for seed in 0..3000 { expect_true_reasons(tangled_day(seed)) }
 }
@@ -468,7 +468,7 @@ test "no ferry could have left earlier, in the same place in its plane's day" {
   expect ferries > 100
 }
 
-test "with every remedy too, plans are safe and scored as the search believed" (seed: u32) {
+test "with every remedy, plans are safe and scored as the search believed" (seed: u32) {
   set_time_limit(120s)
   today = with_ferries(odd_day(Int(seed)), Int(seed))
   var solver = Solver(today, remedies: :all)
@@ -666,7 +666,7 @@ test "families never make the first plan worse, or lose a day its plan" (seed: u
 }
 
 // G-CHAR has to be ferried to its maintenance in Amsterdam, and G-ALFA's trip there is canceled.
-test "that holds if the families make that first plan wasteful, and their search finds nothing" {
+test "the first plan is no worse if families make it wasteful, and their search finds nothing" {
   routes = ferry_routes(["LHR-AMS 70", "AMS-LHR 70"])
   today = noon_with([
     routes,

@@ -148,21 +148,23 @@ test "a controller who follows the text carries out the plan that was checked" (
   _ = followed_report(random_day(Int(seed), 3, 4))
 }
 
-test "that holds on odd days too" (seed: u32) { _ = followed_report(odd_day(Int(seed))) }
+test "on odd days, the text gives the plan that was checked" (seed: u32) {
+  _ = followed_report(odd_day(Int(seed)))
+}
 
-test "that holds with ferries" (seed: u32) {
+test "with ferries, the text gives the plan that was checked" (seed: u32) {
   set_time_limit(120s)
   _ = followed_report(with_ferries(random_day(Int(seed), 2, 3), Int(seed)))
   _ = followed_report(with_ferries(odd_day(Int(seed)), Int(seed)))
 }
 
-test "that holds with families" (seed: u32) {
+test "with families, the text gives the plan that was checked" (seed: u32) {
   set_time_limit(120s)
   today = with_families(odd_day(Int(seed)), Int(seed))
   _ = followed_report(if seed % 2 == 0 { today } else { with_ferries(today, Int(seed)) })
 }
 
-test "that holds for plans with several rows of each kind" {
+test "with several rows of each kind, the text gives the plan that was checked" {
   set_time_limit(120s)
   var reports = ""
   for seed in 0..60 { reports.add(followed_report(random_day(seed, 4, 5))) }

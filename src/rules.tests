@@ -49,7 +49,7 @@ test "a flight may be canceled one way, unless it makes a round trip with anothe
   expect broken([alfa, ferried, "XA31 DUB-LHR@16:00"], [trip, "XA32 XA23"], edits) == []
 }
 
-test "a canceled round trip is of one type of aircraft" {
+test "a canceled round trip can't mix types that aren't of one family" {
   other_type = (`"A320", "seats": 168`, `"B737", "seats": 168`)
   expect broken([alfa, bravo, ""], [trip, charlie], [other_type]) == []
   expect broken([alfa, bravo, ""], ["XA11 XA12 XA31 XA32"], [other_type]) == [:round_trips]
@@ -149,7 +149,7 @@ test "a flight may leave at the last moment, and with every seat taken" {
   expect broken([alfa, bravo, "XA11 XA12"], [charlie], [("168", "162")]) == []
 }
 
-test "a flight needs a working aircraft of its type and size, at a possible time" {
+test "a flight needs a working aircraft of its family and size, at a possible time" {
   (before, after) = each(
     (`"until": "16:30"`, `"until": "17:31"`),
     (`, "until": "16:30"`, ""),

@@ -24,7 +24,11 @@ test "a flight waits out the curfews at both of its ends" {
 
 type Ready = Int where -100 <= it <= 3000
 
-test "no earlier minute would do" (origin: List<Curfew>, destination: List<Curfew>, ready: Ready) {
+test "a flight leaves at the first free minute" (
+  origin: List<Curfew>,
+  destination: List<Curfew>,
+  ready: Ready,
+) {
   var today = noon_with([])
   flight = today.flights[flight_id(today, "XA13")]
   today.airports[flight.from].curfews = origin

@@ -33,7 +33,7 @@ test "two flights of the same route can change places" {
   expect found == ["2 1 0"]
 }
 
-test "so can two ways between the same airports, with different stops" {
+test "two ways between the same airports can change places, though their stops differ" {
   var found = List<Text>()
   each_reordering(chain(0, [0, 1, 2, 0, 3, 2]), :at_one_airport, line => found.push(numbers(line)))
   expect found == ["3 4 2 0 1"]

@@ -22,7 +22,7 @@ test "a flight could take the place of a ferry that leaves before it's due" {
   expect wasted_with([]) == "XA31"
 }
 
-test "a plane of another type could take the flight only if they're of one family" {
+test "a plane of another type could take a canceled flight only if they're of one family" {
   edits = [ferry_routes(["LHR-AMS 70", "AMS-LHR 70"]), a319]
   is_family = each(false, true)
   today = noon_with(if is_family { edits + [one_family] } else { copy edits })
@@ -33,12 +33,12 @@ test "a plane of another type could take the flight only if they're of one famil
   expect exhaustive.is_wasteful(today, tried) == is_family
 }
 
-test "it can't if the plane would then be late for its maintenance" {
+test "a flight can't take a ferry's place if the plane would then be late for its maintenance" {
   expect wasted_with([adding(["maintenance G-CHAR DUB 14:50 15:30"])]) == "XA31"
   expect wasted_with([adding(["maintenance G-CHAR DUB 14:49 15:30"])]) is none
 }
 
-test "what the plane's later flights would lose by the wait counts too" {
+test "a ferry isn't wasteful if the plane's later flights would lose too much by the wait" {
   // Canceling and ferrying score 18,300. XA31's wait scores 14,555, and XA32 leaves 20 minutes
   // later.
   late: List<Edit> = [
