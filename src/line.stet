@@ -37,41 +37,36 @@ pub type StuckCharge = by_flights | flat
 // it may leave a grounded plane standing, as a last resort.
 pub type Remedies = round_trips | all
 
+// A count of a solver's steps. budget.stet limits each search by it.
+pub type Work = Int
+
 // The search solves very many lines, so this keeps what they share and reuses its table.
 pub type Solver {
   today: read Day,
   pub readonly stuck_charge: StuckCharge,
   pub readonly remedies: Remedies,
-  pub readonly allowance: Int?,  // The work after which a search has to make haste.
   starts: List<Start>,
   ferrying: Ferrying,
   table: List<Progress> = [],
   bounds: List<Int> = [],  // The progress with `done` flights is at bounds[done]..bounds[done + 1].
   candidates: List<Progress> = [],
   limit: Cost = plan.no_limit,  // Progress that costs this much is dropped.
-  pub readonly work: Int = 0,   // Counts the steps so far, so that a search can pace itself.
+  pub readonly work: Work = 0,
 }
 
 pub fn Solver.new(
   today: Day,
   stuck_charge: StuckCharge = :by_flights,
   remedies: Remedies = :round_trips,
-  allowance: Int? = none,
 ) -> Solver {
   Solver {
     today,
     stuck_charge,
     remedies,
-    allowance,
     starts: List.filled_by(today.aircraft.size, a => timing.start_of(today, AircraftId(a))),
     ferrying: Ferrying(today),
   }
 }
-
-// A deadline is an amount of work.
-pub fn Solver.is_past(self, deadline: Int?) -> Bool { deadline is some(work) and @work > work }
-
-pub fn Solver.is_spent(self) -> Bool { @is_past(@allowance) }
 
 // Returns the airport that the aircraft is at after the first `done` flights of the line.
 pub fn Solver.stop(self, aircraft: AircraftId, line: [FlightId], done: Int) -> AirportId {

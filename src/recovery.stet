@@ -1,5 +1,6 @@
 // Picks the plans to show the controller.
 import ./alone
+import ./budget { Budget }
 import ./day { AircraftId, AirportId, Day, FerryId, FlightId }
 import ./line { Duty, Remedies, Solver, StuckCharge, Way }
 import ./measures { ranking }
@@ -46,7 +47,7 @@ pub fn best_plans(today: Day) -> List<Plan> {
 
   claim every i in 1..result.size { ranking(today, result[i - 1]) <= ranking(today, result[i]) }
 
-  found = find_plans(today, search.allowance(today))
+  found = find_plans(today, budget.allowance(today))
   fewest = found.map(chosen => rules.planes_lacking(today, chosen)).min() else return []
   plans = found
     .filter(chosen => rules.planes_lacking(today, chosen) == fewest)
@@ -59,16 +60,18 @@ pub fn best_plans(today: Day) -> List<Plan> {
 }
 
 // Each kind of search finds good plans that the other one misses, so a day with ferries gets both.
-// If they're cut short for want of work, one that's in haste takes their place.
+// If they give up for want of work, the search by rescue takes their place.
 fn find_plans(today: Day, allowance: Int) -> List<Plan> {
   claim every chosen in result { waste.find(today, chosen) is none }
   claim result.size <= 3
 
   var found = Found { allowance }
   if not must_be_short(today) { found.search(today, :round_trips) }
-  is_done = today.ferries.is_empty() and not found.by_type.is_empty() and not found.is_cut_short
+  is_done = today.ferries.is_empty() and not found.by_type.is_empty() and not found.gave_up
   if not is_done { found.search(today, :all) }
-  if found.is_cut_short { found.search_in_haste(today) }
+  if found.gave_up {
+    found.run(today, Solver(today, remedies: :all), search.by_rescue)
+  }
 
   var solver = Solver(today, remedies: if is_done { :round_trips } else { :all })
   if today.has_families() {
@@ -98,36 +101,35 @@ data Found {
 
   // The work that's left. The search across types uses none, so that it can't change `by_type`.
   allowance: Int,
-  is_cut_short: Bool = false,
+  gave_up: Bool = false,  // Whether the latest search did.
 }
 
 fn Found.search(edit self, today: Day, remedies: Remedies) {
-  plain = today.without_families()
+  before = @by_type.size
   for stuck_charge in [StuckCharge.by_flights, StuckCharge.flat] {
-    var solver = Solver(today, stuck_charge, remedies, @allowance)
-    tried = search.rosters(plain, edit solver)
-    @allowance -= solver.work
-    @is_cut_short =
-      solver.is_spent() and not tried.any(option => search.is_promising(solver, option.cost))
-    if not @is_cut_short { @add_across_types(today, edit solver, tried) }
-    @by_type.append(tried.filter(option => option.cost.stuck == 0))
-    if @is_cut_short or tried.any(option => option.cost.stuck == 0) { return }
+    @run(today, Solver(today, stuck_charge, remedies), search.from_schedule)
+    if @gave_up or @by_type.size > before { return }
   }
 }
 
-fn Found.search_in_haste(edit self, today: Day) {
-  var solver = Solver(today, remedies: :all, allowance: 0)
-  tried = search.in_haste(today.without_families(), edit solver)
-  @add_across_types(today, edit solver, tried)
-  @by_type.append(tried.filter(option => option.cost.stuck == 0))
+// Runs a search without the day's families, and then goes on from there across types.
+fn Found.run(
+  edit self,
+  today: Day,
+  take solver: Solver,
+  first_search: fn(Day, edit Solver, Budget) -> search.Outcome,
+) {
+  limits = Budget.open_ended(@allowance)
+  search.Outcome { rosters, gave_up } = first_search(today.without_families(), edit solver, limits)
+  @allowance -= solver.work
+  @gave_up = gave_up
+  @by_type.append(unstuck(rosters))
+  if today.has_families() and not gave_up {
+    @by_family.append(unstuck(search.across_types(today, edit solver, limits, rosters).rosters))
+  }
 }
 
-fn Found.add_across_types(edit self, today: Day, edit solver: Solver, by_type: [Roster]) {
-  if not today.has_families() { return }
-  @by_family.append(
-    search.across_types(today, edit solver, by_type).filter(option => option.cost.stuck == 0)
-  )
-}
+fn unstuck(rosters: [Roster]) -> List<Roster> { rosters.filter(option => option.cost.stuck == 0) }
 
 // Returns the plans to show, none of which is wasteful.
 fn choose(today: Day, edit solver: Solver, take rosters: List<Roster>) -> List<Plan> {

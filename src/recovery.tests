@@ -593,7 +593,7 @@ test "waste that all of the rosters share costs the controller none of the three
     ferry_routes(["AMS-EDI 60"]),
   ])
   var solver = Solver(today, remedies: :all)
-  var found = Found { allowance: search.allowance(today) }
+  var found = Found { allowance: budget.allowance(today) }
   found.search(today, :all)
   var rosters = found.by_type
   for edit base in rosters {
@@ -678,7 +678,7 @@ test "the first plan is no worse if families make it wasteful, and their search 
   usual = best_plans(today.without_families())
   expect exhaustive.is_wasteful(today, usual[0])
 
-  var found = Found { allowance: search.allowance(today) }, solver = Solver(today, remedies: :all)
+  var found = Found { allowance: budget.allowance(today) }, solver = Solver(today, remedies: :all)
   found.search(today, :all)
   found.by_family.clear()
   expect_no_worse(today, choose_with_families(today, edit solver, found), usual)
@@ -698,7 +698,7 @@ fn best_outcome_within(today: Day, allowance: Int) -> Outcome? {
   plans.map(shown => outcome_of(today, shown)).min()
 }
 
-test "a plan that's promised is found wherever the search is cut short" (seed: u32) {
+test "a plan that's promised is found wherever the allowance runs out" (seed: u32) {
   set_time_limit(120s)
   (today, allowance) = small_day_and_allowance(Int(seed))
   found = best_outcome_within(today, allowance)
@@ -706,7 +706,7 @@ test "a plan that's promised is found wherever the search is cut short" (seed: u
   if obstacles(today).is_empty() { expect found is some((0, _)) }
 }
 
-test "families never make the first plan worse, wherever the search is cut short" (seed: u32) {
+test "families never make the first plan worse, wherever the allowance runs out" (seed: u32) {
   set_time_limit(120s)
   (plain, allowance) = small_day_and_allowance(Int(seed))
   today = with_families(plain, Int(seed))
@@ -715,7 +715,7 @@ test "families never make the first plan worse, wherever the search is cut short
   }
 }
 
-test "on these small days, a search that's cut short still lacks the fewest planes" {
+test "on these small days, the plans lack the fewest planes wherever the allowance runs out" {
   set_time_limit(120s)
   var missed = List<Int>()
   for seed in 0..500 {

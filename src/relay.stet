@@ -4,6 +4,7 @@
 // would drop such a chain. This finds the cheapest chain to every departure, as for a shortest
 // path.
 import ./beam { Beam }
+import ./budget { Budget }
 import ./day { AircraftId, Day, FlightId }
 import ./line { Duty, Solver }
 import ./plan { Cost }
@@ -19,14 +20,15 @@ data Link {
 // What the grounded plane has been left with.
 type Gap = starts_with(FlightId) | absorbed_by(AircraftId)
 
-// Offers `found` the roster at each link of the chains that begin at `start`.
+// Offers `found` the roster at each link of the chains that begin at `start`. Every first link is
+// tried, even past the quota.
 pub fn pass_on(
   today: Day,
   edit solver: Solver,
+  budget: Budget,
   start: Roster,
   grounded: AircraftId,
   edit found: Beam,
-  deadline: Int? = none,
 ) {
   first_line = start.lines[Int(grounded)]
   first_flight = first_line.chain.flights.first() else return
@@ -43,7 +45,7 @@ pub fn pass_on(
     settled.add(link.gap)
     if link.gap != first.gap { found.offer(link.roster) }
     if link.roster.cost < best { best = link.roster.cost }
-    if link.gap is :absorbed_by(_) or (link.gap != first.gap and solver.is_past(deadline)) {
+    if link.gap is :absorbed_by(_) or (link.gap != first.gap and budget.is_past_quota(solver)) {
       continue
     }
 

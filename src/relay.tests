@@ -1,3 +1,4 @@
+import ./budget { whole_budget }
 import ./clock { format }
 import ./sketch
 
@@ -21,6 +22,6 @@ test "a chain of eleven swaps reaches the idle plane, and nobody is late" {
   today = staggered_day(12)
   var solver = Solver(today), found = Beam { width: 1 }
   start = Roster.as_scheduled(today, edit solver)
-  pass_on(today, edit solver, start, AircraftId(0), edit found)
+  pass_on(today, edit solver, whole_budget(today), start, AircraftId(0), edit found)
   expect found.rosters[0].cost == Cost { score: 22 * 500, changes: 22 }
 }

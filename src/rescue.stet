@@ -1,15 +1,16 @@
 // Frees planes that are stuck or stranded, whatever that does to the score. A trade that frees one
 // may leave its partner stuck, for another trade to free in turn. Those steps gain nothing until
 // the last one, so the beam search can spend minutes on small savings and never take them.
+import ./budget { Budget }
 import ./day { AircraftId, AirportId, Day, FlightId }
 import ./line { Duty, Solver }
 import ./plan { Cost }
 import ./roster { Roster, Line, line_cost }
 import ./trades
 
-// Frees as many as it can. Each gets an equal share of the work before the deadline, and at least
-// one try of every partner.
-pub fn free_all(today: Day, edit solver: Solver, edit roster: Roster, deadline: Int) {
+// Frees as many as it can. Each gets an equal share of the quota, and at least one try of every
+// partner.
+pub fn free_all(today: Day, edit solver: Solver, budget: Budget, edit roster: Roster) {
   var given_up = Set<AircraftId>()
   loop {
     left = today.aircraft_ids().filter(id => {
@@ -19,8 +20,7 @@ pub fn free_all(today: Day, edit solver: Solver, edit roster: Roster, deadline: 
     // No other plane can keep this one's appointments, so it chooses before its flights are taken.
     id = left.max_by(id => (roster.lines[Int(id)].cost.stuck, today.aircraft[id].appointments.size))
       else return
-    until = solver.work + (deadline - solver.work) / left.size
-    if free(today, edit solver, roster, id, until) is some(freed) {
+    if free(today, edit solver, budget.share(solver, left.size), roster, id) is some(freed) {
       roster = freed
     } else {
       given_up.add(id)
@@ -38,13 +38,13 @@ type Plight = (AircraftId, FlightId?, AirportId)
 fn plight_of(duty: Duty) -> Plight { (duty.aircraft, duty.flights.first(), duty.end) }
 
 // Returns a roster that has fewer planes stuck than `start`, or as many stuck and fewer stranded.
-fn free(today: Day, edit solver: Solver, start: Roster, id: AircraftId, deadline: Int) -> Roster? {
+fn free(today: Day, edit solver: Solver, budget: Budget, start: Roster, id: AircraftId) -> Roster? {
   var queue = Heap.of([Link { holder: id, roster: start }], is_cheaper)
   var cheapest = Map<Plight, Cost>(), settled = Set<Plight>()
   var limit = Cost { stuck: start.cost.stuck, stranded: start.cost.stranded + 1, score: -1 }
   while queue.pop(is_cheaper) is some(link) {
     if link.roster.cost.unplaced() < start.cost.unplaced() { return link.roster }
-    if solver.is_past(deadline) and not settled.is_empty() { break }
+    if budget.is_past_quota(solver) and not settled.is_empty() { break }
 
     mine = link.roster.lines[Int(link.holder)].chain
     here = plight_of(Duty { aircraft: link.holder, flights: mine.flights, end: mine.end })

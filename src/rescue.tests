@@ -1,3 +1,4 @@
+import ./budget { whole_budget }
 import ./rules
 import ./sketch
 import ./helpers { summary }
@@ -17,10 +18,11 @@ fn storm_day(rest: Str) -> Day {
     """)
 }
 
-fn rescued(today: Day, deadline: Int = 1_000_000) -> Roster {
+fn rescued(today: Day, quota: Int = 1_000_000) -> Roster {
   var solver = Solver(today, remedies: :all)
+  budget = whole_budget(today).with_quota(solver, quota)
   var roster = Roster.as_scheduled(today, edit solver)
-  free_all(today, edit solver, edit roster, deadline)
+  free_all(today, edit solver, budget, edit roster)
   roster
 }
 
@@ -50,9 +52,9 @@ test "a stuck plane is freed by a trade that leaves its partner to be freed by a
   expect rules.is_safe(today, freed) and rules.planes_lacking(today, freed) == 0
 }
 
-test "past the deadline, a plane is still freed if one trade will do it" {
-  expect rescued(chained_day(), deadline: 0).cost.stuck == 1
-  expect rescued(storm_day(one_trade), deadline: 0).cost.stuck == 0
+test "past its quota, a plane is still freed if one trade will do it" {
+  expect rescued(chained_day(), quota: 0).cost.stuck == 1
+  expect rescued(storm_day(one_trade), quota: 0).cost.stuck == 0
 }
 
 test "a plane that's booked for the night is the one that's flown there" {
