@@ -1,5 +1,6 @@
 import random
 import ./helpers { ferry_routes, noon, noon_file, noon_with }
+import ./obstacle
 import ./recovery
 import ./report
 
@@ -180,8 +181,8 @@ test "later maintenance only adds its lines to the opening, plan or no plan" (se
   file.maintenance = bookings + file.maintenance
   today = day_of(file)
   expect recovery.best_plans(today) == recovery.best_plans(without)
-  expect report.no_plan(today, recovery.obstacles(today))
-    == report.no_plan(without, recovery.obstacles(without))
+  expect report.no_plan(today, obstacle.find_all(today))
+    == report.no_plan(without, obstacle.find_all(without))
 
   var opening = report.situation(without)
   for aircraft in file.aircraft {

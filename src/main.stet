@@ -5,6 +5,7 @@ import cli
 import io
 import system
 import ./input
+import ./obstacle
 import ./recovery
 import ./report
 import ./rules
@@ -62,9 +63,9 @@ fn main() -> u8 {
   is_short = plans.any(plan => not rules.shortages(today, plan).is_empty())
   text = situation
     + if plans.is_empty() {
-      report.no_plan(today, recovery.obstacles(today))
+      report.no_plan(today, obstacle.find_all(today))
     } else if is_short {
-      report.last_resort(today, recovery.obstacles(today)) + report.ranked(today, plans)
+      report.last_resort(today, obstacle.find_all(today)) + report.ranked(today, plans)
     } else {
       report.ranked(today, plans)
     }

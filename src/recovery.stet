@@ -1,5 +1,4 @@
 // Picks the plans to show the controller.
-import ./alone
 import ./budget { Budget }
 import ./day { AircraftId, AirportId, Day, FerryId, FlightId }
 import ./line { Duty, Remedies, Solver, StuckCharge, Way }
@@ -309,30 +308,4 @@ fn footprint(today: Day, candidate: Plan) -> Set<Effect> {
   }
 
   effects
-}
-
-// Why an aircraft can't get through its own flights, whatever is delayed, reordered or canceled.
-pub data Obstacle { aircraft: AircraftId, reason: Reason }
-pub type Reason = misses_maintenance | out_of_position
-
-pub fn obstacles(today: Day) -> List<Obstacle> {
-  var found = List<Obstacle>()
-  for id: AircraftId, aircraft in today.aircraft {
-    due = today.overnight(id)
-    maintained = alone.overnights(today, id, aircraft.appointments)
-    if maintained.has(due) { continue }
-
-    can_get_there = alone.overnights(today, id, []).has(due)
-    if not can_get_there {
-      found.push(Obstacle { aircraft: id, reason: :out_of_position })
-    }
-
-    // A swap might get the fleet into position, but no other plane can keep this one's
-    // appointments.
-    if can_get_there or maintained.is_empty() {
-      found.push(Obstacle { aircraft: id, reason: :misses_maintenance })
-    }
-  }
-
-  found
 }

@@ -2,6 +2,7 @@ import random
 import ./clock { format }
 import ./day { Ferry }
 import ./exhaustive
+import ./obstacle
 import ./sketch
 import ./random_days {
   ferry_days, lone_day, odd_day, random_day, tangled_day, with_families, with_ferries,
@@ -338,35 +339,6 @@ test "the largest passenger counts, weights and delays don't overflow a score" {
   expect plans_with(edits).last() == "1573000000: XA11 canceled, XA12 canceled, XA13 G-ALFA@12:00+9"
 }
 
-fn expect_true_reasons(today: Day) {
-  var unbooked = copy today
-  for edit aircraft in unbooked.aircraft { aircraft.appointments.clear() }
-
-  found = obstacles(today)
-  for aircraft in today.aircraft_ids() {
-    reasons = found.filter(given => given.aircraft == aircraft).map(given => given.reason)
-    due = today.overnight(aircraft)
-    with_maintenance = exhaustive.own_overnights(today, Int(aircraft))
-    without = exhaustive.own_overnights(unbooked, Int(aircraft))
-    expect reasons.has(:out_of_position) == not without.has(due)
-    expect reasons.is_empty() == with_maintenance.has(due)
-    if not without.has(due) {
-      expect reasons.has(:misses_maintenance) == with_maintenance.is_empty()
-    }
-  }
-}
-
-test "the reasons are just the rules that a plane can't keep on its own flights" (seed: u32) {
-  expect_true_reasons(random_day(Int(seed), 3, 4))
-  expect_true_reasons(odd_day(Int(seed)))
-  expect_true_reasons(tangled_day(Int(seed)))
-}
-
-test "the reasons are true on these days, where the order of a plane's flights can decide them" {
-  set_time_limit(120s)
-  for seed in 0..3000 { expect_true_reasons(tangled_day(seed)) }
-}
-
 test "a plane that takes off this very minute, in the middle of its maintenance, has no plan" {
   expect plans_with([
     (`"passengers": 41`, `"passengers": 41, "departed": "12:00"`),
@@ -392,7 +364,7 @@ fn expect_a_start(today: Day) {
     expect start.cost.stuck == 0 and not best_plans(today).is_empty()
   }
 
-  if obstacles(today).is_empty() { expect start.cost.stuck + start.cost.stranded == 0 }
+  if obstacle.find_all(today).is_empty() { expect start.cost.stuck + start.cost.stranded == 0 }
 }
 
 test "there's a plan if each plane can fly its own flights or is left standing" (seed: u32) {
@@ -703,7 +675,7 @@ test "a plan that's promised is found wherever the allowance runs out" (seed: u3
   (today, allowance) = small_day_and_allowance(Int(seed))
   found = best_outcome_within(today, allowance)
   if is_owed_a_plan(today) { expect found is not none }
-  if obstacles(today).is_empty() { expect found is some((0, _)) }
+  if obstacle.find_all(today).is_empty() { expect found is some((0, _)) }
 }
 
 test "families never make the first plan worse, wherever the allowance runs out" (seed: u32) {

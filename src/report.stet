@@ -2,8 +2,8 @@
 import unicode
 import ./clock { format }
 import ./day { Aircraft, AircraftId, Appointment, Day, FlightId }
+import ./obstacle { Obstacle }
 import ./plan { Change, EmptyLeg, Impact, Leg, Plan, Tally }
-import ./recovery { Obstacle }
 import ./rules { Shortage }
 import ./timing
 

@@ -2,6 +2,7 @@ import ./controller
 import ./day { AirportId }
 import ./helpers { a319, adding, ferry_routes, one_family, noon_with, plan_of }
 import ./random_days { odd_day, random_day, with_families, with_ferries }
+import ./recovery
 
 test "a plan shows its passenger impact, what to do, and each flight that changes" {
   today = noon_with([])
@@ -192,7 +193,7 @@ test "the opening names each grounded plane, and all maintenance that's taken as
 test "a plane that can't keep its maintenance has all of its appointments named" {
   second = `"04:00+1"}, {"aircraft": "G-CHAR", "airport": "AMS", "from": "05:00+1", "to": "06:00+1"`
   today = noon_with([(`"04:00+1"`, second)])
-  expect no_plan(today, recovery.obstacles(today)).ends_with(
+  expect no_plan(today, obstacle.find_all(today)).ends_with(
     "G-CHAR can't keep its maintenance at LHR from 21:00 to 04:00+1"
       + " and its maintenance at AMS from 05:00+1 to 06:00+1.\n"
   )
@@ -206,7 +207,7 @@ test "a broken plane's own maintenance is named, though it's also out of positio
     (`"G-CHAR", "airport": "LHR"`, `"G-ALFA", "airport": "ZRH"`),
   ])
   expect recovery.best_plans(today).is_empty()
-  expect no_plan(today, recovery.obstacles(today)) == """
+  expect no_plan(today, obstacle.find_all(today)) == """
 
     No plan was found that keeps every rule. On its own flights:
       G-ALFA can't get from LHR to ZRH by 01:00+1, to be in position for tomorrow.
@@ -217,7 +218,7 @@ test "a broken plane's own maintenance is named, though it's also out of positio
 
 test "maintenance where a broken plane stands isn't blamed" {
   today = noon_with([(`, "until": "16:30"`, ""), (`"G-CHAR", "airport"`, `"G-ALFA", "airport"`)])
-  expect recovery.obstacles(today).map(obstacle => obstacle.reason) == [:out_of_position]
+  expect obstacle.find_all(today).map(found => found.reason) == [:out_of_position]
 }
 
 test "a plane that can keep its maintenance by putting off a round trip isn't blamed" {
@@ -233,7 +234,7 @@ test "a plane that can keep its maintenance by putting off a round trip isn't bl
     (`"LHR", "from": "21:00", "to": "04:00+1"`, `"DUB", "from": "22:15", "to": "22:45"`),
     adding(["maintenance G-CHAR EDI 18:30 19:00"]),
   ])
-  expect no_plan(today, recovery.obstacles(today)) == """
+  expect no_plan(today, obstacle.find_all(today)) == """
 
     No plan was found that keeps every rule. On its own flights:
       G-ALFA can't get from LHR to ZRH by 01:00+1, to be in position for tomorrow.
