@@ -1,13 +1,12 @@
 // Picks the plans to show the controller.
-import ./budget { Budget }
+import ./budget
+import ./candidates { Candidates }
 import ./day { AircraftId, AirportId, Day, FerryId, FlightId }
-import ./line { Duty, Remedies, Solver, StuckCharge, Way }
+import ./line { Duty, Solver, Way }
 import ./measures { ranking }
 import ./plan { Cost, Plan }
 import ./roster { Detour, Roster }
 import ./rules
-import ./search
-import ./timing
 import ./waste
 
 const max_plans = 3
@@ -58,77 +57,18 @@ pub fn best_plans(today: Day) -> List<Plan> {
   plans
 }
 
-// Each kind of search finds good plans that the other one misses, so a day with ferries gets both.
-// If they give up for want of work, the search by rescue takes their place.
 fn find_plans(today: Day, allowance: Int) -> List<Plan> {
   claim every chosen in result { waste.find(today, chosen) is none }
   claim result.size <= 3
 
-  var found = Found { allowance }
-  if not must_be_short(today) { found.search(today, :round_trips) }
-  is_done = today.ferries.is_empty() and not found.by_type.is_empty() and not found.gave_up
-  if not is_done { found.search(today, :all) }
-  if found.gave_up {
-    found.run(today, Solver(today, remedies: :all), search.by_rescue)
-  }
-
-  var solver = Solver(today, remedies: if is_done { :round_trips } else { :all })
+  found = candidates.find(today, allowance)
+  var solver = Solver(today, remedies: found.remedies)
   if today.has_families() {
     choose_with_families(today, edit solver, found)
   } else {
     choose(today, edit solver, found.by_type)
   }
 }
-
-// Says whether some airport has more planes of a type that won't fly again than it has places for.
-fn must_be_short(today: Day) -> Bool {
-  var places = Map<(Text, AirportId), Int>()
-  for id: AircraftId, aircraft in today.aircraft {
-    places.get_or_insert((aircraft.kind, today.overnight(id)), 0) += 1
-    if aircraft.status is :grounded_all_day {
-      places.get_or_insert((aircraft.kind, timing.start_of(today, id).airport), 0) -= 1
-    }
-  }
-
-  places.any((_, spare) => spare < 0)
-}
-
-// Rosters in which no aircraft is stuck.
-data Found {
-  by_type: List<Roster> = [],  // Just those that the day would get without its families.
-  by_family: List<Roster> = [],
-
-  // The work that's left. The search across types uses none, so that it can't change `by_type`.
-  allowance: Int,
-  gave_up: Bool = false,  // Whether the latest search did.
-}
-
-fn Found.search(edit self, today: Day, remedies: Remedies) {
-  before = @by_type.size
-  for stuck_charge in [StuckCharge.by_flights, StuckCharge.flat] {
-    @run(today, Solver(today, stuck_charge, remedies), search.from_schedule)
-    if @gave_up or @by_type.size > before { return }
-  }
-}
-
-// Runs a search without the day's families, and then goes on from there across types.
-fn Found.run(
-  edit self,
-  today: Day,
-  take solver: Solver,
-  first_search: fn(Day, edit Solver, Budget) -> search.Outcome,
-) {
-  limits = Budget.open_ended(@allowance)
-  search.Outcome { rosters, gave_up } = first_search(today.without_families(), edit solver, limits)
-  @allowance -= solver.work
-  @gave_up = gave_up
-  @by_type.append(unstuck(rosters))
-  if today.has_families() and not gave_up {
-    @by_family.append(unstuck(search.across_types(today, edit solver, limits, rosters).rosters))
-  }
-}
-
-fn unstuck(rosters: [Roster]) -> List<Roster> { rosters.filter(option => option.cost.stuck == 0) }
 
 // Returns the plans to show, none of which is wasteful.
 fn choose(today: Day, edit solver: Solver, take rosters: List<Roster>) -> List<Plan> {
@@ -139,11 +79,11 @@ fn choose(today: Day, edit solver: Solver, take rosters: List<Roster>) -> List<P
 }
 
 // The same, and the best of them is no worse than the day's would be without its families.
-fn choose_with_families(today: Day, edit solver: Solver, take found: Found) -> List<Plan> {
+fn choose_with_families(today: Day, edit solver: Solver, take found: Candidates) -> List<Plan> {
   claim every chosen in result { waste.find(today, chosen) is none }
   claim result.size <= 3
 
-  Found { by_type, by_family, .. } = take found
+  Candidates { by_type, by_family, .. } = take found
   var rosters = by_type
   usual = pick_from(today.without_families(), edit solver, edit rosters)
   rosters.append(by_family)

@@ -3,6 +3,7 @@ import ./clock { format }
 import ./day { Ferry }
 import ./exhaustive
 import ./obstacle
+import ./search
 import ./sketch
 import ./random_days {
   ferry_days, lone_day, odd_day, random_day, tangled_day, with_families, with_ferries,
@@ -565,9 +566,7 @@ test "waste that all of the rosters share costs the controller none of the three
     ferry_routes(["AMS-EDI 60"]),
   ])
   var solver = Solver(today, remedies: :all)
-  var found = Found { allowance: budget.allowance(today) }
-  found.search(today, :all)
-  var rosters = found.by_type
+  var rosters = candidates.with_all_remedies(today).by_type
   for edit base in rosters {
     reassign(today, edit solver, edit base, [("P1", "F1", "AMS"), ("P2", "", "EDI")])
     expect exhaustive.is_wasteful(today, base.plan(today, none))
@@ -615,7 +614,7 @@ test "the plan that a day gets without its families isn't lost to one that only 
   expect other.cost < usual.cost
   expect [usual, other].map(base => outcome_of(today, base.plan(today, none)))
     == [(1, 60_000), (1, 96_000)]
-  found = Found { by_type: [usual], by_family: [other], allowance: 0 }
+  found = Candidates { by_type: [usual], by_family: [other], remedies: :all }
   plans = choose_with_families(today, edit solver, found)
   expect plans.map(shown => outcome_of(today, shown)) == [(1, 60_000), (1, 60_500)]
 }
@@ -650,8 +649,7 @@ test "the first plan is no worse if families make it wasteful, and their search 
   usual = best_plans(today.without_families())
   expect exhaustive.is_wasteful(today, usual[0])
 
-  var found = Found { allowance: budget.allowance(today) }, solver = Solver(today, remedies: :all)
-  found.search(today, :all)
+  var found = candidates.with_all_remedies(today), solver = Solver(today, remedies: :all)
   found.by_family.clear()
   expect_no_worse(today, choose_with_families(today, edit solver, found), usual)
 }

@@ -16,7 +16,7 @@ import ./trades { Cuts }
 // Only this many of one pair's trades go on, to leave room in the beam for other partners.
 const trades_per_pair = 3
 
-pub data Outcome {
+pub data Findings {
   // The first is the one that the others were made from, and some may have a stuck aircraft. A
   // search that gave up may have none.
   rosters: List<Roster>,
@@ -24,13 +24,13 @@ pub data Outcome {
 }
 
 // Looks for rosters that deal with the grounding.
-pub fn from_schedule(today: Day, edit solver: Solver, budget: Budget) -> Outcome {
+pub fn from_schedule(today: Day, edit solver: Solver, budget: Budget) -> Findings {
   improve(today, edit solver, budget, first_roster(today, edit solver), [])
 }
 
 // The same, for a day on which that search gave up. This one frees what planes it can before it
 // looks at the score, and has a quota for each of those jobs.
-pub fn by_rescue(today: Day, edit solver: Solver, budget: Budget) -> Outcome {
+pub fn by_rescue(today: Day, edit solver: Solver, budget: Budget) -> Findings {
   require solver.remedies is :all
 
   var start = first_roster(today, edit solver)
@@ -52,7 +52,12 @@ const least_work_across_types = 2_000_000
 
 // Goes on from the rosters that this solver found without the day's families. It does two thirds as
 // much work again, since there are also more plans to rank, and so the run takes twice as long.
-pub fn across_types(today: Day, edit solver: Solver, budget: Budget, by_type: [Roster]) -> Outcome {
+pub fn across_types(
+  today: Day,
+  edit solver: Solver,
+  budget: Budget,
+  by_type: [Roster],
+) -> Findings {
   quota = max(solver.work * 2 / 3, least_work_across_types)
   improve(today, edit solver, budget.with_quota(solver, quota), by_type[0], by_type)
 }
@@ -65,7 +70,7 @@ fn improve(
   budget: Budget,
   take start: Roster,
   known: [Roster],
-) -> Outcome {
+) -> Findings {
   settle_late_planes(today, edit solver, budget.share(solver, 2), edit start)
 
   fleet = today.aircraft_ids()
@@ -76,7 +81,7 @@ fn improve(
   var seeds = Beam { width: wide.width }
   for at, id in start.involved {
     // No roster deals with the grounding yet, so none can be promising.
-    if budget.is_due_to_give_up(solver) { return Outcome { rosters: [], gave_up: true } }
+    if budget.is_due_to_give_up(solver) { return Findings { rosters: [], gave_up: true } }
     base = copy (seeds.rosters.first() else start)
     share = budget.share(solver, 2 * (start.involved.size - at))
     relay.pass_on(today, edit solver, share, base, id, edit seeds)
@@ -90,7 +95,7 @@ fn improve(
   rosters = explore(today, edit solver, budget, pace, start, seeds.rosters, fleet)
   gave_up = budget.is_due_to_give_up(solver)
     and not rosters.any(option => is_promising(solver, option.cost))
-  Outcome { rosters, gave_up }
+  Findings { rosters, gave_up }
 }
 
 // Planes that were running late anyway are dealt with first, and in just one way, so that the
