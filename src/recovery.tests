@@ -1,6 +1,6 @@
 import random
 import ./clock { format }
-import ./day { Ferry }
+import ./day { AircraftId, AirportId, Ferry }
 import ./exhaustive
 import ./obstacle
 import ./search
@@ -8,9 +8,8 @@ import ./sketch
 import ./random_days {
   ferry_days, lone_day, odd_day, random_day, tangled_day, with_families, with_ferries,
 }
-import ./helpers {
-  Edit, a319, adding, ferry_routes, flight_id, noon_with, one_family, plan_of, summary,
-}
+import ./helpers { Edit, adding, noon_with, summary }
+import ./line { Solver }
 
 // With this edit, no other aircraft can stand in for the grounded one.
 const only_of_its_type: Edit = ("A320", "B737")
@@ -169,7 +168,7 @@ test "loads and weights don't decide whether a plan is found" {
 }
 
 // The planes that a plan lacks tonight, and its score.
-type Outcome = (Int, Int)
+pub type Outcome = (Int, Int)
 
 fn best_outcome(today: Day) -> Outcome? {
   best_plans(today).first().map(best => outcome_of(today, best))
@@ -278,38 +277,12 @@ test "spares for the very next flight are different choices" {
     == [1, 2, 3].map(n => "1000: XA11 G-SP{n}@12:30, XA12 G-SP{n}@14:30")
 }
 
-// `best_plans` panics if a plan breaks a rule.
-test "on busier days, the plans are safe, different, and scored as the search believed" {
-  set_time_limit(120s)
-  today = random_day(each(0..40), 6, 6)
-  plans = best_plans(today)
-  for rank, better in plans {
-    for worse in plans[rank + 1..] {
-      expect not footprint(today, worse).has_all(footprint(today, better))
-    }
-  }
-
-  var solver = Solver(today)
-  rosters = search.rosters(today, edit solver)
-  for proposal in ranked_proposals(today, edit solver, rosters).first_items(50) {
-    candidate = rosters[proposal.roster].plan(today, proposal.detour)
-    expect rules.is_safe(today, candidate) and candidate.cost(today) == proposal.cost
-  }
-}
-
 test "near twins fill the places that no different plan can" {
   // G-ALFA has to get to Amsterdam and stay there, so the only choice is which spare flies back.
   hangar = adding(["maintenance G-ALFA AMS 15:00 23:00"])
   edits = [only_of_its_type, ("16:30", "13:00"), spares_at("AMS"), hangar]
   expect plans_with(edits)
     == [1, 2, 3].map(n => "5860: XA11 G-ALFA@13:00, XA12 G-SP{n}@14:30, XA13 G-SP{n}@17:30")
-}
-
-test "a near twin scores within a tenth of the better plan" {
-  better = Proposal { cost: Cost { score: 1000 }, approach: 7, roster: 0, detour: none }
-  expect is_near_twin(Proposal { ..better, cost: Cost { score: 1100 } }, better)
-  expect not is_near_twin(Proposal { ..better, cost: Cost { score: 1101 } }, better)
-  expect not is_near_twin(Proposal { ..better, approach: 8 }, better)
 }
 
 test "a scheduled turnaround that's too short, or a flight in a curfew, is mended" {
@@ -401,21 +374,6 @@ test "a plane that has to fly its whole day in another order doesn't cost the ot
   expect best_outcome(today) is some((1, _))
 }
 
-test "a better plan hides another only if that one has its ferries, by plane and route" {
-  routes = ferry_routes(["LHR-AMS 70", "LHR-DUB 70"])
-  today = noon_with([routes])
-  better = footprint(today, plan_of(today, ["", "", "LHR-AMS@12:00"], []))
-  (bravo, charlie, is_hidden) = each(
-    ("", "LHR-AMS@15:00", true),
-    ("LHR-DUB@14:00", "LHR-AMS@12:00", true),
-    ("", "LHR-DUB@12:00", false),
-    ("LHR-AMS@14:00", "", false),
-    ("", "", false),
-  )
-  worse = footprint(today, plan_of(today, ["", bravo, charlie], ["XA11 XA12"]))
-  expect worse.has_all(better) == is_hidden
-}
-
 // All times on these days are on the quarter hour.
 test "no ferry could have left earlier, in the same place in its plane's day" {
   set_time_limit(120s)
@@ -439,19 +397,6 @@ test "no ferry could have left earlier, in the same place in its plane's day" {
   }
 
   expect ferries > 100
-}
-
-test "with every remedy, plans are safe and scored as the search believed" (seed: u32) {
-  set_time_limit(120s)
-  today = with_ferries(odd_day(Int(seed)), Int(seed))
-  var solver = Solver(today, remedies: :all)
-  rosters = search.rosters(today, edit solver)
-  for proposal in ranked_proposals(today, edit solver, rosters).first_items(50) {
-    candidate = rosters[proposal.roster].plan(today, proposal.detour)
-    expect rules.is_safe(today, candidate)
-    expect candidate.cost(today) == Cost { ..proposal.cost, stranded: 0 }
-    expect rules.planes_lacking(today, candidate) <= proposal.cost.stranded
-  }
 }
 
 test "listing a ferry that's of no use doesn't lose the plan that has the fleet in position" {
@@ -488,92 +433,8 @@ test "no plan that's shown is wasteful, by the exhaustive model" {
   expect wasteful == []
 }
 
-fn outcome_of(today: Day, shown: Plan) -> Outcome {
+pub fn outcome_of(today: Day, shown: Plan) -> Outcome {
   (rules.planes_lacking(today, shown), shown.cost(today).score)
-}
-
-// A search seldom ends on a wasteful plan, so each roster stands here for all that one found.
-test "whatever the search found, the first plan is no worse for leaving wasteful ones out" {
-  set_time_limit(120s)
-  var mended = 0
-  first = 25 * each(0..4)
-  for seed in first..first + 25 {
-    for today in ferry_days(seed) {
-      var solver = Solver(today, remedies: :all)
-      for base in search.rosters(today, edit solver).filter(base => base.cost.stuck == 0) {
-        found = base.plan(today, none)
-        if not exhaustive.is_wasteful(today, found) { continue }
-        mended += 1
-        plans = choose(today, edit solver, [base])
-        expect plans.first() is some(best) and outcome_of(today, best) <= outcome_of(today, found)
-        for shown in plans {
-          expect rules.is_safe(today, shown) and not exhaustive.is_wasteful(today, shown)
-        }
-      }
-    }
-  }
-
-  expect mended > 500
-}
-
-// Each duty is a tail, the names of its flights, and its airport for the night.
-fn reassign(today: Day, edit solver: Solver, edit base: Roster, duties: [(Str, Str, Str)]) {
-  for (tail, names, code) in duties {
-    aircraft = today.aircraft.find_where(plane => plane.tail == tail) else panic("no such plane")
-    end = today.airports.find_where(airport => airport.code == code) else panic("no such airport")
-    flights = names.words().map(name => flight_id(today, name))
-    duty = Duty { aircraft: AircraftId(aircraft), flights, end: AirportId(end) }
-    base.assign(roster.Line(today, edit solver, duty))
-  }
-}
-
-// G1 and G2 are both left standing. But G2 stands where G1 is due, so one plane is lacking, unless
-// P1 takes that place too.
-fn two_left_standing() -> Day {
-  sketch.to_day("""
-    airports HUB AAA BBB CCC
-    plane G1 A320 AAA
-    plane G2 A320 HUB
-    plane P1 A320 CCC
-    plane P2 A320 HUB
-    grounded G1
-    grounded G2
-    flight F1 G1 AAA-HUB 13:00 14:00 100
-    flight F2 G2 HUB-BBB 13:00 14:00 100
-    flight F3 P2 HUB-BBB 13:00 14:00 100
-    ferry CCC-HUB 60
-    ferry HUB-BBB 60
-    """)
-}
-
-// The cheaper plan has P1 take G1's place, and the other has P2 fly F3's route empty.
-test "a wasteful plan is mended if it lacks the fewest planes, though it isn't the cheapest" {
-  today = two_left_standing()
-  var solver = Solver(today, remedies: :all)
-  var rosters = List.filled(2, Roster.as_scheduled(today, edit solver))
-  reassign(today, edit solver, edit rosters[0], [("G1", "F1", "CCC"), ("P1", "", "HUB")])
-  reassign(today, edit solver, edit rosters[1], [("G2", "F2 F3", "BBB"), ("P2", "", "BBB")])
-  expect rosters.map(base => outcome_of(today, base.plan(today, none)))
-    == [(2, 66_000), (1, 96_000)]
-  expect outcome_of(today, choose(today, edit solver, rosters)[0]) == (1, 60_500)
-}
-
-// Beside the example's day, P1's flight is canceled in every roster, and P2 flies its route empty.
-test "waste that all of the rosters share costs the controller none of the three plans" {
-  today = noon_with([
-    adding(["plane P1 E190 AMS", "plane P2 E190 AMS"]),
-    adding(["flight F1 P1 AMS-EDI 13:00 14:00 90"]),
-    ferry_routes(["AMS-EDI 60"]),
-  ])
-  var solver = Solver(today, remedies: :all)
-  var rosters = candidates.with_all_remedies(today).by_type
-  for edit base in rosters {
-    reassign(today, edit solver, edit base, [("P1", "F1", "AMS"), ("P2", "", "EDI")])
-    expect exhaustive.is_wasteful(today, base.plan(today, none))
-  }
-
-  expect choose(today, edit solver, rosters).map(shown => shown.cost(today).score)
-    == [11_940, 14_575, 24_900]
 }
 
 // The A320 is held up at HUB, and an A321 there could fly its flight on time. That leaves each in
@@ -600,26 +461,7 @@ test "a trade of overnight places between two types is made only if another make
     == "F1 N2@13:00, F2 N1@15:00, F3 N4@13:00, F4 N3@13:00"
 }
 
-// In the other roster G2 has traded places with G1, so it strands fewer planes, and lacks as many.
-test "the plan that a day gets without its families isn't lost to one that only strands fewer" {
-  today = two_left_standing()
-  var solver = Solver(today, remedies: :all)
-  usual = Roster.as_scheduled(today, edit solver)
-  var other = usual
-  reassign(today, edit solver, edit other, [
-    ("G1", "F1", "BBB"),
-    ("G2", "F2 F3", "HUB"),
-    ("P2", "", "BBB"),
-  ])
-  expect other.cost < usual.cost
-  expect [usual, other].map(base => outcome_of(today, base.plan(today, none)))
-    == [(1, 60_000), (1, 96_000)]
-  found = Candidates { by_type: [usual], by_family: [other], remedies: :all }
-  plans = choose_with_families(today, edit solver, found)
-  expect plans.map(shown => outcome_of(today, shown)) == [(1, 60_000), (1, 60_500)]
-}
-
-fn expect_no_worse(today: Day, plans: [Plan], usual: [Plan]) {
+pub fn expect_no_worse(today: Day, plans: [Plan], usual: [Plan]) {
   if usual.first() is some(first) {
     expect plans.any(shown => outcome_of(today, shown) <= outcome_of(today, first))
   }
@@ -634,24 +476,6 @@ test "families never make the first plan worse, or lose a day its plan" (seed: u
   var today = with_families(odd_day(Int(seed)), Int(seed))
   if seed % 2 == 0 { today = with_ferries(today, Int(seed)) }
   expect_no_worse(today, best_plans(today).first_items(1), best_plans(today.without_families()))
-}
-
-// G-CHAR has to be ferried to its maintenance in Amsterdam, and G-ALFA's trip there is canceled.
-test "the first plan is no worse if families make it wasteful, and their search finds nothing" {
-  routes = ferry_routes(["LHR-AMS 70", "AMS-LHR 70"])
-  today = noon_with([
-    routes,
-    (`"G-BRAV", "type": "A320"`, `"G-BRAV", "type": "B737"`),
-    (`"LHR", "from": "21:00", "to": "04:00+1"`, `"AMS", "from": "13:45", "to": "14:00"`),
-    a319,
-    one_family,
-  ])
-  usual = best_plans(today.without_families())
-  expect exhaustive.is_wasteful(today, usual[0])
-
-  var found = candidates.with_all_remedies(today), solver = Solver(today, remedies: :all)
-  found.by_family.clear()
-  expect_no_worse(today, choose_with_families(today, edit solver, found), usual)
 }
 
 // A small day stands for a large one here, with its allowance running out at any point.
