@@ -12,126 +12,132 @@ const max_plans = 3
 // How many ways to delay and cancel are considered for each line that the grounding touches.
 const ways_per_line = 16
 
+// Returns the plans to show, none of which is wasteful. The day is first taken without its
+// families, so that the best of them is no worse than it would be then.
+pub fn choose(today: Day, take found: Candidates) -> List<Plan> {
+  claim every chosen in result { waste.find(today, chosen) is none }
+  claim result.size <= 3
+
+  Candidates { by_type, by_family, remedies } = take found
+  var solver = Solver(today, remedies: remedies), choice = Choice {}
+  choice.consider(today.without_families(), edit solver, by_type)
+  if today.has_families() { choice.consider(today, edit solver, by_family) }
+  choice.picks.map(pick => pick.plan(today))
+}
+
 // A plan that hasn't been written out yet.
-data Proposal { cost: Cost, approach: u64, roster: Int, detour: Detour? }
+data Proposal {
+  roster: Frozen<Roster>,
+  detour: Detour? = none,
+  cost: Cost,
+  approach: u64,
 
-fn Proposal.plan(self, today: Day, rosters: [Roster]) -> Plan {
-  rosters[@roster].plan(today, @detour)
+  // There are too many proposals to count what each one lacks, so each stranded plane is presumed
+  // to leave a place empty. It may really stand in another's.
+  presumed_lacking: Int,
 }
 
-fn Proposal.planes_lacking(self, today: Day, rosters: [Roster]) -> Int {
-  rules.planes_lacking(today, @plan(today, rosters))
+fn Proposal.of(take base: Roster) -> Proposal {
+  Proposal {
+    cost: base.cost,
+    approach: base.approach,
+    presumed_lacking: base.cost.stranded,
+    roster: Frozen.of(base),
+  }
 }
+
+// Returns what would be presumed if changes to this plan brought it to that cost.
+fn Proposal.presumed_lacking_at(self, cost: Cost) -> Int {
+  @presumed_lacking + cost.stranded - @cost.stranded
+}
+
+fn comes_before(a: Proposal, b: Proposal) -> Bool {
+  (a.presumed_lacking, a.cost.score, a.cost.canceled, a.cost.changes)
+    < (b.presumed_lacking, b.cost.score, b.cost.canceled, b.cost.changes)
+}
+
+fn Proposal.plan(self, today: Day) -> Plan { @roster.plan(today, @detour) }
+
+fn Proposal.planes_lacking(self, today: Day) -> Int { rules.planes_lacking(today, @plan(today)) }
 
 // The plan that's shown first has the lowest of these.
-fn Proposal.rank(self, today: Day, rosters: [Roster]) -> (Int, Int) {
-  (@planes_lacking(today, rosters), @cost.score)
+fn Proposal.rank(self, today: Day) -> (Int, Int) { (@planes_lacking(today), @cost.score) }
+
+fn Proposal.is_wasteful(self, today: Day) -> Bool { waste.find(today, @plan(today)) is not none }
+
+// Returns one that isn't wasteful, and is no worse.
+fn Proposal.mended(self, today: Day, edit solver: Solver) -> Proposal {
+  var mended = Proposal.of(@roster.without_waste(today, edit solver, @detour))
+  mended.presumed_lacking = @presumed_lacking_at(mended.cost)
+  mended
 }
 
-fn Proposal.is_wasteful(self, today: Day, rosters: [Roster]) -> Bool {
-  waste.find(today, @plan(today, rosters)) is not none
+data Choice {
+  bases: List<Proposal> = [],  // One for each roster so far, including those that were mended.
+  picks: List<Proposal> = [],
 }
 
-pub fn choose_from(today: Day, take found: Candidates) -> List<Plan> {
-  claim every chosen in result { waste.find(today, chosen) is none }
-  claim result.size <= 3
+// Picks again, with these rosters too. The first plan never gets worse for them.
+fn Choice.consider(edit self, today: Day, edit solver: Solver, take rosters: List<Roster>) {
+  claim every pick in @picks { not pick.is_wasteful(today) }
+  claim @picks.size <= 3
 
-  var solver = Solver(today, remedies: found.remedies)
-  if today.has_families() {
-    choose_with_families(today, edit solver, found)
-  } else {
-    choose(today, edit solver, found.by_type)
+  leader = copy @picks.min_by(pick => pick.rank(today))
+  for base in take rosters { @bases.push(Proposal.of(base)) }
+  @picks = pick_from(today, edit solver, edit @bases)
+
+  // The leader can be passed over if it lacks fewer planes than was presumed.
+  if leader is some(first) and @picks.all(pick => pick.rank(today) > first.rank(today)) {
+    @picks.insert(0, first.mended(today, edit solver))
+    @picks = shortlist(today, @picks, pick => not pick.is_wasteful(today))
   }
 }
 
-// Returns the plans to show, none of which is wasteful.
-fn choose(today: Day, edit solver: Solver, take rosters: List<Roster>) -> List<Plan> {
-  claim every chosen in result { waste.find(today, chosen) is none }
+// Adds to the bases any that had to be mended.
+fn pick_from(today: Day, edit solver: Solver, edit bases: List<Proposal>) -> List<Proposal> {
+  claim every pick in result { not pick.is_wasteful(today) }
   claim result.size <= 3
 
-  pick_from(today, edit solver, edit rosters).map(pick => pick.plan(today, rosters))
-}
-
-// The same, and the best of them is no worse than the day's would be without its families.
-fn choose_with_families(today: Day, edit solver: Solver, take found: Candidates) -> List<Plan> {
-  claim every chosen in result { waste.find(today, chosen) is none }
-  claim result.size <= 3
-
-  Candidates { by_type, by_family, .. } = take found
-  var rosters = by_type
-  usual = pick_from(today.without_families(), edit solver, edit rosters)
-  rosters.append(by_family)
-  var picks = pick_from(today, edit solver, edit rosters)
-
-  // A plan that lacks fewer planes than it strands can be passed over among more rosters.
-  if usual.min_by(pick => pick.rank(today, rosters)) is some(first)
-      and picks.all(pick => pick.rank(today, rosters) > first.rank(today, rosters)) {
-    kept = rosters[first.roster].without_waste(today, edit solver, first.detour)
-    picks.insert(0, Proposal {
-      cost: kept.cost,
-      approach: kept.approach,
-      roster: rosters.size,
-      detour: none,
-    })
-
-    rosters.push(kept)
-    picks = shortlist(today, rosters, picks, pick => not pick.is_wasteful(today, rosters))
-  }
-
-  picks.map(pick => pick.plan(today, rosters))
-}
-
-// Adds to the rosters any that had to be mended.
-fn pick_from(today: Day, edit solver: Solver, edit rosters: List<Roster>) -> List<Proposal> {
-  claim every pick in result { not pick.is_wasteful(today, rosters) }
-  claim result.size <= 3
-
-  var proposals = ranked_proposals(today, edit solver, rosters), checked = 0
+  var proposals = ranked_proposals(today, edit solver, bases), checked = 0
   loop {
-    var picks = shortlist(today, rosters, proposals, _ => true)
-    best = copy picks.min_by(pick => pick.rank(today, rosters)) else return []
-    if not best.is_wasteful(today, rosters) {
-      if picks.any(pick => pick.is_wasteful(today, rosters)) {
-        picks = shortlist(today, rosters, proposals, pick => not pick.is_wasteful(today, rosters))
+    var picks = shortlist(today, proposals, _ => true)
+    best = copy picks.min_by(pick => pick.rank(today)) else return []
+    if not best.is_wasteful(today) {
+      if picks.any(pick => pick.is_wasteful(today)) {
+        picks = shortlist(today, proposals, pick => not pick.is_wasteful(today))
       }
 
       return picks
     }
 
-    // The search missed a better plan. That has to rank as high as this one, which may lack fewer
-    // planes than it strands.
-    var better = rosters[best.roster].without_waste(today, edit solver, best.detour)
-    better.cost.stranded = best.planes_lacking(today, rosters)
+    // The search missed a better plan. That has to rank as high as this one really does.
+    var mended: List<Proposal> = [best.mended(today, edit solver)]
+    mended[0].presumed_lacking = best.planes_lacking(today)
 
     // All of the rosters may share the waste, and leave no next plan to move up.
-    others = rosters[checked..]
-      .filter(base => waste.find(today, base.plan(today, none)) is not none)
-      .map(base => base.without_waste(today, edit solver, none))
-    checked = rosters.size
-    rosters.push(better)
-    rosters.append(others)
-    proposals.append(ranked_proposals(today, edit solver, rosters, from: checked))
-    proposals.sort_with((a, b) => a.cost < b.cost)
+    for base in bases[checked..] {
+      if base.is_wasteful(today) { mended.push(base.mended(today, edit solver)) }
+    }
+
+    proposals.append(ranked_proposals(today, edit solver, mended))
+    proposals.sort_with(comes_before)
+    bases.append(mended)
+    checked = bases.size
   }
 }
 
 // Takes the cheapest plans, but a near twin of one that's taken only fills a place that's left
 // over. A plan that may not be shown fills no place, but has its usual effect on worse ones.
-fn shortlist(
-  today: Day,
-  rosters: [Roster],
-  proposals: [Proposal],
-  may_show: fn(Proposal) -> Bool,
-) -> List<Proposal> {
+fn shortlist(today: Day, proposals: [Proposal], may_show: fn(Proposal) -> Bool) -> List<Proposal> {
   claim result.size <= 3 and every pick in result { may_show(pick) }
 
   var chosen = List<Proposal>(), twins = List<Proposal>(), footprints = List<Set<Effect>>()
   var filled = 0
   for proposal in proposals {
-    if filled == max_plans or proposal.cost.stranded > proposals[0].cost.stranded { break }
+    if filled == max_plans or proposal.presumed_lacking > proposals[0].presumed_lacking { break }
 
     // A better plan with more changes piled on top isn't another choice.
-    effects = footprint(today, proposal.plan(today, rosters))
+    effects = footprint(today, proposal.plan(today))
     if footprints.any(better => effects.has_all(better)) { continue }
     footprints.push(effects)
 
@@ -152,27 +158,15 @@ fn is_near_twin(proposal: Proposal, better: Proposal) -> Bool {
     and proposal.cost.score - better.cost.score <= better.cost.score / 10
 }
 
-// Leaves out the rosters before position `from`.
-fn ranked_proposals(
-  today: Day,
-  edit solver: Solver,
-  rosters: [Roster],
-  from: Int = 0,
-) -> List<Proposal> {
+// Returns the bases, and the detours from each.
+fn ranked_proposals(today: Day, edit solver: Solver, bases: [Proposal]) -> List<Proposal> {
   // Most rosters share most of their lines, so each line's ways are worked out and kept just once.
   var known = Map<(AircraftId, List<FlightId>, AirportId), List<Frozen<Way>>>()
   var proposals = List<Proposal>()
-  for position, base in rosters {
-    if position < from or base.cost.stuck > 0 { continue }
-    proposals.push(Proposal {
-      cost: base.cost,
-      approach: base.approach,
-      roster: position,
-      detour: none,
-    })
-
-    for aircraft in base.involved {
-      current = base.lines[Int(aircraft)]
+  for base in bases {
+    proposals.push(base)
+    for aircraft in base.roster.involved {
+      current = base.roster.lines[Int(aircraft)]
       duty = Duty { aircraft, flights: current.chain.flights, end: current.chain.end }
       ways = known.get_or_insert_by(
         (aircraft, copy duty.flights, duty.end),
@@ -180,17 +174,19 @@ fn ranked_proposals(
       )
       for way in ways {
         if way.value == current.best { continue }
+        cost = base.cost.minus(current.cost).plus(way.cost)
         proposals.push(Proposal {
-          cost: base.cost.minus(current.cost).plus(way.cost),
-          approach: base.approach -% current.approach +% roster.approach_of(today, aircraft, way),
-          roster: position,
+          roster: base.roster,
           detour: Detour { aircraft, way },
+          cost,
+          approach: base.approach -% current.approach +% roster.approach_of(today, aircraft, way),
+          presumed_lacking: base.presumed_lacking_at(cost),
         })
       }
     }
   }
 
-  proposals.sort_with((a, b) => a.cost < b.cost)
+  proposals.sort_with(comes_before)
   proposals
 }
 

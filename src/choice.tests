@@ -5,8 +5,19 @@ import ./recovery { best_plans, expect_no_worse, outcome_of }
 import ./search
 import ./sketch
 
+// Returns the first fifty proposals from a search with these remedies.
+fn leading_proposals(today: Day, remedies: line.Remedies) -> List<Proposal> {
+  var solver = Solver(today, remedies: remedies)
+  rosters = search.rosters(today, edit solver).filter(base => base.cost.stuck == 0)
+  copy ranked_proposals(today, edit solver, rosters.map(base => Proposal.of(base))).first_items(50)
+}
+
+fn choose_among(today: Day, take rosters: List<Roster>) -> List<Plan> {
+  choose(today, Candidates { by_type: rosters, remedies: :all })
+}
+
 test "a near twin scores within a tenth of the better plan" {
-  better = Proposal { cost: Cost { score: 1000 }, approach: 7, roster: 0, detour: none }
+  better = Proposal.of(Roster { lines: [], cost: Cost { score: 1000 }, approach: 7 })
   expect is_near_twin(Proposal { ..better, cost: Cost { score: 1100 } }, better)
   expect not is_near_twin(Proposal { ..better, cost: Cost { score: 1101 } }, better)
   expect not is_near_twin(Proposal { ..better, approach: 8 }, better)
@@ -38,10 +49,8 @@ test "on busier days, the plans are safe, different, and scored as the search be
     }
   }
 
-  var solver = Solver(today)
-  rosters = search.rosters(today, edit solver)
-  for proposal in ranked_proposals(today, edit solver, rosters).first_items(50) {
-    candidate = rosters[proposal.roster].plan(today, proposal.detour)
+  for proposal in leading_proposals(today, :round_trips) {
+    candidate = proposal.plan(today)
     expect rules.is_safe(today, candidate) and candidate.cost(today) == proposal.cost
   }
 }
@@ -49,10 +58,8 @@ test "on busier days, the plans are safe, different, and scored as the search be
 test "with every remedy, plans are safe and scored as the search believed" (seed: u32) {
   set_time_limit(120s)
   today = with_ferries(odd_day(Int(seed)), Int(seed))
-  var solver = Solver(today, remedies: :all)
-  rosters = search.rosters(today, edit solver)
-  for proposal in ranked_proposals(today, edit solver, rosters).first_items(50) {
-    candidate = rosters[proposal.roster].plan(today, proposal.detour)
+  for proposal in leading_proposals(today, :all) {
+    candidate = proposal.plan(today)
     expect rules.is_safe(today, candidate)
     expect candidate.cost(today) == Cost { ..proposal.cost, stranded: 0 }
     expect rules.planes_lacking(today, candidate) <= proposal.cost.stranded
@@ -71,7 +78,7 @@ test "whatever the search found, the first plan is no worse for leaving wasteful
         found = base.plan(today, none)
         if not exhaustive.is_wasteful(today, found) { continue }
         mended += 1
-        plans = choose(today, edit solver, [base])
+        plans = choose_among(today, [base])
         expect plans.first() is some(best) and outcome_of(today, best) <= outcome_of(today, found)
         for shown in plans {
           expect rules.is_safe(today, shown) and not exhaustive.is_wasteful(today, shown)
@@ -122,7 +129,7 @@ test "a wasteful plan is mended if it lacks the fewest planes, though it isn't t
   reassign(today, edit solver, edit rosters[1], [("G2", "F2 F3", "BBB"), ("P2", "", "BBB")])
   expect rosters.map(base => outcome_of(today, base.plan(today, none)))
     == [(2, 66_000), (1, 96_000)]
-  expect outcome_of(today, choose(today, edit solver, rosters)[0]) == (1, 60_500)
+  expect outcome_of(today, choose_among(today, rosters)[0]) == (1, 60_500)
 }
 
 // Beside the example's day, P1's flight is canceled in every roster, and P2 flies its route empty.
@@ -139,13 +146,14 @@ test "waste that all of the rosters share costs the controller none of the three
     expect exhaustive.is_wasteful(today, base.plan(today, none))
   }
 
-  expect choose(today, edit solver, rosters).map(shown => shown.cost(today).score)
+  expect choose_among(today, rosters).map(shown => shown.cost(today).score)
     == [11_940, 14_575, 24_900]
 }
 
 // In the other roster G2 has traded places with G1, so it strands fewer planes, and lacks as many.
 test "the plan that a day gets without its families isn't lost to one that only strands fewer" {
-  today = two_left_standing()
+  var today = two_left_standing()
+  today.aircraft[2].kind = "A321"  // P1 stays in the A320s' family.
   var solver = Solver(today, remedies: :all)
   usual = Roster.as_scheduled(today, edit solver)
   var other = usual
@@ -158,7 +166,7 @@ test "the plan that a day gets without its families isn't lost to one that only 
   expect [usual, other].map(base => outcome_of(today, base.plan(today, none)))
     == [(1, 60_000), (1, 96_000)]
   found = Candidates { by_type: [usual], by_family: [other], remedies: :all }
-  plans = choose_with_families(today, edit solver, found)
+  plans = choose(today, found)
   expect plans.map(shown => outcome_of(today, shown)) == [(1, 60_000), (1, 60_500)]
 }
 
@@ -175,7 +183,7 @@ test "the first plan is no worse if families make it wasteful, and their search 
   usual = best_plans(today.without_families())
   expect exhaustive.is_wasteful(today, usual[0])
 
-  var found = candidates.with_all_remedies(today), solver = Solver(today, remedies: :all)
+  var found = candidates.with_all_remedies(today)
   found.by_family.clear()
-  expect_no_worse(today, choose_with_families(today, edit solver, found), usual)
+  expect_no_worse(today, choose(today, found), usual)
 }

@@ -36,5 +36,5 @@ fn find_plans(today: Day, allowance: Work) -> List<Plan> {
   claim every chosen in result { waste.find(today, chosen) is none }
   claim result.size <= 3
 
-  choice.choose_from(today, candidates.find(today, allowance))
+  choice.choose(today, candidates.find(today, allowance))
 }
