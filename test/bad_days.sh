@@ -3,11 +3,12 @@
 set -eu
 test_folder=$(dirname "$0")
 . "$test_folder/hub_days.sh"
+seconds=$(bad_day_seconds)
 
 # The first plan lacks so many planes, and scores at most 5% more than a search with no limit's.
 expect_plan() {
-  expect_answer "$1"
-  score=$(sed -n 's/^Plan 1 of 3, score //p' "$1.out" | tr -d ,)
+  expect_answer "$1" "$seconds"
+  score=$(first_score "$1")
   lacking=$(awk '/^Plan 2/ { exit } /Short tonight/ { n += $5 } END { print n + 0 }' "$1.out")
   if [ -z "$score" ] || [ "$lacking" -gt "$2" ] || [ "$score" -gt $(($3 * 105 / 100)) ]; then
     echo "$1: expected three plans, the first lacking $2 and scoring about $3"
@@ -17,14 +18,14 @@ expect_plan() {
 }
 
 expect_no_plan() {
-  expect_answer "$1"
+  expect_answer "$1" "$seconds"
   [ "$code" = 1 ] || { echo "$1: expected exit code 1, but got $code"; exit 1; }
 }
 
-hub_day 60 P0@17:00 | closing_at 18:00 > storm.json
-hub_day 500 P26 > stranded.json
-hub_day 300 P0 | booked_tonight P0 S1 > booked.json
-hub_day 200 $(seq -f P%g@17:00 0 19) > twenty.json
+hub_day planes=60 grounded=P0@17:00 hub_closes=18:00 > storm.json
+hub_day planes=500 grounded=P26 > stranded.json
+hub_day planes=300 grounded=P0 booked=P0@S1 > booked.json
+hub_day planes=200 grounded="$(seq -s , -f P%g@17:00 0 19)" > twenty.json
 
 expect_plan storm 1 5274758 & runs=$!
 expect_plan stranded 1 248997 & runs="$runs $!"
