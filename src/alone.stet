@@ -4,8 +4,8 @@ import ./clock { Minute }
 import ./day { AircraftId, AirportId, Appointment, Day, FlightId }
 import ./timing
 
-// A stay on the ground that the aircraft can get to.
-data Stay {
+// Some of the aircraft's own flights, and where they leave it.
+data Itinerary {
   airport: AirportId,
   ready: Minute,
   attended: Int = 0,  // How many of the appointments are behind it.
@@ -15,23 +15,24 @@ data Stay {
 // Returns the airports where the aircraft could end the day, with these appointments kept. If it
 // ends where it's due, then the flights that it left out are round trips, and can be canceled.
 pub fn overnights(today: Day, id: AircraftId, appointments: [Appointment]) -> Set<AirportId> {
-  Set.of(last_stays(today, id, appointments).map(end => end.airport))
+  Set.of(whole_days(today, id, appointments).map(end => end.airport))
 }
 
 // Returns flights of its own, in flying order, that keep the aircraft's appointments and leave it
 // where it's due.
 pub fn route_home(today: Day, id: AircraftId) -> List<FlightId>? {
-  last_stays(today, id, today.aircraft[id].appointments)
+  whole_days(today, id, today.aircraft[id].appointments)
     .first_where(end => end.airport == today.overnight(id))?.flown
 }
 
 // Returns at least one way to each airport where the aircraft could end the day.
-fn last_stays(today: Day, id: AircraftId, appointments: [Appointment]) -> List<Stay> {
+fn whole_days(today: Day, id: AircraftId, appointments: [Appointment]) -> List<Itinerary> {
   // There are far too many routes to tell them all apart by which flights they've used up. So a
   // flight may be flown twice, and is only watched once the answer turns out to depend on that.
   var watched = Set<FlightId>()
   loop {
-    ends = stays(today, id, appointments, watched).filter(end => end.attended == appointments.size)
+    ends =
+      itineraries(today, id, appointments, watched).filter(end => end.attended == appointments.size)
     sound = ends.filter(end => end.repeats().is_empty())
     reached = Set.of(sound.map(end => end.airport))
     doubtful = ends.first_where(end => not reached.has(end.airport)) else return sound
@@ -39,22 +40,23 @@ fn last_stays(today: Day, id: AircraftId, appointments: [Appointment]) -> List<S
   }
 }
 
-// Returns every stay that the aircraft can get to, or one that's as good, without flying a watched
-// flight twice.
-fn stays(
+// Returns every itinerary that the aircraft could fly, or one that's as good, without flying a
+// watched flight twice.
+fn itineraries(
   today: Day,
   id: AircraftId,
   appointments: [Appointment],
   watched: Set<FlightId>,
-) -> List<Stay> {
+) -> List<Itinerary> {
   start = timing.start_of(today, id)
   if appointments.first() is some(first) and start.free > max(first.from, today.now) { return [] }
 
-  var found: List<Stay> = [Stay { airport: start.airport, ready: start.ready }], explored = 0
+  var found: List<Itinerary> = [Itinerary { airport: start.airport, ready: start.ready }]
+  var explored = 0
   while explored < found.size {
-    stay = copy found[explored]
-    flights = today.remaining(id).filter(flight => not stay.has_used_up(flight, watched))
-    for next in stay.followers(today, id, flights, appointments.get(stay.attended)) {
+    so_far = copy found[explored]
+    flights = today.remaining(id).filter(flight => not so_far.has_used_up(flight, watched))
+    for next in so_far.followers(today, id, flights, appointments.get(so_far.attended)) {
       if not found.any(known => known.is_as_good_as(next, watched)) { found.push(next) }
     }
 
@@ -66,15 +68,15 @@ fn stays(
 
 // The aircraft sees out its next appointment if that's here, and otherwise takes one of the
 // flights.
-fn Stay.followers(
+fn Itinerary.followers(
   self,
   today: Day,
   id: AircraftId,
   flights: [FlightId],
   next_visit: Appointment?,
-) -> List<Stay> {
+) -> List<Itinerary> {
   if next_visit is some(visit) and visit.airport == @airport {
-    return [Stay { ..self, ready: max(@ready, visit.to), attended: @attended + 1 }]
+    return [Itinerary { ..self, ready: max(@ready, visit.to), attended: @attended + 1 }]
   }
 
   deadline = if next_visit is some(visit) { min(visit.from, today.ends) } else { today.ends }
@@ -83,19 +85,19 @@ fn Stay.followers(
     if flight.from != @airport { return none }
     departs = try timing.earliest_departure(today, flight, @ready, deadline)
     ready = departs + flight.duration() + today.aircraft[id].turnaround
-    Stay { airport: flight.to, ready, attended: @attended, flown: @flown + [flight_id] }
+    Itinerary { airport: flight.to, ready, attended: @attended, flown: @flown + [flight_id] }
   })
 }
 
-fn Stay.repeats(self) -> List<FlightId> {
+fn Itinerary.repeats(self) -> List<FlightId> {
   @flown.filter(flight => @flown.count(other => other == flight) > 1)
 }
 
-fn Stay.has_used_up(self, flight: FlightId, watched: Set<FlightId>) -> Bool {
+fn Itinerary.has_used_up(self, flight: FlightId, watched: Set<FlightId>) -> Bool {
   watched.has(flight) and @flown.has(flight)
 }
 
-fn Stay.is_as_good_as(self, other: Stay, watched: Set<FlightId>) -> Bool {
+fn Itinerary.is_as_good_as(self, other: Itinerary, watched: Set<FlightId>) -> Bool {
   @airport == other.airport
     and @attended == other.attended
     and @ready <= other.ready

@@ -4,14 +4,14 @@ import ./plan { Cost, Leg }
 import ./timing { Stay }
 
 // One or more ferries in a row, and the stay on the ground that follows them.
-pub data Trip { cost: Cost, legs: List<Leg>, end: Stay }
+pub data FerryRun { cost: Cost, legs: List<Leg>, end: Stay }
 
 // The search asks the same questions very often, so this keeps the answers.
 pub type Ferrying {
   today: read Day,
   routes_from: List<List<FerryId>>,  // One for each of the day's airports.
   answers: Map<(AircraftId, Stay, AirportId), (Int, Int)> = Map(),
-  pub readonly trips: List<Trip> = [],
+  pub readonly runs: List<FerryRun> = [],
 }
 
 pub fn Ferrying.new(today: Day) -> Ferrying {
@@ -20,8 +20,8 @@ pub fn Ferrying.new(today: Day) -> Ferrying {
   Ferrying { today, routes_from }
 }
 
-// Returns where the trips to an airport start and end in `trips`, with the cheapest first. A dearer
-// one is there only if it's sooner, or gets to other appointments on the way. So a trip may come
+// Returns where the runs to an airport start and end in `runs`, with the cheapest first. A dearer
+// one is there only if it's sooner, or gets to other appointments on the way. So a run may come
 // back to where it began.
 pub fn Ferrying.find(edit self, aircraft: AircraftId, from: Stay, to: AirportId) -> (Int, Int) {
   is_free = from.attended == @today.aircraft[aircraft].appointments.size
@@ -31,25 +31,25 @@ pub fn Ferrying.find(edit self, aircraft: AircraftId, from: Stay, to: AirportId)
 
   if @answers.get((aircraft, from, to)) is some(known) { return known }
 
-  first = @trips.size
-  @trips.append(@search(aircraft, from, to))
-  @answers[(aircraft, from, to)] = (first, @trips.size)
-  (first, @trips.size)
+  first = @runs.size
+  @runs.append(@search(aircraft, from, to))
+  @answers[(aircraft, from, to)] = (first, @runs.size)
+  (first, @runs.size)
 }
 
-fn Ferrying.search(self, id: AircraftId, from: Stay, to: AirportId) -> List<Trip> {
+fn Ferrying.search(self, id: AircraftId, from: Stay, to: AirportId) -> List<FerryRun> {
   today = @today
   aircraft = today.aircraft[id]
-  var queue = Heap.of([Trip { cost: Cost {}, legs: [], end: from }], is_cheaper)
-  var found = List<Trip>(), soonest = Map<(AirportId, Int), Int>()
-  while queue.pop(is_cheaper) is some(trip) {
-    here = trip.end
+  var queue = Heap.of([FerryRun { cost: Cost {}, legs: [], end: from }], is_cheaper)
+  var found = List<FerryRun>(), soonest = Map<(AirportId, Int), Int>()
+  while queue.pop(is_cheaper) is some(run) {
+    here = run.end
     if soonest.get((here.airport, here.attended)) is some(ready) and ready <= here.ready {
       continue
     }
 
     soonest[(here.airport, here.attended)] = here.ready
-    if here.airport == to and not trip.legs.is_empty() { found.push(trip) }
+    if here.airport == to and not run.legs.is_empty() { found.push(run) }
 
     for route in @routes_from[Int(here.airport)] {
       ferry = today.ferries[route]
@@ -66,9 +66,9 @@ fn Ferrying.search(self, id: AircraftId, from: Stay, to: AirportId) -> List<Trip
           return
         }
 
-        legs = trip.legs + [Leg { service: :ferry(route), departs, lands }]
-        cost = trip.cost.plus(Cost.of_ferrying(today, ferry.minutes))
-        queue.push(Trip { cost, legs, end }, is_cheaper)
+        legs = run.legs + [Leg { service: :ferry(route), departs, lands }]
+        cost = run.cost.plus(Cost.of_ferrying(today, ferry.minutes))
+        queue.push(FerryRun { cost, legs, end }, is_cheaper)
       })
     }
   }
@@ -81,4 +81,4 @@ fn Ferrying.is_dead_end(self, ferry: Ferry) -> Bool {
   @routes_from[Int(ferry.to)].all(onward => @today.ferries[onward].to == ferry.from)
 }
 
-fn is_cheaper(a: Trip, b: Trip) -> Bool { (a.cost, a.end.ready) < (b.cost, b.end.ready) }
+fn is_cheaper(a: FerryRun, b: FerryRun) -> Bool { (a.cost, a.end.ready) < (b.cost, b.end.ready) }

@@ -23,7 +23,7 @@ data Progress {
   stay: Stay,
   cost: Cost,
   previous: Int? = none,    // The position in the table of the progress that this one extends.
-  trip: Int? = none,        // The position in `Ferrying.trips` of any ferries that follow that one.
+  run: Int? = none,         // The position in `Ferrying.runs` of any ferries that follow that one.
   departs: Minute? = none,  // This is none unless a flight is then flown.
 }
 
@@ -138,9 +138,9 @@ fn Progress.continued(self, position: Int) -> Progress {
   Progress { done: @done, stay: @stay, cost: @cost, previous: position }
 }
 
-fn Solver.ferried(self, step: Progress, trip: Int) -> Progress {
-  ferries = @ferrying.trips[trip]
-  Progress { ..step, stay: ferries.end, cost: step.cost.plus(ferries.cost), trip }
+fn Solver.ferried(self, step: Progress, run: Int) -> Progress {
+  ferries = @ferrying.runs[run]
+  Progress { ..step, stay: ferries.end, cost: step.cost.plus(ferries.cost), run }
 }
 
 // The flight is flown, after ferries or without, or else it's canceled by itself.
@@ -152,7 +152,7 @@ fn Solver.try_any_remedy(edit self, duty: Duty, id: FlightId, previous: Int) {
   if step.stay.airport == flight.from { @try_flying(aircraft, id, step) }
 
   (first, last) = @ferrying.find(aircraft, step.stay, flight.from)
-  for trip in first..last { @try_flying(aircraft, id, @ferried(step, trip)) }
+  for run in first..last { @try_flying(aircraft, id, @ferried(step, run)) }
 
   if duty.must_fly == id { return }
   cost = step.cost.plus(Cost.of_canceling(today, flight))
@@ -171,7 +171,7 @@ fn Solver.try_ending(edit self, aircraft: AircraftId, end: AirportId, previous: 
   }
 
   (first, last) = @ferrying.find(aircraft, step.stay, end)
-  for trip in first..last { @consider(@ferried(step, trip)) }
+  for run in first..last { @consider(@ferried(step, run)) }
 }
 
 inline fn Solver.try_flying(edit self, id: AircraftId, flight_id: FlightId, step: Progress) {
@@ -251,7 +251,7 @@ fn Solver.trace_back(self, line: [FlightId], last: Progress) -> Way {
       way.canceled.push(copy line[before.done..progress.done])
     }
 
-    if progress.trip is some(trip) { way.legs.append(@ferrying.trips[trip].legs.reversed()) }
+    if progress.run is some(run) { way.legs.append(@ferrying.runs[run].legs.reversed()) }
     progress = before
   }
 

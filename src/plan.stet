@@ -266,6 +266,8 @@ pub fn Cost.of_ferrying(today: Day, minutes: Int) -> Cost {
 // The part of a cost that no saving in score makes up for.
 pub fn Cost.unplaced(self) -> (Int, Int) { (@stuck, @stranded) }
 
+pub fn Cost.has_unplaced(self) -> Bool { @unplaced() > (0, 0) }
+
 pub fn Cost.plus(self, other: Cost) -> Cost {
   Cost {
     stuck: @stuck + other.stuck,

@@ -338,7 +338,7 @@ fn expect_a_start(today: Day) {
     expect start.cost.stuck == 0 and not best_plans(today).is_empty()
   }
 
-  if obstacle.find_all(today).is_empty() { expect start.cost.stuck + start.cost.stranded == 0 }
+  if obstacle.find_all(today).is_empty() { expect start.cost.unplaced() == (0, 0) }
 }
 
 test "there's a plan if each plane can fly its own flights or is left standing" (seed: u32) {

@@ -73,6 +73,9 @@ fn describe(today: Day, appointment: Appointment) -> Text {
 
 pub fn no_plan(today: Day, obstacles: [Obstacle]) -> Text {
   var text = "\nNo plan was found that keeps every rule. "
+
+  // The search should always find a plan if there's no obstacle, but that's only tested. If it ever
+  // misses one, the controller mustn't be given an empty list of reasons, and stop looking.
   if obstacles.is_empty() {
     return text + "But there is one, since each plane can keep them on its own flights.\n"
   }

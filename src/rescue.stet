@@ -14,7 +14,7 @@ pub fn free_all(today: Day, edit solver: Solver, budget: Budget, edit roster: Ro
   var given_up = Set<AircraftId>()
   loop {
     left = today.aircraft_ids().filter(id => {
-      roster.lines[Int(id)].cost.unplaced() > (0, 0) and not given_up.has(id)
+      roster.lines[Int(id)].cost.has_unplaced() and not given_up.has(id)
     })
 
     // No other plane can keep this one's appointments, so it chooses before its flights are taken.

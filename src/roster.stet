@@ -89,7 +89,8 @@ pub fn Line.is_troubled(self, today: Day) -> Bool {
 
 // A line that only has small delays is left to swaps, since any ferry would cost more than they do.
 pub fn Line.is_worth_a_gap(self, today: Day) -> Bool {
-  @cost.stuck + @cost.stranded + @cost.canceled > 0
+  @cost.has_unplaced()
+    or @cost.canceled > 0
     or today.ferries.any(ferry => Cost.of_ferrying(today, ferry.minutes) <= @cost)
 }
 

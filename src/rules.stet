@@ -1,5 +1,7 @@
-// The rules of NOTES.md, which every plan is checked against before it's shown. They're written
-// for reading, and share no logic with the search, so that one slip can't get past both.
+// Checks that a plan can be flown, before it's shown. That's what rules 1 to 8 of NOTES.md ask of a
+// plan's flights and ferries, and nothing about the file, the report or how good the plan is. The
+// check is written for reading, and shares no logic with the search, so that one slip can't get
+// past both.
 import ./clock { Curfew, Minute, minutes_per_day }
 import ./day { Aircraft, Airport, AirportId, Appointment, Day, Ferry, Flight, FlightId }
 import ./plan { Leg, Plan }

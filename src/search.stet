@@ -117,8 +117,7 @@ fn settle_late_planes(today: Day, edit solver: Solver, budget: Budget, edit star
 // If an aircraft can only get through its own flights in another order, this puts them in that one.
 // So there's a plan from the start if each plane can either do that or be left standing.
 fn reroute(today: Day, edit solver: Solver, edit roster: Roster, id: AircraftId) {
-  cost = roster.lines[Int(id)].cost
-  if cost.stuck + cost.stranded == 0 { return }
+  if not roster.lines[Int(id)].cost.has_unplaced() { return }
   route = alone.route_home(today, id) else return
   flights = route + today.remaining(id).filter(flight => not route.has(flight))
   roster.assign(Line(today, edit solver, Duty { aircraft: id, flights, end: today.overnight(id) }))
@@ -247,7 +246,7 @@ fn trade(
 
   // Until a stuck or stranded plane has been counted, the room leaves no limit on the other's
   // score.
-  is_mine_first = has_all_remedies and mine.cost.stuck + mine.cost.stranded > 0
+  is_mine_first = has_all_remedies and mine.cost.has_unplaced()
   var pair = Beam { width: trades_per_pair }, cheapest: Cost? = none
   trades.each_trade(mine.chain, theirs.chain, cuts, (my_line, my_end, their_line, their_end) => {
     // To hand a flight over, only to have it canceled there, would be no new choice.
