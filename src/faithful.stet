@@ -1,5 +1,7 @@
 // What it means for a Day to say just what the controller's file says. The search and the check
-// both trust the Day, so a slip in building it would get past both.
+// both trust the Day, so a slip in building it would get past both. `read_day` claims
+// `is_faithful`, `has_believable_takeoffs` and `shows_no_missed_work`, and all that they mean is
+// here.
 part of input
 
 spec fn is_faithful(file: DayEntry, today: Day) -> Bool {
@@ -48,6 +50,12 @@ spec fn is_same_aircraft(file: DayEntry, entry: AircraftEntry, aircraft: Aircraf
     and aircraft.seats == entry.seats
     and aircraft.turnaround == entry.turnaround
     and is_airport(file, aircraft.starts_at, entry.starts_at)
+}
+
+// A family goes by the name of its first type.
+spec fn is_family_of(families: [List<Name>], kind: Text, family: Text) -> Bool {
+  (any kinds in families { kinds.has(kind) and kinds.first() == family })
+    or (family == kind and every kinds in families { not kinds.has(kind) })
 }
 
 spec fn is_same_flight(file: DayEntry, entry: FlightEntry, flight: Flight) -> Bool {
@@ -268,52 +276,4 @@ spec fn latest_flight(flights: [Flight], schedule: [FlightId], minute: Int) -> F
   })
 
   flights.get(Int(id))
-}
-
-// The rest describe the steps by which a day is built.
-
-spec fn is_family_of(families: [List<Name>], kind: Text, family: Text) -> Bool {
-  (any kinds in families { kinds.has(kind) and kinds.first() == family })
-    or (family == kind and every kinds in families { not kinds.has(kind) })
-}
-
-spec fn are_the_codes(file: DayEntry, codes: Names) -> Bool {
-  every code, position in codes.positions {
-    file.airports.get(position) is some(entry) and entry.code == code
-  }
-}
-
-spec fn are_the_tails(file: DayEntry, tails: Names) -> Bool {
-  (every tail, position in tails.positions {
-    file.aircraft.get(position) is some(entry) and entry.tail == tail
-  }) and every position, entry in file.aircraft { tails.has_at(entry.tail, position) }
-}
-
-spec fn has_no_appointments(aircraft: Aircraft) -> Bool {
-  aircraft.past_appointments.is_empty()
-    and aircraft.appointments.is_empty()
-    and aircraft.later_appointments.is_empty()
-}
-
-spec fn only_statuses_changed(before: [Aircraft], after: [Aircraft]) -> Bool {
-  after.size == before.size and every a, aircraft in after {
-    aircraft == Aircraft { ..before[a], status: aircraft.status }
-  }
-}
-
-spec fn only_appointments_changed(before: [Aircraft], after: [Aircraft]) -> Bool {
-  after.size == before.size and every a, aircraft in after {
-    aircraft == Aircraft {
-      ..before[a],
-      appointments: aircraft.appointments,
-      past_appointments: aircraft.past_appointments,
-      later_appointments: aircraft.later_appointments,
-    }
-  }
-}
-
-spec fn only_schedules_changed(before: [Aircraft], after: [Aircraft]) -> Bool {
-  after.size == before.size and every a, aircraft in after {
-    aircraft == Aircraft { ..before[a], schedule: aircraft.schedule }
-  }
 }

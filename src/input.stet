@@ -7,7 +7,7 @@ import ./day {
 }
 import ./rules
 
-part faithful
+part faithful, proofs/faithful
 
 pub data Invalid { message: Text }
 
@@ -78,8 +78,6 @@ fn Names.new(noun: Str, names: [Text]) -> Names {
 
   Names { noun, positions }
 }
-
-spec fn Names.has_at(self, name: Text, position: Int) -> Bool { @positions.get(name) == position }
 
 fn Names.find(self, name: Str, subject: Str) -> Int {
   @positions.get(name) else fail Invalid { message: "{subject}: {@noun} {name} isn't listed" }

@@ -6,7 +6,7 @@ import ./plan { Cost, Leg, Plan, Service }
 import ./rules { attends, has_departed, is_fit_to_fly, position }
 import ./timing
 
-part wasteful
+part wasteful, proofs/wasteful
 
 // The ferry is at that position in the aircraft's route.
 pub data Waste { aircraft: AircraftId, ferry: Int, flight: FlightId }

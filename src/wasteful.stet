@@ -1,25 +1,14 @@
-// What it means for a plan to be wasteful, over every way to time a plane's day, and the proof that
-// `find` misses no such plan.
+// What it means for a plan to be wasteful, over every way to time a plane's day. The steps that
+// show that `find` misses no such plan are in proofs/wasteful.stet.
 part of waste
 
-// `other` is the plan with the canceled flight in the place of one of aircraft a's ferries. Its
-// other routes are left free, and their scores aren't counted, since they needn't change.
-pub proof fn no_waste_goes_unnoticed(
-  today: Day,
-  plan: Plan,
-  other: Plan,
-  a: Int,
-  ferry: Int,
-  flight: FlightId,
-) {
-  require find(today, plan) is none, rules.is_safe(today, other)
-  require 0 <= a < plan.routes.size, a < other.routes.size, 0 <= ferry < plan.routes[a].size
-  require any trip in plan.canceled { trip.has(flight) }
-  require plan.routes[a][ferry].service is :ferry(_)
-
-  claim not takes_the_place(today, a, plan.routes[a], ferry, flight, other.routes[a])
-
-  passed_the_check(today, other, a)
+// A plan is wasteful if this holds for one of its ferries and one of its canceled flights.
+spec fn is_replaceable(today: Day, a: Int, route: [Leg], ferry: Int, flight: FlightId) -> Bool {
+  aircraft = today.aircraft.get(a) else return false
+  any other: List<Leg> {
+    takes_the_place(today, a, route, ferry, flight, other)
+      and keeps_the_rules(today, aircraft, other)
+  }
 }
 
 // Says whether `other` is the route with the flight in the ferry's place, timed in any way, and
@@ -42,12 +31,8 @@ spec fn takes_the_place(
       <= route_score(today, a, route) + Measure.score.of_canceling(today, flight)
 }
 
-spec fn is_replaceable(today: Day, a: Int, route: [Leg], ferry: Int, flight: FlightId) -> Bool {
-  aircraft = today.aircraft.get(a) else return false
-  any other: List<Leg> {
-    takes_the_place(today, a, route, ferry, flight, other)
-      and keeps_the_rules(today, aircraft, other)
-  }
+spec fn is_retimed(today: Day, leg: Leg, other: Leg) -> Bool {
+  leg.service == other.service and (leg == other or not has_left(today, leg))
 }
 
 spec fn route_score(today: Day, a: Int, route: [Leg]) -> Int {
@@ -58,22 +43,7 @@ spec fn leg_score(today: Day, a: Int, leg: Leg) -> Int {
   Measure.score.of_leg(today, a, leg) + empty_score(today, leg)
 }
 
-spec fn airports_of(today: Day, leg: Leg) -> (AirportId, AirportId)? {
-  match leg.service {
-    :flight(id) => today.flights.get(Int(id)).map(flight => (flight.from, flight.to))
-    :ferry(id) => today.ferries.get(Int(id)).map(ferry => (ferry.from, ferry.to))
-  }
-}
-
-spec fn has_left(today: Day, leg: Leg) -> Bool {
-  leg.service is :flight(id) and today.flights.get(Int(id))?.actual is not none
-}
-
-spec fn is_retimed(today: Day, leg: Leg, other: Leg) -> Bool {
-  leg.service == other.service and (leg == other or not has_left(today, leg))
-}
-
-// The rest is for the proof. This is what the check asks of one route.
+// This is what the check asks of one route.
 spec fn keeps_the_rules(today: Day, aircraft: Aircraft, route: [Leg]) -> Bool {
   (every i, leg in route {
     leg.departs < leg.lands
@@ -129,90 +99,34 @@ spec fn is_there(
     and leg.lands <= max(visit.from, today.now)
 }
 
-spec fn is_timing_of(today: Day, aircraft: Aircraft, route: [Leg], other: [Leg]) -> Bool {
-  other.size == route.size
-    and (every i in 0..route.size { is_retimed(today, route[i], other[i]) })
-    and keeps_the_rules(today, aircraft, other)
-}
-
-spec fn is_no_later(today: Day, route: [Leg], other: [Leg]) -> Bool {
-  other.size == route.size and every i in 0..route.size {
-    is_retimed(today, route[i], other[i])
-      and route[i].departs <= other[i].departs
-      and route[i].lands <= other[i].lands
+spec fn airports_of(today: Day, leg: Leg) -> (AirportId, AirportId)? {
+  match leg.service {
+    :flight(id) => today.flights.get(Int(id)).map(flight => (flight.from, flight.to))
+    :ferry(id) => today.ferries.get(Int(id)).map(ferry => (ferry.from, ferry.to))
   }
 }
 
-spec fn is_above(today: Day, floors: [Minute], route: [Leg]) -> Bool {
-  floors.size == route.size
-    and every i in 0..route.size { has_left(today, route[i]) or route[i].departs >= floors[i] }
+spec fn has_left(today: Day, leg: Leg) -> Bool {
+  leg.service is :flight(id) and today.flights.get(Int(id))?.actual is not none
 }
 
-proof fn sooner_is_no_worse(today: Day, a: Int, aircraft: Aircraft, route: [Leg], other: [Leg]) {
-  require is_no_later(today, route, other), keeps_the_rules(today, aircraft, other)
-  require every leg in route {
-    has_left(today, leg) or can_go(today, leg, first_takeoff(today, aircraft))
-  }
+// `find` misses no waste that the check itself would allow. `other` is the plan with the canceled
+// flight in the place of one of aircraft a's ferries. Its other routes are left free, and their
+// scores aren't counted, since they needn't change.
+pub proof fn no_waste_goes_unnoticed(
+  today: Day,
+  plan: Plan,
+  other: Plan,
+  a: Int,
+  ferry: Int,
+  flight: FlightId,
+) {
+  require find(today, plan) is none, rules.is_safe(today, other)
+  require 0 <= a < plan.routes.size, a < other.routes.size, 0 <= ferry < plan.routes[a].size
+  require any trip in plan.canceled { trip.has(flight) }
+  require plan.routes[a][ferry].service is :ferry(_)
 
-  claim route_score(today, a, route) <= route_score(today, a, other)
-  claim every leg in route { has_left(today, leg) or suits(today, aircraft, leg.service) }
+  claim not takes_the_place(today, a, plan.routes[a], ferry, flight, other.routes[a])
 
-  prove every i in 0..route.size {
-    leg_score(today, a, route[i]) <= leg_score(today, a, other[i])
-  }
-}
-
-proof fn passed_the_check(today: Day, plan: Plan, a: Int) {
-  require rules.is_safe(today, plan), 0 <= a < plan.routes.size
-
-  claim a < today.aircraft.size and keeps_the_rules(today, today.aircraft[a], plan.routes[a])
-
-  spec aircraft = today.aircraft[a]
-  spec route = plan.routes[a]
-  prove every i, leg in route {
-    has_left(today, leg)
-      or (can_go(today, leg, first_takeoff(today, aircraft))
-        and suits(today, aircraft, leg.service))
-  } by {
-    leg_passed(today, plan, a, i)
-  }
-
-  prove every i, leg in route {
-    leg.departs < leg.lands
-      and (i == 0
-        or route[i - 1].lands + (if has_left(today, leg) { 0 } else { aircraft.turnaround })
-          <= leg.departs)
-  }
-
-  prove every visit in aircraft.appointments {
-    any stay in 0..=route.size {
-      is_there(today, aircraft, route, stay, visit)
-        and (stay == route.size or route[stay].departs >= visit.to)
-    }
-  } by {
-    visit_passed(today, plan, a, visit)
-  }
-}
-
-proof fn leg_passed(today: Day, plan: Plan, a: Int, i: Int) {
-  require rules.is_safe(today, plan), 0 <= a < plan.routes.size, 0 <= i < plan.routes[a].size
-
-  spec aircraft = today.aircraft[a]
-  spec leg = plan.routes[a][i]
-  claim has_left(today, leg) or can_go(today, leg, first_takeoff(today, aircraft))
-  claim has_left(today, leg) or suits(today, aircraft, leg.service)
-}
-
-proof fn visit_passed(today: Day, plan: Plan, a: Int, visit: Appointment) {
-  require rules.is_safe(today, plan), 0 <= a < plan.routes.size
-  require today.aircraft[a].appointments.has(visit)
-
-  spec aircraft = today.aircraft[a]
-  spec route = plan.routes[a]
-  claim any stay in 0..=route.size {
-    is_there(today, aircraft, route, stay, visit)
-      and (stay == route.size or route[stay].departs >= visit.to)
-  }
-
-  prove attends(today, aircraft, route, visit)
+  passed_the_check(today, other, a)
 }
