@@ -1,5 +1,8 @@
 // What must never happen to passengers, crews and mechanics, in their own terms. Each is proved of
 // any plan that passes the check, so a gap in the rules would show up here.
+//
+// A statement is its `require` and `claim` lines. A call after those only tells the prover where to
+// look, in this file or in proofs/harms.stet.
 part of rules
 
 // The claims below read a leg through the same helpers as the check, so this says what those give.
@@ -15,49 +18,6 @@ pub proof fn no_leg_is_misread(today: Day, leg: Leg) {
   }
 }
 
-pub proof fn no_plane_is_in_two_places(today: Day, plan: Plan, a: Int, earlier: Int, later: Int) {
-  require is_safe(today, plan), 0 <= a < plan.routes.size
-  require 0 <= earlier < later < plan.routes[a].size
-
-  claim plan.routes[a][earlier].lands <= plan.routes[a][later].departs
-
-  if earlier + 1 < later {
-    no_plane_is_in_two_places(today, plan, a, earlier, later - 1)
-  }
-}
-
-pub proof fn no_plane_is_flying_during_its_maintenance(
-  today: Day,
-  plan: Plan,
-  a: Int,
-  visit: Appointment,
-  leg: Int,
-  minute: Int,
-) {
-  require is_safe(today, plan), 0 <= a < plan.routes.size, 0 <= leg < plan.routes[a].size
-  require today.aircraft[a].appointments.has(visit)
-  require today.now <= minute, visit.from <= minute < visit.to
-
-  claim not plan.routes[a][leg].departs <= minute < plan.routes[a][leg].lands
-}
-
-pub proof fn no_broken_plane_takes_off(today: Day, plan: Plan, a: Int, leg: Leg) {
-  require is_safe(today, plan), 0 <= a < plan.routes.size, plan.routes[a].has(leg)
-  require not has_departed(today, leg)
-
-  claim today.aircraft[a].status is not :grounded_all_day
-  claim if today.aircraft[a].status is :grounded_until(repaired) { leg.departs >= repaired }
-}
-
-pub proof fn no_flight_in_the_air_is_canceled(today: Day, plan: Plan, id: FlightId) {
-  require is_safe(today, plan), Int(id) < today.flights.size
-  require today.flights[id].actual is not none
-
-  claim every trip in plan.canceled { not trip.has(id) }
-
-  no_passenger_is_forgotten(today, plan, id)
-}
-
 pub proof fn no_passenger_is_forgotten(today: Day, plan: Plan, id: FlightId) {
   require is_safe(today, plan), Int(id) < today.flights.size
 
@@ -65,74 +25,7 @@ pub proof fn no_passenger_is_forgotten(today: Day, plan: Plan, id: FlightId) {
     any leg in route { leg.service == :flight(id) }
   })
 
-  prove times_flown(plan, Int(id)) + times_canceled(plan, Int(id)) == 1
-  prove (times_canceled(plan, Int(id)) > 0) == any trip in plan.canceled { trip.has(id) }
-}
-
-// This is what the report's "No other flight changes" rests on.
-pub proof fn no_flight_changes_unannounced(today: Day, plan: Plan, id: FlightId) {
-  require is_safe(today, plan), Int(id) < today.flights.size
-  require today.flights[id].actual is none
-  require every change in plan.changes(today) { change.flight != id }
-
-  spec flight = today.flights[id]
-  claim any leg in plan.routes[Int(flight.aircraft)] {
-    leg.service == :flight(id) and leg.departs == flight.departs and leg.lands == flight.arrives
-  }
-
-  no_passenger_is_forgotten(today, plan, id)
-}
-
-pub proof fn no_round_trip_is_broken(today: Day, plan: Plan, trip: List<FlightId>) {
-  require is_safe(today, plan), plan.canceled.has(trip), trip.size > 1
-
-  claim today.flights[trip[trip.size - 1]].to == today.flights[trip[0]].from
-  claim every i in 1..trip.size { today.flights[trip[i - 1]].to == today.flights[trip[i]].from }
-}
-
-pub proof fn no_canceled_trip_mixes_families(today: Day, plan: Plan, trip: List<FlightId>, i: Int) {
-  require is_safe(today, plan), plan.canceled.has(trip), trip.size > 1, 0 <= i < trip.size
-
-  claim today.aircraft[today.flights[trip[i]].aircraft].family
-    == today.aircraft[today.flights[trip[0]].aircraft].family
-
-  if i > 0 { no_canceled_trip_mixes_families(today, plan, trip, i - 1) }
-}
-
-pub proof fn no_plane_leaves_from_where_it_is_not(today: Day, plan: Plan, a: Int) {
-  require is_safe(today, plan), 0 <= a < plan.routes.size
-
-  spec route = plan.routes[a]
-  claim if route.size > 0 { route[0].from(today) == today.aircraft[a].starts_at }
-  claim every i in 1..route.size { route[i].from(today) == route[i - 1].to(today) }
-}
-
-pub proof fn no_turnaround_is_cut_short(today: Day, plan: Plan, a: Int, earlier: Int, later: Int) {
-  require is_safe(today, plan), 0 <= a < plan.routes.size
-  require 0 <= earlier < later < plan.routes[a].size
-  require not has_departed(today, plan.routes[a][later])
-
-  claim plan.routes[a][later].departs - plan.routes[a][earlier].lands
-    >= today.aircraft[a].turnaround
-}
-
-// Says whether a minute falls in the closure that begins on one day, where today is day 0.
-spec fn is_during(curfew: Curfew, day: Int, minute: Int) -> Bool {
-  reopens_on = if curfew.to < curfew.from { day + 1 } else { day }
-  day * 1440 + curfew.from <= minute < reopens_on * 1440 + curfew.to
-}
-
-pub proof fn no_plane_uses_a_closed_airport(today: Day, plan: Plan, a: Int, leg: Leg, day: Int) {
-  require is_safe(today, plan), 0 <= a < plan.routes.size, plan.routes[a].has(leg)
-  require not has_departed(today, leg)
-
-  claim every curfew in today.airports[leg.from(today)].curfews {
-    not is_during(curfew, day, leg.departs)
-  }
-
-  claim every curfew in today.airports[leg.to(today)].curfews {
-    not is_during(curfew, day, leg.lands)
-  }
+  counted_once(today, plan, id)
 }
 
 pub proof fn no_flight_is_flown_twice(
@@ -150,28 +43,46 @@ pub proof fn no_flight_is_flown_twice(
 
   claim a == b and i == j
 
-  spec f = Int(id)
-  prove times_canceled(plan, f) >= 0
-  prove times_flown(plan, f) <= 1
-  listed_at_most_once(plan.routes, leg => is_flight(leg, f), a, i, b, j)
+  flown_in_one_place(today, plan, id, a, i, b, j)
 }
 
-// If at most one item in all of these lists matches, then two matches are in the same place.
-proof fn listed_at_most_once<T: Exact>(
-  lists: [List<T>],
-  matches: fn(T) -> Bool,
-  a: Int,
-  i: Int,
-  b: Int,
-  j: Int,
-) {
-  require lists.sum(list => list.count(matches)) <= 1
-  require 0 <= a < lists.size, 0 <= i < lists[a].size, matches(lists[a][i])
-  require 0 <= b < lists.size, 0 <= j < lists[b].size, matches(lists[b][j])
+pub proof fn no_round_trip_is_broken(today: Day, plan: Plan, trip: List<FlightId>) {
+  require is_safe(today, plan), plan.canceled.has(trip), trip.size > 1
 
-  claim a == b and i == j
+  claim today.flights[trip[trip.size - 1]].to == today.flights[trip[0]].from
+  claim every i in 1..trip.size { today.flights[trip[i - 1]].to == today.flights[trip[i]].from }
+}
 
-  prove lists[b].count(matches) >= 1
+pub proof fn no_canceled_trip_mixes_families(today: Day, plan: Plan, trip: List<FlightId>, i: Int) {
+  require is_safe(today, plan), plan.canceled.has(trip), trip.size > 1, 0 <= i < trip.size
+
+  claim today.aircraft[today.flights[trip[i]].aircraft].family
+    == today.aircraft[today.flights[trip[0]].aircraft].family
+
+  family_carries_on(today, plan, trip, i)
+}
+
+// This is what the report's "No other flight changes" rests on.
+pub proof fn no_flight_changes_unannounced(today: Day, plan: Plan, id: FlightId) {
+  require is_safe(today, plan), Int(id) < today.flights.size
+  require today.flights[id].actual is none
+  require every change in plan.changes(today) { change.flight != id }
+
+  spec flight = today.flights[id]
+  claim any leg in plan.routes[Int(flight.aircraft)] {
+    leg.service == :flight(id) and leg.departs == flight.departs and leg.lands == flight.arrives
+  }
+
+  no_passenger_is_forgotten(today, plan, id)
+}
+
+pub proof fn no_flight_in_the_air_is_canceled(today: Day, plan: Plan, id: FlightId) {
+  require is_safe(today, plan), Int(id) < today.flights.size
+  require today.flights[id].actual is not none
+
+  claim every trip in plan.canceled { not trip.has(id) }
+
+  no_passenger_is_forgotten(today, plan, id)
 }
 
 pub proof fn no_departed_flight_is_changed(today: Day, plan: Plan, id: FlightId, a: Int, i: Int) {
@@ -184,177 +95,60 @@ pub proof fn no_departed_flight_is_changed(today: Day, plan: Plan, id: FlightId,
     Int(flight.aircraft) == a and leg.departs == actual.departed and leg.lands == actual.lands
   }
 
-  if flight.actual is some(actual) {
-    spec owner = Int(flight.aircraft)
-    prove every j, kept in plan.routes[owner] {
-      if kept.service == leg.service { owner == a and j == i }
-    } by {
-      no_flight_is_flown_twice(today, plan, id, a, i, owner, j)
-    }
-  }
+  departed_leg_is_the_only_one(today, plan, id, a, i)
 }
 
-// Returns the airport where an aircraft is on the ground at some minute, or none if it's flying.
-spec fn whereabouts(today: Day, plan: Plan, a: Int, minute: Int) -> AirportId? {
-  latest =
-    plan.routes[a].last_where(leg => leg.departs <= minute) else return today.aircraft[a].starts_at
-
-  if minute < latest.lands { none } else { latest.to(today) }
-}
-
-pub proof fn no_mechanic_waits_at_an_empty_hangar(
-  today: Day,
-  plan: Plan,
-  a: Int,
-  visit: Appointment,
-  minute: Int,
-) {
+pub proof fn no_plane_leaves_from_where_it_is_not(today: Day, plan: Plan, a: Int) {
   require is_safe(today, plan), 0 <= a < plan.routes.size
-  require today.aircraft[a].appointments.has(visit)
-  require today.now <= minute, visit.from <= minute < visit.to
 
-  claim whereabouts(today, plan, a, minute) == visit.airport
+  spec route = plan.routes[a]
+  claim if route.size > 0 { route[0].from(today) == today.aircraft[a].starts_at }
+  claim every i in 1..route.size { route[i].from(today) == route[i - 1].to(today) }
+}
 
-  prove attends(today, today.aircraft[a], plan.routes[a], visit)
-  prove every later, leg in plan.routes[a] {
-    leg.departs < leg.lands
-      and every earlier in 0..later { plan.routes[a][earlier].lands <= leg.departs }
+pub proof fn no_plane_is_in_two_places(today: Day, plan: Plan, a: Int, earlier: Int, later: Int) {
+  require is_safe(today, plan), 0 <= a < plan.routes.size
+  require 0 <= earlier < later < plan.routes[a].size
+
+  claim plan.routes[a][earlier].lands <= plan.routes[a][later].departs
+
+  legs_are_in_order(today, plan, a, earlier, later)
+}
+
+pub proof fn no_turnaround_is_cut_short(today: Day, plan: Plan, a: Int, earlier: Int, later: Int) {
+  require is_safe(today, plan), 0 <= a < plan.routes.size
+  require 0 <= earlier < later < plan.routes[a].size
+  require not has_departed(today, plan.routes[a][later])
+
+  claim plan.routes[a][later].departs - plan.routes[a][earlier].lands
+    >= today.aircraft[a].turnaround
+}
+
+pub proof fn no_plane_uses_a_closed_airport(today: Day, plan: Plan, a: Int, leg: Leg, day: Int) {
+  require is_safe(today, plan), 0 <= a < plan.routes.size, plan.routes[a].has(leg)
+  require not has_departed(today, leg)
+
+  claim every curfew in today.airports[leg.from(today)].curfews {
+    not is_during(curfew, day, leg.departs)
+  }
+
+  claim every curfew in today.airports[leg.to(today)].curfews {
+    not is_during(curfew, day, leg.lands)
   }
 }
 
-// Returns an aircraft's type, and where it ends up after these flights.
-spec fn stand_after(today: Day, aircraft: Aircraft, flights: [FlightId]) -> Stand {
-  (
-    aircraft.kind,
-    if flights.last() is some(id) { today.flights[id].to } else { aircraft.starts_at },
-  )
+// Says whether a minute falls in the closure that begins on one day, where today is day 0.
+spec fn is_during(curfew: Curfew, day: Int, minute: Int) -> Bool {
+  reopens_on = if curfew.to < curfew.from { day + 1 } else { day }
+  day * 1440 + curfew.from <= minute < reopens_on * 1440 + curfew.to
 }
 
-// The same, for a route that may have ferries.
-spec fn stand_after_route(today: Day, aircraft: Aircraft, route: [Leg]) -> Stand {
-  (aircraft.kind, if route.last() is some(leg) { leg.to(today) } else { aircraft.starts_at })
-}
+pub proof fn no_broken_plane_takes_off(today: Day, plan: Plan, a: Int, leg: Leg) {
+  require is_safe(today, plan), 0 <= a < plan.routes.size, plan.routes[a].has(leg)
+  require not has_departed(today, leg)
 
-// Returns how many fewer planes a plan leaves at a stand than the schedule would have.
-pub spec fn missing_at(today: Day, plan: Plan, stand: Stand) -> Int {
-  needed = today.aircraft.map(aircraft => stand_after(today, aircraft, aircraft.schedule))
-  left = range_list(0, today.aircraft.size)
-    .map(a => stand_after_route(today, today.aircraft[a], plan.routes[a]))
-  needed.count(other => other == stand) - left.count(other => other == stand)
-}
-
-pub proof fn no_airport_is_short_of_planes_tomorrow(today: Day, plan: Plan, stand: Stand) {
-  require is_safe(today, plan), shortages(today, plan).is_empty()
-
-  claim missing_at(today, plan, stand) <= 0
-
-  no_shortage_goes_unnamed(today, plan, stand)
-}
-
-pub proof fn no_shortage_goes_unnamed(today: Day, plan: Plan, stand: Stand) {
-  require is_safe(today, plan)
-
-  claim if missing_at(today, plan, stand) > 0 {
-    any shortage in shortages(today, plan) { shortage.stand() == stand }
-  }
-
-  counted_as_they_stand(today, plan, stand)
-}
-
-pub proof fn no_shortage_is_misstated(today: Day, plan: Plan, i: Int) {
-  require is_safe(today, plan), 0 <= i < shortages(today, plan).size
-
-  spec named = shortages(today, plan)
-  claim named[i].planes == missing_at(today, plan, named[i].stand()) and named[i].planes > 0
-  claim every j in 0..i { named[j].stand() != named[i].stand() }
-
-  counted_as_they_stand(today, plan, named[i].stand())
-}
-
-proof fn counted_as_they_stand(today: Day, plan: Plan, stand: Stand) {
-  require is_safe(today, plan)
-
-  claim missing_at(today, plan, stand)
-    == aircraft_at(due_stands(today), stand) - aircraft_at(parked_stands(today, plan), stand)
-
-  spec needed = today.aircraft.map(aircraft => stand_after(today, aircraft, aircraft.schedule))
-  spec left = range_list(0, today.aircraft.size)
-    .map(a => stand_after_route(today, today.aircraft[a], plan.routes[a]))
-  prove needed == due_stands(today)
-  prove left == parked_stands(today, plan)
-}
-
-// The plane is grounded, and has no ferry, and no flight that's still to leave.
-spec fn stays_grounded(today: Day, plan: Plan, a: Int) -> Bool {
-  today.aircraft[a].status is not :serviceable and every leg in plan.routes[a] {
-    leg.service is :flight(id) and today.flights.get(Int(id))?.actual is not none
-  }
-}
-
-// Only a broken plane is ever missing, so a working one isn't parked where it's of no use.
-pub proof fn no_more_are_lacking_than_are_left_standing(today: Day, plan: Plan, kind: Str) {
-  require is_safe(today, plan)
-
-  spec named = shortages(today, plan)
-  spec fleet = range_list(0, today.aircraft.size)
-  claim named.sum(shortage => if shortage.kind == kind { shortage.planes } else { 0 })
-    <= fleet.count(a => today.aircraft[a].kind == kind and stays_grounded(today, plan, a))
-
-  spec due = due_stands(today)
-  spec counted = counted_stands(today, plan)
-  prove has_a_place_for_each(today, plan)
-  prove every a in fleet {
-    is_left_standing(today, plan, a) == stays_grounded(today, plan, a)
-  }
-
-  vacancies_cover(named, due, counted, kind)
-
-  // Every plane of the type has a place, and all but those that are left standing are counted.
-  prove of_kind(due, kind) == fleet.count(a => today.aircraft[a].kind == kind)
-  prove of_kind(counted, kind)
-    == fleet.count(a => today.aircraft[a].kind == kind and not stays_grounded(today, plan, a))
-}
-
-spec fn at_stand(stands: [Stand], stand: Stand) -> Int { stands.count(other => other == stand) }
-spec fn of_kind(stands: [Stand], kind: Str) -> Int { stands.count(stand => stand.0 == kind) }
-
-spec fn apart_from(stands: [Stand], stand: Stand) -> [Stand] {
-  stands.filter(other => other != stand)
-}
-
-// If each counted plane has a place, the places that are vacant at some stands are no more than
-// those that are vacant in all. The proof sets one stand aside at a time.
-proof fn vacancies_cover(named: [Shortage], due: [Stand], counted: [Stand], kind: Str) {
-  require every stand in counted { at_stand(counted, stand) <= at_stand(due, stand) }
-  require every shortage in named {
-    shortage.planes <= at_stand(due, shortage.stand()) - at_stand(counted, shortage.stand())
-  }
-
-  require every i, shortage in named {
-    every j in 0..i { named[j].stand() != shortage.stand() }
-  }
-
-  claim named.sum(shortage => if shortage.kind == kind { shortage.planes } else { 0 })
-    <= of_kind(due, kind) - of_kind(counted, kind)
-  decreases named.size + counted.size
-
-  if named.size + counted.size > 0 {
-    spec stand = if named.size > 0 { named[named.size - 1].stand() } else { counted[0] }
-    set_aside(due, stand, kind)
-    set_aside(counted, stand, kind)
-    spec others = named[..max(named.size - 1, 0)]
-    vacancies_cover(others, apart_from(due, stand), apart_from(counted, stand), kind)
-  }
-}
-
-proof fn set_aside(stands: [Stand], stand: Stand, kind: Str) {
-  spec rest = apart_from(stands, stand)
-  claim rest.size == stands.size - at_stand(stands, stand)
-  claim of_kind(rest, kind)
-    == of_kind(stands, kind) - if stand.0 == kind { at_stand(stands, stand) } else { 0 }
-  claim every other: Stand {
-    at_stand(rest, other) == if other == stand { 0 } else { at_stand(stands, other) }
-  }
+  claim today.aircraft[a].status is not :grounded_all_day
+  claim if today.aircraft[a].status is :grounded_until(repaired) { leg.departs >= repaired }
 }
 
 pub proof fn no_passenger_is_left_at_the_gate(
@@ -400,4 +194,111 @@ pub proof fn no_crew_is_given_a_ferry_that_it_cannot_fly(today: Day, plan: Plan,
   }
 
   claim today.now <= leg.departs and leg.lands <= today.ends
+}
+
+pub proof fn no_plane_is_flying_during_its_maintenance(
+  today: Day,
+  plan: Plan,
+  a: Int,
+  visit: Appointment,
+  leg: Int,
+  minute: Int,
+) {
+  require is_safe(today, plan), 0 <= a < plan.routes.size, 0 <= leg < plan.routes[a].size
+  require today.aircraft[a].appointments.has(visit)
+  require today.now <= minute, visit.from <= minute < visit.to
+
+  claim not plan.routes[a][leg].departs <= minute < plan.routes[a][leg].lands
+}
+
+pub proof fn no_mechanic_waits_at_an_empty_hangar(
+  today: Day,
+  plan: Plan,
+  a: Int,
+  visit: Appointment,
+  minute: Int,
+) {
+  require is_safe(today, plan), 0 <= a < plan.routes.size
+  require today.aircraft[a].appointments.has(visit)
+  require today.now <= minute, visit.from <= minute < visit.to
+
+  claim whereabouts(today, plan, a, minute) == visit.airport
+
+  attended_between_ordered_legs(today, plan, a, visit)
+}
+
+// Returns the airport where an aircraft is on the ground at some minute, or none if it's flying.
+spec fn whereabouts(today: Day, plan: Plan, a: Int, minute: Int) -> AirportId? {
+  latest =
+    plan.routes[a].last_where(leg => leg.departs <= minute) else return today.aircraft[a].starts_at
+
+  if minute < latest.lands { none } else { latest.to(today) }
+}
+
+pub proof fn no_airport_is_short_of_planes_tomorrow(today: Day, plan: Plan, stand: Stand) {
+  require is_safe(today, plan), shortages(today, plan).is_empty()
+
+  claim missing_at(today, plan, stand) <= 0
+
+  no_shortage_goes_unnamed(today, plan, stand)
+}
+
+pub proof fn no_shortage_goes_unnamed(today: Day, plan: Plan, stand: Stand) {
+  require is_safe(today, plan)
+
+  claim if missing_at(today, plan, stand) > 0 {
+    any shortage in shortages(today, plan) { shortage.stand() == stand }
+  }
+
+  counted_as_they_stand(today, plan, stand)
+}
+
+pub proof fn no_shortage_is_misstated(today: Day, plan: Plan, i: Int) {
+  require is_safe(today, plan), 0 <= i < shortages(today, plan).size
+
+  spec named = shortages(today, plan)
+  claim named[i].planes == missing_at(today, plan, named[i].stand()) and named[i].planes > 0
+  claim every j in 0..i { named[j].stand() != named[i].stand() }
+
+  counted_as_they_stand(today, plan, named[i].stand())
+}
+
+// Returns how many fewer planes a plan leaves at a stand than the schedule would have.
+pub spec fn missing_at(today: Day, plan: Plan, stand: Stand) -> Int {
+  needed = today.aircraft.map(aircraft => stand_after(today, aircraft, aircraft.schedule))
+  left = range_list(0, today.aircraft.size)
+    .map(a => stand_after_route(today, today.aircraft[a], plan.routes[a]))
+  needed.count(other => other == stand) - left.count(other => other == stand)
+}
+
+// Returns an aircraft's type, and where it ends up after these flights.
+spec fn stand_after(today: Day, aircraft: Aircraft, flights: [FlightId]) -> Stand {
+  (
+    aircraft.kind,
+    if flights.last() is some(id) { today.flights[id].to } else { aircraft.starts_at },
+  )
+}
+
+// The same, for a route that may have ferries.
+spec fn stand_after_route(today: Day, aircraft: Aircraft, route: [Leg]) -> Stand {
+  (aircraft.kind, if route.last() is some(leg) { leg.to(today) } else { aircraft.starts_at })
+}
+
+// Only a broken plane is ever missing, so a working one isn't parked where it's of no use.
+pub proof fn no_more_are_lacking_than_are_left_standing(today: Day, plan: Plan, kind: Str) {
+  require is_safe(today, plan)
+
+  spec named = shortages(today, plan)
+  spec fleet = range_list(0, today.aircraft.size)
+  claim named.sum(shortage => if shortage.kind == kind { shortage.planes } else { 0 })
+    <= fleet.count(a => today.aircraft[a].kind == kind and stays_grounded(today, plan, a))
+
+  shortages_fit_the_vacancies(today, plan, kind)
+}
+
+// The plane is grounded, and has no ferry, and no flight that's still to leave.
+spec fn stays_grounded(today: Day, plan: Plan, a: Int) -> Bool {
+  today.aircraft[a].status is not :serviceable and every leg in plan.routes[a] {
+    leg.service is :flight(id) and today.flights.get(Int(id))?.actual is not none
+  }
 }

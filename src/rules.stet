@@ -6,7 +6,7 @@ import ./clock { Curfew, Minute, minutes_per_day }
 import ./day { Aircraft, Airport, AirportId, Appointment, Day, Ferry, Flight, FlightId }
 import ./plan { Leg, Plan }
 
-part harms
+part harms, proofs/harms
 
 pub type Rule =
   | flown_once
