@@ -26,6 +26,15 @@ test "the day comes from a file or from standard input" with scenarios {
   })
 }
 
+const readme: Str = embed "../README.md"
+
+test "README.md shows just what the example prints" with scenarios {
+  with_tool(() => {
+    shown = run_command("noon.json").stdout.lines().map(line => Text("    {line}".trim_end()))
+    expect readme.contains("It prints this:\n\n{shown.join("\n")}\n\nIn the first plan")
+  })
+}
+
 test "a day on which nothing has to change has one plan, and exits with 0" with scenarios {
   day = """
     airports HUB AAA

@@ -8,7 +8,7 @@ BEGIN {
   booked = ""           # With P7@S1, that plane has maintenance at that airport tonight.
   types = 1             # The planes are of so many types, from the A320 up.
   family = 0            # With 1, those types are a family.
-  ferries = 0           # With 1, every route has ferries, and the plane X is out for the day at FAR.
+  ferries = 0           # With 1, every route has ferries, and a plane X is out all day at FAR.
 }
 
 function clock(minute) { return sprintf("\"%02d:%02d\"", minute / 60, minute % 60) }

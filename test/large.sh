@@ -1,7 +1,7 @@
 #!/bin/sh
 # Runs the built program on a large airline's day: 200 aircraft of one type and about 1,400 flights
-# through one hub. The program panics if one of its plans breaks a rule. Then it runs that day with a
-# family of three types, and a day of 60 aircraft, with ferries.
+# through one hub. The program panics if one of its plans breaks a rule. Then it runs that day with
+# a family of three types, and a day of 60 aircraft, with ferries.
 set -eu
 test_folder=$(dirname "$0")
 . "$test_folder/hub_days.sh"
