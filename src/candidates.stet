@@ -70,12 +70,12 @@ fn Searches.run(
   Findings { rosters, gave_up } = first_search(today.without_families(), edit solver, limits)
   @allowance -= solver.work
   @gave_up = gave_up
-  @found.by_type.append(unstuck(rosters))
   if today.has_families() and not gave_up {
-    @found.by_family.append(
-      unstuck(search.across_types(today, edit solver, limits, rosters).rosters)
-    )
+    across = search.across_types(today, edit solver, limits, rosters)
+    @found.by_family.append(unstuck(across.rosters))
   }
+
+  @found.by_type.append(unstuck(rosters))
 }
 
 fn unstuck(rosters: [Roster]) -> List<Roster> { rosters.filter(option => option.cost.stuck == 0) }

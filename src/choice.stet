@@ -25,35 +25,38 @@ pub fn choose(today: Day, take found: Candidates) -> List<Plan> {
   choice.picks.map(pick => pick.plan(today))
 }
 
-// A plan that hasn't been written out yet.
-data Proposal {
-  roster: Frozen<Roster>,
-  detour: Detour? = none,
-  cost: Cost,
-  approach: u64,
+// A plan that hasn't been written out yet. A large day has very many, so these are kept small.
+data Proposal { roster: Frozen<Roster>, detour: Detour? = none, standing: Standing, approach: u64 }
 
-  // There are too many proposals to count what each one lacks, so each stranded plane is presumed
-  // to leave a place empty. It may really stand in another's.
-  presumed_lacking: Int,
+// Proposals are taken in this order. There are too many to count what each one lacks, so a stranded
+// plane is presumed to leave a place empty, though it may really stand in another's.
+data Standing { presumed_lacking: Int, score: Int, canceled: Int, changes: Int }
+
+Standing is Ordered
+
+// Returns the standing once a plan's cost has gone from `before` to `after`.
+fn Standing.moved(self, before: Cost, after: Cost) -> Standing {
+  change = after.minus(before)
+  Standing {
+    presumed_lacking: @presumed_lacking + change.stranded,
+    score: @score + change.score,
+    canceled: @canceled + change.canceled,
+    changes: @changes + change.changes,
+  }
 }
 
 fn Proposal.of(take base: Roster) -> Proposal {
+  Cost { stranded, score, canceled, changes, stuck: _ } = base.cost
   Proposal {
-    cost: base.cost,
+    standing: Standing { presumed_lacking: stranded, score, canceled, changes },
     approach: base.approach,
-    presumed_lacking: base.cost.stranded,
     roster: Frozen.of(base),
   }
 }
 
-// Returns what would be presumed if changes to this plan brought it to that cost.
-fn Proposal.presumed_lacking_at(self, cost: Cost) -> Int {
-  @presumed_lacking + cost.stranded - @cost.stranded
-}
-
-fn comes_before(a: Proposal, b: Proposal) -> Bool {
-  (a.presumed_lacking, a.cost.score, a.cost.canceled, a.cost.changes)
-    < (b.presumed_lacking, b.cost.score, b.cost.canceled, b.cost.changes)
+fn Proposal.cost(self) -> Cost {
+  detour = @detour else return @roster.cost
+  @roster.cost.minus(@roster.lines[Int(detour.aircraft)].cost).plus(detour.way.cost)
 }
 
 fn Proposal.plan(self, today: Day) -> Plan { @roster.plan(today, @detour) }
@@ -61,14 +64,14 @@ fn Proposal.plan(self, today: Day) -> Plan { @roster.plan(today, @detour) }
 fn Proposal.planes_lacking(self, today: Day) -> Int { rules.planes_lacking(today, @plan(today)) }
 
 // The plan that's shown first has the lowest of these.
-fn Proposal.rank(self, today: Day) -> (Int, Int) { (@planes_lacking(today), @cost.score) }
+fn Proposal.rank(self, today: Day) -> (Int, Int) { (@planes_lacking(today), @standing.score) }
 
 fn Proposal.is_wasteful(self, today: Day) -> Bool { waste.find(today, @plan(today)) is not none }
 
 // Returns one that isn't wasteful, and is no worse.
 fn Proposal.mended(self, today: Day, edit solver: Solver) -> Proposal {
   var mended = Proposal.of(@roster.without_waste(today, edit solver, @detour))
-  mended.presumed_lacking = @presumed_lacking_at(mended.cost)
+  mended.standing = @standing.moved(@cost(), mended.cost())
   mended
 }
 
@@ -112,7 +115,7 @@ fn pick_from(today: Day, edit solver: Solver, edit bases: List<Proposal>) -> Lis
 
     // The search missed a better plan. That has to rank as high as this one really does.
     var mended: List<Proposal> = [best.mended(today, edit solver)]
-    mended[0].presumed_lacking = best.planes_lacking(today)
+    mended[0].standing.presumed_lacking = best.planes_lacking(today)
 
     // All of the rosters may share the waste, and leave no next plan to move up.
     for base in bases[checked..] {
@@ -120,7 +123,7 @@ fn pick_from(today: Day, edit solver: Solver, edit bases: List<Proposal>) -> Lis
     }
 
     proposals.append(ranked_proposals(today, edit solver, mended))
-    proposals.sort_with(comes_before)
+    proposals.sort_with((a, b) => a.standing < b.standing)
     bases.append(mended)
     checked = bases.size
   }
@@ -134,7 +137,8 @@ fn shortlist(today: Day, proposals: [Proposal], may_show: fn(Proposal) -> Bool) 
   var chosen = List<Proposal>(), twins = List<Proposal>(), footprints = List<Set<Effect>>()
   var filled = 0
   for proposal in proposals {
-    if filled == max_plans or proposal.presumed_lacking > proposals[0].presumed_lacking { break }
+    lacks_more = proposal.standing.presumed_lacking > proposals[0].standing.presumed_lacking
+    if filled == max_plans or lacks_more { break }
 
     // A better plan with more changes piled on top isn't another choice.
     effects = footprint(today, proposal.plan(today))
@@ -155,7 +159,7 @@ fn shortlist(today: Day, proposals: [Proposal], may_show: fn(Proposal) -> Bool) 
 // On a large day there are many of these, and they'd leave the controller no real choice.
 fn is_near_twin(proposal: Proposal, better: Proposal) -> Bool {
   proposal.approach == better.approach
-    and proposal.cost.score - better.cost.score <= better.cost.score / 10
+    and proposal.standing.score - better.standing.score <= better.standing.score / 10
 }
 
 // Returns the bases, and the detours from each.
@@ -174,19 +178,17 @@ fn ranked_proposals(today: Day, edit solver: Solver, bases: [Proposal]) -> List<
       )
       for way in ways {
         if way.value == current.best { continue }
-        cost = base.cost.minus(current.cost).plus(way.cost)
         proposals.push(Proposal {
           roster: base.roster,
           detour: Detour { aircraft, way },
-          cost,
+          standing: base.standing.moved(current.cost, way.cost),
           approach: base.approach -% current.approach +% roster.approach_of(today, aircraft, way),
-          presumed_lacking: base.presumed_lacking_at(cost),
         })
       }
     }
   }
 
-  proposals.sort_with(comes_before)
+  proposals.sort_with((a, b) => a.standing < b.standing)
   proposals
 }
 

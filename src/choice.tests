@@ -9,17 +9,27 @@ import ./sketch
 fn leading_proposals(today: Day, remedies: line.Remedies) -> List<Proposal> {
   var solver = Solver(today, remedies: remedies)
   rosters = search.rosters(today, edit solver).filter(base => base.cost.stuck == 0)
-  copy ranked_proposals(today, edit solver, rosters.map(base => Proposal.of(base))).first_items(50)
+  proposals = ranked_proposals(today, edit solver, rosters.map(base => Proposal.of(base)))
+  for proposal in proposals.first_items(50) {
+    Cost { stranded, score, canceled, changes, stuck: _ } = proposal.cost()
+    expect proposal.standing == Standing { presumed_lacking: stranded, score, canceled, changes }
+  }
+
+  copy proposals.first_items(50)
 }
 
 fn choose_among(today: Day, take rosters: List<Roster>) -> List<Plan> {
   choose(today, Candidates { by_type: rosters, remedies: :all })
 }
 
+fn scoring(score: Int) -> Proposal {
+  Proposal.of(Roster { lines: [], cost: Cost { score }, approach: 7 })
+}
+
 test "a near twin scores within a tenth of the better plan" {
-  better = Proposal.of(Roster { lines: [], cost: Cost { score: 1000 }, approach: 7 })
-  expect is_near_twin(Proposal { ..better, cost: Cost { score: 1100 } }, better)
-  expect not is_near_twin(Proposal { ..better, cost: Cost { score: 1101 } }, better)
+  better = scoring(1000)
+  expect is_near_twin(scoring(1100), better)
+  expect not is_near_twin(scoring(1101), better)
   expect not is_near_twin(Proposal { ..better, approach: 8 }, better)
 }
 
@@ -51,7 +61,7 @@ test "on busier days, the plans are safe, different, and scored as the search be
 
   for proposal in leading_proposals(today, :round_trips) {
     candidate = proposal.plan(today)
-    expect rules.is_safe(today, candidate) and candidate.cost(today) == proposal.cost
+    expect rules.is_safe(today, candidate) and candidate.cost(today) == proposal.cost()
   }
 }
 
@@ -61,8 +71,8 @@ test "with every remedy, plans are safe and scored as the search believed" (seed
   for proposal in leading_proposals(today, :all) {
     candidate = proposal.plan(today)
     expect rules.is_safe(today, candidate)
-    expect candidate.cost(today) == Cost { ..proposal.cost, stranded: 0 }
-    expect rules.planes_lacking(today, candidate) <= proposal.cost.stranded
+    expect candidate.cost(today) == Cost { ..proposal.cost(), stranded: 0 }
+    expect rules.planes_lacking(today, candidate) <= proposal.cost().stranded
   }
 }
 
